@@ -1,0 +1,44 @@
+// What a short form looks like, and which of its spellings are the same abbreviation.
+import unicode
+
+// A word with more letters than this is shouting, or a gene sequence.
+const max_letters = 12
+
+// Returns the name that an abbreviation shares with its plural and its possessives.
+pub fn base_name(word: Str) -> Str {
+  bare = word.trim_suffix("'s").trim_suffix("'")
+  if bare.ends_with("Ses") or bare.ends_with("Xes") { return bare.trim_suffix("es") }
+  bare.trim_suffix("s")
+}
+
+// A name that ends in a capital or a digit is the same in its plural and its possessives.
+pub proof fn endings_are_ignored(name: Str, ending: Str, word: Str) {
+  require name.size > 0 and name[name.size - 1] is 'A'..='Z' | '0'..='9'
+  require ending is "" | "s" | "'s" | "s'" | "'"
+  require word == name + ending
+
+  claim base_name(word) == name
+}
+
+// Returns whether an author can define this name. "ResNet" can be defined, though it doesn't look
+// like an abbreviation until it is.
+pub fn can_be_defined(name: Str) -> Bool {
+  capital_count(name) >= 2 and letter_count(name) <= max_letters and not name.has('_')
+}
+
+// Returns whether a reader would expect a definition of this name, as of "CPU", "mRNA" or "SaaS".
+pub fn looks_like_abbreviation(name: Str) -> Bool {
+  can_be_defined(name) and capital_count(name) * 2 >= letter_count(name)
+}
+
+fn capital_count(name: Str) -> Size { count_chars(name, unicode.is_upper) }
+fn letter_count(name: Str) -> Size { count_chars(name, unicode.is_letter) }
+
+fn count_chars(name: Str, is_counted: fn(Char) -> Bool) -> Size {
+  var count = 0
+  for c in name.chars {
+    if is_counted(c) { count += 1 }
+  }
+
+  count
+}
