@@ -1,0 +1,144 @@
+// The spelled-out side of a definition: which words it's made of, and when two terms agree.
+import unicode
+
+// A short form may leave these words out, as "FDA" leaves out "and".
+const small_words: List<Text> = [
+  "a", "an", "and", "as", "at", "by", "de", "for", "from", "in", "of", "on", "or", "the", "to",
+  "with",
+]
+
+// How many more words a term may have than its short form has letters.
+const spare_words = 5
+
+// Regular plurals only differ from their singulars in these last letters.
+const plural_letters = ascii_set("eisy")
+
+// Once those are trimmed, each of these endings is replaced, so "index" and "indices" share a stem.
+const irregular_endings: List<(Text, Text)> = [
+  ("ex", "ic"),
+  ("ix", "ic"),
+  ("um", "a"),
+  ("ulu", "ul"),
+  ("locu", "loc"),
+  ("nucleu", "nucl"),
+  ("men", "man"),
+  ("children", "child"),
+  ("criterion", "criteria"),
+]
+
+pub type Term { pub readonly text: Text, stems: Text, run_together: Text }
+
+pub fn Term.new(text: Str) -> Term {
+  folded = unicode.lower(unicode.nfc(text))
+  words = unicode
+    .split_where(folded, c => not unicode.is_letter(c) and not unicode.is_digit(c))
+    // "s" is from "'s", and "and" may be written "&".
+    .filter(word => word is not "" | "s" | "and")
+
+  Term {
+    text: text.words().list().join(" "),
+    stems: words.map(stem).join(""),
+    run_together: stem(words.join("")),
+  }
+}
+
+// Two terms agree if they differ only in case, hyphens, spaces, plurals and possessives.
+pub fn Term.agrees_with(self, other: Term) -> Bool {
+  @stems == other.stems or @run_together == other.run_together
+}
+
+// Returns what a lower-case word has in common with its plural. It needn't be a word itself.
+fn stem(word: Str) -> Text {
+  root = word.trim_end_chars(plural_letters)
+  for (ending, replacement) in irregular_endings {
+    if root.strip_suffix(ending) is some(start) { return start + replacement }
+  }
+
+  root
+}
+
+// Given the words that lead up to "(name)", returns the index of the one that begins its term, or
+// none if they don't spell the name out, as in "an accelerator (GPU)".
+pub fn find_start(words: [Str], name: Str) -> Int? {
+  letters = letters_to_spell(name)
+  nearby = words.last_items(letters.size + spare_words).map(word => unicode.lower(word))
+
+  // Two letters match by chance so easily that they get less room.
+  max_skips = if letters.size <= 2 { 1 } else { 3 }
+  start = try (by_initials(nearby, letters, is_ordered: true)
+    else by_inner_letters(nearby, letters, max_skips: 0)
+    else by_initials(nearby, letters, is_ordered: false)
+    else by_inner_letters(nearby, letters, max_skips))
+
+  words.size - nearby.size + start
+}
+
+// Digits and small Greek letters are left out, since "T2D" and "TNF-α" spell them as words.
+fn letters_to_spell(name: Str) -> List<Char> {
+  name.char_list().filter(c => unicode.is_letter(c) and c is not 'α'..='ω').map(unicode.lower_char)
+}
+
+fn can_be_left_out(word: Str) -> Bool {
+  small_words.has(word) or word.bytes.all(byte => byte.is_digit())
+}
+
+// Matches one letter to each word, as in "central processing unit (CPU)", or in any order, as in
+// "Coordinated Universal Time (UTC)".
+fn by_initials(words: [Text], letters: [Char], is_ordered: Bool) -> Int? {
+  var initials = List<Char>()
+  for index, word in reverse words {
+    if can_be_left_out(word) { continue }
+    initials.insert(0, try word.char_list().first())
+    if initials.size == letters.size {
+      is_match = if is_ordered {
+        initials == letters
+      } else {
+        initials.sorted() == letters.sorted()
+      }
+
+      return if is_match { index } else { none }
+    }
+  }
+
+  none
+}
+
+// Lets a word give several letters, as in "deoxyribonucleic acid (DNA)", or none, as in "area under
+// the curve (AUC)". The term that skips the fewest words wins, and then the shortest, so that what
+// comes before a term doesn't change it.
+fn by_inner_letters(words: [Text], letters: [Char], max_skips: Size) -> Int? {
+  too_many_skips = max_skips + 1
+
+  // skips[i] is the fewest words that are skipped in spelling letters[i..] with the later words.
+  var skips = List.filled(letters.size, too_many_skips) + [0]
+  var best_start: Int? = none, best_skips = too_many_skips
+  for index, word in reverse words {
+    chars = word.char_list()
+    later = skips
+    for from in 0..skips.size {
+      given = letters_given(chars, letters[from..])
+      if_used = later[from + 1..from + 1 + given].min() else too_many_skips
+      skips[from] = min(if_used, later[from] + if can_be_left_out(word) { 0 } else { 1 })
+      if from == 0 and if_used < best_skips {
+        best_start = index
+        best_skips = if_used
+      }
+    }
+  }
+
+  best_start
+}
+
+// Returns how many of the first letters the word has in order, beginning with its initial.
+fn letters_given(word: [Char], letters: [Char]) -> Size {
+  first = letters.first() else return 0
+  is_initial = word.first() == first or first == 'x' and word.starts_with(['e', 'x'])
+  if not is_initial { return 0 }
+
+  var given = 0
+  for c in word {
+    if letters.get(given) == c { given += 1 }
+  }
+
+  given
+}
