@@ -114,7 +114,7 @@ fn by_inner_letters(words: [Text], letters: [Char], max_skips: Size) -> Int? {
   var best_start: Int? = none, best_skips = too_many_skips
   for index, word in reverse words {
     chars = word.char_list()
-    later = skips
+    later = copy skips
     for from in 0..skips.size {
       given = letters_given(chars, letters[from..])
       if_used = later[from + 1..from + 1 + given].min() else too_many_skips

@@ -1,0 +1,94 @@
+// Decides what's wrong with each abbreviation, given the places that mention it.
+import ./terms { Term }
+
+// One appearance of an abbreviation. It's a definition if it has a term, and otherwise a use.
+pub data Mention { name: Text, line: Int, term: Term? = none }
+
+pub fn Mention.is_definition(self) -> Bool { @term is not none }
+
+// What's wrong with one abbreviation in one section. It may have several faults, or none.
+pub data Faults {
+  early_uses: List<Mention>,  // These come before any definition.
+  definition: Mention?,       // This is the first one.
+  conflicts: List<Mention>,   // These definitions disagree with the first.
+  is_unused: Bool,
+}
+
+pub fn Faults.is_clean(self) -> Bool {
+  @early_uses.is_empty() and @conflicts.is_empty() and not @is_unused
+}
+
+fn disagree(a: Mention, b: Mention) -> Bool {
+  a.term is some(first) and b.term is some(second) and not first.agrees_with(second)
+}
+
+spec fn is_first_definition(mentions: [Mention], at: Int) -> Bool {
+  0 <= at < mentions.size
+    and mentions[at].is_definition()
+    and every i in 0..at { not mentions[i].is_definition() }
+}
+
+// The rules, for all of one abbreviation's mentions in reading order.
+spec fn are_faults_of(faults: Faults, mentions: [Mention]) -> Bool {
+  at = faults.early_uses.size
+  if faults.definition is some(first) {
+    is_first_definition(mentions, at)
+      and first == mentions[at]
+      and faults.early_uses == mentions[..at]
+      and faults.conflicts == mentions[at + 1..].filter(later => disagree(first, later))
+      and faults.is_unused == every later in mentions[at + 1..] { later.is_definition() }
+  } else {
+    (every mention in mentions { not mention.is_definition() })
+      and faults.early_uses == mentions
+      and faults.conflicts.is_empty()
+      and not faults.is_unused
+  }
+}
+
+fn judge(mentions: [Mention]) -> Faults {
+  claim are_faults_of(result, mentions)
+
+  // An author who defines an abbreviation once, and then uses it, hears nothing about it.
+  claim if mentions.size >= 2
+      and mentions[0].is_definition()
+      and every i in 1..mentions.size { not mentions[i].is_definition() } {
+    result.is_clean()
+  }
+
+  // If nothing is reported, no reader meets the abbreviation unexplained, or explained for nothing.
+  claim if result.is_clean() and mentions.size > 0 {
+    mentions[0].is_definition() and mentions.any(mention => not mention.is_definition())
+  }
+
+  at = mentions.find_where(mention => mention.is_definition()) else return Faults {
+    early_uses: mentions.list(),
+    definition: none,
+    conflicts: [],
+    is_unused: false,
+  }
+
+  first = mentions[at]
+  Faults {
+    early_uses: mentions[..at].list(),
+    definition: first,
+    conflicts: mentions[at + 1..].filter(later => disagree(first, later)),
+    is_unused: mentions[at + 1..].all(later => later.is_definition()),
+  }
+}
+
+pub data Verdict { name: Text, faults: Faults }
+
+// Judges each abbreviation of one section, whose mentions are in reading order.
+pub fn check_section(mentions: [Mention]) -> List<Verdict> {
+  // No abbreviation is overlooked.
+  claim every mention in mentions { result.any(verdict => verdict.name == mention.name) }
+
+  // Each is judged by all of its own mentions, and by nothing else.
+  claim every verdict in result {
+    are_faults_of(verdict.faults, mentions.filter(mention => mention.name == verdict.name))
+  }
+
+  mentions
+    .group_by(mention => mention.name)
+    .map((name, group) => Verdict { name, faults: judge(group) })
+}
