@@ -1,0 +1,57 @@
+// Splits prose into words, and keeps what stands between them.
+import unicode
+
+data Word { line: Int, start: Size, end: Size }
+
+// The words of one passage. "CPU's" and "R&D" are single words, and "RT-PCR" is two.
+pub type Words { text: Text, list: List<Word> }
+
+pub fn Words.new(prose: Str, first_line: Int) -> Words {
+  text = unicode.nfc(prose).replace("’", "'").replace("\u{2010}", "-").replace("\u{2011}", "-")
+  var list = List<Word>(), line = first_line, at = 0
+  while text.decode_char(at) is some((c, size)) {
+    if is_word_char(c) {
+      end = word_end(text, at)
+      list.push(Word { line, start: at, end })
+      at = end
+    } else {
+      if c == '\n' { line += 1 }
+      at += size
+    }
+  }
+
+  Words { text, list }
+}
+
+// Scripts that have no capitals have no short forms, and may put no space around one.
+fn is_word_char(c: Char) -> Bool {
+  unicode.is_upper(c) or unicode.is_lower(c) or unicode.is_digit(c) or c == '_'
+}
+
+fn has_word_char(text: [u8], at: Int) -> Bool {
+  text.decode_char(at) is some((c, _)) and is_word_char(c)
+}
+
+fn word_end(text: [u8], start: Size) -> Size {
+  var at = start
+  while text.decode_char(at) is some((c, size))
+      and (is_word_char(c) or c == '&' and has_word_char(text, at + 1)) {
+    at += size
+  }
+
+  if text[at..].starts_with("'s") and not has_word_char(text, at + 2) { at + 2 } else { at }
+}
+
+pub fn Words.count(self) -> Size { @list.size }
+pub fn Words.line(self, at: Int) -> Int { @list[at].line }
+pub fn Words.word(self, at: Int) -> Str { @span(at, at + 1) }
+
+// Returns the text of the words from..to, with all that's between them.
+pub fn Words.span(self, from: Int, to: Int) -> Str { @text[@list[from].start..@list[to - 1].end] }
+
+// Returns the text that comes just before a word, or with `count()`, after the last one.
+pub fn Words.gap_before(self, at: Int) -> Str {
+  start = if at == 0 { 0 } else { @list[at - 1].end }
+  end = if at == @list.size { @text.size } else { @list[at].start }
+  @text[start..end]
+}
