@@ -1,0 +1,77 @@
+// Lists the definitions and uses of abbreviations in a section's prose.
+import ./definitions
+import ./faults { Mention }
+import ./short_forms { base_name }
+import ./words { Words }
+
+// The names that need more than their looks to be recognized.
+pub data Vocabulary { defined_here: Set<Text>, defined_anywhere: Set<Text> }
+
+pub fn defined_names(words: Words) -> List<Text> {
+  var names = List<Text>()
+  for at in 0..words.count() {
+    if definitions.at_word(words, at) is some(definition) { names.push(definition.name) }
+  }
+
+  names
+}
+
+// Returns the mentions in reading order.
+pub fn find(words: Words, vocabulary: Vocabulary) -> List<Mention> {
+  var mentions = List<Mention>(), at = 0
+  while at < words.count() {
+    line = words.line(at)
+    if definitions.at_word(words, at) is some(definition) {
+      mentions.push(Mention { name: definition.name, line, term: definition.term })
+      at = definition.end
+    } else if use_end(words, at, vocabulary) is some(end) {
+      mentions.push(Mention { name: base_name(words.span(at, end)), line })
+      at = end
+    } else {
+      at += 1
+    }
+  }
+
+  mentions
+}
+
+// If an abbreviation begins at this word, returns the index of the word after it.
+fn use_end(words: Words, at: Int, vocabulary: Vocabulary) -> Int? {
+  compound_end = definitions.compound_end(words, at)
+  if longest(words, at, compound_end, vocabulary.defined_here) is some(end) { return end }
+
+  // Stop short of any name that this section defines, so that another section's "RT-PCR" can't
+  // take away a use of this one's "PCR".
+  var limit = at + 1
+  while limit < compound_end
+      and longest(words, limit, compound_end, vocabulary.defined_here) is none {
+    limit += 1
+  }
+
+  longest(words, at, limit, vocabulary.defined_anywhere) else end_by_looks(words, at, limit)
+}
+
+// Returns the end of the longest of these names that begins at this word.
+fn longest(words: Words, at: Int, limit: Int, names: Set<Text>) -> Int? {
+  for last in reverse at..limit {
+    if names.has(base_name(words.span(at, last + 1))) { return last + 1 }
+  }
+
+  none
+}
+
+// An undefined name runs on through hyphens in "RT-PCR" and "IL-6", but not in "CPU-based".
+fn end_by_looks(words: Words, at: Int, limit: Int) -> Int? {
+  if not needs_definition(words.word(at)) { return none }
+  var end = at + 1
+  while end < limit
+      and words.gap_before(end) == "-"
+      and (needs_definition(words.word(end)) or is_number(words.word(end))) {
+    end += 1
+  }
+
+  end
+}
+
+fn needs_definition(word: Str) -> Bool { short_forms.looks_like_abbreviation(base_name(word)) }
+fn is_number(word: Str) -> Bool { base_name(word).parse_digits(10) is not none }

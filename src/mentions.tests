@@ -1,0 +1,43 @@
+// A definition is shown with "=" after its name.
+fn names_in(prose: Str, elsewhere: [Text] = []) -> Text {
+  words = Words(prose, 1)
+  here = defined_names(words)
+  vocabulary = Vocabulary { defined_here: Set.of(here), defined_anywhere: Set.of(here + elsewhere) }
+  find(words, vocabulary)
+    .map(mention => mention.name + if mention.is_definition() { "=" } else { "" })
+    .join(" ")
+}
+
+test "definitions and uses come in reading order, by their base names" {
+  expect names_in("A GPU and central processing units (CPUs). The CPU's fan (GPUs).")
+    == "GPU CPU= CPU GPU"
+}
+
+test "an abbreviation inside a term is a use" {
+  expect names_in("messenger RNA (mRNA)") == "RNA mRNA="
+}
+
+test "an abbreviation is found inside a compound" {
+  expect names_in("CPU-based non-GPU CPU/GPU CPU–GPU") == "CPU GPU CPU GPU CPU GPU"
+  expect names_in("interleukin (IL), IL-6 and IL-10s") == "IL= IL IL"
+}
+
+test "an undefined compound is one name" {
+  expect names_in("RT-PCR of SARS-CoV-2's IL-6, in panels A-C") == "RT-PCR SARS-CoV-2 IL-6"
+}
+
+test "the longest defined name wins" {
+  expect names_in(
+    "mass spectrometry (MS) and liquid chromatography mass spectrometry (LC-MS): LC-MS/MS"
+  ) == "MS= LC-MS= LC-MS MS"
+}
+
+test "a name that doesn't look like an abbreviation counts once it's defined somewhere" {
+  expect names_in("ResNets do I/O") == ""
+  expect names_in("ResNets do I/O", elsewhere: ["ResNet", "I/O"]) == "ResNet I/O"
+}
+
+test "another section's definition doesn't hide a use of this section's" {
+  expect names_in("polymerase chain reaction (PCR) and RT-PCR", elsewhere: ["RT-PCR"])
+    == "PCR= RT PCR"
+}
