@@ -1,0 +1,123 @@
+// What the start of a line means in Markdown. Tabs have been expanded before these are called.
+
+const digits = ascii_set("0123456789")
+
+// Each of these opens code, a comment or a formula, in which blank lines and markers mean nothing.
+const verbatim_pairs: List<(Text, Text)> = [
+  ("<!--", "-->"),
+  ("<pre", "</pre>"),
+  ("<code", "</code>"),
+  ("<script", "</script>"),
+  ("<style", "</style>"),
+  ("$$", "$$"),
+]
+
+pub data Fence { marker: u8, length: Size }
+
+pub fn expand_tabs(line: Str) -> Text {
+  var expanded = ""
+  for index, piece in line.split('\t').list() {
+    if index > 0 { expanded += " ".repeat(4 - expanded.size % 4) }
+    expanded += piece
+  }
+
+  expanded
+}
+
+pub fn indent(line: Str) -> Size { line.skip(0, " ") }
+
+pub fn run_length(text: [u8], marker: u8) -> Size {
+  text.find_where(byte => byte != marker) else text.size
+}
+
+pub fn opening_fence(text: Str) -> Fence? {
+  marker = try text.get(0)
+  if marker is not '`' | '~' { return none }
+  length = run_length(text, marker)
+  if length < 3 or marker == '`' and text[length..].has('`') { return none }
+  Fence { marker, length }
+}
+
+pub fn Fence.is_closed_by(self, line: Str) -> Bool {
+  text = line.trim()
+  indent(line) < 4 and text.size >= @length and run_length(text, @marker) == text.size
+}
+
+// If the text opens something verbatim that goes on past this line, returns what will close it.
+pub fn verbatim_end(text: Str) -> Text? {
+  (opener, closer) = try verbatim_pairs.first_where(pair => text.starts_with_no_case_ascii(pair.0))
+  rest = text[opener.size..]
+  is_longer_tag = closer.starts_with("</") and rest.get(0) is some(next) and next is not ' ' | '>'
+  if is_longer_tag or rest.lower_ascii().contains(closer) { none } else { closer }
+}
+
+// Returns the level and title of a heading such as "## Methods".
+pub fn heading(text: Str) -> (Int, Str)? {
+  level = run_length(text, '#')
+  if level is not 1..=6 or text.get(level) is not none | some(' ') { return none }
+  (level, text[level..].trim())
+}
+
+// Returns the level of the heading that this line underlines.
+pub fn underline_level(text: Str) -> Int? {
+  if text.trim().trim_chars("=").is_empty() { return 1 }
+  if text.trim().trim_chars("-").is_empty() { 2 } else { none }
+}
+
+pub fn is_rule(text: Str) -> Bool {
+  marker = text.get(0) else return false
+  marker is '-' | '*' | '_'
+    and text.bytes.all(byte => byte == marker or byte == ' ')
+    and text.bytes.count(byte => byte == marker) >= 3
+}
+
+// Returns whether this is the line under a table's header, such as "|---|:-:|".
+pub fn is_table_divider(text: Str) -> Bool {
+  text.trim_chars(ascii_set("|-: ")).is_empty() and text.has('|') and text.has('-')
+}
+
+// Returns how far a list item's text is from the start of its marker.
+pub fn list_item_width(text: Str, interrupts_paragraph: Bool) -> Size? {
+  number_end = text.skip(0, digits)
+  marker = try text.get(number_end)
+  is_marker = if number_end == 0 {
+    marker is '-' | '+' | '*'
+  } else {
+    number_end <= 9 and marker is '.' | ')'
+  }
+
+  if not is_marker or is_rule(text) { return none }
+
+  // A sentence that wraps before "2020." doesn't start a list.
+  rest = text[number_end + 1..]
+  if interrupts_paragraph and (rest.is_blank() or text[..number_end] is not "" | "1") {
+    return none
+  }
+
+  // More than four spaces start indented code inside the item.
+  if rest.is_blank() or indent(rest) > 4 { return number_end + 2 }
+  if indent(rest) == 0 { none } else { number_end + 1 + indent(rest) }
+}
+
+// Returns the text after a footnote's "[^label]:".
+pub fn footnote_text(text: Str) -> Str? {
+  (_, rest) = (try text.strip_prefix("[^")).cut(']')
+  (try (try rest).strip_prefix(":")).trim_start()
+}
+
+// Returns what follows the colon in `[label]: address "title"`. Both parts may be on later lines.
+pub fn link_definition(text: Str) -> Str? {
+  (_, rest) = (try text.strip_prefix("[")).cut(']')
+  target = (try (try rest).strip_prefix(":")).trim()
+  (_, title) = target.cut(if target.starts_with("<") { '>' } else { ' ' })
+  if title is some(words) and not words.is_blank() and not is_link_title(words) {
+    none
+  } else {
+    target
+  }
+}
+
+pub fn is_link_title(text: Str) -> Bool {
+  title = text.trim()
+  title.size >= 2 and (title[0], title[title.size - 1]) is ('"', '"') | ('\'', '\'') | ('(', ')')
+}
