@@ -5,6 +5,7 @@ import cli
 import io
 import printf
 import system
+import ./blocks
 import ./report
 import ./sections
 
@@ -34,7 +35,14 @@ fn read_text(file: cli.File?) -> Text {
 fn run(options: Options) -> Size {
   file = options.file?.file()
   name = name_of(file)
-  findings = report.findings(sections.split(read_text(file)))
+  document = blocks.read(read_text(file))
+  if document.unclosed_line is some(line) {
+    io.print_error(
+      "{name}:{line}: warning: this is never closed, so what follows it may not be checked"
+    )
+  }
+
+  findings = report.findings(sections.split(document.blocks))
   io.with_stdout(
     add => for finding in findings {
       add("{name}:{finding.line}: {finding.section}: {finding.message}\n")

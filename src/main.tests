@@ -34,6 +34,14 @@ test "standard input is read, with any kind of line ending" with scenarios {
   })
 }
 
+test "code that's never closed gets a warning" with scenarios {
+  with_tool(() => {
+    expect run_command("", input: "a\n```\nML") == CommandResult {
+      stderr: "stdin:2: warning: this is never closed, so what follows it may not be checked\n",
+    }
+  })
+}
+
 test "a manuscript that can't be read, or a wrong option, exits with 2" with scenarios {
   with_tool(() => {
     expect run_command("x")

@@ -1,5 +1,8 @@
+import ./blocks
+
 fn check(source: Str) -> List<Text> {
-  findings(sections.split(source)).map(found => "{found.line}: {found.section}: {found.message}")
+  findings(sections.split(blocks.read(source).blocks))
+    .map(found => "{found.line}: {found.section}: {found.message}")
 }
 
 test "the spec's example raises no complaint" {

@@ -1,0 +1,87 @@
+// Measures the pieces of inline markup. Each function is given the text from the piece's first
+// byte on, and returns none if no such piece begins there.
+import ./block_syntax { run_length }
+
+pub const letters = ascii_set_where(c => c is 'a'..='z' | 'A'..='Z')
+pub const letters_and_digits = ascii_set_where(c => c is 'a'..='z' | 'A'..='Z' | '0'..='9')
+const tag_name_bytes = ascii_set_where(c => c is 'a'..='z' | 'A'..='Z' | '0'..='9' | '-')
+
+pub data Tag { name: Text, is_closing: Bool, size: Size }
+
+// A code span ends at the next run of just as many backticks.
+pub fn code_span_size(text: [u8]) -> Size? {
+  length = run_length(text, '`')
+  var at = length
+  loop {
+    at += try text[at..].find('`')
+    run = run_length(text[at..], '`')
+    at += run
+    if run == length { return at }
+  }
+}
+
+// Follows Pandoc, so that "$5 and $6" is money.
+pub fn formula_size(text: [u8]) -> Size? {
+  if text.starts_with("$$") { return 4 + try text[2..].find_bytes("$$") }
+
+  formula = text[1..1 + try text[1..].find('$')]
+  is_money = formula.trim().size != formula.size
+    or formula.first() is some(')' | ']' | ',' | '/')
+    or text.get(formula.size + 2) is some('0'..='9')
+
+  // A dollar sign in code or in an address doesn't close a formula.
+  if is_money or formula.has('`') or formula.contains("](") or formula.contains("://") {
+    return none
+  }
+
+  formula.size + 2
+}
+
+// Measures a LaTeX command with its first argument, such as "\cite{ABC}".
+pub fn command_size(text: [u8]) -> Size? {
+  end = text.skip(1, letters)
+  if end == 1 { none } else { end + (braces_size(text[end..]) else 0) }
+}
+
+pub fn braces_size(text: [u8]) -> Size? { enclosed_size(text, '{', '}') }
+
+// Measures from `open` to the next `close`, unless another `open` comes first.
+pub fn enclosed_size(text: [u8], open: u8, close: u8) -> Size? {
+  if text.first() != open { return none }
+  end = 1 + try text[1..].find_where(byte => byte == open or byte == close)
+  if text[end] == close { end + 1 } else { none }
+}
+
+// Measures a character reference, such as "&amp;" or "&#8217;".
+pub fn entity_size(text: [u8]) -> Size? {
+  end = text.skip(if text.starts_with("&#") { 2 } else { 1 }, letters_and_digits)
+  if text.get(end) == ';' { end + 1 } else { none }
+}
+
+pub fn tag(text: Str) -> Tag? {
+  is_closing = text.starts_with("</")
+  name_start = if is_closing { 2 } else { 1 }
+  var at = text.skip(name_start, tag_name_bytes)
+  if not (try text.get(name_start)).is_letter()
+      or text.get(at) is not some(' ' | '\n' | '/' | '>') {
+    return none
+  }
+
+  name = text[name_start..at].lower_ascii()
+  while text.get(at) is some(byte) and byte != '<' {
+    if byte == '>' { return Tag { name, is_closing, size: at + 1 } }
+    if byte is '"' | '\'' and text[at - 1] == '=' { at += 1 + try text[at + 1..].find(byte) }
+    at += 1
+  }
+
+  none
+}
+
+// Measures a comment or an element up to the end of its closer, or of the text if it has none.
+pub fn size_through(text: [u8], closer: Str) -> Size {
+  for at in 0..text.size {
+    if text[at..].starts_with_no_case_ascii(closer) { return at + closer.size }
+  }
+
+  text.size
+}
