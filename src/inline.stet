@@ -1,6 +1,7 @@
 // Turns a block's text into the prose that a reader sees. Every line break is kept, even from the
 // parts that are left out, so a word's line can still be counted.
 import html
+import ./addresses
 import ./block_syntax { run_length }
 import ./inline_syntax as syntax
 
@@ -11,7 +12,7 @@ const escapable = ascii_set_where(c => c is '!'..='/' | ':'..='@' | '['..='`' | 
 
 pub data Rendered { text: Text }
 
-type Renderer { source: Str, at: Size = 0, prose: Text = "" }
+type Renderer { source: Str, at: Size = 0, prose: Text = "", no_address_before: Size = 0 }
 
 pub fn render(source: Str) -> Rendered {
   var renderer = Renderer { source }
@@ -58,8 +59,45 @@ fn Renderer.step(edit self) {
     '<' => @angle_bracket(rest)
     '*' | '_' | '~' => @emphasis(rest)
     '{' if rest.get(1) is some('#' | '.') => @hide(syntax.braces_size(rest))
+    '!' if rest.starts_with("![") => @replace(2, " ")
+    '[' => @open_bracket(rest)
+    ']' => @close_bracket(rest)
+    '^' | '@'
+      if syntax.citation_size(rest) is some(size) and not (rest[0] == '@' and @follows_word()) =>
+        @replace(size, " ")
+    'a'..='z' | 'A'..='Z' | '0'..='9' => @word(rest)
     else => @keep(rest.first_chars(1).size)
   }
+}
+
+fn Renderer.word(edit self, rest: Str) {
+  if @at >= @no_address_before {
+    if addresses.bare_size(rest) is some(size) { return @replace(size, placeholder) }
+    @no_address_before = @at + addresses.name_size(rest)
+  }
+
+  @keep(rest.skip(0, syntax.letters_and_digits))
+}
+
+// A link's text is read as prose, and its brackets are dropped.
+fn Renderer.open_bracket(edit self, rest: Str) {
+  size = syntax.citation_size(rest) else return @replace(1, " ")
+  @replace(size + target_size(rest[size..]), " ")
+}
+
+fn Renderer.close_bracket(edit self, rest: Str) { @replace(1 + target_size(rest[1..]), "") }
+
+// Measures what follows a link's text: its address or its label, and then any attributes.
+fn target_size(text: [u8]) -> Size {
+  size = addresses.destination_size(text) else label_size(text) else 0
+  size + (syntax.braces_size(text[size..]) else 0)
+}
+
+fn label_size(text: [u8]) -> Size? {
+  size = try syntax.enclosed_size(text, '[', ']')
+
+  // In "[1][text](address)", the second brackets begin a link of their own.
+  if text.get(size) == '(' { none } else { size }
 }
 
 fn Renderer.backslash(edit self, rest: Str) {
@@ -90,6 +128,7 @@ fn Renderer.emphasis(edit self, rest: Str) {
 
 fn Renderer.angle_bracket(edit self, rest: Str) {
   if rest.starts_with("<!--") { return @replace(syntax.size_through(rest, "-->"), "") }
+  if addresses.autolink_size(rest) is some(size) { return @replace(size, placeholder) }
 
   tag = syntax.tag(rest) else return @keep(1)
   match tag.name {

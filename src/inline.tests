@@ -16,7 +16,7 @@ test "formulas are hidden, and money isn't" {
   expect shown("$AB$ and $$ CD $$ \\cite\{EF}") == "# and # #"
   money = each("$5 for a CPU and $6", "$5-$6", "cost ($) per CPU ($)")
   expect shown(money) == money
-  expect shown("$5 for `a$CPU`") == "$5 for #"
+  expect shown("$5 for " + each("`a$CPU`", "<code>a$CPU</code>")) == "$5 for #"
 }
 
 test "emphasis leaves whole words" {
@@ -35,4 +35,47 @@ test "character references are decoded" {
 
 test "hidden text keeps its line breaks" {
   expect shown("a `b\nc` d <!--\n\n--> e") == "a #\n d \n\n e"
+}
+
+test "a link leaves only its text" {
+  target = each(
+    "(API)",
+    "(a/(API)/B_C 'The GPU')",
+    `(<a ) API> "a :) \" GPU")`,
+    "(my GPU figure.png)\{alt=API}",
+    "[API]",
+    "[]",
+    "",
+  )
+  expect shown("a[CPU]{target}s") == "a CPUs"
+  expect shown("[![CPU](API)](API)") == "  CPU"
+  expect shown("[`x]` CPU](API\n'GPU') a") == " # CPU\n a"
+}
+
+test "bare addresses are hidden" {
+  address = each(
+    "<https://x.org/API>",
+    "<ANN@X.ORG>",
+    "https://x.org/wiki/A_(GPU)?API=$X*Y",
+    "HTTP://X.ORG",
+    "www.NIH.gov",
+    "github.com/NASA/API",
+    "10.1109/TPAMI.2020",
+    "doi:10.1/AB",
+    "JD@MIT.EDU",
+    "README.md",
+  )
+  expect shown("CPU ({address}) GPU") == "CPU (#) GPU"
+  expect shown("[{address}](API) GPU") == " # GPU"
+}
+
+test "prose that's a little like an address is kept" {
+  prose = each("CPU/GPU", "the CPU.The GPU", "mAP@0.5 mAP@IoU", "10.5/CPU", "e.g. CPU:GPU")
+  expect shown(prose) == prose
+}
+
+test "citations and footnote marks are left out" {
+  expect shown("a" + each("[1, 2–4]", "[^NB]", "[@ABC20; @DE, p. 3]", "^1,2^", "[1](API)") + "b")
+    == "a b"
+  expect shown("by @ABC20.") == "by  ."
 }

@@ -6,6 +6,9 @@ pub const letters = ascii_set_where(c => c is 'a'..='z' | 'A'..='Z')
 pub const letters_and_digits = ascii_set_where(c => c is 'a'..='z' | 'A'..='Z' | '0'..='9')
 const tag_name_bytes = ascii_set_where(c => c is 'a'..='z' | 'A'..='Z' | '0'..='9' | '-')
 
+const citation_numbers = ascii_set("0123456789,;- ")
+const citation_key = ascii_set_where(c => c is 'a'..='z' | 'A'..='Z' | '0'..='9' | '_' | '-' | ':')
+
 pub data Tag { name: Text, is_closing: Bool, size: Size }
 
 // A code span ends at the next run of just as many backticks.
@@ -30,10 +33,8 @@ pub fn formula_size(text: [u8]) -> Size? {
     or text.get(formula.size + 2) is some('0'..='9')
 
   // A dollar sign in code or in an address doesn't close a formula.
-  if is_money or formula.has('`') or formula.contains("](") or formula.contains("://") {
-    return none
-  }
-
+  reaches_into_markup = ["`", "<code", "](", "://"].any(markup => formula.contains(markup))
+  if is_money or reaches_into_markup { return none }
   formula.size + 2
 }
 
@@ -50,6 +51,21 @@ pub fn enclosed_size(text: [u8], open: u8, close: u8) -> Size? {
   if text.first() != open { return none }
   end = 1 + try text[1..].find_where(byte => byte == open or byte == close)
   if text[end] == close { end + 1 } else { none }
+}
+
+// Measures a citation or a footnote's mark, such as "[1, 2]", "^3^", "[^a]", "[@ABC20]" or
+// "@ABC20".
+pub fn citation_size(text: [u8]) -> Size? {
+  if text[0] == '@' { return text.skip(1, citation_key) }
+
+  size = try if text[0] == '^' {
+    enclosed_size(text, '^', '^')
+  } else {
+    enclosed_size(text, '[', ']')
+  }
+
+  is_numbers = text[1..size - 1].replace("–", "-").trim_chars(citation_numbers).is_empty()
+  if is_numbers or text.starts_with("[^") or text.starts_with("[@") { size } else { none }
 }
 
 // Measures a character reference, such as "&amp;" or "&#8217;".

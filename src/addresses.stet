@@ -1,0 +1,106 @@
+// Measures link addresses. As in inline_syntax, the text begins where the address might.
+import ./inline_syntax { letters }
+
+// What a scheme, a host, a mailbox or a file's name is made of.
+const name_bytes =
+  ascii_set_where(c => c is 'a'..='z' | 'A'..='Z' | '0'..='9' | '.' | '_' | '+' | '-' | '%')
+
+// CommonMark lets a reader set this limit, which saves rescanning a text full of "(".
+const max_nesting = 32
+
+// Measures the `(address "title")` after a link's text. Unlike CommonMark, it allows spaces in the
+// address, since file names often have them.
+pub fn destination_size(text: [u8]) -> Size? {
+  if text.first() != '(' { return none }
+  var depth = 0, at = 0
+  while text.get(at) is some(byte) and depth <= max_nesting {
+    match byte {
+      '\\' => at += 1
+      '(' => depth += 1
+      ')' if depth == 1 => return at + 1
+      ')' => depth -= 1
+      '<' => at += (inline_syntax.enclosed_size(text[at..], '<', '>') else 1) - 1
+      '"' | '\'' if text[at - 1].is_space() => at += (title_size(text[at..]) else 1) - 1
+      else => {}
+    }
+
+    at += 1
+  }
+
+  none
+}
+
+fn title_size(text: [u8]) -> Size? {
+  var at = 1
+  while text.get(at) is some(byte) {
+    if byte == text[0] { return at + 1 }
+    at += if byte == '\\' { 2 } else { 1 }
+  }
+
+  none
+}
+
+// Measures "<https://example.org>" or "<ann@example.org>".
+pub fn autolink_size(text: [u8]) -> Size? {
+  size = try inline_syntax.enclosed_size(text, '<', '>')
+  name_end = text.skip(1, name_bytes)
+  if name_end > 2 and text[name_end] is ':' | '@' and not text[..size].has(' ') {
+    size
+  } else {
+    none
+  }
+}
+
+// Measures the run of bytes that has to be looked at to tell whether an address begins here.
+pub fn name_size(text: [u8]) -> Size { text.skip(0, name_bytes) }
+
+// Measures an address that has no markup: a URL, a DOI, an e-mail address, a host or a file's name.
+pub fn bare_size(text: [u8]) -> Size? {
+  name = text[..name_size(text)]
+  rest = text[name.size..]
+  if rest.starts_with("@") and is_mail_host(rest[1..1 + name_size(rest[1..])]) {
+    return name.size + 1 + name_size(rest[1..])
+  }
+
+  is_url = rest.starts_with("://") or name.starts_with_no_case_ascii("www.")
+  has_scheme =
+    rest.starts_with(":") and name.lower_ascii().utf8() is some("doi" | "arxiv" | "mailto" | "urn")
+  is_doi = name.starts_with("10.") and name.size >= "10.1000".size and rest.starts_with("/")
+  if is_url or has_scheme or is_doi { return url_size(text) }
+
+  host = name.trim_end_chars(ascii_set("._"))
+  if not has_suffix(host) { return none }
+  if rest.get(0) is some('/' | '#' | '?')
+      or rest.starts_with(":") and rest.get(1) is some('0'..='9') {
+    url_size(text)
+  } else {
+    host.size
+  }
+}
+
+fn is_mail_host(name: [u8]) -> Bool {
+  name.get(0) is some(first) and letters.has(first) and name.trim_end_chars(".").has('.')
+}
+
+// Returns whether the name ends as "example.org" and "README.md" do.
+fn has_suffix(name: [u8]) -> Bool {
+  name.cut_last('.') is (_, some(suffix))
+    and suffix.size >= 2
+    and suffix.all(byte => byte is 'a'..='z')
+}
+
+// A URL runs to the next space, or to a bracket that it didn't open.
+fn url_size(text: [u8]) -> Size {
+  var depth = 0
+  for at, byte in text {
+    match byte {
+      ' ' | '\n' | '<' | '>' | '"' | '`' | '|' => return at
+      '(' | '[' => depth += 1
+      ')' | ']' if depth == 0 => return at
+      ')' | ']' => depth -= 1
+      else => {}
+    }
+  }
+
+  text.size
+}
