@@ -29,3 +29,17 @@ test "findings come in the order of their lines" {
     "3: main text: ML is defined but never used again",
   ]
 }
+
+test "the abstract and the main text each need their own definitions" {
+  expect check(
+    "# Abstract\nMachine learning (ML) and AI\n# Body\nML and artificial intelligence (AI)"
+  )
+    == [
+      "2: abstract: ML is defined but never used again",
+      "2: abstract: AI is used but only defined in another section",
+      "4: main text: ML is used but only defined in another section",
+      "4: main text: AI is defined but never used again",
+    ]
+  expect check("# Abstract\nMachine learning (ML), ML\n# Body\nMaximum likelihood (ML), ML")
+    .is_empty()
+}
