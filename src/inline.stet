@@ -10,14 +10,30 @@ const placeholder = "\u{fffc}"
 
 const escapable = ascii_set_where(c => c is '!'..='/' | ':'..='@' | '['..='`' | '{'..='~')
 
-pub data Rendered { text: Text }
+pub data Rendered { text: Text, descriptions: List<Description> }
 
-type Renderer { source: Str, at: Size = 0, prose: Text = "", no_address_before: Size = 0 }
+// An image's text or an HTML caption, which is taken out of the prose around it.
+pub data Description { lines_before: Size, text: Text }
+
+type Enclosure = link | image | html_caption
+
+// Where an enclosure that hasn't closed yet begins in the prose.
+data Opening { enclosure: Enclosure, start: Size, lines_before: Size }
+
+type Renderer {
+  source: Str,
+  at: Size = 0,
+  prose: Text = "",
+  line_breaks: Size = 0,
+  openings: List<Opening> = [],
+  descriptions: List<Description> = [],
+  no_address_before: Size = 0,  // This saves measuring "a.b.c" again from each of its words.
+}
 
 pub fn render(source: Str) -> Rendered {
   var renderer = Renderer { source }
   while renderer.at < source.size { renderer.step() }
-  Rendered { text: take renderer.prose }
+  Rendered { text: take renderer.prose, descriptions: take renderer.descriptions }
 }
 
 fn Renderer.rest(self) -> Str { @source[@at..] }
@@ -27,6 +43,7 @@ fn Renderer.replace(edit self, size: Size, shown: Str) {
   line_breaks = @rest()[..size].count("\n")
   @prose += shown
   for _ in 0..line_breaks { @prose.push('\n') }
+  @line_breaks += line_breaks
   @at += size
 }
 
@@ -53,13 +70,14 @@ fn Renderer.step(edit self) {
     } else {
       @keep(run_length(rest, '`'))
     }
+    '\n' => @replace(1, "")
     '$' => @hide(syntax.formula_size(rest))
     '\\' => @backslash(rest)
     '&' => @entity(rest)
     '<' => @angle_bracket(rest)
     '*' | '_' | '~' => @emphasis(rest)
     '{' if rest.get(1) is some('#' | '.') => @hide(syntax.braces_size(rest))
-    '!' if rest.starts_with("![") => @replace(2, " ")
+    '!' if rest.starts_with("![") => @open(:image, 2)
     '[' => @open_bracket(rest)
     ']' => @close_bracket(rest)
     '^' | '@'
@@ -81,11 +99,39 @@ fn Renderer.word(edit self, rest: Str) {
 
 // A link's text is read as prose, and its brackets are dropped.
 fn Renderer.open_bracket(edit self, rest: Str) {
-  size = syntax.citation_size(rest) else return @replace(1, " ")
+  size = syntax.citation_size(rest) else return @open(:link, 1)
   @replace(size + target_size(rest[size..]), " ")
 }
 
-fn Renderer.close_bracket(edit self, rest: Str) { @replace(1 + target_size(rest[1..]), "") }
+fn Renderer.close_bracket(edit self, rest: Str) {
+  if @openings.last()?.enclosure is some(:link | :image) { @close() }
+  @replace(1 + target_size(rest[1..]), "")
+}
+
+fn Renderer.close_html_caption(edit self, tag_size: Size) {
+  while @openings.last()?.enclosure is some(:link | :image) { _ = @openings.pop() }
+  @close()
+  @replace(tag_size, " ")
+}
+
+fn Renderer.open(edit self, enclosure: Enclosure, marker_size: Size) {
+  @replace(marker_size, " ")
+  @openings.push(Opening { enclosure, start: @prose.size, lines_before: @line_breaks })
+}
+
+// Closes the innermost opening, if there is one.
+fn Renderer.close(edit self) {
+  opening = @openings.pop() else return
+  if opening.enclosure is :link { return }
+
+  @descriptions.push(Description {
+    lines_before: opening.lines_before,
+    text: @prose[opening.start..],
+  })
+
+  @prose.truncate(opening.start)
+  for _ in opening.lines_before..@line_breaks { @prose.push('\n') }
+}
 
 // Measures what follows a link's text: its address or its label, and then any attributes.
 fn target_size(text: [u8]) -> Size {
@@ -137,6 +183,8 @@ fn Renderer.angle_bracket(edit self, rest: Str) {
 
     // A superscript is nearly always a citation.
     "sup" if not tag.is_closing => @replace(syntax.size_through(rest, "</sup>"), " ")
+    "figcaption" | "caption" if tag.is_closing => @close_html_caption(tag.size)
+    "figcaption" | "caption" => @open(:html_caption, tag.size)
     "a" | "abbr" | "b" | "em" | "i" | "span" | "strong" | "u" => @replace(tag.size, "")
     else => @replace(tag.size, " ")
   }

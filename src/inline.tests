@@ -48,7 +48,6 @@ test "a link leaves only its text" {
     "",
   )
   expect shown("a[CPU]{target}s") == "a CPUs"
-  expect shown("[![CPU](API)](API)") == "  CPU"
   expect shown("[`x]` CPU](API\n'GPU') a") == " # CPU\n a"
 }
 
@@ -78,4 +77,14 @@ test "citations and footnote marks are left out" {
   expect shown("a" + each("[1, 2–4]", "[^NB]", "[@ABC20; @DE, p. 3]", "^1,2^", "[1](API)") + "b")
     == "a b"
   expect shown("by @ABC20.") == "by  ."
+}
+
+test "an image's text and an HTML caption are taken out of the prose" {
+  expect render("a\n![b\n[c](API) `x`](API) d") == Rendered {
+    text: "a\n \n d",
+    descriptions: [Description { lines_before: 1, text: "b\n c {placeholder}" }],
+  }
+
+  expect render(each("[![CPU](API)](API)", "<figcaption>CPU</figcaption>"))
+    == Rendered { text: "  ", descriptions: [Description { lines_before: 0, text: "CPU" }] }
 }

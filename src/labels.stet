@@ -32,3 +32,57 @@ pub fn run_in_title(markdown: Str) -> Title {
 
   if is_set_off { title(text[..end]) } else { :other }
 }
+
+pub type Exhibit = figure | table
+
+// The start of a caption, such as "Supplementary Fig. 2".
+pub data CaptionLabel { exhibit: Exhibit, text: Text, is_numbered: Bool }
+
+const qualifiers: List<Text> = [
+  "supplementary ", "supplemental ", "supporting ", "extended data ", "appendix ",
+]
+
+const nouns: List<(Text, Exhibit)> = [
+  ("figure", :figure),
+  ("fig.", :figure),
+  ("fig", :figure),
+  ("table", :table),
+  ("tab.", :table),
+]
+
+const number_bytes = ascii_set_where(c => c is 'a'..='z' | 'A'..='Z' | '0'..='9' | '.')
+
+// Returns the label that begins "Figure 1. Speed" or "Table 2 Costs", but not "Figure 1 shows".
+pub fn caption_label(prose: Str) -> CaptionLabel? {
+  noun_start = qualifiers.first_where(word => prose.starts_with_no_case_ascii(word))?.size else 0
+  (noun, exhibit) =
+    try nouns.first_where(pair => prose[noun_start..].starts_with_no_case_ascii(pair.0))
+  noun_end = noun_start + noun.size
+  if prose[noun_end..].starts_with(":") {
+    return CaptionLabel { exhibit, text: prose[..noun_end], is_numbered: false }
+  }
+
+  rest = prose[noun_end..].trim_start_chars(" ").trim_prefix("\u{a0}")
+  number = rest[..rest.skip(0, number_bytes)].trim_end_chars(".")
+  is_spaced = noun_end + rest.size < prose.size
+  if not is_exhibit_number(number) or not (is_spaced or number[0].is_digit()) { return none }
+  if not sets_label_off(rest[number.size..]) { return none }
+  CaptionLabel { exhibit, text: prose[..prose.size - rest.size + number.size], is_numbered: true }
+}
+
+// Accepts "2", "S1", "3.2b", "IV" and "A".
+fn is_exhibit_number(number: Str) -> Bool {
+  number.bytes.any(byte => byte.is_digit())
+    or number.bytes is ['A'..='Z']
+    or not number.is_empty() and number.trim_chars(ascii_set("IVX")).is_empty()
+}
+
+// Returns whether what follows a label is a title, and not the rest of a sentence.
+fn sets_label_off(after: Str) -> Bool {
+  // "Figure 1-3" and "Figure 1A–C" are ranges.
+  range_end = after.strip_prefix("-") else after.strip_prefix("–") else ""
+  if range_end.skip(0, number_bytes) > 0 and range_end.skip(0, letters) <= 1 { return false }
+
+  (first, _) = after.trim_start().decode_char(0) else return true
+  first is '.' | ':' | '|' | '-' | '–' | '—' or unicode.is_upper(first)
+}

@@ -43,3 +43,11 @@ test "the abstract and the main text each need their own definitions" {
   expect check("# Abstract\nMachine learning (ML), ML\n# Body\nMaximum likelihood (ML), ML")
     .is_empty()
 }
+
+test "each caption needs its own definitions" {
+  expect check("Figure 1. Machine learning (ML), ML\n\nFigure 2. ML\n\nML\n\n![a\nML](x)") == [
+    "3: Figure 2: ML is used but only defined in another section",
+    "5: main text: ML is used but only defined in another section",
+    "8: caption on line 7: ML is used but only defined in another section",
+  ]
+}

@@ -1,92 +1,58 @@
 // Divides a manuscript into the sections that are read on their own.
-import ./blocks { Block, Kind }
-import ./inline
-import ./labels { Title }
-
-// A line that's all bold serves as a heading below Markdown's six.
-const bold_heading_level = 7
+import ./blocks { Block }
+import ./labels { Exhibit, Title }
+import ./parts { Part }
 
 // A run of prose, whose text has a line break wherever the manuscript does.
 pub data Passage { line: Int, text: Text }
 
 pub data Section { title: Text, passages: List<Passage> }
 
-type Home = main | abstract | unchecked
-
-// A block with its markup gone, and the section that it belongs to.
-type Part { kind: Kind, line: Int, text: Text, title: Title, home: Home = :main }
+// The section that a part belongs to. A caption is known by the index of the part that begins it.
+type Home = main | abstract | caption(Int) | unchecked
 
 pub fn split(document: [Block]) -> List<Section> {
-  var parts = document.flat_map(parts_of)
-  place_titled_parts(edit parts)
+  all = document.flat_map(parts.of_block)
+  var homes = homes_by_title(all)
+  place_captions(all, edit homes)
+  place_exhibits(all, edit homes, :figure)
+  place_exhibits(all, edit homes, :table)
 
-  var main = List<Passage>(), abstract = List<Passage>()
-  for part in parts {
-    match part.home {
-      :main => main.push(part.passage())
-      :abstract => abstract.push(part.passage())
-      :unchecked => {}
+  var sections = Map<Home, Section>()
+  for at, home in homes {
+    title = match home {
+      :main => "main text"
+      :abstract => "abstract"
+      :caption(first) => caption_title(all[first])
+      :unchecked => continue
     }
+
+    // A caption is read first, even if it's printed under its table.
+    edit passages = sections.get_or_insert(home, Section { title, passages: [] }).passages
+    passages.insert(if home == :caption(at) { 0 } else { passages.size }, Passage {
+      line: all[at].line,
+      text: all[at].text,
+    })
   }
 
-  [
-    Section { title: "main text", passages: main },
-    Section { title: "abstract", passages: abstract },
-  ]
+  sections.values()
 }
 
-fn parts_of(block: Block) -> List<Part> {
-  match block.kind {
-    :front_matter => if front_matter_abstract(block) is some(abstract) {
-      [Part(abstract)]
-    } else {
-      []
-    }
-    :paragraph if is_bold_line(block.text) => [
-      Part(Block { ..block, kind: :heading(bold_heading_level) }),
-    ]
-    :paragraph | :footnote | :heading(_) | :table | :rule | :code => [Part(block)]
+fn caption_title(caption: Part) -> Text {
+  if caption.label is some(label) and label.is_numbered {
+    label.text
+  } else {
+    "caption on line {caption.line}"
   }
 }
 
-fn Part.new(block: Block) -> Part {
-  text = inline.render(block.text).text
-  title = match block.kind {
-    :heading(_) => labels.title(text)
-    :paragraph => labels.run_in_title(block.text)
-    :footnote | :table | :rule | :code | :front_matter => Title.other
-  }
-
-  Part { kind: block.kind, line: block.line, text, title }
-}
-
-fn Part.passage(self) -> Passage { Passage { line: @line, text: @text } }
-
-fn is_bold_line(markdown: Str) -> Bool {
-  inside = markdown.strip_prefix("**")?.strip_suffix("**") else return false
-  not inside.has('\n') and not inside.contains("**")
-}
-
-// Returns YAML's "abstract:" and the lines under it, which read as a paragraph with that title.
-fn front_matter_abstract(front_matter: Block) -> Block? {
-  lines = front_matter.text.lines()
-  start = try lines.find_where(line => line.starts_with_no_case_ascii("abstract:"))
-  rest = lines[start + 1..]
-  size =
-    1 + (rest.find_where(line => not line.is_blank() and not line[0].is_space()) else rest.size)
-  Block {
-    kind: :paragraph,
-    line: front_matter.line + start,
-    text: lines[start..start + size].join("\n"),
-  }
-}
-
-// Marks the parts of the abstract, and those of lists such as the references.
-fn place_titled_parts(edit parts: [Part]) {
-  var at = 0
-  while at < parts.size {
-    rest = parts[at + 1..]
-    (home, size) = match (parts[at].title, parts[at].kind) {
+// Finds the abstract, and lists such as the references.
+fn homes_by_title(all: [Part]) -> List<Home> {
+  var homes = List<Home>()
+  while homes.size < all.size {
+    at = homes.size
+    rest = all[at + 1..]
+    (home, size) = match (all[at].title, all[at].kind) {
       (:abstract, :heading(level)) => (Home.abstract, abstract_size(rest, level))
       (:abstract, _) => (Home.abstract, 0)
       (:unchecked, :heading(_)) => (Home.unchecked, size_before_heading(rest))
@@ -94,13 +60,13 @@ fn place_titled_parts(edit parts: [Part]) {
       (:introduction | :other, _) => (Home.main, 0)
     }
 
-    for edit part in parts[at..at + 1 + size] {
-      // Footnotes are often kept at the end, under the references.
-      if part.kind is not :footnote or home is not :unchecked { part.home = home }
+    // Footnotes are often kept at the end, under the references.
+    for part in all[at..at + 1 + size] {
+      homes.push(if part.kind is :footnote and home is :unchecked { :main } else { home })
     }
-
-    at += 1 + size
   }
+
+  homes
 }
 
 fn size_before_heading(parts: [Part]) -> Size {
@@ -120,4 +86,67 @@ fn abstract_size(rest: [Part], level: Int) -> Size {
   }
 
   end else rest.size
+}
+
+// Gives each caption a section, wherever it stands. One that's a heading takes what's under it.
+fn place_captions(all: [Part], edit homes: [Home]) {
+  var heading_caption: Int? = none
+  for at, part in all {
+    is_caption = caption_of(all, at) is not none
+    if is_caption or part.kind is :heading(_) | :rule {
+      is_heading = part.kind is :heading(level) and level < parts.bold_heading_level
+      heading_caption = if is_caption and is_heading { at } else { none }
+    }
+
+    if heading_caption is some(first) and part.kind is not :footnote {
+      homes[at] = :caption(first)
+    } else if is_caption or part.kind is :picture {
+      homes[at] = :caption(at)
+    }
+  }
+}
+
+// Returns what this part is a caption of, if it's marked as one.
+fn caption_of(all: [Part], at: Int) -> Exhibit? {
+  if all[at].label is some(label) { return label.exhibit }
+
+  // Pandoc's table captions begin with a bare colon.
+  is_by_table = [at - 1, at + 1].any(other => all.get(other)?.kind is some(:table))
+  if is_by_table and all[at].kind is :paragraph and all[at].text.starts_with(": ") {
+    :table
+  } else {
+    none
+  }
+}
+
+// Moves each picture or table into the caption just above it, or else the one just below. A caption
+// takes only one, which pairs them correctly whichever side an author puts captions on.
+fn place_exhibits(all: [Part], edit homes: [Home], exhibit: Exhibit) {
+  kind: parts.Kind = match exhibit {
+    :figure => :picture
+    :table => :table
+  }
+
+  // The pictures in a table's cells don't come between it and its caption.
+  var order = List<Int>()
+  for at, part in all {
+    if exhibit is :figure or part.kind is not :picture { order.push(at) }
+  }
+
+  var taken = Set<Int>()
+  for position, at in order {
+    if all[at].kind != kind { continue }
+    neighbors = [position - 1, position + 1].filter_map(other => order.get(other))
+    caption = neighbors.first_where(other => {
+      not taken.has(other) and caption_of(all, other) == exhibit and can_take(all[other], all[at])
+    }) else continue
+
+    homes[at] = :caption(caption)
+    taken.add(caption)
+  }
+}
+
+// A picture that has a label stays apart from a caption with a different one.
+fn can_take(caption: Part, exhibit: Part) -> Bool {
+  caption.kind is not :picture and (exhibit.label is none or exhibit.label == caption.label)
 }

@@ -28,28 +28,69 @@ test "an abstract runs from its heading to the next" {
 test "a structured abstract keeps its subheadings" {
   lead = each("", "lead\n")
   expect outline("## Abstract\n{lead}### Aims\nA\n### Results\nB\n## Introduction\nC")
-    == "main text: C; abstract: A B"
-  expect outline("## Abstract\n### Introduction\nA\n## Methods\nC") == "main text: C; abstract: A"
+    == "abstract: A B; main text: C"
+  expect outline("## Abstract\n### Introduction\nA\n## Methods\nC") == "abstract: A; main text: C"
 }
 
 test "an abstract with a higher heading doesn't swallow the paper" {
   expect outline("# Abstract\nA\n## Introduction\nB\n# Appendix\nC")
-    == "main text: B C; abstract: A"
+    == "abstract: A; main text: B C"
 }
 
 test "a paragraph that begins with the word is an abstract" {
   label = each("Abstract: ", "**Abstract.** ", "**Abstract** ", "*Abstract*—", "> ABSTRACT\n")
-  expect outline("{label}A\nB\n\nC") == "main text: C; abstract: A B"
+  expect outline("{label}A\nB\n\nC") == "abstract: A B; main text: C"
   expect outline("Abstract *syntax* A\n\n## Abstract types\nB") == "main text: A B"
 }
 
 test "only the abstract is read from front matter" {
   expect outline("---\ntitle: T\nabstract: |\n  A\n\n  B\nauthor: J\n---\nC")
-    == "main text: C; abstract: A B"
+    == "abstract: A B; main text: C"
 }
 
 test "references, keywords and lists of abbreviations aren't checked" {
   heading = each("References", "VII. BIBLIOGRAPHY", "Abbreviations")
   expect outline("A\n\nKeywords: K\n\n## {heading}\n1. J\n\n[^1]: B\n\n### Appendix\nC")
     == "main text: A B C"
+}
+
+test "each caption is a section, wherever it stands" {
+  expect outline(
+    "# Abstract\nA\n\n*Fig. 1: B*\n\nC\n# References\nJ\n\n**Table I.** D\n# End\nFigure 1 shows E"
+  ) == "abstract: A C; Fig. 1: B; Table I: D; main text: E"
+}
+
+test "captions on neighboring lines are told apart" {
+  expect outline("A.\nFigure 1. B.\nFigure 2. C, as in\nFigure 1. D")
+    == "main text: A; Figure 1: B; Figure 2: C D"
+}
+
+test "an image's text or an HTML caption is a caption" {
+  expect outline("A ![B](x) C\n\n![Figure 2: D](y)\n\n<figure>\n<figcaption>E</figcaption>")
+    == "main text: A C; caption on line 1: B; Figure 2: D; caption on line 6: E"
+}
+
+test "a picture is read after its caption" {
+  gap = each("\n", "\n\n")
+  expect outline("![A](x){gap}Figure 1. B\n\n![C](x){gap}Figure 2. D")
+    == "Figure 1: B A; Figure 2: D C"
+  expect outline("Figure 1. B{gap}![A](x)\n\nFigure 2. D{gap}![C](x)")
+    == "Figure 1: B A; Figure 2: D C"
+  expect outline("![Figure 1: A](x){gap}Figure 1. B") == "Figure 1: B A"
+  expect outline("![Figure 1: A](x){gap}Figure 2. B") == "Figure 1: A; Figure 2: B"
+}
+
+test "a table is read after its caption, and is main text if it has none" {
+  first = "| A |\n|-|\n| ![](x) B |"
+  second = "| C |\n|-|"
+  expect outline("{first}\n\nTable 1. X\n\n{second}\nTable 2. Y") == "Table 1: X A B; Table 2: Y C"
+  expect outline("Table 1. X\n{first}\n\nTable 2. Y\n\n{second}") == "Table 1: X A B; Table 2: Y C"
+  expect outline("{second}\n\n" + each(": X", "Table: X")) == "caption on line 4: X C"
+  expect outline("{second}\n\nFigure 1. X\n\n: Y") == "main text: C Y; Figure 1: X"
+}
+
+test "a caption that's a heading takes the text under it" {
+  expect outline("### Figure 1: A\nB\n\n![C](x)\n\nD\n### Next\nE")
+    == "Figure 1: A B C D; main text: E"
+  expect outline("**Figure 1: A**\n\nB") == "Figure 1: A; main text: B"
 }

@@ -1,0 +1,49 @@
+test "a caption's label is set off from its title" {
+  label = each(
+    "Figure 1",
+    "Fig. 2b",
+    "FIG.3",
+    "Table IV",
+    "Table\u{a0}S1",
+    "Extended Data Figure 3.2",
+    "Table A",
+  )
+  after = each(
+    "",
+    ". Speed",
+    ": the speed",
+    " | Speed",
+    "—speed",
+    " - speed",
+    "–Speed",
+    " Speed",
+    "\nSpeed",
+  )
+  expect caption_label(label + after)?.text == label
+}
+
+test "a label says what it's for" {
+  expect caption_label("Table: Costs")
+    == CaptionLabel { exhibit: :table, text: "Table", is_numbered: false }
+  expect caption_label("Fig 1.")
+    == CaptionLabel { exhibit: :figure, text: "Fig 1", is_numbered: true }
+}
+
+test "a sentence about a figure isn't a caption" {
+  expect caption_label(
+    each(
+      "Figure 1 shows",
+      "Figure 1.2\nshows",
+      "Figure 1, above",
+      "Figure 1 (left) shows",
+      "Figure 1A–C show",
+      "Table 1-3 list",
+      "Figures 1 and 2",
+      "Figure Legends",
+      "Table salt. It",
+      "Table",
+      "FIGS",
+      "",
+    )
+  ) is none
+}

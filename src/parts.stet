@@ -1,0 +1,98 @@
+// Turns blocks into the parts that sections are made of. A part has no markup, and is never split
+// between two sections.
+import ./blocks { Block }
+import ./inline
+import ./labels { CaptionLabel, Title }
+
+// A line that's all bold serves as a heading below Markdown's six.
+pub const bold_heading_level = 7
+
+// A picture's text is its description.
+pub type Kind = paragraph | footnote | heading(level: Int) | table | picture | rule | code
+
+pub data Part {
+  kind: Kind,
+  line: Int,
+  text: Text = "",  // This leaves out the label.
+  title: Title = :other,
+  label: CaptionLabel? = none,
+}
+
+// Returns the block's parts in the order of their lines.
+pub fn of_block(block: Block) -> List<Part> {
+  rendered = inline.render(block.text)
+  line = block.line
+  text = rendered.text
+  var parts: List<Part> = match block.kind {
+    :front_matter => return if front_matter_abstract(block) is some(abstract) {
+      of_block(abstract)
+    } else {
+      []
+    }
+    :heading(level) => [heading(level, line, text)]
+    :paragraph if is_bold_line(block.text) => [heading(bold_heading_level, line, text)]
+    :paragraph => paragraphs(line, text, labels.run_in_title(block.text))
+    :footnote => [Part { kind: :footnote, line, text }]
+    :table => [Part { kind: :table, line, text }]
+    :rule => [Part { kind: :rule, line }]
+    :code => [Part { kind: :code, line }]
+  }
+
+  for description in rendered.descriptions {
+    parts.push(labeled(:picture, line + description.lines_before, description.text))
+  }
+
+  parts.sort_by_int(part => part.line)
+  parts
+}
+
+fn heading(level: Int, line: Int, text: Str) -> Part {
+  Part { ..labeled(:heading(level), line, text), title: labels.title(text) }
+}
+
+// Makes a part that may begin with a caption's label.
+fn labeled(kind: Kind, line: Int, text: Str) -> Part {
+  prose = text.trim_start()
+  label = labels.caption_label(prose)
+  skipped_lines = text[..text.size - prose.size].count("\n")
+  Part { kind, line: line + skipped_lines, text: prose[(label?.text.size else 0)..], label }
+}
+
+// Splits a paragraph before each caption that begins a line after a full stop or a picture.
+fn paragraphs(first_line: Int, text: Str, title: Title) -> List<Part> {
+  var parts = List<Part>(), start = 0, start_line = first_line, end = 0
+  for index, line in text.split_inclusive('\n') {
+    end += line.size
+    is_break = line.is_blank() or line.trim_end().ends_with(".")
+    if end == text.size
+        or is_break and labels.caption_label(text[end..].trim_start_chars(" ")) is not none {
+      if not text[start..end].is_blank() {
+        parts.push(Part { ..labeled(:paragraph, start_line, text[start..end]), title })
+      }
+
+      start = end
+      start_line = first_line + index + 1
+    }
+  }
+
+  parts
+}
+
+fn is_bold_line(markdown: Str) -> Bool {
+  inside = markdown.strip_prefix("**")?.strip_suffix("**") else return false
+  not inside.has('\n') and not inside.contains("**")
+}
+
+// Returns YAML's "abstract:" and the lines under it, which read as a paragraph with that title.
+fn front_matter_abstract(front_matter: Block) -> Block? {
+  lines = front_matter.text.lines()
+  start = try lines.find_where(line => line.starts_with_no_case_ascii("abstract:"))
+  rest = lines[start + 1..]
+  size =
+    1 + (rest.find_where(line => not line.is_blank() and not line[0].is_space()) else rest.size)
+  Block {
+    kind: :paragraph,
+    line: front_matter.line + start,
+    text: lines[start..start + size].join("\n"),
+  }
+}
