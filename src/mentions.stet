@@ -1,4 +1,5 @@
 // Lists the definitions and uses of abbreviations in a section's prose.
+import ./common
 import ./definitions
 import ./faults { Mention }
 import ./short_forms { base_name }
@@ -16,15 +17,16 @@ pub fn defined_names(words: Words) -> List<Text> {
   names
 }
 
-// Returns the mentions in reading order.
-pub fn find(words: Words, vocabulary: Vocabulary) -> List<Mention> {
+// Returns the mentions in reading order. In a heading that's set in capitals, every word looks like
+// an abbreviation, so only those that are defined count.
+pub fn find(words: Words, vocabulary: Vocabulary, is_in_capitals: Bool = false) -> List<Mention> {
   var mentions = List<Mention>(), at = 0
   while at < words.count() {
     line = words.line(at)
     if definitions.at_word(words, at) is some(definition) {
       mentions.push(Mention { name: definition.name, line, term: definition.term })
       at = definition.end
-    } else if use_end(words, at, vocabulary) is some(end) {
+    } else if use_end(words, at, vocabulary, is_in_capitals) is some(end) {
       mentions.push(Mention { name: base_name(words.span(at, end)), line })
       at = end
     } else {
@@ -36,7 +38,7 @@ pub fn find(words: Words, vocabulary: Vocabulary) -> List<Mention> {
 }
 
 // If an abbreviation begins at this word, returns the index of the word after it.
-fn use_end(words: Words, at: Int, vocabulary: Vocabulary) -> Int? {
+fn use_end(words: Words, at: Int, vocabulary: Vocabulary, is_in_capitals: Bool) -> Int? {
   compound_end = definitions.compound_end(words, at)
   if longest(words, at, compound_end, vocabulary.defined_here) is some(end) { return end }
 
@@ -48,7 +50,8 @@ fn use_end(words: Words, at: Int, vocabulary: Vocabulary) -> Int? {
     limit += 1
   }
 
-  longest(words, at, limit, vocabulary.defined_anywhere) else end_by_looks(words, at, limit)
+  if longest(words, at, limit, vocabulary.defined_anywhere) is some(end) { return end }
+  if is_in_capitals { none } else { end_by_looks(words, at, limit) }
 }
 
 // Returns the end of the longest of these names that begins at this word.
@@ -73,5 +76,9 @@ fn end_by_looks(words: Words, at: Int, limit: Int) -> Int? {
   end
 }
 
-fn needs_definition(word: Str) -> Bool { short_forms.looks_like_abbreviation(base_name(word)) }
+fn needs_definition(word: Str) -> Bool {
+  name = base_name(word)
+  short_forms.looks_like_abbreviation(name) and not common.has(name)
+}
+
 fn is_number(word: Str) -> Bool { base_name(word).parse_digits(10) is not none }

@@ -14,7 +14,7 @@ test "definitions and uses come in reading order, by their base names" {
 }
 
 test "an abbreviation inside a term is a use" {
-  expect names_in("messenger RNA (mRNA)") == "RNA mRNA="
+  expect names_in("quantitative PCR (qPCR)") == "PCR qPCR="
 }
 
 test "an abbreviation is found inside a compound" {
@@ -40,4 +40,13 @@ test "a name that doesn't look like an abbreviation counts once it's defined som
 test "another section's definition doesn't hide a use of this section's" {
   expect names_in("polymerase chain reaction (PCR) and RT-PCR", elsewhere: ["RT-PCR"])
     == "PCR= RT PCR"
+}
+
+test "common words in capitals need no definition" {
+  expect names_in("In the USA, phase III and XXIV, DNA's 16GB at 2 GHz OR 5 PM") == ""
+  expect names_in("DNA-PK, MCI and XIIV") == "PK MCI XIIV"
+}
+
+test "a common word is checked once it's defined" {
+  expect names_in("OR, the odds ratio (OR), IV", elsewhere: ["IV"]) == "OR OR= IV"
 }

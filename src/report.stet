@@ -15,9 +15,12 @@ pub fn findings(manuscript: [Section]) -> List<Finding> {
   var found = List<Finding>()
   for index, section in manuscript {
     vocabulary.defined_here = Set.of(defined[index])
-    for verdict in faults.check_section(
-      prose[index].flat_map(words => mentions.find(words, vocabulary))
-    ) {
+    var in_section = List<Mention>()
+    for at, passage in section.passages {
+      in_section += mentions.find(prose[index][at], vocabulary, passage.is_heading_in_capitals)
+    }
+
+    for verdict in faults.check_section(in_section) {
       for (line, message) in messages(verdict, vocabulary.defined_anywhere.has(verdict.name)) {
         found.push(Finding { line, section: section.title, message })
       }

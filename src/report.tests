@@ -51,3 +51,8 @@ test "each caption needs its own definitions" {
     "8: caption on line 7: ML is used but only defined in another section",
   ]
 }
+
+test "a heading in capitals only uses what's defined" {
+  expect check("# DATA AND METHODS\nMachine learning (ML)\n# ML RESULTS\n# The GPU")
+    == ["4: main text: GPU is used but never defined"]
+}

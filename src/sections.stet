@@ -1,10 +1,11 @@
 // Divides a manuscript into the sections that are read on their own.
+import unicode
 import ./blocks { Block }
 import ./labels { Exhibit, Title }
 import ./parts { Part }
 
 // A run of prose, whose text has a line break wherever the manuscript does.
-pub data Passage { line: Int, text: Text }
+pub data Passage { line: Int, text: Text, is_heading_in_capitals: Bool }
 
 pub data Section { title: Text, passages: List<Passage> }
 
@@ -29,13 +30,16 @@ pub fn split(document: [Block]) -> List<Section> {
 
     // A caption is read first, even if it's printed under its table.
     edit passages = sections.get_or_insert(home, Section { title, passages: [] }).passages
-    passages.insert(if home == :caption(at) { 0 } else { passages.size }, Passage {
-      line: all[at].line,
-      text: all[at].text,
-    })
+    passages.insert(if home == :caption(at) { 0 } else { passages.size }, passage_of(all[at]))
   }
 
   sections.values()
+}
+
+fn passage_of(part: Part) -> Passage {
+  is_heading_in_capitals =
+    part.kind is :heading(_) and not part.text.char_list().any(unicode.is_lower)
+  Passage { line: part.line, text: part.text, is_heading_in_capitals }
 }
 
 fn caption_title(caption: Part) -> Text {
