@@ -10,7 +10,7 @@ const placeholder = "\u{fffc}"
 
 const escapable = ascii_set_where(c => c is '!'..='/' | ':'..='@' | '['..='`' | '{'..='~')
 
-pub data Rendered { text: Text, descriptions: List<Description> }
+pub data Rendered { text: Text, descriptions: List<Description>, comments: List<Text> = [] }
 
 // An image's text or an HTML caption, which is taken out of the prose around it.
 pub data Description { lines_before: Size, text: Text }
@@ -27,13 +27,18 @@ type Renderer {
   line_breaks: Size = 0,
   openings: List<Opening> = [],
   descriptions: List<Description> = [],
+  comments: List<Text> = [],
   no_address_before: Size = 0,  // This saves measuring "a.b.c" again from each of its words.
 }
 
 pub fn render(source: Str) -> Rendered {
   var renderer = Renderer { source }
   while renderer.at < source.size { renderer.step() }
-  Rendered { text: take renderer.prose, descriptions: take renderer.descriptions }
+  Rendered {
+    text: take renderer.prose,
+    descriptions: take renderer.descriptions,
+    comments: take renderer.comments,
+  }
 }
 
 fn Renderer.rest(self) -> Str { @source[@at..] }
@@ -172,8 +177,14 @@ fn Renderer.emphasis(edit self, rest: Str) {
   }
 }
 
+fn Renderer.comment(edit self, rest: Str) {
+  size = syntax.size_through(rest, "-->")
+  @comments.push(rest[..size].trim_suffix("-->").trim_prefix("<!--"))
+  @replace(size, "")
+}
+
 fn Renderer.angle_bracket(edit self, rest: Str) {
-  if rest.starts_with("<!--") { return @replace(syntax.size_through(rest, "-->"), "") }
+  if rest.starts_with("<!--") { return @comment(rest) }
   if addresses.autolink_size(rest) is some(size) { return @replace(size, placeholder) }
 
   tag = syntax.tag(rest) else return @keep(1)

@@ -1,4 +1,4 @@
-// abbrev [FILE]
+// abbrev [--known TERMS] [--known-file LIST] [FILE]
 //
 // Checks the abbreviations in a Markdown manuscript, and prints a line for each finding.
 import cli
@@ -6,16 +6,21 @@ import io
 import printf
 import system
 import ./blocks
+import ./known
 import ./report
 import ./sections
 
 // Reports abbreviations that are used before they're defined, defined in conflicting ways, or never
 // used again. Exits with 1 if it finds any.
 data Options {
-  file: cli.FileOrDash?,  // the Markdown manuscript, or else standard input
+  file: cli.FileOrDash?,        // the Markdown manuscript, or else standard input
+  known: List<Text>,            // terms that need no definition, separated by commas
+  known_files: List<cli.File>,  // a file that lists such terms
 }
 
-Options is cli.Cli { file as "FILE" }
+Options is cli.Cli {
+  file as "FILE", known as "-k --known TERMS", known_files as "--known-file LIST"
+}
 
 // The ways that a run can fail. Each one holds the message for the user.
 type Failure = read_failed(Text) | write_failed(Text)
@@ -35,6 +40,7 @@ fn read_text(file: cli.File?) -> Text {
 fn run(options: Options) -> Size {
   file = options.file?.file()
   name = name_of(file)
+  lists = options.known + options.known_files.map(list => read_text(list))
   document = blocks.read(read_text(file))
   if document.unclosed_line is some(line) {
     io.print_error(
@@ -42,7 +48,8 @@ fn run(options: Options) -> Size {
     )
   }
 
-  findings = report.findings(sections.split(document.blocks))
+  known_names = lists.flat_map(list => known.in_list(list)) + known.in_document(document.blocks)
+  findings = report.findings(sections.split(document.blocks), known_names)
   io.with_stdout(
     add => for finding in findings {
       add("{name}:{finding.line}: {finding.section}: {finding.message}\n")

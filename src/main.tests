@@ -34,6 +34,23 @@ test "standard input is read, with any kind of line ending" with scenarios {
   })
 }
 
+test "known terms come from options, files and comments" with scenarios {
+  with_tool(() => {
+    write_file("list", "# ours\nDD\nEEs\n")
+    expect run_command(
+      "--known AA,BB -k CC --known-file list",
+      input: "AA BB CC DD EE FF GG\n\n<!-- known-abbreviations: FF -->\n`<!-- known-abbreviations: GG -->`",
+    )
+      == CommandResult {
+        exit_code: 1,
+        stdout: "stdin:1: main text: GG is used but never defined\n",
+      }
+
+    expect run_command("--known-file x clean.md")
+      == CommandResult { exit_code: 2, stderr: "abbrev: \"x\": no such file or folder\n" }
+  })
+}
+
 test "code that's never closed gets a warning" with scenarios {
   with_tool(() => {
     expect run_command("", input: "a\n```\nML") == CommandResult {

@@ -6,7 +6,11 @@ import ./short_forms { base_name }
 import ./words { Words }
 
 // The names that need more than their looks to be recognized.
-pub data Vocabulary { defined_here: Set<Text>, defined_anywhere: Set<Text> }
+pub data Vocabulary {
+  defined_here: Set<Text>,
+  defined_anywhere: Set<Text>,
+  known: Set<Text> = Set(),
+}
 
 pub fn defined_names(words: Words) -> List<Text> {
   var names = List<Text>()
@@ -20,6 +24,9 @@ pub fn defined_names(words: Words) -> List<Text> {
 // Returns the mentions in reading order. In a heading that's set in capitals, every word looks like
 // an abbreviation, so only those that are defined count.
 pub fn find(words: Words, vocabulary: Vocabulary, is_in_capitals: Bool = false) -> List<Mention> {
+  // Nothing can be reported about a term that the author lists as known.
+  claim every mention in result { not vocabulary.known.has(mention.name) }
+
   var mentions = List<Mention>(), at = 0
   while at < words.count() {
     line = words.line(at)
@@ -34,30 +41,37 @@ pub fn find(words: Words, vocabulary: Vocabulary, is_in_capitals: Bool = false) 
     }
   }
 
-  mentions
+  mentions.filter(mention => not vocabulary.known.has(mention.name))
 }
 
 // If an abbreviation begins at this word, returns the index of the word after it.
 fn use_end(words: Words, at: Int, vocabulary: Vocabulary, is_in_capitals: Bool) -> Int? {
   compound_end = definitions.compound_end(words, at)
-  if longest(words, at, compound_end, vocabulary.defined_here) is some(end) { return end }
+  if settled_end(words, at, compound_end, vocabulary) is some(end) { return end }
 
   // Stop short of any name that this section defines, so that another section's "RT-PCR" can't
   // take away a use of this one's "PCR".
   var limit = at + 1
-  while limit < compound_end
-      and longest(words, limit, compound_end, vocabulary.defined_here) is none {
+  while limit < compound_end and settled_end(words, limit, compound_end, vocabulary) is none {
     limit += 1
   }
 
-  if longest(words, at, limit, vocabulary.defined_anywhere) is some(end) { return end }
+  if longest(words, at, limit, name => vocabulary.defined_anywhere.has(name)) is some(end) {
+    return end
+  }
+
   if is_in_capitals { none } else { end_by_looks(words, at, limit) }
 }
 
-// Returns the end of the longest of these names that begins at this word.
-fn longest(words: Words, at: Int, limit: Int, names: Set<Text>) -> Int? {
+// Returns the end of the longest name here that the section defines or the author lists as known.
+fn settled_end(words: Words, at: Int, limit: Int, vocabulary: Vocabulary) -> Int? {
+  longest(words, at, limit, name => vocabulary.defined_here.has(name) or vocabulary.known.has(name))
+}
+
+// Returns the end of the longest wanted name that begins at this word.
+fn longest(words: Words, at: Int, limit: Int, is_wanted: fn(Str) -> Bool) -> Int? {
   for last in reverse at..limit {
-    if names.has(base_name(words.span(at, last + 1))) { return last + 1 }
+    if is_wanted(base_name(words.span(at, last + 1))) { return last + 1 }
   }
 
   none

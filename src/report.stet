@@ -7,11 +7,16 @@ import ./words { Words }
 pub data Finding { line: Int, section: Text, message: Text }
 
 // Returns the findings in the order of their lines.
-pub fn findings(manuscript: [Section]) -> List<Finding> {
+pub fn findings(manuscript: [Section], known: [Text]) -> List<Finding> {
   prose =
     manuscript.map(section => section.passages.map(passage => Words(passage.text, passage.line)))
   defined = prose.map(passages => passages.flat_map(mentions.defined_names))
-  var vocabulary = Vocabulary { defined_here: Set(), defined_anywhere: Set.of(defined.flatten()) }
+  var vocabulary = Vocabulary {
+    defined_here: Set(),
+    defined_anywhere: Set.of(defined.flatten()),
+    known: Set.of(known),
+  }
+
   var found = List<Finding>()
   for index, section in manuscript {
     vocabulary.defined_here = Set.of(defined[index])

@@ -1,7 +1,7 @@
 import ./blocks
 
-fn check(source: Str) -> List<Text> {
-  findings(sections.split(blocks.read(source).blocks))
+fn check(source: Str, known: [Text] = []) -> List<Text> {
+  findings(sections.split(blocks.read(source).blocks), known)
     .map(found => "{found.line}: {found.section}: {found.message}")
 }
 
@@ -55,4 +55,22 @@ test "each caption needs its own definitions" {
 test "a heading in capitals only uses what's defined" {
   expect check("# DATA AND METHODS\nMachine learning (ML)\n# ML RESULTS\n# The GPU")
     == ["4: main text: GPU is used but never defined"]
+}
+
+test "a known term is never reported" {
+  source = each(
+    "MLs",
+    "machine learning (ML)",
+    "machine learning (ML), maximum likelihood (ML)",
+    "![ML-2](x)",
+    "RT-PCR's",
+  )
+  expect check(source, known: ["ML", "RT-PCR"]).is_empty()
+}
+
+test "a known term doesn't excuse its neighbor" {
+  expect check("CPU-GPU TPU-CPU", known: ["CPU"]) == [
+    "1: main text: GPU is used but never defined",
+    "1: main text: TPU is used but never defined",
+  ]
 }

@@ -7,7 +7,7 @@ data Word { line: Int, start: Size, end: Size }
 pub type Words { text: Text, list: List<Word> }
 
 pub fn Words.new(prose: Str, first_line: Int) -> Words {
-  text = unicode.nfc(prose).replace("’", "'").replace("\u{2010}", "-").replace("\u{2011}", "-")
+  text = normalize(prose)
   var list = List<Word>(), line = first_line, at = 0
   while text.decode_char(at) is some((c, size)) {
     if is_word_char(c) {
@@ -21,6 +21,11 @@ pub fn Words.new(prose: Str, first_line: Int) -> Words {
   }
 
   Words { text, list }
+}
+
+// Gives one spelling to accents, apostrophes and hyphens.
+pub fn normalize(prose: Str) -> Text {
+  unicode.nfc(prose).replace("’", "'").replace("\u{2010}", "-").replace("\u{2011}", "-")
 }
 
 // Scripts that have no capitals have no short forms, and may put no space around one.
