@@ -29,7 +29,8 @@ type Reader {
   containers: List<Container> = [],
   open: Open = :nothing,
   line: Int = 0,
-  opening_line: Int = 0,  // This is where the latest fence or verbatim text began.
+  opening_line: Int = 0,    // This is where the latest fence or verbatim text began.
+  formula_marks: Size = 0,  // This counts each "$$" in the last block.
 }
 
 pub fn read(source: Str) -> Document {
@@ -171,7 +172,7 @@ fn Reader.read_leaf(edit self, line: Str) {
 
 fn Reader.add_prose(edit self, text: Str) {
   closer = syntax.verbatim_end(text)
-  ends_formula = closer == "$$" and @open is :paragraph and @last_block().text.count("$$") % 2 == 1
+  ends_formula = closer == "$$" and @open is :paragraph and @formula_marks % 2 == 1
   if @open is :paragraph {
     @extend_block(text)
   } else {
@@ -198,9 +199,13 @@ fn Reader.start_table(edit self) {
 
 fn Reader.start(edit self, kind: Kind, text: Str = "", take then: Open = :nothing) {
   @blocks.push(Block { kind, line: @line, text })
+  @formula_marks = text.count("$$")
   @open = then
 }
 
-fn Reader.extend_block(edit self, text: Str) { @last_block().text += "\n" + text }
+fn Reader.extend_block(edit self, text: Str) {
+  @last_block().text += "\n" + text
+  @formula_marks += text.count("$$")
+}
 
 fn Reader.last_block(self) -> edit Block { @blocks.last() else panic("a block is open") }

@@ -1,0 +1,20 @@
+#!/bin/sh
+# Runs manuscripts far longer than any book through the built program, $PROGRAM. Work that grew with
+# the square of the input would run into the time limit.
+set -eu
+
+# Checks 200,000 copies of a text and then one undefined use, which has to be the only finding.
+check_copies() {
+  awk -v text="$1" 'BEGIN { for (i = 0; i < 200000; i++) printf "%s", text; printf "\n\nGPU\n" }' > in
+  echo "in:$(awk 'END { print NR }' in): main text: GPU is used but never defined" > expected
+  code=0
+  timeout 40 "$PROGRAM" in > out || code=$?
+  [ "$code" = 1 ] || { echo "$1: expected exit code 1, but got $code"; exit 1; }
+  diff expected out
+}
+
+check_copies 'Machine learning (ML) and `API`, [ML](x.org/API).\n'
+check_copies 'Figure 1. Machine learning (ML), ML.\n\n![ML](x)\n\n'
+check_copies '- a list item\n'
+check_copies '$$\n'
+check_copies '[a]( <a b=" $ ![ a.'
