@@ -18,7 +18,7 @@ pub data Definition {
 
 // Returns the definition whose short form begins at this word, if there is one.
 pub fn at_word(words: Words, at: Int) -> Definition? {
-  if punctuation(words.gap_before(at)) != "(" { return none }
+  term_end = try first_in_parentheses(words, at)
 
   // More may follow in the parentheses, as in "(CNN; Smith 2020)".
   end = compound_end(words, at)
@@ -29,13 +29,24 @@ pub fn at_word(words: Words, at: Int) -> Definition? {
   name = short_forms.base_name(words.span(at, end))
   if not short_forms.can_be_defined(name) { return none }
 
-  first = phrase_start(words, at)
-  phrase = List.filled_by(at - first, i => words.word(first + i))
+  first = phrase_start(words, term_end)
+  phrase = List.filled_by(term_end - first, i => words.word(first + i))
   start = try terms.find_start(phrase, name)
 
   // "The CPU (CPU)" spells nothing out.
   if phrase[start..].any(word => short_forms.base_name(word) == name) { return none }
-  Definition { name, term: Term(words.span(first + start, at)), end }
+  Definition { name, term: Term(words.span(first + start, term_end)), end }
+}
+
+// If this word comes first in parentheses, returns its index. If it only follows a lead-in, as in
+// "(hereafter NLP)" or "(95% CI)", returns the lead-in's.
+fn first_in_parentheses(words: Words, at: Int) -> Int? {
+  gap = punctuation(words.gap_before(at))
+  if gap == "(" { return at }
+
+  has_lead_in = at > 0
+    and (gap == "%" or gap is "" | "," and words.word(at - 1) is "hereafter" | "henceforth" | "or")
+  if has_lead_in and punctuation(words.gap_before(at - 1)) == "(" { at - 1 } else { none }
 }
 
 // Returns where the words that are joined to this one end, as they are in "LC-MS/MS".

@@ -36,3 +36,10 @@ test "other parentheses define nothing" {
     )
   ).is_empty()
 }
+
+test "a lead-in may come before the short form" {
+  expect all_in(
+    "a 95% confidence interval (" + each("95% ", "hereafter ", "henceforth, ", "or ") + "CI)"
+  ) == ["CI=confidence interval"]
+  expect all_in("a confidence interval (" + each("wide ", "a 95% ") + "CI)").is_empty()
+}
