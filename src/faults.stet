@@ -2,7 +2,12 @@
 import ./terms { Term }
 
 // One appearance of an abbreviation. It's a definition if it has a term, and otherwise a use.
-pub data Mention { name: Text, line: Int, term: Term? = none }
+pub data Mention {
+  name: Text,
+  line: Int,
+  term: Term? = none,
+  is_in_parentheses: Bool = false,  // The author may have meant such a use as a definition.
+}
 
 pub fn Mention.is_definition(self) -> Bool { @term is not none }
 

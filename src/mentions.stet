@@ -34,7 +34,9 @@ pub fn find(words: Words, vocabulary: Vocabulary, is_in_capitals: Bool = false) 
       mentions.push(Mention { name: definition.name, line, term: definition.term })
       at = definition.end
     } else if use_end(words, at, vocabulary, is_in_capitals) is some(end) {
-      mentions.push(Mention { name: base_name(words.span(at, end)), line })
+      is_in_parentheses =
+        words.gap_before(at).ends_with("(") and words.gap_before(end).starts_with(")")
+      mentions.push(Mention { name: base_name(words.span(at, end)), line, is_in_parentheses })
       at = end
     } else {
       at += 1

@@ -42,7 +42,13 @@ fn messages(verdict: Verdict, is_defined_anywhere: Bool) -> List<(Int, Text)> {
   early_uses = verdict.faults.early_uses
   definition = verdict.faults.definition else {
     problem = if is_defined_anywhere { "only defined in another section" } else { "never defined" }
-    return [(early_uses[0].line, "{name} is used but {problem}{other_lines(early_uses)}")]
+    hint = if early_uses[0].is_in_parentheses {
+      "; the words before it don't spell it out"
+    } else {
+      ""
+    }
+
+    return [(early_uses[0].line, "{name} is used but {problem}{other_lines(early_uses)}{hint}")]
   }
 
   var found = List<(Int, Text)>()

@@ -74,3 +74,8 @@ test "a known term doesn't excuse its neighbor" {
     "1: main text: TPU is used but never defined",
   ]
 }
+
+test "a would-be definition whose letters don't match is explained" {
+  expect check("An electrocardiogram (EKG).")
+    == ["1: main text: EKG is used but never defined; the words before it don't spell it out"]
+}
