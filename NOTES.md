@@ -20,3 +20,22 @@ A section is the main text, the abstract or one caption.
 5. Plurals and possessives are the same abbreviation.
 6. Code and link addresses never trigger a finding.
 7. A term that I've listed as known is never reported.
+
+## Other rules
+- Each abbreviation gets one finding in a section for its early or undefined uses, which lists all
+  their lines. A definition's line is that of its short form.
+- Repeating a definition with the same term is no fault, and isn't a use.
+- A use in a heading, the title included, counts. In a heading that's all capitals, only
+  abbreviations that are defined somewhere count.
+- A caption is read before its table or image, even if it's printed under it. A caption that's a
+  heading runs to the next heading.
+- The abstract keeps its subheadings, and ends at a rule or a heading of its own level or higher. If
+  it has text of its own, the next heading also ends it when that's "Introduction", or when nothing
+  else would.
+- A line that's all bold counts as the lowest level of heading.
+- "(CNN; Smith 2020)", "(95% CI)" and "(hereafter NLP)" are definitions too.
+- In a compound, the longest defined name wins: "RT-PCR" is a use of PCR only if the section doesn't
+  define RT-PCR.
+- Words with an underscore inside, and what's in `<sup>`, aren't checked.
+- A code fence, comment or formula that opens a line and is never closed gets a warning on standard
+  error, which doesn't change the exit code.
