@@ -51,6 +51,12 @@ pub fn verbatim_end(text: Str) -> Text? {
   if is_longer_tag or rest.lower_ascii().contains(closer) { none } else { closer }
 }
 
+// Returns whether a block is a finished comment or <pre>, which the next line doesn't continue.
+pub fn is_closed_html(text: Str) -> Bool {
+  text.starts_with("<!--") and text.ends_with("-->")
+    or text.starts_with_no_case_ascii("<pre") and text.ends_with_no_case_ascii("</pre>")
+}
+
 // Returns the level and title of a heading such as "## Methods".
 pub fn heading(text: Str) -> (Int, Str)? {
   level = run_length(text, '#')

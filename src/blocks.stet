@@ -90,6 +90,8 @@ fn new_container(line: Str, interrupts_paragraph: Bool) -> (Container, Str)? {
 
 fn Reader.read_line(edit self, line: Str) {
   @line += 1
+  if @open is :paragraph and syntax.is_closed_html(@last_block().text) { @open = :nothing }
+
   var rest = line, depth = 0
   while depth < @containers.size and @containers[depth].strip(rest) is some(inner) {
     rest = inner

@@ -41,6 +41,23 @@ pub fn render(source: Str) -> Rendered {
   }
 }
 
+// Renders each row of a table by itself, so that a stray backtick in one can't upset the next.
+pub fn render_rows(source: Str) -> Rendered {
+  var whole = Rendered { text: "", descriptions: [] }
+  for index, row in source.split_inclusive('\n') {
+    rendered = render(row)
+    whole.text += rendered.text
+    whole.descriptions += rendered.descriptions.map(found => Description {
+      ..found,
+      lines_before: index,
+    })
+
+    whole.comments += rendered.comments
+  }
+
+  whole
+}
+
 fn Renderer.rest(self) -> Str { @source[@at..] }
 
 // Moves past this many bytes, and shows the reader something else in their place.

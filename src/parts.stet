@@ -20,7 +20,12 @@ pub data Part {
 
 // Returns the block's parts in the order of their lines.
 pub fn of_block(block: Block) -> List<Part> {
-  rendered = inline.render(block.text)
+  rendered = if block.kind is :table {
+    inline.render_rows(block.text)
+  } else {
+    inline.render(block.text)
+  }
+
   line = block.line
   text = rendered.text
   var parts: List<Part> = match block.kind {

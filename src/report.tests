@@ -79,3 +79,9 @@ test "a would-be definition whose letters don't match is explained" {
   expect check("An electrocardiogram (EKG).")
     == ["1: main text: EKG is used but never defined; the words before it don't spell it out"]
 }
+
+test "code stays hidden after a comment, and after a stray backtick in a table" {
+  expect check(each("<!-- a -->", "<!--\n\na -->", "<pre>a</pre>") + "\n    CPU").is_empty()
+  expect check("| a |\n|-|\n| ` |\n| `CPU` ![GPU](x) |")
+    == ["4: caption on line 4: GPU is used but never defined"]
+}
