@@ -94,15 +94,16 @@ pub fn list_item_width(text: Str, interrupts_paragraph: Bool) -> Size? {
 
   if not is_marker or is_rule(text) { return none }
 
-  // A sentence that wraps before "2020." doesn't start a list.
   rest = text[number_end + 1..]
+  if not rest.is_empty() and indent(rest) == 0 { return none }
+
+  // A sentence that wraps before "2020." doesn't start a list.
   if interrupts_paragraph and (rest.is_blank() or text[..number_end] is not "" | "1") {
     return none
   }
 
   // More than four spaces start indented code inside the item.
-  if rest.is_blank() or indent(rest) > 4 { return number_end + 2 }
-  if indent(rest) == 0 { none } else { number_end + 1 + indent(rest) }
+  number_end + 1 + if rest.is_blank() or indent(rest) > 4 { 1 } else { indent(rest) }
 }
 
 // Returns the text after a footnote's "[^label]:".

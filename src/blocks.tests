@@ -62,3 +62,8 @@ test "code that's never closed is noticed" {
   expect read("a\n" + each("```", "<!--", "<pre>", "$$") + "\nb").unclosed_line == 2
   expect read("a\n```\nb\n```").unclosed_line is none
 }
+
+test "only a plain space follows a list's marker" {
+  line = each("-", "1.") + each("\u{feff}", "\u{a0}")
+  expect texts(line) == ["1 {line}"]
+}

@@ -201,6 +201,8 @@ const scraps: List<Text> = [
   "-",
   "'s",
   "é",
+  "\u{a0}",
+  "\u{feff}",
   "—",
   "x.org",
   "http://",
