@@ -1,14 +1,7 @@
 # Notes
 
 ## Open questions
-- **Is it a conflict when the abstract and the main text give one abbreviation different terms?**
-  The spec says that each is read on its own, so it isn't reported. Only definitions in the same
-  section are compared.
-- **Do a table's cells belong to its caption or to the main text?** The spec only names captions. A
-  caption usually defines what its table uses, so the cells are read with the caption. A table
-  with no caption is main text.
-- **Is an abbreviation that a caption defines and doesn't repeat "never used again"?** It's
-  reported, though the picture itself may use it. The author can list it as known.
+None.
 
 ## Rules that must always hold
 A section is the main text, the abstract or one caption.
@@ -24,11 +17,13 @@ A section is the main text, the abstract or one caption.
 ## Other rules
 - Each abbreviation gets one finding in a section for its early or undefined uses, which lists all
   their lines. A definition's line is that of its short form.
+- Different terms in different sections aren't a conflict.
+- A definition that a caption never uses again is reported, though the picture itself may use it.
 - Repeating a definition with the same term is no fault, and isn't a use.
 - A use in a heading, the title included, counts. In a heading that's all capitals, only
   abbreviations that are defined somewhere count.
-- A caption is read before its table or image, even if it's printed under it. A caption that's a
-  heading runs to the next heading.
+- A captioned table's cells are read with its caption. A caption is read before its table or image,
+  even if it's printed under it. A caption that's a heading runs to the next heading.
 - The abstract keeps its subheadings, and ends at a rule or a heading of its own level or higher. If
   it has text of its own, the next heading also ends it when that's "Introduction", or when nothing
   else would.
