@@ -85,3 +85,21 @@ test "code stays hidden after a comment, and after a stray backtick in a table" 
   expect check("| a |\n|-|\n| ` |\n| `CPU` ![GPU](x) |")
     == ["4: caption on line 4: GPU is used but never defined"]
 }
+
+test "keywords under the abstract's heading aren't part of the abstract" {
+  expect check(
+    "## Abstract\n\nWe study machine learning (ML).\n\n**Keywords:** ML; CPU\n\n## Introduction\n\nText.\n"
+  ) == ["3: abstract: ML is defined but never used again"]
+}
+
+test "keywords may follow a full stop, and run to the end of the paragraph" {
+  expect check(
+    "Abstract: We study scans.\nKey words: MRI, computed tomography (CT),\nPET\n\nWe use CT.\n"
+  ) == ["5: main text: CT is used but never defined"]
+}
+
+test "keywords don't end the abstract, and a sentence that wraps before the word is prose" {
+  expect check(
+    "## Abstract\n\nWe study machine learning (ML).\n\n*KEYWORDS*: GPU\n\nML is fast.\n\n## Methods\n\nWe searched with the following\nkeywords: CKD and kidney.\n"
+  ) == ["12: main text: CKD is used but never defined"]
+}
