@@ -148,6 +148,60 @@ test "the report matches a plain model" (paragraphs: List<Paragraph>) {
   expect found.is_sorted_by(finding => finding.line)
 }
 
+// Keywords go between the two texts, which make findings that depend on where each section ends.
+table Spot       | before: Str                                | after: Str {
+  top            | ""                                         | "\n\nML"
+  main           | "Machine learning (ML).\n\n"               | "\n\nCPU"
+  main_line      | "Machine learning (ML).\n"                 | "\n\nCPU"
+  after_italics  | "*Machine learning (ML).*\n"               | "\n\nCPU"
+  after_address  | "ML is at https://x.org/a.\n"              | "\n\nCPU"
+  abstract       | "# Abstract\n\nMachine learning (ML).\n\n" | "\n\nCPU\n\n# Next\n\nML"
+  last_abstract  | "# Abstract\n\nMachine learning (ML).\n\n" | "\n\nML"
+  run_in         | "Abstract: Machine learning (ML).\n"       | "\n\nML"
+  front_matter   | "---\nabstract: |\n  Machine learning (ML).\n  " | "\n\n  CPU\n---\nML"
+  yaml_paragraph | "---\nabstract: |\n  Machine learning (ML)\n\n  " | "\n\n  CPU\n---\nML"
+  caption        | "Figure 1. Machine learning (ML).\n"       | "\n\nML"
+  legend         | "## Figure 1. Machine learning (ML)\n\n"   | "\n\nCPU"
+  above_table    | "Table 1. Machine learning (ML).\n\n"      | "\n\n| CPU |\n|-|"
+  quote          | "> Machine learning (ML).\n> "             | "\n\nCPU"
+  list_item      | "- Machine learning (ML).\n- "             | "\n- CPU"
+  footnote       | "[^1]: Machine learning (ML).\n"           | "\n\nCPU"
+  references     | "# References\n\n"                         | "\n\nCPU"
+}
+
+table KeywordsLabel | before: Str        | after: Str {
+  plain             | "Keywords:"        | ""
+  two_words         | "key words:"       | ""
+  bold              | "**Keywords:**"    | ""
+  italic            | "*KEYWORDS*:"      | ""
+  underscores       | "__Key Words__:"   | ""
+  html              | "<b>Keywords:</b>" | ""
+  all_bold          | "**Keywords:"      | "**"
+}
+
+table Keyword | text: Str {
+  use         | " ML;"
+  undefined   | " GPU,"
+  definition  | " central processing unit (CPU)"
+  conflict    | " maximum likelihood (ML)"
+  numeral     | " VI"
+  next_line   | "\n  CPU"
+  caption     | " so.\n  Figure 2. GPU"
+  title       | " so.\n  Abstract: GPU"
+  picture     | " ![graphics processing unit (GPU)](x)"
+}
+
+test "the findings are the same with any keywords as with none" (
+  label: KeywordsLabel,
+  first: Keyword,
+  rest: List<Keyword>,
+) {
+  spot = each(Spot.all)
+  keywords = label.before + first.text + rest.map(keyword => keyword.text).join("") + label.after
+  blank_lines = "\n".repeat(keywords.count("\n"))
+  expect check(spot.before + keywords + spot.after) == check(spot.before + blank_lines + spot.after)
+}
+
 const scraps: List<Text> = [
   "\n",
   "\n\n",
@@ -209,6 +263,7 @@ const scraps: List<Text> = [
   "Abstract",
   "abstract:",
   "References",
+  "Keywords:",
   "Figure 1",
   "Table",
   " zip queue (ZQ) ",
