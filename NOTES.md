@@ -13,6 +13,8 @@ A section is the main text, the abstract or one caption.
 5. Plurals and possessives are the same abbreviation.
 6. Code and link addresses never trigger a finding.
 7. A term that I've listed as known is never reported.
+8. What I put in my keywords never changes the findings. (Rule 7 comes first: a
+   `known-abbreviations` comment counts there too.)
 
 ## Other rules
 - Each abbreviation gets one finding in a section for its early or undefined uses, which lists all
@@ -27,7 +29,9 @@ A section is the main text, the abstract or one caption.
 - The abstract keeps its subheadings, and ends at a rule or a heading of its own level or higher. If
   it has text of its own, the next heading also ends it when that's "Introduction", or when nothing
   else would.
-- A line that's all bold counts as the lowest level of heading.
+- A line that's all bold counts as the lowest level of heading. `**Keywords: CPU**` is keywords
+  instead, but `**Keywords:**` alone is a heading, and hides the text under it up to the next one.
+- A line with only a picture, a tag or a comment doesn't part keywords from the full stop above it.
 - "(CNN; Smith 2020)", "(95% CI)" and "(hereafter NLP)" are definitions too.
 - In a compound, the longest defined name wins: "RT-PCR" is a use of PCR only if the section doesn't
   define RT-PCR.

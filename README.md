@@ -40,11 +40,15 @@ them somewhere. They're in [src/common.stet](src/common.stet).
 - **A caption** is a paragraph or heading that begins with a label, such as `Figure 1.`,
   `**Fig. S2** Speed` or `Table:`, but not `Figure 1 shows`. So is an image's text, a
   `<figcaption>` or a `<caption>`. The table or image next to a caption is read as part of it.
+- **Keywords** begin with `Keywords:` or `Key words:`, in any case, plain, bold or italic, at the
+  start of a paragraph or of a line that follows a full stop. They run to the end of the paragraph,
+  and don't end the section around them. A paragraph that begins `**Keywords**` or `Keywords.` is
+  keywords too.
 - **The main text** is everything else: headings, paragraphs, lists, quotes, footnotes, link text
   and tables that have no caption.
 - **Never checked:** code (inline, fenced, indented or in HTML), link addresses and titles, bare
-  URLs, DOIs, e-mail addresses and file names, `$formulas$`, comments, citations, the rest of the
-  front matter, and what's under "References", "Abbreviations" or "Keywords".
+  URLs, DOIs, e-mail addresses and file names, `$formulas$`, comments, citations, keywords, the
+  rest of the front matter, and what's under "References", "Abbreviations" or "Keywords".
 
 ### What's left out
 - Short forms with fewer than two capitals (Hb, ppm, 3D) or with dots (U.S.) aren't checked.

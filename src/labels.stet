@@ -2,7 +2,7 @@
 import unicode
 import ./inline_syntax { letters }
 
-pub type Title = abstract | introduction | unchecked | other
+pub type Title = abstract | introduction | keywords | unchecked | other
 
 // Says what a heading announces, whatever its case, numbering and punctuation.
 pub fn title(heading: Str) -> Title {
@@ -14,10 +14,11 @@ pub fn title(heading: Str) -> Title {
   match words.join(" ") {
     "abstract" | "structured abstract" => :abstract
     "introduction" => :introduction
+    "keywords" | "key words" => :keywords
 
     // These are lists, full of initials and short forms that aren't uses.
     "references" | "bibliography" | "works cited" | "literature cited" => :unchecked
-    "abbreviations" | "list of abbreviations" | "keywords" | "key words" => :unchecked
+    "abbreviations" | "list of abbreviations" => :unchecked
     else => :other
   }
 }
@@ -31,6 +32,21 @@ pub fn run_in_title(markdown: Str) -> Title {
     or [":", ".", "—", "–", "- ", "--"].any(mark => rest.trim_start().starts_with(mark))
 
   if is_set_off { title(text[..end]) } else { :other }
+}
+
+// Returns the rest of a line that begins "Keywords:" or "Key words:", in any case and emphasis.
+pub fn after_keywords_label(line: Str) -> Str? {
+  var rest = skip_emphasis(line)
+  for piece in ["key", "words", ":"] {
+    if not rest.starts_with_no_case_ascii(piece) { return none }
+    rest = skip_emphasis(rest[piece.size..])
+  }
+
+  rest
+}
+
+fn skip_emphasis(text: Str) -> Str {
+  unicode.split_prefix_where(text, c => c is '*' | '_' | ' ' | '\t' | '\u{a0}').1
 }
 
 pub type Exhibit = figure | table

@@ -51,6 +51,13 @@ test "known terms come from options, files and comments" with scenarios {
   })
 }
 
+test "a comment among the keywords still lists known terms" with scenarios {
+  with_tool(() => {
+    expect run_command("", input: "ML.\nKeywords: AI <!-- known-abbreviations: ML -->")
+      == CommandResult {}
+  })
+}
+
 test "code that's never closed gets a warning" with scenarios {
   with_tool(() => {
     expect run_command("", input: "a\n```\nML") == CommandResult {

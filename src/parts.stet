@@ -2,6 +2,7 @@
 // between two sections.
 import ./blocks { Block }
 import ./inline
+import ./keywords
 import ./labels { CaptionLabel, Title }
 
 // A line that's all bold serves as a heading below Markdown's six.
@@ -20,10 +21,12 @@ pub data Part {
 
 // Returns the block's parts in the order of their lines.
 pub fn of_block(block: Block) -> List<Part> {
-  rendered = if block.kind is :table {
-    inline.render_rows(block.text)
-  } else {
-    inline.render(block.text)
+  is_bold_heading = block.kind is :paragraph and is_bold_title(block.text)
+  rendered = match block.kind {
+    :table => inline.render_rows(block.text)
+    :paragraph | :footnote if not is_bold_heading =>
+      keywords.remove(block.text, inline.render(block.text))
+    else => inline.render(block.text)
   }
 
   line = block.line
@@ -35,7 +38,7 @@ pub fn of_block(block: Block) -> List<Part> {
       []
     }
     :heading(level) => [heading(level, line, text)]
-    :paragraph if is_bold_line(block.text) => [heading(bold_heading_level, line, text)]
+    :paragraph if is_bold_heading => [heading(bold_heading_level, line, text)]
     :paragraph => paragraphs(line, text, labels.run_in_title(block.text))
     :footnote => [Part { kind: :footnote, line, text }]
     :table => [Part { kind: :table, line, text }]
@@ -83,8 +86,10 @@ fn paragraphs(first_line: Int, text: Str, title: Title) -> List<Part> {
   parts
 }
 
-fn is_bold_line(markdown: Str) -> Bool {
+// Accepts a line that's all bold. "**Keywords:**" is a title, but "**Keywords: CPU**" is keywords.
+fn is_bold_title(markdown: Str) -> Bool {
   inside = markdown.strip_prefix("**")?.strip_suffix("**") else return false
+  if labels.after_keywords_label(inside) is some(list) and not list.is_empty() { return false }
   not inside.has('\n') and not inside.contains("**")
 }
 

@@ -59,8 +59,8 @@ fn homes_by_title(all: [Part]) -> List<Home> {
     (home, size) = match (all[at].title, all[at].kind) {
       (:abstract, :heading(level)) => (Home.abstract, abstract_size(rest, level))
       (:abstract, _) => (Home.abstract, 0)
-      (:unchecked, :heading(_)) => (Home.unchecked, size_before_heading(rest))
-      (:unchecked, _) => (Home.unchecked, 0)
+      (:keywords | :unchecked, :heading(_)) => (Home.unchecked, size_before_heading(rest))
+      (:keywords | :unchecked, _) => (Home.unchecked, 0)
       (:introduction | :other, _) => (Home.main, 0)
     }
 

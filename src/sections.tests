@@ -54,6 +54,36 @@ test "references, keywords and lists of abbreviations aren't checked" {
     == "main text: A B C"
 }
 
+test "the other ways to mark a paragraph as keywords hold in the abstract too" {
+  label = each("**Keywords** ", "Keywords. ", "Keywords—", "Keywords\n", "Keywords : ")
+  expect outline("# Abstract\nA\n\n{label}K ![J](x)\n\nB\n# End\n{label}K\n\nC")
+    == "abstract: A B; main text: C"
+}
+
+test "a heading of keywords hides the text under it" {
+  heading =
+    each("## Keywords", "## Key words:", "**Keywords**", "**Keywords:**", "***Key words:***")
+  expect outline("A\n\n{heading}\n\nK\n\n- J\n\n## Next\nB") == "main text: A B"
+}
+
+test "keywords are found in an HTML caption, and after a line that shows nothing" {
+  expect outline("<figcaption>A.\nKeywords: K</figcaption>") == "caption on line 1: A"
+  expect outline(each("A.\n<!-- so -->", "A\n\n<p>") + "\nKeywords: K") == "main text: A"
+}
+
+test "the word in a sentence, in code or in a comment doesn't begin keywords" {
+  before = each(
+    "so\nkeywords:",
+    "so\n<!-- so. -->\nkeywords:",
+    "So. Keywords:",
+    "So.\nKeywords are",
+    "So.\n`Keywords:`",
+    "`So.\nKeywords: K`",
+    "So <!-- so.\nKeywords: K -->",
+  )
+  expect outline("{before} A") == "main text: A"
+}
+
 test "each caption is a section, wherever it stands" {
   expect outline(
     "# Abstract\nA\n\n*Fig. 1: B*\n\nC\n# References\nJ\n\n**Table I.** D\n# End\nFigure 1 shows E"
