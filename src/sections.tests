@@ -54,6 +54,15 @@ test "references, keywords and lists of abbreviations aren't checked" {
     == "main text: A B C"
 }
 
+test "a list that's never checked isn't checked inside another section either" {
+  name = each("Keywords", "Key words", "Abbreviations", "References")
+  heading = each("### {name}", "**{name}**", "**{name}:**")
+  expect outline("## Abstract\nA\n\n{heading}\n\nK\n\n- J\n### Aims\nB\n## Methods\nC")
+    == "abstract: A B; main text: C"
+  expect outline("## Abstract\nA\n\n{name}: K\n\nB") == "abstract: A B"
+  expect outline("## Figure 1. A\n\n{name}: K\n\nB") == "Figure 1: A B"
+}
+
 test "the other ways to mark a paragraph as keywords hold in the abstract too" {
   label = each("**Keywords** ", "Keywords. ", "Keywords—", "Keywords\n", "Keywords : ")
   expect outline("# Abstract\nA\n\n{label}K ![J](x)\n\nB\n# End\n{label}K\n\nC")
