@@ -29,6 +29,8 @@ A section is the main text, the abstract or one caption.
 - The abstract keeps its subheadings, and ends at a rule or a heading of its own level or higher. If
   it has text of its own, the next heading also ends it when that's "Introduction", or when nothing
   else would.
+- What's under "References", "Abbreviations" or "Keywords" is unchecked inside the abstract or a
+  caption too. A caption or a footnote under such a heading is still checked.
 - A line that's all bold counts as the lowest level of heading. `**Keywords: CPU**` is keywords
   instead, but `**Keywords:**` alone is a heading, and hides the text under it up to the next one.
 - A line with only a picture, a tag or a comment doesn't part keywords from the full stop above it.

@@ -14,7 +14,8 @@ type Home = main | abstract | caption(Int) | unchecked
 
 pub fn split(document: [Block]) -> List<Section> {
   all = document.flat_map(parts.of_block)
-  var homes = homes_by_title(all)
+  var homes = main_or_abstract(all)
+  place_lists(all, edit homes)
   place_captions(all, edit homes)
   place_exhibits(all, edit homes, :figure)
   place_exhibits(all, edit homes, :table)
@@ -50,36 +51,37 @@ fn caption_title(caption: Part) -> Text {
   }
 }
 
-// Finds the abstract, and lists such as the references.
-fn homes_by_title(all: [Part]) -> List<Home> {
+fn main_or_abstract(all: [Part]) -> List<Home> {
   var homes = List<Home>()
   while homes.size < all.size {
     at = homes.size
-    rest = all[at + 1..]
     (home, size) = match (all[at].title, all[at].kind) {
-      (:abstract, :heading(level)) => (Home.abstract, abstract_size(rest, level))
+      (:abstract, :heading(level)) => (Home.abstract, abstract_size(all[at + 1..], level))
       (:abstract, _) => (Home.abstract, 0)
-      (:keywords | :unchecked, :heading(_)) => (Home.unchecked, size_before_heading(rest))
-      (:keywords | :unchecked, _) => (Home.unchecked, 0)
-      (:introduction | :other, _) => (Home.main, 0)
+      else => (Home.main, 0)
     }
 
-    // Footnotes are often kept at the end, under the references.
-    for part in all[at..at + 1 + size] {
-      homes.push(if part.kind is :footnote and home is :unchecked { :main } else { home })
-    }
+    homes.grow_by(1 + size, home)
   }
 
   homes
 }
 
-fn size_before_heading(parts: [Part]) -> Size {
-  parts.find_where(part => part.kind is :heading(_) | :rule) else parts.size
+// Takes lists such as the references out of whichever section they stand in.
+fn place_lists(all: [Part], edit homes: [Home]) {
+  var is_under_list_heading = false
+  for at, part in all {
+    is_list = part.title is :keywords | :unchecked
+    if part.kind is :heading(_) | :rule { is_under_list_heading = is_list }
+
+    // Footnotes are often kept at the end, under the references.
+    if (is_list or is_under_list_heading) and part.kind is not :footnote { homes[at] = :unchecked }
+  }
 }
 
 // Returns how many of the parts after its heading are in the abstract. It may have subheadings.
 fn abstract_size(rest: [Part], level: Int) -> Size {
-  lead_size = size_before_heading(rest)
+  lead_size = rest.find_where(part => part.kind is :heading(_) | :rule) else rest.size
   end = rest.find_where(
     part => part.kind is :rule or part.kind is :heading(other) and other <= level
   )
@@ -102,7 +104,9 @@ fn place_captions(all: [Part], edit homes: [Home]) {
       heading_caption = if is_caption and is_heading { at } else { none }
     }
 
-    if heading_caption is some(first) and part.kind is not :footnote {
+    if heading_caption is some(first)
+        and part.kind is not :footnote
+        and homes[at] is not :unchecked {
       homes[at] = :caption(first)
     } else if is_caption or part.kind is :picture {
       homes[at] = :caption(at)
