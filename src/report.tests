@@ -103,3 +103,27 @@ test "keywords don't end the abstract, and a sentence that wraps before the word
     "## Abstract\n\nWe study machine learning (ML).\n\n*KEYWORDS*: GPU\n\nML is fast.\n\n## Methods\n\nWe searched with the following\nkeywords: CKD and kidney.\n"
   ) == ["12: main text: CKD is used but never defined"]
 }
+
+test "a term may hold its letters inside its words" {
+  expect check(
+    "We gave sodium–glucose cotransporter 2 (SGLT2) inhibitors.\nWe measured alanine aminotransferase (ALT).\nSGLT2 inhibitors lowered ALT.\n"
+  ).is_empty()
+  expect check(
+    "ALT matters.\nSerum alanine aminotransferase (ALT) rose, and then ALT fell.\nWe ran an accelerated life test (ALT).\n"
+  )
+    == [
+      "1: main text: ALT is used before its definition on line 2",
+      `3: main text: ALT is defined as "accelerated life test", which conflicts with "alanine aminotransferase" on line 2`,
+    ]
+}
+
+test "words that lack the letters, or begin with a small word, are refused with the hint" {
+  expect check(
+    "We bought a chip (CPU).\nIt rose as a result (ALT).\nWe measured glycated hemoglobin (HbA1c).\n"
+  )
+    == [
+      "1: main text: CPU is used but never defined; the words before it don't spell it out",
+      "2: main text: ALT is used but never defined; the words before it don't spell it out",
+      "3: main text: HbA1c is used but never defined; the words before it don't spell it out",
+    ]
+}
