@@ -43,3 +43,47 @@ test "a lead-in may come before the short form" {
   ) == ["CI=confidence interval"]
   expect all_in("a confidence interval (" + each("wide ", "a 95% ") + "CI)").is_empty()
 }
+
+const sample_words: List<Text> = [
+  "Alanine", "aminotransferase", "as", "result", "salt", "ray", "2", "all.",
+]
+
+// The rule for a term that holds its letters, in README.md's words.
+fn holds_letters(term: [Text], name: Str) -> Bool {
+  var missing = name.lower_ascii().char_list().filter(c => not c.is_digit())
+  is_shaped = missing.size >= 3
+    and term.count(word => word != "2") <= missing.size
+    and term[0].lower_ascii().char_list()[0] == missing[0]
+    and term[0] != "as"
+
+  for c in term.join(" ").lower_ascii().chars {
+    if missing.first() == c { missing.remove(0) }
+  }
+
+  is_shaped and missing.is_empty()
+}
+
+test "where the initials lead to no term, it's the shortest that holds the letters, if any does" {
+  name = each("AT", "ALT", "ALT2", "ANTS", "RSLA")
+  space = each(" ", "-")
+  var phrases: List<List<Text>> = [[]]
+  for _ in 0..4 {
+    phrases = phrases.flat_map(phrase => sample_words.map(word => phrase + [word]))
+  }
+
+  for phrase in phrases {
+    sentence = phrase[(phrase.find_last_where(word => word == "all.") else -1) + 1..]
+    var start = terms.find_start(sentence.map(word => word[..]), name)
+    for at in reverse 0..sentence.size {
+      if start is none and holds_letters(sentence[at..], name) { start = at }
+    }
+
+    expected: List<Text> = if start is some(at) {
+      ["{name}={sentence[at..].join(space)}"]
+    } else {
+      []
+    }
+
+    expect all_in("{phrase.join(space)} ({name})") == expected
+  }
+}
