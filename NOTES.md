@@ -1,7 +1,10 @@
 # Notes
 
 ## Open questions
-None.
+- **Should words that hold a short form's letters by chance define it?** By the rule in README.md,
+  "an abnormal result (ALT)" is a definition, so it conflicts with an earlier "alanine
+  aminotransferase (ALT)", though the author may have meant a use. Nothing tells it from a real
+  second definition, so it's reported, with the words quoted.
 
 ## Rules that must always hold
 A section is the main text, the abstract or one caption.
@@ -35,6 +38,8 @@ A section is the main text, the abstract or one caption.
   instead, but `**Keywords:**` alone is a heading, and hides the text under it up to the next one.
 - A line with only a picture, a tag or a comment doesn't part keywords from the full stop above it.
 - "(CNN; Smith 2020)", "(95% CI)" and "(hereafter NLP)" are definitions too.
+- In matching a term to its short form, small Greek letters are treated as numbers are: "TNF-α" has
+  three letters, and "α" isn't counted as a word.
 - In a compound, the longest defined name wins: "RT-PCR" is a use of PCR only if the section doesn't
   define RT-PCR.
 - Words with an underscore inside, and what's in `<sup>`, aren't checked.

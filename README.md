@@ -32,7 +32,14 @@ them somewhere. They're in [src/common.stet](src/common.stet).
   CPU, mRNA, SARS-CoV-2. Other words with two capitals, such as ResNet, count once they're defined.
   CPUs, CPU's and CPU-based are all uses of CPU.
 - **A definition** is a term and then its short form in parentheses: `central processing unit (CPU)`.
-  The term has to contain the short form's letters, so `the chip (CPU)` is only a use.
+  The term has to contain the short form's letters, so `the chip (CPU)` is only a use, and it can't
+  reach back past the end of a sentence.
+- **A term** is first looked for by its words' initials. If that finds none, and the short form has
+  three or more letters, it's the shortest run of words just before the parentheses that holds those
+  letters in order, ignoring case, with the first letter beginning the first word:
+  `alanine aminotransferase (ALT)`. Such a term has no more words than the short form has letters.
+  The parts of a hyphenated word count separately, and numbers aren't counted. It can't begin with a
+  small word such as "a", "as" or "the".
 - **Two definitions conflict** if their terms differ by more than case, hyphens, spaces, plurals
   and possessives.
 - **The abstract** is what's under a heading "Abstract", one paragraph that begins `Abstract:` or
@@ -52,9 +59,10 @@ them somewhere. They're in [src/common.stet](src/common.stet).
 
 ### What's left out
 - Short forms with fewer than two capitals (Hb, ppm, 3D) or with dots (U.S.) aren't checked.
-- `CPU (central processing unit)`, `odds ratio [OR]` and `electrocardiogram (EKG)` aren't
-  definitions. Reword them, or list the term as known. Gene names and chemical formulas need
-  listing too.
+- A term that lacks its short form's letters, such as `glycated hemoglobin (HbA1c)` or
+  `electrocardiogram (EKG)`, is refused, with the hint that the words don't spell it out.
+  `CPU (central processing unit)` and `odds ratio [OR]` aren't definitions either. Reword them, or
+  list the term as known. Gene names and chemical formulas need listing too.
 - A caption is one paragraph, unless it's a heading. A footnote is read where it's written, and not
   where it's cited.
 - HTML headings and table cells are read as plain text. LaTeX commands are skipped with their first

@@ -31,11 +31,22 @@ pub fn at_word(words: Words, at: Int) -> Definition? {
 
   first = phrase_start(words, term_end)
   phrase = List.filled_by(term_end - first, i => words.word(first + i))
-  start = try terms.find_start(phrase, name)
-
-  // "The CPU (CPU)" spells nothing out.
-  if phrase[start..].any(word => short_forms.base_name(word) == name) { return none }
+  start = try term_start(phrase, name)
   Definition { name, term: Term(words.span(first + start, term_end)), end }
+}
+
+fn term_start(phrase: [Str], name: Str) -> Int? {
+  if terms.find_start(phrase, name) is some(start) and not has_name(phrase[start..], name) {
+    return start
+  }
+
+  loose_start = try terms.find_loose_start(phrase, name)
+  if has_name(phrase[loose_start..], name) { none } else { loose_start }
+}
+
+// "The CPU (CPU)" spells nothing out.
+fn has_name(term: [Str], name: Str) -> Bool {
+  term.any(word => short_forms.base_name(word) == name)
 }
 
 // If this word comes first in parentheses, returns its index. If it only follows a lead-in, as in

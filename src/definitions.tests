@@ -44,6 +44,12 @@ test "a lead-in may come before the short form" {
   expect all_in("a confidence interval (" + each("wide ", "a 95% ") + "CI)").is_empty()
 }
 
+test "a term that only holds its letters may follow the short form, and have numbers in it" {
+  expect all_in("ALT, or alanine aminotransferase (ALTs)") == ["ALT=alanine aminotransferase"]
+  term = "alanine 1,2,3,4,5,6,7-β-aminotransferase"
+  expect all_in("{term} (ALT)") == ["ALT={term}"]
+}
+
 const sample_words: List<Text> = [
   "Alanine", "aminotransferase", "as", "result", "salt", "ray", "2", "all.",
 ]

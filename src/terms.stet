@@ -73,6 +73,31 @@ pub fn find_start(words: [Str], name: Str) -> Int? {
   words.size - nearby.size + start
 }
 
+// A looser search, for when `find_start` has no term. Letters may come from anywhere in a word, as
+// the T of "alanine aminotransferase (ALT)" does, so the term has to be short.
+pub fn find_loose_start(words: [Str], name: Str) -> Int? {
+  letters = letters_to_spell(name)
+  if letters.size < 3 { return none }
+
+  var term = List<Char>(), word_count = 0
+  for index, word in reverse words {
+    own_letters = letters_to_spell(word)
+    if own_letters.is_empty() { continue }
+    word_count += 1
+    if word_count > letters.size { return none }
+
+    term = own_letters + term
+    lower = unicode.lower(word)
+    if lower.char_list().first() == letters[0]
+        and not small_words.has(lower)
+        and letters_given(term, letters) == letters.size {
+      return index
+    }
+  }
+
+  none
+}
+
 // Digits and small Greek letters are left out, since "T2D" and "TNF-α" spell them as words.
 fn letters_to_spell(name: Str) -> List<Char> {
   name.char_list().filter(c => unicode.is_letter(c) and c is not 'α'..='ω').map(unicode.lower_char)
