@@ -127,3 +127,13 @@ test "words that lack the letters, or begin with a small word, are refused with 
       "3: main text: HbA1c is used but never defined; the words before it don't spell it out",
     ]
 }
+
+test "a term may have parentheses of its own, and is quoted whole" {
+  expect check(
+    "We coated it with poly(ethylene glycol) (PEG).\nPolyethylene glycol (PEG) is cheap, so PEG won.\nWe also tried poly(methyl methacrylate) (PMMA).\nShe had a percutaneous endoscopic gastrostomy (PEG).\n"
+  )
+    == [
+      "3: main text: PMMA is defined but never used again",
+      `4: main text: PEG is defined as "percutaneous endoscopic gastrostomy", which conflicts with "poly(ethylene glycol)" on line 1`,
+    ]
+}
