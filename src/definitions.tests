@@ -93,3 +93,30 @@ test "where the initials lead to no term, it's the shortest that holds the lette
     expect all_in("{phrase.join(space)} ({name})") == expected
   }
 }
+
+const plain_terms: List<(Text, Text)> = [
+  ("poly ethylene glycol", "PEG"),
+  ("poly p-phenylene vinylene", "PPV"),
+  ("poly lactic-co-glycolic acid", "PLGA"),
+  ("poly ethylene glycol methyl ether methacrylate", "PEGMA"),
+  ("tris 2-carboxyethyl phosphine", "TCEP"),
+  ("alanine aminotransferase", "ALT"),
+  ("Coordinated Universal Time", "UTC"),
+]
+
+test "a term is found whole with parentheses around any of its words, if they open after a letter" {
+  (plain, name) = plain_terms[each(0..plain_terms.size)]
+  pieces = plain.words().list()
+  lead = each("", "We use the ", "With drug(s), ", "(see ")
+  for open in 1..pieces.size {
+    for close in open + 1..=pieces.size {
+      head = pieces[..open].join(" ")
+      rest = "({pieces[open..close].join(" ")}) {pieces[close..].join(" ")}".trim().text()
+      expect all_in("{lead}{head}{rest} ({name})") == ["{name}={head}{rest}"]
+      expect Term(head + rest).agrees_with(Term(plain))
+
+      // No term begins inside parentheses, or reaches over those that stand apart.
+      for gap in [" ", "2", "-"] { expect all_in("{lead}{head}{gap}{rest} ({name})").is_empty() }
+    }
+  }
+}
