@@ -40,6 +40,8 @@ A section is the main text, the abstract or one caption.
 - "(CNN; Smith 2020)", "(95% CI)" and "(hereafter NLP)" are definitions too.
 - In matching a term to its short form, small Greek letters are treated as numbers are: "TNF-α" has
   three letters, and "α" isn't counted as a word.
+- The words in a term's own parentheses count separately, and none of them can begin the term:
+  "poly(ethylene glycol) (EG)" isn't a definition.
 - In a compound, the longest defined name wins: "RT-PCR" is a use of PCR only if the section doesn't
   define RT-PCR.
 - Words with an underscore inside, and what's in `<sup>`, aren't checked.

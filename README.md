@@ -40,8 +40,10 @@ them somewhere. They're in [src/common.stet](src/common.stet).
   `alanine aminotransferase (ALT)`. Such a term has no more words than the short form has letters.
   The parts of a hyphenated word count separately, and numbers aren't counted. It can't begin with a
   small word such as "a", "as" or "the".
-- **Two definitions conflict** if their terms differ by more than case, hyphens, spaces, plurals
-  and possessives.
+- **Parentheses** that open directly after a letter, and close before the short form's open, are
+  part of the term. `poly(ethylene glycol) (PEG)` is a definition, and a report quotes it whole.
+- **Two definitions conflict** if their terms differ by more than case, hyphens, spaces,
+  parentheses, plurals and possessives.
 - **The abstract** is what's under a heading "Abstract", one paragraph that begins `Abstract:` or
   `**Abstract**`, or `abstract:` in YAML front matter.
 - **A caption** is a paragraph or heading that begins with a label, such as `Figure 1.`,

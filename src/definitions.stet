@@ -29,13 +29,15 @@ pub fn at_word(words: Words, at: Int) -> Definition? {
   name = short_forms.base_name(words.span(at, end))
   if not short_forms.can_be_defined(name) { return none }
 
-  first = phrase_start(words, term_end)
-  phrase = List.filled_by(term_end - first, i => words.word(first + i))
-  start = try term_start(phrase, name)
-  Definition { name, term: Term(words.span(first + start, term_end)), end }
+  // The term may end with parentheses of its own, as in "poly(ethylene glycol) (PEG)".
+  (last_gap, _) = words.gap_before(term_end).cut_last('(')
+  closing = last_gap[..(last_gap.find_last(')') else -1) + 1]
+  phrase = phrase_before(words, term_end, last_gap)
+  start = term_end - phrase.size + try term_start(phrase, name)
+  Definition { name, term: Term(words.span(start, term_end) + closing), end }
 }
 
-fn term_start(phrase: [Str], name: Str) -> Int? {
+fn term_start(phrase: [terms.Word], name: Str) -> Int? {
   if terms.find_start(phrase, name) is some(start) and not has_name(phrase[start..], name) {
     return start
   }
@@ -45,19 +47,19 @@ fn term_start(phrase: [Str], name: Str) -> Int? {
 }
 
 // "The CPU (CPU)" spells nothing out.
-fn has_name(term: [Str], name: Str) -> Bool {
-  term.any(word => short_forms.base_name(word) == name)
+fn has_name(term: [terms.Word], name: Str) -> Bool {
+  term.any(word => short_forms.base_name(word.text) == name)
 }
 
 // If this word comes first in parentheses, returns its index. If it only follows a lead-in, as in
 // "(hereafter NLP)" or "(95% CI)", returns the lead-in's.
 fn first_in_parentheses(words: Words, at: Int) -> Int? {
   gap = punctuation(words.gap_before(at))
-  if gap == "(" { return at }
+  if gap.ends_with("(") { return at }
 
   has_lead_in = at > 0
     and (gap == "%" or gap is "" | "," and words.word(at - 1) is "hereafter" | "henceforth" | "or")
-  if has_lead_in and punctuation(words.gap_before(at - 1)) == "(" { at - 1 } else { none }
+  if has_lead_in and punctuation(words.gap_before(at - 1)).ends_with("(") { at - 1 } else { none }
 }
 
 // Returns where the words that are joined to this one end, as they are in "LC-MS/MS".
@@ -70,20 +72,49 @@ pub fn compound_end(words: Words, at: Int) -> Int {
   end
 }
 
-// Returns the first of the words that lead up to this one with no break, such as a sentence's end.
-fn phrase_start(words: Words, at: Int) -> Int {
-  if at == 0 { return 0 }
-  var first = at - 1
-  while first > max(0, at - max_term_words)
-      and continues_phrase(words.word(first - 1), words.gap_before(first)) {
-    first -= 1
+// Returns the words that lead up to this one with no break, such as a sentence's end. `last_gap` is
+// what stands between them and the parenthesis that this word follows.
+fn phrase_before(words: Words, at: Int, last_gap: Str) -> List<terms.Word> {
+  var phrase = List<terms.Word>(), depth = 0
+  for index in reverse max(0, at - max_term_words)..at {
+    word = words.word(index)
+    is_last = index == at - 1
+    gap = if is_last { last_gap } else { words.gap_before(index + 1) }
+    marks = punctuation(without_own_parentheses(word, gap, edit depth) else break)
+    is_joined = if is_last { marks.is_empty() } else { continues_phrase(word, marks) }
+    if not is_joined { break }
+    phrase.push(terms.Word { text: word, is_enclosed: depth > 0 })
   }
 
-  first
+  phrase.reverse()
+  phrase
 }
 
-fn continues_phrase(word: Str, gap: Str) -> Bool {
-  match punctuation(gap) {
+// Reads the gap after a word backward, and leaves out a term's own parentheses and all that's in
+// them but a sentence's end. `depth` counts those that it's inside. Returns none if they turn out
+// not to open directly after a letter.
+fn without_own_parentheses(word: Str, gap: Str, edit depth: Int) -> Text? {
+  var kept = List<Char>()
+  for index, c in reverse gap.char_list() {
+    if c == ')' {
+      depth += 1
+    } else if c == '(' and depth > 0 {
+      depth -= 1
+      if depth == 0 and not (index == 0 and ends_with_letter(word)) { return none }
+    } else if depth == 0 or c is '.' | '!' | '?' and gap != "." {
+      kept.push(c)
+    }
+  }
+
+  Text.from_chars(kept.reversed())
+}
+
+fn ends_with_letter(word: Str) -> Bool {
+  word.char_list().last() is some(last) and unicode.is_letter(last)
+}
+
+fn continues_phrase(word: Str, marks: Str) -> Bool {
+  match marks {
     "" | "," | "-" | "–" | "/" | "&" | "+" => true
     "." => word is "St" | "Mt" or word.size == 1 and word[0] is 'A'..='Z'
     else => false

@@ -79,7 +79,7 @@ test "where the initials lead to no term, it's the shortest that holds the lette
 
   for phrase in phrases {
     sentence = phrase[(phrase.find_last_where(word => word == "all.") else -1) + 1..]
-    var start = terms.find_start(sentence.map(word => word[..]), name)
+    var start = terms.find_start(sentence.map(word => terms.Word { text: word }), name)
     for at in reverse 0..sentence.size {
       if start is none and holds_letters(sentence[at..], name) { start = at }
     }
@@ -94,9 +94,44 @@ test "where the initials lead to no term, it's the shortest that holds the lette
   }
 }
 
+test "a term's own parentheses may hold other parentheses and punctuation" {
+  (term, name) = each(
+    ("poly(2-(dimethylamino)ethyl methacrylate)", "PDMAEMA"),
+    ("poly((R)-3-hydroxybutyrate)", "PHB"),
+    ("poly(N,N′-dimethylacrylamide)", "PDMA"),
+    ("poly(ethylene glycol; 3.4 kDa)", "PEG"),
+    ("poly(ethylene glycol)-b-poly(lactic acid)", "PEG-PLA"),
+    ("poly(ethylene glycol)s", "PEG"),
+    ("poly(A) polymerase", "PAP"),
+    ("poly(p-phenylene vinylene)", "PPV"),
+    ("poly(p-phenylene) vinylene", "PPV"),
+  )
+  expect all_in("A “{term}" + each(" (", "(", "”\n(", " (hereafter ") + "{name})")
+    == ["{name}={term}"]
+}
+
+test "parentheses don't let a term begin inside them, or pass the end of a sentence" {
+  expect all_in(
+    each(
+      "poly(ethylene glycol) (EG)",
+      "poly(ethylene. Glycol) (PEG)",
+      "poly(ethylene glycol.) (PEG)",
+      "poly(ethylene glycol). (PEG)",
+      "poly(ethylene glycol), (PEG)",
+      "poly ethylene glycol) (PEG)",
+      "poly(ethylene glycol (PEG))",
+    )
+  ).is_empty()
+}
+
+test "a definition needs no space before its parentheses, and may follow another" {
+  expect all_in("machine learning(ML), deep learning(DL) and poly(ethylene glycol(EG))")
+    == ["ML=machine learning", "DL=deep learning", "EG=ethylene glycol"]
+}
+
 const plain_terms: List<(Text, Text)> = [
   ("poly ethylene glycol", "PEG"),
-  ("poly p-phenylene vinylene", "PPV"),
+  ("poly p-phenylene-vinylene", "PPV"),
   ("poly lactic-co-glycolic acid", "PLGA"),
   ("poly ethylene glycol methyl ether methacrylate", "PEGMA"),
   ("tris 2-carboxyethyl phosphine", "TCEP"),

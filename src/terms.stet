@@ -57,11 +57,16 @@ fn stem(word: Str) -> Text {
   root
 }
 
+// One of the words that lead up to a short form. No term begins inside the parentheses of
+// "poly(ethylene glycol)", since they're part of it as a whole.
+pub data Word { text: Text, is_enclosed: Bool = false }
+
 // Given the words that lead up to "(name)", returns the index of the one that begins its term, or
 // none if they don't spell the name out, as in "an accelerator (GPU)".
-pub fn find_start(words: [Str], name: Str) -> Int? {
+pub fn find_start(words: [Word], name: Str) -> Int? {
   letters = letters_to_spell(name)
-  nearby = words.last_items(letters.size + spare_words).map(word => unicode.lower(word))
+  nearby = words.last_items(letters.size + spare_words)
+    .map(word => Word { ..word, text: unicode.lower(word.text) })
 
   // Two letters match by chance so easily that they get less room.
   max_skips = if letters.size <= 2 { 1 } else { 3 }
@@ -75,20 +80,21 @@ pub fn find_start(words: [Str], name: Str) -> Int? {
 
 // A looser search, for when `find_start` has no term. Letters may come from anywhere in a word, as
 // the T of "alanine aminotransferase (ALT)" does, so the term has to be short.
-pub fn find_loose_start(words: [Str], name: Str) -> Int? {
+pub fn find_loose_start(words: [Word], name: Str) -> Int? {
   letters = letters_to_spell(name)
   if letters.size < 3 { return none }
 
   var term = List<Char>(), word_count = 0
   for index, word in reverse words {
-    own_letters = letters_to_spell(word)
+    own_letters = letters_to_spell(word.text)
     if own_letters.is_empty() { continue }
     word_count += 1
     if word_count > letters.size { return none }
 
     term = own_letters + term
-    lower = unicode.lower(word)
-    if lower.char_list().first() == letters[0]
+    lower = unicode.lower(word.text)
+    if not word.is_enclosed
+        and lower.char_list().first() == letters[0]
         and not small_words.has(lower)
         and letters_given(term, letters) == letters.size {
       return index
@@ -109,11 +115,11 @@ fn can_be_left_out(word: Str) -> Bool {
 
 // Matches one letter to each word, as in "central processing unit (CPU)", or in any order, as in
 // "Coordinated Universal Time (UTC)".
-fn by_initials(words: [Text], letters: [Char], is_ordered: Bool) -> Int? {
+fn by_initials(words: [Word], letters: [Char], is_ordered: Bool) -> Int? {
   var initials = List<Char>()
   for index, word in reverse words {
-    if can_be_left_out(word) { continue }
-    initials.insert(0, try word.char_list().first())
+    if can_be_left_out(word.text) { continue }
+    initials.insert(0, try word.text.char_list().first())
     if initials.size == letters.size {
       is_match = if is_ordered {
         initials == letters
@@ -121,7 +127,7 @@ fn by_initials(words: [Text], letters: [Char], is_ordered: Bool) -> Int? {
         initials.sorted() == letters.sorted()
       }
 
-      return if is_match { index } else { none }
+      return if is_match and not word.is_enclosed { index } else { none }
     }
   }
 
@@ -131,20 +137,20 @@ fn by_initials(words: [Text], letters: [Char], is_ordered: Bool) -> Int? {
 // Lets a word give several letters, as in "deoxyribonucleic acid (DNA)", or none, as in "area under
 // the curve (AUC)". The term that skips the fewest words wins, and then the shortest, so that what
 // comes before a term doesn't change it.
-fn by_inner_letters(words: [Text], letters: [Char], max_skips: Size) -> Int? {
+fn by_inner_letters(words: [Word], letters: [Char], max_skips: Size) -> Int? {
   too_many_skips = max_skips + 1
 
   // skips[i] is the fewest words that are skipped in spelling letters[i..] with the later words.
   var skips = List.filled(letters.size, too_many_skips) + [0]
   var best_start: Int? = none, best_skips = too_many_skips
   for index, word in reverse words {
-    chars = word.char_list()
+    chars = word.text.char_list()
     later = copy skips
     for from in 0..skips.size {
       given = letters_given(chars, letters[from..])
       if_used = later[from + 1..from + 1 + given].min() else too_many_skips
-      skips[from] = min(if_used, later[from] + if can_be_left_out(word) { 0 } else { 1 })
-      if from == 0 and if_used < best_skips {
+      skips[from] = min(if_used, later[from] + if can_be_left_out(word.text) { 0 } else { 1 })
+      if from == 0 and not word.is_enclosed and if_used < best_skips {
         best_start = index
         best_skips = if_used
       }

@@ -1,6 +1,6 @@
 fn term_in(text: Str, name: Str) -> Text? {
   words = text.words().list()
-  words[(try find_start(words, name))..].join(" ")
+  words[(try find_start(words.map(word => Word { text: word }), name))..].join(" ")
 }
 
 const definitions: List<(Text, Text)> = [
