@@ -137,3 +137,14 @@ test "a term may have parentheses of its own, and is quoted whole" {
       `4: main text: PEG is defined as "percutaneous endoscopic gastrostomy", which conflicts with "poly(ethylene glycol)" on line 1`,
     ]
 }
+
+test "a short form that follows itself is a use, even if it's a compound" {
+  (term, name) = each(
+    ("central processing unit", "CPU"),
+    ("reverse transcription polymerase chain reaction", "RT-PCR"),
+    ("severe acute respiratory syndrome coronavirus 2", "SARS-CoV-2"),
+    ("input/output", "I/O"),
+  )
+  between = each("", "s", "-based", " data", " data we had seen before")
+  expect check("A {term} ({name}).\nSome {name}{between} ({name}; Li 2020).").is_empty()
+}
