@@ -42,6 +42,7 @@ A section is the main text, the abstract or one caption.
   three letters, and "α" isn't counted as a word.
 - The words in a term's own parentheses count separately, and none of them can begin the term:
   "poly(ethylene glycol) (EG)" isn't a definition.
+- Words that repeat the short form aren't its term, so "RT-PCR data (RT-PCR)" is two uses.
 - In a compound, the longest defined name wins: "RT-PCR" is a use of PCR only if the section doesn't
   define RT-PCR.
 - Words with an underscore inside, and what's in `<sup>`, aren't checked.

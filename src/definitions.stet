@@ -32,23 +32,32 @@ pub fn at_word(words: Words, at: Int) -> Definition? {
   // The term may end with parentheses of its own, as in "poly(ethylene glycol) (PEG)".
   (last_gap, _) = words.gap_before(term_end).cut_last('(')
   closing = last_gap[..(last_gap.find_last(')') else -1) + 1]
-  phrase = phrase_before(words, term_end, last_gap)
-  start = term_end - phrase.size + try term_start(phrase, name)
+  start = try term_start(words, term_end, last_gap, name)
   Definition { name, term: Term(words.span(start, term_end) + closing), end }
 }
 
-fn term_start(phrase: [terms.Word], name: Str) -> Int? {
-  if terms.find_start(phrase, name) is some(start) and not has_name(phrase[start..], name) {
-    return start
+fn term_start(words: Words, term_end: Int, last_gap: Str, name: Str) -> Int? {
+  phrase = phrase_before(words, term_end, last_gap)
+  first = term_end - phrase.size
+  if terms.find_start(phrase, name) is some(start)
+      and not has_name(words, first + start, term_end, name) {
+    return first + start
   }
 
-  loose_start = try terms.find_loose_start(phrase, name)
-  if has_name(phrase[loose_start..], name) { none } else { loose_start }
+  loose_start = first + try terms.find_loose_start(phrase, name)
+  if has_name(words, loose_start, term_end, name) { none } else { loose_start }
 }
 
-// "The CPU (CPU)" spells nothing out.
-fn has_name(term: [terms.Word], name: Str) -> Bool {
-  term.any(word => short_forms.base_name(word.text) == name)
+// Returns whether the words from..to repeat the name. "The CPU (CPU)" spells nothing out, and nor
+// does "RT-PCR data (RT-PCR)".
+fn has_name(words: Words, from: Int, to: Int, name: Str) -> Bool {
+  for at in from..to {
+    for end in at + 1..=compound_end(words, at) {
+      if short_forms.base_name(words.span(at, end)) == name { return true }
+    }
+  }
+
+  false
 }
 
 // If this word comes first in parentheses, returns its index. If it only follows a lead-in, as in
