@@ -89,7 +89,7 @@ fn phrase_before(words: Words, at: Int, last_gap: Str) -> List<terms.Word> {
     word = words.word(index)
     is_last = index == at - 1
     gap = if is_last { last_gap } else { words.gap_before(index + 1) }
-    marks = punctuation(without_own_parentheses(word, gap, edit depth) else break)
+    marks = punctuation_in_term(word, gap, edit depth) else break
     is_joined = if is_last { marks.is_empty() } else { continues_phrase(word, marks) }
     if not is_joined { break }
     phrase.push(terms.Word { text: word, is_enclosed: depth > 0 })
@@ -99,10 +99,12 @@ fn phrase_before(words: Words, at: Int, last_gap: Str) -> List<terms.Word> {
   phrase
 }
 
-// Reads the gap after a word backward, and leaves out a term's own parentheses and all that's in
-// them but a sentence's end. `depth` counts those that it's inside. Returns none if they turn out
-// not to open directly after a letter.
-fn without_own_parentheses(word: Str, gap: Str, edit depth: Int) -> Text? {
+// Returns the punctuation after a word, leaving out a term's own parentheses and all that's in them
+// but a sentence's end. Gaps are read backward, and `depth` counts the parentheses that have yet to
+// open. Returns none if they turn out not to open directly after a letter.
+fn punctuation_in_term(word: Str, gap: Str, edit depth: Int) -> Text? {
+  if depth == 0 and not gap.has(')') { return punctuation(gap) }
+
   var kept = List<Char>()
   for index, c in reverse gap.char_list() {
     if c == ')' {
@@ -115,7 +117,7 @@ fn without_own_parentheses(word: Str, gap: Str, edit depth: Int) -> Text? {
     }
   }
 
-  Text.from_chars(kept.reversed())
+  punctuation(Text.from_chars(kept.reversed()))
 }
 
 fn ends_with_letter(word: Str) -> Bool {
@@ -132,6 +134,7 @@ fn continues_phrase(word: Str, marks: Str) -> Bool {
 
 // Returns a gap without its spaces and quotation marks.
 fn punctuation(gap: Str) -> Text {
+  if gap == " " { return "" }  // Nearly every gap is this one.
   Text.from_chars(gap.char_list().filter(c => {
     not (c.is_space()
       or unicode.category(c) is :space_separator

@@ -41,6 +41,8 @@ fn mark_lines(source: [Str], prose: Str, has_keywords_title: Bool = false) -> Li
 fn ends_with_full_stop(line: Str) -> Bool { line.trim_end().ends_with(".") }
 
 fn blank_marked(prose: Str, marks: [Bool]) -> Text {
+  if not marks.has(true) { return prose }
+
   var lines = prose.split('\n').list()
   for index, is_marked in marks {
     if is_marked { lines[index] = "" }

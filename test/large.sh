@@ -15,6 +15,8 @@ check_copies() {
 
 check_copies 'Machine learning (ML) and `API`, [ML](x.org/API).\n'
 check_copies 'Figure 1. Machine learning (ML), ML.\n\n![ML](x)\n\n'
+check_copies 'Poly(ethylene glycol) (PEG), alanine aminotransferase (ALT), PEG, ALT.\n'
+check_copies 'So.\nKeywords: ![ML](x) CPU\n'
 check_copies '- a list item\n'
 check_copies '$$\n'
 check_copies '[a]( <a b=" $ ![ a.'
