@@ -5,6 +5,8 @@
   "an abnormal result (ALT)" is a definition, so it conflicts with an earlier "alanine
   aminotransferase (ALT)", though the author may have meant a use. Nothing tells it from a real
   second definition, so it's reported, with the words quoted.
+- **Is `**Keywords:**`, alone in its paragraph, empty keywords or a heading?** It's read as a
+  heading, since authors put a list under it, so it hides the text up to the next heading.
 
 ## Rules that must always hold
 A section is the main text, the abstract or one caption.
@@ -34,8 +36,7 @@ A section is the main text, the abstract or one caption.
   else would.
 - What's under "References", "Abbreviations" or "Keywords" is unchecked inside the abstract or a
   caption too. A caption or a footnote under such a heading is still checked.
-- A line that's all bold counts as the lowest level of heading. `**Keywords: CPU**` is keywords
-  instead, but `**Keywords:**` alone is a heading, and hides the text under it up to the next one.
+- A line that's all bold counts as the lowest level of heading, but `**Keywords: CPU**` is keywords.
 - A line with only a picture, a tag or a comment doesn't part keywords from the full stop above it.
 - "(CNN; Smith 2020)", "(95% CI)" and "(hereafter NLP)" are definitions too.
 - In matching a term to its short form, small Greek letters are treated as numbers are: "TNF-α" has

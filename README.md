@@ -82,7 +82,9 @@ Proved, given the definitions and uses that were found in a section:
 Also proved: a name that ends in A to Z or a digit is the same name with `s`, `'s`, `s'` or `'` after
 it, and the search of a passage never returns a name that's in the set of known terms.
 
-Everything else is only tested: reading Markdown, hiding code and addresses, dividing the sections,
-finding definitions and uses, telling whether two terms agree, reading the lists of known terms, and
-the report's words and line numbers. Besides examples, the tests compare the reports on generated
-manuscripts with a plain model, and run manuscripts of 200,000 lines and more.
+Everything else is only tested: reading Markdown, hiding code, addresses and keywords, dividing the
+sections, finding definitions and uses, telling whether two terms agree, reading the lists of known
+terms, and the report's words and line numbers. Besides examples, the tests compare the reports on
+generated manuscripts with a plain model, and with and without generated keywords. They try every
+short phrase of some sample words against the rule for terms, and run manuscripts of 200,000 lines
+and more.
