@@ -43,7 +43,7 @@ them somewhere. They're in [src/common.stet](src/common.stet).
 - **Parentheses** that open directly after a letter, and close before the short form's open, are
   part of the term. `poly(ethylene glycol) (PEG)` is a definition, and a report quotes it whole.
 - **Two definitions conflict** if their terms differ by more than case, hyphens, spaces,
-  parentheses, plurals and possessives.
+  parentheses, plurals and possessives. Two terms that agree with a third agree with each other.
 - **The abstract** is what's under a heading "Abstract", one paragraph that begins `Abstract:` or
   `**Abstract**`, or `abstract:` in YAML front matter.
 - **A caption** is a paragraph or heading that begins with a label, such as `Figure 1.`,
@@ -65,6 +65,10 @@ them somewhere. They're in [src/common.stet](src/common.stet).
   `electrocardiogram (EKG)`, is refused, with the hint that the words don't spell it out.
   `CPU (central processing unit)` and `odds ratio [OR]` aren't definitions either. Reword them, or
   list the term as known. Gene names and chemical formulas need listing too.
+- Plurals are told by their endings, in [src/plurals.stet](src/plurals.stet), with no dictionary.
+  So "mouse" conflicts with "mice", while "base" agrees with "basis", and "chat" with "cheat". A
+  plural that's run into the next word isn't seen: "systemsbiology" conflicts with "systems biology".
+  Nor is one in "us" or "is" before the last word, as in "GPUs per node".
 - A caption is one paragraph, unless it's a heading. A footnote is read where it's written, and not
   where it's cited.
 - HTML headings and table cells are read as plain text. LaTeX commands are skipped with their first

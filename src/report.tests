@@ -148,3 +148,14 @@ test "a short form that follows itself is a use, even if it's a compound" {
   between = each("", "s", "-based", " data", " data we had seen before")
   expect check("A {term} ({name}).\nSome {name}{between} ({name}; Li 2020).").is_empty()
 }
+
+test "spellings of one term raise no complaint, in any order" {
+  spellings = ["case study method", "casestudy method", "cases study method"]
+  expect check([0; 3].map(_ => spellings[each(0..3)] + " (CSM), CSM.").join("\n")).is_empty()
+}
+
+test "words that differ in their last letters conflict" {
+  expect check("A policy index (PI), PI.\nA police index (PI).") == [
+    `2: main text: PI is defined as "police index", which conflicts with "policy index" on line 1`,
+  ]
+}

@@ -1,5 +1,6 @@
 // The spelled-out side of a definition: which words it's made of, and when two terms agree.
 import unicode
+import ./plurals
 
 // A short form may leave these words out, as "FDA" leaves out "and".
 const small_words: List<Text> = [
@@ -10,51 +11,30 @@ const small_words: List<Text> = [
 // How many more words a term may have than its short form has letters.
 const spare_words = 5
 
-// Regular plurals only differ from their singulars in these last letters.
-const plural_letters = ascii_set("eisy")
+pub type Term { pub readonly text: Text }
 
-// Once those are trimmed, each of these endings is replaced, so "index" and "indices" share a stem.
-const irregular_endings: List<(Text, Text)> = [
-  ("ex", "ic"),
-  ("ix", "ic"),
-  ("um", "a"),
-  ("ulu", "ul"),
-  ("locu", "loc"),
-  ("nucleu", "nucl"),
-  ("men", "man"),
-  ("children", "child"),
-  ("criterion", "criteria"),
-]
+pub fn Term.new(text: Str) -> Term { Term { text: text.words().list().join(" ") } }
 
-pub type Term { pub readonly text: Text, stems: Text, run_together: Text }
+// Two terms agree if they differ only in case, hyphens, spaces, plurals and possessives.
+pub fn Term.agrees_with(self, other: Term) -> Bool {
+  @text == other.text or key(@text) == key(other.text)
+}
 
-pub fn Term.new(text: Str) -> Term {
+fn key(text: Str) -> Text {
   folded = unicode.lower(unicode.nfc(text))
   words = unicode
     .split_where(folded, c => not unicode.is_letter(c) and not unicode.is_digit(c))
     // "s" is from "'s", and "and" may be written "&".
     .filter(word => word is not "" | "s" | "and")
 
-  Term {
-    text: text.words().list().join(" "),
-    stems: words.map(stem).join(""),
-    run_together: stem(words.join("")),
-  }
+  plurals.key(words)
 }
 
-// Two terms agree if they differ only in case, hyphens, spaces, plurals and possessives.
-pub fn Term.agrees_with(self, other: Term) -> Bool {
-  @stems == other.stems or @run_together == other.run_together
-}
-
-// Returns what a lower-case word has in common with its plural. It needn't be a word itself.
-fn stem(word: Str) -> Text {
-  root = word.trim_end_chars(plural_letters)
-  for (ending, replacement) in irregular_endings {
-    if root.strip_suffix(ending) is some(start) { return start + replacement }
-  }
-
-  root
+// Agreement sorts terms into groups, so no term can agree with two that conflict with each other.
+pub proof fn agreement_is_consistent(a: Term, b: Term, c: Term) {
+  claim a.agrees_with(a)
+  claim a.agrees_with(b) == b.agrees_with(a)
+  claim if a.agrees_with(b) and b.agrees_with(c) { a.agrees_with(c) }
 }
 
 // One of the words that lead up to a short form. No term begins inside the parentheses of

@@ -59,6 +59,87 @@ test "different words make a different term" {
     ("response rate", "response ratio"),
     ("performance state", "performance status"),
     ("type 1 diabetes", "type 2 diabetes"),
+    ("type I diabetes", "type II diabetes"),
+    ("policy index", "police index"),
+    ("flight plan", "flight plane"),
+    ("host cell protein", "hot cell protein"),
   )
   expect not Term(a).agrees_with(Term(b))
+}
+
+// Each has its own way of making a plural, or could be mistaken for another.
+const nouns: List<(Text, Text)> = [
+  ("unit", "units"),
+  ("area", "areas"),
+  ("case", "cases"),
+  ("dose", "doses"),
+  ("rate", "rates"),
+  ("rat", "rats"),
+  ("policy", "policies"),
+  ("police", "polices"),
+  ("assay", "assays"),
+  ("calorie", "calories"),
+  ("process", "processes"),
+  ("virus", "viruses"),
+  ("cause", "causes"),
+  ("iris", "irises"),
+  ("bias", "biases"),
+  ("gas", "gases"),
+  ("ligase", "ligases"),
+  ("lens", "lenses"),
+  ("box", "boxes"),
+  ("batch", "batches"),
+  ("cache", "caches"),
+  ("mesh", "meshes"),
+  ("echo", "echoes"),
+  ("shoe", "shoes"),
+  ("estimate", "estimates"),
+  ("energy", "energies"),
+  ("device", "devices"),
+  ("index", "indices"),
+  ("cortex", "cortices"),
+  ("matrix", "matrices"),
+  ("analysis", "analyses"),
+  ("diagnosis", "diagnoses"),
+  ("hypothesis", "hypotheses"),
+  ("cheese", "cheeses"),
+  ("metastasis", "metastases"),
+  ("crisis", "crises"),
+  ("axis", "axes"),
+  ("testis", "testes"),
+  ("medium", "media"),
+  ("serum", "sera"),
+  ("spectrum", "spectra"),
+  ("datum", "data"),
+  ("vertebra", "vertebrae"),
+  ("stimulus", "stimuli"),
+  ("locus", "loci"),
+  ("nucleus", "nuclei"),
+  ("criterion", "criteria"),
+  ("woman", "women"),
+  ("child", "children"),
+]
+
+test "terms of two nouns agree in every spelling, and never with those of other nouns" {
+  var term_by_key = Map<Text, Text>()
+  for (first, firsts) in nouns {
+    for (second, seconds) in nouns {
+      term = Term("{first} {second}")
+      starts = [first + " ", first + "-", first + "'s ", firsts + " ", firsts + "' ", first]
+      spellings = starts.flat_map(start => [start + second, start + seconds])
+      expect spellings.filter(spelling => not Term(spelling).agrees_with(term)) == []
+      expect term_by_key.get_or_insert(key(term.text), term.text) == term.text
+    }
+  }
+}
+
+test "a prefix that ends in s may be joined, and a last word that looks singular may be a plural" {
+  (a, b) = each(
+    ("cross-validation", "crossvalidation"),
+    ("trans-membrane domain", "transmembrane domain"),
+    ("bis-phenol A", "bisphenol A"),
+    ("neonatal ICU", "neonatal ICUs"),
+    ("specific phobia", "specific phobias"),
+  )
+  expect Term(a).agrees_with(Term(b))
 }
