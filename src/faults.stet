@@ -65,6 +65,13 @@ fn judge(mentions: [Mention]) -> Faults {
     mentions[0].is_definition() and mentions.any(mention => not mention.is_definition())
   }
 
+  // There's a conflict exactly if some two terms disagree, so their order doesn't decide it.
+  claim result.conflicts.is_empty() == every a in mentions {
+    every b in mentions {
+      if a.term is some(one) and b.term is some(other) { one.agrees_with(other) }
+    }
+  }
+
   at = mentions.find_where(mention => mention.is_definition()) else return Faults {
     early_uses: mentions.list(),
     definition: none,
