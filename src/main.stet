@@ -49,11 +49,9 @@ fn run(options: Options) -> Size {
   }
 
   known_names = lists.flat_map(list => known.in_list(list)) + known.in_document(document.blocks)
-  findings = report.findings(sections.split(document.blocks), known_names)
+  findings = report.on(sections.split(document.blocks), known_names)
   io.with_stdout(
-    add => for finding in findings {
-      add("{name}:{finding.line}: {finding.section}: {finding.message}\n")
-    }
+    add => for finding in findings { add("{name}:{report.describe(finding)}\n") }
   ) catch e {
     fail Failure.write_failed("the report is incomplete: {e.text()}")
   }

@@ -2,6 +2,8 @@
 import ./common
 import ./definitions
 import ./faults { Mention }
+import ./findings { SectionMentions }
+import ./sections { Section }
 import ./short_forms { base_name }
 import ./words { Words }
 
@@ -12,7 +14,31 @@ pub data Vocabulary {
   known: Set<Text> = Set(),
 }
 
-pub fn defined_names(words: Words) -> List<Text> {
+pub fn by_section(manuscript: [Section], known: [Text]) -> List<SectionMentions> {
+  prose =
+    manuscript.map(section => section.passages.map(passage => Words(passage.text, passage.line)))
+  defined = prose.map(passages => passages.flat_map(defined_names))
+  var vocabulary = Vocabulary {
+    defined_here: Set(),
+    defined_anywhere: Set.of(defined.flatten()),
+    known: Set.of(known),
+  }
+
+  var found = List<SectionMentions>()
+  for index, section in manuscript {
+    vocabulary.defined_here = Set.of(defined[index])
+    var mentions = List<Mention>()
+    for at, passage in section.passages {
+      mentions += find(prose[index][at], vocabulary, passage.is_heading_in_capitals)
+    }
+
+    found.push(SectionMentions { title: section.title, mentions })
+  }
+
+  found
+}
+
+fn defined_names(words: Words) -> List<Text> {
   var names = List<Text>()
   for at in 0..words.count() {
     if definitions.at_word(words, at) is some(definition) { names.push(definition.name) }

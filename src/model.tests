@@ -1,6 +1,7 @@
 // Writes whole manuscripts from generated plans, and compares the report with what the spec's own
 // words say about each plan.
 import ./blocks
+import ./findings { Finding }
 import ./inline
 import ./report
 import ./sections
@@ -129,9 +130,7 @@ fn expected_at(all: [Written], at: Int) -> Text? {
   "{start} used {problem}{also}"
 }
 
-fn check(source: Str) -> List<report.Finding> {
-  report.findings(sections.split(blocks.read(source).blocks), [])
-}
+fn check(source: Str) -> List<Finding> { report.on(sections.split(blocks.read(source).blocks), []) }
 
 test "the report matches a plain model" (paragraphs: List<Paragraph>) {
   var draft = Draft {}
@@ -143,8 +142,7 @@ test "the report matches a plain model" (paragraphs: List<Paragraph>) {
   }
 
   found = check(draft.text)
-  expect found.map(finding => "{finding.line}: {finding.section}: {finding.message}").sorted()
-    == expected.sorted()
+  expect found.map(report.describe).sorted() == expected.sorted()
   expect found.is_sorted_by(finding => finding.line)
 }
 
@@ -274,7 +272,7 @@ test "any jumble of markup is read, and its findings are on the right lines" (pi
   source = picks.map(pick => scraps[Int(pick) % scraps.size]).join("")
   expect inline.render(source).text.count("\n") == source.count("\n")
   for finding in check(source) {
-    if finding.message.starts_with("ZQ ") { expect source.lines()[finding.line - 1].contains("ZQ") }
+    if finding.name == "ZQ" { expect source.lines()[finding.line - 1].contains("ZQ") }
   }
 }
 

@@ -1,8 +1,7 @@
 import ./blocks
 
 fn check(source: Str, known: [Text] = []) -> List<Text> {
-  findings(sections.split(blocks.read(source).blocks), known)
-    .map(found => "{found.line}: {found.section}: {found.message}")
+  on(sections.split(blocks.read(source).blocks), known).map(describe)
 }
 
 test "the spec's example raises no complaint" {
