@@ -1,7 +1,7 @@
 // Finds definitions: a spelled-out term, followed by its short form in parentheses.
 import unicode
 import ./short_forms
-import ./terms { Term }
+import ./terms
 import ./words { Words }
 
 // The most words that a short form is made of. "SARS-CoV-2" has three.
@@ -12,7 +12,7 @@ const max_term_words = 20
 
 pub data Definition {
   name: Text,
-  term: Term,
+  term: Text,
   end: Int,  // This is the index of the word after the short form.
 }
 
@@ -33,7 +33,7 @@ pub fn at_word(words: Words, at: Int) -> Definition? {
   (last_gap, _) = words.gap_before(term_end).cut_last('(')
   closing = last_gap[..(last_gap.find_last(')') else -1) + 1]
   start = try term_start(words, term_end, last_gap, name)
-  Definition { name, term: Term(words.span(start, term_end) + closing), end }
+  Definition { name, term: words.span(start, term_end) + closing, end }
 }
 
 fn term_start(words: Words, term_end: Int, last_gap: Str, name: Str) -> Int? {

@@ -27,14 +27,14 @@ fn disagree(a: Mention, b: Mention) -> Bool {
   a.term is some(first) and b.term is some(second) and not first.agrees_with(second)
 }
 
-spec fn is_first_definition(mentions: [Mention], at: Int) -> Bool {
+pub spec fn is_first_definition(mentions: [Mention], at: Int) -> Bool {
   0 <= at < mentions.size
     and mentions[at].is_definition()
     and every i in 0..at { not mentions[i].is_definition() }
 }
 
 // The rules, for all of one abbreviation's mentions in reading order.
-spec fn are_faults_of(faults: Faults, mentions: [Mention]) -> Bool {
+pub spec fn are_faults_of(faults: Faults, mentions: [Mention]) -> Bool {
   at = faults.early_uses.size
   if faults.definition is some(first) {
     is_first_definition(mentions, at)

@@ -1,8 +1,15 @@
 // Turns each section's verdicts into findings, which say what's wrong and on which lines.
-import ./faults { Mention, Verdict }
+part proofs/findings
+
+import ./faults { Faults, Mention, Verdict }
+import ./rules
 
 // One section's definitions and uses, in reading order.
 pub data SectionMentions { title: Text, mentions: List<Mention> }
+
+pub spec fn SectionMentions.named(self, name: Text) -> [Mention] {
+  @mentions.filter(mention => mention.name == name)
+}
 
 pub type Problem =
   | undefined(other_lines: List<Int>, is_defined_elsewhere: Bool, is_in_parentheses: Bool)
@@ -14,13 +21,64 @@ pub data Finding { line: Int, section: Text, name: Text, problem: Problem }
 
 // Returns the findings in the order of their lines.
 pub fn of(sections: [SectionMentions]) -> List<Finding> {
+  // Each fault of a section is reported, whatever the other sections hold.
+  claim every section in sections {
+    every mention in section.mentions {
+      rules.tells_all(result, section.title, mention.name, section.named(mention.name))
+    }
+  }
+
+  // Each finding is true of its own section, read alone.
+  claim every finding in result {
+    any section in sections {
+      section.title == finding.section and rules.is_true_of(finding, section.named(finding.name))
+    }
+  }
+
+  // Other sections only decide whether it says "never defined".
+  claim every finding in result {
+    if finding.problem is :undefined(_, is_defined_elsewhere, _) {
+      is_defined_elsewhere == is_defined_in(sections, finding.name)
+    }
+  }
+
+  claim every i in 1..result.size { result[i - 1].line <= result[i].line }
+
   defined = defined_names(sections)
   var found = sections.flat_map(section => of_section(section, defined))
+  spec unsorted = found
   found.sort_by_int(finding => finding.line)
+  prove every section in sections {
+    every finding in of_section(section, defined) { unsorted.has(finding) }
+  }
+
+  prove every finding in unsorted { found.has(finding) }
+  prove every section in sections {
+    every mention in section.mentions {
+      rules.tells_all(found, section.title, mention.name, section.named(mention.name))
+    }
+  } by {
+    more_tells_all(
+      of_section(section, defined),
+      found,
+      section.title,
+      mention.name,
+      section.named(mention.name),
+    )
+  }
+
   found
 }
 
+spec fn is_defined_in(sections: [SectionMentions], name: Text) -> Bool {
+  any section in sections {
+    any mention in section.mentions { mention.name == name and mention.term is not none }
+  }
+}
+
 fn defined_names(sections: [SectionMentions]) -> Set<Text> {
+  claim every name: Text { result.has(name) == is_defined_in(sections, name) }
+
   var names = Set<Text>()
   for section in sections {
     for mention in section.mentions {
@@ -32,11 +90,57 @@ fn defined_names(sections: [SectionMentions]) -> Set<Text> {
 }
 
 fn of_section(section: SectionMentions, defined: Set<Text>) -> List<Finding> {
-  faults.check_section(section.mentions)
-    .flat_map(verdict => of_verdict(verdict, section.title, defined.has(verdict.name)))
+  claim every mention in section.mentions {
+    rules.tells_all(result, section.title, mention.name, section.named(mention.name))
+  }
+
+  claim every finding in result {
+    section.title == finding.section and rules.is_true_of(finding, section.named(finding.name))
+  }
+
+  claim every finding in result {
+    if finding.problem is :undefined(_, is_defined, _) { is_defined == defined.has(finding.name) }
+  }
+
+  verdicts = faults.check_section(section.mentions)
+  found =
+    verdicts.flat_map(verdict => of_verdict(verdict, section.title, defined.has(verdict.name)))
+  prove every verdict in verdicts { covers(found, section.title, verdict) }
+  prove every verdict in verdicts {
+    rules.tells_all(found, section.title, verdict.name, section.named(verdict.name))
+  } by {
+    covering_tells_all(found, section.title, verdict, section.named(verdict.name))
+  }
+
+  prove every verdict in verdicts {
+    every finding in found {
+      if comes_from(finding, verdict.faults) {
+        rules.is_true_of(finding, section.named(verdict.name))
+      }
+    }
+  } by {
+    if comes_from(finding, verdict.faults) {
+      what_comes_from_faults_is_true(finding, verdict.faults, section.named(verdict.name))
+    }
+  }
+
+  found
 }
 
 fn of_verdict(verdict: Verdict, section: Text, is_defined_anywhere: Bool) -> List<Finding> {
+  proved require verdict.faults.definition is not none or verdict.faults.conflicts.is_empty()
+
+  claim covers(result, section, verdict)
+  claim every finding in result {
+    finding.section == section
+      and finding.name == verdict.name
+      and comes_from(finding, verdict.faults)
+  }
+
+  claim every finding in result {
+    if finding.problem is :undefined(_, is_defined, _) { is_defined == is_defined_anywhere }
+  }
+
   name = verdict.name
   uses = verdict.faults.early_uses
   first = verdict.faults.definition else {
@@ -64,6 +168,10 @@ fn of_verdict(verdict: Verdict, section: Text, is_defined_anywhere: Bool) -> Lis
 
 // Lists the lines of the uses that aren't on the first one's line.
 fn other_lines(uses: [Mention]) -> List<Int> {
+  claim every use in uses { use.line == uses[0].line or result.has(use.line) }
+  claim every line in result { line != uses[0].line and uses.any(use => use.line == line) }
+  claim every i in 1..result.size { result[i - 1] < result[i] }
+
   var lines = uses.map(use => use.line).filter(line => line != uses[0].line).sorted()
   lines.dedup()
   lines

@@ -5,6 +5,7 @@ import ./faults { Mention }
 import ./findings { SectionMentions }
 import ./sections { Section }
 import ./short_forms { base_name }
+import ./terms { Term }
 import ./words { Words }
 
 // The names that need more than their looks to be recognized.
@@ -57,7 +58,7 @@ pub fn find(words: Words, vocabulary: Vocabulary, is_in_capitals: Bool = false) 
   while at < words.count() {
     line = words.line(at)
     if definitions.at_word(words, at) is some(definition) {
-      mentions.push(Mention { name: definition.name, line, term: definition.term })
+      mentions.push(Mention { name: definition.name, line, term: Term(definition.term) })
       at = definition.end
     } else if use_end(words, at, vocabulary, is_in_capitals) is some(end) {
       is_in_parentheses =

@@ -11,14 +11,12 @@ const small_words: List<Text> = [
 // How many more words a term may have than its short form has letters.
 const spare_words = 5
 
-pub type Term { pub readonly text: Text }
+pub type Term { pub readonly text: Text, key: Text }
 
-pub fn Term.new(text: Str) -> Term { Term { text: text.words().list().join(" ") } }
+pub fn Term.new(text: Str) -> Term { Term { text: text.words().list().join(" "), key: key(text) } }
 
 // Two terms agree if they differ only in case, hyphens, spaces, plurals and possessives.
-pub fn Term.agrees_with(self, other: Term) -> Bool {
-  @text == other.text or key(@text) == key(other.text)
-}
+pub fn Term.agrees_with(self, other: Term) -> Bool { @key == other.key }
 
 fn key(text: Str) -> Text {
   folded = unicode.lower(unicode.nfc(text))
