@@ -6,6 +6,7 @@ import io
 import printf
 import system
 import ./blocks
+import ./findings { Finding }
 import ./known
 import ./report
 import ./sections
@@ -36,8 +37,25 @@ fn read_text(file: cli.File?) -> Text {
   text.trim_prefix("\u{feff}").replace("\r\n", "\n").replace("\r", "\n")
 }
 
+spec fn listing(name: Text, found: [Finding]) -> [u8] {
+  found.flat_map(finding => "{name}:{report.describe(finding)}\n".bytes)
+}
+
+fn print_report(name: Text, found: [Finding]) fails io.Error {
+  claim if succeeds { io.printed() == listing(name, found) }
+
+  io.with_stdout(add => for finding in found { add("{name}:{report.describe(finding)}\n") })
+}
+
 // Returns how many findings it printed.
 fn run(options: Options) -> Size {
+  // Every finding is printed, once and in order, and nothing else is.
+  claim if succeeds {
+    any report.on(_, _) returned found {
+      result == found.size and io.printed() == listing(name_of(options.file?.file()), found)
+    }
+  }
+
   file = options.file?.file()
   name = name_of(file)
   lists = options.known + options.known_files.map(list => read_text(list))
@@ -49,14 +67,12 @@ fn run(options: Options) -> Size {
   }
 
   known_names = lists.flat_map(list => known.in_list(list)) + known.in_document(document.blocks)
-  findings = report.on(sections.split(document.blocks), known_names)
-  io.with_stdout(
-    add => for finding in findings { add("{name}:{report.describe(finding)}\n") }
-  ) catch e {
+  found = report.on(sections.split(document.blocks), known_names)
+  print_report(name, found) catch e {
     fail Failure.write_failed("the report is incomplete: {e.text()}")
   }
 
-  findings.size
+  found.size
 }
 
 // Prints the message on standard error, with any control characters escaped, and returns the code.
@@ -65,6 +81,16 @@ fn report_error(exit_code: u8, message: Str) -> u8 {
 }
 
 fn main() -> u8 {
+  // The exit code says whether anything was found, and a run that failed never passes for either.
+  claim every run(_) returned count {
+    result == if count == 0 { 0 } else { 1 }
+  }
+
+  claim if run failed :read_failed(_) { result == 2 }
+  claim if run failed :write_failed(_) { result == 3 }
+  claim cli.read<Options> failed _ or run.calls.size == 1
+  claim never uses Stdout except [print_report, cli.read, cli.report]
+
   options = cli.read<Options>("abbrev") catch e { return cli.report(e) }
   finding_count = run(options) catch failure {
     return match failure {

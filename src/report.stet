@@ -10,6 +10,16 @@ pub fn on(manuscript: [Section], known: [Text]) -> List<Finding> {
 
 // Returns the report's line for a finding, without the file's name.
 pub fn describe(finding: Finding) -> Text {
+  claim result.starts_with("{finding.line}: {finding.section}: {finding.name} is ")
+
+  // No line that the finding gives is left out.
+  claim match finding.problem {
+    :undefined(lines, _, _) => result.contains(also_on(lines))
+    :early(lines, definition_line) => result.ends_with(" on line {definition_line}{also_on(lines)}")
+    :conflict(_, _, first_line) => result.ends_with(" on line {first_line}")
+    :unused => true
+  }
+
   problem = match finding.problem {
     :undefined(lines, is_defined_elsewhere, is_in_parentheses) => {
       reason = if is_defined_elsewhere {
@@ -32,6 +42,12 @@ pub fn describe(finding: Finding) -> Text {
 }
 
 fn also_on(lines: [Int]) -> Text {
+  claim if lines.is_empty() {
+    result == ""
+  } else {
+    result.ends_with([' '] + lines.map(line => signed_decimal(line)).join(", ") + [')'])
+  }
+
   if lines.is_empty() { return "" }
 
   noun = if lines.size == 1 { "line" } else { "lines" }

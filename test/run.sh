@@ -27,6 +27,11 @@ echo 'paper.md:2: main text: CPU is used but never defined' > expected
 expect_exit 1 "$PROGRAM" paper.md
 diff expected out
 
+if [ -w /dev/full ]; then
+  expect_exit 3 sh -c '"$PROGRAM" paper.md > /dev/full'
+  expect_text err 'the report is incomplete'
+fi
+
 expect_exit 2 "$PROGRAM" missing
 expect_text err 'no such file or folder'
 
