@@ -56,45 +56,56 @@ pub fn find(words: Words, vocabulary: Vocabulary, is_in_capitals: Bool = false) 
 
   var mentions = List<Mention>(), at = 0
   while at < words.count() {
-    line = words.line(at)
-    if definitions.at_word(words, at) is some(definition) {
-      mentions.push(Mention { name: definition.name, line, term: Term(definition.term) })
-      at = definition.end
-    } else if use_end(words, at, vocabulary, is_in_capitals) is some(end) {
-      is_in_parentheses =
-        words.gap_before(at).ends_with("(") and words.gap_before(end).starts_with(")")
-      mentions.push(Mention { name: base_name(words.span(at, end)), line, is_in_parentheses })
-      at = end
+    next = settled_at(words, at, vocabulary.defined_here, vocabulary.known)
+      else unsettled_at(words, at, vocabulary, is_in_capitals)
+    if next is some(found) {
+      at = found.end
+      if not vocabulary.known.has(found.mention.name) { mentions.push(found.mention) }
     } else {
       at += 1
     }
   }
 
-  mentions.filter(mention => not vocabulary.known.has(mention.name))
+  mentions
 }
 
-// If an abbreviation begins at this word, returns the index of the word after it.
-fn use_end(words: Words, at: Int, vocabulary: Vocabulary, is_in_capitals: Bool) -> Int? {
-  compound_end = definitions.compound_end(words, at)
-  if settled_end(words, at, compound_end, vocabulary) is some(end) { return end }
+// A mention, with the index of the word after it.
+data Found { mention: Mention, end: Int }
 
+// Returns the definition that begins at this word, or else the longest name there that the section
+// defines or the author lists as known. Other sections have no say in these.
+fn settled_at(words: Words, at: Int, defined_here: Set<Text>, known: Set<Text>) -> Found? {
+  if definitions.at_word(words, at) is some(definition) {
+    mention = Mention { name: definition.name, line: words.line(at), term: Term(definition.term) }
+    return Found { mention, end: definition.end }
+  }
+
+  limit = definitions.compound_end(words, at)
+  use(words, at, try longest(words, at, limit, name => defined_here.has(name) or known.has(name)))
+}
+
+// Returns a use that begins at this word, where no settled name does.
+fn unsettled_at(words: Words, at: Int, vocabulary: Vocabulary, is_in_capitals: Bool) -> Found? {
   // Stop short of any name that this section defines, so that another section's "RT-PCR" can't
   // take away a use of this one's "PCR".
+  compound_end = definitions.compound_end(words, at)
   var limit = at + 1
-  while limit < compound_end and settled_end(words, limit, compound_end, vocabulary) is none {
+  while limit < compound_end
+      and settled_at(words, limit, vocabulary.defined_here, vocabulary.known) is none {
     limit += 1
   }
 
   if longest(words, at, limit, name => vocabulary.defined_anywhere.has(name)) is some(end) {
-    return end
+    return use(words, at, end)
   }
 
-  if is_in_capitals { none } else { end_by_looks(words, at, limit) }
+  if is_in_capitals { none } else { use(words, at, try end_by_looks(words, at, limit)) }
 }
 
-// Returns the end of the longest name here that the section defines or the author lists as known.
-fn settled_end(words: Words, at: Int, limit: Int, vocabulary: Vocabulary) -> Int? {
-  longest(words, at, limit, name => vocabulary.defined_here.has(name) or vocabulary.known.has(name))
+fn use(words: Words, at: Int, end: Int) -> Found {
+  name = base_name(words.span(at, end))
+  is_in_parentheses = words.gap_before(at).ends_with("(") and words.gap_before(end).starts_with(")")
+  Found { mention: Mention { name, line: words.line(at), is_in_parentheses }, end }
 }
 
 // Returns the end of the longest wanted name that begins at this word.

@@ -158,3 +158,10 @@ test "words that differ in their last letters conflict" {
     `2: main text: PI is defined as "police index", which conflicts with "policy index" on line 1`,
   ]
 }
+
+test "another section's definition can't take a use out of a long compound" {
+  body = "Reverse transcription polymerase chain reaction (RT-PCR), A-B-C-D-E-RT-PCR.\n\n"
+  expect check(body).is_empty()
+  expect check(body + "Figure 1. Ant bee cat dog eel red tern (A-B-C-D-E-RT), A-B-C-D-E-RT.")
+    .is_empty()
+}
