@@ -1,4 +1,6 @@
 // Lists the definitions and uses of abbreviations in a section's prose.
+part proofs/mentions
+
 import ./common
 import ./definitions
 import ./faults { Mention }
@@ -16,9 +18,21 @@ pub data Vocabulary {
 }
 
 pub fn by_section(manuscript: [Section], known: [Text]) -> List<SectionMentions> {
-  prose =
-    manuscript.map(section => section.passages.map(passage => Words(passage.text, passage.line)))
-  defined = prose.map(passages => passages.flat_map(defined_names))
+  claim result.size == manuscript.size
+
+  // A section's definitions, and its uses of the names that it defines, depend on no other section.
+  claim every index, section in manuscript {
+    prose = words_of(section)
+    result[index].title == section.title
+      and is_read_alone(result[index].mentions, prose, Set.of(defined_in(prose)), Set.of(known))
+  }
+
+  claim every section in result {
+    every mention in section.mentions { not known.has(mention.name) }
+  }
+
+  prose = manuscript.map(words_of)
+  defined = prose.map(passages => defined_in(passages))
   var vocabulary = Vocabulary {
     defined_here: Set(),
     defined_anywhere: Set.of(defined.flatten()),
@@ -27,19 +41,44 @@ pub fn by_section(manuscript: [Section], known: [Text]) -> List<SectionMentions>
 
   var found = List<SectionMentions>()
   for index, section in manuscript {
-    vocabulary.defined_here = Set.of(defined[index])
-    var mentions = List<Mention>()
-    for at, passage in section.passages {
-      mentions += find(prose[index][at], vocabulary, passage.is_heading_in_capitals)
+    invariant found.size == index and identical(vocabulary.known, Set.of(known))
+    invariant every done in 0..index {
+      found[done].title == manuscript[done].title
+        and is_read_alone(found[done].mentions, prose[done], Set.of(defined[done]), Set.of(known))
     }
 
+    invariant every done in found {
+      every mention in done.mentions { not known.has(mention.name) }
+    }
+
+    vocabulary.defined_here = Set.of(defined[index])
+    mentions = in_section(section, prose[index], vocabulary)
     found.push(SectionMentions { title: section.title, mentions })
   }
 
   found
 }
 
+spec fn is_read_alone(
+  mentions: [Mention],
+  prose: [Words],
+  defined: Set<Text>,
+  known: Set<Text>,
+) -> Bool {
+  mentions.filter(mention => is_own(mention, defined))
+    == prose.flat_map(words => own_mentions(words, 0, defined, known))
+}
+
+fn words_of(section: Section) -> List<Words> {
+  section.passages.map(passage => Words(passage.text, passage.line))
+}
+
+fn defined_in(prose: [Words]) -> List<Text> { prose.flat_map(defined_names) }
+
 fn defined_names(words: Words) -> List<Text> {
+  claim result
+    == range_list(0, words.count()).filter_map(at => definitions.at_word(words, at)?.name)
+
   var names = List<Text>()
   for at in 0..words.count() {
     if definitions.at_word(words, at) is some(definition) { names.push(definition.name) }
@@ -48,17 +87,61 @@ fn defined_names(words: Words) -> List<Text> {
   names
 }
 
+fn in_section(section: Section, prose: [Words], vocabulary: Vocabulary) -> List<Mention> {
+  claim is_read_alone(result, prose, vocabulary.defined_here, vocabulary.known)
+  claim every mention in result { not vocabulary.known.has(mention.name) }
+
+  var mentions = List<Mention>()
+  for at, words in prose {
+    invariant is_read_alone(mentions, prose[..at], vocabulary.defined_here, vocabulary.known)
+
+    mentions += find(words, vocabulary, section.passages[at].is_heading_in_capitals)
+  }
+
+  mentions
+}
+
+// A section's own mentions are its definitions, and its uses of the names that it defines.
+spec fn is_own(mention: Mention, defined: Set<Text>) -> Bool {
+  mention.term is not none or defined.has(mention.name)
+}
+
+// Lists them from this word on, as they'd be found with no other section.
+spec fn own_mentions(words: Words, at: Int, defined: Set<Text>, known: Set<Text>) -> [Mention] {
+  decreases words.count() - at
+
+  if not (0 <= at < words.count()) { return [] }
+  found =
+    settled_at(words, at, defined, known) else return own_mentions(words, at + 1, defined, known)
+  rest = own_mentions(words, found.end, defined, known)
+  name = found.mention.name
+  if is_own(found.mention, defined) and not known.has(name) { [found.mention] + rest } else { rest }
+}
+
 // Returns the mentions in reading order. In a heading that's set in capitals, every word looks like
 // an abbreviation, so only those that are defined count.
 pub fn find(words: Words, vocabulary: Vocabulary, is_in_capitals: Bool = false) -> List<Mention> {
   // Nothing can be reported about a term that the author lists as known.
   claim every mention in result { not vocabulary.known.has(mention.name) }
 
+  // What other sections define neither adds a mention of this section's names, nor takes one away.
+  claim result.filter(mention => is_own(mention, vocabulary.defined_here))
+    == own_mentions(words, 0, vocabulary.defined_here, vocabulary.known)
+
   var mentions = List<Mention>(), at = 0
   while at < words.count() {
+    invariant 0 <= at <= words.count()
+    invariant mentions.filter(mention => is_own(mention, vocabulary.defined_here))
+        + own_mentions(words, at, vocabulary.defined_here, vocabulary.known)
+      == own_mentions(words, 0, vocabulary.defined_here, vocabulary.known)
+
     next = settled_at(words, at, vocabulary.defined_here, vocabulary.known)
       else unsettled_at(words, at, vocabulary, is_in_capitals)
     if next is some(found) {
+      proof if settled_at(words, at, vocabulary.defined_here, vocabulary.known) is none {
+        skips_nothing(words, at, found.end, vocabulary.defined_here, vocabulary.known)
+      }
+
       at = found.end
       if not vocabulary.known.has(found.mention.name) { mentions.push(found.mention) }
     } else {
@@ -72,9 +155,18 @@ pub fn find(words: Words, vocabulary: Vocabulary, is_in_capitals: Bool = false) 
 // A mention, with the index of the word after it.
 data Found { mention: Mention, end: Int }
 
+spec fn begins_none_of(words: Words, at: Int, names: Set<Text>) -> Bool {
+  every last in at..definitions.compound_end(words, at) {
+    if name_of(words, at, last + 1) returns name { not names.has(name) }
+  }
+}
+
 // Returns the definition that begins at this word, or else the longest name there that the section
 // defines or the author lists as known. Other sections have no say in these.
 fn settled_at(words: Words, at: Int, defined_here: Set<Text>, known: Set<Text>) -> Found? {
+  claim if 0 <= at < words.count() and result is some(found) { at < found.end <= words.count() }
+  claim if result is none { begins_none_of(words, at, defined_here) }
+
   if definitions.at_word(words, at) is some(definition) {
     mention = Mention { name: definition.name, line: words.line(at), term: Term(definition.term) }
     return Found { mention, end: definition.end }
@@ -86,6 +178,19 @@ fn settled_at(words: Words, at: Int, defined_here: Set<Text>, known: Set<Text>) 
 
 // Returns a use that begins at this word, where no settled name does.
 fn unsettled_at(words: Words, at: Int, vocabulary: Vocabulary, is_in_capitals: Bool) -> Found? {
+  proved require 0 <= at < words.count()
+  proved require settled_at(words, at, vocabulary.defined_here, vocabulary.known) is none
+  proved require begins_none_of(words, at, vocabulary.defined_here)
+
+  claim if result is some(found) {
+    at < found.end <= words.count()
+      and not vocabulary.defined_here.has(found.mention.name)
+      and found.mention.term is none
+      and every inner in at..found.end {
+        settled_at(words, inner, vocabulary.defined_here, vocabulary.known) is none
+      }
+  }
+
   // Stop short of any name that this section defines, so that another section's "RT-PCR" can't
   // take away a use of this one's "PCR".
   compound_end = definitions.compound_end(words, at)
@@ -103,15 +208,17 @@ fn unsettled_at(words: Words, at: Int, vocabulary: Vocabulary, is_in_capitals: B
 }
 
 fn use(words: Words, at: Int, end: Int) -> Found {
-  name = base_name(words.span(at, end))
+  name = name_of(words, at, end)
   is_in_parentheses = words.gap_before(at).ends_with("(") and words.gap_before(end).starts_with(")")
   Found { mention: Mention { name, line: words.line(at), is_in_parentheses }, end }
 }
 
+fn name_of(words: Words, at: Int, end: Int) -> Str { base_name(words.span(at, end)) }
+
 // Returns the end of the longest wanted name that begins at this word.
 fn longest(words: Words, at: Int, limit: Int, is_wanted: fn(Str) -> Bool) -> Int? {
   for last in reverse at..limit {
-    if is_wanted(base_name(words.span(at, last + 1))) { return last + 1 }
+    if is_wanted(name_of(words, at, last + 1)) { return last + 1 }
   }
 
   none
@@ -119,6 +226,8 @@ fn longest(words: Words, at: Int, limit: Int, is_wanted: fn(Str) -> Bool) -> Int
 
 // An undefined name runs on through hyphens in "RT-PCR" and "IL-6", but not in "CPU-based".
 fn end_by_looks(words: Words, at: Int, limit: Int) -> Int? {
+  claim if at < limit and result is some(end) { at < end <= limit }
+
   if not needs_definition(words.word(at)) { return none }
   var end = at + 1
   while end < limit

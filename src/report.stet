@@ -5,6 +5,12 @@ import ./sections { Section }
 
 // Returns the findings in the order of their lines.
 pub fn on(manuscript: [Section], known: [Text]) -> List<Finding> {
+  // Nothing is added or dropped between these two steps, so their claims hold of the report.
+  claim result == findings.of(mentions.by_section(manuscript, known))
+
+  // A term that the author lists as known is never reported.
+  claim every finding in result { not known.has(finding.name) }
+
   findings.of(mentions.by_section(manuscript, known))
 }
 

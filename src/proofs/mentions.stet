@@ -1,0 +1,13 @@
+// The steps that show that other sections can't change a section's own mentions.
+part of mentions
+
+// A search that passes over words where nothing is settled loses nothing.
+proof fn skips_nothing(words: Words, from: Int, to: Int, defined: Set<Text>, known: Set<Text>) {
+  require 0 <= from <= to <= words.count()
+  require every at in from..to { settled_at(words, at, defined, known) is none }
+  decreases to - from
+
+  claim own_mentions(words, from, defined, known) == own_mentions(words, to, defined, known)
+
+  if from < to { skips_nothing(words, from + 1, to, defined, known) }
+}
