@@ -118,11 +118,26 @@ spec fn own_mentions(words: Words, at: Int, defined: Set<Text>, known: Set<Text>
   if is_own(found.mention, defined) and not known.has(name) { [found.mention] + rest } else { rest }
 }
 
+spec fn is_written_in(words: Words, mention: Mention) -> Bool {
+  any at in 0..words.count() {
+    any end in at + 1..words.count() + 1 { is_written_at(words, mention, at, end) }
+  }
+}
+
+spec fn is_written_at(words: Words, mention: Mention, at: Int, end: Int) -> Bool {
+  if name_of(words, at, end) returns name {
+    mention.name == name and mention.line == words.line(at)
+  }
+}
+
 // Returns the mentions in reading order. In a heading that's set in capitals, every word looks like
 // an abbreviation, so only those that are defined count.
 pub fn find(words: Words, vocabulary: Vocabulary, is_in_capitals: Bool = false) -> List<Mention> {
   // Nothing can be reported about a term that the author lists as known.
   claim every mention in result { not vocabulary.known.has(mention.name) }
+
+  // Each mention is written in this passage, and has the line of its first word.
+  claim every mention in result { is_written_in(words, mention) }
 
   // What other sections define neither adds a mention of this section's names, nor takes one away.
   claim result.filter(mention => is_own(mention, vocabulary.defined_here))
@@ -131,6 +146,7 @@ pub fn find(words: Words, vocabulary: Vocabulary, is_in_capitals: Bool = false) 
   var mentions = List<Mention>(), at = 0
   while at < words.count() {
     invariant 0 <= at <= words.count()
+    invariant every mention in mentions { is_written_in(words, mention) }
     invariant mentions.filter(mention => is_own(mention, vocabulary.defined_here))
         + own_mentions(words, at, vocabulary.defined_here, vocabulary.known)
       == own_mentions(words, 0, vocabulary.defined_here, vocabulary.known)
@@ -165,6 +181,10 @@ spec fn begins_none_of(words: Words, at: Int, names: Set<Text>) -> Bool {
 // defines or the author lists as known. Other sections have no say in these.
 fn settled_at(words: Words, at: Int, defined_here: Set<Text>, known: Set<Text>) -> Found? {
   claim if 0 <= at < words.count() and result is some(found) { at < found.end <= words.count() }
+  claim if 0 <= at < words.count() and result is some(found) {
+    is_written_at(words, found.mention, at, found.end)
+  }
+
   claim if result is none { begins_none_of(words, at, defined_here) }
 
   if definitions.at_word(words, at) is some(definition) {
@@ -186,6 +206,7 @@ fn unsettled_at(words: Words, at: Int, vocabulary: Vocabulary, is_in_capitals: B
     at < found.end <= words.count()
       and not vocabulary.defined_here.has(found.mention.name)
       and found.mention.term is none
+      and is_written_at(words, found.mention, at, found.end)
       and every inner in at..found.end {
         settled_at(words, inner, vocabulary.defined_here, vocabulary.known) is none
       }

@@ -19,9 +19,22 @@ pub fn split(document: [Block]) -> List<Section> {
   place_captions(all, edit homes)
   place_exhibits(all, edit homes, :figure)
   place_exhibits(all, edit homes, :table)
+  gather(all, homes).values()
+}
+
+// Puts each part in its home's section.
+fn gather(all: [Part], homes: [Home]) -> Map<Home, Section> {
+  require all.size == homes.size
+
+  // No part is lost, and a section has no text but that of its own parts.
+  claim has_parts(result, all, homes, homes.size)
+  claim has_only_parts(result, all, homes, homes.size)
 
   var sections = Map<Home, Section>()
   for at, home in homes {
+    invariant has_parts(sections, all, homes, at)
+    invariant has_only_parts(sections, all, homes, at)
+
     title = match home {
       :main => "main text"
       :abstract => "abstract"
@@ -34,7 +47,32 @@ pub fn split(document: [Block]) -> List<Section> {
     passages.insert(if home == :caption(at) { 0 } else { passages.size }, passage_of(all[at]))
   }
 
-  sections.values()
+  sections
+}
+
+spec fn has_parts(sections: Map<Home, Section>, all: [Part], homes: [Home], count: Int) -> Bool {
+  count <= all.size == homes.size and every at in 0..count {
+    homes[at] is :unchecked
+      or sections.get(homes[at]) is some(section)
+        and any passage in section.passages { is_passage_of(passage, all[at]) }
+  }
+}
+
+spec fn has_only_parts(
+  sections: Map<Home, Section>,
+  all: [Part],
+  homes: [Home],
+  count: Int,
+) -> Bool {
+  count <= all.size == homes.size and every home, section in sections {
+    home is not :unchecked and every passage in section.passages {
+      any at in 0..count { homes[at] == home and is_passage_of(passage, all[at]) }
+    }
+  }
+}
+
+spec fn is_passage_of(passage: Passage, part: Part) -> Bool {
+  passage.line == part.line and passage.text == part.text
 }
 
 fn passage_of(part: Part) -> Passage {

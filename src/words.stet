@@ -7,14 +7,27 @@ data Word { line: Int, start: Size, end: Size }
 pub type Words { text: Text, list: List<Word> }
 
 pub fn Words.new(prose: Str, first_line: Int) -> Words {
+  // A word's line counts the line breaks before it.
+  claim every word in result.list {
+    word.line == first_line + result.text.bytes[..word.start].count_of('\n')
+  }
+
   text = normalize(prose)
   var list = List<Word>(), line = first_line, at = 0
   while text.decode_char(at) is some((c, size)) {
+    invariant at <= text.size and line == first_line + text.bytes[..at].count_of('\n')
+    invariant every word in list {
+      word.start <= text.size and word.line == first_line + text.bytes[..word.start].count_of('\n')
+    }
+
     if is_word_char(c) {
       end = word_end(text, at)
       list.push(Word { line, start: at, end })
       at = end
     } else {
+      prove (text[at] == '\n') == (c == '\n')
+      prove every i in at + 1..at + size { text[i] != '\n' }
+      prove text.bytes[at..at + size].count_of('\n') == if c == '\n' { 1 } else { 0 }
       if c == '\n' { line += 1 }
       at += size
     }
@@ -38,9 +51,17 @@ fn has_word_char(text: [u8], at: Int) -> Bool {
 }
 
 fn word_end(text: [u8], start: Size) -> Size {
+  claim if start <= text.size {
+    start <= result <= text.size and every i in start..result { text[i] != '\n' }
+  }
+
   var at = start
   while text.decode_char(at) is some((c, size))
       and (is_word_char(c) or c == '&' and has_word_char(text, at + 1)) {
+    invariant if start <= text.size {
+      start <= at <= text.size and every i in start..at { text[i] != '\n' }
+    }
+
     at += size
   }
 
