@@ -1,5 +1,6 @@
 // Turns blocks into the parts that sections are made of. A part has no markup, and is never split
 // between two sections.
+import ./block_syntax
 import ./blocks { Block }
 import ./inline
 import ./keywords
@@ -103,6 +104,27 @@ fn front_matter_abstract(front_matter: Block) -> Block? {
   Block {
     kind: :paragraph,
     line: front_matter.line + start,
-    text: lines[start..start + size].join("\n"),
+    text: without_code_blocks(lines[start..start + size]),
   }
+}
+
+// Joins a YAML value's lines, and leaves blank those that are code or link definitions.
+fn without_code_blocks(lines: [Str]) -> Text {
+  expanded = lines.map(block_syntax.expand_tabs)
+  margin = expanded[1..]
+      .filter(line => not line.is_blank())
+      .map(line => block_syntax.indent(line))
+      .min()
+    else 0
+  markdown = expanded.map(line => line[min(margin, block_syntax.indent(line))..]).join("\n")
+
+  var kept = List.filled(lines.size, "")
+  for block in blocks.read(markdown).blocks {
+    if block.kind is :code { continue }
+    for line in block.line..=block.line + block.text.count("\n") {
+      kept[line - 1] = lines[line - 1]
+    }
+  }
+
+  kept.join("\n")
 }

@@ -165,3 +165,22 @@ test "another section's definition can't take a use out of a long compound" {
   expect check(body + "Figure 1. Ant bee cat dog eel red tern (A-B-C-D-E-RT), A-B-C-D-E-RT.")
     .is_empty()
 }
+
+test "code and link addresses are hidden in an abstract that's in front matter" {
+  hidden = each("~~~\n  CPU\n\n  CPU\n  ~~~", "    CPU", "[a]: CPU", "[a]: x \"CPU\"")
+  line = 7 + hidden.count("\n")
+  expect check("---\nabstract: |\n  So.\n\n  {hidden}\n\n  ML\n---")
+    == ["{line}: abstract: ML is used but never defined"]
+}
+
+test "an abstract in front matter may be indented by any amount" {
+  indent = each(" ", "    ", "          ", "\t")
+  expect check("---\nabstract: AI\n{indent}ML\n\n{indent}ML\n{indent}    ML\n---") == [
+    "2: abstract: AI is used but never defined",
+    "3: abstract: ML is used but never defined (also on lines 5, 6)",
+  ]
+}
+
+test "front matter with no abstract is left out" {
+  expect check("---\ntitle: CPU\n---\nML") == ["4: main text: ML is used but never defined"]
+}
