@@ -1,4 +1,5 @@
 // What the start of a line means in Markdown. Tabs have been expanded before these are called.
+import ./inline_syntax
 
 const digits = ascii_set("0123456789")
 
@@ -43,12 +44,22 @@ pub fn Fence.is_closed_by(self, line: Str) -> Bool {
   indent(line) < 4 and text.size >= @length and run_length(text, @marker) == text.size
 }
 
-// If the text opens something verbatim that goes on past this line, returns what will close it.
-pub fn verbatim_end(text: Str) -> Text? {
-  (opener, closer) = try verbatim_pairs.first_where(pair => text.starts_with_no_case_ascii(pair.0))
+// If the line opens something verbatim that goes on past its end, returns what will close it.
+// Other tags may come first, as in "<div><pre>".
+pub fn verbatim_end(line: Str) -> Text? {
+  var text = line
+  while text.starts_with("<") and verbatim_pair(text) is none {
+    text = text[(try inline_syntax.tag(text)).size..].trim_start()
+  }
+
+  (opener, closer) = try verbatim_pair(text)
   rest = text[opener.size..]
   is_longer_tag = closer.starts_with("</") and rest.get(0) is some(next) and next is not ' ' | '>'
   if is_longer_tag or rest.lower_ascii().contains(closer) { none } else { closer }
+}
+
+fn verbatim_pair(text: Str) -> (Text, Text)? {
+  verbatim_pairs.first_where(pair => text.starts_with_no_case_ascii(pair.0))
 }
 
 // Returns whether a block is a finished comment or <pre>, which the next line doesn't continue.

@@ -184,3 +184,9 @@ test "an abstract in front matter may be indented by any amount" {
 test "front matter with no abstract is left out" {
   expect check("---\ntitle: CPU\n---\nML") == ["4: main text: ML is used but never defined"]
 }
+
+test "HTML code keeps its blank lines when other tags come before it" {
+  before = each("<div>", "<div class=\"a\" id='b'> <figure>", "</p>")
+  expect check("{before}<pre><code>\nCPU\n\nCPU\n</code></pre></div>\n\nML")
+    == ["7: main text: ML is used but never defined"]
+}
