@@ -1,6 +1,7 @@
 // Reads a Markdown document's blocks, mostly as CommonMark does. Quotes and lists leave only their
 // contents, and code leaves no text at all.
 import ./block_syntax as syntax
+import ./inline_syntax { count_outside_code }
 
 pub type Kind = paragraph | footnote | heading(level: Int) | table | rule | code | front_matter
 
@@ -30,7 +31,7 @@ type Reader {
   open: Open = :nothing,
   line: Int = 0,
   opening_line: Int = 0,    // This is where the latest fence or verbatim text began.
-  formula_marks: Size = 0,  // This counts each "$$" in the last block.
+  formula_marks: Size = 0,  // This counts each "$$" in the last block that isn't in code.
 }
 
 pub fn read(source: Str) -> Document {
@@ -201,13 +202,13 @@ fn Reader.start_table(edit self) {
 
 fn Reader.start(edit self, kind: Kind, text: Str = "", take then: Open = :nothing) {
   @blocks.push(Block { kind, line: @line, text })
-  @formula_marks = text.count("$$")
+  @formula_marks = count_outside_code(text, "$$")
   @open = then
 }
 
 fn Reader.extend_block(edit self, text: Str) {
   @last_block().text += "\n" + text
-  @formula_marks += text.count("$$")
+  @formula_marks += count_outside_code(text, "$$")
 }
 
 fn Reader.last_block(self) -> edit Block { @blocks.last() else panic("a block is open") }

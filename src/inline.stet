@@ -162,7 +162,7 @@ fn target_size(text: [u8]) -> Size {
 }
 
 fn label_size(text: [u8]) -> Size? {
-  size = try syntax.enclosed_size(text, '[', ']')
+  size = try syntax.brackets_size(text)
 
   // In "[1][text](address)", the second brackets begin a link of their own.
   if text.get(size) == '(' { none } else { size }

@@ -88,3 +88,5 @@ test "an image's text and an HTML caption are taken out of the prose" {
   expect render(each("[![CPU](API)](API)", "<figcaption>CPU</figcaption>"))
     == Rendered { text: "  ", descriptions: [Description { lines_before: 0, text: "CPU" }] }
 }
+
+test "a tag may have any characters in it" { expect shown("a<b é \"é\">c") == "ac" }

@@ -23,6 +23,20 @@ pub fn code_span_size(text: [u8]) -> Size? {
   }
 }
 
+// Measures the code span that begins here, or else the backticks that turn out to open none.
+fn backticks_size(text: [u8]) -> Size { code_span_size(text) else run_length(text, '`') }
+
+// Counts a mark such as "**", except where it's in a code span.
+pub fn count_outside_code(text: Str, mark: Str) -> Size {
+  var count = 0, rest = text
+  while rest.find('`') is some(start) {
+    count += rest[..start].count(mark)
+    rest = rest[start + backticks_size(rest[start..])..]
+  }
+
+  count + rest.count(mark)
+}
+
 // Follows Pandoc, so that "$5 and $6" is money.
 pub fn formula_size(text: [u8]) -> Size? {
   if text.starts_with("$$") { return 4 + try text[2..].find_bytes("$$") }
@@ -33,7 +47,7 @@ pub fn formula_size(text: [u8]) -> Size? {
     or text.get(formula.size + 2) is some('0'..='9')
 
   // A dollar sign in code or in an address doesn't close a formula.
-  reaches_into_markup = ["`", "<code", "](", "://"].any(markup => formula.contains(markup))
+  reaches_into_markup = ["`", "<code", "](", "://", "href="].any(markup => formula.contains(markup))
   if is_money or reaches_into_markup { return none }
   formula.size + 2
 }
@@ -53,16 +67,26 @@ pub fn enclosed_size(text: [u8], open: u8, close: u8) -> Size? {
   if text[end] == close { end + 1 } else { none }
 }
 
+// The same for square brackets, which a bracket in a code span doesn't open or close.
+pub fn brackets_size(text: [u8]) -> Size? {
+  if text.first() != '[' { return none }
+  var at = 1
+  loop {
+    at += try text[at..].find_where(byte => byte is '[' | ']' | '`')
+    match text[at] {
+      '`' => at += backticks_size(text[at..])
+      ']' => return at + 1
+      else => return none
+    }
+  }
+}
+
 // Measures a citation or a footnote's mark, such as "[1, 2]", "^3^", "[^a]", "[@ABC20]" or
 // "@ABC20".
 pub fn citation_size(text: [u8]) -> Size? {
   if text[0] == '@' { return text.skip(1, citation_key) }
 
-  size = try if text[0] == '^' {
-    enclosed_size(text, '^', '^')
-  } else {
-    enclosed_size(text, '[', ']')
-  }
+  size = try if text[0] == '^' { enclosed_size(text, '^', '^') } else { brackets_size(text) }
 
   is_numbers = text[1..size - 1].replace("–", "-").trim_chars(citation_numbers).is_empty()
   if is_numbers or text.starts_with("[^") or text.starts_with("[@") { size } else { none }
@@ -85,6 +109,8 @@ pub fn tag(text: Str) -> Tag? {
 
   name = text[name_start..at].lower_ascii()
   while text.get(at) is some(byte) and byte != '<' {
+    // "p<q" is no tag, so the ">" of code or a link after it doesn't close one.
+    if byte == '`' or text.bytes[at..].starts_with("](") { return none }
     if byte == '>' { return Tag { name, is_closing, size: at + 1 } }
     if byte is '"' | '\'' and text[at - 1] == '=' { at += 1 + try text[at + 1..].find(byte) }
     at += 1

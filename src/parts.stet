@@ -3,6 +3,7 @@
 import ./block_syntax
 import ./blocks { Block }
 import ./inline
+import ./inline_syntax
 import ./keywords
 import ./labels { CaptionLabel, Title }
 
@@ -91,7 +92,7 @@ fn paragraphs(first_line: Int, text: Str, title: Title) -> List<Part> {
 fn is_bold_title(markdown: Str) -> Bool {
   inside = markdown.strip_prefix("**")?.strip_suffix("**") else return false
   if labels.after_keywords_label(inside) is some(list) and not list.is_empty() { return false }
-  not inside.has('\n') and not inside.contains("**")
+  not inside.has('\n') and inline_syntax.count_outside_code(inside, "**") == 0
 }
 
 // Returns YAML's "abstract:" and the lines under it, which read as a paragraph with that title.

@@ -190,3 +190,22 @@ test "HTML code keeps its blank lines when other tags come before it" {
   expect check("{before}<pre><code>\nCPU\n\nCPU\n</code></pre></div>\n\nML")
     == ["7: main text: ML is used but never defined"]
 }
+
+test "code doesn't close a stray tag or bracket that comes before it" {
+  source = each(
+    "If p<q then `a -> CPU`",
+    "If p<q then [see](x \"a > CPU\")",
+    "[@a, see `] CPU`]",
+    "[a][see `] CPU`]",
+    "It's $5 for <a href=\"a$CPU\">it</a>",
+  )
+  expect check("{source} ML") == ["1: main text: ML is used but never defined"]
+}
+
+test "marks in code don't end a bold heading, or open a formula" {
+  expect check("# Abstract\n\nSo.\n\n**On `**kwargs`**\n\nML")
+    == ["7: main text: ML is used but never defined"]
+  expect check("Type `$$` for\n$$\nAB\n$$\n\n```\nCPU\n```\nML")
+    == ["9: main text: ML is used but never defined"]
+  expect blocks.read("Type `$$` for\n$$\nAB\n$$").unclosed_line is none
+}
