@@ -8,12 +8,28 @@ const name_bytes =
 // CommonMark lets a reader set this limit, which saves rescanning a text full of "(".
 const max_nesting = 32
 
+// The text begins with an address in parentheses, which has no parentheses, quotes or escapes.
+pub spec fn is_plain_destination(text: [u8], size: Int) -> Bool {
+  2 <= size <= text.size
+    and text[0] == '('
+    and text[size - 1] == ')'
+    and every at in 1..size - 1 { text[at] is not '(' | ')' | '<' | '"' | '\'' | '\\' }
+}
+
 // Measures the `(address "title")` after a link's text. Unlike CommonMark, it allows spaces in the
 // address, since file names often have them.
 pub fn destination_size(text: [u8]) -> Size? {
+  claim every size in 0..text.size + 1 {
+    if is_plain_destination(text, size) { result == size }
+  }
+
   if text.first() != '(' { return none }
   var depth = 0, at = 0
   while text.get(at) is some(byte) and depth <= max_nesting {
+    invariant every size in 0..text.size + 1 {
+      if is_plain_destination(text, size) { 0 <= at < size and depth == min(at, 1) }
+    }
+
     match byte {
       '\\' => at += 1
       '(' => depth += 1

@@ -40,6 +40,10 @@ pub fn opening_fence(text: Str) -> Fence? {
 }
 
 pub fn Fence.is_closed_by(self, line: Str) -> Bool {
+  claim if result {
+    line.trim().size >= @length and every byte in line.trim() { byte == @marker }
+  }
+
   text = line.trim()
   indent(line) < 4 and text.size >= @length and run_length(text, @marker) == text.size
 }

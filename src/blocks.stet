@@ -89,12 +89,31 @@ fn new_container(line: Str, interrupts_paragraph: Bool) -> (Container, Str)? {
   (:item(indent + width), text[min(width, text.size)..])
 }
 
+// What's left of a line inside the first `depth` containers, if it goes on in them all.
+spec fn inside(containers: [Container], depth: Int, line: Str) -> Str? {
+  require line.size <= Size.max_items()
+  claim if result is some(rest) { rest.size <= line.size }
+
+  if depth <= 0 or depth > containers.size { return line }
+  containers[depth - 1].strip(try inside(containers, depth - 1, line))
+}
+
 fn Reader.read_line(edit self, line: Str) {
+  // A line in a fence adds nothing to the document, and only a closing fence ends the code.
+  claim if old @open is :fence(fence)
+      and inside(old @containers, (old @containers).size, line) is some(code) {
+    @blocks == old @blocks
+      and @containers == old @containers
+      and (@open == old @open or fence.is_closed_by(code))
+  }
+
   @line += 1
   if @open is :paragraph and syntax.is_closed_html(@last_block().text) { @open = :nothing }
 
   var rest = line, depth = 0
   while depth < @containers.size and @containers[depth].strip(rest) is some(inner) {
+    invariant 0 <= depth <= @containers.size and inside(@containers, depth, line) == rest
+
     rest = inner
     depth += 1
   }
@@ -144,8 +163,24 @@ fn ends_paragraph(line: Str) -> Bool {
         or syntax.opening_fence(text) is not none)
 }
 
+spec fn adds_code(before: [Block], after: [Block]) -> Bool {
+  after.size == before.size + 1
+    and after[..before.size] == before
+    and after[before.size].kind is :code
+    and after[before.size].text.is_empty()
+}
+
 // Reads what's left of a line inside its containers.
 fn Reader.read_leaf(edit self, line: Str) {
+  // A line of indented code, or one that opens a fence, leaves a block with no text.
+  claim if line.starts_with("    ") and not line.trim().is_empty() and old @open is not :paragraph {
+    adds_code(old @blocks, @blocks)
+  }
+
+  claim if line.starts_with("~~~") or line.starts_with("```") and not line[3..].has('`') {
+    adds_code(old @blocks, @blocks) and @open is :fence(_)
+  }
+
   text = line.trim()
   in_paragraph = @open is :paragraph
   if text.is_empty() {

@@ -62,6 +62,10 @@ fn Renderer.rest(self) -> Str { @source[@at..] }
 
 // Moves past this many bytes, and shows the reader something else in their place.
 fn Renderer.replace(edit self, size: Size, shown: Str) {
+  claim hides(old self, self, size, shown)
+  claim @source == old @source and @openings == old @openings
+  claim @line_breaks == old @line_breaks + @source.bytes[old @at..@at].count_of('\n')
+
   line_breaks = @rest()[..size].count("\n")
   @prose += shown
   for _ in 0..line_breaks { @prose.push('\n') }
@@ -83,7 +87,45 @@ fn Renderer.follows_word(self) -> Bool {
   @at > 0 and syntax.letters_and_digits.has(@source[@at - 1])
 }
 
+// These bytes of the source were passed over, and left only `shown` and their line breaks.
+spec fn hides(before: Renderer, after: Renderer, size: Int, shown: [u8]) -> Bool {
+  after.at == before.at + size
+    and after.at <= before.source.size
+    and after.prose
+      == before.prose
+        + shown
+        + repeated_byte('\n', before.source.bytes[before.at..after.at].count_of('\n'))
+    and after.descriptions == before.descriptions
+    and after.comments == before.comments
+}
+
+// The prose gained only line breaks, and an image's text may have been moved out of it.
+spec fn adds_nothing(before: Renderer, after: Renderer) -> Bool {
+  (every at, byte in after.prose.bytes { byte == '\n' or before.prose.bytes.get(at) == byte })
+    and (every description in after.descriptions {
+      before.descriptions.has(description) or before.prose.ends_with(description.text)
+    })
+    and after.comments == before.comments
+}
+
 fn Renderer.step(edit self) {
+  // The address after a link's text is passed over, and leaves nothing.
+  claim every size in 0..@source.size {
+    if @source[old @at] == ']'
+        and addresses.is_plain_destination(@source.bytes[old @at + 1..], size) {
+      @at > old @at + size and adds_nothing(old self, self)
+    }
+  }
+
+  // Whatever a code span holds, it leaves only a placeholder.
+  claim every length in 1..@source.size {
+    every size in 0..@source.size + 1 {
+      if syntax.is_code_span((old self).rest(), length, size) {
+        hides(old self, self, size, placeholder)
+      }
+    }
+  }
+
   source = @source
   rest = source[@at..]
   match rest[0] {
@@ -126,6 +168,11 @@ fn Renderer.open_bracket(edit self, rest: Str) {
 }
 
 fn Renderer.close_bracket(edit self, rest: Str) {
+  claim adds_nothing(old self, self) and @source == old @source
+  claim every size in 0..rest.size {
+    if addresses.is_plain_destination(rest.bytes[1..], size) { @at > old @at + size }
+  }
+
   if @openings.last()?.enclosure is some(:link | :image) { @close() }
   @replace(1 + target_size(rest[1..]), "")
 }

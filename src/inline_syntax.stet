@@ -11,11 +11,34 @@ const citation_key = ascii_set_where(c => c is 'a'..='z' | 'A'..='Z' | '0'..='9'
 
 pub data Tag { name: Text, is_closing: Bool, size: Size }
 
-// A code span ends at the next run of just as many backticks.
+spec fn is_run(text: [u8], start: Int, end: Int) -> Bool {
+  0 <= start < end <= text.size
+    and (every at in start..end { text[at] == '`' })
+    and (start == 0 or text[start - 1] != '`')
+    and (end == text.size or text[end] != '`')
+}
+
+// As in CommonMark, a run of backticks opens code, and the next run of just as many closes it.
+pub spec fn is_code_span(text: [u8], length: Int, size: Int) -> Bool {
+  is_run(text, 0, length)
+    and size > length
+    and is_run(text, size - length, size)
+    and every start in 1..size - length { not is_run(text, start, start + length) }
+}
+
 pub fn code_span_size(text: [u8]) -> Size? {
+  claim every length in 1..text.size {
+    every size in 0..text.size + 1 {
+      if is_code_span(text, length, size) { result == size }
+    }
+  }
+
   length = run_length(text, '`')
   var at = length
   loop {
+    invariant length <= at <= text.size and (at == text.size or text[at] != '`')
+    invariant every start in 1..at { not is_run(text, start, start + length) }
+
     at += try text[at..].find('`')
     run = run_length(text[at..], '`')
     at += run

@@ -23,6 +23,10 @@ pub data Part {
 
 // Returns the block's parts in the order of their lines.
 pub fn of_block(block: Block) -> List<Part> {
+  claim if block.kind is :code and block.text.is_empty() {
+    every part in result { part.text.is_empty() }
+  }
+
   is_bold_heading = block.kind is :paragraph and is_bold_title(block.text)
   rendered = match block.kind {
     :table => inline.render_rows(block.text)
