@@ -72,6 +72,10 @@ pub fn name_size(text: [u8]) -> Size { text.skip(0, name_bytes) }
 
 // Measures an address that has no markup: a URL, a DOI, an e-mail address, a host or a file's name.
 pub fn bare_size(text: [u8]) -> Size? {
+  claim if result is some(size) {
+    size <= text.size and every at in 0..size { text[at] != '`' }
+  }
+
   name = text[..name_size(text)]
   rest = text[name.size..]
   if rest.starts_with("@") and is_mail_host(rest[1..1 + name_size(rest[1..])]) {

@@ -31,9 +31,35 @@ type Renderer {
   no_address_before: Size = 0,  // This saves measuring "a.b.c" again from each of its words.
 }
 
+spec fn breaks_in(text: [u8]) -> Int { text.count_of('\n') }
+
+// The prose so far has as many line breaks as the source that it came from, so the next word goes
+// on the line where its author wrote it.
+spec fn Renderer.is_in_step(self) -> Bool {
+  @at <= @source.size
+    and @line_breaks == breaks_in(@source.bytes[..@at])
+    and @line_breaks == breaks_in(@prose)
+    and are_in_step(@openings, @prose)
+}
+
+spec fn are_in_step(openings: [Opening], prose: [u8]) -> Bool {
+  every i, opening in openings {
+    opening.start <= prose.size
+      and opening.lines_before == breaks_in(prose[..opening.start])
+      and every earlier in 0..i { openings[earlier].start <= opening.start }
+  }
+}
+
 pub fn render(source: Str) -> Rendered {
+  claim breaks_in(result.text) == breaks_in(source)
+
   var renderer = Renderer { source }
-  while renderer.at < source.size { renderer.step() }
+  while renderer.at < source.size {
+    invariant renderer.is_in_step() and renderer.source == source
+
+    renderer.step()
+  }
+
   Rendered {
     text: take renderer.prose,
     descriptions: take renderer.descriptions,
@@ -64,6 +90,7 @@ fn Renderer.rest(self) -> Str { @source[@at..] }
 fn Renderer.replace(edit self, size: Size, shown: Str) {
   claim hides(old self, self, size, shown)
   claim @source == old @source and @openings == old @openings
+  claim if (old self).is_in_step() and not shown.bytes.has('\n') { @is_in_step() }
   claim @line_breaks == old @line_breaks + @source.bytes[old @at..@at].count_of('\n')
 
   line_breaks = @rest()[..size].count("\n")
@@ -74,6 +101,11 @@ fn Renderer.replace(edit self, size: Size, shown: Str) {
 }
 
 fn Renderer.keep(edit self, size: Size) {
+  claim @source == old @source and @at == old @at + size and @at <= @source.size
+  claim if (old self).is_in_step() and every at in old @at..@at { @source[at] != '\n' } {
+    @is_in_step()
+  }
+
   @prose.add(@source[@at..@at + size])
   @at += size
 }
@@ -109,12 +141,20 @@ spec fn adds_nothing(before: Renderer, after: Renderer) -> Bool {
 }
 
 fn Renderer.step(edit self) {
+  // The lines stay in step.
+  claim @source == old @source and if (old self).is_in_step() { @is_in_step() }
+
   // The address after a link's text is passed over, and leaves nothing.
   claim every size in 0..@source.size {
     if @source[old @at] == ']'
         and addresses.is_plain_destination(@source.bytes[old @at + 1..], size) {
       @at > old @at + size and adds_nothing(old self, self)
     }
+  }
+
+  // Ordinary text and bare addresses never pass over a backtick, which might open code.
+  claim if @source[old @at] is not '`' | '$' | '\\' | '<' | '{' | '[' | ']' | '^' {
+    every at in old @at..@at { @source[at] != '`' }
   }
 
   // Whatever a code span holds, it leaves only a placeholder.
@@ -153,6 +193,11 @@ fn Renderer.step(edit self) {
 }
 
 fn Renderer.word(edit self, rest: Str) {
+  proved require @at < @source.size and rest == @source.bytes[@at..]
+
+  claim @source == old @source and if (old self).is_in_step() { @is_in_step() }
+  claim @at <= @source.size and every at in old @at..@at { @source[at] != '`' }
+
   if @at >= @no_address_before {
     if addresses.bare_size(rest) is some(size) { return @replace(size, placeholder) }
     @no_address_before = @at + addresses.name_size(rest)
@@ -169,6 +214,7 @@ fn Renderer.open_bracket(edit self, rest: Str) {
 
 fn Renderer.close_bracket(edit self, rest: Str) {
   claim adds_nothing(old self, self) and @source == old @source
+  claim if (old self).is_in_step() { @is_in_step() }
   claim every size in 0..rest.size {
     if addresses.is_plain_destination(rest.bytes[1..], size) { @at > old @at + size }
   }
@@ -190,6 +236,9 @@ fn Renderer.open(edit self, enclosure: Enclosure, marker_size: Size) {
 
 // Closes the innermost opening, if there is one.
 fn Renderer.close(edit self) {
+  claim @source == old @source and @at == old @at and adds_nothing(old self, self)
+  claim if (old self).is_in_step() { @is_in_step() }
+
   opening = @openings.pop() else return
   if opening.enclosure is :link { return }
 
