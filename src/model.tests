@@ -6,9 +6,15 @@ import ./inline
 import ./report
 import ./sections
 
-table Name | short: Str | term: Str                 | other_term: Str {
-  ml       | "ML"       | "machine learning"        | "maximum likelihood"
-  cpu      | "CPU"      | "central processing unit" | "cost per user"
+// The last two names don't need a definition until some section gives them one.
+table Name | short: Str | term: Str                   | respelled: Str              | other_term: Str {
+  ml       | "ML"       | "machine learning"          | "Machine-Learning"          | "maximum likelihood"
+  cpu      | "CPU"      | "central processing unit"   | "central processing units"  | "cost per user"
+  pi       | "PI"       | "policy index"              | "policies indices"          | "police index"
+  compound | "LC-MS"    | "liquid crystal mass scale" | "liquidcrystal mass scales" | "low cost map set"
+  mixed    | "mRNA"     | "mini ribonucleic acid"     | "Mini-ribonucleic acids"    | "mock ribonucleic acid"
+  resnet   | "ResNet"   | "residual network"          | "residual's network"        | "reservoir network"
+  odds     | "OR"       | "odds ratio"                | "odds-ratios"               | "operating room"
 }
 
 table Ending        | text: Str {
@@ -44,47 +50,111 @@ table Filler      | text: Str {
   link_definition | "[CPU]: https://x.org/ML\n\n"
 }
 
-type Role = use | define | define_otherwise
-type Piece = mention(Name, Role, Ending, Markup) | noise(Noise) | line_break
-type Place = main | quote | abstract | caption | image
+type Role = use | define | define_respelled | define_otherwise
 
-data Paragraph { place: Place, pieces: List<Piece>, filler: Filler }
+// Each manuscript has only two names, so that they often meet.
+type Which = first | second
+type Piece = mention(Which, Role, Ending, Markup) | noise(Noise) | line_break
+
+// "#" stands for the paragraph's number, and "@" for its pieces. Each table and picture has prose
+// around it, so that it can't be paired with another paragraph's caption.
+table Place    | section: Str | text: Str {
+  main         | "main text"  | "So@"
+  quote        | "main text"  | "> So@"
+  list_item    | "main text"  | "- So@\n\nSo"
+  footnote     | "main text"  | "[^a]: So@\n\nSo"
+  abstract     | "abstract"   | "== Abstract\n\nSo@\n\n== Next"
+  caption      | "Table #"    | "**Table #.** So@"
+  html_caption | "Figure #"   | "<figcaption>Figure #: So@</figcaption>"
+  legend       | "Figure #"   | "== Figure #. So\n\nSo@\n\n== Next"
+  image        | "Figure #"   | "![Figure #: So@](CPU.png)"
+}
+
+// A table's caption is read before its cells, even if it's printed under them.
+type Layout = caption_above | caption_below | no_caption
+
+type Paragraph =
+  | prose(Place, List<Piece>, Filler)
+  | table(Layout, caption: List<Piece>, cells: List<Piece>)
+
 data Written { section: Text, name: Name, role: Role, line: Int }
-data Draft { text: Text = "", written: List<Written> = [] }
+data Draft { names: [Name; 2], text: Text = "", written: List<Written> = [] }
 
 fn Draft.write(edit self, number: Int, paragraph: Paragraph) {
-  (section, before, after) = match paragraph.place {
-    :main => ("main text", "So", "")
-    :quote => ("main text", "> So", "")
-    :abstract => ("abstract", "## Abstract\n\nSo", "\n\n## Next")
-    :caption => ("Table {number}", "**Table {number}.** So", "")
-    :image => ("Figure {number}", "![Figure {number}: So", "](CPU.png)")
+  match paragraph {
+    :prose(place, pieces, filler) => {
+      (before, after) = place.text.replace("#", "{number}").replace("==", "##").cut('@')
+      @text += before
+      @written += @write_pieces(place.section.replace("#", "{number}"), pieces)
+      @text += "{after else ""}\n\n{filler.text}"
+    }
+    :table(layout, caption, cells) => @write_table("Table {number}", layout, caption, cells)
   }
+}
 
-  @text += before
-  for piece in paragraph.pieces {
-    match piece {
-      :mention(name, role, ending, markup) => {
+fn Draft.write_table(edit self, label: Str, layout: Layout, caption: [Piece], cells: [Piece]) {
+  @text += "So\n\n"
+  if layout is :caption_above { @write_caption(label, caption) }
+
+  @text += "| So |\n|-|\n| So"
+  section = if layout is :no_caption { "main text" } else { label }
+  in_cells = @write_pieces(section, cells, is_in_table: true)
+  @text += " |\n\n"
+  if layout is :caption_below { @write_caption(label, caption) }
+
+  @written += in_cells
+  @text += "So\n\n"
+}
+
+fn Draft.write_caption(edit self, label: Str, pieces: [Piece]) {
+  @text += "{label}. So"
+  @written += @write_pieces(label, pieces)
+  @text += "\n\n"
+}
+
+// Returns the mentions that it wrote.
+fn Draft.write_pieces(
+  edit self,
+  section: Str,
+  pieces: [Piece],
+  is_in_table: Bool = false,
+) -> List<Written> {
+  var written = List<Written>()
+  for piece in pieces {
+    text = match piece {
+      :mention(which, role, ending, markup) => {
+        name = @names[Int(which)]
         short = markup.before + name.short + ending.text + markup.after
-        @text += match role {
+        match role {
           :use => " {short}."
-          :define => " {name.term} ({short})."
+          :define | :define_respelled => " {term_of(name, role)} ({short})."
           :define_otherwise => " {name.other_term}\n({short})."
         }
-
-        @written.push(Written { section, name, role, line: @text.count("\n") + 1 })
       }
-      :noise(noise) => @text += " " + noise.text
-      :line_break => @text += "\nand"
+      :noise(noise) => " " + noise.text
+      :line_break => if is_in_table { " |\n| and" } else { "\nand" }
+    }
+
+    // A cell can't wrap.
+    @text += if is_in_table and piece is not :line_break { text.replace("\n", " ") } else { text }
+    if piece is :mention(which, role, _, _) {
+      name = @names[Int(which)]
+      written.push(Written { section, name, role, line: @text.count("\n") + 1 })
     }
   }
 
-  @text += "{after}\n\n{paragraph.filler.text}"
+  written
 }
 
-fn Written.term(self) -> Str {
-  if @role is :define { @name.term } else { @name.other_term }
+fn term_of(name: Name, role: Role) -> Str {
+  match role {
+    :use | :define => name.term
+    :define_respelled => name.respelled
+    :define_otherwise => name.other_term
+  }
 }
+
+fn Written.term(self) -> Str { term_of(@name, @role) }
 
 // Returns the finding that's shown at this mention, if any, from those before and after it.
 fn expected_at(all: [Written], at: Int) -> Text? {
@@ -95,7 +165,7 @@ fn expected_at(all: [Written], at: Int) -> Text? {
 
   if this.role is not :use {
     if before.first_where(other => other.role is not :use) is some(first) {
-      if first.role == this.role { return none }
+      if (first.role is :define_otherwise) == (this.role is :define_otherwise) { return none }
       return "{start} defined as \"{this.term()}\", which conflicts with \"{first.term()}\" on line {first.line}"
     }
 
@@ -107,9 +177,11 @@ fn expected_at(all: [Written], at: Int) -> Text? {
   }
 
   if not before.is_empty() { return none }
-  var lines = List<Text>(), problem = "but never defined"
+  var lines = List<Int>(), problem = "but never defined"
   if all.any(other => other.name == this.name and other.role is not :use) {
     problem = "but only defined in another section"
+  } else if this.name is :resnet | :odds {
+    return none
   }
 
   for other in after {
@@ -118,30 +190,37 @@ fn expected_at(all: [Written], at: Int) -> Text? {
       break
     }
 
-    if other.line != this.line { _ = lines.push_unique("{other.line}") }
+    if other.line != this.line { _ = lines.push_unique(other.line) }
   }
 
   also = match lines.size {
     0 => ""
     1 => " (also on line {lines[0]})"
-    else => " (also on lines {lines.join(", ")})"
+    else => " (also on lines {lines.sorted().map(line => "{line}").join(", ")})"
   }
 
   "{start} used {problem}{also}"
 }
 
-fn check(source: Str) -> List<Finding> { report.on(sections.split(blocks.read(source).blocks), []) }
+fn check(source: Str, known: [Text] = []) -> List<Finding> {
+  report.on(sections.split(blocks.read(source).blocks), known)
+}
 
-test "the report matches a plain model" (paragraphs: List<Paragraph>) {
-  var draft = Draft {}
+test "the report matches a plain model" (
+  names: [Name; 2],
+  paragraphs: List<Paragraph>,
+  known: Name?,
+) {
+  var draft = Draft { names }
   for index, paragraph in paragraphs { draft.write(index + 1, paragraph) }
 
   var expected = List<Text>()
   for at in 0..draft.written.size {
+    if draft.written[at].name == known { continue }
     if expected_at(draft.written, at) is some(finding) { expected.push(finding) }
   }
 
-  found = check(draft.text)
+  found = check(draft.text, Name.all.filter(name => name == known).map(name => "{name.short}"))
   expect found.map(report.describe).sorted() == expected.sorted()
   expect found.is_sorted_by(finding => finding.line)
 }
