@@ -129,8 +129,8 @@ pub fn footnote_text(text: Str) -> Str? {
 
 // Returns what follows the colon in `[label]: address "title"`. Both parts may be on later lines.
 pub fn link_definition(text: Str) -> Str? {
-  (_, rest) = (try text.strip_prefix("[")).cut(']')
-  target = (try (try rest).strip_prefix(":")).trim()
+  label_size = try inline_syntax.brackets_size(text)
+  target = (try text[label_size..].strip_prefix(":")).trim()
   (_, title) = target.cut(if target.starts_with("<") { '>' } else { ' ' })
   if title is some(words) and not words.is_blank() and not is_link_title(words) {
     none

@@ -347,8 +347,10 @@ const scraps: List<Text> = [
   " ZQ ",
 ]
 
+fn jumble(picks: [u8]) -> Text { picks.map(pick => scraps[Int(pick) % scraps.size]).join("") }
+
 test "any jumble of markup is read, and its findings are on the right lines" (picks: List<u8>) {
-  source = picks.map(pick => scraps[Int(pick) % scraps.size]).join("")
+  source = jumble(picks)
   expect inline.render(source).text.count("\n") == source.count("\n")
   for finding in check(source) {
     if finding.name == "ZQ" { expect source.lines()[finding.line - 1].contains("ZQ") }
@@ -356,3 +358,63 @@ test "any jumble of markup is read, and its findings are on the right lines" (pi
 }
 
 test "any text is read" (source: Text) { _ = check(source) }
+
+// Each of these hides any contents that lack the characters which would end it.
+table Hider    | before: Str     | after: Str | ending: Str {
+  code         | "`"             | "`"        | "`"
+  html_code    | "<code>"        | "</code>"  | ""
+  link         | "[a]("          | ")"        | "()<\\\"'"
+  pointed_link | "[a](<"         | ">)"       | "<>\\"
+  title        | "[a](x \""      | "\")"      | "\"\\"
+  image        | "![a]("         | ")"        | "()<\\\"'"
+  autolink     | "<http://"      | ">"        | "<> \t"
+  url          | "http://x.org/" | " "        | "<> \t\"`|()[]"
+  href         | "<a href=\""    | "\">a</a>" | "\""
+}
+
+// Hidden text goes between the two texts. Some have a stray mark that it mustn't pair with.
+table Setting  | before: Str                     | after: Str {
+  paragraph    | "Machine learning (ML), "       | " CPU"
+  in_a_term    | "Machine "                      | " learning (ML)"
+  heading      | "# Abstract\n\nML\n\n# So "     | "\n\nCPU"
+  caption      | "Figure 1. So "                 | " ML"
+  picture      | "![So "                         | " ML](x) CPU"
+  link_text    | "[So "                          | " ML](x)"
+  cell         | "Table 1. So\n\n| ` |\n|-|\n| " | " ML |"
+  item         | "> - So "                       | "\n>   ML"
+  front_matter | "---\nabstract: So "            | " ML\n---\nCPU"
+  money        | "It's $5 for "                  | " ML"
+  less_than    | "If p<q then "                  | " ML"
+  bracket      | "[So "                          | " ML"
+}
+
+test "the findings are the same whatever is in inline code or a link's address" (picks: List<u8>) {
+  hider = each(Hider.all)
+  setting = each(Setting.all)
+  chars = "ZQ{jumble(picks)}/ZQ".char_list()
+  contents = Text.from_chars(chars.filter(c => not "\n{hider.ending}".char_list().has(c)))
+  expect check(setting.before + hider.before + contents + hider.after + setting.after)
+    == check(setting.before + hider.before + "x" + hider.after + setting.after)
+}
+
+// The last column goes before each line of the code.
+table CodeBlock | before: Str | after: Str | margin: Str {
+  fence         | "~~~~\n"    | "\n~~~~"   | "."
+  indented      | ""          | ""         | "    "
+  quoted        | "> ```c\n"  | "\n> ```"  | "> ."
+  listed        | "1. ~~~\n"  | "\n   ~~~" | "       "
+}
+
+test "the findings are the same whatever is in a block of code" (picks: List<u8>) {
+  block = each(CodeBlock.all)
+  (before, after) = each(
+    ("Machine learning (ML).\n\n", "\n\nCPU"),
+    ("# Abstract\n\nMachine learning (ML).\n\n", "\n\nML\n\n# Next\n\nML"),
+    ("## Figure 1. ML\n", "\nCPU"),
+  )
+  lines = "ZQ{jumble(picks)}ZQ".lines()
+  code = lines.map(line => block.margin + line).join("\n")
+  plain = lines.map(_ => block.margin + "x").join("\n")
+  expect check(before + block.before + code + block.after + after)
+    == check(before + block.before + plain + block.after + after)
+}

@@ -209,3 +209,7 @@ test "marks in code don't end a bold heading, or open a formula" {
     == ["9: main text: ML is used but never defined"]
   expect blocks.read("Type `$$` for\n$$\nAB\n$$").unclosed_line is none
 }
+
+test "code doesn't turn a link into a link definition" {
+  expect check("[So `[^a]:<a` ML](x)") == ["1: main text: ML is used but never defined"]
+}
