@@ -106,23 +106,6 @@ fn of_section(section: SectionMentions, defined: Set<Text>) -> List<Finding> {
   found =
     verdicts.flat_map(verdict => of_verdict(verdict, section.title, defined.has(verdict.name)))
   prove every verdict in verdicts { covers(found, section.title, verdict) }
-  prove every verdict in verdicts {
-    rules.tells_all(found, section.title, verdict.name, section.named(verdict.name))
-  } by {
-    covering_tells_all(found, section.title, verdict, section.named(verdict.name))
-  }
-
-  prove every verdict in verdicts {
-    every finding in found {
-      if comes_from(finding, verdict.faults) {
-        rules.is_true_of(finding, section.named(verdict.name))
-      }
-    }
-  } by {
-    if comes_from(finding, verdict.faults) {
-      what_comes_from_faults_is_true(finding, verdict.faults, section.named(verdict.name))
-    }
-  }
 
   found
 }

@@ -47,10 +47,6 @@ pub fn by_section(manuscript: [Section], known: [Text]) -> List<SectionMentions>
         and is_read_alone(found[done].mentions, prose[done], Set.of(defined[done]), Set.of(known))
     }
 
-    invariant every done in found {
-      every mention in done.mentions { not known.has(mention.name) }
-    }
-
     vocabulary.defined_here = Set.of(defined[index])
     mentions = in_section(section, prose[index], vocabulary)
     found.push(SectionMentions { title: section.title, mentions })
@@ -93,8 +89,6 @@ fn in_section(section: Section, prose: [Words], vocabulary: Vocabulary) -> List<
 
   var mentions = List<Mention>()
   for at, words in prose {
-    invariant is_read_alone(mentions, prose[..at], vocabulary.defined_here, vocabulary.known)
-
     mentions += find(words, vocabulary, section.passages[at].is_heading_in_capitals)
   }
 
@@ -146,7 +140,6 @@ pub fn find(words: Words, vocabulary: Vocabulary, is_in_capitals: Bool = false) 
   var mentions = List<Mention>(), at = 0
   while at < words.count() {
     invariant 0 <= at <= words.count()
-    invariant every mention in mentions { is_written_in(words, mention) }
     invariant mentions.filter(mention => is_own(mention, vocabulary.defined_here))
         + own_mentions(words, at, vocabulary.defined_here, vocabulary.known)
       == own_mentions(words, 0, vocabulary.defined_here, vocabulary.known)

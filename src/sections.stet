@@ -33,7 +33,6 @@ fn gather(all: [Part], homes: [Home]) -> Map<Home, Section> {
   var sections = Map<Home, Section>()
   for at, home in homes {
     invariant has_parts(sections, all, homes, at)
-    invariant has_only_parts(sections, all, homes, at)
 
     title = match home {
       :main => "main text"

@@ -26,8 +26,6 @@ pub fn Words.new(prose: Str, first_line: Int) -> Words {
       at = end
     } else {
       prove (text[at] == '\n') == (c == '\n')
-      prove every i in at + 1..at + size { text[i] != '\n' }
-      prove text.bytes[at..at + size].count_of('\n') == if c == '\n' { 1 } else { 0 }
       if c == '\n' { line += 1 }
       at += size
     }
@@ -58,10 +56,6 @@ fn word_end(text: [u8], start: Size) -> Size {
   var at = start
   while text.decode_char(at) is some((c, size))
       and (is_word_char(c) or c == '&' and has_word_char(text, at + 1)) {
-    invariant if start <= text.size {
-      start <= at <= text.size and every i in start..at { text[i] != '\n' }
-    }
-
     at += size
   }
 

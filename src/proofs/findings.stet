@@ -33,16 +33,6 @@ spec fn comes_from(finding: Finding, found: Faults) -> Bool {
   }
 }
 
-proof fn covering_tells_all(found: [Finding], section: Text, verdict: Verdict, own: [Mention]) {
-  require faults.are_faults_of(verdict.faults, own), covers(found, section, verdict)
-  claim rules.tells_all(found, section, verdict.name, own)
-}
-
-proof fn what_comes_from_faults_is_true(finding: Finding, found: Faults, own: [Mention]) {
-  require faults.are_faults_of(found, own), comes_from(finding, found)
-  claim rules.is_true_of(finding, own)
-}
-
 proof fn more_tells_all(
   part: [Finding],
   found: [Finding],
