@@ -7,6 +7,10 @@
   second definition, so it's reported, with the words quoted.
 - **Is `**Keywords:**`, alone in its paragraph, empty keywords or a heading?** It's read as a
   heading, since authors put a list under it, so it hides the text up to the next heading.
+- **Should a plural that's run into the next word still agree?** "systemsbiology" conflicts with
+  "systems biology", though they differ only by a space. To ignore every space and every plural, and
+  stay consistent, every "s" would have to be ignored, and "host cell" would agree with "hot cell".
+  A needless report seemed safer than a missed conflict.
 
 ## Rules that must always hold
 A section is the main text, the abstract or one caption.
@@ -20,6 +24,9 @@ A section is the main text, the abstract or one caption.
 7. A term that I've listed as known is never reported.
 8. What I put in my keywords never changes the findings. (Rule 7 comes first: a
    `known-abbreviations` comment counts there too.)
+9. Two terms that agree with a third agree with each other, so the order of my definitions never
+   decides whether there's a conflict.
+10. Every finding is printed, and the exit code is 0 only if there were none.
 
 ## Other rules
 - Each abbreviation gets one finding in a section for its early or undefined uses, which lists all
@@ -47,5 +54,6 @@ A section is the main text, the abstract or one caption.
 - In a compound, the longest defined name wins: "RT-PCR" is a use of PCR only if the section doesn't
   define RT-PCR.
 - Words with an underscore inside, and what's in `<sup>`, aren't checked.
+- HTML code may have blank lines in it if it opens a line, or follows only tags, as in `<div><pre>`.
 - A code fence, comment or formula that opens a line and is never closed gets a warning on standard
   error, which doesn't change the exit code.

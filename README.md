@@ -67,8 +67,11 @@ them somewhere. They're in [src/common.stet](src/common.stet).
   list the term as known. Gene names and chemical formulas need listing too.
 - Plurals are told by their endings, in [src/plurals.stet](src/plurals.stet), with no dictionary.
   So "mouse" conflicts with "mice", while "base" agrees with "basis", and "chat" with "cheat". A
-  plural that's run into the next word isn't seen: "systemsbiology" conflicts with "systems biology".
-  Nor is one in "us" or "is" before the last word, as in "GPUs per node".
+  plural that's run into the next word isn't seen: "systemsbiology" conflicts with "systems
+  biology". Nor is one in "us" or "is" before the last word, as in "GPUs per node".
+- Markup that opens first wins. A formula in `$$`, a LaTeX argument, `{.attributes}`, `<sup>` or an
+  address ends at its first closing mark, even in what was meant as code, and the rest is checked.
+  A `]`, `**` or `$$` in an address or in HTML code can likewise pair with one outside it.
 - A caption is one paragraph, unless it's a heading. A footnote is read where it's written, and not
   where it's cited.
 - HTML headings and table cells are read as plain text. LaTeX commands are skipped with their first
@@ -76,19 +79,54 @@ them somewhere. They're in [src/common.stet](src/common.stet).
   blocks and grid tables, or included files.
 
 ## What's proved, and what's only tested
-Proved, given the definitions and uses that were found in a section:
-- Every abbreviation among them is judged, by all of its own definitions and uses and no others.
-- Its early uses are exactly those before its first definition, its conflicts are exactly the later
-  definitions that disagree with that one, and it's unused exactly if no use follows that one.
-- One that's defined once and used only afterward has no fault. One with no fault is defined first,
-  and is used.
+The proofs cover runs that don't crash. That none does is only tested.
 
-Also proved: a name that ends in A to Z or a digit is the same name with `s`, `'s`, `s'` or `'` after
-it, and the search of a passage never returns a name that's in the set of known terms.
+**From the definitions and uses that were found, to the exit code.** Finding them is only tested.
+- Every use before a definition or without one, every definition that disagrees with the first, and
+  every first definition that no use follows has a finding that gives its line.
+- Every finding is true of its own section, and gives the right lines and terms. So an abbreviation
+  that's defined once and used only afterward has none. Nor has a name on the list of known terms.
+- The findings are printed in the order of their lines, and no other text is printed among them.
+  Each begins with its file, line, section and abbreviation, and shows its other lines.
+- The exit code is then 0 if there were none, and 1 if there were some. A run that fails exits with
+  2 or 3.
 
-Everything else is only tested: reading Markdown, hiding code, addresses and keywords, dividing the
-sections, finding definitions and uses, telling whether two terms agree, reading the lists of known
-terms, and the report's words and line numbers. Besides examples, the tests compare the reports on
-generated manuscripts with a plain model, and with and without generated keywords. They try every
-short phrase of some sample words against the rule for terms, and run manuscripts of 200,000 lines
-and more.
+The rest of the wording is only tested, as is that no fault is reported twice. So are reading the
+manuscript and the lists of known terms, and handing them to the check.
+
+**Sections.** Which section a paragraph, table or picture belongs to is only tested.
+- Once that's decided, it's in that section, and no other section has it.
+- A section's definitions, and its uses of the names that it defines, are the same whatever the
+  other sections hold. Its faults are judged by its own definitions and uses alone.
+
+Other sections can still make a word such as ResNet count as an undefined name, or change where such
+a name ends, which is only tested. They also decide between "never defined" and "only defined in
+another section", and that choice is proved.
+
+**Code and addresses.** These proofs are about one step of reading. That the steps add up to "code
+and addresses never trigger a finding" is only tested.
+- A line that opens a fence at the margin, a line inside a fence, and a line of indented code leave
+  no text. Only a long enough row of the fence's own marks closes it, unless its list or quote ends.
+- A code span that the reading comes to leaves only a placeholder, whatever it holds. Ordinary text
+  and bare addresses never carry the reading past a backtick.
+- After a link's closing bracket, an address with no parentheses, quotes, `<` or `\` leaves nothing.
+
+Other addresses, link titles, link definitions and HTML code are only tested.
+
+**Line numbers.** Taking out inline markup keeps the count of line breaks at every step, a word's
+line counts the breaks before it, and a mention has its first word's line. The line on which a
+block, a caption or a picture begins is only tested, as is that table rows, removing keywords and
+normalizing accents keep the lines.
+
+**Terms and names.** Agreement is consistent: a term agrees with itself, and two that agree with a
+third agree with each other. So the order of the definitions never decides whether there's a
+conflict. Which spellings agree is only tested. A name that ends in A to Z or a digit is proved to
+be the same name with `s`, `'s`, `s'` or `'` after it.
+
+**The tests** cover the rest, including keywords. Besides examples, they:
+- compare the reports on generated manuscripts with a plain model. These have tables, five kinds of
+  caption, compound and mixed-case names, respelled terms and known terms.
+- compare reports with and without generated keywords, code and addresses.
+- try every short phrase of some sample words against the rule for terms, and every pair of 49 nouns
+  in 12 spellings against the rule for conflicts.
+- run manuscripts of 200,000 lines and more.
