@@ -213,3 +213,9 @@ test "marks in code don't end a bold heading, or open a formula" {
 test "code doesn't turn a link into a link definition" {
   expect check("[So `[^a]:<a` ML](x)") == ["1: main text: ML is used but never defined"]
 }
+
+test "the prose between two comparisons is checked" {
+  expect check("For T<Tc the DOS is gapped, while for T>Tc it is not.")
+    == ["1: main text: DOS is used but never defined"]
+  expect check("For T<Tc we use machine learning (ML).\nFor T>Tc we use ML.").is_empty()
+}
