@@ -418,3 +418,22 @@ test "the findings are the same whatever is in a block of code" (picks: List<u8>
   expect check(before + block.before + code + block.after + after)
     == check(before + block.before + plain + block.after + after)
 }
+
+// Each of these mentions an abbreviation, as it might between two comparisons.
+table Clause | text: Str {
+  use        | " the ML"
+  definition | " machine learning (ML)"
+  value      | " at SNR=3"
+  quoted     | " Bob's \"CPU\""
+  wrapped    | " so,\nGPU"
+  cyrillic   | " и США"
+}
+
+test "the findings are the same with or without spaces around a comparison" (
+  clauses: List<Clause>,
+) {
+  less = each("T<Tc", "a<b", "p<0.05", "values <LOD", "x<LOD/2")
+  greater = each("T>Tc", "those >ULOQ")
+  source = "If {less} and{clauses.map(clause => clause.text).join("")} or {greater}, ML."
+  expect check(source) == check(source.replace("<", " < ").replace(">", " > "))
+}
