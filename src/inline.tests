@@ -90,3 +90,14 @@ test "an image's text and an HTML caption are taken out of the prose" {
 }
 
 test "a tag may have any characters in it" { expect shown("a<b é \"é\">c") == "ac" }
+
+test "a tag needn't be tidy" {
+  tag = each(
+    "<BR />",
+    "<TD ALIGN=LEFT >",
+    "<td nowrap align=left>",
+    `<IMG ismap SRC = "CPU.png", alt="A GPU">`,
+    "<img src=“A GPU”>",
+  )
+  expect shown("a{tag}b") == "a b"
+}

@@ -1,5 +1,6 @@
 // Measures the pieces of inline markup. Each function is given the text from the piece's first
 // byte on, and returns none if no such piece begins there.
+import unicode
 import ./block_syntax { run_length }
 
 pub const letters = ascii_set_where(c => c is 'a'..='z' | 'A'..='Z')
@@ -134,12 +135,26 @@ pub fn tag(text: Str) -> Tag? {
   while text.get(at) is some(byte) and byte != '<' {
     // "p<q" is no tag, so the ">" of code or a link after it doesn't close one.
     if byte == '`' or text.bytes[at..].starts_with("](") { return none }
-    if byte == '>' { return Tag { name, is_closing, size: at + 1 } }
+    if byte == '>' {
+      if not reads_as_tag(text[name_start..at]) { return none }
+      return Tag { name, is_closing, size: at + 1 }
+    }
+
     if byte is '"' | '\'' and text[at - 1] == '=' { at += 1 + try text[at + 1..].find(byte) }
     at += 1
   }
 
   none
+}
+
+// Tells what is inside a tag from the prose between the signs of "for T<Tc the DOS, and for T>Tc".
+fn reads_as_tag(inside: Str) -> Bool {
+  attributes = inside.trim_suffix("/").words().list()[1..].list()
+  has_quoted_value = ["=\"", "='", "=“", "= \""].any(mark => inside.contains(mark))
+
+  // An attribute may have no value, as in "<pre wrap>". With no capitals, it hides no abbreviation.
+  is_lower_case = not inside.char_list().any(unicode.is_upper) and not inside.ends_with(" ")
+  has_quoted_value or attributes.all(attribute => attribute.has('=')) or is_lower_case
 }
 
 // Measures a comment or an element up to the end of its closer, or of the text if it has none.
