@@ -219,3 +219,7 @@ test "the prose between two comparisons is checked" {
     == ["1: main text: DOS is used but never defined"]
   expect check("For T<Tc we use machine learning (ML).\nFor T>Tc we use ML.").is_empty()
 }
+
+test "a short form with a subscript can be defined" {
+  expect check("Forced expiratory volume (FEV~1~) fell.\nFEV~1~ rose.").is_empty()
+}
