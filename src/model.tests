@@ -437,3 +437,42 @@ test "the findings are the same with or without spaces around a comparison" (
   source = "If {less} and{clauses.map(clause => clause.text).join("")} or {greater}, ML."
   expect check(source) == check(source.replace("<", " < ").replace(">", " > "))
 }
+
+// These are subscripts, superscripts and citations, which follow a word and aren't words.
+const trailing_marks: List<Text> = [
+  "~1~",
+  "~2.5~",
+  "~0–∞~",
+  "~2max~",
+  "<sub>50</sub>",
+  "<SUB>T</SUB>",
+  "₁",
+  "$_1$",
+  "$_\{2.5}$",
+  "^+^",
+  "^2+^",
+  "^a,b^",
+  "^1,2^",
+  "<sup>+</sup>",
+  "⁺",
+  "¹²",
+  "$^+$",
+  " [1]",
+  "[^a]",
+  " [@ABC20]",
+  " \\cite\{ABC20}",
+  "~\\citep\{ABC20}",
+  " \\autocite\{ABC20}",
+]
+
+test "a subscript, a superscript or a citation never changes the findings" {
+  mark = trailing_marks[each(0..trailing_marks.size)]
+  name = each(Name.all)
+  source = each(
+    "So {name.term}@ ({name.short}), {name.short}.",
+    "So {name.term} ({name.short}@), {name.short}@.",
+    "So {name.short}@ is {name.term} ({name.short})@.",
+    "So {name.term} ({name.short}@) and\n{name.other_term}@ ({name.short}@).",
+  )
+  expect check(source.replace("@", mark)) == check(source.replace("@", ""))
+}
