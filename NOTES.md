@@ -53,7 +53,9 @@ A section is the main text, the abstract or one caption.
 - Words that repeat the short form aren't its term, so "RT-PCR data (RT-PCR)" is two uses.
 - In a compound, the longest defined name wins: "RT-PCR" is a use of PCR only if the section doesn't
   define RT-PCR.
-- Words with an underscore inside, and what's in `<sup>`, aren't checked.
+- Words with an underscore inside, and what's in `<sup>`, aren't checked. Nor is a short subscript
+  or superscript right after a word. It's no part of a name, so `FEV~1~` and "FEV₁" are FEV, while
+  "FEV1" is another name.
 - What's between `<` and `>` is a tag only if it has a quoted value, has a value for every
   attribute, or has no capitals. So the prose in "for T<Tc the DOS, and for T>Tc" is checked.
 - HTML code may have blank lines in it if it opens a line, or follows only tags, as in `<div><pre>`.

@@ -132,12 +132,13 @@ fn continues_phrase(word: Str, marks: Str) -> Bool {
   }
 }
 
-// Returns a gap without its spaces and quotation marks.
+// Returns a gap without its spaces, quotation marks, subscripts and superscripts.
 fn punctuation(gap: Str) -> Text {
   if gap == " " { return "" }  // Nearly every gap is this one.
   Text.from_chars(gap.char_list().filter(c => {
     not (c.is_space()
       or unicode.category(c) is :space_separator
-      or c is '"' | '\'' | '“' | '”' | '‘' | '«' | '»')
+      or c is '"' | '\'' | '“' | '”' | '‘' | '«' | '»'
+      or c is '¹' | '²' | '³' | '⁰'..='₎')
   }))
 }

@@ -175,6 +175,8 @@ fn Renderer.step(edit self) {
       @keep(run_length(rest, '`'))
     }
     '\n' => @replace(1, "")
+    '~' | '^' | '$' | '<' if @follows_word() and syntax.script_size(rest) is some(size) =>
+      @replace(size, " ")
     '$' => @hide(syntax.formula_size(rest))
     '\\' => @backslash(rest)
     '&' => @entity(rest)
@@ -268,6 +270,7 @@ fn Renderer.backslash(edit self, rest: Str) {
   match rest.get(1) {
     some(byte) if escapable.has(byte) => @replace(2, rest[1..2])
     some(' ' | '\n') => @replace(1, "")
+    _ if syntax.cite_command_size(rest) is some(size) => @replace(size, " ")
     else => @hide(syntax.command_size(rest))
   }
 }

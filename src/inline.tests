@@ -13,7 +13,7 @@ test "a stray or escaped backtick hides nothing" {
 }
 
 test "formulas are hidden, and money isn't" {
-  expect shown("$AB$ and $$ CD $$ \\cite\{EF}") == "# and # #"
+  expect shown("$AB$ and $$ CD $$ \\ref\{EF} \\cite\{EF}") == "# and # #  "
   money = each("$5 for a CPU and $6", "$5-$6", "cost ($) per CPU ($)")
   expect shown(money) == money
   expect shown("$5 for " + each("`a$CPU`", "<code>a$CPU</code>")) == "$5 for #"
@@ -100,4 +100,10 @@ test "a tag needn't be tidy" {
     "<img src=“A GPU”>",
   )
   expect shown("a{tag}b") == "a b"
+}
+
+test "small print, ranges and powers aren't subscripts or superscripts" {
+  source =
+    each("<sub>CPU</sub>", "a<sub>the CPU</sub>", "~~CPU~~", "2^10 CPU 2^20", "5~10个CPU和20~30")
+  expect shown(source).contains("CPU")
 }

@@ -10,6 +10,12 @@ const tag_name_bytes = ascii_set_where(c => c is 'a'..='z' | 'A'..='Z' | '0'..='
 const citation_numbers = ascii_set("0123456789,;- ")
 const citation_key = ascii_set_where(c => c is 'a'..='z' | 'A'..='Z' | '0'..='9' | '_' | '-' | ':')
 
+const script_bytes = ascii_set_where(c => {
+  c is 'a'..='z' | 'A'..='Z' | '0'..='9' | '+' | '-' | '.' | ',' | '{' | '}'
+})
+
+const max_script_bytes = 12
+
 pub data Tag { name: Text, is_closing: Bool, size: Size }
 
 spec fn is_run(text: [u8], start: Int, end: Int) -> Bool {
@@ -114,6 +120,32 @@ pub fn citation_size(text: [u8]) -> Size? {
 
   is_numbers = text[1..size - 1].replace("–", "-").trim_chars(citation_numbers).is_empty()
   if is_numbers or text.starts_with("[^") or text.starts_with("[@") { size } else { none }
+}
+
+// Measures a subscript or a superscript, such as "~1~", "^+^", "<sub>50</sub>" or "$_1$". Only a
+// short one counts, since the same marks are used for ranges and for small print.
+pub fn script_size(text: [u8]) -> Size? {
+  claim if result is some(size) and text[0] == '~' {
+    size <= text.size and every at in 0..size { text[at] != '`' }
+  }
+
+  match text[0] {
+    '~' | '^' => script_end(text, 1, text[..1])
+    '$' if text.get(1) is some('_' | '^') => script_end(text, 2, "$")
+    '<' if text.starts_with_no_case_ascii("<sub>") => script_end(text, "<sub>".size, "</sub>")
+    else => none
+  }
+}
+
+fn script_end(text: [u8], start: Size, closer: [u8]) -> Size? {
+  length = try text[start..].find_where(byte => byte < 0x80 and not script_bytes.has(byte))
+  is_closed = text[start + length..].starts_with_no_case_ascii(closer)
+  if is_closed and 1 <= length <= max_script_bytes { start + length + closer.size } else { none }
+}
+
+// Measures a LaTeX citation, such as "\citep{ABC20}".
+pub fn cite_command_size(text: [u8]) -> Size? {
+  if text[..text.skip(1, letters)].contains("cite") { command_size(text) } else { none }
 }
 
 // Measures a character reference, such as "&amp;" or "&#8217;".
