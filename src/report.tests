@@ -223,3 +223,8 @@ test "the prose between two comparisons is checked" {
 test "a short form with a subscript can be defined" {
   expect check("Forced expiratory volume (FEV~1~) fell.\nFEV~1~ rose.").is_empty()
 }
+
+test "a short form with a dash or a decimal point can be defined" {
+  expect check("By liquid chromatography–mass spectrometry (LC–MS).\nLC–MS works.").is_empty()
+  expect check("Fine particulate matter (PM2.5) rose.\nPM2.5 fell.").is_empty()
+}
