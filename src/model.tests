@@ -3,6 +3,7 @@
 import ./blocks
 import ./findings { Finding }
 import ./inline
+import ./known as known_terms
 import ./report
 import ./sections
 
@@ -475,4 +476,23 @@ test "a subscript, a superscript or a citation never changes the findings" {
     "So {name.term} ({name.short}@) and\n{name.other_term}@ ({name.short}@).",
   )
   expect check(source.replace("@", mark)) == check(source.replace("@", ""))
+}
+
+// Word processors and Pandoc write these where a typist would put a hyphen.
+const dashes: List<Text> = ["-", "\u{2010}", "\u{2011}", "–", "--", "&ndash;", "−", "-\u{ad}"]
+
+test "a compound is the same abbreviation, whichever dashes it's written with" {
+  (term, name) = each(
+    ("liquid chromatography-mass spectrometry", "LC-MS"),
+    ("fine particulate matter", "PM2.5"),
+    ("generative pre-trained transformer 3.5", "GPT-3.5"),
+    ("area under the curve", "AUC0-24"),
+  )
+  dash = dashes[each(0..dashes.size)]
+  definition = "So {term} ({name}).".replace("-", dash)
+  use = name.replace("-", dashes[each(0..dashes.size)])
+  expect check("{definition} So {term} ({name}), {use}.").is_empty()
+  expect check("{use}.\n{definition}").map(finding => (finding.name, finding.problem))
+    == [("{name}", :early([], 2)), ("{name}", :unused)]
+  expect check("{use}. {definition}", known_terms.in_list(use)).is_empty()
 }
