@@ -51,6 +51,8 @@ A section is the main text, the abstract or one caption.
 - The words in a term's own parentheses count separately, and none of them can begin the term:
   "poly(ethylene glycol) (EG)" isn't a definition.
 - Words that repeat the short form aren't its term, so "RT-PCR data (RT-PCR)" is two uses.
+- A dash in a defined name counts as a hyphen, so "LC–MS" and `LC--MS` are LC-MS. A range of panels
+  between A and L, as in "control animals (A–C)", isn't a short form.
 - In a compound, the longest defined name wins: "RT-PCR" is a use of PCR only if the section doesn't
   define RT-PCR.
 - Words with an underscore inside, and what's in `<sup>`, aren't checked. Nor is a short subscript

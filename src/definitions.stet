@@ -26,7 +26,7 @@ pub fn at_word(words: Words, at: Int) -> Definition? {
     return none
   }
 
-  name = short_forms.base_name(words.span(at, end))
+  name = short_forms.name_of(words.span(at, end))
   if not short_forms.can_be_defined(name) { return none }
 
   // The term may end with parentheses of its own, as in "poly(ethylene glycol) (PEG)".
@@ -53,7 +53,7 @@ fn term_start(words: Words, term_end: Int, last_gap: Str, name: Str) -> Int? {
 fn has_name(words: Words, from: Int, to: Int, name: Str) -> Bool {
   for at in from..to {
     for end in at + 1..=compound_end(words, at) {
-      if short_forms.base_name(words.span(at, end)) == name { return true }
+      if short_forms.name_of(words.span(at, end)) == name { return true }
     }
   }
 
@@ -71,10 +71,11 @@ fn first_in_parentheses(words: Words, at: Int) -> Int? {
   if has_lead_in and punctuation(words.gap_before(at - 1)).ends_with("(") { at - 1 } else { none }
 }
 
-// Returns where the words that are joined to this one end, as they are in "LC-MS/MS".
+// Returns where the words that are joined to this one end, as in "LC-MS/MS" and "PM2.5".
 pub fn compound_end(words: Words, at: Int) -> Int {
   var end = at + 1
-  while end < min(words.count(), at + max_compound_words) and words.gap_before(end) is "-" | "/" {
+  while end < min(words.count(), at + max_compound_words)
+      and (words.gap_before(end) is "-" | "–" | "/" or words.follows_decimal_point(end)) {
     end += 1
   }
 
@@ -90,7 +91,12 @@ fn phrase_before(words: Words, at: Int, last_gap: Str) -> List<terms.Word> {
     is_last = index == at - 1
     gap = if is_last { last_gap } else { words.gap_before(index + 1) }
     marks = punctuation_in_term(word, gap, edit depth) else break
-    is_joined = if is_last { marks.is_empty() } else { continues_phrase(word, marks) }
+    is_joined = if is_last {
+      marks.is_empty()
+    } else {
+      continues_phrase(word, marks) or words.follows_decimal_point(index + 1)
+    }
+
     if not is_joined { break }
     phrase.push(terms.Word { text: word, is_enclosed: depth > 0 })
   }

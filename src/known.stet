@@ -16,7 +16,7 @@ pub fn in_list(list: Str) -> List<Text> {
   for line in words.normalize(list).lines() {
     (entries, _) = line.cut('#')
     for entry in entries.split_in(separators) {
-      if not entry.is_empty() { names.push(short_forms.base_name(entry)) }
+      if not entry.is_empty() { names.push(short_forms.name_of(entry)) }
     }
   }
 

@@ -227,7 +227,7 @@ fn use(words: Words, at: Int, end: Int) -> Found {
   Found { mention: Mention { name, line: words.line(at), is_in_parentheses }, end }
 }
 
-fn name_of(words: Words, at: Int, end: Int) -> Str { base_name(words.span(at, end)) }
+fn name_of(words: Words, at: Int, end: Int) -> Text { short_forms.name_of(words.span(at, end)) }
 
 // Returns the end of the longest wanted name that begins at this word.
 fn longest(words: Words, at: Int, limit: Int, is_wanted: fn(Str) -> Bool) -> Int? {
@@ -238,14 +238,14 @@ fn longest(words: Words, at: Int, limit: Int, is_wanted: fn(Str) -> Bool) -> Int
   none
 }
 
-// An undefined name runs on through hyphens in "RT-PCR" and "IL-6", but not in "CPU-based".
+// An undefined name runs on in "RT-PCR", "IL-6" and "PM2.5", but not in "CPU-based" or "CPU–GPU".
 fn end_by_looks(words: Words, at: Int, limit: Int) -> Int? {
   claim if at < limit and result is some(end) { at < end <= limit }
 
   if not needs_definition(words.word(at)) { return none }
   var end = at + 1
   while end < limit
-      and words.gap_before(end) == "-"
+      and words.gap_before(end) is "-" | "."
       and (needs_definition(words.word(end)) or is_number(words.word(end))) {
     end += 1
   }

@@ -494,5 +494,5 @@ test "a compound is the same abbreviation, whichever dashes it's written with" {
   expect check("{definition} So {term} ({name}), {use}.").is_empty()
   expect check("{use}.\n{definition}").map(finding => (finding.name, finding.problem))
     == [("{name}", :early([], 2)), ("{name}", :unused)]
-  expect check("{use}. {definition}", known_terms.in_list(use)).is_empty()
+  expect check("{use}. {definition}", known_terms.in_list(use.replace("&ndash;", "–"))).is_empty()
 }

@@ -228,3 +228,13 @@ test "a short form with a dash or a decimal point can be defined" {
   expect check("By liquid chromatography–mass spectrometry (LC–MS).\nLC–MS works.").is_empty()
   expect check("Fine particulate matter (PM2.5) rose.\nPM2.5 fell.").is_empty()
 }
+
+test "a range of panels isn't a short form" {
+  dash = each("-", "–")
+  expect check("Figure 1. Control animals (A{dash}C) and drug-fed flies (D{dash}F).").is_empty()
+}
+
+test "an undefined name keeps its decimal point, and doesn't take in the next sentence" {
+  expect check("PM2.5 and CD4.CPU")
+    == ["PM2.5", "CD4", "CPU"].map(name => "1: main text: {name} is used but never defined")
+}

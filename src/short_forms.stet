@@ -4,7 +4,10 @@ import unicode
 // A word with more letters than this is shouting, or a gene sequence.
 const max_letters = 12
 
-// Returns the name that an abbreviation shares with its plural and its possessives.
+// Returns the name that all the spellings of an abbreviation share. A dash counts as a hyphen.
+pub fn name_of(written: Str) -> Text { base_name(written).replace("–", "-") }
+
+// Takes off the ending of a plural or a possessive.
 pub fn base_name(word: Str) -> Str {
   bare = word.trim_suffix("'s").trim_suffix("'")
   if bare.ends_with("Ses") or bare.ends_with("Xes") { return bare.trim_suffix("es") }
@@ -23,7 +26,15 @@ pub proof fn endings_are_ignored(name: Str, ending: Str, word: Str) {
 // Returns whether an author can define this name. "ResNet" can be defined, though it doesn't look
 // like an abbreviation until it is.
 pub fn can_be_defined(name: Str) -> Bool {
-  capital_count(name) >= 2 and letter_count(name) <= max_letters and not name.has('_')
+  capital_count(name) >= 2
+    and letter_count(name) <= max_letters
+    and not name.has('_')
+    and not is_panel_range(name)
+}
+
+// In "astrocytes and cells (A–C)", the letters are a figure's panels.
+fn is_panel_range(name: Str) -> Bool {
+  name.bytes is [first, '-', last] and 'A' <= first < last <= 'L'
 }
 
 // Returns whether a reader would expect a definition of this name, as of "CPU", "mRNA" or "SaaS".

@@ -34,9 +34,25 @@ pub fn Words.new(prose: Str, first_line: Int) -> Words {
   Words { text, list }
 }
 
-// Gives one spelling to accents, apostrophes and hyphens.
+// These are replaced in order. A soft hyphen is unseen, and "--" is how Pandoc writes a dash.
+const respellings: List<(Text, Text)> = [
+  ("’", "'"),
+  ("\u{ad}", ""),
+  ("---", "—"),
+  ("--", "–"),
+  ("\u{2010}", "-"),
+  ("\u{2011}", "-"),
+  ("\u{2212}", "-"),
+]
+
+// Gives one spelling to accents, apostrophes, hyphens and dashes.
 pub fn normalize(prose: Str) -> Text {
-  unicode.nfc(prose).replace("’", "'").replace("\u{2010}", "-").replace("\u{2011}", "-")
+  var text = unicode.nfc(prose)
+  for (spelling, replacement) in respellings {
+    if text.contains(spelling) { text = text.replace(spelling, replacement) }
+  }
+
+  text
 }
 
 // Scripts that have no capitals have no short forms, and may put no space around one.
@@ -74,4 +90,10 @@ pub fn Words.gap_before(self, at: Int) -> Str {
   start = if at == 0 { 0 } else { @list[at - 1].end }
   end = if at == @list.size { @text.size } else { @list[at].start }
   @text[start..end]
+}
+
+// Returns whether only a decimal point parts this word from the one before it, as in "PM2.5".
+pub fn Words.follows_decimal_point(self, at: Int) -> Bool {
+  start = @list[at].start
+  at > 0 and @gap_before(at) == "." and @text[start - 2].is_digit() and @text[start].is_digit()
 }
