@@ -238,3 +238,9 @@ test "an undefined name keeps its decimal point, and doesn't take in the next se
   expect check("PM2.5 and CD4.CPU")
     == ["PM2.5", "CD4", "CPU"].map(name => "1: main text: {name} is used but never defined")
 }
+
+test "an abstract's label may stand alone, or be in capitals" {
+  expect check("Abstract:\n\nMachine learning (ML), ML.\n\nML")
+    == ["5: main text: ML is used but only defined in another section"]
+  expect check("ABSTRACT: We study scans.").is_empty()
+}
