@@ -45,7 +45,8 @@ them somewhere. They're in [src/common.stet](src/common.stet).
 - **Two definitions conflict** if their terms differ by more than case, hyphens, spaces,
   parentheses, plurals and possessives. Two terms that agree with a third agree with each other.
 - **The abstract** is what's under a heading "Abstract", one paragraph that begins `Abstract:` or
-  `**Abstract**`, or `abstract:` in YAML front matter.
+  `**Abstract**`, or `abstract:` in YAML front matter. If `Abstract:` stands alone, it's the next
+  paragraph.
 - **A caption** is a paragraph or heading that begins with a label, such as `Figure 1.`,
   `**Fig. S2** Speed` or `Table:`, but not `Figure 1 shows`. So is an image's text, a
   `<figcaption>` or a `<caption>`. The table or image next to a caption is read as part of it.

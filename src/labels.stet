@@ -25,13 +25,18 @@ pub fn title(heading: Str) -> Title {
 
 // Says what a paragraph's first word announces, as in "Abstract: We…" or "**Keywords** CPU…".
 pub fn run_in_title(markdown: Str) -> Title {
-  text = markdown.trim_start_chars(ascii_set("*_"))
+  text = markdown.trim_prefix("<b>").trim_prefix("<strong>").trim_start_chars(ascii_set("*_"))
   end = text.skip(0, letters)
   rest = text[end..]
-  is_set_off = rest.get(0) is some('*' | '_' | '\n')
-    or [":", ".", "—", "–", "- ", "--"].any(mark => rest.trim_start().starts_with(mark))
+  is_set_off = rest.get(0) is none | some('*' | '_' | '\n')
+    or [":", ".", "—", "–", "- ", "--", "</"].any(mark => rest.trim_start().starts_with(mark))
 
   if is_set_off { title(text[..end]) } else { :other }
+}
+
+// Leaves out the word that begins an abstract, which in capitals would pass for an abbreviation.
+pub fn after_abstract_label(prose: Str) -> Str {
+  if prose.starts_with_no_case_ascii("abstract") { prose["abstract".size..] } else { prose }
 }
 
 // Returns the rest of a line that begins "Keywords:" or "Key words:", in any case and emphasis.

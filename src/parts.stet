@@ -21,6 +21,11 @@ pub data Part {
   label: CaptionLabel? = none,
 }
 
+// Returns whether this is a paragraph such as "Abstract:", with nothing after that.
+pub fn Part.is_only_a_label(self) -> Bool {
+  @title is :abstract and @text.trim_chars(ascii_set(":. \n")).is_empty()
+}
+
 // Returns the block's parts in the order of their lines.
 pub fn of_block(block: Block) -> List<Part> {
   claim if block.kind is :code and block.text.is_empty() {
@@ -39,7 +44,7 @@ pub fn of_block(block: Block) -> List<Part> {
   text = rendered.text
   var parts: List<Part> = match block.kind {
     :front_matter => return if front_matter_abstract(block) is some(abstract) {
-      of_block(abstract)
+      of_block(abstract).filter(part => not part.is_only_a_label())
     } else {
       []
     }
@@ -81,7 +86,9 @@ fn paragraphs(first_line: Int, text: Str, title: Title) -> List<Part> {
     if end == text.size
         or is_break and labels.caption_label(text[end..].trim_start_chars(" ")) is not none {
       if not text[start..end].is_blank() {
-        parts.push(Part { ..labeled(:paragraph, start_line, text[start..end]), title })
+        var part = Part { ..labeled(:paragraph, start_line, text[start..end]), title }
+        if title is :abstract and start == 0 { part.text = labels.after_abstract_label(part.text) }
+        parts.push(part)
       }
 
       start = end
@@ -94,9 +101,10 @@ fn paragraphs(first_line: Int, text: Str, title: Title) -> List<Part> {
 
 // Accepts a line that's all bold. "**Keywords:**" is a title, but "**Keywords: CPU**" is keywords.
 fn is_bold_title(markdown: Str) -> Bool {
-  inside = markdown.strip_prefix("**")?.strip_suffix("**") else return false
+  mark = if markdown.starts_with("_") { "__" } else { "**" }
+  inside = markdown.strip_prefix(mark)?.strip_suffix(mark) else return false
   if labels.after_keywords_label(inside) is some(list) and not list.is_empty() { return false }
-  not inside.has('\n') and inline_syntax.count_outside_code(inside, "**") == 0
+  not inside.has('\n') and inline_syntax.count_outside_code(inside, mark) == 0
 }
 
 // Returns YAML's "abstract:" and the lines under it, which read as a paragraph with that title.

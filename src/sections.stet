@@ -94,6 +94,8 @@ fn main_or_abstract(all: [Part]) -> List<Home> {
     at = homes.size
     (home, size) = match (all[at].title, all[at].kind) {
       (:abstract, :heading(level)) => (Home.abstract, abstract_size(all[at + 1..], level))
+      (:abstract, _) if all[at].is_only_a_label() and all.get(at + 1)?.kind is some(:paragraph) =>
+        (Home.abstract, 1)
       (:abstract, _) => (Home.abstract, 0)
       else => (Home.main, 0)
     }

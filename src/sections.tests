@@ -133,3 +133,9 @@ test "a caption that's a heading takes the text under it" {
     == "Figure 1: A B C D; main text: E"
   expect outline("**Figure 1: A**\n\nB") == "Figure 1: A; main text: B"
 }
+
+test "a label alone takes one paragraph, and an empty abstract in front matter takes none" {
+  expect outline("Abstract:\n\nA\n\nB") == "abstract: A; main text: B"
+  expect outline("Abstract:\n\n# A\n\nB") == "main text: A B"
+  expect outline("---\nabstract:\n---\nA") == "main text: A"
+}
