@@ -244,3 +244,9 @@ test "an abstract's label may stand alone, or be in capitals" {
     == ["5: main text: ML is used but only defined in another section"]
   expect check("ABSTRACT: We study scans.").is_empty()
 }
+
+test "a caption may have a chapter's number, or begin with a panel's letter" {
+  (label, title) = each(("Figure 2-1", ". So"), ("Figure 2", " (A) So"))
+  expect check("Machine learning (ML), ML.\n\n**{label}**{title} ML")
+    == ["3: {label}: ML is used but only defined in another section"]
+}
