@@ -524,3 +524,25 @@ test "a line that's all bold is the same heading with either mark" {
   source = "Machine learning (ML).\n\n@{title}@\n\nML\n\nCPU\n\n@Next@\n\nML"
   expect check(source.replace("@", "__")) == check(source.replace("@", "**"))
 }
+
+// Each is the start of a title, and then of a sentence about the figure that looks much like it.
+table Opening | title: Str   | sentence: Str {
+  stop        | ". so"       | ", so"
+  capital     | " So"        | " shows"
+  panel       | " (A) So"    | " (A) shows"
+  panels      | " (a, b) So" | " (a)-(c) show"
+  mixed_case  | " mRNA in"   | " and 3A show"
+  digit       | " 3D view"   | " (see Methods) shows"
+}
+
+test "a label begins a caption if a title follows it, and main text if a sentence does" {
+  space = each(" ", "\u{a0}", "\u{2009}", "&nbsp;")
+  label =
+    each("Figure", "Supplementary Table", "Extended Data Fig.") + each(" 2", " 2-1", " S-1", " 3.2")
+  opening = each(Opening.all)
+  start = "Machine learning (ML), ML.\n\n" + " **{label}**".replace(" ", space)
+  expect check("{start}{opening.title.replace(" ", space)} ML", known: ["mRNA"])
+      .map(finding => (finding.line, finding.name))
+    == [(3, "ML")]
+  expect check("{start}{opening.sentence.replace(" ", space)} ML").is_empty()
+}
