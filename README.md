@@ -48,8 +48,9 @@ them somewhere. They're in [src/common.stet](src/common.stet).
   `**Abstract**`, or `abstract:` in YAML front matter. If `Abstract:` stands alone, it's the next
   paragraph.
 - **A caption** is a paragraph or heading that begins with a label, such as `Figure 1.`,
-  `**Fig. S2** Speed` or `Table:`, but not `Figure 1 shows`. So is an image's text, a
-  `<figcaption>` or a `<caption>`. The table or image next to a caption is read as part of it.
+  `**Fig. S2** Speed`, `Figure 2-1 (A) Speed` or `Table:`, but not `Figure 1 shows`. So is an
+  image's text, a `<figcaption>` or a `<caption>`. The table or image next to a caption is read as
+  part of it.
 - **Keywords** begin with `Keywords:` or `Key words:`, in any case, plain, bold or italic, at the
   start of a paragraph or of a line that follows a full stop. They run to the end of the paragraph,
   and don't end the section around them. A paragraph that begins `**Keywords**` or `Keywords.` is

@@ -1,6 +1,6 @@
 // The words by which an author marks a part of the manuscript.
 import unicode
-import ./inline_syntax { letters }
+import ./inline_syntax { enclosed_size, letters }
 
 pub type Title = abstract | introduction | keywords | unchecked | other
 
@@ -59,8 +59,9 @@ pub type Exhibit = figure | table
 // The start of a caption, such as "Supplementary Fig. 2".
 pub data CaptionLabel { exhibit: Exhibit, text: Text, is_numbered: Bool }
 
+// These may come before the noun, as in "Extended Data Figure 1".
 const qualifiers: List<Text> = [
-  "supplementary ", "supplemental ", "supporting ", "extended data ", "appendix ",
+  "supplementary", "supplemental", "supporting", "extended", "data", "appendix",
 ]
 
 const nouns: List<(Text, Exhibit)> = [
@@ -75,20 +76,35 @@ const number_bytes = ascii_set_where(c => c is 'a'..='z' | 'A'..='Z' | '0'..='9'
 
 // Returns the label that begins "Figure 1. Speed" or "Table 2 Costs", but not "Figure 1 shows".
 pub fn caption_label(prose: Str) -> CaptionLabel? {
-  noun_start = qualifiers.first_where(word => prose.starts_with_no_case_ascii(word))?.size else 0
-  (noun, exhibit) =
-    try nouns.first_where(pair => prose[noun_start..].starts_with_no_case_ascii(pair.0))
-  noun_end = noun_start + noun.size
+  var from_noun = prose
+  for word in qualifiers {
+    if from_noun.starts_with_no_case_ascii(word) { from_noun = skip_spaces(from_noun[word.size..]) }
+  }
+
+  (noun, exhibit) = try nouns.first_where(pair => from_noun.starts_with_no_case_ascii(pair.0))
+  noun_end = prose.size - from_noun.size + noun.size
   if prose[noun_end..].starts_with(":") {
     return CaptionLabel { exhibit, text: prose[..noun_end], is_numbered: false }
   }
 
-  rest = prose[noun_end..].trim_start_chars(" ").trim_prefix("\u{a0}")
-  number = rest[..rest.skip(0, number_bytes)].trim_end_chars(".")
+  rest = skip_spaces(prose[noun_end..])
+  number = rest[..number_size(rest)].trim_end_chars(".")
   is_spaced = noun_end + rest.size < prose.size
   if not is_exhibit_number(number) or not (is_spaced or number[0].is_digit()) { return none }
   if not sets_label_off(rest[number.size..]) { return none }
   CaptionLabel { exhibit, text: prose[..prose.size - rest.size + number.size], is_numbered: true }
+}
+
+// Skips spaces of any width, but no line break.
+pub fn skip_spaces(text: Str) -> Str {
+  unicode.split_prefix_where(text, c => unicode.category(c) is :space_separator).1
+}
+
+// A hyphen may part the chapter from the rest, as in "2-1".
+fn number_size(text: Str) -> Size {
+  end = text.skip(0, number_bytes)
+  is_chapter = end > 0 and text.get(end) == '-' and text.get(end + 1) is some('0'..='9')
+  if is_chapter { text.skip(end + 1, number_bytes) } else { end }
 }
 
 // Accepts "2", "S1", "3.2b", "IV" and "A".
@@ -100,10 +116,25 @@ fn is_exhibit_number(number: Str) -> Bool {
 
 // Returns whether what follows a label is a title, and not the rest of a sentence.
 fn sets_label_off(after: Str) -> Bool {
-  // "Figure 1-3" and "Figure 1A–C" are ranges.
+  // "Figure 1–3" and "Figure 1A–C" are ranges.
   range_end = after.strip_prefix("-") else after.strip_prefix("–") else ""
   if range_end.skip(0, number_bytes) > 0 and range_end.skip(0, letters) <= 1 { return false }
 
-  (first, _) = after.trim_start().decode_char(0) else return true
-  first is '.' | ':' | '|' | '-' | '–' | '—' or unicode.is_upper(first)
+  text = skip_spaces(after.trim_start())
+  (first, _) = text.decode_char(0) else return true
+  if first == '(' {
+    // The first panel's letter may come before the title, as in "Figure 1 (A) Speed".
+    return begins_title(text[(enclosed_size(text, '(', ')') else 0)..])
+  }
+
+  first is '.' | ':' | '|' | '-' | '–' | '—' or begins_title(text)
+}
+
+// A title's first word has a capital, though not always as its first letter: "mRNA", "3D".
+fn begins_title(text: Str) -> Bool {
+  (word, _) = unicode.split_prefix_where(skip_spaces(text.trim_start()), c => {
+    unicode.is_letter(c) or unicode.is_digit(c)
+  })
+
+  word.char_list().any(unicode.is_upper)
 }

@@ -71,7 +71,7 @@ fn heading(level: Int, line: Int, text: Str) -> Part {
 
 // Makes a part that may begin with a caption's label.
 fn labeled(kind: Kind, line: Int, text: Str) -> Part {
-  prose = text.trim_start()
+  prose = labels.skip_spaces(text.trim_start())
   label = labels.caption_label(prose)
   skipped_lines = text[..text.size - prose.size].count("\n")
   Part { kind, line: line + skipped_lines, text: prose[(label?.text.size else 0)..], label }
@@ -84,7 +84,7 @@ fn paragraphs(first_line: Int, text: Str, title: Title) -> List<Part> {
     end += line.size
     is_break = line.is_blank() or line.trim_end().ends_with(".")
     if end == text.size
-        or is_break and labels.caption_label(text[end..].trim_start_chars(" ")) is not none {
+        or is_break and labels.caption_label(labels.skip_spaces(text[end..])) is not none {
       if not text[start..end].is_blank() {
         var part = Part { ..labeled(:paragraph, start_line, text[start..end]), title }
         if title is :abstract and start == 0 { part.text = labels.after_abstract_label(part.text) }
