@@ -250,3 +250,8 @@ test "a caption may have a chapter's number, or begin with a panel's letter" {
   expect check("Machine learning (ML), ML.\n\n**{label}**{title} ML")
     == ["3: {label}: ML is used but only defined in another section"]
 }
+
+test "an HTML caption may have blank lines in it" {
+  expect check("<figcaption>\n\nMachine learning (ML), ML.\n\n</figcaption>\n\nML")
+    == ["7: main text: ML is used but only defined in another section"]
+}
