@@ -67,6 +67,11 @@ table Place    | section: Str | text: Str {
   abstract     | "abstract"   | "== Abstract\n\nSo@\n\n== Next"
   caption      | "Table #"    | "**Table #.** So@"
   html_caption | "Figure #"   | "<figcaption>Figure #: So@</figcaption>"
+  spaced_html  | "Figure #"   | "<figcaption>\n\nFigure #: So@\n\n</figcaption>"
+  html_start   | "Figure #"   | "<figcaption>Figure #: So@\n\nSo</figcaption>"
+  html_middle  | "Figure #"   | "<figcaption>Figure #: So\n\n- So@\n\n</figcaption>"
+  html_end     | "Figure #"   | "<figcaption>Figure #: So\n\nSo@</figcaption>\n\nSo"
+  after_html   | "main text"  | "<figcaption>So\n\nSo</figcaption> So@"
   legend       | "Figure #"   | "== Figure #. So\n\nSo@\n\n== Next"
   image        | "Figure #"   | "![Figure #: So@](CPU.png)"
 }
