@@ -49,8 +49,8 @@ them somewhere. They're in [src/common.stet](src/common.stet).
   paragraph.
 - **A caption** is a paragraph or heading that begins with a label, such as `Figure 1.`,
   `**Fig. S2** Speed`, `Figure 2-1 (A) Speed` or `Table:`, but not `Figure 1 shows`. So is an
-  image's text, a `<figcaption>` or a `<caption>`. The table or image next to a caption is read as
-  part of it.
+  image's text, a `<figcaption>` or a `<caption>`. The table or image next to a labeled paragraph or
+  heading is read as part of it.
 - **Keywords** begin with `Keywords:` or `Key words:`, in any case, plain, bold or italic, at the
   start of a paragraph or of a line that follows a full stop. They run to the end of the paragraph,
   and don't end the section around them. A paragraph that begins `**Keywords**` or `Keywords.` is
@@ -74,8 +74,8 @@ them somewhere. They're in [src/common.stet](src/common.stet).
 - Markup that opens first wins. A formula in `$$`, a LaTeX argument, `{.attributes}`, `<sup>` or an
   address ends at its first closing mark, even in what was meant as code, and the rest is checked.
   A `]`, `**` or `$$` in an address or in HTML code can likewise pair with one outside it.
-- A caption is one paragraph, unless it's a heading. A footnote is read where it's written, and not
-  where it's cited.
+- A caption is one paragraph, unless it's a heading or in HTML. A footnote is read where it's
+  written, and not where it's cited.
 - HTML headings and table cells are read as plain text. LaTeX commands are skipped with their first
   argument, so `\caption{…}` and `\begin{abstract}` aren't recognized, and nor are Pandoc's `:::`
   blocks and grid tables, or included files.

@@ -13,7 +13,10 @@ const escapable = ascii_set_where(c => c is '!'..='/' | ':'..='@' | '['..='`' | 
 pub data Rendered { text: Text, descriptions: List<Description>, comments: List<Text> = [] }
 
 // An image's text or an HTML caption, which is taken out of the prose around it.
-pub data Description { lines_before: Size, text: Text }
+pub data Description { lines_before: Size, text: Text, extent: Extent = :whole }
+
+// An HTML caption may start in one block and end in a later one.
+pub type Extent = whole | start | end
 
 type Enclosure = link | image | html_caption
 
@@ -60,6 +63,7 @@ pub fn render(source: Str) -> Rendered {
     renderer.step()
   }
 
+  if renderer.is_in_html_caption() { renderer.close_html_caption(:start) }
   Rendered {
     text: take renderer.prose,
     descriptions: take renderer.descriptions,
@@ -225,10 +229,22 @@ fn Renderer.close_bracket(edit self, rest: Str) {
   @replace(1 + target_size(rest[1..]), "")
 }
 
-fn Renderer.close_html_caption(edit self, tag_size: Size) {
+fn Renderer.is_in_html_caption(self) -> Bool {
+  @openings.last_where(opening => opening.enclosure is :html_caption) is not none
+}
+
+fn Renderer.close_html_caption(edit self, extent: Extent) {
+  claim @source == old @source and @at == old @at
+  claim if (old self).is_in_step() { @is_in_step() }
+
   while @openings.last()?.enclosure is some(:link | :image) { _ = @openings.pop() }
-  @close()
-  @replace(tag_size, " ")
+
+  // One that began in an earlier block has all the prose so far.
+  if @openings.is_empty() {
+    @openings.push(Opening { enclosure: :html_caption, start: 0, lines_before: 0 })
+  }
+
+  @close(extent)
 }
 
 fn Renderer.open(edit self, enclosure: Enclosure, marker_size: Size) {
@@ -237,7 +253,7 @@ fn Renderer.open(edit self, enclosure: Enclosure, marker_size: Size) {
 }
 
 // Closes the innermost opening, if there is one.
-fn Renderer.close(edit self) {
+fn Renderer.close(edit self, extent: Extent = :whole) {
   claim @source == old @source and @at == old @at and adds_nothing(old self, self)
   claim if (old self).is_in_step() { @is_in_step() }
 
@@ -247,6 +263,7 @@ fn Renderer.close(edit self) {
   @descriptions.push(Description {
     lines_before: opening.lines_before,
     text: @prose[opening.start..],
+    extent,
   })
 
   @prose.truncate(opening.start)
@@ -310,7 +327,10 @@ fn Renderer.angle_bracket(edit self, rest: Str) {
 
     // A superscript is nearly always a citation.
     "sup" if not tag.is_closing => @replace(syntax.size_through(rest, "</sup>"), " ")
-    "figcaption" | "caption" if tag.is_closing => @close_html_caption(tag.size)
+    "figcaption" | "caption" if tag.is_closing => {
+      @close_html_caption(if @is_in_html_caption() { :whole } else { :end })
+      @replace(tag.size, " ")
+    }
     "figcaption" | "caption" => @open(:html_caption, tag.size)
     "a" | "abbr" | "b" | "em" | "i" | "span" | "strong" | "u" => @replace(tag.size, "")
     else => @replace(tag.size, " ")

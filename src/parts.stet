@@ -19,7 +19,10 @@ pub data Part {
   text: Text = "",  // This leaves out the label.
   title: Title = :other,
   label: CaptionLabel? = none,
+  extent: inline.Extent = :whole,
 }
+
+pub fn Part.is_blank(self) -> Bool { @label is none and @text.is_blank() }
 
 // Returns whether this is a paragraph such as "Abstract:", with nothing after that.
 pub fn Part.is_only_a_label(self) -> Bool {
@@ -58,10 +61,12 @@ pub fn of_block(block: Block) -> List<Part> {
   }
 
   for description in rendered.descriptions {
-    parts.push(labeled(:picture, line + description.lines_before, description.text))
+    picture = labeled(:picture, line + description.lines_before, description.text)
+    parts.push(Part { ..picture, extent: description.extent })
   }
 
-  parts.sort_by_int(part => part.line)
+  // The end of an HTML caption comes before whatever else is on its line.
+  parts.sort_by(part => (part.line, part.extent is not :end))
   parts
 }
 

@@ -17,6 +17,7 @@ pub fn split(document: [Block]) -> List<Section> {
   var homes = main_or_abstract(all)
   place_lists(all, edit homes)
   place_captions(all, edit homes)
+  join_html_captions(all, edit homes)
   place_exhibits(all, edit homes, :figure)
   place_exhibits(all, edit homes, :table)
   gather(all, homes).values()
@@ -153,6 +154,22 @@ fn place_captions(all: [Part], edit homes: [Home]) {
   }
 }
 
+// Makes one section of all the parts from an HTML caption's start to its end.
+fn join_html_captions(all: [Part], edit homes: [Home]) {
+  var open: Int? = none
+  for at, part in all {
+    if part.extent is :start { open = at }
+    if part.extent is :end and open is some(start) {
+      first = start + (all[start..=at].find_where(inner => not inner.is_blank()) else 0)
+      for inner in start..=at {
+        if homes[inner] is not :unchecked { homes[inner] = :caption(first) }
+      }
+
+      open = none
+    }
+  }
+}
+
 // Returns what this part is a caption of, if it's marked as one.
 fn caption_of(all: [Part], at: Int) -> Exhibit? {
   if all[at].label is some(label) { return label.exhibit }
@@ -174,15 +191,17 @@ fn place_exhibits(all: [Part], edit homes: [Home], exhibit: Exhibit) {
     :table => :table
   }
 
-  // The pictures in a table's cells don't come between it and its caption.
+  // The pictures in a table's cells don't come between it and its caption, and nor do the tags
+  // around an HTML caption's paragraphs.
   var order = List<Int>()
   for at, part in all {
-    if exhibit is :figure or part.kind is not :picture { order.push(at) }
+    is_only_a_tag = part.extent is not :whole and part.is_blank()
+    if not is_only_a_tag and (exhibit is :figure or part.kind is not :picture) { order.push(at) }
   }
 
   var taken = Set<Int>()
   for position, at in order {
-    if all[at].kind != kind { continue }
+    if all[at].kind != kind or all[at].extent is not :whole { continue }
     neighbors = [position - 1, position + 1].filter_map(other => order.get(other))
     caption = neighbors.first_where(other => {
       not taken.has(other) and caption_of(all, other) == exhibit and can_take(all[other], all[at])

@@ -139,3 +139,10 @@ test "a label alone takes one paragraph, and an empty abstract in front matter t
   expect outline("Abstract:\n\n# A\n\nB") == "main text: A B"
   expect outline("---\nabstract:\n---\nA") == "main text: A"
 }
+
+test "an HTML caption keeps its picture, and ends with its paragraph if it's never closed" {
+  expect outline("![A](x)\n<figcaption>\n\nFigure 1. B\n\nC</figcaption>\n\nFigure 2. D")
+    == "Figure 1: B A C; Figure 2: D"
+  expect outline("<figcaption>A\n\nB\n\n<figcaption>C\n\nD</figcaption>")
+    == "caption on line 1: A; main text: B; caption on line 5: C D"
+}
