@@ -255,3 +255,12 @@ test "an HTML caption may have blank lines in it" {
   expect check("<figcaption>\n\nMachine learning (ML), ML.\n\n</figcaption>\n\nML")
     == ["7: main text: ML is used but only defined in another section"]
 }
+
+test "a stray dollar sign doesn't pair with one in code or in an address" {
+  source = each(
+    "It's rated $$, so run `echo $$ PID`.",
+    "It's rated $$, says [this](http://a.org/$$/CPU).",
+    "It's $5 for <kbd>a$CPU</kbd>.",
+  )
+  expect check("{source} ML") == ["1: main text: ML is used but never defined"]
+}
