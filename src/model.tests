@@ -319,6 +319,7 @@ const scraps: List<Text> = [
   "-->",
   "<pre>",
   "</pre>",
+  "</sup>",
   "<a b=\"",
   "\"",
   "<figcaption>",
@@ -369,6 +370,8 @@ test "any text is read" (source: Text) { _ = check(source) }
 table Hider    | before: Str     | after: Str | ending: Str {
   code         | "`"             | "`"        | "`"
   html_code    | "<code>"        | "</code>"  | ""
+  keys         | "<kbd>"         | "</kbd>"   | ""
+  source       | "<img src=\""   | "\">"      | "\""
   link         | "[a]("          | ")"        | "()<\\\"'"
   pointed_link | "[a](<"         | ">)"       | "<>\\"
   title        | "[a](x \""      | "\")"      | "\"\\"
@@ -392,6 +395,12 @@ table Setting  | before: Str                     | after: Str {
   money        | "It's $5 for "                  | " ML"
   less_than    | "If p<q then "                  | " ML"
   bracket      | "[So "                          | " ML"
+  rating       | "AI is $$ for "                 | " ML"
+  formula      | "So "                           | " is\n$$\nAB\n\nCD\n$$\n\nML"
+  citation     | "[@a, see "                     | " AI] ML"
+  label        | "[a][see "                      | " AI] ML"
+  superscript  | "So<sup>see "                   | " AI</sup> ML"
+  bold_heading | "# Abstract\n\nSo\n\n**On "     | " so**\n\nML"
 }
 
 test "the findings are the same whatever is in inline code or a link's address" (picks: List<u8>) {
