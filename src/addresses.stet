@@ -110,7 +110,7 @@ fn has_suffix(name: [u8]) -> Bool {
 }
 
 // A URL runs to the next space, or to a bracket that it didn't open.
-fn url_size(text: [u8]) -> Size {
+pub fn url_size(text: [u8]) -> Size {
   var depth = 0
   for at, byte in text {
     match byte {

@@ -319,14 +319,12 @@ fn Renderer.comment(edit self, rest: Str) {
 fn Renderer.angle_bracket(edit self, rest: Str) {
   if rest.starts_with("<!--") { return @comment(rest) }
   if addresses.autolink_size(rest) is some(size) { return @replace(size, placeholder) }
+  if syntax.html_code_size(rest) is some(size) { return @replace(size, placeholder) }
 
   tag = syntax.tag(rest) else return @keep(1)
   match tag.name {
-    "code" | "pre" | "kbd" | "samp" | "tt" | "script" | "style" | "math" if not tag.is_closing =>
-      @replace(syntax.size_through(rest, "</{tag.name}>"), placeholder)
-
     // A superscript is nearly always a citation.
-    "sup" if not tag.is_closing => @replace(syntax.size_through(rest, "</sup>"), " ")
+    "sup" if not tag.is_closing => @replace(syntax.sup_size(rest), " ")
     "figcaption" | "caption" if tag.is_closing => {
       @close_html_caption(if @is_in_html_caption() { :whole } else { :end })
       @replace(tag.size, " ")

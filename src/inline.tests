@@ -107,3 +107,8 @@ test "small print, ranges and powers aren't subscripts or superscripts" {
     each("<sub>CPU</sub>", "a<sub>the CPU</sub>", "~~CPU~~", "2^10 CPU 2^20", "5~10个CPU和20~30")
   expect shown(source).contains("CPU")
 }
+
+test "a formula may hold what looks a little like a link or a tag" {
+  expect shown(each(`$E[X](t) = AB$`, `$AB<y + 1$`, `$$AB<y $$`, `$\$AB\\$`) + " and d>e")
+    == "# and d>e"
+}

@@ -1,6 +1,7 @@
 // Measures the pieces of inline markup. Each function is given the text from the piece's first
 // byte on, and returns none if no such piece begins there.
 import unicode
+import ./addresses
 import ./block_syntax { run_length }
 
 pub const letters = ascii_set_where(c => c is 'a'..='z' | 'A'..='Z')
@@ -56,30 +57,55 @@ pub fn code_span_size(text: [u8]) -> Size? {
 // Measures the code span that begins here, or else the backticks that turn out to open none.
 fn backticks_size(text: [u8]) -> Size { code_span_size(text) else run_length(text, '`') }
 
-// Counts a mark such as "**", except where it's in a code span.
-pub fn count_outside_code(text: Str, mark: Str) -> Size {
-  var count = 0, rest = text
-  while rest.find('`') is some(start) {
-    count += rest[..start].count(mark)
-    rest = rest[start + backticks_size(rest[start..])..]
+// Returns where the first of these marks is, leaving out any in code or in an address. Markup that
+// opens outside those looks for its closer this way, so that it can't end inside one.
+fn find_outside_code(text: [u8], marks: [Str]) -> Size? {
+  var at = 0
+  while at < text.size {
+    if marks.any(mark => text[at..].starts_with_no_case_ascii(mark)) { return at }
+    at += code_or_address_size(text, at) else 1
   }
 
-  count + rest.count(mark)
+  none
+}
+
+fn code_or_address_size(text: [u8], at: Size) -> Size? {
+  rest = text[at..]
+  match rest[0] {
+    '`' => backticks_size(rest)
+    '\\' => 2  // What's escaped opens nothing and closes nothing.
+    ']' => 1 + try addresses.destination_size(rest[1..])
+    ':' if rest.starts_with("://") and at > 0 and text[at - 1].is_letter() =>
+      addresses.url_size(rest)
+    '<' => addresses.autolink_size(rest) else html_code_size(rest) else {
+      size = (try tag(rest)).size
+      if has_quoted_value(rest[..size]) { size } else { return none }
+    }
+    else => none
+  }
+}
+
+// Counts a mark such as "**", except where it's in code or in an address.
+pub fn count_outside_code(text: [u8], mark: Str) -> Size {
+  var count = 0, rest = text
+  while rest.contains(mark) and find_outside_code(rest, [mark]) is some(start) {
+    count += 1
+    rest = rest[start + mark.size..]
+  }
+
+  count
 }
 
 // Follows Pandoc, so that "$5 and $6" is money.
 pub fn formula_size(text: [u8]) -> Size? {
-  if text.starts_with("$$") { return 4 + try text[2..].find_bytes("$$") }
+  if text.starts_with("$$") { return 4 + try find_outside_code(text[2..], ["$$"]) }
 
-  formula = text[1..1 + try text[1..].find('$')]
+  formula = text[1..1 + try find_outside_code(text[1..], ["$"])]
   is_money = formula.trim().size != formula.size
     or formula.first() is some(')' | ']' | ',' | '/')
     or text.get(formula.size + 2) is some('0'..='9')
 
-  // A dollar sign in code or in an address doesn't close a formula.
-  reaches_into_markup = ["`", "<code", "](", "://", "href="].any(markup => formula.contains(markup))
-  if is_money or reaches_into_markup { return none }
-  formula.size + 2
+  if is_money { none } else { formula.size + 2 }
 }
 
 // Measures a LaTeX command with its first argument, such as "\cite{ABC}".
@@ -97,18 +123,11 @@ pub fn enclosed_size(text: [u8], open: u8, close: u8) -> Size? {
   if text[end] == close { end + 1 } else { none }
 }
 
-// The same for square brackets, which a bracket in a code span doesn't open or close.
+// The same for square brackets, which a bracket in code or in an address doesn't open or close.
 pub fn brackets_size(text: [u8]) -> Size? {
   if text.first() != '[' { return none }
-  var at = 1
-  loop {
-    at += try text[at..].find_where(byte => byte is '[' | ']' | '`')
-    match text[at] {
-      '`' => at += backticks_size(text[at..])
-      ']' => return at + 1
-      else => return none
-    }
-  }
+  end = 1 + try find_outside_code(text[1..], ["[", "]"])
+  if text[end] == ']' { end + 1 } else { none }
 }
 
 // Measures a citation or a footnote's mark, such as "[1, 2]", "^3^", "[^a]", "[@ABC20]" or
@@ -154,7 +173,7 @@ pub fn entity_size(text: [u8]) -> Size? {
   if text.get(end) == ';' { end + 1 } else { none }
 }
 
-pub fn tag(text: Str) -> Tag? {
+pub fn tag(text: [u8]) -> Tag? {
   is_closing = text.starts_with("</")
   name_start = if is_closing { 2 } else { 1 }
   var at = text.skip(name_start, tag_name_bytes)
@@ -163,12 +182,12 @@ pub fn tag(text: Str) -> Tag? {
     return none
   }
 
-  name = text[name_start..at].lower_ascii()
+  name = text[name_start..at].utf8_lossy().lower_ascii()
   while text.get(at) is some(byte) and byte != '<' {
     // "p<q" is no tag, so the ">" of code or a link after it doesn't close one.
-    if byte == '`' or text.bytes[at..].starts_with("](") { return none }
+    if byte == '`' or text[at..].starts_with("](") { return none }
     if byte == '>' {
-      if not reads_as_tag(text[name_start..at]) { return none }
+      if not reads_as_tag(text[name_start..at].utf8_lossy()) { return none }
       return Tag { name, is_closing, size: at + 1 }
     }
 
@@ -182,11 +201,26 @@ pub fn tag(text: Str) -> Tag? {
 // Tells what is inside a tag from the prose between the signs of "for T<Tc the DOS, and for T>Tc".
 fn reads_as_tag(inside: Str) -> Bool {
   attributes = inside.trim_suffix("/").words().list()[1..].list()
-  has_quoted_value = ["=\"", "='", "=“", "= \""].any(mark => inside.contains(mark))
 
   // An attribute may have no value, as in "<pre wrap>". With no capitals, it hides no abbreviation.
   is_lower_case = not inside.char_list().any(unicode.is_upper) and not inside.ends_with(" ")
-  has_quoted_value or attributes.all(attribute => attribute.has('=')) or is_lower_case
+  has_quoted_value(inside) or attributes.all(attribute => attribute.has('=')) or is_lower_case
+}
+
+fn has_quoted_value(text: [u8]) -> Bool {
+  ["=\"", "='", "=“", "= \""].any(mark => text.contains(mark))
+}
+
+// Measures an element such as "<code>…</code>".
+pub fn html_code_size(text: [u8]) -> Size? {
+  opening = try tag(text)
+  is_code = opening.name is "code" | "pre" | "kbd" | "samp" | "tt" | "script" | "style" | "math"
+  if is_code and not opening.is_closing { size_through(text, "</{opening.name}>") } else { none }
+}
+
+// Measures "<sup>…</sup>", or all the text if it's never closed.
+pub fn sup_size(text: [u8]) -> Size {
+  if find_outside_code(text, ["</sup>"]) is some(end) { end + "</sup>".size } else { text.size }
 }
 
 // Measures a comment or an element up to the end of its closer, or of the text if it has none.
