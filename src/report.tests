@@ -264,3 +264,9 @@ test "a stray dollar sign doesn't pair with one in code or in an address" {
   )
   expect check("{source} ML") == ["1: main text: ML is used but never defined"]
 }
+
+test "a link definition may wrap, or have attributes" {
+  definition = each("[a]: x/CPU \"A long\nGPU title\"", "[a]: x/CPU\n\{width=5}", "[a\nb]: x/CPU")
+  expect check("{definition}\n\nML") == ["4: main text: ML is used but never defined"]
+  expect check("[a]: x/CPU \{width=5}").is_empty()
+}
