@@ -560,3 +560,21 @@ test "a label begins a caption if a title follows it, and main text if a sentenc
     == [(3, "ML")]
   expect check("{start}{opening.sentence.replace(" ", space)} ML").is_empty()
 }
+
+test "a link definition hides all of itself and nothing else, wherever it wraps" (
+  wraps: [Bool; 8],
+) {
+  margin = each("", "> ")
+  address = each("x/ZQ", "<x/ZQ>")
+  title = each("", " \"A ZQ title\"", " 'A ZQ title'", " (A ZQ title)")
+  attributes = each("", " \{alt=ZQ}")
+  var definition = margin + "[The"
+  for at, piece in "ZQ]: {address}{title}{attributes}".split(' ').list() {
+    definition += (if wraps[at] { "\n" + margin } else { " " }) + piece
+  }
+
+  after = "\n{margin}" + each("ML", "\"So\" says ML", "\"So\n{margin}ML", "[So]:\n{margin}ML too")
+  blank_lines = "\n".repeat(definition.count("\n"))
+  expect check(definition + after) == check(blank_lines + after)
+  expect check(definition + after).map(finding => finding.name) == ["ML"]
+}
