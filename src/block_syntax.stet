@@ -127,19 +127,19 @@ pub fn footnote_text(text: Str) -> Str? {
   (try (try rest).strip_prefix(":")).trim_start()
 }
 
-// Returns what follows the colon in `[label]: address "title"`. Both parts may be on later lines.
-pub fn link_definition(text: Str) -> Str? {
-  label_size = try inline_syntax.brackets_size(text)
-  target = (try text[label_size..].strip_prefix(":")).trim()
-  (_, title) = target.cut(if target.starts_with("<") { '>' } else { ' ' })
-  if title is some(words) and not words.is_blank() and not is_link_title(words) {
-    none
-  } else {
-    target
-  }
+// Returns whether the text is `[label]: address "title"`. It may have line breaks, and no title.
+pub fn is_link_definition(text: Str) -> Bool {
+  label_size = inline_syntax.brackets_size(text) else return false
+  target = (text[label_size..].strip_prefix(":") else return false).trim()
+  (_, rest) = target.replace("\n", " ").cut(if target.starts_with("<") { '>' } else { ' ' })
+  not target.is_empty() and can_follow_address(rest else "")
 }
 
-pub fn is_link_title(text: Str) -> Bool {
-  title = text.trim()
-  title.size >= 2 and (title[0], title[title.size - 1]) is ('"', '"') | ('\'', '\'') | ('(', ')')
+// Accepts a link definition's title, Pandoc's attributes, both or neither.
+pub fn can_follow_address(text: Str) -> Bool {
+  var title = text.trim()
+  if title.ends_with("}") and title.cut_last('{') is (before, some(_)) { title = before.trim() }
+  title.is_empty()
+    or title.size >= 2
+      and (title[0], title[title.size - 1]) is ('"', '"') | ('\'', '\'') | ('(', ')')
 }

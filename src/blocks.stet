@@ -13,25 +13,22 @@ pub data Document {
   unclosed_line: Int?,  // Code or a comment that opens here hides the rest of the document.
 }
 
+// A paragraph that's longer than this is no link definition, which saves rescanning it.
+const max_definition_lines = 10
+
 type Container = quote | item(indent: Size) | footnote
 
 // What the previous line leaves open for the next one.
-type Open =
-  | nothing
-  | paragraph
-  | table
-  | fence(syntax.Fence)
-  | verbatim(closer: Text)
-  | link_address
-  | link_title
+type Open = nothing | paragraph | table | fence(syntax.Fence) | verbatim(closer: Text)
 
 type Reader {
   blocks: List<Block> = [],
   containers: List<Container> = [],
   open: Open = :nothing,
   line: Int = 0,
-  opening_line: Int = 0,    // This is where the latest fence or verbatim text began.
-  formula_marks: Size = 0,  // This counts each "$$" in the last block that isn't in code.
+  opening_line: Int = 0,         // This is where the latest fence or verbatim text began.
+  definition_line: Int? = none,  // This is where the latest link definition ended.
+  formula_marks: Size = 0,       // This counts each "$$" in the last block that isn't in code.
 }
 
 pub fn read(source: Str) -> Document {
@@ -138,7 +135,7 @@ fn Reader.read_line(edit self, line: Str) {
   @read_leaf(rest)
 }
 
-// Returns whether the line belongs to the code, comment or link definition that's open.
+// Returns whether the line belongs to the code or comment that's open.
 fn Reader.continue_hidden_text(edit self, line: Str) -> Bool {
   match @open {
     :fence(fence) => if fence.is_closed_by(line) { @open = :nothing }
@@ -146,9 +143,7 @@ fn Reader.continue_hidden_text(edit self, line: Str) -> Bool {
       if line.lower_ascii().contains(closer) { @open = :paragraph }
       @extend_block(line)
     }
-    :link_address if not ends_paragraph(line) => @open = :link_title
-    :link_title if syntax.is_link_title(line) => @open = :nothing
-    :nothing | :paragraph | :table | :link_address | :link_title => return false
+    :nothing | :paragraph | :table => return false
   }
 
   true
@@ -201,8 +196,8 @@ fn Reader.read_leaf(edit self, line: Str) {
     @start_table()
   } else if @open is :table and text.has('|') {
     @extend_block(text)
-  } else if syntax.link_definition(text) is some(target) {
-    @open = if target.is_empty() { :link_address } else { :link_title }
+  } else if syntax.is_link_definition(text) {
+    @end_link_definition()
   } else {
     @add_prose(text)
   }
@@ -217,10 +212,27 @@ fn Reader.add_prose(edit self, text: Str) {
     @start(if @containers.has(:footnote) { :footnote } else { :paragraph }, text, then: :paragraph)
   }
 
-  if closer is some(end) and not ends_formula {
+  if @paragraph_is_link_definition() {
+    _ = @blocks.pop()
+    @end_link_definition()
+  } else if closer is some(end) and not ends_formula {
     @open = :verbatim(end)
     @opening_line = @line
   }
+}
+
+// A link definition that wraps is taken for a paragraph until its last line. So is the title of one
+// that ended on the line before.
+fn Reader.paragraph_is_link_definition(self) -> Bool {
+  paragraph = @last_block()
+  @line - paragraph.line < max_definition_lines
+    and (syntax.is_link_definition(paragraph.text)
+      or @definition_line == paragraph.line - 1 and syntax.can_follow_address(paragraph.text))
+}
+
+fn Reader.end_link_definition(edit self) {
+  @definition_line = @line
+  @open = :nothing
 }
 
 // The open paragraph's last line turns out to be a table's header.
