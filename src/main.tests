@@ -85,3 +85,13 @@ test "a reader that goes away ends the tool with 141" with scenarios {
     expect process.wait_for_exit(1m) == 141
   })
 }
+
+test "in a table, a comment lists known terms and code doesn't, whatever other rows hold"
+    with scenarios {
+  table = "ML\n\n| ` |\n|-|\n| "
+  comment = "<!-- known-abbreviations: ML -->"
+  with_tool(() => {
+    expect run_command("", input: "{table}{comment} `x` |") == CommandResult {}
+    expect run_command("", input: "{table}`{comment}` |").exit_code == 1
+  })
+}
