@@ -1,6 +1,6 @@
 // The terms that an author lists as known to every reader.
 import ./blocks { Block }
-import ./inline
+import ./parts
 import ./short_forms
 import ./words
 
@@ -27,7 +27,7 @@ pub fn in_list(list: Str) -> List<Text> {
 pub fn in_document(document: [Block]) -> List<Text> {
   document
     .filter(block => block.text.contains(directive))
-    .flat_map(block => inline.render(block.text).comments)
+    .flat_map(block => parts.render(block).comments)
     .flat_map(comment => in_comment(comment))
 }
 

@@ -29,6 +29,10 @@ pub fn Part.is_only_a_label(self) -> Bool {
   @title is :abstract and @text.trim_chars(ascii_set(":. \n")).is_empty()
 }
 
+pub fn render(block: Block) -> inline.Rendered {
+  if block.kind is :table { inline.render_rows(block.text) } else { inline.render(block.text) }
+}
+
 // Returns the block's parts in the order of their lines.
 pub fn of_block(block: Block) -> List<Part> {
   claim if block.kind is :code and block.text.is_empty() {
@@ -36,11 +40,9 @@ pub fn of_block(block: Block) -> List<Part> {
   }
 
   is_bold_heading = block.kind is :paragraph and is_bold_title(block.text)
-  rendered = match block.kind {
-    :table => inline.render_rows(block.text)
-    :paragraph | :footnote if not is_bold_heading =>
-      keywords.remove(block.text, inline.render(block.text))
-    else => inline.render(block.text)
+  var rendered = render(block)
+  if block.kind is :paragraph | :footnote and not is_bold_heading {
+    rendered = keywords.remove(block.text, rendered)
   }
 
   line = block.line
