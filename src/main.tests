@@ -95,3 +95,9 @@ test "in a table, a comment lists known terms and code doesn't, whatever other r
     expect run_command("", input: "{table}`{comment}` |").exit_code == 1
   })
 }
+
+test "a known term may be listed with its charge or its subscript" with scenarios {
+  with_tool(() => {
+    expect run_command("--known CD4+,FEV₁", input: "CD4+ cells and FEV₁") == CommandResult {}
+  })
+}
