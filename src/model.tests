@@ -578,3 +578,12 @@ test "a link definition hides all of itself and nothing else, wherever it wraps"
   expect check(definition + after) == check(blank_lines + after)
   expect check(definition + after).map(finding => finding.name) == ["ML"]
 }
+
+test "a term is never reported if it's listed just as the manuscript has it" {
+  name = each("CPU", "RT-PCR", "PM2.5", "TNF-α", "CD4+/CD8")
+  markup = each(Markup.plain, Markup.bold, Markup.quoted)
+  marks = trailing_marks + ["", "+", ".", "’s", "\u{a0}GPU"]
+  written = markup.before + name + marks[each(0..marks.size)] + markup.after
+  expect check("So {written} and ML", known_terms.in_list(written)).map(finding => finding.name)
+    == ["ML"]
+}
