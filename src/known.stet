@@ -1,22 +1,26 @@
 // The terms that an author lists as known to every reader.
 import ./blocks { Block }
+import ./definitions
+import ./inline
 import ./parts
 import ./short_forms
-import ./words
+import ./words { Words }
 
 // Begins a comment in the manuscript that lists known terms.
 const directive = "known-abbreviations:"
 
-const separators = ascii_set(",; \t")
-
-// Returns the names in a list that's separated by commas or spaces. A "#" comments out the rest of
-// its line.
+// Returns the names in a list, which is split into words as a manuscript is, so "CD4+" is CD4 in
+// both. A "#" comments out the rest of its line.
 pub fn in_list(list: Str) -> List<Text> {
   var names = List<Text>()
-  for line in words.normalize(list).lines() {
+  for line in list.lines() {
     (entries, _) = line.cut('#')
-    for entry in entries.split_in(separators) {
-      if not entry.is_empty() { names.push(short_forms.name_of(entry)) }
+    words = Words(inline.render(entries).text, first_line: 1)
+    var at = 0
+    while at < words.count() {
+      end = definitions.compound_end(words, at)
+      names.push(short_forms.name_of(words.span(at, end)))
+      at = end
     }
   }
 

@@ -46,7 +46,7 @@ const respellings: List<(Text, Text)> = [
 ]
 
 // Gives one spelling to accents, apostrophes, hyphens and dashes.
-pub fn normalize(prose: Str) -> Text {
+fn normalize(prose: Str) -> Text {
   var text = unicode.nfc(prose)
   for (spelling, replacement) in respellings {
     if text.contains(spelling) { text = text.replace(spelling, replacement) }
