@@ -270,3 +270,7 @@ test "a link definition may wrap, or have attributes" {
   expect check("{definition}\n\nML") == ["4: main text: ML is used but never defined"]
   expect check("[a]: x/CPU \{width=5}").is_empty()
 }
+
+test "each part of a compound may be a plural" {
+  expect check("Adverse events/serious adverse events (AEs/SAEs).\nEach AE/SAE.").is_empty()
+}
