@@ -587,3 +587,16 @@ test "a term is never reported if it's listed just as the manuscript has it" {
   expect check("So {written} and ML", known_terms.in_list(written)).map(finding => finding.name)
     == ["ML"]
 }
+
+test "a compound is the same abbreviation, whichever of its parts have endings" (
+  defined: [Ending; 3],
+  used: [Ending; 3],
+) {
+  joint = each("-", "–", "/")
+  names = ["AE", "mAb", "T2D"]
+  definition = List.filled_by(3, at => names[at] + defined[at].text.trim_suffix("'")).join(joint)
+  use = List.filled_by(3, at => names[at] + used[at].text.trim_suffix("'")).join(joint)
+  expect check("Adverse event, monoclonal antibody, type 2 diabetes ({definition}), {use}.")
+    .is_empty()
+  expect check(use, known_terms.in_list(definition)).is_empty()
+}
