@@ -30,7 +30,7 @@ them somewhere. They're in [src/common.stet](src/common.stet).
 ## How it reads a manuscript
 - **An abbreviation** has 2 to 12 letters, of which at least two, and at least half, are capitals:
   CPU, mRNA, SARS-CoV-2. Other words with two capitals, such as ResNet, count once they're defined.
-  CPUs, CPU's and CPU-based are all uses of CPU.
+  CPUs, CPU's and CPU-based are all uses of CPU, and AEs/SAEs is AE/SAE.
 - **A definition** is a term and then its short form in parentheses: `central processing unit (CPU)`.
   The term has to contain the short form's letters, so `the chip (CPU)` is only a use, and it can't
   reach back past the end of a sentence.

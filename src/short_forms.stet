@@ -4,8 +4,19 @@ import unicode
 // A word with more letters than this is shouting, or a gene sequence.
 const max_letters = 12
 
+const joints = ascii_set("-/")
+
 // Returns the name that all the spellings of an abbreviation share. A dash counts as a hyphen.
-pub fn name_of(written: Str) -> Text { base_name(written).replace("–", "-") }
+pub fn name_of(written: Str) -> Text { without_inner_endings(base_name(written).replace("–", "-")) }
+
+// Each short form in a compound may have an ending of its own, as in "mAbs/ADCs". An ordinary word
+// keeps its "s", as in "Tris-HCl".
+fn without_inner_endings(take compound: Text) -> Text {
+  joint = compound.bytes.find_in(joints) else return compound
+  part = compound[..joint]
+  bare = if capital_count(part[part.first_chars(1).size..]) > 0 { base_name(part) } else { part }
+  bare + compound[joint..=joint] + without_inner_endings(compound[joint + 1..])
+}
 
 // Takes off the ending of a plural or a possessive.
 pub fn base_name(word: Str) -> Str {

@@ -20,3 +20,8 @@ test "a name with two capitals can be defined" {
   expect can_be_defined(each("CPU", "ResNet", "SARS-CoV-2"))
   expect not can_be_defined(each("Left", "n", "2020"))
 }
+
+test "an ordinary word in a compound keeps its last letter" {
+  name = each("Tris-HCl", "Ras-GTP", "cis-DDP")
+  expect name_of(name) == name
+}
