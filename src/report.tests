@@ -274,3 +274,14 @@ test "a link definition may wrap, or have attributes" {
 test "each part of a compound may be a plural" {
   expect check("Adverse events/serious adverse events (AEs/SAEs).\nEach AE/SAE.").is_empty()
 }
+
+test "the paper isn't read as part of an abstract that has subheadings" {
+  expect check("# Abstract\n\n**Aims**\n\nMachine learning (ML), ML.\n\n## Introduction\n\nML")
+    == ["9: main text: ML is used but only defined in another section"]
+}
+
+test "an abstract may be all bold, or have bold subheadings under a bold heading" {
+  abstract = each("**Abstract: @**\n\n\n\n", "**Abstract**\n\n**Aims**\n\n@")
+  expect check(abstract.replace("@", "Machine learning (ML), ML.") + "\n\n**Introduction**\n\nML")
+    == ["9: main text: ML is used but only defined in another section"]
+}
