@@ -146,3 +146,34 @@ test "an HTML caption keeps its picture, and ends with its paragraph if it's nev
   expect outline("<figcaption>A\n\nB\n\n<figcaption>C\n\nD</figcaption>")
     == "caption on line 1: A; main text: B; caption on line 5: C D"
 }
+
+// Each of these has the words A and B, and "@" stands around a subheading.
+const abstract_bodies: List<Text> = [
+  "A\n\nB",
+  "A B\n\n@Keywords@\n\nK",
+  "@Aims@\n\nA\n\n@Results@\n\nB",
+  "@Introduction@\n\nA\n\n@Results@\n\nB",
+  "**A B.**",
+]
+
+fn as_heading(level: Int, title: Str) -> Text {
+  if level == parts.bold_heading_level { "**{title}**" } else { "{"#".repeat(level)} {title}" }
+}
+
+test "the introduction ends an abstract, whatever the levels of their headings" {
+  level = each(1, 2, 7)
+  sublevel = each(min(level + 1, 7), 7)
+  var source = as_heading(level, "Abstract") + "\n\n"
+  for at, piece in abstract_bodies[each(0..abstract_bodies.size)].split('@').list() {
+    source += if at % 2 == 1 { as_heading(sublevel, piece) } else { piece }
+  }
+
+  source += "\n\n{as_heading(each(1, 2, 3, 7), "1. Introduction")}\n\nC"
+  expect outline(source + each("", "\n\n# References")) == "abstract: A B; main text: C"
+}
+
+test "an abstract that's all bold is read as a plain one is" {
+  mark = each("**", "__")
+  label = each("Abstract: ", "Abstract. ", "Abstract—", "*Abstract*—", "ABSTRACT - ")
+  expect outline("{mark}{label}A{each(" ", "\n")}B.{mark}\n\nC") == "abstract: A B; main text: C"
+}
