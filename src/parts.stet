@@ -106,11 +106,13 @@ fn paragraphs(first_line: Int, text: Str, title: Title) -> List<Part> {
   parts
 }
 
-// Accepts a line that's all bold. "**Keywords:**" is a title, but "**Keywords: CPU**" is keywords.
+// Accepts a line that's all bold. "**Keywords:**" is a title, but "**Keywords: CPU**" is keywords,
+// and "**Abstract: We…**" is an abstract.
 fn is_bold_title(markdown: Str) -> Bool {
   mark = if markdown.starts_with("_") { "__" } else { "**" }
   inside = markdown.strip_prefix(mark)?.strip_suffix(mark) else return false
   if labels.after_keywords_label(inside) is some(list) and not list.is_empty() { return false }
+  if labels.run_in_title(markdown) is :abstract and labels.title(inside) is :other { return false }
   not inside.has('\n') and inline_syntax.count_outside_code(inside, mark) == 0
 }
 

@@ -121,17 +121,24 @@ fn place_lists(all: [Part], edit homes: [Home]) {
 
 // Returns how many of the parts after its heading are in the abstract. It may have subheadings.
 fn abstract_size(rest: [Part], level: Int) -> Size {
-  lead_size = rest.find_where(part => part.kind is :heading(_) | :rule) else rest.size
-  end = rest.find_where(
-    part => part.kind is :rule or part.kind is :heading(other) and other <= level
-  )
-
-  // Under "# Abstract" and its text, "## Introduction" or the only headings left start the paper.
-  if lead_size > 0 and (end is none or rest.get(lead_size)?.title == Title.introduction) {
-    return lead_size
+  // A structured abstract begins with a subheading, and any higher heading ends it. No heading is
+  // lower than a bold line, so that one's subheadings are bold too.
+  if rest.first()?.kind is some(:heading(sublevel))
+      and (sublevel > level or sublevel == parts.bold_heading_level) {
+    end = rest[1..].find_where(part => ends_abstract(part, sublevel - 1)) else return rest.size
+    return 1 + end
   }
 
-  end else rest.size
+  // Under "# Abstract" and its text, lower headings start the paper if nothing else would.
+  rest.find_where(part => ends_abstract(part, level))
+    else rest.find_where(part => part.kind is :heading(_))
+    else rest.size
+}
+
+// Accepts a rule, the introduction's heading, and any heading of this level or higher.
+fn ends_abstract(part: Part, level: Int) -> Bool {
+  part.kind is :rule
+    or part.kind is :heading(other) and (other <= level or part.title is :introduction)
 }
 
 // Gives each caption a section, wherever it stands. One that's a heading takes what's under it.
