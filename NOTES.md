@@ -39,9 +39,9 @@ A section is the main text, the abstract or one caption.
 - A captioned table's cells are read with its caption. A caption is read before its table or image,
   even if it's printed under it. A caption that's a heading runs to the next heading.
 - The abstract keeps its subheadings. It ends at a rule, a heading of its own level or higher, or a
-  heading "Introduction" that doesn't begin it. If nothing else would end its text, the next heading
-  does. One that begins with a subheading ends at any heading higher than that, so `**Abstract**`
-  can have bold subheadings.
+  heading "Introduction" that doesn't begin it. If nothing else would end it, the next heading
+  does, or if it begins with a subheading, the next that's higher than that. If a bold line directly
+  follows `**Abstract**`, bold lines are its subheadings.
 - What's under "References", "Abbreviations" or "Keywords" is unchecked inside the abstract or a
   caption too. A caption or a footnote under such a heading is still checked.
 - A line that's all bold counts as the lowest level of heading, but `**Keywords: CPU**` is keywords.

@@ -121,18 +121,20 @@ fn place_lists(all: [Part], edit homes: [Home]) {
 
 // Returns how many of the parts after its heading are in the abstract. It may have subheadings.
 fn abstract_size(rest: [Part], level: Int) -> Size {
-  // A structured abstract begins with a subheading, and any higher heading ends it. No heading is
-  // lower than a bold line, so that one's subheadings are bold too.
-  if rest.first()?.kind is some(:heading(sublevel))
-      and (sublevel > level or sublevel == parts.bold_heading_level) {
-    end = rest[1..].find_where(part => ends_abstract(part, sublevel - 1)) else return rest.size
-    return 1 + end
+  // Under "# Abstract", the paper's headings may all be lower. Then the first of them ends it, or
+  // if it begins with a subheading, the first that's higher than that.
+  (start, inner_level) = match rest.first()?.kind {
+    // No heading is lower than a bold line, so the subheadings under one are bold too.
+    some(:heading(sublevel)) if sublevel > level or sublevel == parts.bold_heading_level =>
+      (1, sublevel - 1)
+    else => (0, parts.bold_heading_level)
   }
 
-  // Under "# Abstract" and its text, lower headings start the paper if nothing else would.
-  rest.find_where(part => ends_abstract(part, level))
-    else rest.find_where(part => part.kind is :heading(_))
-    else rest.size
+  body = rest[start..]
+  size = body.find_where(part => ends_abstract(part, min(level, inner_level)))
+    else body.find_where(part => ends_abstract(part, inner_level))
+    else body.size
+  start + size
 }
 
 // Accepts a rule, the introduction's heading, and any heading of this level or higher.

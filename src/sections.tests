@@ -177,3 +177,9 @@ test "an abstract that's all bold is read as a plain one is" {
   label = each("Abstract: ", "Abstract. ", "Abstract—", "*Abstract*—", "ABSTRACT - ")
   expect outline("{mark}{label}A{each(" ", "\n")}B.{mark}\n\nC") == "abstract: A B; main text: C"
 }
+
+test "a heading above the first subheading ends an abstract only if nothing else would" {
+  start = "# Abstract\n**Aims**\n\nA\n## Results\nB"
+  expect outline(start) == "abstract: A; main text: B"
+  expect outline(start + "\n# Methods\nC") == "abstract: A B; main text: C"
+}
