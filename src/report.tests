@@ -285,3 +285,8 @@ test "an abstract may be all bold, or have bold subheadings under a bold heading
   expect check(abstract.replace("@", "Machine learning (ML), ML.") + "\n\n**Introduction**\n\nML")
     == ["9: main text: ML is used but only defined in another section"]
 }
+
+test "code and addresses stay hidden in braces, after money and in an untidy tag" {
+  source = each("\\emph\{see `a} CPU`}", "It's $5 at www.x.org/a$CPU", "<a href=x/CPU download>")
+  expect check("{source} ML") == ["1: main text: ML is used but never defined"]
+}
