@@ -367,18 +367,21 @@ test "any jumble of markup is read, and its findings are on the right lines" (pi
 test "any text is read" (source: Text) { _ = check(source) }
 
 // Each of these hides any contents that lack the characters which would end it.
-table Hider    | before: Str     | after: Str | ending: Str {
-  code         | "`"             | "`"        | "`"
-  html_code    | "<code>"        | "</code>"  | ""
-  keys         | "<kbd>"         | "</kbd>"   | ""
-  source       | "<img src=\""   | "\">"      | "\""
-  link         | "[a]("          | ")"        | "()<\\\"'"
-  pointed_link | "[a](<"         | ">)"       | "<>\\"
-  title        | "[a](x \""      | "\")"      | "\"\\"
-  image        | "![a]("         | ")"        | "()<\\\"'"
-  autolink     | "<http://"      | ">"        | "<> \t"
-  url          | "http://x.org/" | " "        | "<> \t\"`|()[]"
-  href         | "<a href=\""    | "\">a</a>" | "\""
+table Hider    | before: Str     | after: Str        | ending: Str {
+  code         | "`"             | "`"               | "`"
+  html_code    | "<code>"        | "</code>"         | ""
+  keys         | "<kbd>"         | "</kbd>"          | ""
+  source       | "<img src=\""   | "\">"             | "\""
+  link         | "[a]("          | ")"               | "()<\\\"'"
+  pointed_link | "[a](<"         | ">)"              | "<>\\"
+  title        | "[a](x \""      | "\")"             | "\"\\"
+  image        | "![a]("         | ")"               | "()<\\\"'"
+  autolink     | "<http://"      | ">"               | "<> \t"
+  url          | "http://x.org/" | " "               | "<> \t\"`|()[]"
+  www          | "www.x.org/"    | " "               | "<> \t\"`|()[]"
+  bare_href    | "<a href="      | " download>a</a>" | "<> \t\"'`]"
+  spaced_src   | "<img src = '"  | "'>"              | "'"
+  href         | "<a href=\""    | "\">a</a>"        | "\""
 }
 
 // Hidden text goes between the two texts. Some have a stray mark that it mustn't pair with.
@@ -400,6 +403,8 @@ table Setting  | before: Str                     | after: Str {
   citation     | "[@a, see "                     | " AI] ML"
   label        | "[a][see "                      | " AI] ML"
   superscript  | "So<sup>see "                   | " AI</sup> ML"
+  latex        | "\\emph\{see "                  | " so} ML"
+  attributes   | "[a]\{.b "                      | " so} ML"
   bold_heading | "# Abstract\n\nSo\n\n**On "     | " so**\n\nML"
 }
 
