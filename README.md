@@ -71,9 +71,9 @@ them somewhere. They're in [src/common.stet](src/common.stet).
   So "mouse" conflicts with "mice", while "base" agrees with "basis", and "chat" with "cheat". A
   plural that's run into the next word isn't seen: "systemsbiology" conflicts with "systems
   biology". Nor is one in "us" or "is" before the last word, as in "GPUs per node".
-- A LaTeX argument or `{.attributes}` ends at its first `}`, and a formula that opens a line ends at
-  the next `$$`, even in what was meant as code. The rest of that code is checked.
-- A `$`, `]` or `**` in an address that has neither a link's markup nor `://` can pair with one
+- A formula that opens a line ends at the next `$$`, even in what was meant as code. The rest of
+  that code is checked.
+- A `$`, `]`, `}` or `**` in an address that has no link's markup, `://` or `www.` can pair with one
   outside it.
 - A caption is one paragraph, unless it's a heading or in HTML. A footnote is read where it's
   written, and not where it's cited.

@@ -77,9 +77,10 @@ fn code_or_address_size(text: [u8], at: Size) -> Size? {
     ']' => 1 + try addresses.destination_size(rest[1..])
     ':' if rest.starts_with("://") and at > 0 and text[at - 1].is_letter() =>
       addresses.url_size(rest)
+    'w' | 'W' if rest.starts_with_no_case_ascii("www.") => addresses.url_size(rest)
     '<' => addresses.autolink_size(rest) else html_code_size(rest) else {
       size = (try tag(rest)).size
-      if has_quoted_value(rest[..size]) { size } else { return none }
+      if has_sure_attribute(rest[..size]) { size } else { return none }
     }
     else => none
   }
@@ -114,8 +115,6 @@ pub fn command_size(text: [u8]) -> Size? {
   if end == 1 { none } else { end + (braces_size(text[end..]) else 0) }
 }
 
-pub fn braces_size(text: [u8]) -> Size? { enclosed_size(text, '{', '}') }
-
 // Measures from `open` to the next `close`, unless another `open` comes first.
 pub fn enclosed_size(text: [u8], open: u8, close: u8) -> Size? {
   if text.first() != open { return none }
@@ -123,12 +122,15 @@ pub fn enclosed_size(text: [u8], open: u8, close: u8) -> Size? {
   if text[end] == close { end + 1 } else { none }
 }
 
-// The same for square brackets, which a bracket in code or in an address doesn't open or close.
-pub fn brackets_size(text: [u8]) -> Size? {
-  if text.first() != '[' { return none }
-  end = 1 + try find_outside_code(text[1..], ["[", "]"])
-  if text[end] == ']' { end + 1 } else { none }
+// The same, but a mark in code or in an address doesn't open or close it.
+fn enclosed_prose_size(text: [u8], open: Str, close: Str) -> Size? {
+  inside = try text.strip_prefix(open)
+  end = try find_outside_code(inside, [open, close])
+  if inside[end..].starts_with(close) { open.size + end + close.size } else { none }
 }
+
+pub fn brackets_size(text: [u8]) -> Size? { enclosed_prose_size(text, "[", "]") }
+pub fn braces_size(text: [u8]) -> Size? { enclosed_prose_size(text, "\{", "}") }
 
 // Measures a citation or a footnote's mark, such as "[1, 2]", "^3^", "[^a]", "[@ABC20]" or
 // "@ABC20".
@@ -191,7 +193,10 @@ pub fn tag(text: [u8]) -> Tag? {
       return Tag { name, is_closing, size: at + 1 }
     }
 
-    if byte is '"' | '\'' and text[at - 1] == '=' { at += 1 + try text[at + 1..].find(byte) }
+    if byte is '"' | '\'' and text[..at].trim_end().ends_with("=") {
+      at += 1 + try text[at + 1..].find(byte)
+    }
+
     at += 1
   }
 
@@ -204,11 +209,13 @@ fn reads_as_tag(inside: Str) -> Bool {
 
   // An attribute may have no value, as in "<pre wrap>". With no capitals, it hides no abbreviation.
   is_lower_case = not inside.char_list().any(unicode.is_upper) and not inside.ends_with(" ")
-  has_quoted_value(inside) or attributes.all(attribute => attribute.has('=')) or is_lower_case
+  has_sure_attribute(inside) or attributes.all(attribute => attribute.has('=')) or is_lower_case
 }
 
-fn has_quoted_value(text: [u8]) -> Bool {
-  ["=\"", "='", "=“", "= \""].any(mark => text.contains(mark))
+// Looks for an address or a quoted value, which prose doesn't have.
+fn has_sure_attribute(text: [u8]) -> Bool {
+  tight = text.lower_ascii().replace(" ", "")
+  ["=\"", "='", "=“", "href=", "src="].any(mark => tight.contains(mark))
 }
 
 // Measures an element such as "<code>…</code>".
