@@ -112,3 +112,8 @@ test "a formula may hold what looks a little like a link or a tag" {
   expect shown(each(`$E[X](t) = AB$`, `$AB<y + 1$`, `$$AB<y $$`, `$\$AB\\$`) + " and d>e")
     == "# and d>e"
 }
+
+test "a brace may close right after a URL" {
+  expect shown(`\href{http://x.org}{the CPU}`) == `#{the CPU}`
+  expect shown(`\footnote{GPU at www.x.org} CPU \ref{a}`) == "# CPU #"
+}

@@ -130,7 +130,14 @@ fn enclosed_prose_size(text: [u8], open: Str, close: Str) -> Size? {
 }
 
 pub fn brackets_size(text: [u8]) -> Size? { enclosed_prose_size(text, "[", "]") }
-pub fn braces_size(text: [u8]) -> Size? { enclosed_prose_size(text, "\{", "}") }
+
+// A bare URL would run on over its closing brace. So the nearest one counts if it closes a single
+// word, as in "\url{http://x.org}", or if there's no other.
+pub fn braces_size(text: [u8]) -> Size? {
+  nearest = enclosed_size(text, '{', '}')
+  if nearest is some(size) and text[..size].find_in(ascii_set(" `<]")) is none { return size }
+  enclosed_prose_size(text, "\{", "}") else nearest
+}
 
 // Measures a citation or a footnote's mark, such as "[1, 2]", "^3^", "[^a]", "[@ABC20]" or
 // "@ABC20".
