@@ -290,3 +290,8 @@ test "code and addresses stay hidden in braces, after money and in an untidy tag
   source = each("\\emph\{see `a} CPU`}", "It's $5 at www.x.org/a$CPU", "<a href=x/CPU download>")
   expect check("{source} ML") == ["1: main text: ML is used but never defined"]
 }
+
+test "the prose between two dollar signs that are money is checked" {
+  expect check(each("It's in US$. The ICER is in US$ too.", "It's $5, so see the ICER ($)."))
+    == ["1: main text: ICER is used but never defined"]
+}
