@@ -605,3 +605,14 @@ test "a compound is the same abbreviation, whichever of its parts have endings" 
     .is_empty()
   expect check(use, known_terms.in_list(definition)).is_empty()
 }
+
+const prices: List<Text> = [
+  "$5", "US$5", "US$ 5", "US$.", "US$;", "$/day", "($)", "(2020 US$)", "[$]",
+]
+
+test "the findings are the same in dollars as in euros" (clauses: List<Clause>) {
+  first = prices[each(0..prices.size)]
+  second = prices[each(0..prices.size)]
+  source = "In {first} so{clauses.map(clause => clause.text).join("")} or {second} and ML."
+  expect check(source) == check(source.replace("$", "€"))
+}
