@@ -61,6 +61,7 @@ A section is the main text, the abstract or one caption.
   "FEV1" is another name.
 - What's between `<` and `>` is a tag only if it has a quoted value, has a value for every
   attribute, or has no capitals. So the prose in "for T<Tc the DOS, and for T>Tc" is checked.
+- `$5`, `US$` and `($)` are money, so the prose between two of them is checked.
 - HTML code may have blank lines in it if it opens a line, or follows only tags, as in `<div><pre>`.
 - A link definition may wrap over as many as ten lines, and end with Pandoc's `{attributes}`.
 - A code fence, comment or formula that opens a line and is never closed gets a warning on standard

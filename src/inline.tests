@@ -109,8 +109,9 @@ test "small print, ranges and powers aren't subscripts or superscripts" {
 }
 
 test "a formula may hold what looks a little like a link or a tag" {
-  expect shown(each(`$E[X](t) = AB$`, `$AB<y + 1$`, `$$AB<y $$`, `$\$AB\\$`) + " and d>e")
-    == "# and d>e"
+  expect shown(
+    each(`$AB \in [0, 1[$`, `$E[X](t) = AB$`, `$AB<y + 1$`, `$$AB<y $$`, `$\$AB\\$`) + " and d>e"
+  ) == "# and d>e"
 }
 
 test "a brace may close right after a URL" {

@@ -97,13 +97,15 @@ pub fn count_outside_code(text: [u8], mark: Str) -> Size {
   count
 }
 
-// Follows Pandoc, so that "$5 and $6" is money.
+// Follows Pandoc, so that "$5 and $6" is money. So are "US$" and "($)".
 pub fn formula_size(text: [u8]) -> Size? {
   if text.starts_with("$$") { return 4 + try find_outside_code(text[2..], ["$$"]) }
 
   formula = text[1..1 + try find_outside_code(text[1..], ["$"])]
   is_money = formula.trim().size != formula.size
     or formula.first() is some(')' | ']' | ',' | '/')
+    or [". ", ".\n", ";", ": "].any(mark => formula.starts_with(mark))
+    or ["(", " [", " US", "\nUS", "(US"].any(mark => formula.ends_with(mark))
     or text.get(formula.size + 2) is some('0'..='9')
 
   if is_money { none } else { formula.size + 2 }
