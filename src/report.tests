@@ -295,3 +295,8 @@ test "the prose between two dollar signs that are money is checked" {
   expect check(each("It's in US$. The ICER is in US$ too.", "It's $5, so see the ICER ($)."))
     == ["1: main text: ICER is used but never defined"]
 }
+
+test "a <pre> that follows prose may have blank lines in it" {
+  expect check("Run this: <pre>\nCPU\n\nGPU\n</pre>\n\nML")
+    == ["7: main text: ML is used but never defined"]
+}
