@@ -616,3 +616,10 @@ test "the findings are the same in dollars as in euros" (clauses: List<Clause>) 
   source = "In {first} so{clauses.map(clause => clause.text).join("")} or {second} and ML."
   expect check(source) == check(source.replace("$", "€"))
 }
+
+test "the findings are the same whatever is in a <pre>, wherever it opens" (picks: List<u8>) {
+  opening = each("", "<div>", "So ML: ", "<td>So `a`<br>") + each("<pre>", "<PRE class=b><code>")
+  code = "ZQ\n\n{jumble(picks).replace("</pre>", "x")}\nZQ"
+  after = "</pre>\n\nCPU"
+  expect check(opening + code + after) == check(opening + "\nx".repeat(code.count("\n")) + after)
+}
