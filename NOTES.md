@@ -62,7 +62,8 @@ A section is the main text, the abstract or one caption.
 - What's between `<` and `>` is a tag only if it has a quoted value, has a value for every
   attribute, or has no capitals. So the prose in "for T<Tc the DOS, and for T>Tc" is checked.
 - `$5`, `US$` and `($)` are money, so the prose between two of them is checked.
-- HTML code may have blank lines in it if it opens a line, or follows only tags, as in `<div><pre>`.
+- A `<pre>` in a paragraph may have blank lines in it. Other HTML code and comments may if they open
+  a line, or follow only tags, as in `<div><code>`.
 - A link definition may wrap over as many as ten lines, and end with Pandoc's `{attributes}`.
-- A code fence, comment or formula that opens a line and is never closed gets a warning on standard
-  error, which doesn't change the exit code.
+- A `<pre>` that's never closed gets a warning on standard error, as does a code fence, comment or
+  formula that opens a line. That doesn't change the exit code.

@@ -49,8 +49,20 @@ pub fn Fence.is_closed_by(self, line: Str) -> Bool {
 }
 
 // If the line opens something verbatim that goes on past its end, returns what will close it.
-// Other tags may come first, as in "<div><pre>".
+// Other tags may come first, as in "<div><code>", and anything may come before a <pre>.
 pub fn verbatim_end(line: Str) -> Text? {
+  leading_verbatim_end(line) else leading_verbatim_end(line[try pre_start(line)..])
+}
+
+// Finds a <pre> that's in no code, address or comment. With an odd backtick, it may be in code that
+// wraps.
+fn pre_start(line: Str) -> Size? {
+  if not line.has('<') or line.count("`") % 2 == 1 { return none }
+  start = try inline_syntax.find_outside_code(line, ["<pre", "<!--"])
+  if (try inline_syntax.tag(line[start..])).name == "pre" { start } else { none }
+}
+
+fn leading_verbatim_end(line: Str) -> Text? {
   var text = line
   while text.starts_with("<") and verbatim_pair(text) is none {
     text = text[(try inline_syntax.tag(text)).size..].trim_start()

@@ -67,3 +67,16 @@ test "only a plain space follows a list's marker" {
   line = each("-", "1.") + each("\u{feff}", "\u{a0}")
   expect texts(line) == ["1 {line}"]
 }
+
+test "a <pre> that's only mentioned opens no code" {
+  mention = each(
+    "`<pre>`",
+    "`<pre>\na`",
+    "`a\nb <pre>`",
+    "<!-- <pre> -->",
+    "\\<pre>",
+    "<preface>",
+    "post<pre in all",
+  )
+  expect read("So {mention}\n\nb").unclosed_line is none
+}

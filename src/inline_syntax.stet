@@ -59,7 +59,7 @@ fn backticks_size(text: [u8]) -> Size { code_span_size(text) else run_length(tex
 
 // Returns where the first of these marks is, leaving out any in code or in an address. Markup that
 // opens outside those looks for its closer this way, so that it can't end inside one.
-fn find_outside_code(text: [u8], marks: [Str]) -> Size? {
+pub fn find_outside_code(text: [u8], marks: [Str]) -> Size? {
   var at = 0
   while at < text.size {
     if marks.any(mark => text[at..].starts_with_no_case_ascii(mark)) { return at }
