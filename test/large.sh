@@ -3,9 +3,12 @@
 # the square of the input would run into the time limit.
 set -eu
 
-# Checks 200,000 copies of a text and then one undefined use, which has to be the only finding.
+# Checks 200,000 copies of each text and then one undefined use, which has to be the only finding.
 check_copies() {
-  awk -v text="$1" 'BEGIN { for (i = 0; i < 200000; i++) printf "%s", text; printf "\n\nGPU\n" }' > in
+  for text in "$@"; do
+    awk -v text="$text" 'BEGIN { for (i = 0; i < 200000; i++) printf "%s", text }'
+  done > in
+  printf '\n\nGPU\n' >> in
   echo "in:$(awk 'END { print NR }' in): main text: GPU is used but never defined" > expected
   code=0
   timeout 40 "$PROGRAM" in > out || code=$?
@@ -20,3 +23,6 @@ check_copies 'So.\nKeywords: ![ML](x) CPU\n'
 check_copies '- a list item\n'
 check_copies '$$\n'
 check_copies '[a]( <a b=" $ ![ a.'
+check_copies '- ' 'a' '\n'
+check_copies '![' 'a\n' '](x)'
+check_copies '<figcaption>' 'a\n' '</figcaption>'
