@@ -75,6 +75,7 @@ them somewhere. They're in [src/common.stet](src/common.stet).
   that code is checked.
 - A `$`, `]`, `}` or `**` in an address that has no link's markup, `://` or `www.` can pair with one
   outside it.
+- Lists, quotes and pictures that are nested more than 32 deep are read as plain text.
 - A caption is one paragraph, unless it's a heading or in HTML. A footnote is read where it's
   written, and not where it's cited.
 - HTML headings and table cells are read as plain text. LaTeX commands are skipped with their first

@@ -1,12 +1,9 @@
 // Measures link addresses. As in inline_syntax, the text begins where the address might.
-import ./inline_syntax { letters }
+import ./inline_syntax { letters, max_nesting }
 
 // What a scheme, a host, a mailbox or a file's name is made of.
 const name_bytes =
   ascii_set_where(c => c is 'a'..='z' | 'A'..='Z' | '0'..='9' | '.' | '_' | '+' | '-' | '%')
-
-// CommonMark lets a reader set this limit, which saves rescanning a text full of "(".
-const max_nesting = 32
 
 // The text begins with an address in parentheses, which has no parentheses, quotes or escapes.
 pub spec fn is_plain_destination(text: [u8], size: Int) -> Bool {

@@ -1,7 +1,7 @@
 // Reads a Markdown document's blocks, mostly as CommonMark does. Quotes and lists leave only their
 // contents, and code leaves no text at all.
 import ./block_syntax as syntax
-import ./inline_syntax { count_outside_code }
+import ./inline_syntax { count_outside_code, max_nesting }
 
 pub type Kind = paragraph | footnote | heading(level: Int) | table | rule | code | front_matter
 
@@ -116,8 +116,9 @@ fn Reader.read_line(edit self, line: Str) {
   }
 
   if depth == @containers.size and @continue_hidden_text(rest) { return }
-  while new_container(rest, @open is :paragraph and depth == @containers.size)
-      is some((container, inner)) {
+  while depth < max_nesting
+      and new_container(rest, @open is :paragraph and depth == @containers.size)
+        is some((container, inner)) {
     @containers.truncate(depth)
     @containers.push(container)
     @open = :nothing

@@ -258,7 +258,7 @@ fn Renderer.close(edit self, extent: Extent = :whole) {
   claim if (old self).is_in_step() { @is_in_step() }
 
   opening = @openings.pop() else return
-  if opening.enclosure is :link { return }
+  if opening.enclosure is :link or @openings.size >= syntax.max_nesting { return }
 
   @descriptions.push(Description {
     lines_before: opening.lines_before,

@@ -17,6 +17,9 @@ const script_bytes = ascii_set_where(c => {
 
 const max_script_bytes = 12
 
+// Markup isn't followed deeper than this, since each level may cost another pass over the text.
+pub const max_nesting = 32
+
 pub data Tag { name: Text, is_closing: Bool, size: Size }
 
 spec fn is_run(text: [u8], start: Int, end: Int) -> Bool {
