@@ -21,7 +21,12 @@ pub type Extent = whole | start | end
 type Enclosure = link | image | html_caption
 
 // Where an enclosure that hasn't closed yet begins in the prose.
-data Opening { enclosure: Enclosure, start: Size, lines_before: Size }
+data Opening {
+  enclosure: Enclosure,
+  start: Size,
+  lines_before: Size,
+  depth: Int = 1,  // This counts the images and captions that are open, and leaves out links.
+}
 
 type Renderer {
   source: Str,
@@ -249,7 +254,8 @@ fn Renderer.close_html_caption(edit self, extent: Extent) {
 
 fn Renderer.open(edit self, enclosure: Enclosure, marker_size: Size) {
   @replace(marker_size, " ")
-  @openings.push(Opening { enclosure, start: @prose.size, lines_before: @line_breaks })
+  depth = (@openings.last()?.depth else 0) + if enclosure is :link { 0 } else { 1 }
+  @openings.push(Opening { enclosure, start: @prose.size, lines_before: @line_breaks, depth })
 }
 
 // Closes the innermost opening, if there is one.
@@ -258,7 +264,7 @@ fn Renderer.close(edit self, extent: Extent = :whole) {
   claim if (old self).is_in_step() { @is_in_step() }
 
   opening = @openings.pop() else return
-  if opening.enclosure is :link or @openings.size >= syntax.max_nesting { return }
+  if opening.enclosure is :link or opening.depth > syntax.max_nesting { return }
 
   @descriptions.push(Description {
     lines_before: opening.lines_before,

@@ -183,3 +183,7 @@ test "a heading above the first subheading ends an abstract only if nothing else
   expect outline(start) == "abstract: A; main text: B"
   expect outline(start + "\n# Methods\nC") == "abstract: A B; main text: C"
 }
+
+test "brackets that never close don't count as nesting" {
+  expect outline("[0, 1) ".repeat(100) + "A ![B](x)") == "main text: A; caption on line 1: B"
+}
