@@ -111,6 +111,7 @@ another section", and that choice is proved.
 and addresses never trigger a finding" is only tested.
 - A line that opens a fence at the margin, a line inside a fence, and a line of indented code leave
   no text. Only a long enough row of the fence's own marks closes it, unless its list or quote ends.
+  Such a row always does, if it's indented by less than four spaces.
 - A code span that the reading comes to leaves only a placeholder, whatever it holds. Ordinary text
   and bare addresses never carry the reading past a backtick.
 - After a link's closing bracket, an address with no parentheses, quotes, `<` or `\` leaves nothing.

@@ -39,10 +39,14 @@ pub fn opening_fence(text: Str) -> Fence? {
   Fence { marker, length }
 }
 
+// The line is a long enough row of the fence's own marks.
+pub spec fn Fence.is_matched_by(self, line: Str) -> Bool {
+  line.trim().size >= @length and every byte in line.trim() { byte == @marker }
+}
+
 pub fn Fence.is_closed_by(self, line: Str) -> Bool {
-  claim if result {
-    line.trim().size >= @length and every byte in line.trim() { byte == @marker }
-  }
+  claim if result { @is_matched_by(line) }
+  claim if @is_matched_by(line) and not line.starts_with("    ") { result }
 
   text = line.trim()
   indent(line) < 4 and text.size >= @length and run_length(text, @marker) == text.size

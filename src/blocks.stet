@@ -104,6 +104,14 @@ fn Reader.read_line(edit self, line: Str) {
       and (@open == old @open or fence.is_closed_by(code))
   }
 
+  // A closing fence does end it, so code can't hide the rest of the manuscript.
+  claim if old @open is :fence(fence)
+      and inside(old @containers, (old @containers).size, line) is some(code)
+      and fence.is_matched_by(code)
+      and not code.starts_with("    ") {
+    @open is :nothing
+  }
+
   @line += 1
   if @open is :paragraph and syntax.is_closed_html(@last_block().text) { @open = :nothing }
 

@@ -32,6 +32,7 @@ pub proof fn endings_are_ignored(name: Str, ending: Str, word: Str) {
   require word == name + ending
 
   claim base_name(word) == name
+  claim name_of(word) == name_of(name)
 }
 
 // Returns whether an author can define this name. "ResNet" can be defined, though it doesn't look
