@@ -10,7 +10,27 @@
 - **Should a plural that's run into the next word still agree?** "systemsbiology" conflicts with
   "systems biology", though they differ only by a space. To ignore every space and every plural, and
   stay consistent, every "s" would have to be ignored, and "host cell" would agree with "hot cell".
-  A needless report seemed safer than a missed conflict.
+  A needless report seemed safer than a missed conflict. "GPUs per node" and "GPU per node" conflict
+  too, as do "mice" and "mouse". Telling those from real conflicts would take a dictionary.
+- **Should there be a warning when no abstract is found?** One under "Summary", "Abstract (250
+  words)", `<h2>Abstract</h2>`, `::: abstract` or `\begin{abstract}` is read as main text. Its
+  definitions then count there, and nothing says so. A warning would also meet every text that
+  really has no abstract.
+- **Should a caption take the paragraphs after it?** A legend under `**Figure 1. Title**` and a blank
+  line, or a note under a table, is main text, since nothing says where it would end. Running on to
+  the next heading would swallow the main text after a figure in the middle of a section.
+- **Should a label begin a caption on any line?** In a paragraph, it does only after a full stop or a
+  picture, since "as in" may wrap before "Figure 2. We…". So two captions on neighboring lines are
+  one section if the first has no full stop.
+- **Should a caption in capitals be read as a heading in capitals is?** Each word of "TABLE I.
+  COMPARISON OF METHODS" is reported. Excusing them would also excuse "Figure 2. MRI".
+- **Should a footnote be read where it's cited?** It's read where it's written, so a definition in a
+  footnote at the end of the file comes after every use, and an abstract's footnote is main text.
+- **Should `\emph{ML}` be checked?** Every LaTeX command's first argument is skipped. Checking some
+  would take a list of the commands that hold prose.
+- **Which wins when a stray mark could pair with one in code?** The first does. So a `$$`
+  that opens a line, or a lone backtick earlier in a paragraph or a table's row, can leave what was
+  meant as code to be checked, despite rule 6. Letting the code win would break some real formulas.
 
 ## Rules that must always hold
 A section is the main text, the abstract or one caption.
@@ -43,7 +63,8 @@ A section is the main text, the abstract or one caption.
   does, or if it begins with a subheading, the next that's higher than that. If a bold line directly
   follows `**Abstract**`, bold lines are its subheadings.
 - What's under "References", "Abbreviations" or "Keywords" is unchecked inside the abstract or a
-  caption too. A caption or a footnote under such a heading is still checked.
+  caption too. It ends at the next rule or heading of any level. A caption or a footnote under such
+  a heading is still checked.
 - A line that's all bold counts as the lowest level of heading, but `**Keywords: CPU**` is keywords.
 - A line with only a picture, a tag or a comment doesn't part keywords from the full stop above it.
 - "(CNN; Smith 2020)", "(95% CI)" and "(hereafter NLP)" are definitions too.

@@ -24,6 +24,8 @@ A term that you list is never reported. List it in any of three ways:
 - in a file, separated by commas, spaces or lines, where `#` starts a comment: `--known-file LIST`
 - anywhere in the manuscript: `<!-- known-abbreviations: CPU, MRI -->`
 
+Write it as the manuscript does, or bare: `CD4+` and `CD4` are the same term.
+
 A few words, such as DNA, USA, PhD, GHz and Roman numerals, need no definition unless you define
 them somewhere. They're in [src/common.stet](src/common.stet).
 
@@ -78,6 +80,9 @@ them somewhere. They're in [src/common.stet](src/common.stet).
 - Lists, quotes and pictures that are nested more than 32 deep are read as plain text.
 - A caption is one paragraph, unless it's a heading or in HTML. A footnote is read where it's
   written, and not where it's cited.
+- Labels such as `Scheme 1`, `S1 Fig`, `eFigure 1` and `Suppl. Fig. 1`, or one in a table's cell,
+  don't begin a caption.
+- The folders in a bare path, such as data/CPU/run.csv, and the text of `[[wiki links]]` are checked.
 - HTML headings and table cells are read as plain text. LaTeX commands are skipped with their first
   argument, so `\caption{…}` and `\begin{abstract}` aren't recognized, and nor are Pandoc's `:::`
   blocks and grid tables, or included files.
@@ -126,7 +131,7 @@ normalizing accents keep the lines.
 **Terms and names.** Agreement is consistent: a term agrees with itself, and two that agree with a
 third agree with each other. So the order of the definitions never decides whether there's a
 conflict. Which spellings agree is only tested. A name that ends in A to Z or a digit is proved to
-be the same name with `s`, `'s`, `s'` or `'` after it.
+be the same name with `s`, `'s`, `s'` or `'` after it. Endings inside a compound are only tested.
 
 **The tests** cover the rest, including keywords. Besides examples, they:
 - compare the reports on generated manuscripts with a plain model. These have tables, five kinds of
