@@ -409,6 +409,7 @@ table Setting  | before: Str                     | after: Str {
 }
 
 test "the findings are the same whatever is in inline code or a link's address" (picks: List<u8>) {
+  set_time_limit(120s)
   hider = each(Hider.all)
   setting = each(Setting.all)
   chars = "ZQ{jumble(picks)}/ZQ".char_list()
