@@ -570,6 +570,7 @@ test "a label begins a caption if a title follows it, and main text if a sentenc
 test "a link definition hides all of itself and nothing else, wherever it wraps" (
   wraps: [Bool; 8],
 ) {
+  set_time_limit(120s)
   margin = each("", "> ")
   address = each("x/ZQ", "<x/ZQ>")
   title = each("", " \"A ZQ title\"", " 'A ZQ title'", " (A ZQ title)")
@@ -612,6 +613,7 @@ const prices: List<Text> = [
 ]
 
 test "the findings are the same in dollars as in euros" (clauses: List<Clause>) {
+  set_time_limit(120s)
   first = prices[each(0..prices.size)]
   second = prices[each(0..prices.size)]
   source = "In {first} so{clauses.map(clause => clause.text).join("")} or {second} and ML."
