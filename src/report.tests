@@ -300,3 +300,23 @@ test "a <pre> that follows prose may have blank lines in it" {
   expect check("Run this: <pre>\nCPU\n\nGPU\n</pre>\n\nML")
     == ["7: main text: ML is used but never defined"]
 }
+
+test "an abstract's heading or label may have a remark" {
+  expect check(
+    "## Abstract (250 words)\n\nWe study machine learning (ML). ML is fast.\n\n## Summary\n\nML helps.\n\n## Introduction\n\nWe use ML.\n"
+  ) == ["7: main text: ML is used but only defined in another section (also on line 11)"]
+  expect check(
+    "**Abstract (250 words):** We study machine learning (ML). ML is fast.\n\nWe use ML.\n"
+  ) == ["3: main text: ML is used but only defined in another section"]
+}
+
+test "a summary before the introduction is the abstract" {
+  expect check(
+    "# A title\n\n## SUMMARY\n\nWe study machine learning (ML). ML is fast.\n\n## 1. Introduction\n\nWe use ML and computed tomography (CT).\n\n## Summary\n\nCT won.\n"
+  ) == ["9: main text: ML is used but only defined in another section"]
+}
+
+test "an abstract next to a table isn't its caption" {
+  expect check("Abstract: Machine learning (ML), ML.\n\n| ML |\n|-|")
+    == ["3: main text: ML is used but only defined in another section"]
+}
