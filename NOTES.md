@@ -58,6 +58,7 @@ A section is the main text, the abstract or one caption.
   abbreviations that are defined somewhere count.
 - A captioned table's cells are read with its caption. A caption is read before its table or image,
   even if it's printed under it. A caption that's a heading runs to the next heading.
+- The remark in "Abstract (250 words)" is read as a heading of the abstract is, even in a paragraph.
 - The abstract keeps its subheadings. It ends at a rule, a heading of its own level or higher, or a
   heading "Introduction" that doesn't begin it. If nothing else would end it, the next heading
   does, or if it begins with a subheading, the next that's higher than that. If a bold line directly

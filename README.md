@@ -48,7 +48,9 @@ them somewhere. They're in [src/common.stet](src/common.stet).
   parentheses, plurals and possessives. Two terms that agree with a third agree with each other.
 - **The abstract** is what's under a heading "Abstract", one paragraph that begins `Abstract:` or
   `**Abstract**`, or `abstract:` in YAML front matter. If `Abstract:` stands alone, it's the next
-  paragraph.
+  paragraph. With no other abstract, it's what's under the first heading "Summary", if a heading
+  "Introduction" comes after that and none comes before. A remark in parentheses may follow either
+  word, as in `Abstract (250 words)`.
 - **A caption** is a paragraph or heading that begins with a label, such as `Figure 1.`,
   `**Fig. S2** Speed`, `Figure 2-1 (A) Speed` or `Table:`, but not `Figure 1 shows`. So is an
   image's text, a `<figcaption>` or a `<caption>`. The table or image next to a labeled paragraph or

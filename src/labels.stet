@@ -2,17 +2,19 @@
 import unicode
 import ./inline_syntax { enclosed_size, letters }
 
-pub type Title = abstract | introduction | keywords | unchecked | other
+pub type Title = abstract | summary | introduction | keywords | unchecked | other
 
 // Says what a heading announces, whatever its case, numbering and punctuation.
 pub fn title(heading: Str) -> Title {
-  lower = unicode.lower(heading)
+  start = remark_start(heading) else heading.size
+  lower = unicode.lower("{heading[..start]} {skip_remarks(heading[start..])}")
   words = unicode
     .split_where(lower, c => not unicode.is_letter(c))
     .filter(word => not word.trim_chars(ascii_set("ivx")).is_empty())
 
   match words.join(" ") {
     "abstract" | "structured abstract" => :abstract
+    "summary" => :summary
     "introduction" => :introduction
     "keywords" | "key words" => :keywords
 
@@ -23,20 +25,59 @@ pub fn title(heading: Str) -> Title {
   }
 }
 
+// Finds the remark in "Abstract (250 words)". Only an abstract or a summary may have one.
+fn remark_start(heading: Str) -> Size? {
+  lower = heading.lower_ascii()
+  word_start = try (lower.bytes.find_bytes("abstract") else lower.bytes.find_bytes("summary"))
+  word_start + try heading[word_start..].find('(')
+}
+
+// Skips the remarks in parentheses that the text begins with, and any spaces before each.
+fn skip_remarks(text: Str) -> Str {
+  var end = 0, depth = 0
+  for (at, c) in unicode.char_indices(text) {
+    if c == '(' {
+      depth += 1
+    } else if c == ')' and depth > 0 {
+      depth -= 1
+      if depth == 0 { end = at + 1 }
+    } else if depth == 0 and unicode.category(c) is not :space_separator {
+      break
+    }
+  }
+
+  text[end..]
+}
+
+// The remark in "ABSTRACT (250 words)" keeps that from being a heading in capitals. So this lowers
+// what comes before it, which would pass for an abbreviation.
+pub fn lower_before_remark(heading: Str) -> Text {
+  start = remark_start(heading) else return heading
+  if not heading.char_list().any(unicode.is_lower) { return heading }
+  heading[..start].lower_ascii() + heading[start..]
+}
+
 // Says what a paragraph's first word announces, as in "Abstract: We…" or "**Keywords** CPU…".
 pub fn run_in_title(markdown: Str) -> Title {
   text = markdown.trim_prefix("<b>").trim_prefix("<strong>").trim_start_chars(ascii_set("*_"))
   end = text.skip(0, letters)
-  rest = text[end..]
+  announced = title(text[..end])
+  rest = if announced is :abstract { skip_remarks(text[end..]) } else { text[end..] }
   is_set_off = rest.get(0) is none | some('*' | '_' | '\n')
     or [":", ".", "—", "–", "- ", "--", "</"].any(mark => rest.trim_start().starts_with(mark))
 
-  if is_set_off { title(text[..end]) } else { :other }
+  if is_set_off { announced } else { :other }
 }
 
-// Leaves out the word that begins an abstract, which in capitals would pass for an abbreviation.
+const label_punctuation = ascii_set(":. \n")
+
+// Returns what follows the word that begins an abstract, its remarks and their punctuation.
 pub fn after_abstract_label(prose: Str) -> Str {
-  if prose.starts_with_no_case_ascii("abstract") { prose["abstract".size..] } else { prose }
+  if not prose.starts_with_no_case_ascii("abstract") { return prose }
+  rest = skip_remarks(prose["abstract".size..]).trim_start_chars(label_punctuation)
+
+  // Parentheses after the colon are a remark too, unless they begin a sentence.
+  if skip_remarks(rest).trim_chars(label_punctuation).is_empty() { "" } else { rest }
 }
 
 // Returns the rest of a line that begins "Keywords:" or "Key words:", in any case and emphasis.

@@ -54,7 +54,7 @@ test "an abstract is read on its own, however its heading is written" {
 
 test "an abstract is read on its own, however its label is written and whatever follows it" {
   words = each(Remark.all).after("Abstract", each(Capitals.all))
-  label = each("**@:** ", "**@** ", "@. ", "<b>@</b>—", "@\n", "@:\n\n", "**@:** (draft)\n\n")
+  label = each("**@:** ", "**@** ", "@. ", "<b>@</b>—", "@\n", "@:\n\n", "**@:** (250)\n\n")
   next = each(main_text, "| {main_text} |\n|-|")
   expect places("{label.replace("@", words)}{abstract_text}\n\n{next}")
     == ["abstract: ML", "main text: ML"]

@@ -10,8 +10,15 @@ import ./labels { CaptionLabel, Title }
 // A line that's all bold serves as a heading below Markdown's six.
 pub const bold_heading_level = 7
 
-// A picture's text is its description.
-pub type Kind = paragraph | footnote | heading(level: Int) | table | picture | rule | code
+pub type Kind =
+  | paragraph
+  | abstract_label  // This is the "Abstract:" that begins a paragraph.
+  | footnote
+  | heading(level: Int)
+  | table
+  | picture  // Its text is its description.
+  | rule
+  | code
 
 pub data Part {
   kind: Kind,
@@ -24,10 +31,7 @@ pub data Part {
 
 pub fn Part.is_blank(self) -> Bool { @label is none and @text.is_blank() }
 
-// Returns whether this is a paragraph such as "Abstract:", with nothing after that.
-pub fn Part.is_only_a_label(self) -> Bool {
-  @title is :abstract and @text.trim_chars(ascii_set(":. \n")).is_empty()
-}
+pub fn Part.is_heading_of(self, title: Title) -> Bool { @kind is :heading(_) and @title == title }
 
 pub fn render(block: Block) -> inline.Rendered {
   if block.kind is :table { inline.render_rows(block.text) } else { inline.render(block.text) }
@@ -49,7 +53,7 @@ pub fn of_block(block: Block) -> List<Part> {
   text = rendered.text
   var parts: List<Part> = match block.kind {
     :front_matter => return if front_matter_abstract(block) is some(abstract) {
-      of_block(abstract).filter(part => not part.is_only_a_label())
+      of_block(abstract).filter(part => part.kind is not :abstract_label)
     } else {
       []
     }
@@ -73,7 +77,9 @@ pub fn of_block(block: Block) -> List<Part> {
 }
 
 fn heading(level: Int, line: Int, text: Str) -> Part {
-  Part { ..labeled(:heading(level), line, text), title: labels.title(text) }
+  var part = Part { ..labeled(:heading(level), line, text), title: labels.title(text) }
+  if part.title is :abstract | :summary { part.text = labels.lower_before_remark(part.text) }
+  part
 }
 
 // Makes a part that may begin with a caption's label.
@@ -93,9 +99,12 @@ fn paragraphs(first_line: Int, text: Str, title: Title) -> List<Part> {
     if end == text.size
         or is_break and labels.caption_label(labels.skip_spaces(text[end..])) is not none {
       if not text[start..end].is_blank() {
-        var part = Part { ..labeled(:paragraph, start_line, text[start..end]), title }
-        if title is :abstract and start == 0 { part.text = labels.after_abstract_label(part.text) }
-        parts.push(part)
+        part = Part { ..labeled(:paragraph, start_line, text[start..end]), title }
+        if title is :abstract and start == 0 {
+          parts += split_off_label(part)
+        } else {
+          parts.push(part)
+        }
       }
 
       start = end
@@ -104,6 +113,15 @@ fn paragraphs(first_line: Int, text: Str, title: Title) -> List<Part> {
   }
 
   parts
+}
+
+// Parts an abstract's label, which is read as a heading is, from any text in its paragraph.
+fn split_off_label(abstract: Part) -> List<Part> {
+  text = labels.after_abstract_label(abstract.text)
+  written = abstract.text[..abstract.text.size - text.size]
+  label = Part { ..abstract, kind: :abstract_label, text: labels.lower_before_remark(written) }
+  if text.is_empty() { return [label] }
+  [label, Part { ..abstract, line: abstract.line + written.count("\n"), text }]
 }
 
 // Accepts a line that's all bold. "**Keywords:**" is a title, but "**Keywords: CPU**" is keywords,

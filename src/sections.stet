@@ -13,7 +13,9 @@ pub data Section { title: Text, passages: List<Passage> }
 type Home = main | abstract | caption(Int) | unchecked
 
 pub fn split(document: [Block]) -> List<Section> {
-  all = document.flat_map(parts.of_block)
+  var all = document.flat_map(parts.of_block)
+  if summary_as_abstract(all) is some(at) { all[at].title = :abstract }
+
   var homes = main_or_abstract(all)
   place_lists(all, edit homes)
   place_captions(all, edit homes)
@@ -77,7 +79,7 @@ spec fn is_passage_of(passage: Passage, part: Part) -> Bool {
 
 fn passage_of(part: Part) -> Passage {
   is_heading_in_capitals =
-    part.kind is :heading(_) and not part.text.char_list().any(unicode.is_lower)
+    part.kind is :heading(_) | :abstract_label and not part.text.char_list().any(unicode.is_lower)
   Passage { line: part.line, text: part.text, is_heading_in_capitals }
 }
 
@@ -89,13 +91,32 @@ fn caption_title(caption: Part) -> Text {
   }
 }
 
+// Finds the heading "Summary" that stands in for a missing abstract.
+fn summary_as_abstract(all: [Part]) -> Int? {
+  introduction = try all.find_where(part => part.is_heading_of(:introduction))
+  summary = try all[..introduction].find_where(part => part.is_heading_of(:summary))
+  if has_abstract(all, main_or_abstract(all)) { none } else { summary }
+}
+
+// A heading or a label with no words under it isn't an abstract.
+fn has_abstract(all: [Part], homes: [Home]) -> Bool {
+  for at, part in all {
+    is_title = part.kind is :abstract_label or part.is_heading_of(:abstract)
+    if homes[at] is :abstract and not is_title and part.text.char_list().any(unicode.is_letter) {
+      return true
+    }
+  }
+
+  false
+}
+
 fn main_or_abstract(all: [Part]) -> List<Home> {
   var homes = List<Home>()
   while homes.size < all.size {
     at = homes.size
     (home, size) = match (all[at].title, all[at].kind) {
       (:abstract, :heading(level)) => (Home.abstract, abstract_size(all[at + 1..], level))
-      (:abstract, _) if all[at].is_only_a_label() and all.get(at + 1)?.kind is some(:paragraph) =>
+      (:abstract, :abstract_label) if all.get(at + 1)?.kind is some(:paragraph) =>
         (Home.abstract, 1)
       (:abstract, _) => (Home.abstract, 0)
       else => (Home.main, 0)
