@@ -101,3 +101,12 @@ test "a known term may be listed with its charge or its subscript" with scenario
     expect run_command("--known CD4+,FEV₁", input: "CD4+ cells and FEV₁") == CommandResult {}
   })
 }
+
+const no_abstract_warning = "stdin: warning: no abstract found; mark one with a heading \"## Abstract\", or begin its paragraph with \"Abstract:\"\n"
+
+test "a manuscript with a heading and no abstract gets a warning" with scenarios {
+  source = "## Introduction\n\nWe study machine learning (ML).\n\n## Summary\n\nML is fast.\n"
+  with_tool(() => {
+    expect run_command("", input: source) == CommandResult { stderr: no_abstract_warning }
+  })
+}
