@@ -110,3 +110,36 @@ test "a manuscript with a heading and no abstract gets a warning" with scenarios
     expect run_command("", input: source) == CommandResult { stderr: no_abstract_warning }
   })
 }
+
+// These are ways to mark an abstract, which stands at "@". Only some of them are recognized.
+const abstract_layouts: List<Text> = [
+  "## Abstract\n\n@",
+  "## Summary\n\n@",
+  "**Abstract (250 words):** @",
+  "---\nabstract: @\n---",
+  "---\nabstract: \"\"\n---\n@",
+  "## Synopsis\n\n@",
+  "Summary: @",
+  "<h2>Abstract</h2>\n\n@",
+  "::: abstract\n@\n:::",
+  "\\begin\{abstract}\n@\n\\end\{abstract}",
+  "## Abstract\n\n---\n\n@",
+  "## Abstract (250 words)\n\n## Background\n\n@",
+  "Abstract:\n\n**Background**\n\n@",
+]
+
+test "either the abstract is read on its own, or there's one warning" with scenarios {
+  abstract = abstract_layouts[each(0..abstract_layouts.size)].replace("@", "So ML.")
+  heading = each("# Introduction", "Methods\n---", "**Introduction**")
+  with_tool(() => {
+    outcome = run_command("", input: "{abstract}\n\n{heading}\n\nSo.")
+    is_warned = not outcome.stderr.is_empty()
+    line = abstract.cut_text("ML").0.count("\n") + 1
+    section = if is_warned { "main text" } else { "abstract" }
+    expect outcome == CommandResult {
+      exit_code: 1,
+      stdout: "stdin:{line}: {section}: ML is used but never defined\n",
+      stderr: if is_warned { no_abstract_warning } else { "" },
+    }
+  })
+}
