@@ -12,10 +12,6 @@
   stay consistent, every "s" would have to be ignored, and "host cell" would agree with "hot cell".
   A needless report seemed safer than a missed conflict. "GPUs per node" and "GPU per node" conflict
   too, as do "mice" and "mouse". Telling those from real conflicts would take a dictionary.
-- **Should there be a warning when no abstract is found?** One under "Summary", "Abstract (250
-  words)", `<h2>Abstract</h2>`, `::: abstract` or `\begin{abstract}` is read as main text. Its
-  definitions then count there, and nothing says so. A warning would also meet every text that
-  really has no abstract.
 - **Should a caption take the paragraphs after it?** A legend under `**Figure 1. Title**` and a blank
   line, or a note under a table, is main text, since nothing says where it would end. Running on to
   the next heading would swallow the main text after a figure in the middle of a section.
@@ -47,6 +43,8 @@ A section is the main text, the abstract or one caption.
 9. Two terms that agree with a third agree with each other, so the order of my definitions never
    decides whether there's a conflict.
 10. Every finding is printed, and the exit code is 0 only if there were none.
+11. If my manuscript has a heading, either its abstract is read on its own or I'm warned that none
+    was found.
 
 ## Other rules
 - Each abbreviation gets one finding in a section for its early or undefined uses, which lists all
@@ -58,6 +56,8 @@ A section is the main text, the abstract or one caption.
   abbreviations that are defined somewhere count.
 - A captioned table's cells are read with its caption. A caption is read before its table or image,
   even if it's printed under it. A caption that's a heading runs to the next heading.
+- An abstract's heading or label with no words under it isn't an abstract. It gets the warning,
+  unless a "Summary" stands in.
 - The remark in "Abstract (250 words)" is read as a heading of the abstract is, even in a paragraph.
 - The abstract keeps its subheadings. It ends at a rule, a heading of its own level or higher, or a
   heading "Introduction" that doesn't begin it. If nothing else would end it, the next heading

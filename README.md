@@ -17,6 +17,9 @@ prints
 With no file, or `-`, it reads standard input. It exits with 0 if it finds nothing, 1 if it finds
 something, 2 for a wrong option or a file that it can't read as UTF-8, and 3 if output was lost.
 
+If a manuscript has a heading but no abstract is found, a warning on standard error says so. That
+changes neither the findings nor the exit code.
+
 ## Terms that everyone knows
 A term that you list is never reported. List it in any of three ways:
 

@@ -66,8 +66,14 @@ fn run(options: Options) -> Size {
     )
   }
 
+  manuscript = sections.split(document.blocks)
+  if manuscript.is_abstract_missing {
+    advice = `mark one with a heading "## Abstract", or begin its paragraph with "Abstract:"`
+    io.print_error("{name}: warning: no abstract found; {advice}")
+  }
+
   known_names = lists.flat_map(list => known.in_list(list)) + known.in_document(document.blocks)
-  found = report.on(sections.split(document.blocks), known_names)
+  found = report.on(manuscript.sections, known_names)
   print_report(name, found) catch e {
     fail Failure.write_failed("the report is incomplete: {e.text()}")
   }

@@ -1,7 +1,7 @@
 import ./blocks
 
 fn check(source: Str, known: [Text] = []) -> List<Text> {
-  on(sections.split(blocks.read(source).blocks), known).map(describe)
+  on(sections.split(blocks.read(source).blocks).sections, known).map(describe)
 }
 
 test "the spec's example raises no complaint" {

@@ -9,10 +9,15 @@ pub data Passage { line: Int, text: Text, is_heading_in_capitals: Bool }
 
 pub data Section { title: Text, passages: List<Passage> }
 
+pub data Manuscript {
+  sections: List<Section>,
+  is_abstract_missing: Bool,  // A text with no heading isn't expected to have one.
+}
+
 // The section that a part belongs to. A caption is known by the index of the part that begins it.
 type Home = main | abstract | caption(Int) | unchecked
 
-pub fn split(document: [Block]) -> List<Section> {
+pub fn split(document: [Block]) -> Manuscript {
   var all = document.flat_map(parts.of_block)
   if summary_as_abstract(all) is some(at) { all[at].title = :abstract }
 
@@ -22,7 +27,12 @@ pub fn split(document: [Block]) -> List<Section> {
   join_html_captions(all, edit homes)
   place_exhibits(all, edit homes, :figure)
   place_exhibits(all, edit homes, :table)
-  gather(all, homes).values()
+
+  has_heading = all.any(part => part.kind is :heading(_))
+  Manuscript {
+    sections: gather(all, homes).values(),
+    is_abstract_missing: has_heading and not has_abstract(all, homes),
+  }
 }
 
 // Puts each part in its home's section.

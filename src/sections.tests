@@ -3,7 +3,7 @@ import ./words { Words }
 // Shows each section that has any, with the words that are a single capital, as in "abstract: A B".
 fn outline(source: Str) -> Text {
   var shown = List<Text>()
-  for section in split(blocks.read(source).blocks) {
+  for section in split(blocks.read(source).blocks).sections {
     var marks = List<Text>()
     for passage in section.passages {
       words = Words(passage.text, passage.line)
