@@ -320,3 +320,24 @@ test "an abstract next to a table isn't its caption" {
   expect check("Abstract: Machine learning (ML), ML.\n\n| ML |\n|-|")
     == ["3: main text: ML is used but only defined in another section"]
 }
+
+test "in a list of legends, a caption takes the paragraphs under it" {
+  expect check(
+    "We study machine learning (ML). ML is fast.\n\n## Figure legends\n\n**Figure 1. Speed**\n\nML on computed tomography (CT).\n\nCT is in red.\n\nFigure 2. Errors.\n\nCT is in blue.\n\n## Discussion\n\n**Figure 3. Cost**\n\nML is cheap.\n"
+  )
+    == [
+      "7: Figure 1: ML is used but only defined in another section",
+      "13: Figure 2: CT is used but only defined in another section",
+    ]
+}
+
+test "a legend takes the note under its table, but no footnote, and ends at a rule" {
+  expect check(
+    "We give the standard deviation (SD). The SD is small.[^a]\n\n## Supplementary Tables\n\nEach has an SD.\n\nTable S1. Ages.\n\n| Group | Age |\n|---|---|\n| All | 50 |\n\nThe SD was 4.\n\n[^a]: By MRI.\n\n---\n\nWe thank the PET staff.\n"
+  )
+    == [
+      "13: Table S1: SD is used but only defined in another section",
+      "15: main text: MRI is used but never defined",
+      "19: main text: PET is used but never defined",
+    ]
+}
