@@ -12,9 +12,6 @@
   stay consistent, every "s" would have to be ignored, and "host cell" would agree with "hot cell".
   A needless report seemed safer than a missed conflict. "GPUs per node" and "GPU per node" conflict
   too, as do "mice" and "mouse". Telling those from real conflicts would take a dictionary.
-- **Should a caption take the paragraphs after it?** A legend under `**Figure 1. Title**` and a blank
-  line, or a note under a table, is main text, since nothing says where it would end. Running on to
-  the next heading would swallow the main text after a figure in the middle of a section.
 - **Should a label begin a caption on any line?** In a paragraph, it does only after a full stop or a
   picture, since "as in" may wrap before "Figure 2. We…". So two captions on neighboring lines are
   one section if the first has no full stop.
@@ -29,7 +26,7 @@
   meant as code to be checked, despite rule 6. Letting the code win would break some real formulas.
 
 ## Rules that must always hold
-A section is the main text, the abstract or one caption.
+A section is the main text, the abstract, or one caption with its legend.
 
 1. If I use an abbreviation before I define it, or never define it, I'm told on which lines.
 2. If I define an abbreviation in conflicting ways, or never use it again, I'm told on which lines.
@@ -45,6 +42,8 @@ A section is the main text, the abstract or one caption.
 10. Every finding is printed, and the exit code is 0 only if there were none.
 11. If my manuscript has a heading, either its abstract is read on its own or I'm warned that none
     was found.
+12. In a list of legends, splitting a legend into paragraphs between its sentences changes only the
+    line numbers in my report.
 
 ## Other rules
 - Each abbreviation gets one finding in a section for its early or undefined uses, which lists all
@@ -55,7 +54,8 @@ A section is the main text, the abstract or one caption.
 - A use in a heading, the title included, counts. In a heading that's all capitals, only
   abbreviations that are defined somewhere count.
 - A captioned table's cells are read with its caption. A caption is read before its table or image,
-  even if it's printed under it. A caption that's a heading runs to the next heading.
+  even if it's printed under it, but a note that the table or image parts from its caption is read
+  after them. A caption that's a heading runs to the next heading.
 - An abstract's heading or label with no words under it isn't an abstract. It gets the warning,
   unless a "Summary" stands in.
 - The remark in "Abstract (250 words)" is read as a heading of the abstract is, even in a paragraph.
@@ -65,7 +65,12 @@ A section is the main text, the abstract or one caption.
   follows `**Abstract**`, bold lines are its subheadings.
 - What's under "References", "Abbreviations" or "Keywords" is unchecked inside the abstract or a
   caption too. It ends at the next rule or heading of any level. A caption or a footnote under such
-  a heading is still checked.
+  a heading is still checked. So is a paragraph that begins "Abbreviations:" or "References:" under
+  a caption in a list of legends, by rule 12.
+- In a list of legends, a picture or table under a legend's paragraphs is next to its caption, and a
+  picture among its sentences isn't next to the caption below. A picture with the legend's own label
+  doesn't end it, but `</figcaption>` does if the legend began inside. A bold caption that ends with
+  a full stop is checked as a sentence, even in capitals.
 - A line that's all bold counts as the lowest level of heading, but `**Keywords: CPU**` is keywords.
 - A line with only a picture, a tag or a comment doesn't part keywords from the full stop above it.
 - "(CNN; Smith 2020)", "(95% CI)" and "(hereafter NLP)" are definitions too.

@@ -58,6 +58,12 @@ them somewhere. They're in [src/common.stet](src/common.stet).
   `**Fig. S2** Speed`, `Figure 2-1 (A) Speed` or `Table:`, but not `Figure 1 shows`. So is an
   image's text, a `<figcaption>` or a `<caption>`. The table or image next to a labeled paragraph or
   heading is read as part of it.
+- **A list of legends** runs from a heading "Figure legends", "Figure captions", "Figures" or
+  "Tables", with or without "Supplementary" before it, to the next heading that isn't a caption. In
+  it, a labeled paragraph or bold line takes what's under it, apart from footnotes, up to the next
+  caption, rule or heading. Text that no caption takes is main text.
+- **Headings** are matched whatever their case, numbering and punctuation, and a line that's all
+  bold counts as one.
 - **Keywords** begin with `Keywords:` or `Key words:`, in any case, plain, bold or italic, at the
   start of a paragraph or of a line that follows a full stop. They run to the end of the paragraph,
   and don't end the section around them. A paragraph that begins `**Keywords**` or `Keywords.` is
@@ -83,8 +89,9 @@ them somewhere. They're in [src/common.stet](src/common.stet).
 - A `$`, `]`, `}` or `**` in an address that has no link's markup, `://` or `www.` can pair with one
   outside it.
 - Lists, quotes and pictures that are nested more than 32 deep are read as plain text.
-- A caption is one paragraph, unless it's a heading or in HTML. A footnote is read where it's
-  written, and not where it's cited.
+- A caption is one paragraph, unless it's a heading, in HTML or in a list of legends. There, a
+  paragraph that's all bold, such as `**(A) Speed.**`, is a heading, and so ends the list.
+- A footnote is read where it's written, and not where it's cited.
 - Labels such as `Scheme 1`, `S1 Fig`, `eFigure 1` and `Suppl. Fig. 1`, or one in a table's cell,
   don't begin a caption.
 - The folders in a bare path, such as data/CPU/run.csv, and the text of `[[wiki links]]` are checked.

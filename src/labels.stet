@@ -2,7 +2,7 @@
 import unicode
 import ./inline_syntax { enclosed_size, letters }
 
-pub type Title = abstract | summary | introduction | keywords | unchecked | other
+pub type Title = abstract | summary | introduction | legends | keywords | unchecked | other
 
 // Says what a heading announces, whatever its case, numbering and punctuation.
 pub fn title(heading: Str) -> Title {
@@ -16,6 +16,9 @@ pub fn title(heading: Str) -> Title {
     "abstract" | "structured abstract" => :abstract
     "summary" => :summary
     "introduction" => :introduction
+    "figure legends" | "figure captions" | "figures" | "tables" => :legends
+    "supplementary figure legends" | "supplementary figure captions" => :legends
+    "supplementary figures" | "supplementary tables" => :legends
     "keywords" | "key words" => :keywords
 
     // These are lists, full of initials and short forms that aren't uses.

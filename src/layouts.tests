@@ -83,7 +83,7 @@ test "a summary is the abstract just if it's the first, precedes the introductio
 
 test "a list of legends is found however its heading is written, even under the abstract's" {
   words =
-    each("", "Supplementary ") + each("Figure legends", "Figure Captions", "FIGURES", "Tables")
+    each("", "Supplementary ") + each("Figure legends", "Figure Captions", "figures", "Tables")
   style = each(Style.all)
   before = each("", "# Abstract\n\nSo", "# References")
   list = "{style.heading(words)}\n\nAA\n\nFigure 1. So\n\nBB"
@@ -143,7 +143,7 @@ table Sentence   | text: Str {
   abbreviations  | "Abbreviations: ML, machine learning."
   references     | "References: the WHO."
   summary        | "Summary: ML."
-  symbols        | "See ![GPU](x) and ![TPU](x)."
+  symbols        | "See ![ML](x) and ![TPU](x)."
 }
 
 fn without_lines(source: Str) -> List<Text> {

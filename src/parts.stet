@@ -27,6 +27,7 @@ pub data Part {
   title: Title = :other,
   label: CaptionLabel? = none,
   extent: inline.Extent = :whole,
+  is_in_legend_list: Bool = false,
 }
 
 pub fn Part.is_blank(self) -> Bool { @label is none and @text.is_blank() }

@@ -341,3 +341,7 @@ test "a legend takes the note under its table, but no footnote, and ends at a ru
       "19: main text: PET is used but never defined",
     ]
 }
+
+test "all of a legend is read before the picture above it" {
+  expect check("# Figures\n\n![ML](x)\n\nFigure 1. So.\n\nBy machine learning (ML).").is_empty()
+}

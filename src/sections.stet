@@ -5,7 +5,7 @@ import ./labels { Exhibit, Title }
 import ./parts { Part }
 
 // A run of prose, whose text has a line break wherever the manuscript does.
-pub data Passage { line: Int, text: Text, is_heading_in_capitals: Bool }
+pub data Passage { line: Int, text: Text, is_heading_in_capitals: Bool, is_caption: Bool }
 
 pub data Section { title: Text, passages: List<Passage> }
 
@@ -19,6 +19,7 @@ type Home = main | abstract | caption(Int) | unchecked
 
 pub fn split(document: [Block]) -> Manuscript {
   var all = document.flat_map(parts.of_block)
+  mark_legend_lists(edit all)
   if summary_as_abstract(all) is some(at) { all[at].title = :abstract }
 
   var homes = main_or_abstract(all)
@@ -30,7 +31,7 @@ pub fn split(document: [Block]) -> Manuscript {
 
   has_heading = all.any(part => part.kind is :heading(_))
   Manuscript {
-    sections: gather(all, homes).values(),
+    sections: gather(all, homes).values().map(in_reading_order),
     is_abstract_missing: has_heading and not has_abstract(all, homes),
   }
 }
@@ -43,6 +44,7 @@ fn gather(all: [Part], homes: [Home]) -> Map<Home, Section> {
   claim has_parts(result, all, homes, homes.size)
   claim has_only_parts(result, all, homes, homes.size)
 
+  captions = caption_texts(all, homes)
   var sections = Map<Home, Section>()
   for at, home in homes {
     invariant has_parts(sections, all, homes, at)
@@ -54,9 +56,8 @@ fn gather(all: [Part], homes: [Home]) -> Map<Home, Section> {
       :unchecked => continue
     }
 
-    // A caption is read first, even if it's printed under its table.
     edit passages = sections.get_or_insert(home, Section { title, passages: [] }).passages
-    passages.insert(if home == :caption(at) { 0 } else { passages.size }, passage_of(all[at]))
+    passages.push(passage_of(all[at], is_caption: captions.has(at)))
   }
 
   sections
@@ -87,10 +88,43 @@ spec fn is_passage_of(passage: Passage, part: Part) -> Bool {
   passage.line == part.line and passage.text == part.text
 }
 
-fn passage_of(part: Part) -> Passage {
-  is_heading_in_capitals =
-    part.kind is :heading(_) | :abstract_label and not part.text.char_list().any(unicode.is_lower)
-  Passage { line: part.line, text: part.text, is_heading_in_capitals }
+// A caption is read first, even if it's printed under its table.
+fn in_reading_order(section: Section) -> Section {
+  claim result.title == section.title
+  claim every passage: Passage {
+    result.passages.has(passage) == section.passages.has(passage)
+  }
+
+  Section {
+    title: section.title,
+    passages: section.passages.sorted_by(passage => not passage.is_caption),
+  }
+}
+
+// Finds the part that begins each caption, and the paragraphs of a legend that directly continue
+// it.
+fn caption_texts(all: [Part], homes: [Home]) -> Set<Int> {
+  enclosed = pictures_inside_legends(all, homes)
+  var found = Set<Int>(), is_continued = false
+  for at, part in all {
+    if enclosed.has(at) { continue }
+    is_legend_text = part.is_in_legend_list and part.kind is :paragraph and homes[at] is :caption(_)
+    is_continued = homes[at] == :caption(at) or is_continued and is_legend_text
+    if is_continued { found.add(at) }
+  }
+
+  found
+}
+
+fn passage_of(part: Part, is_caption: Bool) -> Passage {
+  // A legend's bold first sentence is read the same, whether or not the rest shares its paragraph.
+  is_sentence = part.is_in_legend_list
+    and part.kind == :heading(parts.bold_heading_level)
+    and part.label is not none
+    and part.text.trim_end().ends_with(".")
+  is_heading = part.kind is :heading(_) | :abstract_label and not is_sentence
+  is_heading_in_capitals = is_heading and not part.text.char_list().any(unicode.is_lower)
+  Passage { line: part.line, text: part.text, is_heading_in_capitals, is_caption }
 }
 
 fn caption_title(caption: Part) -> Text {
@@ -98,6 +132,15 @@ fn caption_title(caption: Part) -> Text {
     label.text
   } else {
     "caption on line {caption.line}"
+  }
+}
+
+// A list of legends runs from its heading to the next one that isn't a caption.
+fn mark_legend_lists(edit all: [Part]) {
+  var is_in_list = false
+  for edit part in all {
+    if part.kind is :heading(_) and part.label is none { is_in_list = part.title is :legends }
+    part.is_in_legend_list = is_in_list
   }
 }
 
@@ -132,7 +175,12 @@ fn main_or_abstract(all: [Part]) -> List<Home> {
       else => (Home.main, 0)
     }
 
-    homes.grow_by(1 + size, home)
+    // A list of legends is no part of the abstract, even if its heading is lower.
+    for part in all[at..=at + size] {
+      homes.push(
+        if part.is_in_legend_list and not all[at].is_in_legend_list { :main } else { home }
+      )
+    }
   }
 
   homes
@@ -174,24 +222,44 @@ fn ends_abstract(part: Part, level: Int) -> Bool {
     or part.kind is :heading(other) and (other <= level or part.title is :introduction)
 }
 
-// Gives each caption a section, wherever it stands. One that's a heading takes what's under it.
+// Gives each caption a section, wherever it stands, along with whatever it takes from under it.
 fn place_captions(all: [Part], edit homes: [Home]) {
-  var heading_caption: Int? = none
+  var open: Int? = none, html_start = all.size
   for at, part in all {
     is_caption = caption_of(all, at) is not none
-    if is_caption or part.kind is :heading(_) | :rule {
-      is_heading = part.kind is :heading(level) and level < parts.bold_heading_level
-      heading_caption = if is_caption and is_heading { at } else { none }
+    is_own = open is some(first) and is_own_picture(all[first], part)
+    if is_caption and not is_own or part.kind is :heading(_) | :rule {
+      open = if is_caption and runs_on(part) { at } else { none }
     }
 
-    if heading_caption is some(first)
-        and part.kind is not :footnote
-        and homes[at] is not :unchecked {
+    // A legend keeps a paragraph that begins "Abbreviations:", as it would keep that sentence.
+    left_out: Home = if part.is_in_legend_list { :abstract } else { :unchecked }
+    if open is some(first) and part.kind is not :footnote and homes[at] != left_out {
       homes[at] = :caption(first)
     } else if is_caption or part.kind is :picture {
       homes[at] = :caption(at)
     }
+
+    // A legend in HTML ends at its closing tag.
+    if part.extent is :start { html_start = at }
+    if part.extent is :end
+        and part.is_in_legend_list
+        and open is some(first)
+        and first > html_start {
+      open = none
+    }
   }
+}
+
+// Returns whether a caption takes what's under it.
+fn runs_on(caption: Part) -> Bool {
+  caption.kind is :heading(level) and level < parts.bold_heading_level
+    or caption.is_in_legend_list and caption.kind is not :picture
+}
+
+// A picture that repeats a legend's label doesn't begin the next caption.
+fn is_own_picture(caption: Part, part: Part) -> Bool {
+  part.is_in_legend_list and part.kind is :picture and part.label == caption.label
 }
 
 // Makes one section of all the parts from an HTML caption's start to its end.
@@ -232,17 +300,25 @@ fn place_exhibits(all: [Part], edit homes: [Home], exhibit: Exhibit) {
   }
 
   // The pictures in a table's cells don't come between it and its caption, and nor do the tags
-  // around an HTML caption's paragraphs.
+  // around an HTML caption's paragraphs, or the paragraphs that continue a legend.
   var order = List<Int>()
   for at, part in all {
     is_only_a_tag = part.extent is not :whole and part.is_blank()
-    if not is_only_a_tag and (exhibit is :figure or part.kind is not :picture) { order.push(at) }
+    continues_legend = part.is_in_legend_list
+      and part.kind is :paragraph
+      and order.last() is some(last)
+      and homes[at] == :caption(last)
+    if is_only_a_tag or continues_legend { continue }
+    if exhibit is :figure or part.kind is not :picture { order.push(at) }
   }
 
+  enclosed = pictures_inside_legends(all, homes)
   var taken = Set<Int>()
   for position, at in order {
     if all[at].kind != kind or all[at].extent is not :whole { continue }
-    neighbors = [position - 1, position + 1].filter_map(other => order.get(other))
+    neighbors = [position - 1, position + 1]
+      .filter_map(other => order.get(other))
+      .filter(other => other < at or not enclosed.has(at))
     caption = neighbors.first_where(other => {
       not taken.has(other) and caption_of(all, other) == exhibit and can_take(all[other], all[at])
     }) else continue
@@ -250,6 +326,21 @@ fn place_exhibits(all: [Part], edit homes: [Home], exhibit: Exhibit) {
     homes[at] = :caption(caption)
     taken.add(caption)
   }
+}
+
+// Finds the pictures that stand among a legend's sentences. Each is listed after its paragraph, but
+// isn't next to the caption below.
+fn pictures_inside_legends(all: [Part], homes: [Home]) -> Set<Int> {
+  var found = Set<Int>(), last_stop_line = 0
+  for at, part in all {
+    if not part.is_in_legend_list or homes[at] is not :caption(_) { continue }
+    if part.kind is :picture and part.line <= last_stop_line { found.add(at) }
+    if part.kind is :paragraph and part.text.cut_last('.') is (before, some(_)) {
+      last_stop_line = part.line + before.count("\n")
+    }
+  }
+
+  found
 }
 
 // A picture that has a label stays apart from a caption with a different one.
