@@ -345,3 +345,14 @@ test "a legend takes the note under its table, but no footnote, and ends at a ru
 test "all of a legend is read before the picture above it" {
   expect check("# Figures\n\n![ML](x)\n\nFigure 1. So.\n\nBy machine learning (ML).").is_empty()
 }
+
+test "a journal's own label begins a caption" {
+  expect check(
+    "We study machine learning (ML). ML is fast.\n\nS1 Fig. ML speed.\n\n**eTable 2.** ML cost.\n\nSuppl. Fig. 3. ML errors.\n\nS1 Fig shows that ML won.\n\neFigure 1 shows ML too.\n"
+  )
+    == [
+      "3: S1 Fig: ML is used but only defined in another section",
+      "5: eTable 2: ML is used but only defined in another section",
+      "7: Suppl. Fig. 3: ML is used but only defined in another section",
+    ]
+}
