@@ -47,3 +47,32 @@ test "a sentence about a figure isn't a caption" {
     )
   ) is none
 }
+
+test "a journal's own label says what it's for" {
+  (text, exhibit) = each(
+    ("S1 Fig", Exhibit.figure),
+    ("S1 FIGURE", Exhibit.figure),
+    ("S12 Table", Exhibit.table),
+    ("eFigure 1", Exhibit.figure),
+    ("eTable 1", Exhibit.table),
+    ("Suppl. Table S1", Exhibit.table),
+  )
+  after =
+    each("", ".", ". Speed", ". p53 levels", ". t-SNE plot", ": the speed", " Speed", "\nSpeed")
+  expect caption_label(text + after) == CaptionLabel { exhibit, text, is_numbered: true }
+}
+
+test "a sentence that begins with a number such as S1 isn't a caption" {
+  sentence = each(
+    "S1 Fig. shows it",
+    "S1 Fig., above",
+    "S1 Fig–S3 Fig show",
+    "S1 Tables",
+    "S1 FIGS",
+    "S1 Nuclease",
+    "S Table",
+    "1 Table",
+    "S1",
+  )
+  expect caption_label(sentence) is none
+}

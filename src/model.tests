@@ -557,8 +557,19 @@ table Opening | title: Str   | sentence: Str {
 
 test "a label begins a caption if a title follows it, and main text if a sentence does" {
   space = each(" ", "\u{a0}", "\u{2009}", "&nbsp;")
-  label =
-    each("Figure", "Supplementary Table", "Extended Data Fig.") + each(" 2", " 2-1", " S-1", " 3.2")
+  form = each(
+    "Figure @",
+    "Supplementary Table @",
+    "Extended Data Fig. @",
+    "Suppl. Fig. @",
+    "Suppl. Data Table @",
+    "eFigure @",
+    "eTable @",
+    "S1 Fig",
+    "S2 Figure",
+    "S10 Table",
+  )
+  label = form.replace("@", each("2", "2-1", "S-1", "3.2"))
   opening = each(Opening.all)
   start = "Machine learning (ML), ML.\n\n" + " **{label}**".replace(" ", space)
   expect check("{start}{opening.title.replace(" ", space)} ML", known: ["mRNA"])
