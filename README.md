@@ -55,9 +55,9 @@ them somewhere. They're in [src/common.stet](src/common.stet).
   "Introduction" comes after that and none comes before. A remark in parentheses may follow either
   word, as in `Abstract (250 words)`.
 - **A caption** is a paragraph or heading that begins with a label, such as `Figure 1.`,
-  `**Fig. S2** Speed`, `Figure 2-1 (A) Speed` or `Table:`, but not `Figure 1 shows`. So is an
-  image's text, a `<figcaption>` or a `<caption>`. The table or image next to a labeled paragraph or
-  heading is read as part of it.
+  `**Fig. S2** Speed`, `Figure 2-1 (A) Speed`, `S1 Fig.`, `eTable 1.`, `Suppl. Fig. 1.` or `Table:`,
+  but not `Figure 1 shows` or `S1 Fig. shows`. So is an image's text, a `<figcaption>` or a
+  `<caption>`. The table or image next to a labeled paragraph or heading is read as part of it.
 - **A list of legends** runs from a heading "Figure legends", "Figure captions", "Figures" or
   "Tables", with or without "Supplementary" before it, to the next heading that isn't a caption. In
   it, a labeled paragraph or bold line takes what's under it, apart from footnotes, up to the next
@@ -92,8 +92,8 @@ them somewhere. They're in [src/common.stet](src/common.stet).
 - A caption is one paragraph, unless it's a heading, in HTML or in a list of legends. There, a
   paragraph that's all bold, such as `**(A) Speed.**`, is a heading, and so ends the list.
 - A footnote is read where it's written, and not where it's cited.
-- Labels such as `Scheme 1`, `S1 Fig`, `eFigure 1` and `Suppl. Fig. 1`, or one in a table's cell,
-  don't begin a caption.
+- Labels such as `Scheme 1`, or one in a table's cell, don't begin a caption. Nor does `S1 Fig.`
+  before "and", "also" or a word of small letters that ends in "s", which is taken for a verb.
 - The folders in a bare path, such as data/CPU/run.csv, and the text of `[[wiki links]]` are checked.
 - HTML headings and table cells are read as plain text. LaTeX commands are skipped with their first
   argument, so `\caption{…}` and `\begin{abstract}` aren't recognized, and nor are Pandoc's `:::`

@@ -1,6 +1,6 @@
 // The words by which an author marks a part of the manuscript.
 import unicode
-import ./inline_syntax { enclosed_size, letters }
+import ./inline_syntax { enclosed_size, letters, letters_and_digits }
 
 pub type Title = abstract | summary | introduction | legends | keywords | unchecked | other
 
@@ -105,13 +105,15 @@ pub data CaptionLabel { exhibit: Exhibit, text: Text, is_numbered: Bool }
 
 // These may come before the noun, as in "Extended Data Figure 1".
 const qualifiers: List<Text> = [
-  "supplementary", "supplemental", "supporting", "extended", "data", "appendix",
+  "supplementary", "supplemental", "suppl.", "supporting", "extended", "data", "appendix",
 ]
 
 const nouns: List<(Text, Exhibit)> = [
   ("figure", :figure),
   ("fig.", :figure),
   ("fig", :figure),
+  ("efigure", :figure),
+  ("etable", :table),
   ("table", :table),
   ("tab.", :table),
 ]
@@ -120,6 +122,34 @@ const number_bytes = ascii_set_where(c => c is 'a'..='z' | 'A'..='Z' | '0'..='9'
 
 // Returns the label that begins "Figure 1. Speed" or "Table 2 Costs", but not "Figure 1 shows".
 pub fn caption_label(prose: Str) -> CaptionLabel? {
+  number_first_label(prose) else noun_first_label(prose)
+}
+
+// Reads a label such as "S1 Fig".
+fn number_first_label(prose: Str) -> CaptionLabel? {
+  if prose.bytes is not ['S' | 's', '0'..='9', ..] { return none }
+  rest = skip_spaces(prose[prose.skip(0, letters_and_digits)..])
+  noun = rest[..rest.skip(0, letters_and_digits)].lower_ascii()
+  exhibit: Exhibit = match noun {
+    "fig" | "figure" => :figure
+    "table" => :table
+    else => return none
+  }
+
+  after = rest[noun.size..]
+  if not sets_label_off(after) or noun == "fig" and is_dot_in_sentence(after) { return none }
+  CaptionLabel { exhibit, text: prose[..prose.size - after.size], is_numbered: true }
+}
+
+// The dot of "S1 Fig. shows" only shortens a word, unlike that of "S1 Fig. in vivo data".
+fn is_dot_in_sentence(text: Str) -> Bool {
+  rest = skip_spaces((text.strip_prefix(".") else return false).trim_start())
+  (word, _) = unicode.split_prefix_where(rest, c => not c.is_space())
+  looks_like_verb = word.ends_with("s") and word.char_list().all(unicode.is_lower)
+  looks_like_verb or word is "," | "and" | "also"
+}
+
+fn noun_first_label(prose: Str) -> CaptionLabel? {
   var from_noun = prose
   for word in qualifiers {
     if from_noun.starts_with_no_case_ascii(word) { from_noun = skip_spaces(from_noun[word.size..]) }
