@@ -356,3 +356,9 @@ test "a journal's own label begins a caption" {
       "7: Suppl. Fig. 3: ML is used but only defined in another section",
     ]
 }
+
+test "a no-break space ends a bare address" {
+  expect check(
+    "We use machine learning (ML).\nAt https://e.org/CPU\u{a0}MRI is shown.\nIn doi:10.1000/GPU\u{202f}ML is shown.\n"
+  ) == ["2: main text: MRI is used but never defined"]
+}
