@@ -637,3 +637,23 @@ test "the findings are the same whatever is in a <pre>, wherever it opens" (pick
   after = "</pre>\n\nCPU"
   expect check(opening + code + after) == check(opening + "\nx".repeat(code.count("\n")) + after)
 }
+
+// These are Unicode's spaces, and some ways to write one in HTML.
+fn spaces() -> List<Text> {
+  var all: List<Text> = ["&nbsp;", "&thinsp;", "&#160;", "&#x202F;"]
+  for code in 0..=0x3000 {
+    if Char.of(u32(code)) is some(c) and c.is_space() and c != '\n' { all.push("{c}") }
+  }
+
+  all
+}
+
+const every_space = spaces()
+
+test "a space of any kind ends a bare address, and all before it stays hidden" {
+  space = every_space[each(0..every_space.size)]
+  start = each("https://x.org/", "www.x.org/", "x.org/", "doi:10.1/", "10.1000/", "arXiv:")
+  path = each("CPU", "à—CPU", "?a=1&amp;CPU&GPU", "a\u{200b}CPU")
+  setting = each("So @ ML", "So @ML", "---\nabstract: So @ML\n---")
+  expect check(setting.replace("@", start + path + space)).map(finding => finding.name) == ["ML"]
+}
