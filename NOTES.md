@@ -88,6 +88,8 @@ A section is the main text, the abstract, or one caption with its legend.
   "FEV1" is another name.
 - What's between `<` and `>` is a tag only if it has a quoted value, has a value for every
   attribute, or has no capitals. So the prose in "for T<Tc the DOS, and for T>Tc" is checked.
+- A space of any kind ends a bare address or DOI, even one that's written `&nbsp;`. A zero-width
+  one doesn't, since it's put inside long addresses to let them wrap.
 - `$5`, `US$` and `($)` are money, so the prose between two of them is checked.
 - A `<pre>` in a paragraph may have blank lines in it. Other HTML code and comments may if they open
   a line, or follow only tags, as in `<div><code>`.

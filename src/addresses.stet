@@ -1,4 +1,5 @@
 // Measures link addresses. As in inline_syntax, the text begins where the address might.
+import html
 import ./inline_syntax { letters, max_nesting }
 
 // What a scheme, a host, a mailbox or a file's name is made of.
@@ -106,18 +107,28 @@ fn has_suffix(name: [u8]) -> Bool {
     and suffix.all(byte => byte is 'a'..='z')
 }
 
-// A URL runs to the next space, or to a bracket that it didn't open.
+// A URL runs to the next space of any kind, or to a bracket that it didn't open.
 pub fn url_size(text: [u8]) -> Size {
   var depth = 0
   for at, byte in text {
     match byte {
-      ' ' | '\n' | '<' | '>' | '"' | '`' | '|' => return at
+      '<' | '>' | '"' | '`' | '|' => return at
       '(' | '[' => depth += 1
       ')' | ']' if depth == 0 => return at
       ')' | ']' => depth -= 1
+      _ if begins_with_space(text[at..]) => return at
       else => {}
     }
   }
 
   text.size
+}
+
+// The space may be written as a reference, such as "&nbsp;".
+fn begins_with_space(text: [u8]) -> Bool {
+  if text.starts_with("&") and inline_syntax.entity_size(text) is some(size) {
+    return html.unescape(text[..size].utf8_lossy()).char_list() is [c, ..] and c.is_space()
+  }
+
+  text.decode_char(0) is some((c, _)) and c.is_space()
 }

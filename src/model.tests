@@ -377,8 +377,8 @@ table Hider    | before: Str     | after: Str        | ending: Str {
   title        | "[a](x \""      | "\")"             | "\"\\"
   image        | "![a]("         | ")"               | "()<\\\"'"
   autolink     | "<http://"      | ">"               | "<> \t"
-  url          | "http://x.org/" | " "               | "<> \t\"`|()[]"
-  www          | "www.x.org/"    | " "               | "<> \t\"`|()[]"
+  url          | "http://x.org/" | " "               | "<> \t\"`|()[]\u{a0};"
+  www          | "www.x.org/"    | " "               | "<> \t\"`|()[]\u{a0};"
   bare_href    | "<a href="      | " download>a</a>" | "<> \t\"'`]"
   spaced_src   | "<img src = '"  | "'>"              | "'"
   href         | "<a href=\""    | "\">a</a>"        | "\""
