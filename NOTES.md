@@ -1,29 +1,12 @@
 # Notes
 
 ## Open questions
-- **Should words that hold a short form's letters by chance define it?** By the rule in README.md,
-  "an abnormal result (ALT)" is a definition, so it conflicts with an earlier "alanine
-  aminotransferase (ALT)", though the author may have meant a use. Nothing tells it from a real
-  second definition, so it's reported, with the words quoted.
-- **Is `**Keywords:**`, alone in its paragraph, empty keywords or a heading?** It's read as a
-  heading, since authors put a list under it, so it hides the text up to the next heading.
-- **Should a plural that's run into the next word still agree?** "systemsbiology" conflicts with
-  "systems biology", though they differ only by a space. To ignore every space and every plural, and
-  stay consistent, every "s" would have to be ignored, and "host cell" would agree with "hot cell".
-  A needless report seemed safer than a missed conflict. "GPUs per node" and "GPU per node" conflict
-  too, as do "mice" and "mouse". Telling those from real conflicts would take a dictionary.
-- **Should a label begin a caption on any line?** In a paragraph, it does only after a full stop or a
-  picture, since "as in" may wrap before "Figure 2. We…". So two captions on neighboring lines are
-  one section if the first has no full stop.
-- **Should a caption in capitals be read as a heading in capitals is?** Each word of "TABLE I.
-  COMPARISON OF METHODS" is reported. Excusing them would also excuse "Figure 2. MRI".
-- **Should a footnote be read where it's cited?** It's read where it's written, so a definition in a
-  footnote at the end of the file comes after every use, and an abstract's footnote is main text.
-- **Should `\emph{ML}` be checked?** Every LaTeX command's first argument is skipped. Checking some
-  would take a list of the commands that hold prose.
-- **Which wins when a stray mark could pair with one in code?** The first does. So a `$$`
-  that opens a line, or a lone backtick earlier in a paragraph or a table's row, can leave what was
-  meant as code to be checked, despite rule 6. Letting the code win would break some real formulas.
+- **Should a legend's "Abbreviations: ML, machine learning." be checked?** It is inside a paragraph,
+  so by rule 12 it also is as a paragraph of its own in a list of legends, where it's a use of ML.
+  Elsewhere such a paragraph is unchecked.
+- **Should a legend's sentence that's all bold end the list?** Alone in its paragraph,
+  `**(A) Speed.**` can't be told from `**Discussion.**`, so it's a heading, despite rule 12. In the
+  same way, a sentence that's split off may begin a caption, keywords or an abstract.
 
 ## Rules that must always hold
 A section is the main text, the abstract, or one caption with its legend.
@@ -33,7 +16,8 @@ A section is the main text, the abstract, or one caption with its legend.
 3. An abbreviation that I define once, and use only afterward, raises no complaint.
 4. A definition or a use in one section never counts toward another.
 5. Plurals and possessives are the same abbreviation.
-6. Code and link addresses never trigger a finding.
+6. Code and link addresses never trigger a finding. Where a stray mark pairs with one that was meant
+   as code, the first wins, and what it leaves outside isn't code.
 7. A term that I've listed as known is never reported.
 8. What I put in my keywords never changes the findings. (Rule 7 comes first: a
    `known-abbreviations` comment counts there too.)

@@ -80,24 +80,36 @@ them somewhere. They're in [src/common.stet](src/common.stet).
   `electrocardiogram (EKG)`, is refused, with the hint that the words don't spell it out.
   `CPU (central processing unit)` and `odds ratio [OR]` aren't definitions either. Reword them, or
   list the term as known. Gene names and chemical formulas need listing too.
+- Words that hold a short form's letters by chance define it. So "an abnormal result (ALT)"
+  conflicts with "alanine aminotransferase (ALT)".
+- "GaAs" is reported as "GaA", since nothing tells it from a plural. Listing GaAs as known silences
+  it.
 - Plurals are told by their endings, in [src/plurals.stet](src/plurals.stet), with no dictionary.
   So "mouse" conflicts with "mice", while "base" agrees with "basis", and "chat" with "cheat". A
   plural that's run into the next word isn't seen: "systemsbiology" conflicts with "systems
   biology". Nor is one in "us" or "is" before the last word, as in "GPUs per node".
-- A formula that opens a line ends at the next `$$`, even in what was meant as code. The rest of
-  that code is checked.
+- Where a stray mark pairs with one that was meant as code, the first wins. What it leaves outside
+  isn't code, and is checked. The mark may be a `$$` that opens a line, or a lone backtick earlier in
+  a paragraph or a table's row.
 - A `$`, `]`, `}` or `**` in an address that has no link's markup, `://` or `www.` can pair with one
   outside it.
 - Lists, quotes and pictures that are nested more than 32 deep are read as plain text.
 - A caption is one paragraph, unless it's a heading, in HTML or in a list of legends. There, a
   paragraph that's all bold, such as `**(A) Speed.**`, is a heading, and so ends the list.
-- A footnote is read where it's written, and not where it's cited.
+- Inside a paragraph, a label begins a caption only on a line after a full stop or a picture. So
+  captions on neighboring lines are one section if the first has no full stop.
+- Each word of a caption in capitals, such as `TABLE I. COMPARISON OF METHODS`, may be reported,
+  unless the caption is a heading.
+- `**Keywords:**`, alone in its paragraph, is a heading, so it hides the text up to the next one.
+- A footnote is read where it's written, and not where it's cited. So one at the end of the file
+  comes after every use, and is main text even if the abstract cites it.
 - Labels such as `Scheme 1`, or one in a table's cell, don't begin a caption. Nor does `S1 Fig.`
   before "and", "also" or a word of small letters that ends in "s", which is taken for a verb.
 - The folders in a bare path, such as data/CPU/run.csv, and the text of `[[wiki links]]` are checked.
 - HTML headings and table cells are read as plain text. LaTeX commands are skipped with their first
-  argument, so `\caption{…}` and `\begin{abstract}` aren't recognized, and nor are Pandoc's `:::`
-  blocks and grid tables, or included files.
+  argument, so `\emph{ML}` isn't checked. `\caption{…}` and `\begin{abstract}` aren't recognized, and
+  nor are Pandoc's `:::` blocks and grid tables, or included files. An abstract in HTML, `:::` or
+  LaTeX is main text, and gets the warning if the manuscript has a Markdown heading.
 
 ## What's proved, and what's only tested
 The proofs cover runs that don't crash. That none does is only tested.

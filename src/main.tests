@@ -143,3 +143,11 @@ test "either the abstract is read on its own, or there's one warning" with scena
     }
   })
 }
+
+test "GaAs is taken for a plural, and listing it silences that" with scenarios {
+  with_tool(() => {
+    expect run_command("", input: "GaAs").stdout
+      == "stdin:1: main text: GaA is used but never defined\n"
+    expect run_command("--known GaAs", input: "GaAs") == CommandResult {}
+  })
+}
