@@ -43,6 +43,7 @@ A section is the main text, the abstract, or one caption with its legend.
 - An abstract's heading or label with no words under it isn't an abstract. It gets the warning,
   unless a "Summary" stands in.
 - The remark in "Abstract (250 words)" is read as a heading of the abstract is, even in a paragraph.
+  Parentheses after "Abstract:" are a remark too, if nothing else is in the paragraph.
 - The abstract keeps its subheadings. It ends at a rule, a heading of its own level or higher, or a
   heading "Introduction" that doesn't begin it. If nothing else would end it, the next heading
   does, or if it begins with a subheading, the next that's higher than that. If a bold line directly

@@ -131,6 +131,9 @@ manuscript and the lists of known terms, and handing them to the check.
 - Once that's decided, it's in that section, and no other section has it.
 - A section's definitions, and its uses of the names that it defines, are the same whatever the
   other sections hold. Its faults are judged by its own definitions and uses alone.
+- If a heading was found, either there's a section for the abstract or it's noted as missing. That
+  the section holds the right text, and that the warning is printed just when it should be, are only
+  tested.
 
 Other sections can still make a word such as ResNet count as an undefined name, or change where such
 a name ends, which is only tested. They also decide between "never defined" and "only defined in
@@ -161,6 +164,9 @@ be the same name with `s`, `'s`, `s'` or `'` after it. Endings inside a compound
 - compare the reports on generated manuscripts with a plain model. These have tables, five kinds of
   caption, compound and mixed-case names, respelled terms and known terms.
 - compare reports with and without generated keywords, code and addresses.
+- try many ways to head an abstract or a list of legends, compare generated lists with a plain model,
+  and compare legends before and after they're split into paragraphs.
+- try every Unicode space after a bare address.
 - try every short phrase of some sample words against the rule for terms, and every pair of 49 nouns
   in 12 spellings against the rule for conflicts.
 - run manuscripts of 200,000 lines and more.

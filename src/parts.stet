@@ -67,6 +67,11 @@ pub fn of_block(block: Block) -> List<Part> {
     :code => [Part { kind: :code, line }]
   }
 
+  // Without this step, the claim takes a long search.
+  prove if block.kind is :code and block.text.is_empty() {
+    rendered.descriptions.is_empty() and every part in parts { part.text.is_empty() }
+  }
+
   for description in rendered.descriptions {
     picture = labeled(:picture, line + description.lines_before, description.text)
     parts.push(Part { ..picture, extent: description.extent })

@@ -18,7 +18,13 @@ pub data Manuscript {
 type Home = main | abstract | caption(Int) | unchecked
 
 pub fn split(document: [Block]) -> Manuscript {
+  // With a heading, either a section is the abstract or that's said to be missing.
+  claim if document.flat_map(parts.of_block).any(part => part.kind is :heading(_)) {
+    result.is_abstract_missing or result.sections.any(section => section.title == "abstract")
+  }
+
   var all = document.flat_map(parts.of_block)
+  has_heading = all.any(part => part.kind is :heading(_))
   mark_legend_lists(edit all)
   if summary_as_abstract(all) is some(at) { all[at].title = :abstract }
 
@@ -29,7 +35,6 @@ pub fn split(document: [Block]) -> Manuscript {
   place_exhibits(all, edit homes, :figure)
   place_exhibits(all, edit homes, :table)
 
-  has_heading = all.any(part => part.kind is :heading(_))
   Manuscript {
     sections: gather(all, homes).values().map(in_reading_order),
     is_abstract_missing: has_heading and not has_abstract(all, homes),
@@ -43,6 +48,7 @@ fn gather(all: [Part], homes: [Home]) -> Map<Home, Section> {
   // No part is lost, and a section has no text but that of its own parts.
   claim has_parts(result, all, homes, homes.size)
   claim has_only_parts(result, all, homes, homes.size)
+  claim if result.get(:abstract) is some(section) { section.title == "abstract" }
 
   captions = caption_texts(all, homes)
   var sections = Map<Home, Section>()
