@@ -107,9 +107,9 @@ them somewhere. They're in [src/common.stet](src/common.stet).
   before "and", "also" or a word of small letters that ends in "s", which is taken for a verb.
 - The folders in a bare path, such as data/CPU/run.csv, and the text of `[[wiki links]]` are checked.
 - HTML headings and table cells are read as plain text. LaTeX commands are skipped with their first
-  argument, so `\emph{ML}` isn't checked. `\caption{…}` and `\begin{abstract}` aren't recognized, and
-  nor are Pandoc's `:::` blocks and grid tables, or included files. An abstract in HTML, `:::` or
-  LaTeX is main text, and gets the warning if the manuscript has a Markdown heading.
+  argument, so `\emph{ML}` isn't checked. `\caption{…}` and `\begin{abstract}` aren't recognized,
+  and nor are Pandoc's `:::` blocks and grid tables, or included files. An abstract in HTML, `:::`
+  or LaTeX is main text, and gets the warning if the manuscript has a Markdown heading.
 
 ## What's proved, and what's only tested
 The proofs cover runs that don't crash. That none does is only tested.

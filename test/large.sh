@@ -28,5 +28,5 @@ check_copies '![' 'a\n' '](x)'
 check_copies '<figcaption>' 'a\n' '</figcaption>'
 check_copies '# Figures\n' 'S1 Fig. So.\n\nSo.\n\n![a](x)\n\n' 'So ![a](x).\n\n' '# End\n'
 check_copies '# Summary (a)\nSo.\n' '# Introduction\n'
-check_copies 'Abstract (' ')'
+check_copies 'Abstract (' ')' ': so'
 check_copies 'http://x.org/&a;&'
