@@ -1,18 +1,18 @@
 # Notes
 
 ## Open questions
-- **Should a legend's "Abbreviations: ML, machine learning." be checked?** It is inside a paragraph,
-  so by rule 12 it also is as a paragraph of its own in a list of legends, where it's a use of ML.
-  Elsewhere such a paragraph is unchecked.
-- **Should a legend's sentence that's all bold end the list?** Alone in its paragraph,
-  `**(A) Speed.**` can't be told from `**Discussion.**`, so it's a heading, despite rule 12. In the
-  same way, a sentence that's split off may begin a caption, keywords or an abstract.
+- **Does "body mass index (BMI)" in a table use the BMI of its key?** A definition isn't a use
+  anywhere else, so if that's the only mention, BMI is "in the key but never used".
+- **Should "95% CI, 95% confidence interval" be an entry?** Journals often print it, but an entry
+  begins with its short form. So it's a use of CI.
 
 ## Rules that must always hold
-A section is the main text, the abstract, or one caption with its legend.
+A section is the main text, the abstract, or one caption with its legend and its key.
 
-1. If I use an abbreviation before I define it, or never define it, I'm told on which lines.
+1. If I use an abbreviation before I define it, or never define it, I'm told on which lines. A
+   key's entry counts as coming before all of its caption's uses.
 2. If I define an abbreviation in conflicting ways, or never use it again, I'm told on which lines.
+   One that's in a key is unused only if the caption has a table, and neither uses it.
 3. An abbreviation that I define once, and use only afterward, raises no complaint.
 4. A definition or a use in one section never counts toward another.
 5. Plurals and possessives are the same abbreviation.
@@ -27,7 +27,14 @@ A section is the main text, the abstract, or one caption with its legend.
 11. If my manuscript has a heading, either its abstract is read on its own or I'm warned that none
     was found.
 12. In a list of legends, splitting a legend into paragraphs between its sentences changes only the
-    line numbers in my report.
+    line numbers in my report. The exception is a sentence that means something else at the start of
+    a paragraph: one that's all bold, such as `**(A) Speed.**`, is a heading once it stands alone,
+    and one that's split off may begin a caption, keywords or an abstract.
+13. An abbreviation in a caption's key is never reported as undefined or early in that caption,
+    wherever the key stands and whatever the order of its entries.
+14. A key never defines anything outside its own caption.
+15. My list of abbreviations never stands in for a definition: a section that uses a listed
+    abbreviation without defining it is still reported.
 
 ## Other rules
 - Each abbreviation gets one finding in a section for its early or undefined uses, which lists all
@@ -51,7 +58,7 @@ A section is the main text, the abstract, or one caption with its legend.
 - What's under "References", "Abbreviations" or "Keywords" is unchecked inside the abstract or a
   caption too. It ends at the next rule or heading of any level. A caption or a footnote under such
   a heading is still checked. So is a paragraph that begins "Abbreviations:" or "References:" under
-  a caption in a list of legends, by rule 12.
+  a caption in a list of legends, by rule 12, and a key inside a caption that's a heading or HTML.
 - In a list of legends, a picture or table under a legend's paragraphs is next to its caption, and a
   picture among its sentences isn't next to the caption below. A picture with the legend's own label
   doesn't end it, but `</figcaption>` does if the legend began inside. A bold caption that ends with
@@ -59,6 +66,21 @@ A section is the main text, the abstract, or one caption with its legend.
 - A line that's all bold counts as the lowest level of heading, but `**Keywords: CPU**` is keywords.
 - A line with only a picture, a tag or a comment doesn't part keywords from the full stop above it.
 - "(CNN; Smith 2020)", "(95% CI)" and "(hereafter NLP)" are definitions too.
+- `[HR]` is in square brackets even if a link definition has that label, or a footnote's mark or
+  `[@citation]` follows. `[HR][]`, `[HR][1]`, `[HR]{.class}` and `[HR]s` are only uses.
+- A term before parentheses reads through unescaped brackets, as in "poly [ADP-ribose] polymerase
+  (PARP)". Before brackets, an earlier short form's brackets count as parentheses.
+- For a key, a sentence ends at ".", "!" or "?", at the end of a paragraph or a table's cell, and
+  before a line that begins "Abbreviations:" with a capital. The dots of "1.5", "e.g.", "vs.",
+  "St. Louis", "E. coli" and "U.S. Army" don't end one, but one that ends a bare address does.
+- A key may stand in a captioned table's cell, or in a picture's text. Its label is never reported,
+  even in capitals. A definition in parentheses inside an entry's term is still a definition.
+- A key's paragraph doesn't part a caption from its table or picture, and both the caption and its
+  table may have one after them. A picture with neither text nor caption doesn't take a key, or part
+  one from the caption above.
+- In the list of abbreviations, a term may wrap. A paragraph that begins `**Abbreviations**` or
+  "Abbreviations." is such a list too. The words that agree with a listed term can't reach back past
+  a sentence's end, a semicolon, a cell's edge, code or an address.
 - In matching a term to its short form, small Greek letters are treated as numbers are: "TNF-α" has
   three letters, and "α" isn't counted as a word.
 - The words in a term's own parentheses count separately, and none of them can begin the term:
