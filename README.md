@@ -39,6 +39,8 @@ them somewhere. They're in [src/common.stet](src/common.stet).
 - **A definition** is a term and then its short form in parentheses: `central processing unit (CPU)`.
   The term has to contain the short form's letters, so `the chip (CPU)` is only a use, and it can't
   reach back past the end of a sentence.
+- **Square brackets** do as well as parentheses: `hazard ratio [HR]` or `hazard ratio \[HR\]`. But
+  `[HR](address)` and `[HR][label]` are links, whose text is a use.
 - **A term** is first looked for by its words' initials. If that finds none, and the short form has
   three or more letters, it's the shortest run of words just before the parentheses that holds those
   letters in order, ignoring case, with the first letter beginning the first word:
@@ -78,7 +80,7 @@ them somewhere. They're in [src/common.stet](src/common.stet).
 - Short forms with fewer than two capitals (Hb, ppm, 3D) or with dots (U.S.) aren't checked.
 - A term that lacks its short form's letters, such as `glycated hemoglobin (HbA1c)` or
   `electrocardiogram (EKG)`, is refused, with the hint that the words don't spell it out.
-  `CPU (central processing unit)` and `odds ratio [OR]` aren't definitions either. Reword them, or
+  `CPU (central processing unit)` isn't a definition either. Reword them, or
   list the term as known. Gene names and chemical formulas need listing too.
 - Words that hold a short form's letters by chance define it. So "an abnormal result (ALT)"
   conflicts with "alanine aminotransferase (ALT)".

@@ -1,5 +1,6 @@
-// Finds definitions: a spelled-out term, followed by its short form in parentheses.
+// Finds definitions: a spelled-out term, followed by its short form in parentheses or brackets.
 import unicode
+import ./brackets
 import ./short_forms
 import ./terms
 import ./words { Words }
@@ -16,13 +17,33 @@ pub data Definition {
   end: Int,  // This is the index of the word after the short form.
 }
 
+// What a short form stands in. Brackets follow the rules for parentheses, by being read as them.
+type Enclosure = parentheses | brackets
+
+fn Enclosure.gap_before(self, words: Words, at: Int) -> Text {
+  match self {
+    :parentheses => words.gap_before(at)
+    :brackets => brackets.as_parentheses(words.gap_before(at))
+  }
+}
+
 // Returns the definition whose short form begins at this word, if there is one.
 pub fn at_word(words: Words, at: Int) -> Definition? {
-  term_end = try first_in_parentheses(words, at)
+  // What encloses it opens just before this word, or before a lead-in.
+  gaps = [words.gap_before(at), words.gap_before(max(0, at - 1))]
+  if gaps.any(gap => gap.has('(')) and enclosed_by(:parentheses, words, at) is some(definition) {
+    return definition
+  }
+
+  if gaps.any(gap => brackets.has_opening(gap)) { enclosed_by(:brackets, words, at) } else { none }
+}
+
+fn enclosed_by(enclosure: Enclosure, words: Words, at: Int) -> Definition? {
+  term_end = try first_in(enclosure, words, at)
 
   // More may follow in the parentheses, as in "(CNN; Smith 2020)".
   end = compound_end(words, at)
-  if punctuation(words.gap_before(end)).trim_prefix("+").get(0) is not some(')' | ';' | ',' | ':') {
+  if mark_after_name(enclosure.gap_before(words, end)) is not some(')' | ';' | ',' | ':') {
     return none
   }
 
@@ -30,14 +51,18 @@ pub fn at_word(words: Words, at: Int) -> Definition? {
   if not short_forms.can_be_defined(name) { return none }
 
   // The term may end with parentheses of its own, as in "poly(ethylene glycol) (PEG)".
-  (last_gap, _) = words.gap_before(term_end).cut_last('(')
-  closing = last_gap[..(last_gap.find_last(')') else -1) + 1]
-  start = try term_start(words, term_end, last_gap, name)
-  Definition { name, term: words.span(start, term_end) + closing, end }
+  gap = enclosure.gap_before(words, term_end)
+  (last_gap, _) = gap.cut_last('(')
+  closing = words.gap_before(term_end)[..(last_gap.find_last(')') else -1) + 1]
+  phrase = phrase_before(enclosure, words, term_end, last_gap)
+  start = try term_start(words, term_end, phrase, name)
+  Definition { name, term: brackets.without_marks(words.span(start, term_end) + closing), end }
 }
 
-fn term_start(words: Words, term_end: Int, last_gap: Str, name: Str) -> Int? {
-  phrase = phrase_before(words, term_end, last_gap)
+// Returns the first punctuation after a short form, apart from the sign of "CD4+".
+fn mark_after_name(gap: Str) -> u8? { punctuation(gap).trim_prefix("+").get(0) }
+
+fn term_start(words: Words, term_end: Int, phrase: [terms.Word], name: Str) -> Int? {
   first = term_end - phrase.size
   if terms.find_start(phrase, name) is some(start)
       and not has_name(words, first + start, term_end, name) {
@@ -62,13 +87,17 @@ fn has_name(words: Words, from: Int, to: Int, name: Str) -> Bool {
 
 // If this word comes first in parentheses, returns its index. If it only follows a lead-in, as in
 // "(hereafter NLP)" or "(95% CI)", returns the lead-in's.
-fn first_in_parentheses(words: Words, at: Int) -> Int? {
-  gap = punctuation(words.gap_before(at))
+fn first_in(enclosure: Enclosure, words: Words, at: Int) -> Int? {
+  gap = punctuation(enclosure.gap_before(words, at))
   if gap.ends_with("(") { return at }
 
   has_lead_in = at > 0
     and (gap == "%" or gap is "" | "," and words.word(at - 1) is "hereafter" | "henceforth" | "or")
-  if has_lead_in and punctuation(words.gap_before(at - 1)).ends_with("(") { at - 1 } else { none }
+  if has_lead_in and punctuation(enclosure.gap_before(words, at - 1)).ends_with("(") {
+    at - 1
+  } else {
+    none
+  }
 }
 
 // Returns where the words that are joined to this one end, as in "LC-MS/MS" and "PM2.5".
@@ -84,12 +113,12 @@ pub fn compound_end(words: Words, at: Int) -> Int {
 
 // Returns the words that lead up to this one with no break, such as a sentence's end. `last_gap` is
 // what stands between them and the parenthesis that this word follows.
-fn phrase_before(words: Words, at: Int, last_gap: Str) -> List<terms.Word> {
+fn phrase_before(enclosure: Enclosure, words: Words, at: Int, last_gap: Str) -> List<terms.Word> {
   var phrase = List<terms.Word>(), depth = 0
   for index in reverse max(0, at - max_term_words)..at {
     word = words.word(index)
     is_last = index == at - 1
-    gap = if is_last { last_gap } else { words.gap_before(index + 1) }
+    gap: Text = if is_last { last_gap } else { enclosure.gap_before(words, index + 1) }
     marks = punctuation_in_term(word, gap, edit depth) else break
     is_joined = if is_last {
       marks.is_empty()
@@ -138,12 +167,13 @@ fn continues_phrase(word: Str, marks: Str) -> Bool {
   }
 }
 
-// Returns a gap without its spaces, quotation marks, subscripts and superscripts.
+// Returns a gap without its spaces, marked brackets, quotation marks, subscripts and superscripts.
 fn punctuation(gap: Str) -> Text {
   if gap == " " { return "" }  // Nearly every gap is this one.
   Text.from_chars(gap.char_list().filter(c => {
     not (c.is_space()
       or unicode.category(c) is :space_separator
+      or brackets.is_mark(c)
       or c is '"' | '\'' | '“' | '”' | '‘' | '«' | '»'
       or c is '¹' | '²' | '³' | '⁰'..='₎')
   }))

@@ -3,6 +3,7 @@
 import html
 import ./addresses
 import ./block_syntax { run_length }
+import ./brackets
 import ./inline_syntax as syntax
 
 // Stands for code, a formula or an address, so that the words on either side aren't one term.
@@ -194,6 +195,7 @@ fn Renderer.step(edit self) {
     '{' if rest.get(1) is some('#' | '.') => @hide(syntax.braces_size(rest))
     '!' if rest.starts_with("![") => @open(:image, 2)
     '[' => @open_bracket(rest)
+    ']' if ends_plain_brackets(rest) and @follows_short_form() => @close_short_form()
     ']' => @close_bracket(rest)
     '^' | '@'
       if syntax.citation_size(rest) is some(size) and not (rest[0] == '@' and @follows_word()) =>
@@ -232,6 +234,34 @@ fn Renderer.close_bracket(edit self, rest: Str) {
 
   if @openings.last()?.enclosure is some(:link | :image) { @close() }
   @replace(1 + target_size(rest[1..]), "")
+}
+
+// Accepts a closing bracket that neither ends a link's text nor stands inside a word.
+fn ends_plain_brackets(rest: Str) -> Bool {
+  after = rest[1..]
+  if after.starts_with("[^") or after.starts_with("[@") { return true }
+  after.skip(0, syntax.letters_and_digits) == 0 and target_size(after) == 0
+}
+
+// Returns whether the brackets that close here may hold a short form. Some editors escape only the
+// opening one.
+fn Renderer.follows_short_form(self) -> Bool {
+  if @openings.last() is some(opening) and opening.enclosure is not :html_caption {
+    return opening.enclosure is :link and brackets.may_hold_short_form(@prose[opening.start..])
+  }
+
+  @prose.last_bytes(brackets.bytes_looked_at).cut_last('[') is (_, some(inside))
+    and brackets.may_hold_short_form(inside)
+}
+
+// Marks both brackets. The opening one was taken for a link's, and has left a space.
+fn Renderer.close_short_form(edit self) {
+  if @openings.last() is some(opening) and opening.enclosure is :link {
+    @prose.replace_range(opening.start - 1, opening.start, brackets.open_mark)
+    @close()
+  }
+
+  @replace(1, brackets.close_mark)
 }
 
 fn Renderer.is_in_html_caption(self) -> Bool {

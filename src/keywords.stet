@@ -31,14 +31,14 @@ fn mark_lines(source: [Str], prose: Str, has_keywords_title: Bool = false) -> Li
 
     // Markup may follow a full stop in the source, and an address may hide one from the prose.
     if ends_paragraph or not line.is_blank() {
-      can_begin = ends_paragraph or ends_with_full_stop(line) or ends_with_full_stop(source[index])
+      can_begin = ends_paragraph
+        or labels.ends_with_full_stop(line)
+        or labels.ends_with_full_stop(source[index])
     }
   }
 
   marks
 }
-
-fn ends_with_full_stop(line: Str) -> Bool { line.trim_end().ends_with(".") }
 
 fn blank_marked(prose: Str, marks: [Bool]) -> Text {
   if not marks.has(true) { return prose }

@@ -1,5 +1,6 @@
 // The words by which an author marks a part of the manuscript.
 import unicode
+import ./brackets
 import ./inline_syntax { enclosed_size, letters, letters_and_digits }
 
 pub type Title = abstract | summary | introduction | legends | keywords | unchecked | other
@@ -95,7 +96,10 @@ pub fn after_keywords_label(line: Str) -> Str? {
 }
 
 fn skip_emphasis(text: Str) -> Str {
-  unicode.split_prefix_where(text, c => c is '*' | '_' | ' ' | '\t' | '\u{a0}').1
+  unicode.split_prefix_where(
+    text,
+    c => c is '*' | '_' | ' ' | '\t' | '\u{a0}' or brackets.is_mark(c),
+  ).1
 }
 
 pub type Exhibit = figure | table
@@ -169,9 +173,16 @@ fn noun_first_label(prose: Str) -> CaptionLabel? {
   CaptionLabel { exhibit, text: prose[..prose.size - rest.size + number.size], is_numbered: true }
 }
 
-// Skips spaces of any width, but no line break.
+pub fn ends_with_full_stop(prose: Str) -> Bool {
+  prose.trim_end().trim_suffix(brackets.close_mark).ends_with(".")
+}
+
+// Skips spaces of any width and the marks of brackets, but no line break.
 pub fn skip_spaces(text: Str) -> Str {
-  unicode.split_prefix_where(text, c => unicode.category(c) is :space_separator).1
+  unicode.split_prefix_where(
+    text,
+    c => unicode.category(c) is :space_separator or brackets.is_mark(c),
+  ).1
 }
 
 // A hyphen may part the chapter from the rest, as in "2-1".

@@ -1,6 +1,7 @@
 // Lists the definitions and uses of abbreviations in a section's prose.
 part proofs/mentions
 
+import ./brackets
 import ./common
 import ./definitions
 import ./faults { Mention }
@@ -223,7 +224,7 @@ fn unsettled_at(words: Words, at: Int, vocabulary: Vocabulary, is_in_capitals: B
 
 fn use(words: Words, at: Int, end: Int) -> Found {
   name = name_of(words, at, end)
-  is_in_parentheses = words.gap_before(at).ends_with("(") and words.gap_before(end).starts_with(")")
+  is_in_parentheses = brackets.enclose(words.gap_before(at), words.gap_before(end))
   Found { mention: Mention { name, line: words.line(at), is_in_parentheses }, end }
 }
 

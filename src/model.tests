@@ -657,3 +657,25 @@ test "a space of any kind ends a bare address, and all before it stays hidden" {
   setting = each("So @ ML", "So @ML", "---\nabstract: So @ML\n---")
   expect check(setting.replace("@", start + path + space)).map(finding => finding.name) == ["ML"]
 }
+
+table Aside  | text: Str {
+  use        | " so ML"
+  stop       | "."
+  definition | " machine learning (ML)"
+  plural     | " maximum likelihoods\n(**MLs**) so"
+  refused    | " and a model (MM)"
+  lead_in    | " confidence interval (95% CI, 1 to 2)"
+  cited      | " central processing unit (CPU's; see [1] and [Li][x])[^a]"
+  compound   | " interleukin (IL)-6"
+  nested     | " (so hazard ratio (HR), 0.7)"
+  subscript  | " forced expiratory volume (FEV~1~)"
+  code       | " machine learning (`ML`)"
+}
+
+test "the findings are the same with square brackets as with parentheses" (asides: List<Aside>) {
+  (open, close) = each(("[", "]"), ("\\[", "\\]"))
+  setting = each("So@", "Figure 1. So@", "![So@](x)", "<figcaption>So@</figcaption>")
+  text = asides.map(aside => aside.text).join("")
+  expect check(setting.replace("@", text.replace("(", open).replace(")", close)))
+    == check(setting.replace("@", text))
+}

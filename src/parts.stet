@@ -101,7 +101,7 @@ fn paragraphs(first_line: Int, text: Str, title: Title) -> List<Part> {
   var parts = List<Part>(), start = 0, start_line = first_line, end = 0
   for index, line in text.split_inclusive('\n') {
     end += line.size
-    is_break = line.is_blank() or line.trim_end().ends_with(".")
+    is_break = line.is_blank() or labels.ends_with_full_stop(line)
     if end == text.size
         or is_break and labels.caption_label(labels.skip_spaces(text[end..])) is not none {
       if not text[start..end].is_blank() {

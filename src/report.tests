@@ -362,3 +362,39 @@ test "a no-break space ends a bare address" {
     "We use machine learning (ML).\nAt https://e.org/CPU\u{a0}MRI is shown.\nIn doi:10.1000/GPU\u{202f}ML is shown.\n"
   ) == ["2: main text: MRI is used but never defined"]
 }
+
+test "square brackets define as parentheses do, but a link's text is a use" {
+  expect check(
+    "Risk fell (hazard ratio [HR], 0.71; 95% confidence interval \\[CI\\], 0.6 to 0.8).\nIt fell in women too (HR, 0.69; 95% CI, 0.5 to 0.9).\nWe give the median [IQR].\nWe took the heart rate [HR].\nSee the risk ratio [RR](https://e.org/a).\n"
+  )
+    == [
+      "3: main text: IQR is used but never defined; the words before it don't spell it out",
+      `4: main text: HR is defined as "heart rate", which conflicts with "hazard ratio" on line 1`,
+      "5: main text: RR is used but never defined",
+    ]
+}
+
+test "only the opening bracket need be escaped" {
+  expect check("The hazard ratio \\[HR] is an HR.").is_empty()
+}
+
+test "no kind of link defines its text" {
+  text = each("HR", "HR, 0.7", "HR; see [1]")
+  target = each("(x)", "[label]", "[]", "[1]", "\{.smallcaps}")
+  expect check("The hazard ratio [{text}]{target}, so.")
+    == ["1: main text: HR is used but never defined"]
+}
+
+test "brackets don't break a term that's before parentheses" {
+  (written, term, name) = each(
+    ("[machine learning] (ML)", "machine learning", "ML"),
+    ("machine learning ([ML])", "machine learning", "ML"),
+    ("poly [ADP-ribose] polymerase (PARP)", "poly ADP-ribose polymerase", "PARP"),
+  )
+  expect check("{written}, {term} ({name}), {name}", known: ["ADP"]).is_empty()
+}
+
+test "a caption or keywords may be in brackets" {
+  expect check("[TABLE II] So ML\n\n[NB: so.]\nFigure 2. AI.\n[Keywords: CPU]", known: ["NB"])
+    == ["1: TABLE II: ML is used but never defined", "4: Figure 2: AI is used but never defined"]
+}

@@ -127,7 +127,7 @@ fn passage_of(part: Part, is_caption: Bool) -> Passage {
   is_sentence = part.is_in_legend_list
     and part.kind == :heading(parts.bold_heading_level)
     and part.label is not none
-    and part.text.trim_end().ends_with(".")
+    and labels.ends_with_full_stop(part.text)
   is_heading = part.kind is :heading(_) | :abstract_label and not is_sentence
   is_heading_in_capitals = is_heading and not part.text.char_list().any(unicode.is_lower)
   Passage { line: part.line, text: part.text, is_heading_in_capitals, is_caption }

@@ -54,7 +54,7 @@ pub fn looks_like_abbreviation(name: Str) -> Bool {
   can_be_defined(name) and capital_count(name) * 2 >= letter_count(name)
 }
 
-fn capital_count(name: Str) -> Size { count_chars(name, unicode.is_upper) }
+pub fn capital_count(name: Str) -> Size { count_chars(name, unicode.is_upper) }
 fn letter_count(name: Str) -> Size { count_chars(name, unicode.is_letter) }
 
 fn count_chars(name: Str, is_counted: fn(Char) -> Bool) -> Size {

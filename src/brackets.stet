@@ -1,0 +1,37 @@
+// The square brackets around a short form, as in "hazard ratio [HR]". Other brackets leave nothing
+// in the prose unless they're escaped, but these leave marks that a definition can be found by.
+import ./short_forms
+
+pub const open_mark = "\u{2}"
+pub const close_mark = "\u{3}"
+
+// This is far more than a lead-in and a short form take, and saves rescanning nested brackets.
+pub const bytes_looked_at = 100
+
+pub fn is_mark(c: Char) -> Bool { c is '\u{2}' | '\u{3}' }
+
+// Returns whether what's in brackets begins with a short form, or with a word and then one.
+pub fn may_hold_short_form(inside: Str) -> Bool {
+  words = inside.first_bytes(bytes_looked_at).words().list()
+  words.first_items(2).any(word => short_forms.capital_count(word) >= 2)
+}
+
+pub fn has_opening(text: Str) -> Bool { text.bytes.any(byte => byte is '[' | '\u{2}') }
+
+// Returns whether what's between these two texts is all that's in its parentheses or brackets.
+pub fn enclose(before: Str, after: Str) -> Bool {
+  (before.bytes.last(), after.bytes.first()) is (some('('), some(')'))
+    | (some('[' | '\u{2}'), some(']' | '\u{3}'))
+}
+
+// Turns each bracket into a parenthesis, whether it was marked or escaped.
+pub fn as_parentheses(text: Str) -> Text {
+  Text.from_chars(text.char_list().map(c => match c {
+    '[' | '\u{2}' => '('
+    ']' | '\u{3}' => ')'
+    else => c
+  }))
+}
+
+// Returns the text as it is with brackets that aren't marked.
+pub fn without_marks(text: Str) -> Text { text.replace(open_mark, " ").replace(close_mark, "") }
