@@ -17,6 +17,13 @@ pub data Definition {
   end: Int,  // This is the index of the word after the short form.
 }
 
+// Returns whether the whole term would define the name, if that followed it in parentheses.
+pub fn Definition.is_spelled_out(self) -> Bool {
+  words = Words(@term, first_line: 1)
+  end = words.count()
+  term_start(words, end, phrase_before(:parentheses, words, end, words.gap_before(end)), @name) == 0
+}
+
 // What a short form stands in. Brackets follow the rules for parentheses, by being read as them.
 type Enclosure = parentheses | brackets
 
@@ -60,7 +67,7 @@ fn enclosed_by(enclosure: Enclosure, words: Words, at: Int) -> Definition? {
 }
 
 // Returns the first punctuation after a short form, apart from the sign of "CD4+".
-fn mark_after_name(gap: Str) -> u8? { punctuation(gap).trim_prefix("+").get(0) }
+pub fn mark_after_name(gap: Str) -> u8? { punctuation(gap).trim_prefix("+").get(0) }
 
 fn term_start(words: Words, term_end: Int, phrase: [terms.Word], name: Str) -> Int? {
   first = term_end - phrase.size

@@ -7,7 +7,7 @@ import ./brackets
 import ./inline_syntax as syntax
 
 // Stands for code, a formula or an address, so that the words on either side aren't one term.
-const placeholder = "\u{fffc}"
+pub const placeholder = "\u{fffc}"
 
 const escapable = ascii_set_where(c => c is '!'..='/' | ':'..='@' | '['..='`' | '{'..='~')
 

@@ -92,6 +92,11 @@ pub fn Words.gap_before(self, at: Int) -> Str {
   @text[start..end]
 }
 
+// Returns all the text between two words. The second may be `count()`.
+pub fn Words.between(self, first: Int, second: Int) -> Str {
+  @text[@list[first].end..if second == @list.size { @text.size } else { @list[second].start }]
+}
+
 // Returns whether only a decimal point parts this word from the one before it, as in "PM2.5".
 pub fn Words.follows_decimal_point(self, at: Int) -> Bool {
   start = @list[at].start
