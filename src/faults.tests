@@ -41,3 +41,30 @@ test "abbreviations are judged apart" {
     == [("ML", true), ("AI", false)]
   expect check_section([]).is_empty()
 }
+
+fn entry(line: Int, place: Place, term: Str = "machine learning") -> Mention {
+  Mention { ..define(line, term), place }
+}
+
+test "an entry defines its name wherever it stands" {
+  var mentions: List<Mention> = [use(1), define(2)]
+  mentions.insert(each(0..3), entry(3, each(Place.key, Place.key_of_table)))
+  expect judge(mentions).is_clean()
+}
+
+test "only a table's key can have an unused entry, and that's the first" {
+  expect judge([entry(1, :key)]).is_clean()
+  expect judge([define(1), entry(2, :key_of_table), entry(3, :key_of_table)]) == Faults {
+    early_uses: [],
+    definition: define(1),
+    conflicts: [],
+    is_unused: false,
+    unused_entry: entry(2, :key_of_table),
+  }
+}
+
+test "an entry conflicts as any definition does" {
+  other = entry(2, :key, "maximum likelihood")
+  expect judge([each(define(1), entry(1, :key)), other]).conflicts == [other]
+  expect judge([other, define(3)]).conflicts == [define(3)]
+}

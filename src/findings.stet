@@ -16,6 +16,7 @@ pub type Problem =
   | early(other_lines: List<Int>, definition_line: Int)
   | conflict(term: Text, first_term: Text, first_line: Int)
   | unused
+  | unused_entry
 
 pub data Finding { line: Int, section: Text, name: Text, problem: Problem }
 
@@ -111,7 +112,8 @@ fn of_section(section: SectionMentions, defined: Set<Text>) -> List<Finding> {
 }
 
 fn of_verdict(verdict: Verdict, section: Text, is_defined_anywhere: Bool) -> List<Finding> {
-  proved require verdict.faults.definition is not none or verdict.faults.conflicts.is_empty()
+  proved require verdict.faults.definition is not none
+    or verdict.faults.conflicts.is_empty() and verdict.faults.unused_entry is none
 
   claim covers(result, section, verdict)
   claim every finding in result {
@@ -144,6 +146,10 @@ fn of_verdict(verdict: Verdict, section: Text, is_defined_anywhere: Bool) -> Lis
 
   if verdict.faults.is_unused {
     found.push(Finding { line: first.line, section, name, problem: :unused })
+  }
+
+  if verdict.faults.unused_entry is some(entry) {
+    found.push(Finding { line: entry.line, section, name, problem: :unused_entry })
   }
 
   found

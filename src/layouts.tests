@@ -154,6 +154,7 @@ fn without_lines(source: Str) -> List<Text> {
         :early(_, _) => "early"
         :conflict(term, first_term, _) => "{term} against {first_term}"
         :unused => "unused"
+        :unused_entry => "unused entry"
       }
 
       "{finding.section}: {finding.name} {problem}"

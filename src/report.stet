@@ -23,7 +23,7 @@ pub fn describe(finding: Finding) -> Text {
     :undefined(lines, _, _) => result.contains(also_on(lines))
     :early(lines, definition_line) => result.ends_with(" on line {definition_line}{also_on(lines)}")
     :conflict(_, _, first_line) => result.ends_with(" on line {first_line}")
-    :unused => true
+    :unused | :unused_entry => true
   }
 
   problem = match finding.problem {
@@ -42,6 +42,7 @@ pub fn describe(finding: Finding) -> Text {
     :conflict(term, first_term, first_line) =>
       "defined as \"{term}\", which conflicts with \"{first_term}\" on line {first_line}"
     :unused => "defined but never used again"
+    :unused_entry => "in the key but never used"
   }
 
   "{finding.line}: {finding.section}: {finding.name} is {problem}"

@@ -1,11 +1,11 @@
 // What a report has to say about an abbreviation, in the terms of NOTES.md's rules 1 to 3. These
 // are only for claims. `own` is all of that abbreviation's mentions in one section, in reading
 // order.
-import ./faults { Mention, is_first_definition }
+import ./faults { Mention, is_first_definition, is_in_key, is_unused_entry }
 import ./findings { Finding }
 
 pub spec fn is_early_use(own: [Mention], at: Int) -> Bool {
-  0 <= at < own.size and every i in 0..at + 1 { own[i].term is none }
+  0 <= at < own.size and not is_in_key(own) and every i in 0..at + 1 { own[i].term is none }
 }
 
 pub spec fn is_conflict(own: [Mention], first: Int, at: Int) -> Bool {
@@ -17,16 +17,19 @@ pub spec fn is_conflict(own: [Mention], first: Int, at: Int) -> Bool {
 }
 
 pub spec fn is_unused(own: [Mention], at: Int) -> Bool {
-  is_first_definition(own, at) and every i in at + 1..own.size { own[i].term is not none }
+  is_first_definition(own, at)
+    and not is_in_key(own)
+    and every i in at + 1..own.size { own[i].term is not none }
 }
 
-pub type Fault = early_use | conflict | unused
+pub type Fault = early_use | conflict | unused | unused_entry
 
 pub spec fn has_fault(own: [Mention], at: Int, fault: Fault) -> Bool {
   match fault {
     :early_use => is_early_use(own, at)
     :conflict => any first in 0..at { is_conflict(own, first, at) }
     :unused => is_unused(own, at)
+    :unused_entry => is_unused_entry(own, at)
   }
 }
 
@@ -37,6 +40,7 @@ pub spec fn tells(finding: Finding, line: Int, fault: Fault) -> Bool {
       fault is :early_use and (finding.line == line or others.has(line))
     :conflict(_, _, _) => fault is :conflict and finding.line == line
     :unused => fault is :unused and finding.line == line
+    :unused_entry => fault is :unused_entry and finding.line == line
   }
 }
 
@@ -70,6 +74,9 @@ pub spec fn is_true_of(finding: Finding, own: [Mention]) -> Bool {
       }
     }
     :unused => any at in 0..own.size { is_unused(own, at) and own[at].line == finding.line }
+    :unused_entry => any at in 0..own.size {
+      is_unused_entry(own, at) and own[at].line == finding.line
+    }
   }
 }
 

@@ -8,6 +8,9 @@ spec fn covers(found: [Finding], section: Text, verdict: Verdict) -> Bool {
     and (every later in verdict.faults.conflicts {
       rules.is_told(found, section, verdict.name, later.line, :conflict)
     })
+    and (if verdict.faults.unused_entry is some(entry) {
+      rules.is_told(found, section, verdict.name, entry.line, :unused_entry)
+    })
     and if verdict.faults.is_unused and verdict.faults.definition is some(first) {
       rules.is_told(found, section, verdict.name, first.line, :unused)
     }
@@ -30,6 +33,7 @@ spec fn comes_from(finding: Finding, found: Faults) -> Bool {
       and rules.is_defined_as(first, first_term, line)
       and any later in found.conflicts { rules.is_defined_as(later, term, finding.line) }
     :unused => found.is_unused and found.definition is some(first) and first.line == finding.line
+    :unused_entry => found.unused_entry is some(entry) and entry.line == finding.line
   }
 }
 
