@@ -89,10 +89,12 @@ fn clause_end(words: Words, start: Int, is_table: Bool) -> Int {
 
 // In "JFK, John F. Kennedy", the short form shows that the term goes on after the dot.
 fn is_surname(words: Words, at: Int, short_form: Str) -> Bool {
-  words.word(at - 1).bytes is ['A'..='Z']
+  at >= 2
+    and words.word(at - 2).bytes is ['A'..='Z', 'a'..='z', ..]
+    and words.word(at - 1).bytes is ['A'..='Z']
     and words.gap_before(at).trim() == "."
     and short_form.ends_with(words.word(at - 1) + words.word(at).first_chars(1))
-    and not short_form.ends_with(words.word(at - 1))
+    and short_form_at(words, at) is none
 }
 
 // Returns the name that begins at this word, and where it ends, if a separator follows it.

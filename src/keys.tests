@@ -61,6 +61,13 @@ test "a term may end with a capital or with its own parentheses" {
     == ["PKA=protein kinase A", "PEG=poly(ethylene glycol)"]
 }
 
+test "no entry is lost to a dot at the end of the term before it" {
+  expect entries_in("Abbreviations: HBV, Hepatitis B. VL, viral load.")
+    == ["HBV=Hepatitis B", "VL=viral load"]
+  expect entries_in("Abbreviations: HBV, hepatitis B. Values are means.") == ["HBV=hepatitis B"]
+  expect entries_in("Abbreviations: AB, a kit (Acme Inc.); CH4, methane.").last() == "CH4=methane"
+}
+
 test "in a table, a sentence stays in its cell" {
   edge = each(" | ", "\n")
   expect entries_in("so{edge}CI, confidence interval{edge}BMI, kg", is_table: true)

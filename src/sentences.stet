@@ -15,7 +15,7 @@ pub fn may_end_before(words: Words, at: Int) -> Bool {
   stop = gap.bytes.find_where(byte => stops.has(byte)) else return false
   is_in_number = words.follows_decimal_point(at)
     or gap != "." and stop == gap.size - 1 and words.word(at)[0].is_digit()
-  goes_on = gap.get(stop + 1) is some(',' | ';')
+  goes_on = gap.get(stop + 1) == ',' or gap[stop..].has(';')
   not (is_in_number or goes_on or is_shortened(words, at - 1))
 }
 
