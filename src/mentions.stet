@@ -4,11 +4,11 @@ part proofs/mentions
 import ./brackets
 import ./common
 import ./definitions
-import ./faults { Mention }
+import ./faults { Mention, Place }
 import ./findings { SectionMentions }
+import ./prose { Prose }
 import ./sections { Section }
 import ./short_forms { base_name }
-import ./terms { Term }
 import ./words { Words }
 
 // The names that need more than their looks to be recognized.
@@ -23,17 +23,22 @@ pub fn by_section(manuscript: [Section], known: [Text]) -> List<SectionMentions>
 
   // A section's definitions, and its uses of the names that it defines, depend on no other section.
   claim every index, section in manuscript {
-    prose = words_of(section)
+    passages = prose_of(section)
     result[index].title == section.title
-      and is_read_alone(result[index].mentions, prose, Set.of(defined_in(prose)), Set.of(known))
+      and is_read_alone(
+        result[index].mentions,
+        passages,
+        Set.of(defined_in(passages)),
+        Set.of(known),
+      )
   }
 
   claim every section in result {
     every mention in section.mentions { not known.has(mention.name) }
   }
 
-  prose = manuscript.map(words_of)
-  defined = prose.map(passages => defined_in(passages))
+  texts = manuscript.map(prose_of)
+  defined = texts.map(passages => defined_in(passages))
   var vocabulary = Vocabulary {
     defined_here: Set(),
     defined_anywhere: Set.of(defined.flatten()),
@@ -45,11 +50,11 @@ pub fn by_section(manuscript: [Section], known: [Text]) -> List<SectionMentions>
     invariant found.size == index and identical(vocabulary.known, Set.of(known))
     invariant every done in 0..index {
       found[done].title == manuscript[done].title
-        and is_read_alone(found[done].mentions, prose[done], Set.of(defined[done]), Set.of(known))
+        and is_read_alone(found[done].mentions, texts[done], Set.of(defined[done]), Set.of(known))
     }
 
     vocabulary.defined_here = Set.of(defined[index])
-    mentions = in_section(section, prose[index], vocabulary)
+    mentions = in_section(section, texts[index], vocabulary)
     found.push(SectionMentions { title: section.title, mentions })
   }
 
@@ -58,39 +63,40 @@ pub fn by_section(manuscript: [Section], known: [Text]) -> List<SectionMentions>
 
 spec fn is_read_alone(
   mentions: [Mention],
-  prose: [Words],
+  passages: [Prose],
   defined: Set<Text>,
   known: Set<Text>,
 ) -> Bool {
   mentions.filter(mention => is_own(mention, defined))
-    == prose.flat_map(words => own_mentions(words, 0, defined, known))
+    == passages.flat_map(passage => own_mentions(passage, 0, defined, known))
 }
 
-fn words_of(section: Section) -> List<Words> {
-  section.passages.map(passage => Words(passage.text, passage.line))
+fn prose_of(section: Section) -> List<Prose> {
+  place = key_place(section)
+  section.passages.map(passage => Prose(passage, place))
 }
 
-fn defined_in(prose: [Words]) -> List<Text> { prose.flat_map(defined_names) }
-
-fn defined_names(words: Words) -> List<Text> {
-  claim result
-    == range_list(0, words.count()).filter_map(at => definitions.at_word(words, at)?.name)
-
-  var names = List<Text>()
-  for at in 0..words.count() {
-    if definitions.at_word(words, at) is some(definition) { names.push(definition.name) }
-  }
-
-  names
+// Keys count only in captions.
+fn key_place(section: Section) -> Place? {
+  if not section.is_caption { return none }
+  if section.passages.any(passage => passage.is_table) { :key_of_table } else { :key }
 }
 
-fn in_section(section: Section, prose: [Words], vocabulary: Vocabulary) -> List<Mention> {
-  claim is_read_alone(result, prose, vocabulary.defined_here, vocabulary.known)
+fn defined_in(passages: [Prose]) -> List<Text> { passages.flat_map(defined_names) }
+
+fn defined_names(passage: Prose) -> List<Text> {
+  passage.meanings.map(
+    (at, _) => name_of(passage.words, at, definitions.compound_end(passage.words, at))
+  )
+}
+
+fn in_section(section: Section, passages: [Prose], vocabulary: Vocabulary) -> List<Mention> {
+  claim is_read_alone(result, passages, vocabulary.defined_here, vocabulary.known)
   claim every mention in result { not vocabulary.known.has(mention.name) }
 
   var mentions = List<Mention>()
-  for at, words in prose {
-    mentions += find(words, vocabulary, section.passages[at].is_heading_in_capitals)
+  for at, passage in passages {
+    mentions += find(passage, vocabulary, section.passages[at].is_heading_in_capitals)
   }
 
   mentions
@@ -102,13 +108,13 @@ spec fn is_own(mention: Mention, defined: Set<Text>) -> Bool {
 }
 
 // Lists them from this word on, as they'd be found with no other section.
-spec fn own_mentions(words: Words, at: Int, defined: Set<Text>, known: Set<Text>) -> [Mention] {
-  decreases words.count() - at
+spec fn own_mentions(passage: Prose, at: Int, defined: Set<Text>, known: Set<Text>) -> [Mention] {
+  decreases passage.words.count() - at
 
-  if not (0 <= at < words.count()) { return [] }
-  found =
-    settled_at(words, at, defined, known) else return own_mentions(words, at + 1, defined, known)
-  rest = own_mentions(words, found.end, defined, known)
+  if not (0 <= at < passage.words.count()) { return [] }
+  found = settled_at(passage, at, defined, known)
+    else return own_mentions(passage, at + 1, defined, known)
+  rest = own_mentions(passage, found.end, defined, known)
   name = found.mention.name
   if is_own(found.mention, defined) and not known.has(name) { [found.mention] + rest } else { rest }
 }
@@ -127,29 +133,29 @@ spec fn is_written_at(words: Words, mention: Mention, at: Int, end: Int) -> Bool
 
 // Returns the mentions in reading order. In a heading that's set in capitals, every word looks like
 // an abbreviation, so only those that are defined count.
-pub fn find(words: Words, vocabulary: Vocabulary, is_in_capitals: Bool = false) -> List<Mention> {
+pub fn find(passage: Prose, vocabulary: Vocabulary, is_in_capitals: Bool = false) -> List<Mention> {
   // Nothing can be reported about a term that the author lists as known.
   claim every mention in result { not vocabulary.known.has(mention.name) }
 
   // Each mention is written in this passage, and has the line of its first word.
-  claim every mention in result { is_written_in(words, mention) }
+  claim every mention in result { is_written_in(passage.words, mention) }
 
   // What other sections define neither adds a mention of this section's names, nor takes one away.
   claim result.filter(mention => is_own(mention, vocabulary.defined_here))
-    == own_mentions(words, 0, vocabulary.defined_here, vocabulary.known)
+    == own_mentions(passage, 0, vocabulary.defined_here, vocabulary.known)
 
   var mentions = List<Mention>(), at = 0
-  while at < words.count() {
-    invariant 0 <= at <= words.count()
+  while at < passage.words.count() {
+    invariant 0 <= at <= passage.words.count()
     invariant mentions.filter(mention => is_own(mention, vocabulary.defined_here))
-        + own_mentions(words, at, vocabulary.defined_here, vocabulary.known)
-      == own_mentions(words, 0, vocabulary.defined_here, vocabulary.known)
+        + own_mentions(passage, at, vocabulary.defined_here, vocabulary.known)
+      == own_mentions(passage, 0, vocabulary.defined_here, vocabulary.known)
 
-    next = settled_at(words, at, vocabulary.defined_here, vocabulary.known)
-      else unsettled_at(words, at, vocabulary, is_in_capitals)
+    next = settled_at(passage, at, vocabulary.defined_here, vocabulary.known)
+      else unsettled_at(passage, at, vocabulary, is_in_capitals)
     if next is some(found) {
-      proof if settled_at(words, at, vocabulary.defined_here, vocabulary.known) is none {
-        skips_nothing(words, at, found.end, vocabulary.defined_here, vocabulary.known)
+      proof if settled_at(passage, at, vocabulary.defined_here, vocabulary.known) is none {
+        skips_nothing(passage, at, found.end, vocabulary.defined_here, vocabulary.known)
       }
 
       at = found.end
@@ -173,45 +179,52 @@ spec fn begins_none_of(words: Words, at: Int, names: Set<Text>) -> Bool {
 
 // Returns the definition that begins at this word, or else the longest name there that the section
 // defines or the author lists as known. Other sections have no say in these.
-fn settled_at(words: Words, at: Int, defined_here: Set<Text>, known: Set<Text>) -> Found? {
-  claim if 0 <= at < words.count() and result is some(found) { at < found.end <= words.count() }
-  claim if 0 <= at < words.count() and result is some(found) {
-    is_written_at(words, found.mention, at, found.end)
+fn settled_at(passage: Prose, at: Int, defined_here: Set<Text>, known: Set<Text>) -> Found? {
+  claim if 0 <= at < passage.words.count() and result is some(found) {
+    at < found.end <= passage.words.count()
   }
 
-  claim if result is none { begins_none_of(words, at, defined_here) }
-
-  if definitions.at_word(words, at) is some(definition) {
-    mention = Mention { name: definition.name, line: words.line(at), term: Term(definition.term) }
-    return Found { mention, end: definition.end }
+  claim if 0 <= at < passage.words.count() and result is some(found) {
+    is_written_at(passage.words, found.mention, at, found.end)
   }
 
+  claim if result is none { begins_none_of(passage.words, at, defined_here) }
+
+  words = passage.words
   limit = definitions.compound_end(words, at)
+  if passage.meanings.get(at) is some(meaning) {
+    name = name_of(words, at, limit)
+    mention = Mention { name, line: words.line(at), term: meaning.term, place: meaning.place }
+    return Found { mention, end: limit }
+  }
+
   use(words, at, try longest(words, at, limit, name => defined_here.has(name) or known.has(name)))
 }
 
 // Returns a use that begins at this word, where no settled name does.
-fn unsettled_at(words: Words, at: Int, vocabulary: Vocabulary, is_in_capitals: Bool) -> Found? {
-  proved require 0 <= at < words.count()
-  proved require settled_at(words, at, vocabulary.defined_here, vocabulary.known) is none
-  proved require begins_none_of(words, at, vocabulary.defined_here)
+fn unsettled_at(passage: Prose, at: Int, vocabulary: Vocabulary, is_in_capitals: Bool) -> Found? {
+  proved require 0 <= at < passage.words.count()
+  proved require settled_at(passage, at, vocabulary.defined_here, vocabulary.known) is none
+  proved require begins_none_of(passage.words, at, vocabulary.defined_here)
 
   claim if result is some(found) {
-    at < found.end <= words.count()
+    at < found.end <= passage.words.count()
       and not vocabulary.defined_here.has(found.mention.name)
       and found.mention.term is none
-      and is_written_at(words, found.mention, at, found.end)
+      and is_written_at(passage.words, found.mention, at, found.end)
       and every inner in at..found.end {
-        settled_at(words, inner, vocabulary.defined_here, vocabulary.known) is none
+        settled_at(passage, inner, vocabulary.defined_here, vocabulary.known) is none
       }
   }
+
+  words = passage.words
 
   // Stop short of any name that this section defines, so that another section's "RT-PCR" can't
   // take away a use of this one's "PCR".
   compound_end = definitions.compound_end(words, at)
   var limit = at + 1
   while limit < compound_end
-      and settled_at(words, limit, vocabulary.defined_here, vocabulary.known) is none {
+      and settled_at(passage, limit, vocabulary.defined_here, vocabulary.known) is none {
     limit += 1
   }
 
@@ -219,7 +232,9 @@ fn unsettled_at(words: Words, at: Int, vocabulary: Vocabulary, is_in_capitals: B
     return use(words, at, end)
   }
 
-  if is_in_capitals { none } else { use(words, at, try end_by_looks(words, at, limit)) }
+  // A key's label may be in capitals too.
+  if is_in_capitals or passage.key_labels.has(at) { return none }
+  use(words, at, try end_by_looks(words, at, limit))
 }
 
 fn use(words: Words, at: Int, end: Int) -> Found {

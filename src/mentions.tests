@@ -1,9 +1,12 @@
+import ./blocks
+
 // A definition is shown with "=" after its name.
-fn names_in(prose: Str, elsewhere: [Text] = []) -> Text {
-  words = Words(prose, 1)
-  here = defined_names(words)
+fn names_in(text: Str, elsewhere: [Text] = []) -> Text {
+  [passage] =
+    prose_of(sections.split(blocks.read(text).blocks).sections[0]) else panic("one paragraph")
+  here = defined_names(passage)
   vocabulary = Vocabulary { defined_here: Set.of(here), defined_anywhere: Set.of(here + elsewhere) }
-  find(words, vocabulary)
+  find(passage, vocabulary)
     .map(mention => mention.name + if mention.is_definition() { "=" } else { "" })
     .join(" ")
 }

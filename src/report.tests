@@ -398,3 +398,54 @@ test "a caption or keywords may be in brackets" {
   expect check("[TABLE II] So ML\n\n[NB: so.]\nFigure 2. AI.\n[Keywords: CPU]", known: ["NB"])
     == ["1: TABLE II: ML is used but never defined", "4: Figure 2: AI is used but never defined"]
 }
+
+test "a key defines its names in its own caption, which needn't use them if it has no table" {
+  expect check(
+    "![](a.png)\n\nFigure 1. Bands are 95% CIs. CI, confidence interval; HR, hazard ratio.\n\nFigure 2. Scans by HR.\nCT, however, was slow.\nSD = 1.2.\n"
+  )
+    == [
+      "5: Figure 2: HR is used but only defined in another section",
+      "6: Figure 2: CT is used but never defined",
+      "7: Figure 2: SD is used but never defined",
+    ]
+}
+
+test "an entry conflicts with its caption's other definitions" {
+  expect check(
+    "Figure 1. HR by day. Heart rate (HR) fell.\nAbbreviations: HR, hazard ratio; ICD-10, International Classification of Diseases, Tenth Revision.\nGroups are by ICD-10 code.\n"
+  ) == [`2: Figure 1: HR is defined as "hazard ratio", which conflicts with "Heart rate" on line 1`]
+}
+
+test "a legend may have a key, and what's inside a term is a use" {
+  expect check(
+    "## Figure legends\n\n**Figure 1. ML speed**\n\nTimes are on one GPU.\n\nAbbreviations: ML, machine learning; qPCR, quantitative PCR.\n\n**Figure 2. ML cost**\n"
+  )
+    == [
+      "5: Figure 1: GPU is used but never defined",
+      "7: Figure 1: PCR is used but never defined",
+      "9: Figure 2: ML is used but only defined in another section",
+    ]
+}
+
+test "a key's label may be plural, in any case, plain, bold or italic" {
+  word = each("Abbreviation", "ABBREVIATION", "abbreviations", "Note", "NOTE", "NOTES")
+  label = each("@:", "**@:**", "**@**:", "*@:*", "_@_:", "<b>@:</b>").replace("@", word)
+  expect check("Figure 1. EKG by ML. {label} EKG, electrocardiogram; *ML* = machine learning.")
+    .is_empty()
+}
+
+test "a key counts only in a caption" {
+  (start, section) = each(("", "main text"), ("Abstract: ", "abstract"))
+  expect check("{start}So. {each("", "Abbreviations: ")}ML, machine learning.")
+    == ["1: {section}: ML is used but never defined"]
+}
+
+test "code and keywords can't supply a key or its label" {
+  key = each(
+    "`ML, machine learning.`",
+    "`Abbreviations:` ML, so.",
+    "Keywords: so; ML, machine learning",
+  )
+  expect check("Figure 1. So.\n{key}\n\n![ML](x)")[0]
+    .contains("Figure 1: ML is used but never defined")
+}

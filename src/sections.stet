@@ -5,9 +5,15 @@ import ./labels { Exhibit, Title }
 import ./parts { Part }
 
 // A run of prose, whose text has a line break wherever the manuscript does.
-pub data Passage { line: Int, text: Text, is_heading_in_capitals: Bool, is_caption: Bool }
+pub data Passage {
+  line: Int,
+  text: Text,
+  is_heading_in_capitals: Bool,
+  is_caption: Bool,
+  is_table: Bool,
+}
 
-pub data Section { title: Text, passages: List<Passage> }
+pub data Section { title: Text, is_caption: Bool, passages: List<Passage> }
 
 pub data Manuscript {
   sections: List<Section>,
@@ -62,7 +68,8 @@ fn gather(all: [Part], homes: [Home]) -> Map<Home, Section> {
       :unchecked => continue
     }
 
-    edit passages = sections.get_or_insert(home, Section { title, passages: [] }).passages
+    empty = Section { title, is_caption: home is :caption(_), passages: [] }
+    edit passages = sections.get_or_insert(home, empty).passages
     passages.push(passage_of(all[at], is_caption: captions.has(at)))
   }
 
@@ -103,6 +110,7 @@ fn in_reading_order(section: Section) -> Section {
 
   Section {
     title: section.title,
+    is_caption: section.is_caption,
     passages: section.passages.sorted_by(passage => not passage.is_caption),
   }
 }
@@ -130,7 +138,13 @@ fn passage_of(part: Part, is_caption: Bool) -> Passage {
     and labels.ends_with_full_stop(part.text)
   is_heading = part.kind is :heading(_) | :abstract_label and not is_sentence
   is_heading_in_capitals = is_heading and not part.text.char_list().any(unicode.is_lower)
-  Passage { line: part.line, text: part.text, is_heading_in_capitals, is_caption }
+  Passage {
+    line: part.line,
+    text: part.text,
+    is_heading_in_capitals,
+    is_caption,
+    is_table: part.kind is :table,
+  }
 }
 
 fn caption_title(caption: Part) -> Text {
