@@ -4,8 +4,10 @@ import ./block_syntax
 import ./blocks { Block }
 import ./inline
 import ./inline_syntax
+import ./keys
 import ./keywords
 import ./labels { CaptionLabel, Title }
+import ./words { Words }
 
 // A line that's all bold serves as a heading below Markdown's six.
 pub const bold_heading_level = 7
@@ -28,11 +30,16 @@ pub data Part {
   label: CaptionLabel? = none,
   extent: inline.Extent = :whole,
   is_in_legend_list: Bool = false,
+  is_key: Bool = false,  // It holds a key, and directly follows a caption, a table or a picture.
 }
 
 pub fn Part.is_blank(self) -> Bool { @label is none and @text.is_blank() }
 
 pub fn Part.is_heading_of(self, title: Title) -> Bool { @kind is :heading(_) and @title == title }
+
+pub fn Part.holds_key(self) -> Bool {
+  @kind is :paragraph and not keys.find(Words(@text, @line)).is_empty()
+}
 
 pub fn render(block: Block) -> inline.Rendered {
   if block.kind is :table { inline.render_rows(block.text) } else { inline.render(block.text) }

@@ -449,3 +449,26 @@ test "code and keywords can't supply a key or its label" {
   expect check("Figure 1. So.\n{key}\n\n![ML](x)")[0]
     .contains("Figure 1: ML is used but never defined")
 }
+
+test "the key under a table defines its names, and an entry that nothing uses is reported" {
+  expect check(
+    "**Table 1.** BMI at entry\n\n| Measure | Mean (SD) |\n|---|---|\n| HbA1c | 8.1 (1.2) |\n| eGFR | 52 (12) |\n\n**Abbreviations:** BMI, body mass index; HbA1c, glycated hemoglobin;\nIQR, interquartile range; n, number; SDs, standard deviations; SE, standard error.\n\nBMI rose.\n",
+    known: ["SE"],
+  )
+    == [
+      "6: Table 1: eGFR is used but never defined",
+      "9: Table 1: IQR is in the key but never used",
+      "11: main text: BMI is used but only defined in another section",
+    ]
+}
+
+test "all of a key's paragraph joins the caption, and the next paragraph doesn't" {
+  expect check(
+    "Table 1. Ages.\n\n| Group | SD |\n|---|---|\n| CKD | 4 |\n\nData are from the EHR. SD=standard deviation. CKD=chronic kidney disease.\n\nTable 2. Scans.\n\n| Scan | n |\n|---|---|\n| MRI and EKG | 4 |\n| CT | 5 |\n\n*Note:* EKG = electrocardiogram; MRI = magnetic resonance imaging.\n\nCT, computed tomography.\n"
+  )
+    == [
+      "7: Table 1: EHR is used but never defined",
+      "14: Table 2: CT is used but never defined",
+      "18: main text: CT is used but never defined",
+    ]
+}

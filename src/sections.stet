@@ -32,6 +32,7 @@ pub fn split(document: [Block]) -> Manuscript {
   var all = document.flat_map(parts.of_block)
   has_heading = all.any(part => part.kind is :heading(_))
   mark_legend_lists(edit all)
+  mark_keys(edit all)
   if summary_as_abstract(all) is some(at) { all[at].title = :abstract }
 
   var homes = main_or_abstract(all)
@@ -40,6 +41,7 @@ pub fn split(document: [Block]) -> Manuscript {
   join_html_captions(all, edit homes)
   place_exhibits(all, edit homes, :figure)
   place_exhibits(all, edit homes, :table)
+  place_keys(all, edit homes)
 
   Manuscript {
     sections: gather(all, homes).values().map(in_reading_order),
@@ -115,14 +117,16 @@ fn in_reading_order(section: Section) -> Section {
   }
 }
 
-// Finds the part that begins each caption, and the paragraphs of a legend that directly continue
-// it.
+// Finds the part that begins each caption, and the paragraphs of a legend or a key that directly
+// continue it.
 fn caption_texts(all: [Part], homes: [Home]) -> Set<Int> {
   enclosed = pictures_inside_legends(all, homes)
   var found = Set<Int>(), is_continued = false
   for at, part in all {
     if enclosed.has(at) { continue }
-    is_legend_text = part.is_in_legend_list and part.kind is :paragraph and homes[at] is :caption(_)
+    is_legend_text = (part.is_in_legend_list or part.is_key)
+      and part.kind is :paragraph
+      and homes[at] is :caption(_)
     is_continued = homes[at] == :caption(at) or is_continued and is_legend_text
     if is_continued { found.add(at) }
   }
@@ -161,6 +165,13 @@ fn mark_legend_lists(edit all: [Part]) {
   for edit part in all {
     if part.kind is :heading(_) and part.label is none { is_in_list = part.title is :legends }
     part.is_in_legend_list = is_in_list
+  }
+}
+
+fn mark_keys(edit all: [Part]) {
+  for at in 1..all.size {
+    is_in_place = all[at - 1].kind is :table | :picture or caption_of(all, at - 1) is not none
+    all[at].is_key = is_in_place and caption_of(all, at) is none and all[at].holds_key()
   }
 }
 
@@ -254,7 +265,9 @@ fn place_captions(all: [Part], edit homes: [Home]) {
 
     // A legend keeps a paragraph that begins "Abbreviations:", as it would keep that sentence.
     left_out: Home = if part.is_in_legend_list { :abstract } else { :unchecked }
-    if open is some(first) and part.kind is not :footnote and homes[at] != left_out {
+    if open is some(first)
+        and part.kind is not :footnote
+        and (homes[at] != left_out or left_out is :unchecked and part.holds_key()) {
       homes[at] = :caption(first)
     } else if is_caption or part.kind is :picture {
       homes[at] = :caption(at)
@@ -290,7 +303,9 @@ fn join_html_captions(all: [Part], edit homes: [Home]) {
     if part.extent is :end and open is some(start) {
       first = start + (all[start..=at].find_where(inner => not inner.is_blank()) else 0)
       for inner in start..=at {
-        if homes[inner] is not :unchecked { homes[inner] = :caption(first) }
+        if homes[inner] is not :unchecked or all[inner].holds_key() {
+          homes[inner] = :caption(first)
+        }
       }
 
       open = none
@@ -320,31 +335,74 @@ fn place_exhibits(all: [Part], edit homes: [Home], exhibit: Exhibit) {
   }
 
   // The pictures in a table's cells don't come between it and its caption, and nor do the tags
-  // around an HTML caption's paragraphs, or the paragraphs that continue a legend.
+  // around an HTML caption's paragraphs, the paragraphs that continue a legend, or a key.
   var order = List<Int>()
   for at, part in all {
     is_only_a_tag = part.extent is not :whole and part.is_blank()
-    continues_legend = part.is_in_legend_list
+    continues_legend = (part.is_in_legend_list or part.is_key)
       and part.kind is :paragraph
       and order.last() is some(last)
       and homes[at] == :caption(last)
-    if is_only_a_tag or continues_legend { continue }
+    is_unplaced_key = part.is_key and homes[at] is not :caption(_)
+    if is_only_a_tag or continues_legend or is_unplaced_key { continue }
     if exhibit is :figure or part.kind is not :picture { order.push(at) }
   }
 
   enclosed = pictures_inside_legends(all, homes)
+  needy = captions_with_none_below(all, order, exhibit, kind)
   var taken = Set<Int>()
   for position, at in order {
     if all[at].kind != kind or all[at].extent is not :whole { continue }
     neighbors = [position - 1, position + 1]
       .filter_map(other => order.get(other))
-      .filter(other => other < at or not enclosed.has(at))
+      .filter(other => other < at or not enclosed.has(at) and can_reach(all, at, other, needy))
     caption = neighbors.first_where(other => {
       not taken.has(other) and caption_of(all, other) == exhibit and can_take(all[other], all[at])
     }) else continue
 
     homes[at] = :caption(caption)
     taken.add(caption)
+  }
+}
+
+// Finds the captions that have no table or picture under them, or only the next caption's.
+fn captions_with_none_below(
+  all: [Part],
+  order: [Int],
+  exhibit: Exhibit,
+  kind: parts.Kind,
+) -> Set<Int> {
+  var found = Set<Int>()
+  for position, at in reverse order {
+    has_own = order.get(position + 1) is some(below)
+      and all[below].kind == kind
+      and not (order.get(position + 2) is some(next) and found.has(next))
+    if not has_own and caption_of(all, at) == exhibit { found.add(at) }
+  }
+
+  found
+}
+
+// Past its key, a table or a picture goes only to a caption that needs it, and only if it isn't one
+// of several.
+fn can_reach(all: [Part], exhibit: Int, caption: Int, needy: Set<Int>) -> Bool {
+  not all[exhibit..caption].any(part => part.is_key)
+    or needy.has(caption) and all.get(exhibit - 1)?.kind != all[exhibit].kind
+}
+
+// Moves each key into the caption that it follows, or whose table or picture it follows.
+fn place_keys(all: [Part], edit homes: [Home]) {
+  var above = Home.main, last_line = 0
+  for at, part in all {
+    // A picture doesn't come between them if it's inside what's above, or is a caption of no words.
+    is_passed_over = part.kind is :picture
+      and part.label is none
+      and (part.line <= last_line or part.is_blank() and homes[at] == :caption(at))
+    if is_passed_over { continue }
+
+    if part.is_key and above is :caption(_) { homes[at] = above }
+    above = if part.is_key { :main } else { homes[at] }
+    last_line = part.line + part.text.trim_end().count("\n")
   }
 }
 

@@ -60,7 +60,10 @@ test "a list that's never checked isn't checked inside another section either" {
   expect outline("## Abstract\nA\n\n{heading}\n\nK\n\n- J\n### Aims\nB\n## Methods\nC")
     == "abstract: A B; main text: C"
   expect outline("## Abstract\nA\n\n{name}: K\n\nB") == "abstract: A B"
-  expect outline("## Figure 1. A\n\n{name}: K\n\nB") == "Figure 1: A B"
+
+  // In a caption, "Abbreviations:" begins a key and not a list.
+  expect outline("## Figure 1. A\n\n{name}: K\n\nB")
+    == if name == "Abbreviations" { "Figure 1: A K B" } else { "Figure 1: A B" }
 }
 
 test "the other ways to mark a paragraph as keywords hold in the abstract too" {
@@ -186,4 +189,40 @@ test "a heading above the first subheading ends an abstract only if nothing else
 
 test "brackets that never close don't count as nesting" {
   expect outline("[0, 1) ".repeat(100) + "A ![B](x)") == "main text: A; caption on line 1: B"
+}
+
+// "@K" stands for a paragraph with the word K and a key.
+fn outline_with_keys(paragraphs: [Str]) -> Text {
+  outline(paragraphs.join("\n\n").replace("@", "CI, confidence interval. "))
+}
+
+test "only the one paragraph after a caption, its table or its picture can be its key" {
+  expect outline_with_keys(["Figure 1. A", "@K", "@J"]) == "Figure 1: A K; main text: J"
+  expect outline_with_keys(["Figure 1. A", each("so", "---", "# So", "    code"), "@K"])
+    == "Figure 1: A; main text: K"
+  expect outline_with_keys(["Figure 1. A", "[^1]: @K"]) == "Figure 1: A; main text: K"
+  expect outline_with_keys(["Figure 1. A", "Figure 2. @K"]) == "Figure 1: A; Figure 2: K"
+  expect outline_with_keys(["| A |\n|-|", "@K"]) == "main text: A K"
+  expect outline_with_keys(["Table 1. A", "@K", "| B |\n|-|", "@J"]) == "Table 1: A K B J"
+}
+
+test "a key is read with its caption, unless the table is between them" {
+  expect outline_with_keys(["| B |\n|-|", "Table 1. A", "@K"]) == "Table 1: A K B"
+  expect outline_with_keys(["Table 1. A", "| B |\n|-|", "@K"]) == "Table 1: A B K"
+}
+
+test "a picture takes a key only if it has text, and stands by itself" {
+  expect outline_with_keys(["![A](x)", "@K"]) == "caption on line 1: A K"
+  expect outline_with_keys([each("![](x)", "So ![so](x) so."), "@K"]) == "main text: K"
+  expect outline_with_keys(["Table 1. A", each("![](x)", "| ![so](x) |\n|-|"), "@K"])
+    == "Table 1: A K"
+}
+
+test "a key doesn't hand a table or a picture to the wrong caption" {
+  expect outline_with_keys(["| A |\n|-|", "@K", "Table 1. X", "| B |\n|-|"])
+    == "main text: A K; Table 1: X B"
+  expect outline_with_keys(["Figure 1. X", "![](x)", "![](y)", "@K", "Figure 2. Y"])
+    == "Figure 1: X K; Figure 2: Y"
+  expect outline_with_keys(["# Table 1", "X", "| A |\n|-|", "@K", "# Table 2", "Y"])
+    == "Table 1: X A K; Table 2: Y"
 }
