@@ -212,7 +212,11 @@ fn Renderer.word(edit self, rest: Str) {
   claim @at <= @source.size and every at in old @at..@at { @source[at] != '`' }
 
   if @at >= @no_address_before {
-    if addresses.bare_size(rest) is some(size) { return @replace(size, placeholder) }
+    if addresses.bare_size(rest) is some(size) {
+      // A full stop or a semicolon at its end is the sentence's, and a key's entry may follow it.
+      return @replace(rest[..size].trim_end_chars(ascii_set(".;")).size, placeholder)
+    }
+
     @no_address_before = @at + addresses.name_size(rest)
   }
 

@@ -472,3 +472,8 @@ test "all of a key's paragraph joins the caption, and the next paragraph doesn't
       "18: main text: CT is used but never defined",
     ]
 }
+
+test "an address doesn't hide the full stop or the semicolon before an entry" {
+  address = each("https://x.org/CPU", "doi:10.1/CPU", "www.x.org")
+  expect check("Figure 1. ML is from {address}{each(".", ";")} ML, machine learning.").is_empty()
+}
