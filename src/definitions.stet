@@ -1,8 +1,11 @@
 // Finds definitions: a spelled-out term, followed by its short form in parentheses or brackets.
 import unicode
 import ./brackets
+import ./glossary { Glossary }
+import ./inline
+import ./sentences
 import ./short_forms
-import ./terms
+import ./terms { Term }
 import ./words { Words }
 
 // The most words that a short form is made of. "SARS-CoV-2" has three.
@@ -11,11 +14,7 @@ const max_compound_words = 6
 // How far back to look for a term, which is further than the longest short form reaches.
 const max_term_words = 20
 
-pub data Definition {
-  name: Text,
-  term: Text,
-  end: Int,  // This is the index of the word after the short form.
-}
+pub data Definition { name: Text, term: Text }
 
 // Returns whether the whole term would define the name, if that followed it in parentheses.
 pub fn Definition.is_spelled_out(self) -> Bool {
@@ -35,17 +34,22 @@ fn Enclosure.gap_before(self, words: Words, at: Int) -> Text {
 }
 
 // Returns the definition whose short form begins at this word, if there is one.
-pub fn at_word(words: Words, at: Int) -> Definition? {
+pub fn at_word(words: Words, at: Int, listed: Glossary) -> Definition? {
   // What encloses it opens just before this word, or before a lead-in.
   gaps = [words.gap_before(at), words.gap_before(max(0, at - 1))]
-  if gaps.any(gap => gap.has('(')) and enclosed_by(:parentheses, words, at) is some(definition) {
+  if gaps.any(gap => gap.has('('))
+      and enclosed_by(:parentheses, words, at, listed) is some(definition) {
     return definition
   }
 
-  if gaps.any(gap => brackets.has_opening(gap)) { enclosed_by(:brackets, words, at) } else { none }
+  if gaps.any(gap => brackets.has_opening(gap)) {
+    enclosed_by(:brackets, words, at, listed)
+  } else {
+    none
+  }
 }
 
-fn enclosed_by(enclosure: Enclosure, words: Words, at: Int) -> Definition? {
+fn enclosed_by(enclosure: Enclosure, words: Words, at: Int, listed: Glossary) -> Definition? {
   term_end = try first_in(enclosure, words, at)
 
   // More may follow in the parentheses, as in "(CNN; Smith 2020)".
@@ -57,13 +61,16 @@ fn enclosed_by(enclosure: Enclosure, words: Words, at: Int) -> Definition? {
   name = short_forms.name_of(words.span(at, end))
   if not short_forms.can_be_defined(name) { return none }
 
-  // The term may end with parentheses of its own, as in "poly(ethylene glycol) (PEG)".
+  // The term may end with a sign, or with parentheses of its own, as in "poly(ethylene glycol)
+  // (PEG)".
   gap = enclosure.gap_before(words, term_end)
   (last_gap, _) = gap.cut_last('(')
-  closing = words.gap_before(term_end)[..(last_gap.find_last(')') else -1) + 1]
+  closing_size = (last_gap.bytes.find_last_where(byte => byte is ')' | '+') else -1) + 1
+  closing = words.gap_before(term_end)[..closing_size]
   phrase = phrase_before(enclosure, words, term_end, last_gap)
-  start = try term_start(words, term_end, phrase, name)
-  Definition { name, term: brackets.without_marks(words.span(start, term_end) + closing), end }
+  start = try (term_start(words, term_end, phrase, name)
+    else listed_term_start(words, term_end, last_gap, name, listed))
+  Definition { name, term: brackets.without_marks(words.span(start, term_end) + closing) }
 }
 
 // Returns the first punctuation after a short form, apart from the sign of "CD4+".
@@ -78,6 +85,38 @@ fn term_start(words: Words, term_end: Int, phrase: [terms.Word], name: Str) -> I
 
   loose_start = first + try terms.find_loose_start(phrase, name)
   if has_name(words, loose_start, term_end, name) { none } else { loose_start }
+}
+
+// Finds the fewest words just before the parenthesis that agree with a term listed for the name.
+// The list vouches for them, so they may have punctuation that would end any other term.
+fn listed_term_start(
+  words: Words,
+  term_end: Int,
+  last_gap: Str,
+  name: Str,
+  listed: Glossary,
+) -> Int? {
+  closing = punctuation(last_gap)
+  if not closing.trim_chars(ascii_set(")+")).is_empty() { return none }
+
+  for start in reverse max(0, term_end - listed.most_words(name))..term_end {
+    term = words.span(start, term_end)
+    if listed.gives(name, Term(term))
+        and closing.count(")") <= brackets.as_parentheses(term).count("(") {
+      return start
+    }
+
+    gap = words.gap_before(start)
+    is_break = [";", "|", inline.placeholder].any(mark => gap.contains(mark))
+    if is_break
+        or start > 0
+          and sentences.end_before(words, start)
+          and not continues_phrase(words.word(start - 1), punctuation(gap)) {
+      break
+    }
+  }
+
+  none
 }
 
 // Returns whether the words from..to repeat the name. "The CPU (CPU)" spells nothing out, and nor

@@ -1,10 +1,8 @@
-import ./terms { Term }
-
 fn all_in(prose: Str) -> List<Text> {
   words = Words(prose, 1)
   var found = List<Text>()
   for at in 0..words.count() {
-    if at_word(words, at) is some(definition) {
+    if at_word(words, at, Glossary()) is some(definition) {
       found.push("{definition.name}={Term(definition.term).text}")
     }
   }

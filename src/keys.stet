@@ -28,6 +28,35 @@ pub fn find(words: Words, is_table: Bool = false) -> List<Sentence> {
   })
 }
 
+// Reads a paragraph or a table of the manuscript's list of abbreviations, where every entry counts.
+// A line break may part two entries or wrap one, so the text is read both ways.
+pub fn in_list(text: Str, is_table: Bool) -> List<Definition> {
+  pieces = if is_table { text.lines().filter_map(row_as_entry) } else { split_before_entries(text) }
+  all_entries(text, is_table) + pieces.flat_map(piece => all_entries(piece, is_table: false))
+}
+
+fn all_entries(text: Str, is_table: Bool) -> List<Definition> {
+  read_sentences(Words(text, first_line: 1), is_table)
+    .flat_map(sentence => sentence.entries.map(entry => entry.definition))
+}
+
+fn row_as_entry(row: Str) -> Text? {
+  [short_form, term] =
+    row.trim().trim_prefix("|").trim_suffix("|").split('|').list() else return none
+  "{short_form}: {term}"
+}
+
+// A line may begin an entry if it has a separator before any semicolon.
+fn split_before_entries(text: Str) -> List<Text> {
+  var pieces: List<Text> = [""]
+  for line in text.split_inclusive('\n') {
+    if line.cut(';').0.bytes.find_in(separators) is not none { pieces.push("") }
+    pieces[pieces.size - 1] += line
+  }
+
+  pieces
+}
+
 fn read_sentences(words: Words, is_table: Bool) -> List<Sentence> {
   var found = List<Sentence>(), at = 0
   while at < words.count() {
@@ -120,7 +149,7 @@ fn entry_in(words: Words, at: Int, limit: Int, is_table: Bool) -> Entry? {
   (_, written) = text[..text.size - beyond.size].cut_in(separators)
   term = trim_term(brackets.without_marks(try written)).text()
   if not term.char_list().any(unicode.is_letter) { return none }
-  Entry { at, definition: Definition { name, term, end } }
+  Entry { at, definition: Definition { name, term } }
 }
 
 // Takes off spaces and quotation marks, and what closes any parentheses around the key.

@@ -3,7 +3,15 @@ import unicode
 import ./brackets
 import ./inline_syntax { enclosed_size, letters, letters_and_digits }
 
-pub type Title = abstract | summary | introduction | legends | keywords | unchecked | other
+pub type Title =
+  | abstract
+  | summary
+  | introduction
+  | legends
+  | keywords
+  | references
+  | abbreviations
+  | other
 
 // Says what a heading announces, whatever its case, numbering and punctuation.
 pub fn title(heading: Str) -> Title {
@@ -23,8 +31,8 @@ pub fn title(heading: Str) -> Title {
     "keywords" | "key words" => :keywords
 
     // These are lists, full of initials and short forms that aren't uses.
-    "references" | "bibliography" | "works cited" | "literature cited" => :unchecked
-    "abbreviations" | "list of abbreviations" => :unchecked
+    "references" | "bibliography" | "works cited" | "literature cited" => :references
+    "abbreviations" | "list of abbreviations" => :abbreviations
     else => :other
   }
 }

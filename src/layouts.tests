@@ -4,9 +4,7 @@ import ./findings { Finding }
 import ./report
 import ./sections
 
-fn check(source: Str) -> List<Finding> {
-  report.on(sections.split(blocks.read(source).blocks).sections, [])
-}
+fn check(source: Str) -> List<Finding> { report.on(sections.split(blocks.read(source).blocks), []) }
 
 // Shows each finding's section and name, as in "abstract: ML".
 fn places(source: Str) -> List<Text> {

@@ -73,7 +73,7 @@ fn run(options: Options) -> Size {
   }
 
   known_names = lists.flat_map(list => known.in_list(list)) + known.in_document(document.blocks)
-  found = report.on(manuscript.sections, known_names)
+  found = report.on(manuscript, known_names)
   print_report(name, found) catch e {
     fail Failure.write_failed("the report is incomplete: {e.text()}")
   }

@@ -6,6 +6,7 @@ import ./common
 import ./definitions
 import ./faults { Mention, Place }
 import ./findings { SectionMentions }
+import ./glossary { Glossary }
 import ./prose { Prose }
 import ./sections { Section }
 import ./short_forms { base_name }
@@ -18,12 +19,12 @@ pub data Vocabulary {
   known: Set<Text> = Set(),
 }
 
-pub fn by_section(manuscript: [Section], known: [Text]) -> List<SectionMentions> {
+pub fn by_section(manuscript: [Section], listed: Glossary, known: [Text]) -> List<SectionMentions> {
   claim result.size == manuscript.size
 
   // A section's definitions, and its uses of the names that it defines, depend on no other section.
   claim every index, section in manuscript {
-    passages = prose_of(section)
+    passages = prose_of(section, listed)
     result[index].title == section.title
       and is_read_alone(
         result[index].mentions,
@@ -37,7 +38,7 @@ pub fn by_section(manuscript: [Section], known: [Text]) -> List<SectionMentions>
     every mention in section.mentions { not known.has(mention.name) }
   }
 
-  texts = manuscript.map(prose_of)
+  texts = manuscript.map(section => prose_of(section, listed))
   defined = texts.map(passages => defined_in(passages))
   var vocabulary = Vocabulary {
     defined_here: Set(),
@@ -71,9 +72,9 @@ spec fn is_read_alone(
     == passages.flat_map(passage => own_mentions(passage, 0, defined, known))
 }
 
-fn prose_of(section: Section) -> List<Prose> {
+fn prose_of(section: Section, listed: Glossary) -> List<Prose> {
   place = key_place(section)
-  section.passages.map(passage => Prose(passage, place))
+  section.passages.map(passage => Prose(passage, place, listed))
 }
 
 // Keys count only in captions.

@@ -2,8 +2,8 @@ import ./blocks
 
 // A definition is shown with "=" after its name.
 fn names_in(text: Str, elsewhere: [Text] = []) -> Text {
-  [passage] =
-    prose_of(sections.split(blocks.read(text).blocks).sections[0]) else panic("one paragraph")
+  [passage] = prose_of(sections.split(blocks.read(text).blocks).sections[0], Glossary())
+    else panic("one paragraph")
   here = defined_names(passage)
   vocabulary = Vocabulary { defined_here: Set.of(here), defined_anywhere: Set.of(here + elsewhere) }
   find(passage, vocabulary)

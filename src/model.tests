@@ -209,7 +209,7 @@ fn expected_at(all: [Written], at: Int) -> Text? {
 }
 
 fn check(source: Str, known: [Text] = []) -> List<Finding> {
-  report.on(sections.split(blocks.read(source).blocks).sections, known)
+  report.on(sections.split(blocks.read(source).blocks), known)
 }
 
 test "the report matches a plain model" (

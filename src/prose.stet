@@ -1,6 +1,7 @@
 // A passage's words, with the definitions that are among them.
 import ./definitions
 import ./faults { Place }
+import ./glossary { Glossary }
 import ./keys
 import ./sections { Passage }
 import ./terms { Term }
@@ -15,11 +16,11 @@ pub data Prose {
 }
 
 // `key_place` is the place that the passage's entries have. Keys don't count if it's none.
-pub fn Prose.new(passage: Passage, key_place: Place?) -> Prose {
+pub fn Prose.new(passage: Passage, key_place: Place?, listed: Glossary) -> Prose {
   words = Words(passage.text, passage.line)
   var meanings = Map<Int, Meaning>(), key_labels = Set<Int>()
   for at in 0..words.count() {
-    if definitions.at_word(words, at) is some(definition) {
+    if definitions.at_word(words, at, listed) is some(definition) {
       meanings[at] = Meaning { term: Term(definition.term), place: :prose }
     }
   }

@@ -1,17 +1,32 @@
 // Checks a manuscript's sections, and words what's wrong for its author.
 import ./findings { Finding }
+import ./glossary { Glossary }
+import ./keys
 import ./mentions
-import ./sections { Section }
+import ./sections { Manuscript }
+import ./terms { Term }
 
 // Returns the findings in the order of their lines.
-pub fn on(manuscript: [Section], known: [Text]) -> List<Finding> {
+pub fn on(manuscript: Manuscript, known: [Text]) -> List<Finding> {
   // Nothing is added or dropped between these two steps, so their claims hold of the report.
-  claim result == findings.of(mentions.by_section(manuscript, known))
+  claim result
+    == findings.of(mentions.by_section(manuscript.sections, listed_terms(manuscript), known))
 
   // A term that the author lists as known is never reported.
   claim every finding in result { not known.has(finding.name) }
 
-  findings.of(mentions.by_section(manuscript, known))
+  findings.of(mentions.by_section(manuscript.sections, listed_terms(manuscript), known))
+}
+
+fn listed_terms(manuscript: Manuscript) -> Glossary {
+  var listed = Glossary()
+  for passage in manuscript.abbreviation_list {
+    for entry in keys.in_list(passage.text, passage.is_table) {
+      listed.add(entry.name, Term(entry.term))
+    }
+  }
+
+  listed
 }
 
 // Returns the report's line for a finding, without the file's name.

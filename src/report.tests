@@ -1,7 +1,7 @@
 import ./blocks
 
 fn check(source: Str, known: [Text] = []) -> List<Text> {
-  on(sections.split(blocks.read(source).blocks).sections, known).map(describe)
+  on(sections.split(blocks.read(source).blocks), known).map(describe)
 }
 
 test "the spec's example raises no complaint" {
@@ -476,4 +476,83 @@ test "all of a key's paragraph joins the caption, and the next paragraph doesn't
 test "an address doesn't hide the full stop or the semicolon before an entry" {
   address = each("https://x.org/CPU", "doi:10.1/CPU", "www.x.org")
   expect check("Figure 1. ML is from {address}{each(".", ";")} ML, machine learning.").is_empty()
+}
+
+test "the list of abbreviations teaches terms, but defines nothing" {
+  expect check(
+    "## Abstract\n\nHbA1c fell.\n\n## Introduction\n\nWe measured glycated hemoglobin (HbA1c) and\noxygen saturation (SpO2). HbA1c fell, and so did\nBMI and\nthe pulse (EKG).\n\n## Abbreviations\n\n- BMI: body mass index\n- EKG: electrocardiogram\n- HbA1c: Glycated hemoglobin\n- MRI: magnetic resonance imaging\n- SpO2: oxygen saturation\n"
+  )
+    == [
+      "3: abstract: HbA1c is used but only defined in another section",
+      "8: main text: SpO2 is defined but never used again",
+      "9: main text: BMI is used but never defined",
+      "10: main text: EKG is used but never defined; the words before it don't spell it out",
+    ]
+}
+
+test "a table of abbreviations teaches terms, and a caption's key doesn't" {
+  expect check(
+    "We made a catalyst (silver nanoparticles [AgNPs]). Each AgNP was round.\nIt gave off methane (CH4).\n\nFigure 1. CH4 by day. Abbreviation: CH4, methane.\n\n## List of abbreviations\n\n| Short form | Term |\n|---|---|\n| AgNP | silver nanoparticle |\n"
+  )
+    == [
+      "2: main text: CH4 is used but only defined in another section; the words before it don't spell it out",
+    ]
+  expect check("Methane (CH4).\n\nFigure 1. So.\n\nAbbreviations: CH4, methane.") == [
+    "1: main text: CH4 is used but only defined in another section; the words before it don't spell it out",
+  ]
+}
+
+test "a list teaches every section, however it's laid out and wherever it stands" {
+  list = each(
+    "Abbreviations: CH4, methane; HbA1c, glycated\nhemoglobin; n, number.",
+    "*Abbreviations:*\nHbA1c = glycated hemoglobin\nn = number\nCH4 = methane",
+    "**Abbreviations**\n\nCH4: methane\\\nHbA1c: glycated\nhemoglobin\n95% CI: so",
+    "# Abbreviations\n1. **CH4s**, Methanes.\n2. HbA1c's, glycated\n   hemo, globin",
+    "# Abbreviations\nCH4 | methane\n-|-\n**HbA1c:** | glycated-hemoglobin",
+  )
+  text = each("", "Abstract: ", "Figure 1. ")
+    + "So methane [CH4], CH4 and glycated hemoglobin (hereafter HbA1c), HbA1c."
+  expect check(each("{list}\n\n# Next\n\n{text}", "{text}\n\nSo.\n\n{list}")).is_empty()
+}
+
+test "nothing but the list's own entries teaches a term" {
+  list = each(
+    "CH4: methane",
+    "# References\nCH4: methane",
+    "# Keywords\nCH4: methane",
+    "# Abbreviations\n# References\nCH4: methane",
+    "# Abbreviations\nKeywords: so; CH4: methane",
+    "# Abbreviations\n`CH4: methane` [so](a;CH4:methane)\n\n    CH4: methane",
+    "# Abbreviations\nCH4 | methane | gas\n-|-|-",
+    "# Abbreviations\nCH4: methane gas\nCH3: methane",
+  )
+  expect check("Methane (CH4).\n\n{list}")[0]
+    .starts_with("1: main text: CH4 is used but never defined")
+}
+
+test "a listed term has to be directly before its short form, and in one sentence" {
+  before = each(
+    "marsh gas levels",
+    "marsh gas.",
+    "marsh gas,",
+    "marsh. Gas",
+    "marsh `a` gas",
+    "(see marsh gas)",
+    "gas",
+  )
+  expect check("So {before} (CH4).\n\nAbbreviations: CH4, marsh gas")
+    == ["1: main text: CH4 is used but never defined; the words before it don't spell it out"]
+}
+
+test "a listed term may have any punctuation, and is quoted as the section has it" {
+  term =
+    each("Marsh-gases", "poly (so) ether", "poly(so)", "5′ end", "E. coli", "ratio of a:b", "Na+")
+  expect check(
+    "Zip queue (ZQ), ZQ and\n{term} (ZQ).\n\nAbbreviations: ZQ, {term.replace("Marsh-gases", "marsh gas")}"
+  ) == ["2: main text: ZQ is defined as \"{term}\", which conflicts with \"Zip queue\" on line 1"]
+}
+
+test "a list doesn't change a term that's found without it" {
+  expect check("Fast zip queue (ZQ), zip queue (ZQ), ZQ.\n\nAbbreviations: ZQ, fast zip queue")
+    .is_empty()
 }

@@ -17,7 +17,8 @@ pub data Section { title: Text, is_caption: Bool, passages: List<Passage> }
 
 pub data Manuscript {
   sections: List<Section>,
-  is_abstract_missing: Bool,  // A text with no heading isn't expected to have one.
+  abbreviation_list: List<Passage>,  // This is in no section.
+  is_abstract_missing: Bool,         // A text with no heading isn't expected to have one.
 }
 
 // The section that a part belongs to. A caption is known by the index of the part that begins it.
@@ -45,6 +46,7 @@ pub fn split(document: [Block]) -> Manuscript {
 
   Manuscript {
     sections: gather(all, homes).values().map(in_reading_order),
+    abbreviation_list: abbreviation_list(all, homes),
     is_abstract_missing: has_heading and not has_abstract(all, homes),
   }
 }
@@ -221,12 +223,25 @@ fn main_or_abstract(all: [Part]) -> List<Home> {
 fn place_lists(all: [Part], edit homes: [Home]) {
   var is_under_list_heading = false
   for at, part in all {
-    is_list = part.title is :keywords | :unchecked
+    is_list = part.title is :keywords | :references | :abbreviations
     if part.kind is :heading(_) | :rule { is_under_list_heading = is_list }
 
     // Footnotes are often kept at the end, under the references.
     if (is_list or is_under_list_heading) and part.kind is not :footnote { homes[at] = :unchecked }
   }
+}
+
+// Returns what's under a heading or a label "Abbreviations", unless some section has taken it.
+fn abbreviation_list(all: [Part], homes: [Home]) -> List<Passage> {
+  var found = List<Passage>(), heading = Title.other
+  for at, part in all {
+    if part.kind is :heading(_) | :rule { heading = part.title }
+    if homes[at] is :unchecked and (heading is :abbreviations or part.title is :abbreviations) {
+      found.push(passage_of(part, is_caption: false))
+    }
+  }
+
+  found
 }
 
 // Returns how many of the parts after its heading are in the abstract. It may have subheadings.

@@ -11,7 +11,7 @@ const small_words: List<Text> = [
 // How many more words a term may have than its short form has letters.
 const spare_words = 5
 
-pub type Term { pub readonly text: Text, key: Text }
+pub type Term { pub readonly text: Text, pub readonly key: Text }
 
 pub fn Term.new(text: Str) -> Term { Term { text: text.words().list().join(" "), key: key(text) } }
 
