@@ -51,7 +51,17 @@ table Filler      | text: Str {
   link_definition | "[CPU]: https://x.org/ML\n\n"
 }
 
-type Role = use | define | define_respelled | define_otherwise
+type Role =
+  | use
+  | define
+  | define_respelled
+  | define_otherwise
+  | define_as_listed
+  | entry
+  | entry_otherwise
+
+// This spells out no name, but each manuscript's list of abbreviations gives it to both of them.
+const listed_term = "zip queue"
 
 // Each manuscript has only two names, so that they often meet.
 type Which = first | second
@@ -84,7 +94,13 @@ type Paragraph =
   | table(Layout, caption: List<Piece>, cells: List<Piece>)
 
 data Written { section: Text, name: Name, role: Role, line: Int }
-data Draft { names: [Name; 2], text: Text = "", written: List<Written> = [] }
+
+data Draft {
+  names: [Name; 2],
+  text: Text = "",
+  written: List<Written> = [],
+  tables: List<Text> = [],
+}
 
 fn Draft.write(edit self, number: Int, paragraph: Paragraph) {
   match paragraph {
@@ -104,6 +120,7 @@ fn Draft.write_table(edit self, label: Str, layout: Layout, caption: [Piece], ce
 
   @text += "| So |\n|-|\n| So"
   section = if layout is :no_caption { "main text" } else { label }
+  @tables.push(section)
   in_cells = @write_pieces(section, cells, is_in_table: true)
   @text += " |\n\n"
   if layout is :caption_below { @write_caption(label, caption) }
@@ -131,8 +148,11 @@ fn Draft.write_pieces(
       :mention(which, role, ending, markup) => {
         name = @names[Int(which)]
         short = markup.before + name.short + ending.text + markup.after
-        match role {
+        match role_in(section, role) {
           :use => " {short}."
+          :define_as_listed => " {listed_term} [{short}]."
+          :entry => " so; {short}, {name.term}."
+          :entry_otherwise => " so. *Abbreviations:* n, number;\n{short} = {name.other_term}."
           :define | :define_respelled => " {term_of(name, role)} ({short})."
           :define_otherwise => " {name.other_term}\n({short})."
         }
@@ -145,22 +165,55 @@ fn Draft.write_pieces(
     @text += if is_in_table and piece is not :line_break { text.replace("\n", " ") } else { text }
     if piece is :mention(which, role, _, _) {
       name = @names[Int(which)]
-      written.push(Written { section, name, role, line: @text.count("\n") + 1 })
+      written.push(Written {
+        section,
+        name,
+        role: role_in(section, role),
+        line: @text.count("\n") + 1,
+      })
     }
   }
 
   written
 }
 
+// Only a caption has a key.
+fn role_in(section: Str, role: Role) -> Role {
+  if role is :entry | :entry_otherwise and section is "main text" | "abstract" {
+    :use
+  } else {
+    role
+  }
+}
+
 fn term_of(name: Name, role: Role) -> Str {
   match role {
-    :use | :define => name.term
+    :use | :define | :entry => name.term
     :define_respelled => name.respelled
-    :define_otherwise => name.other_term
+    :define_otherwise | :entry_otherwise => name.other_term
+    :define_as_listed => listed_term
   }
 }
 
 fn Written.term(self) -> Str { term_of(@name, @role) }
+
+fn Written.meaning(self) -> Str {
+  if @role is :define_respelled { @name.term } else { @term() }
+}
+
+fn Written.is_entry(self) -> Bool { @role is :entry | :entry_otherwise }
+
+// A table's entry is reported if it's the name's first, and neither caption nor table has a use.
+fn Draft.unused_entry_at(self, at: Int) -> Text? {
+  this = @written[at]
+  if not this.is_entry() or not @tables.has(this.section) { return none }
+  for index, other in @written {
+    if other.section != this.section or other.name != this.name { continue }
+    if other.role is :use or other.is_entry() and index < at { return none }
+  }
+
+  "{this.line}: {this.section}: {this.name.short} is in the key but never used"
+}
 
 // Returns the finding that's shown at this mention, if any, from those before and after it.
 fn expected_at(all: [Written], at: Int) -> Text? {
@@ -168,21 +221,22 @@ fn expected_at(all: [Written], at: Int) -> Text? {
   before = all[..at].filter(other => other.section == this.section and other.name == this.name)
   after = all[at + 1..].filter(other => other.section == this.section and other.name == this.name)
   start = "{this.line}: {this.section}: {this.name.short} is"
+  is_in_key = (before + [this] + after).any(other => other.is_entry())
 
   if this.role is not :use {
     if before.first_where(other => other.role is not :use) is some(first) {
-      if (first.role is :define_otherwise) == (this.role is :define_otherwise) { return none }
+      if first.meaning() == this.meaning() { return none }
       return "{start} defined as \"{this.term()}\", which conflicts with \"{first.term()}\" on line {first.line}"
     }
 
-    return if after.any(other => other.role is :use) {
+    return if is_in_key or after.any(other => other.role is :use) {
       none
     } else {
       "{start} defined but never used again"
     }
   }
 
-  if not before.is_empty() { return none }
+  if is_in_key or not before.is_empty() { return none }
   var lines = List<Int>(), problem = "but never defined"
   if all.any(other => other.name == this.name and other.role is not :use) {
     problem = "but only defined in another section"
@@ -219,11 +273,14 @@ test "the report matches a plain model" (
 ) {
   var draft = Draft { names }
   for index, paragraph in paragraphs { draft.write(index + 1, paragraph) }
+  draft.text += "## Abbreviations\n"
+  for name in names { draft.text += "{name.short}: {listed_term}\n" }
 
   var expected = List<Text>()
   for at in 0..draft.written.size {
     if draft.written[at].name == known { continue }
     if expected_at(draft.written, at) is some(finding) { expected.push(finding) }
+    if draft.unused_entry_at(at) is some(finding) { expected.push(finding) }
   }
 
   found = check(draft.text, Name.all.filter(name => name == known).map(name => "{name.short}"))
@@ -352,6 +409,10 @@ const scraps: List<Text> = [
   "Table",
   " zip queue (ZQ) ",
   " ZQ ",
+  " zip queue [ZQ] ",
+  " ZQ, zip queue",
+  "Abbreviations:",
+  ";",
 ]
 
 fn jumble(picks: [u8]) -> Text { picks.map(pick => scraps[Int(pick) % scraps.size]).join("") }
