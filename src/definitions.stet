@@ -99,24 +99,26 @@ fn listed_term_start(
   closing = punctuation(last_gap)
   if not closing.trim_chars(ascii_set(")+")).is_empty() { return none }
 
-  for start in reverse max(0, term_end - listed.most_words(name))..term_end {
-    term = words.span(start, term_end)
-    if listed.gives(name, Term(term))
-        and closing.count(")") <= brackets.as_parentheses(term).count("(") {
+  for start in reverse 0..term_end {
+    term = Term(words.span(start, term_end))
+    if listed.gives(name, term)
+        and closing.count(")") <= brackets.as_parentheses(term.text).count("(") {
       return start
     }
 
-    gap = words.gap_before(start)
-    is_break = [";", "|", inline.placeholder].any(mark => gap.contains(mark))
-    if is_break
-        or start > 0
-          and sentences.end_before(words, start)
-          and not continues_phrase(words.word(start - 1), punctuation(gap)) {
-      break
-    }
+    if not listed.may_give_longer(name, term) or is_break_before(words, start) { break }
   }
 
   none
+}
+
+// Accepts a sentence's end, a semicolon, a cell's edge, code and an address.
+fn is_break_before(words: Words, at: Int) -> Bool {
+  gap = words.gap_before(at)
+  at == 0
+    or [";", "|", inline.placeholder].any(mark => gap.contains(mark))
+    or sentences.end_before(words, at)
+      and not continues_phrase(words.word(at - 1), punctuation(gap))
 }
 
 // Returns whether the words from..to repeat the name. "The CPU (CPU)" spells nothing out, and nor

@@ -556,3 +556,9 @@ test "a list doesn't change a term that's found without it" {
   expect check("Fast zip queue (ZQ), zip queue (ZQ), ZQ.\n\nAbbreviations: ZQ, fast zip queue")
     .is_empty()
 }
+
+test "a listed term may be of any length" {
+  written = "nuclei of children's bacteria analyses ".repeat(10)
+  listed = "nucleus of child bacterium analysis ".repeat(10)
+  expect check("So {written}(ZQ), ZQ.\n\nAbbreviations: ZQ, {listed}").is_empty()
+}

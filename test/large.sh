@@ -30,3 +30,9 @@ check_copies '# Figures\n' 'S1 Fig. So.\n\nSo.\n\n![a](x)\n\n' 'So ![a](x).\n\n'
 check_copies '# Summary (a)\nSo.\n' '# Introduction\n'
 check_copies 'Abstract (' ')' ': so'
 check_copies 'http://x.org/&a;&'
+check_copies 'Hazard ratio [HR], confidence interval \\[CI\\], HR, CI.\n'
+check_copies '[OK, ' 'a' '] '
+check_copies 'Table 1. ML.\n\n| EKG |\n|-|\n\nAbbreviations: EKG, so; ML, machine learning.\n\n'
+check_copies 'Figure 1. ML ' '; ML, machine learning\n' '. Note: OK, ' 'so '
+check_copies 'So methane (CH4), CH4.\n' '# Abbreviations\n' 'CH4: methane\n' '- EKG: so\n' '# End\n'
+check_copies 'methane (CH4) and so (CH4)\n' '# Abbreviations\n' 'CH4: methane\n' '# End\n'
