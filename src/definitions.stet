@@ -33,8 +33,22 @@ fn Enclosure.gap_before(self, words: Words, at: Int) -> Text {
   }
 }
 
+// A parenthesis or a bracket opens just before this word, or before the one before it.
+pub spec fn follows_opening(words: Words, at: Int) -> Bool {
+  has_opening_before(words, at) or has_opening_before(words, max(0, at - 1))
+}
+
+spec fn has_opening_before(words: Words, at: Int) -> Bool {
+  0 <= at <= words.count()
+    and if words.gap_before(at) returns gap {
+      any byte in gap.bytes { byte is '(' | '[' | '\u{2}' }
+    }
+}
+
 // Returns the definition whose short form begins at this word, if there is one.
 pub fn at_word(words: Words, at: Int, listed: Glossary) -> Definition? {
+  claim if result is not none { follows_opening(words, at) }
+
   // What encloses it opens just before this word, or before a lead-in.
   gaps = [words.gap_before(at), words.gap_before(max(0, at - 1))]
   if gaps.any(gap => gap.has('('))

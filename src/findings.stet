@@ -36,6 +36,14 @@ pub fn of(sections: [SectionMentions]) -> List<Finding> {
     }
   }
 
+  // A name in a caption's key is never called undefined, early or unused there, in any order.
+  claim every finding in result {
+    finding.problem is :conflict(_, _, _) | :unused_entry or any section in sections {
+      section.title == finding.section
+        and every mention in section.named(finding.name) { not mention.is_entry() }
+    }
+  }
+
   // Other sections only decide whether it says "never defined".
   claim every finding in result {
     if finding.problem is :undefined(_, is_defined_elsewhere, _) {

@@ -55,6 +55,7 @@ spec fn are_in_step(openings: [Opening], prose: [u8]) -> Bool {
   every i, opening in openings {
     opening.start <= prose.size
       and opening.lines_before == breaks_in(prose[..opening.start])
+      and (opening.enclosure is not :link or opening.start > 0 and prose[opening.start - 1] != '\n')
       and every earlier in 0..i { openings[earlier].start <= opening.start }
   }
 }
@@ -260,12 +261,25 @@ fn Renderer.follows_short_form(self) -> Bool {
 
 // Marks both brackets. The opening one was taken for a link's, and has left a space.
 fn Renderer.close_short_form(edit self) {
+  claim @source == old @source and if (old self).is_in_step() { @is_in_step() }
+
   if @openings.last() is some(opening) and opening.enclosure is :link {
-    @prose.replace_range(opening.start - 1, opening.start, brackets.open_mark)
+    mark_opening(edit @prose, opening.start - 1)
     @close()
   }
 
   @replace(1, brackets.close_mark)
+}
+
+fn mark_opening(edit prose: Text, at: Int) {
+  claim prose.size == (old prose).size
+  claim if (old prose).get(at) != '\n' {
+    breaks_in(prose) == breaks_in(old prose) and every end in 0..prose.size + 1 {
+      breaks_in(prose.bytes[..end]) == breaks_in((old prose).bytes[..end])
+    }
+  }
+
+  prose.replace_range(at, at + 1, brackets.open_mark)
 }
 
 fn Renderer.is_in_html_caption(self) -> Bool {

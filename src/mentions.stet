@@ -73,6 +73,15 @@ spec fn is_read_alone(
 }
 
 fn prose_of(section: Section, listed: Glossary) -> List<Prose> {
+  // Outside a caption, nothing is an entry, and no list can define a name that's merely used.
+  claim if not section.is_caption {
+    every passage in result {
+      every at, meaning in passage.meanings {
+        meaning.place is :prose and definitions.follows_opening(passage.words, at)
+      }
+    }
+  }
+
   place = key_place(section)
   section.passages.map(passage => Prose(passage, place, listed))
 }
@@ -140,6 +149,17 @@ pub fn find(passage: Prose, vocabulary: Vocabulary, is_in_capitals: Bool = false
 
   // Each mention is written in this passage, and has the line of its first word.
   claim every mention in result { is_written_in(passage.words, mention) }
+
+  // Nothing is a definition but those of this passage.
+  claim every mention in result {
+    if mention.term is some(term) {
+      any at in 0..passage.words.count() {
+        passage.meanings.get(at) is some(meaning)
+          and meaning.term == term
+          and meaning.place == mention.place
+      }
+    }
+  }
 
   // What other sections define neither adds a mention of this section's names, nor takes one away.
   claim result.filter(mention => is_own(mention, vocabulary.defined_here))

@@ -17,6 +17,19 @@ pub data Prose {
 
 // `key_place` is the place that the passage's entries have. Keys don't count if it's none.
 pub fn Prose.new(passage: Passage, key_place: Place?, listed: Glossary) -> Prose {
+  // Every entry of a key defines its short form.
+  claim if key_place is some(place) {
+    every key in keys.find(result.words, passage.is_table) {
+      every entry in key.entries { result.meanings.get(entry.at)?.place == place }
+    }
+  }
+
+  // Whatever the list holds, any other definition has its short form in parentheses or brackets.
+  claim every at, meaning in result.meanings {
+    meaning.place == key_place
+      or meaning.place is :prose and definitions.follows_opening(result.words, at)
+  }
+
   words = Words(passage.text, passage.line)
   var meanings = Map<Int, Meaning>(), key_labels = Set<Int>()
   for at in 0..words.count() {
@@ -26,11 +39,17 @@ pub fn Prose.new(passage: Passage, key_place: Place?, listed: Glossary) -> Prose
   }
 
   if key_place is some(place) {
-    for key in keys.find(words, passage.is_table) {
-      key_labels.extend(key.labels)
-      for entry in key.entries {
-        meanings[entry.at] = Meaning { term: Term(entry.definition.term), place }
-      }
+    found = keys.find(words, passage.is_table)
+    key_labels = Set.of(found.flat_map(key => key.labels))
+    entries = found.flat_map(key => key.entries)
+    prove every key in found {
+      every entry in key.entries { entries.has(entry) }
+    }
+
+    for index, entry in entries {
+      invariant every done in entries[..index] { meanings.get(done.at)?.place == place }
+
+      meanings[entry.at] = Meaning { term: Term(entry.definition.term), place }
     }
   }
 
