@@ -32,6 +32,49 @@ Write it as the manuscript does, or bare: `CD4+` and `CD4` are the same term.
 A few words, such as DNA, USA, PhD, GHz and Roman numerals, need no definition unless you define
 them somewhere. They're in [src/common.stet](src/common.stet).
 
+## A caption's key
+A caption can define its abbreviations in a key:
+
+    **Table 1.** BMI at entry
+
+    | Measure | Mean (SD) |
+    |---|---|
+    | HbA1c | 8.1 (1.2) |
+
+    Abbreviations: BMI, body mass index; HbA1c: glycated hemoglobin; SD = standard deviation.
+
+- **An entry** is a short form, then a comma, colon or "=", then a term with at least one letter. It
+  begins a sentence, or follows a semicolon, `Abbreviation:` or `Note:`, and runs to the next
+  semicolon or the sentence's end. Both labels may be plural, in any case, plain, bold or italic.
+- **A sentence is a key** if it begins with `Abbreviation:`, or if one entry's whole term would
+  define its short form in parentheses, as in `CI, confidence interval.` Then all of its entries
+  count. The rest of it is ordinary prose, and abbreviations inside a term are uses.
+- **Keys count only in captions.** The one paragraph directly after a caption, or after its table or
+  picture, becomes part of that caption if it holds a key.
+- An entry defines its short form for the whole caption, wherever it stands, and conflicts as any
+  definition does. If the caption has a table, and neither uses the name, its first entry gets "IQR
+  is in the key but never used". Without a table it doesn't, since the picture may use it.
+
+## The list of abbreviations
+This is what's under a heading "Abbreviations" or "List of abbreviations", or a paragraph outside
+any caption that begins `Abbreviations:`. Write its entries as in a key, or one to a line, list item
+or two-cell table row:
+
+    ## Abbreviations
+
+    EKG, electrocardiogram; CH4, methane.
+
+    - HbA1c: glycated hemoglobin
+
+    | Short form | Term |
+    |---|---|
+    | AgNP | silver nanoparticle |
+
+The list isn't checked and defines nothing, so each section still needs its own definitions. But it
+teaches terms that would be refused: with it, `glycated hemoglobin (HbA1c)` is a definition in any
+section. The words before the short form have to agree with a listed term, as for conflicts. A
+caption's key teaches nothing.
+
 ## How it reads a manuscript
 - **An abbreviation** has 2 to 12 letters, of which at least two, and at least half, are capitals:
   CPU, mRNA, SARS-CoV-2. Other words with two capitals, such as ResNet, count once they're defined.
@@ -79,9 +122,13 @@ them somewhere. They're in [src/common.stet](src/common.stet).
 ### What's left out
 - Short forms with fewer than two capitals (Hb, ppm, 3D) or with dots (U.S.) aren't checked.
 - A term that lacks its short form's letters, such as `glycated hemoglobin (HbA1c)` or
-  `electrocardiogram (EKG)`, is refused, with the hint that the words don't spell it out.
-  `CPU (central processing unit)` isn't a definition either. Reword them, or
-  list the term as known. Gene names and chemical formulas need listing too.
+  `electrocardiogram (EKG)`, is refused, with the hint that the words don't spell it out, unless
+  your list of abbreviations gives it. `CPU (central processing unit)` isn't a definition either.
+  Reword it, or list the term as known. Gene names and chemical formulas need listing too.
+- Other styles of key, such as "BMI indicates…", "BMI – body mass index" or "95% CI, 95% confidence
+  interval", aren't recognized. Nor are a table's later notes: only the first paragraph after it can
+  join the caption, so the rest are main text, unless the caption is a heading or in a list of
+  legends.
 - Words that hold a short form's letters by chance define it. So "an abnormal result (ALT)"
   conflicts with "alanine aminotransferase (ALT)".
 - "GaAs" is reported as "GaA", since nothing tells it from a plural. Listing GaAs as known silences
@@ -119,6 +166,9 @@ The proofs cover runs that don't crash. That none does is only tested.
 **From the definitions and uses that were found, to the exit code.** Finding them is only tested.
 - Every use before a definition or without one, every definition that disagrees with the first, and
   every first definition that no use follows has a finding that gives its line.
+- A name that has an entry in a key is the exception. Wherever that entry stands, the name is never
+  reported in its section as undefined, early or never used again. It gets its conflicts, and a
+  finding at its first entry if that's in a table's key and the section has no use of it.
 - Every finding is true of its own section, and gives the right lines and terms. So an abbreviation
   that's defined once and used only afterward has none. Nor has a name on the list of known terms.
 - The findings are printed in the order of their lines, and no other text is printed among them.
@@ -132,7 +182,8 @@ manuscript and the lists of known terms, and handing them to the check.
 **Sections.** Which section a paragraph, table or picture belongs to is only tested.
 - Once that's decided, it's in that section, and no other section has it.
 - A section's definitions, and its uses of the names that it defines, are the same whatever the
-  other sections hold. Its faults are judged by its own definitions and uses alone.
+  other sections hold, their keys included, given the same terms from the list of abbreviations. Its
+  faults are judged by its own definitions and uses alone.
 - If a heading was found, either there's a section for the abstract or it's noted as missing. That
   the section holds the right text, and that the warning is printed just when it should be, are only
   tested.
@@ -140,6 +191,13 @@ manuscript and the lists of known terms, and handing them to the check.
 Other sections can still make a word such as ResNet count as an undefined name, or change where such
 a name ends, which is only tested. They also decide between "never defined" and "only defined in
 another section", and that choice is proved.
+
+**Keys and the list.** Finding keys, the list and their entries is only tested, as are matching a
+listed term, and that brackets follow the rules for parentheses.
+- Each entry that's found in a caption's key is recorded as a definition. That it then reaches the
+  check, and isn't counted as a use, is only tested.
+- Outside a caption, nothing is an entry. Whatever the list holds, a word there begins a definition
+  only if a parenthesis or a bracket opens before it, or before the word before it.
 
 **Code and addresses.** These proofs are about one step of reading. That the steps add up to "code
 and addresses never trigger a finding" is only tested.
@@ -164,7 +222,10 @@ be the same name with `s`, `'s`, `s'` or `'` after it. Endings inside a compound
 
 **The tests** cover the rest, including keywords. Besides examples, they:
 - compare the reports on generated manuscripts with a plain model. These have tables, five kinds of
-  caption, compound and mixed-case names, respelled terms and known terms.
+  caption, compound and mixed-case names, respelled terms, known terms, keys and a list of
+  abbreviations.
+- compare reports with square brackets and with parentheses, and try a key on each side of its
+  caption, table and picture.
 - compare reports with and without generated keywords, code and addresses.
 - try many ways to head an abstract or a list of legends, compare generated lists with a plain model,
   and compare legends before and after they're split into paragraphs.
