@@ -73,6 +73,7 @@ A section is the main text, the abstract, or one caption with its legend and its
 - For a key, a sentence ends at ".", "!" or "?", at the end of a paragraph or a table's cell, and
   before a line that begins "Abbreviations:" with a capital. The dots of "1.5", "e.g.", "vs.",
   "St. Louis", "E. coli" and "U.S. Army" don't end one, but one that ends a bare address does.
+- A term's leading number doesn't keep it from making a key, as in "6MWT, 6-minute walk test".
 - A key may stand in a captioned table's cell, or in a picture's text. Its label is never reported,
   even in capitals. A definition in parentheses inside an entry's term is still a definition.
 - A key's paragraph doesn't part a caption from its table or picture, and both the caption and its

@@ -129,6 +129,9 @@ caption's key teaches nothing.
   interval", aren't recognized. Nor are a table's later notes: only the first paragraph after it can
   join the caption, so the rest are main text, unless the caption is a heading or in a list of
   legends.
+- An entry's term is taken whole, while one before parentheses begins at its short form's first
+  letter. So in one caption, "6MWT, 6-minute walk test" conflicts with "6-minute walk test (6MWT)".
+  A key that's all bold, or whose bold label has a paragraph to itself, is taken for a heading.
 - Words that hold a short form's letters by chance define it. So "an abnormal result (ALT)"
   conflicts with "alanine aminotransferase (ALT)".
 - "GaAs" is reported as "GaA", since nothing tells it from a plural. Listing GaAs as known silences

@@ -20,7 +20,11 @@ pub data Definition { name: Text, term: Text }
 pub fn Definition.is_spelled_out(self) -> Bool {
   words = Words(@term, first_line: 1)
   end = words.count()
-  term_start(words, end, phrase_before(:parentheses, words, end, words.gap_before(end)), @name) == 0
+  phrase = phrase_before(:parentheses, words, end, words.gap_before(end))
+  start = term_start(words, end, phrase, @name) else return false
+
+  // Numbers aren't counted, so the search leaves out that of "6-minute walk test".
+  start == 0 or terms.letters_to_spell(words.span(0, start)).is_empty()
 }
 
 // What a short form stands in. Brackets follow the rules for parentheses, by being read as them.

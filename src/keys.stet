@@ -152,10 +152,12 @@ fn entry_in(words: Words, at: Int, limit: Int, is_table: Bool) -> Entry? {
   Entry { at, definition: Definition { name, term } }
 }
 
-// Takes off spaces and quotation marks, and what closes any parentheses around the key.
+// Takes off spaces and quotation marks, and what closes any parentheses or brackets around the key.
 fn trim_term(written: Str) -> Str {
-  closes_key = written.count(")") > written.count("(")
-  unicode.trim_where(if closes_key { written.trim_end().trim_suffix(")") } else { written }, c => {
-    c.is_space() or c is ',' | ':' | '=' | '"' | '“' | '”'
-  })
+  var term = written.trim_end()
+  for (open, close) in [("(", ")"), ("[", "]")] {
+    if term.count(close) > term.count(open) { term = term.trim_suffix(close) }
+  }
+
+  unicode.trim_where(term, c => { c.is_space() or c is ',' | ':' | '=' | '"' | '“' | '”' })
 }

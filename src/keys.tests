@@ -8,9 +8,19 @@ fn entries_in(prose: Str, is_table: Bool = false) -> List<Text> {
 }
 
 test "an entry begins a sentence or follows a semicolon or a label, and runs to the next" {
-  before = each("", "So. ", "So? ", "so; ", "so Note: ", "NOTES : ", "In group A. ", "In the U.S. ")
+  before = each(
+    "",
+    "So. ",
+    "So? ",
+    "so; ",
+    "so Note: ",
+    "NOTES : ",
+    "In group A. ",
+    "In the U.S. ",
+    "On Main St. ",
+  )
   separator = each(", ", "s: ", "'s = ", "=", "+,\n")
-  after = each("", ".", "; so", ". p < 0.05", ".So", "!", ").")
+  after = each("", ".", "; so", ". p < 0.05", ".So", "!", ").", "]")
   expect entries_in("{before}CI{separator}confidence interval{after}") == ["CI=confidence interval"]
 }
 
@@ -72,4 +82,9 @@ test "in a table, a sentence stays in its cell" {
   edge = each(" | ", "\n")
   expect entries_in("so{edge}CI, confidence interval{edge}BMI, kg", is_table: true)
     == ["CI=confidence interval"]
+}
+
+test "a term that spells its short form out may begin with a number" {
+  (name, term) = each(("6MWT", "6-minute walk test"), ("5-HT", "5-hydroxytryptamine"))
+  expect entries_in("On day 2. {name}, {term}.") == ["{name}={term}"]
 }

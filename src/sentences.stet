@@ -21,13 +21,15 @@ pub fn may_end_before(words: Words, at: Int) -> Bool {
 
 // Accepts "vs", and either half of "e.g.".
 fn is_shortened(words: Words, at: Int) -> Bool {
-  words.word(at) is "St" | "Mt" | "vs"
+  words.word(at) == "vs"
     or words.span(at, at + 2) is "e.g" | "i.e"
     or at > 0 and words.span(at - 1, at + 1) is "e.g" | "i.e"
 }
 
-// Accepts the later words of "E. coli" and "U.S. Army", but not the last of "kinase A. Bars".
+// Accepts the later words of "St. Louis", "E. coli" and "U.S. Army", but not the last of "kinase A.
+// Bars".
 fn follows_initial(words: Words, at: Int) -> Bool {
+  if words.word(at - 1) is "St" | "Mt" { return true }
   if words.word(at - 1).bytes is not ['A'..='Z'] { return false }
 
   word = words.word(at)

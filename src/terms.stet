@@ -83,7 +83,7 @@ pub fn find_loose_start(words: [Word], name: Str) -> Int? {
 }
 
 // Digits and small Greek letters are left out, since "T2D" and "TNF-α" spell them as words.
-fn letters_to_spell(name: Str) -> List<Char> {
+pub fn letters_to_spell(name: Str) -> List<Char> {
   name.char_list().filter(c => unicode.is_letter(c) and c is not 'α'..='ω').map(unicode.lower_char)
 }
 
