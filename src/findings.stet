@@ -61,19 +61,10 @@ pub fn of(sections: [SectionMentions]) -> List<Finding> {
     every finding in of_section(section, defined) { unsorted.has(finding) }
   }
 
-  prove every finding in unsorted { found.has(finding) }
   prove every section in sections {
     every mention in section.mentions {
       rules.tells_all(found, section.title, mention.name, section.named(mention.name))
     }
-  } by {
-    more_tells_all(
-      of_section(section, defined),
-      found,
-      section.title,
-      mention.name,
-      section.named(mention.name),
-    )
   }
 
   found

@@ -36,14 +36,3 @@ spec fn comes_from(finding: Finding, found: Faults) -> Bool {
     :unused_entry => found.unused_entry is some(entry) and entry.line == finding.line
   }
 }
-
-proof fn more_tells_all(
-  part: [Finding],
-  found: [Finding],
-  section: Text,
-  name: Text,
-  own: [Mention],
-) {
-  require rules.tells_all(part, section, name, own), every finding in part { found.has(finding) }
-  claim rules.tells_all(found, section, name, own)
-}
