@@ -95,9 +95,20 @@ fn key_place(section: Section) -> Place? {
 fn defined_in(passages: [Prose]) -> List<Text> { passages.flat_map(defined_names) }
 
 fn defined_names(passage: Prose) -> List<Text> {
-  passage.meanings.map(
-    (at, _) => name_of(passage.words, at, definitions.compound_end(passage.words, at))
-  )
+  claim result
+    == range_list(0, passage.words.count()).filter_map(at => name_defined_at(passage, at))
+
+  var names = List<Text>()
+  for at in 0..passage.words.count() {
+    if name_defined_at(passage, at) is some(name) { names.push(name) }
+  }
+
+  names
+}
+
+fn name_defined_at(passage: Prose, at: Int) -> Text? {
+  if not passage.meanings.has(at) { return none }
+  name_of(passage.words, at, definitions.compound_end(passage.words, at))
 }
 
 fn in_section(section: Section, passages: [Prose], vocabulary: Vocabulary) -> List<Mention> {

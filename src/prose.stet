@@ -17,6 +17,15 @@ pub data Prose {
 
 // `key_place` is the place that the passage's entries have. Keys don't count if it's none.
 pub fn Prose.new(passage: Passage, key_place: Place?, listed: Glossary) -> Prose {
+  // No definition in parentheses or brackets is left out, and none is made up.
+  claim every at in 0..result.words.count() {
+    if definitions.at_word(result.words, at, listed) is not none { result.meanings.has(at) }
+  }
+
+  claim every at, meaning in result.meanings {
+    meaning.place == key_place or definitions.at_word(result.words, at, listed) is not none
+  }
+
   // Every entry of a key defines its short form.
   claim if key_place is some(place) {
     every key in keys.find(result.words, passage.is_table) {
