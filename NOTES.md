@@ -1,16 +1,21 @@
 # Notes
 
 ## Open questions
-- **Does "body mass index (BMI)" in a table use the BMI of its key?** A definition isn't a use
-  anywhere else, so if that's the only mention, BMI is "in the key but never used".
-- **Should "95% CI, 95% confidence interval" be an entry?** Journals often print it, but an entry
-  begins with its short form. So it's a use of CI.
+- **If Mary Lee is an author, does "ML" in a statement use "machine learning (ML)"?** Nothing tells
+  the two apart. After that definition, in its section, it's a use, which keeps rule 3 but can hide
+  that ML is never used again. Anywhere else it's her initials.
+- **Is a caption or a footnote under "Acknowledgments" part of that statement?** It is, since it's
+  under the heading. So figures that follow a statement need a heading or a rule above them, or an
+  undefined ML there is taken for Mary Lee.
+- **Should "Funding: …" under a caption in a list of legends be a statement?** It isn't, since
+  splitting it off from its legend would then change the report, against rule 12.
 
 ## Rules that must always hold
 A section is the main text, the abstract, or one caption with its legend and its key.
 
 1. If I use an abbreviation before I define it, or never define it, I'm told on which lines. A
-   key's entry counts as coming before all of its caption's uses.
+   key's entry counts as coming before all of its caption's uses. An author's initials in an author
+   statement need no definition.
 2. If I define an abbreviation in conflicting ways, or never use it again, I'm told on which lines.
    One that's in a key is unused only if the caption has a table, and neither uses it.
 3. An abbreviation that I define once, and use only afterward, raises no complaint.
@@ -35,6 +40,8 @@ A section is the main text, the abstract, or one caption with its legend and its
 14. A key never defines anything outside its own caption.
 15. My list of abbreviations never stands in for a definition: a section that uses a listed
     abbreviation without defining it is still reported.
+16. If my front matter names no author, an author statement is checked as any other text is.
+17. The order of my authors never changes the report.
 
 ## Other rules
 - Each abbreviation gets one finding in a section for its early or undefined uses, which lists all
@@ -82,6 +89,16 @@ A section is the main text, the abstract, or one caption with its legend and its
 - In the list of abbreviations, a term may wrap. A paragraph that begins `**Abbreviations**` or
   "Abbreviations." is such a list too. The words that agree with a listed term can't reach back past
   a sentence's end, a semicolon, a cell's edge, code or an address.
+- An author's initials are one word, so a plural such as "LWs", or a compound such as "LW-2041" or
+  "JAR-LW", is reported. "Jane A. Roe (JAR)" in a statement is a definition like any other.
+- An apostrophe doesn't separate a name's words, so "Sean O'Brien" gives SO. A name with one
+  capitalized word gives none. "And" separates names in any case. `<sup>a</sup>` and `^[a note]`
+  are superscripts too.
+- The authors' line may wrap, as may a `name:`. An item with no `name:` is named by its first line.
+  `{name: Li Wei}` is an item too, and a lone author's `name:` needs no dash. YAML comments, and an
+  `author:` that's under another key, name nobody.
+- "Author's contributions" heads a statement too. A paragraph of the abstract in front matter can be
+  a statement. `**Funding: LW paid.**` is a statement of one line, and also a heading.
 - In matching a term to its short form, small Greek letters are treated as numbers are: "TNF-α" has
   three letters, and "α" isn't counted as a word.
 - The words in a term's own parentheses count separately, and none of them can begin the term:

@@ -125,10 +125,12 @@ caption's key teaches nothing.
   `electrocardiogram (EKG)`, is refused, with the hint that the words don't spell it out, unless
   your list of abbreviations gives it. `CPU (central processing unit)` isn't a definition either.
   Reword it, or list the term as known. Gene names and chemical formulas need listing too.
-- Other styles of key, such as "BMI indicates…", "BMI – body mass index" or "95% CI, 95% confidence
-  interval", aren't recognized. Nor are a table's later notes: only the first paragraph after it can
-  join the caption, so the rest are main text, unless the caption is a heading or in a list of
-  legends.
+- Other styles of key, such as "BMI indicates…" or "BMI – body mass index", aren't recognized. Nor
+  are a table's later notes: only the first paragraph after it can join the caption, so the rest are
+  main text, unless the caption is a heading or in a list of legends.
+- An entry begins with its short form, so "95% CI, 95% confidence interval" is only a use of CI.
+- A definition isn't a use. So if a table's only mention is "body mass index (BMI)", the BMI of its
+  key is "in the key but never used".
 - An entry's term is taken whole, while one before parentheses begins at its short form's first
   letter. So in one caption, "6MWT, 6-minute walk test" conflicts with "6-minute walk test (6MWT)".
   A key that's all bold, or whose bold label has a paragraph to itself, is taken for a heading.
