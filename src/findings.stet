@@ -128,6 +128,7 @@ fn of_verdict(verdict: Verdict, section: Text, is_defined_anywhere: Bool) -> Lis
   name = verdict.name
   uses = verdict.faults.early_uses
   first = verdict.faults.definition else {
+    if uses.is_empty() { return [] }
     problem = Problem.undefined(other_lines(uses), is_defined_anywhere, uses[0].is_in_parentheses)
     return [Finding { line: uses[0].line, section, name, problem }]
   }
