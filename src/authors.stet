@@ -3,6 +3,13 @@ import unicode
 import ./blocks { Block }
 import ./yaml_syntax as yaml
 
+pub data Authors { initials: Set<Text> = Set(), statement_lines: Set<Int> = Set() }
+
+// Accepts an author's initials, which may be possessive, in an author statement.
+pub fn Authors.go_by(self, word: Str, line: Int) -> Bool {
+  @statement_lines.has(line) and @initials.has(word.trim_suffix("'s"))
+}
+
 // Returns the initials of all the authors that the front matter names.
 pub fn initials_in_document(document: [Block]) -> Set<Text> {
   front_matter = document.first_where(block => block.kind is :front_matter) else return Set()

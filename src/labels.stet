@@ -11,6 +11,7 @@ pub type Title =
   | keywords
   | references
   | abbreviations
+  | statement  // In an author statement, an author's initials need no definition.
   | other
 
 // Says what a heading announces, whatever its case, numbering and punctuation.
@@ -29,6 +30,9 @@ pub fn title(heading: Str) -> Title {
     "supplementary figure legends" | "supplementary figure captions" => :legends
     "supplementary figures" | "supplementary tables" => :legends
     "keywords" | "key words" => :keywords
+    "author contributions" | "authors contributions" | "author s contributions" => :statement
+    "contributors" | "funding" | "acknowledgments" | "acknowledgements" => :statement
+    "competing interests" | "conflict of interest" | "conflicts of interest" => :statement
 
     // These are lists, full of initials and short forms that aren't uses.
     "references" | "bibliography" | "works cited" | "literature cited" => :references

@@ -1,6 +1,7 @@
 // Lists the definitions and uses of abbreviations in a section's prose.
 part proofs/mentions
 
+import ./authors { Authors }
 import ./brackets
 import ./common
 import ./definitions
@@ -19,12 +20,17 @@ pub data Vocabulary {
   known: Set<Text> = Set(),
 }
 
-pub fn by_section(manuscript: [Section], listed: Glossary, known: [Text]) -> List<SectionMentions> {
+pub fn by_section(
+  manuscript: [Section],
+  listed: Glossary,
+  authors: Authors,
+  known: [Text],
+) -> List<SectionMentions> {
   claim result.size == manuscript.size
 
   // A section's definitions, and its uses of the names that it defines, depend on no other section.
   claim every index, section in manuscript {
-    passages = prose_of(section, listed)
+    passages = prose_of(section, listed, authors)
     result[index].title == section.title
       and is_read_alone(
         result[index].mentions,
@@ -38,7 +44,7 @@ pub fn by_section(manuscript: [Section], listed: Glossary, known: [Text]) -> Lis
     every mention in section.mentions { not known.has(mention.name) }
   }
 
-  texts = manuscript.map(section => prose_of(section, listed))
+  texts = manuscript.map(section => prose_of(section, listed, authors))
   defined = texts.map(passages => defined_in(passages))
   var vocabulary = Vocabulary {
     defined_here: Set(),
@@ -72,7 +78,7 @@ spec fn is_read_alone(
     == passages.flat_map(passage => own_mentions(passage, 0, defined, known))
 }
 
-fn prose_of(section: Section, listed: Glossary) -> List<Prose> {
+fn prose_of(section: Section, listed: Glossary, authors: Authors) -> List<Prose> {
   // Outside a caption, nothing is an entry, and no list can define a name that's merely used.
   claim if not section.is_caption {
     every passage in result {
@@ -83,7 +89,7 @@ fn prose_of(section: Section, listed: Glossary) -> List<Prose> {
   }
 
   place = key_place(section)
-  section.passages.map(passage => Prose(passage, place, listed))
+  section.passages.map(passage => Prose(passage, place, listed, authors))
 }
 
 // Keys count only in captions.
@@ -230,7 +236,7 @@ fn settled_at(passage: Prose, at: Int, defined_here: Set<Text>, known: Set<Text>
     return Found { mention, end: limit }
   }
 
-  use(words, at, try longest(words, at, limit, name => defined_here.has(name) or known.has(name)))
+  use(passage, at, try longest(words, at, limit, name => defined_here.has(name) or known.has(name)))
 }
 
 // Returns a use that begins at this word, where no settled name does.
@@ -261,18 +267,20 @@ fn unsettled_at(passage: Prose, at: Int, vocabulary: Vocabulary, is_in_capitals:
   }
 
   if longest(words, at, limit, name => vocabulary.defined_anywhere.has(name)) is some(end) {
-    return use(words, at, end)
+    return use(passage, at, end)
   }
 
   // A key's label may be in capitals too.
   if is_in_capitals or passage.key_labels.has(at) { return none }
-  use(words, at, try end_by_looks(words, at, limit))
+  use(passage, at, try end_by_looks(words, at, limit))
 }
 
-fn use(words: Words, at: Int, end: Int) -> Found {
+fn use(passage: Prose, at: Int, end: Int) -> Found {
+  words = passage.words
   name = name_of(words, at, end)
   is_in_parentheses = brackets.enclose(words.gap_before(at), words.gap_before(end))
-  Found { mention: Mention { name, line: words.line(at), is_in_parentheses }, end }
+  is_initials = end == at + 1 and passage.initials.has(at)
+  Found { mention: Mention { name, line: words.line(at), is_in_parentheses, is_initials }, end }
 }
 
 fn name_of(words: Words, at: Int, end: Int) -> Text { short_forms.name_of(words.span(at, end)) }

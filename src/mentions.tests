@@ -2,7 +2,7 @@ import ./blocks
 
 // A definition is shown with "=" after its name.
 fn names_in(text: Str, elsewhere: [Text] = []) -> Text {
-  [passage] = prose_of(sections.split(blocks.read(text).blocks).sections[0], Glossary())
+  [passage] = prose_of(sections.split(blocks.read(text).blocks).sections[0], Glossary(), Authors {})
     else panic("one paragraph")
   here = defined_names(passage)
   vocabulary = Vocabulary { defined_here: Set.of(here), defined_anywhere: Set.of(here + elsewhere) }

@@ -35,6 +35,8 @@ pub data Part {
 
 pub fn Part.is_blank(self) -> Bool { @label is none and @text.is_blank() }
 
+pub fn Part.last_line(self) -> Int { @line + @text.trim_end().count("\n") }
+
 pub fn Part.is_heading_of(self, title: Title) -> Bool { @kind is :heading(_) and @title == title }
 
 pub fn Part.holds_key(self) -> Bool {

@@ -1,4 +1,5 @@
 // A passage's words, with the definitions that are among them.
+import ./authors { Authors }
 import ./definitions
 import ./faults { Place }
 import ./glossary { Glossary }
@@ -13,10 +14,11 @@ pub data Prose {
   words: Words,
   meanings: Map<Int, Meaning>,  // Each is under the index of its short form's first word.
   key_labels: Set<Int>,
+  initials: Set<Int>,  // These words stand for authors, in an author statement.
 }
 
 // `key_place` is the place that the passage's entries have. Keys don't count if it's none.
-pub fn Prose.new(passage: Passage, key_place: Place?, listed: Glossary) -> Prose {
+pub fn Prose.new(passage: Passage, key_place: Place?, listed: Glossary, authors: Authors) -> Prose {
   // No definition in parentheses or brackets is left out, and none is made up.
   claim every at in 0..result.words.count() {
     if definitions.at_word(result.words, at, listed) is not none { result.meanings.has(at) }
@@ -62,5 +64,16 @@ pub fn Prose.new(passage: Passage, key_place: Place?, listed: Glossary) -> Prose
     }
   }
 
-  Prose { words, meanings, key_labels }
+  initials = initials_among(words, authors)
+  Prose { words, meanings, key_labels, initials }
+}
+
+fn initials_among(words: Words, authors: Authors) -> Set<Int> {
+  var found = Set<Int>()
+  if authors.initials.is_empty() { return found }
+  for at in 0..words.count() {
+    if authors.go_by(words.word(at), words.line(at)) { found.add(at) }
+  }
+
+  found
 }

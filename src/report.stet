@@ -9,13 +9,16 @@ import ./terms { Term }
 // Returns the findings in the order of their lines.
 pub fn on(manuscript: Manuscript, known: [Text]) -> List<Finding> {
   // Nothing is added or dropped between these two steps, so their claims hold of the report.
-  claim result
-    == findings.of(mentions.by_section(manuscript.sections, listed_terms(manuscript), known))
+  claim result == findings.of(
+    mentions.by_section(manuscript.sections, listed_terms(manuscript), manuscript.authors, known)
+  )
 
   // A term that the author lists as known is never reported.
   claim every finding in result { not known.has(finding.name) }
 
-  findings.of(mentions.by_section(manuscript.sections, listed_terms(manuscript), known))
+  findings.of(
+    mentions.by_section(manuscript.sections, listed_terms(manuscript), manuscript.authors, known)
+  )
 }
 
 fn listed_terms(manuscript: Manuscript) -> Glossary {

@@ -1,5 +1,6 @@
 // Divides a manuscript into the sections that are read on their own.
 import unicode
+import ./authors { Authors }
 import ./blocks { Block }
 import ./labels { Exhibit, Title }
 import ./parts { Part }
@@ -19,6 +20,7 @@ pub data Manuscript {
   sections: List<Section>,
   abbreviation_list: List<Passage>,  // This is in no section.
   is_abstract_missing: Bool,         // A text with no heading isn't expected to have one.
+  authors: Authors,
 }
 
 // The section that a part belongs to. A caption is known by the index of the part that begins it.
@@ -48,6 +50,10 @@ pub fn split(document: [Block]) -> Manuscript {
     sections: gather(all, homes).values().map(in_reading_order),
     abbreviation_list: abbreviation_list(all, homes),
     is_abstract_missing: has_heading and not has_abstract(all, homes),
+    authors: Authors {
+      initials: authors.initials_in_document(document),
+      statement_lines: statement_lines(all),
+    },
   }
 }
 
@@ -244,6 +250,20 @@ fn abbreviation_list(all: [Part], homes: [Home]) -> List<Passage> {
   found
 }
 
+// Finds the lines of the author statements, which stay in the sections where they stand.
+fn statement_lines(all: [Part]) -> Set<Int> {
+  var lines = Set<Int>(), heading = Title.other
+  for part in all {
+    if part.kind is :heading(_) | :rule {
+      heading = part.title
+    } else if heading is :statement {
+      for line in part.line..=part.last_line() { lines.add(line) }
+    }
+  }
+
+  lines
+}
+
 // Returns how many of the parts after its heading are in the abstract. It may have subheadings.
 fn abstract_size(rest: [Part], level: Int) -> Size {
   // Under "# Abstract", the paper's headings may all be lower. Then the first of them ends it, or
@@ -417,7 +437,7 @@ fn place_keys(all: [Part], edit homes: [Home]) {
 
     if part.is_key and above is :caption(_) { homes[at] = above }
     above = if part.is_key { :main } else { homes[at] }
-    last_line = part.line + part.text.trim_end().count("\n")
+    last_line = part.last_line()
   }
 }
 

@@ -1,0 +1,118 @@
+// Checks whole manuscripts that have author statements.
+import ./blocks
+import ./report
+import ./sections
+
+fn check(source: Str) -> List<Text> {
+  report.on(sections.split(blocks.read(source).blocks), []).map(report.describe)
+}
+
+fn undefined(line: Int, name: Str) -> Text { "{line}: main text: {name} is used but never defined" }
+
+const body = "\n\n## Abstract\n\nIt works.\n\n## Introduction\n\nIt does.\n\n"
+
+// What follows this begins on line 4.
+const byline = "---\nauthor: Mary Lee and Li Wei\n---\n"
+
+test "an author's initials need no definition in a statement" {
+  front = "---\ntitle: Kidneys\nauthor: Jane A. Roe and Li Wei\n---"
+  statement = "## Author contributions\n\nJAR and LW designed the study. JR checked LW's data.\n"
+  expect check(front + body + statement).is_empty()
+}
+
+test "other letters of a name aren't its initials" {
+  front = "---\nauthors: [\"Jean-Paul van der Berg\", \"K.T. Oduya^1,2^\"]\n---"
+  statement = "## 7. Authors' Contributions\n\nJPB and KTO wrote it.\n\nJB and KO revised it.\nPB drew the figures.\n"
+  expect check(front + body + statement) == [undefined(18, "PB")]
+}
+
+test "grants, affiliations and keywords aren't authors" {
+  front = """
+    ---
+    author:
+      - name: Jane A. Roe
+        affiliations:
+          - name: Harbor Medical School
+      - name: Li Wei
+        affiliation: Kidney Research Unit
+    keywords:
+      - Blood Pressure
+    ---
+    """
+  statement = """
+    ## Funding
+
+    JAR and LW hold grant R01DK123456.
+    HMS paid for travel.
+    KRU lent a room.
+    BP cuffs were donated.
+    """
+  expect check(front + body + statement) == [
+    undefined(22, "R01DK123456"),
+    undefined(23, "HMS"),
+    undefined(24, "KRU"),
+    undefined(25, "BP"),
+  ]
+}
+
+test "other people's initials are reported" {
+  front = "---\nauthor: Jane A. Roe; Li Wei\n---"
+  statement = "**Acknowledgements**\n\nJAR and LW thank\nTKB for the samples.\n"
+  expect check(front + body + statement) == [undefined(16, "TKB")]
+}
+
+test "authors who are named only in the text aren't recognized" {
+  statement = "## Author contributions\n\nJAR designed the study.\nLW wrote it.\n"
+  expect check("# Kidneys\n\nJane A. Roe and Li Wei" + body + statement)
+    == [undefined(15, "JAR"), undefined(16, "LW")]
+}
+
+const titles: List<Text> = [
+  "Author contributions",
+  "Authors' contributions",
+  "Authors’ Contributions",
+  "Author's contributions",
+  "Contributors",
+  "funding",
+  "Competing interests",
+  "Conflict of interest",
+  "Conflicts of Interest",
+  "Acknowledgments",
+  "Acknowledgements",
+]
+
+test "a statement runs from its heading to the next heading or rule" {
+  title = titles[each(0..titles.size)]
+  heading = each("\n## {title}", "\n# IV. {title.upper_ascii()}:", "{title}\n===", "\n**{title}:**")
+  end = each("# So", "#### So", "**So**", "---")
+  expect check("{byline}ML\n\n{heading}\n\nML’s\n\n- (ML)\n\n| So |\n|-|\n| LW/ML |\n\n{end}\n\nLW")
+    == [undefined(4, "ML"), undefined(19, "LW")]
+}
+
+test "other headings don't begin a statement" {
+  title = each("Contributions", "Funding of clinics", "Authors")
+  expect check("{byline}# {title}\nML") == [undefined(5, "ML")]
+  expect check("{byline}# Funding\n## So ML") == [undefined(5, "ML")]
+}
+
+test "a statement stays in its section" {
+  expect check("{byline}# Abstract\nZip queue (ZQ).\n## Funding\nML, ZQ, AI\n# Next")
+    == ["7: abstract: AI is used but never defined"]
+  expect check("{byline}# Funding\nTable 1. ML, AI\n\n[^a]: LW")
+    == ["5: Table 1: AI is used but never defined"]
+}
+
+test "a plural or a compound isn't anyone's initials" {
+  expect check("{byline}# Funding\nMLs, LW-2041, ML-LW")
+    == [undefined(5, "ML"), undefined(5, "LW-2041"), undefined(5, "ML-LW")]
+}
+
+test "initials may also be an abbreviation" {
+  expect check("{byline}# Funding\nML\n# So\nMachine learning (ML), ML").is_empty()
+  expect check("{byline}Abstract: Machine learning (ML), ML\n# Funding\nML").is_empty()
+  expect check("{byline}# Funding\nThe Marine Lab (ML) paid. ML had no say.").is_empty()
+  expect check("{byline}Machine learning (ML)\n# Funding\nML").is_empty()
+  expect check("{byline}Machine learning (ML), ML\n# Funding\nMary Lee (ML)") == [
+    `6: main text: ML is defined as "Mary Lee", which conflicts with "Machine learning" on line 4`,
+  ]
+}
