@@ -85,6 +85,11 @@ pub fn run_in_title(markdown: Str) -> Title {
   if is_set_off { announced } else { :other }
 }
 
+// Accepts a paragraph that begins with an author statement's title and a colon.
+pub fn begins_statement(prose: Str) -> Bool {
+  prose.cut(':') is (label, some(_)) and title(label) is :statement
+}
+
 const label_punctuation = ascii_set(":. \n")
 
 // Returns what follows the word that begins an abstract, its remarks and their punctuation.

@@ -52,7 +52,7 @@ pub fn split(document: [Block]) -> Manuscript {
     is_abstract_missing: has_heading and not has_abstract(all, homes),
     authors: Authors {
       initials: authors.initials_in_document(document),
-      statement_lines: statement_lines(all),
+      statement_lines: statement_lines(all, homes),
     },
   }
 }
@@ -251,14 +251,18 @@ fn abbreviation_list(all: [Part], homes: [Home]) -> List<Passage> {
 }
 
 // Finds the lines of the author statements, which stay in the sections where they stand.
-fn statement_lines(all: [Part]) -> Set<Int> {
+fn statement_lines(all: [Part], homes: [Home]) -> Set<Int> {
   var lines = Set<Int>(), heading = Title.other
-  for part in all {
+  for at, part in all {
     if part.kind is :heading(_) | :rule {
       heading = part.title
     } else if heading is :statement {
       for line in part.line..=part.last_line() { lines.add(line) }
     }
+
+    // A legend's sentence means the same, whether or not it begins a paragraph.
+    is_legend = part.is_in_legend_list and homes[at] is :caption(_)
+    if not is_legend { lines.extend(part.labeled_statement_lines()) }
   }
 
   lines

@@ -116,3 +116,55 @@ test "initials may also be an abbreviation" {
     `6: main text: ML is defined as "Mary Lee", which conflicts with "Machine learning" on line 4`,
   ]
 }
+
+test "the rest of a statement is checked" {
+  front = "---\nauthor:\n- Jane A. Roe, PhD\n- Li Wei\n---"
+  statements = """
+    **Competing interests:** JAR and LW have none.
+
+    *Funding*: LW was paid by the National Institutes of Health (NIH).
+    """
+  expect check(front + body + statements) == ["17: main text: NIH is defined but never used again"]
+}
+
+test "one paragraph that begins with a title and a colon is a statement" {
+  form = each("@: ", "@:\n", "**@:** ", "__@__: ", "*@*: ", "_@:_ ", "<b>@:</b> ", "- @ : ")
+  label = form.replace("@", titles[each(0..titles.size)])
+  expect check("{byline}ML\n\n{label}ML paid.\nSo did LW.\n\nLW")
+    == [undefined(4, "ML"), undefined(9 + form.count("\n"), "LW")]
+}
+
+test "a title begins no statement without its colon, or inside a paragraph" {
+  start = each(
+    "Funding.",
+    "**Funding**",
+    "Funding came from:",
+    "So. Funding:",
+    "`Funding:`",
+    "[^a]: Funding:",
+  )
+  expect check("{byline}{start} ML") == [undefined(4, "ML")]
+  expect check("{byline}So.\nFunding: ML") == [undefined(5, "ML")]
+  expect check("{byline}Funding: LW.\nFigure 1. Funding: ML")
+    == ["5: Figure 1: ML is used but never defined"]
+}
+
+test "a statement that's all bold takes nothing under it" {
+  expect check("{byline}**Funding: ML paid.**\n\nLW") == [undefined(6, "LW")]
+}
+
+test "a paragraph of the abstract can be a statement" {
+  source = each(
+    "---\nauthor: Mary Lee\n---\n# Abstract\nML\n\nFunding: so\nML\n\nML",
+    "---\nauthor: Mary Lee\n\nabstract: |\n  ML\n\n  Funding: so\n  ML\n\n  ML\n---",
+    "---\nauthor: Mary Lee\n\nabstract: |\n  ML\n\n  \n  **Funding:** ML\n \n  ML\n---",
+    "---\nabstract: |\n  Funding: ML\n\n  ML\n\n  So\n  so\n\n  ML\nauthor: Mary Lee\n---",
+  )
+  expect check(source) == ["5: abstract: ML is used but never defined (also on line 10)"]
+}
+
+test "splitting a legend makes no statement" {
+  gap = each(" ", "\n\n")
+  expect check("{byline}# Figure legends\nFunding: LW.\n\nFigure 1. So.{gap}Funding: ML.")
+    == ["{7 + gap.count("\n")}: Figure 1: ML is used but never defined"]
+}
