@@ -18,6 +18,24 @@ table Name | short: Str | term: Str                   | respelled: Str          
   odds     | "OR"       | "odds ratio"                | "odds-ratios"               | "operating room"
 }
 
+table Author | written: Str              | initials: Name {
+  lee        | "Mary J. Lee"             | :ml
+  ung        | "Carl-Peter von Ung^1,2^" | :cpu
+  ito        | "P.Ito"                   | :pi
+  ruiz       | "'Omar Ruiz, PhD'"        | :odds
+}
+
+table Byline  | start: Str            | separator: Str                              | end: Str {
+  on_the_line | "author: "            | " and "                                     | ""
+  bracketed   | "authors: ["          | ", "                                        | "]"
+  listed      | "author:\n- "         | "\n- "                                      | ""
+  named       | "author:\n  - name: " | "\n    affiliation: Marine Lab\n  - name: " | ""
+}
+
+fn Byline.front_matter(self, authors: [Author]) -> Text {
+  "---\n{@start}{authors.map(author => author.written).join(@separator)}{@end}\n---\n\n"
+}
+
 table Ending        | text: Str {
   bare              | ""
   plural            | "s"
@@ -84,6 +102,9 @@ table Place    | section: Str | text: Str {
   after_html   | "main text"  | "<figcaption>So\n\nSo</figcaption> So@"
   legend       | "Figure #"   | "== Figure #. So\n\nSo@\n\n== Next"
   image        | "Figure #"   | "![Figure #: So@](CPU.png)"
+  statement    | "main text"  | "== Contributors\n\nSo\n\nSo@\n\n== Next"
+  funding      | "main text"  | "**Funding:** So@"
+  abstract_end | "abstract"   | "== Abstract\n\nFunding: So@\n\n== Next"
 }
 
 // A table's caption is read before its cells, even if it's printed under them.
@@ -93,10 +114,11 @@ type Paragraph =
   | prose(Place, List<Piece>, Filler)
   | table(Layout, caption: List<Piece>, cells: List<Piece>)
 
-data Written { section: Text, name: Name, role: Role, line: Int }
+data Written { section: Text, name: Name, role: Role, line: Int, is_initials: Bool }
 
 data Draft {
   names: [Name; 2],
+  authors: List<Author>,
   text: Text = "",
   written: List<Written> = [],
   tables: List<Text> = [],
@@ -107,7 +129,8 @@ fn Draft.write(edit self, number: Int, paragraph: Paragraph) {
     :prose(place, pieces, filler) => {
       (before, after) = place.text.replace("#", "{number}").replace("==", "##").cut('@')
       @text += before
-      @written += @write_pieces(place.section.replace("#", "{number}"), pieces)
+      is_in_statement = place is :statement | :funding | :abstract_end
+      @written += @write_pieces(place.section.replace("#", "{number}"), pieces, is_in_statement)
       @text += "{after else ""}\n\n{filler.text}"
     }
     :table(layout, caption, cells) => @write_table("Table {number}", layout, caption, cells)
@@ -140,6 +163,7 @@ fn Draft.write_pieces(
   edit self,
   section: Str,
   pieces: [Piece],
+  is_in_statement: Bool = false,
   is_in_table: Bool = false,
 ) -> List<Written> {
   var written = List<Written>()
@@ -163,13 +187,17 @@ fn Draft.write_pieces(
 
     // A cell can't wrap.
     @text += if is_in_table and piece is not :line_break { text.replace("\n", " ") } else { text }
-    if piece is :mention(which, role, _, _) {
+    if piece is :mention(which, role, ending, _) {
       name = @names[Int(which)]
       written.push(Written {
         section,
         name,
         role: role_in(section, role),
         line: @text.count("\n") + 1,
+        is_initials: is_in_statement
+          and role_in(section, role) is :use
+          and ending is not :plural | :plural_possessive
+          and @authors.any(author => author.initials == name),
       })
     }
   }
@@ -236,7 +264,7 @@ fn expected_at(all: [Written], at: Int) -> Text? {
     }
   }
 
-  if is_in_key or not before.is_empty() { return none }
+  if is_in_key or this.is_initials or before.any(other => not other.is_initials) { return none }
   var lines = List<Int>(), problem = "but never defined"
   if all.any(other => other.name == this.name and other.role is not :use) {
     problem = "but only defined in another section"
@@ -250,7 +278,7 @@ fn expected_at(all: [Written], at: Int) -> Text? {
       break
     }
 
-    if other.line != this.line { _ = lines.push_unique(other.line) }
+    if other.line != this.line and not other.is_initials { _ = lines.push_unique(other.line) }
   }
 
   also = match lines.size {
@@ -270,8 +298,15 @@ test "the report matches a plain model" (
   names: [Name; 2],
   paragraphs: List<Paragraph>,
   known: Name?,
+  authors: List<Author>,
+  byline: Byline?,
 ) {
-  var draft = Draft { names }
+  var draft = Draft {
+    names,
+    authors: if byline is none { [] } else { authors },
+    text: byline?.front_matter(authors) else "",
+  }
+
   for index, paragraph in paragraphs { draft.write(index + 1, paragraph) }
   draft.text += "## Abbreviations\n"
   for name in names { draft.text += "{name.short}: {listed_term}\n" }
@@ -286,6 +321,12 @@ test "the report matches a plain model" (
   found = check(draft.text, Name.all.filter(name => name == known).map(name => "{name.short}"))
   expect found.map(report.describe).sorted() == expected.sorted()
   expect found.is_sorted_by(finding => finding.line)
+}
+
+test "the order of the authors never changes the report" (authors: List<Author>, byline: Byline) {
+  text = "ML\n\n# Funding\n\nMJL, ML, CPU, CU, PI, MU, LC, UP, IO, PR, OL, RM"
+  reordered = each(authors.reversed(), authors.sorted_by(author => Int(author)))
+  expect check(byline.front_matter(reordered) + text) == check(byline.front_matter(authors) + text)
 }
 
 // Keywords go between the two texts, which make findings that depend on where each section ends.
@@ -412,6 +453,7 @@ const scraps: List<Text> = [
   " zip queue [ZQ] ",
   " ZQ, zip queue",
   "Abbreviations:",
+  "Funding:",
   ";",
 ]
 

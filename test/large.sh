@@ -3,11 +3,15 @@
 # the square of the input would run into the time limit.
 set -eu
 
+copies() {
+  awk -v text="$1" 'BEGIN { for (i = 0; i < 200000; i++) printf "%s", text }'
+}
+
 # Checks 200,000 copies of each text and then one undefined use, which has to be the only finding.
+# The file front_matter comes first.
 check_copies() {
-  for text in "$@"; do
-    awk -v text="$text" 'BEGIN { for (i = 0; i < 200000; i++) printf "%s", text }'
-  done > in
+  cp front_matter in
+  for text in "$@"; do copies "$text"; done >> in
   printf '\n\nGPU\n' >> in
   echo "in:$(awk 'END { print NR }' in): main text: GPU is used but never defined" > expected
   code=0
@@ -16,6 +20,7 @@ check_copies() {
   diff expected out
 }
 
+: > front_matter
 check_copies 'Machine learning (ML) and `API`, [ML](x.org/API).\n'
 check_copies 'Figure 1. Machine learning (ML), ML.\n\n![ML](x)\n\n'
 check_copies 'Poly(ethylene glycol) (PEG), alanine aminotransferase (ALT), PEG, ALT.\n'
@@ -36,3 +41,8 @@ check_copies 'Table 1. ML.\n\n| EKG |\n|-|\n\nAbbreviations: EKG, so; ML, machin
 check_copies 'Figure 1. ML ' '; ML, machine learning\n' '. Note: OK, ' 'so '
 check_copies 'So methane (CH4), CH4.\n' '# Abbreviations\n' 'CH4: methane\n' '- EKG: so\n' '# End\n'
 check_copies 'methane (CH4) and so (CH4)\n' '# Abbreviations\n' 'CH4: methane\n' '# End\n'
+
+{ printf -- '---\nauthor:\n'; copies '- name: Li Wei^1,2^\n  at: Gene P. Unit\n'; echo ---; } > front_matter
+check_copies 'Funding: LW paid.\n\n' '# Contributors\n' 'LW wrote it.\n' '# End\n'
+{ printf -- '---\nauthor: ['; copies '"Li Wei", {name: A. Roe^[a]}, '; printf ']\n---\n'; } > front_matter
+check_copies 'Funding: LW and AR paid.\n'
