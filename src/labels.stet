@@ -85,9 +85,14 @@ pub fn run_in_title(markdown: Str) -> Title {
   if is_set_off { announced } else { :other }
 }
 
+// This is far more than a title and its numbering have, and saves matching whole sentences.
+const max_title_letters = 32
+
 // Accepts a paragraph that begins with an author statement's title and a colon.
 pub fn begins_statement(prose: Str) -> Bool {
-  prose.cut(':') is (label, some(_)) and title(label) is :statement
+  prose.cut(':') is (label, some(_))
+    and label.bytes.count(byte => byte.is_letter()) <= max_title_letters
+    and title(label) is :statement
 }
 
 const label_punctuation = ascii_set(":. \n")
