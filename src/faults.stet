@@ -91,7 +91,8 @@ fn judge(mentions: [Mention]) -> Faults {
   // A key explains it wherever it stands, and one with no table may explain a picture.
   // Only an author's initials may come first.
   claim if result.is_clean()
-      and mentions.find_where(mention => not mention.is_initials) is some(start) {
+      and mentions.find_where(mention => mention.is_definition() or not mention.is_initials)
+        is some(start) {
     (mentions[start].is_definition() or is_in_key(mentions))
       and mentions.any(mention => not mention.is_definition() or mention.place is :key)
   }
