@@ -44,6 +44,13 @@ pub fn by_section(
     every mention in section.mentions { not known.has(mention.name) }
   }
 
+  // Nothing is excused as initials outside a statement, or in a manuscript with no authors.
+  claim every section in result {
+    every mention in section.mentions {
+      if mention.is_initials { authors.have_statement_on(mention.line) }
+    }
+  }
+
   texts = manuscript.map(section => prose_of(section, listed, authors))
   defined = texts.map(passages => defined_in(passages))
   var vocabulary = Vocabulary {
@@ -88,6 +95,12 @@ fn prose_of(section: Section, listed: Glossary, authors: Authors) -> List<Prose>
     }
   }
 
+  claim every passage in result {
+    every line: Int {
+      if passage.has_initials_on(line) { authors.have_statement_on(line) }
+    }
+  }
+
   place = key_place(section)
   section.passages.map(passage => Prose(passage, place, listed, authors))
 }
@@ -119,6 +132,12 @@ fn name_defined_at(passage: Prose, at: Int) -> Text? {
 
 fn in_section(section: Section, passages: [Prose], vocabulary: Vocabulary) -> List<Mention> {
   claim is_read_alone(result, passages, vocabulary.defined_here, vocabulary.known)
+  claim every mention in result {
+    if mention.is_initials {
+      any passage in passages { passage.has_initials_on(mention.line) }
+    }
+  }
+
   claim every mention in result { not vocabulary.known.has(mention.name) }
 
   var mentions = List<Mention>()
@@ -167,6 +186,11 @@ pub fn find(passage: Prose, vocabulary: Vocabulary, is_in_capitals: Bool = false
   // Each mention is written in this passage, and has the line of its first word.
   claim every mention in result { is_written_in(passage.words, mention) }
 
+  // Nothing is an author's initials but those of this passage.
+  claim every mention in result {
+    if mention.is_initials { passage.has_initials_on(mention.line) }
+  }
+
   // Nothing is a definition but those of this passage.
   claim every mention in result {
     if mention.term is some(term) {
@@ -185,6 +209,10 @@ pub fn find(passage: Prose, vocabulary: Vocabulary, is_in_capitals: Bool = false
   var mentions = List<Mention>(), at = 0
   while at < passage.words.count() {
     invariant 0 <= at <= passage.words.count()
+    invariant every mention in mentions {
+      if mention.is_initials { passage.has_initials_on(mention.line) }
+    }
+
     invariant mentions.filter(mention => is_own(mention, vocabulary.defined_here))
         + own_mentions(passage, at, vocabulary.defined_here, vocabulary.known)
       == own_mentions(passage, 0, vocabulary.defined_here, vocabulary.known)
@@ -226,6 +254,10 @@ fn settled_at(passage: Prose, at: Int, defined_here: Set<Text>, known: Set<Text>
     is_written_at(passage.words, found.mention, at, found.end)
   }
 
+  claim if 0 <= at < passage.words.count() and result is some(found) and found.mention.is_initials {
+    passage.has_initials_on(found.mention.line)
+  }
+
   claim if result is none { begins_none_of(passage.words, at, defined_here) }
 
   words = passage.words
@@ -253,6 +285,10 @@ fn unsettled_at(passage: Prose, at: Int, vocabulary: Vocabulary, is_in_capitals:
       and every inner in at..found.end {
         settled_at(passage, inner, vocabulary.defined_here, vocabulary.known) is none
       }
+  }
+
+  claim if result is some(found) and found.mention.is_initials {
+    passage.has_initials_on(found.mention.line)
   }
 
   words = passage.words

@@ -17,6 +17,10 @@ pub data Prose {
   initials: Set<Int>,  // These words stand for authors, in an author statement.
 }
 
+pub spec fn Prose.has_initials_on(self, line: Int) -> Bool {
+  any at in 0..@words.count() { @initials.has(at) and @words.line(at) == line }
+}
+
 // `key_place` is the place that the passage's entries have. Keys don't count if it's none.
 pub fn Prose.new(passage: Passage, key_place: Place?, listed: Glossary, authors: Authors) -> Prose {
   // No definition in parentheses or brackets is left out, and none is made up.
@@ -39,6 +43,20 @@ pub fn Prose.new(passage: Passage, key_place: Place?, listed: Glossary, authors:
   claim every at, meaning in result.meanings {
     meaning.place == key_place
       or meaning.place is :prose and definitions.follows_opening(result.words, at)
+  }
+
+  // No word is taken for initials outside a statement, or if there are no authors.
+  claim every line: Int {
+    if result.has_initials_on(line) { authors.have_statement_on(line) }
+  }
+
+  // In a statement, the words that are taken for initials are just the authors'.
+  claim if not authors.initials.is_empty() {
+    every at in 0..result.words.count() {
+      result.initials.has(at)
+        == (authors.statement_lines.has(result.words.line(at))
+          and authors.initials.has(result.words.word(at).trim_suffix("'s")))
+    }
   }
 
   words = Words(passage.text, passage.line)
@@ -69,6 +87,18 @@ pub fn Prose.new(passage: Passage, key_place: Place?, listed: Glossary, authors:
 }
 
 fn initials_among(words: Words, authors: Authors) -> Set<Int> {
+  claim every at in 0..words.count() {
+    if result.has(at) { authors.have_statement_on(words.line(at)) }
+  }
+
+  claim if not authors.initials.is_empty() {
+    every at in 0..words.count() {
+      result.has(at)
+        == (authors.statement_lines.has(words.line(at))
+          and authors.initials.has(words.word(at).trim_suffix("'s")))
+    }
+  }
+
   var found = Set<Int>()
   if authors.initials.is_empty() { return found }
   for at in 0..words.count() {
