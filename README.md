@@ -32,6 +32,33 @@ Write it as the manuscript does, or bare: `CD4+` and `CD4` are the same term.
 A few words, such as DNA, USA, PhD, GHz and Roman numerals, need no definition unless you define
 them somewhere. They're in [src/common.stet](src/common.stet).
 
+## Authors' initials
+In an author statement, an author's initials need no definition. Only TKB is reported here:
+
+    ---
+    author: Jane A. Roe and Li Wei
+    ---
+
+    ## Author contributions
+
+    JAR and LW designed the study. JR checked LW's data, and TKB drew the figures.
+
+- **The authors** are given by `author:` or `authors:` in the YAML front matter. They stand on that
+  line, with or without square brackets, or in a list under it whose items are names or have a
+  `name:`. Whatever else an item holds, such as an affiliation, is ignored. Commas, semicolons and
+  "and" separate names. Quotes, and superscripts such as `^1,2^`, are no part of a name.
+- **Initials** are the first letters of a name's capitalized words, or just the first and last of
+  those. A hyphen or a dot also separates words, so "Jean-Paul van der Berg" gives JPB and JB. A
+  name of one word gives none. Initials may be possessive.
+- **An author statement** is what's under one of these headings, up to the next heading or rule:
+  "Author contributions", "Authors' contributions", "Contributors", "Funding", "Competing
+  interests", "Conflict of interest", "Conflicts of interest", "Acknowledgments" or
+  "Acknowledgements". So is one paragraph that begins with such a title and a colon, plain, bold or
+  italic, unless it's part of a legend in a list of legends.
+
+A statement stays in the section where it stands, and the rest of it is checked as usual. So grant
+numbers and other people's initials are still reported.
+
 ## A caption's key
 A caption can define its abbreviations in a key:
 
@@ -125,6 +152,9 @@ caption's key teaches nothing.
   `electrocardiogram (EKG)`, is refused, with the hint that the words don't spell it out, unless
   your list of abbreviations gives it. `CPU (central processing unit)` isn't a definition either.
   Reword it, or list the term as known. Gene names and chemical formulas need listing too.
+- Authors who are named only in the text aren't recognized. Name them in the front matter, or list
+  their initials as known. Nor is a `name:` that's split into `given:` and `family:`, or lines under
+  `author:` that aren't a list. "Roe, Jane" is two names of one word, so it gives no initials.
 - Other styles of key, such as "BMI indicates…" or "BMI – body mass index", aren't recognized. Nor
   are a table's later notes: only the first paragraph after it can join the caption, so the rest are
   main text, unless the caption is a heading or in a list of legends.
@@ -171,9 +201,11 @@ The proofs cover runs that don't crash. That none does is only tested.
 **From the definitions and uses that were found, to the exit code.** Finding them is only tested.
 - Every use before a definition or without one, every definition that disagrees with the first, and
   every first definition that no use follows has a finding that gives its line.
-- A name that has an entry in a key is the exception. Wherever that entry stands, the name is never
+- A name that has an entry in a key is an exception. Wherever that entry stands, the name is never
   reported in its section as undefined, early or never used again. It gets its conflicts, and a
   finding at its first entry if that's in a table's key and the section has no use of it.
+- A use that was taken for an author's initials needs no definition either. It excuses no other use
+  of that name, and a name that a section has only as initials is never called undefined or early.
 - Every finding is true of its own section, and gives the right lines and terms. So an abbreviation
   that's defined once and used only afterward has none. Nor has a name on the list of known terms.
 - The findings are printed in the order of their lines, and no other text is printed among them.
@@ -187,8 +219,9 @@ manuscript and the lists of known terms, and handing them to the check.
 **Sections.** Which section a paragraph, table or picture belongs to is only tested.
 - Once that's decided, it's in that section, and no other section has it.
 - A section's definitions, and its uses of the names that it defines, are the same whatever the
-  other sections hold, their keys included, given the same terms from the list of abbreviations. Its
-  faults are judged by its own definitions and uses alone.
+  other sections hold, their keys included, given the same terms from the list of abbreviations, the
+  same authors and the same lines of statements. Its faults are judged by its own definitions and
+  uses alone.
 - If a heading was found, either there's a section for the abstract or it's noted as missing. That
   the section holds the right text, and that the warning is printed just when it should be, are only
   tested.
@@ -203,6 +236,12 @@ listed term, and that brackets follow the rules for parentheses.
   check, and isn't counted as a use, is only tested.
 - Outside a caption, nothing is an entry. Whatever the list holds, a word there begins a definition
   only if a parenthesis or a bracket opens before it, or before the word before it.
+
+**Authors.** Finding the authors, their initials and the lines of their statements is only tested,
+as is that the authors' order never changes the report.
+- A word is marked as initials exactly if it's on one of those lines and is one of those initials,
+  with or without `'s`. That just these words then reach the check as initials is only tested.
+- No use is taken for initials on any other line, or if no author's initials were found.
 
 **Code and addresses.** These proofs are about one step of reading. That the steps add up to "code
 and addresses never trigger a finding" is only tested.
@@ -227,8 +266,9 @@ be the same name with `s`, `'s`, `s'` or `'` after it. Endings inside a compound
 
 **The tests** cover the rest, including keywords. Besides examples, they:
 - compare the reports on generated manuscripts with a plain model. These have tables, five kinds of
-  caption, compound and mixed-case names, respelled terms, known terms, keys and a list of
-  abbreviations.
+  caption, compound and mixed-case names, respelled terms, known terms, keys, a list of
+  abbreviations, and authors with their statements.
+- compare reports with the authors in different orders, and try many ways to write them in YAML.
 - compare reports with square brackets and with parentheses, and try a key on each side of its
   caption, table and picture.
 - compare reports with and without generated keywords, code and addresses.
