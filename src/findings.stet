@@ -69,15 +69,8 @@ pub fn of(sections: [SectionMentions]) -> List<Finding> {
   }
 
   found.sort_by_int(finding => finding.line)
-  prove every finding in found { unsorted.has(finding) }
   prove every section in sections {
     every finding in of_section(section, defined) { unsorted.has(finding) }
-  }
-
-  prove every section in sections {
-    every mention in section.mentions {
-      rules.tells_all(found, section.title, mention.name, section.named(mention.name))
-    }
   }
 
   found

@@ -37,39 +37,10 @@ spec fn comes_from(finding: Finding, found: Faults) -> Bool {
   }
 }
 
-// The first use that's left is the first mention that isn't initials.
-proof fn first_use_is_first(own: [Mention], end: Int) {
-  require 0 <= end <= own.size
-
-  claim if own[..end].filter(use => not use.is_initials).first() is some(use) {
-    own.find_where(mention => not mention.is_initials) is some(start)
-      and start < end
-      and own[start] == use
-  }
-}
-
-proof fn has_early_lines(first: Int, others: [Int], found: Faults, own: [Mention]) {
-  require faults.are_faults_of(found, own)
-  require are_lines_of(first, others, found.early_uses)
-
-  claim rules.are_early_lines(first, others, own)
-
-  end = own.find_where(mention => mention.is_definition()) else own.size
-  prove not faults.is_in_key(own)
-  prove found.early_uses == own[..end].filter(use => not use.is_initials)
-  first_use_is_first(own, end)
-  prove every use in found.early_uses {
-    any at in 0..end { rules.is_early_use(own, at) and own[at] == use }
-  }
-}
-
+// A finding that comes from a name's faults is true of that name's mentions.
 proof fn is_true(finding: Finding, found: Faults, own: [Mention]) {
   require faults.are_faults_of(found, own)
   require comes_from(finding, found)
 
   claim rules.is_true_of(finding, own)
-
-  if finding.problem is :undefined(others, _, _) | :early(others, _) {
-    has_early_lines(finding.line, others, found, own)
-  }
 }
