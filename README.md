@@ -198,14 +198,15 @@ caption's key teaches nothing.
 ## What's proved, and what's only tested
 The proofs cover runs that don't crash. That none does is only tested.
 
-**From the definitions and uses that were found, to the exit code.** Finding them is only tested.
+**The report.** These proofs start from the definitions and uses that were found. Finding them, and
+putting them in reading order, is only tested.
 - Every use before a definition or without one, every definition that disagrees with the first, and
   every first definition that no use follows has a finding that gives its line.
-- A name that has an entry in a key is an exception. Wherever that entry stands, the name is never
-  reported in its section as undefined, early or never used again. It gets its conflicts, and a
-  finding at its first entry if that's in a table's key and the section has no use of it.
-- A use that was taken for an author's initials needs no definition either. It excuses no other use
-  of that name, and a name that a section has only as initials is never called undefined or early.
+- A name in a caption's key is an exception: in that caption it's never called undefined, early or
+  never used again. Its conflicts are still reported. So is its first entry, if the key is a table's
+  and the name isn't used.
+- A use that was taken for an author's initials needs no definition either, and excuses no other use
+  of that name. But it's still a use, so a definition before it isn't called "never used again".
 - Every finding is true of its own section, and gives the right lines and terms. So an abbreviation
   that's defined once and used only afterward has none. Nor has a name on the list of known terms.
 - The findings are printed in the order of their lines, and no other text is printed among them.
@@ -216,12 +217,13 @@ The proofs cover runs that don't crash. That none does is only tested.
 The rest of the wording is only tested, as is that no fault is reported twice. So are reading the
 manuscript and the lists of known terms, and handing them to the check.
 
-**Sections.** Which section a paragraph, table or picture belongs to is only tested.
-- Once that's decided, it's in that section, and no other section has it.
-- A section's definitions, and its uses of the names that it defines, are the same whatever the
-  other sections hold, their keys included, given the same terms from the list of abbreviations, the
-  same authors and the same lines of statements. Its faults are judged by its own definitions and
-  uses alone.
+**Sections.** Which section a paragraph, table or picture belongs to is only tested, as is that
+every section reaches the check.
+- Each paragraph, table or picture is put in the section that was chosen for it, and in no other.
+- A section's faults are judged by its own definitions and uses alone.
+- Other sections and their keys can't change a section's definitions, or its uses of the names that
+  it defines. Only what the whole manuscript shares can: the known terms, the list of abbreviations,
+  the authors, and which lines are in statements.
 - If a heading was found, either there's a section for the abstract or it's noted as missing. That
   the section holds the right text, and that the warning is printed just when it should be, are only
   tested.
@@ -230,12 +232,12 @@ Other sections can still make a word such as ResNet count as an undefined name, 
 a name ends, which is only tested. They also decide between "never defined" and "only defined in
 another section", and that choice is proved.
 
-**Keys and the list.** Finding keys, the list and their entries is only tested, as are matching a
-listed term, and that brackets follow the rules for parentheses.
-- Each entry that's found in a caption's key is recorded as a definition. That it then reaches the
-  check, and isn't counted as a use, is only tested.
-- Outside a caption, nothing is an entry. Whatever the list holds, a word there begins a definition
-  only if a parenthesis or a bracket opens before it, or before the word before it.
+**Keys and the list.** Finding keys, the list and their entries is only tested. So are telling
+captions from other sections, matching a listed term, and treating brackets as parentheses.
+- Where keys are looked for, each entry that's found is recorded as a definition. That they're looked
+  for in every caption, and that an entry reaches the check and isn't a use, is only tested.
+- Outside a caption, a key defines nothing, and nor does the list alone: every definition has a
+  parenthesis or a bracket that opens at most one word before its short form.
 
 **Authors.** Finding the authors, their initials and the lines of their statements is only tested,
 as is that the authors' order never changes the report.
@@ -245,14 +247,17 @@ as is that the authors' order never changes the report.
 
 **Code and addresses.** These proofs are about one step of reading. That the steps add up to "code
 and addresses never trigger a finding" is only tested.
-- A line that opens a fence at the margin, a line inside a fence, and a line of indented code leave
-  no text. Only a long enough row of the fence's own marks closes it, unless its list or quote ends.
-  Such a row always does, if it's indented by less than four spaces.
-- A code span that the reading comes to leaves only a placeholder, whatever it holds. Ordinary text
-  and bare addresses never carry the reading past a backtick.
-- After a link's closing bracket, an address with no parentheses, quotes, `<` or `\` leaves nothing.
+- Tildes (three or more) or exactly three backticks at the margin open a fence. That line, the lines
+  inside any fence, and lines of indented code leave no text to check.
+- A fence ends only at a closing row, or with its list or quote. A closing row that's indented by
+  less than four spaces always ends it. That the closing row has to match the opening one, in its
+  marks and its length, is only tested.
+- Inline code leaves no text to check, once its opening backtick is reached. Ordinary text and bare
+  addresses never hide that backtick.
+- A link's address leaves no text to check, if it has no parentheses, quotes, `<` or `\`.
 
-Other addresses, link titles, link definitions and HTML code are only tested.
+Other ways to open a fence, other addresses, link titles, link definitions and HTML code are only
+tested.
 
 **Line numbers.** Taking out inline markup keeps the count of line breaks at every step, a word's
 line counts the breaks before it, and a mention has its first word's line. The line on which a
@@ -262,7 +267,8 @@ normalizing accents keep the lines.
 **Terms and names.** Agreement is consistent: a term agrees with itself, and two that agree with a
 third agree with each other. So the order of the definitions never decides whether there's a
 conflict. Which spellings agree is only tested. A name that ends in A to Z or a digit is proved to
-be the same name with `s`, `'s`, `s'` or `'` after it. Endings inside a compound are only tested.
+be the same name with `s`, `'s`, `s'` or `'` after it. Curly apostrophes, and endings inside a
+compound, are only tested.
 
 **The tests** cover the rest, including keywords. Besides examples, they:
 - compare the reports on generated manuscripts with a plain model. These have tables, five kinds of
