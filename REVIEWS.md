@@ -123,3 +123,158 @@ These aren't handled, and "What's left out" doesn't say so:
   under a caption. So are those of an HTML table with a `<caption>`.
 - Formulas in `\(…\)`, `\[…\]` or `\begin{equation}` are checked as prose.
 - Front matter with a blank line before or after its first `---` is main text, and names no author.
+
+## 2027-01-07, a second review, at ed4c6cd
+
+The code is the same as above, so those six bugs still stand. I read it, and ran about 300 other
+small manuscripts through the built program: how terms are matched in medical and chemical prose,
+short forms with signs and markup, journals' styles of caption, table notes, wrapped lines, tables
+of contents, abstracts in YAML, file names and what converters write. Nothing crashed. Of 19 large
+inputs, up to 8 MB, with embedded pictures, SVG and long tables, the slowest took 4 seconds.
+
+### Bugs, worst first
+
+**7. One ordinary word defines a short form of two letters.** This is a common table of results:
+
+    Table 1. Model.
+
+    | Term | Coefficient (95% CI) |
+    |---|---|
+    | Age | 1 (0 to 2) |
+
+    CI, confidence interval.
+
+- Right: no findings, as with "Estimate (95% CI)". README.md warns of chance matches, but it says
+  that letters inside a word count only for short forms of three or more letters.
+- Got: `7: Table 1: CI is defined as "confidence interval", which conflicts with "Coefficient" on
+  line 3`, and "7: Table 1: CI is in the key but never used".
+- "The slope (SE)" and "The mean score (SE)" conflict with "standard error (SE)" in the same way.
+- It hides faults too. `The coefficient (95% CI) was 1. The CI is wide.` gets no finding, though CI
+  is never defined.
+
+**8. A caption with a bold label is missed if its title's first word has no capital.**
+
+    Machine learning (ML) is good. ML wins.
+
+    **Table 2** 30-day mortality by ML
+
+- Right: "3: Table 2: ML is used but only defined in another section", as for `**Table 2** Mortality
+  by ML`. README.md gives `**Fig. S2** Speed` as a caption, and names no such limit.
+- Got: no findings and exit code 0. The caption, and any table under it, is read as main text.
+- So are `**Fig. 1** **a** Speed of ML`, which begins with a panel's letter, `**Fig. 1** p53 by ML`,
+  `**Fig. 1** “Fast” ML` and the heading `## Figure 1 p53 by ML`. In a list of legends, such a
+  legend joins the one above, and passes on its definitions.
+
+**9. A definition is refused if its short form has a prime, a comma, a sign or an italic letter.**
+
+    The 5′ untranslated region (5′UTR) is short. The 5′UTR folds.
+
+- Right: no findings, by rule 3. The term has the short form's letters, and stands just before it.
+- Got: "1: main text: UTR is used but never defined". Putting it in the list of abbreviations
+  doesn't help.
+- So are `estrogen receptor-negative (ER−)`, `2,4-dinitrophenol (2,4-DNP)`, `percent body fat (%BF)`,
+  `*k*-nearest neighbors (*k*NN)` and `titanium oxide nanoparticles (TiO~2~-NPs)`. Yet `(ER+)`,
+  `(kNN)` and `(TiO2-NPs)` are accepted.
+
+**10. The same term, written twice, conflicts with itself.**
+
+    Pure polypropylene (PP) melts. PP is cheap.
+    We used polypropylene (PP).
+
+- Right: no findings. NOTES.md says that repeating a definition with the same term is no fault.
+- Got: `2: main text: PP is defined as "polypropylene", which conflicts with "Pure polypropylene" on
+  line 1`. "Then transthoracic echocardiography (TTE)" does the same.
+
+**11. A wrapped line that begins with a short form in brackets and a colon is dropped.**
+
+    It fell (95% confidence interval
+    [CI]: 0.6–0.8).
+    The CI is wide.
+
+- Right: no findings, as when the first two lines are one. In Markdown, a link definition can't
+  interrupt a paragraph.
+- Got: "3: main text: CI is used but never defined". Without line 3, nothing is reported, though CI
+  is then never used again.
+
+**12. A table's note mark becomes part of a name, or spoils a key.**
+
+    Body mass index (BMI) rose. BMIᵃ fell.
+
+- Right: no findings, as with `BMI^a^` and `BMI²`. NOTES.md says that a superscript is no part of a
+  name.
+- Got: "BMI is defined but never used again" and "BMIᵃ is used but never defined". `--known BMI`
+  doesn't silence the second.
+- Under a captioned table, `^a^BMI, body mass index.` isn't a key, so BMI is "never defined" in both
+  the table and the main text. `<sup>a</sup>BMI, body mass index.` is one.
+
+**13. A figure that's laid out as a table, or a table that's a picture, is parted from its caption.**
+
+    | ![](a.png) | ![](b.png) |
+    |---|---|
+    | (a) CNN | (b) Baseline |
+
+    Figure 1. Output of a convolutional neural network (CNN).
+
+- Right: no findings. README.md says that the table or image next to a labeled paragraph is read as
+  part of it.
+- Got: "3: main text: CNN is used but only defined in another section" and "5: Figure 1: CNN is
+  defined but never used again".
+- `![BMI by age](t.png)` under `Table 1. Body mass index (BMI).` gets two such findings too.
+
+**14. A table of contents is taken for the abstract.** This is a relative of bug 2.
+
+    1. Abstract
+    2. Introduction
+
+    ## Summary
+
+    We use machine learning (ML). ML wins.
+
+    ## Introduction
+
+    ML is used.
+
+- Right: ML on line 10 is only defined in another section, as is reported without the list.
+- Got: no findings and no warning, against rule 11. In a paper that has `## Abstract`, the item
+  after "Abstract" is read with it, so `- Why ML` is "used before its definition" in the abstract.
+
+**15. Some file names trigger findings.**
+
+    Run GWAS.R on MRI.h5, CT.mp4 and DATA.CSV.
+
+- Right: no findings, as with `GWAS.py` and `DATA.csv`. README.md says that file names are never
+  checked.
+- Got: GWAS, MRI, CT, DATA and CSV are each "used but never defined".
+
+**16. An abstract in front matter isn't read as YAML.**
+
+    ---
+    abstract: "We use machine learning (ML).\nML wins."
+    ---
+
+- Right: no findings, since `\n` is a line break there, and ML is used after it.
+- Got: "2: abstract: ML is defined but never used again". Also, the YAML comment in
+  `abstract: Machine learning (ML), ML. # TODO fix` gives "TODO is used but never defined".
+
+### More gaps for the owner to decide
+README.md or NOTES.md names or allows these:
+- "Smokers had a higher risk (HR, 1.5)" defines HR by its initials, and so conflicts with "hazard
+  ratio (HR)". Medical papers often have this sentence.
+- A term begins at its short form's first letter. So "type 1 diabetes mellitus (DM)" and "type 2
+  diabetes mellitus (DM)" don't conflict, and nor do "2-aminopurine (AP)" and "4-aminopurine (AP)".
+- A key whose entries are parted by commas or by line breaks, or are items of a list, defines at
+  most the first: `Abbreviations: BMI = body mass index, SD = standard deviation.`
+- If "Word count: 200" comes between `## Abstract` and its `**Introduction**`, the abstract ends
+  there. The rest of it is main text, with no warning.
+
+These aren't handled, and "What's left out" doesn't say so. The first three can miss a fault:
+- `**Figure.** Speed` and `**Table.** Ages`, as some journals label an only figure or table, aren't
+  captions. Nor is `\noindent **Figure 1.** Speed`.
+- An indented paragraph under Pandoc's `a.` or `(i)`, or under `!!! note`, is taken for code.
+- Two abstracts in one file, as in a thesis, are one section and share their definitions.
+- A short form with a space or a formula can't be defined: `(CAR T)`, `(TNF-$\alpha$)`.
+- A colon or another short form's parentheses end a term, so "Kidney Disease: Improving Global
+  Outcomes (KDIGO)" and "magnetic resonance (MR) imaging (MRI)" don't "spell it out".
+- A table under "Table 1 (continued)" can't use Table 1's definitions. `\footnotesize` parts a table
+  from its caption.
+- A letter isn't taken for a heading's numbering, so what's under "B. References" is checked.
