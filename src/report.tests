@@ -562,3 +562,20 @@ test "a listed term may be of any length" {
   listed = "nucleus of child bacterium analysis ".repeat(10)
   expect check("So {written}(ZQ), ZQ.\n\nAbbreviations: ZQ, {listed}").is_empty()
 }
+
+test "an ordinary word doesn't define a statistic" {
+  expect check(
+    "Table 1. Model.\n\n| Term | Coefficient (95% CI) | Slope (SE) | Gait speed (SD) |\n|---|---|---|---|\n| Age | 1 (0 to 2) | 3 (1) | 2 (1) |\n\nCI, confidence interval; SE, standard error.\n"
+  ) == ["3: Table 1: SD is used but never defined; the words before it don't spell it out"]
+  expect check(
+    "We give the odds ratio (OR) for tuberculosis (TB).\nTB was tied to older age (OR, 1.1) and overweight (OR, 2.1).\nSo was hypertension (HR, 1.5).\nThe sensitivity (SE) was high, and SE rose.\nWe used polyethylene (PE) bags. PE is cheap.\nShe had a pulmonary embolism (PE).\n\nAbbreviations: SE, sensitivity.\n"
+  )
+    == [
+      "3: main text: HR is used but never defined",
+      `6: main text: PE is defined as "pulmonary embolism", which conflicts with "polyethylene" on line 5`,
+    ]
+}
+
+test "one word is still a statistic's term in a key" {
+  expect check("Figure 1. SE by age. SE, sensitivity.").is_empty()
+}
