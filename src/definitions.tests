@@ -155,3 +155,30 @@ test "a term is found whole with parentheses around any of its words, if they op
     }
   }
 }
+
+// Returns whether the name's two letters begin two of the words, in order.
+fn begin_two_words(name: Str, words: [Str]) -> Bool {
+  initials = words.map(word => word.upper_ascii()[0])
+  initials.find(name[0]) is some(first) and initials[first + 1..].has(name[1])
+}
+
+test "a statistic is defined only by two words that begin with its letters" {
+  name = each("CI", "HR", "OR", "RR", "SD", "SE")
+  enclosed = each("({name})", "(95% {name}s, 1.5)", "[{name}]")
+  (first, second) = (name[..1], name[1..].lower_ascii())
+  samples: List<Text> = ["{first}u", "{second}u", "{first}u{second}", "mu", "or", "in", "2"]
+  var phrases: List<List<Text>> = [[]]
+  for _ in 0..4 {
+    phrases = phrases.flat_map(phrase => samples.map(word => phrase + [word]))
+  }
+
+  for phrase in phrases {
+    found = all_in("{phrase.join(" ")} {enclosed}")
+    for definition in found {
+      expect begin_two_words(name, definition.trim_prefix("{name}=").words().list())
+    }
+
+    // A word after the two doesn't undo them, as in "standard deviation of speed (SD)".
+    if phrase[1] == "{first}u" and phrase[2] == "{second}u" { expect found.size == 1 }
+  }
+}
