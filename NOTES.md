@@ -1,6 +1,9 @@
 # Notes
 
 ## Open questions
+- **Is "SE, sensitivity." a key, with no label and no other entry?** It is, though "sensitivity
+  (SE)" is only a use. The stricter rule for statistics is taken to be about parentheses and
+  brackets alone.
 - **If Mary Lee is an author, does "ML" in a statement use "machine learning (ML)"?** Nothing tells
   the two apart. After that definition, in its section, it's a use, which keeps rule 3 but can hide
   that ML is never used again. Anywhere else it's her initials.

@@ -74,8 +74,9 @@ A caption can define its abbreviations in a key:
   begins a sentence, or follows a semicolon, `Abbreviation:` or `Note:`, and runs to the next
   semicolon or the sentence's end. Both labels may be plural, in any case, plain, bold or italic.
 - **A sentence is a key** if it begins with `Abbreviation:`, or if one entry's whole term would
-  define its short form in parentheses, as in `CI, confidence interval.` Then all of its entries
-  count. The rest of it is ordinary prose, and abbreviations inside a term are uses.
+  define its short form in parentheses, as in `CI, confidence interval.` Here one word will do for a
+  statistic too, as in `SE, sensitivity.` Then all of its entries count. The rest of it is ordinary
+  prose, and abbreviations inside a term are uses.
 - **Keys count only in captions.** The one paragraph directly after a caption, or after its table or
   picture, becomes part of that caption if it holds a key.
 - An entry defines its short form for the whole caption, wherever it stands, and conflicts as any
@@ -111,12 +112,16 @@ caption's key teaches nothing.
   reach back past the end of a sentence.
 - **Square brackets** do as well as parentheses: `hazard ratio [HR]` or `hazard ratio \[HR\]`. But
   `[HR](address)` and `[HR][label]` are links, whose text is a use.
-- **A term** is first looked for by its words' initials. If that finds none, and the short form has
+- **A term** is first looked for by its words' initials. A word may give later letters too, as in
+  `tuberculosis (TB)`, and a few words may give none. If that finds no term, and the short form has
   three or more letters, it's the shortest run of words just before the parentheses that holds those
   letters in order, ignoring case, with the first letter beginning the first word:
   `alanine aminotransferase (ALT)`. Such a term has no more words than the short form has letters.
   The parts of a hyphenated word count separately, and numbers aren't counted. It can't begin with a
   small word such as "a", "as" or "the".
+- **CI, HR, OR, RR, SD and SE** are defined in parentheses or brackets only if their two letters
+  begin two of the term's words, in order, or if your list of abbreviations gives the term. So
+  `Coefficient (95% CI)` and `hypertension (HR, 1.5)` are uses.
 - **Parentheses** that open directly after a letter, and close before the short form's open, are
   part of the term. `poly(ethylene glycol) (PEG)` is a definition, and a report quotes it whole.
 - **Two definitions conflict** if their terms differ by more than case, hyphens, spaces,
@@ -165,7 +170,9 @@ caption's key teaches nothing.
   letter. So in one caption, "6MWT, 6-minute walk test" conflicts with "6-minute walk test (6MWT)".
   A key that's all bold, or whose bold label has a paragraph to itself, is taken for a heading.
 - Words that hold a short form's letters by chance define it. So "an abnormal result (ALT)"
-  conflicts with "alanine aminotransferase (ALT)".
+  conflicts with "alanine aminotransferase (ALT)". Two words can define a statistic so: "a higher
+  risk (HR, 1.5)" still defines HR, and "Change in weight (95% CI)" defines CI.
+- OR is also a common word, so its uses are reported only if you define it somewhere.
 - "GaAs" is reported as "GaA", since nothing tells it from a plural. Listing GaAs as known silences
   it.
 - Plurals are told by their endings, in [src/plurals.stet](src/plurals.stet), with no dictionary.

@@ -39,9 +39,12 @@ pub proof fn agreement_is_consistent(a: Term, b: Term, c: Term) {
 // "poly(ethylene glycol)", since they're part of it as a whole.
 pub data Word { text: Text, is_enclosed: Bool = false }
 
+// How words may give a short form's letters. With `initials`, each letter begins a word, in order.
+pub type Spelling = free | initials
+
 // Given the words that lead up to "(name)", returns the index of the one that begins its term, or
 // none if they don't spell the name out, as in "an accelerator (GPU)".
-pub fn find_start(words: [Word], name: Str) -> Int? {
+pub fn find_start(words: [Word], name: Str, spelling: Spelling = :free) -> Int? {
   letters = letters_to_spell(name)
   nearby = words.last_items(letters.size + spare_words)
     .map(word => Word { ..word, text: unicode.lower(word.text) })
@@ -49,9 +52,9 @@ pub fn find_start(words: [Word], name: Str) -> Int? {
   // Two letters match by chance so easily that they get less room.
   max_skips = if letters.size <= 2 { 1 } else { 3 }
   start = try (by_initials(nearby, letters, is_ordered: true)
-    else by_inner_letters(nearby, letters, max_skips: 0)
-    else by_initials(nearby, letters, is_ordered: false)
-    else by_inner_letters(nearby, letters, max_skips))
+    else by_inner_letters(nearby, letters, spelling, max_skips: 0)
+    else (if spelling is :free { by_initials(nearby, letters, is_ordered: false) } else { none })
+    else by_inner_letters(nearby, letters, spelling, max_skips))
 
   words.size - nearby.size + start
 }
@@ -115,14 +118,15 @@ fn by_initials(words: [Word], letters: [Char], is_ordered: Bool) -> Int? {
 // Lets a word give several letters, as in "deoxyribonucleic acid (DNA)", or none, as in "area under
 // the curve (AUC)". The term that skips the fewest words wins, and then the shortest, so that what
 // comes before a term doesn't change it.
-fn by_inner_letters(words: [Word], letters: [Char], max_skips: Size) -> Int? {
+fn by_inner_letters(words: [Word], letters: [Char], spelling: Spelling, max_skips: Size) -> Int? {
   too_many_skips = max_skips + 1
 
   // skips[i] is the fewest words that are skipped in spelling letters[i..] with the later words.
   var skips = List.filled(letters.size, too_many_skips) + [0]
   var best_start: Int? = none, best_skips = too_many_skips
   for index, word in reverse words {
-    chars = word.text.char_list()
+    var chars = word.text.char_list()
+    if spelling is :initials { chars.truncate(1) }
     later = copy skips
     for from in 0..skips.size {
       given = letters_given(chars, letters[from..])
