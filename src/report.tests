@@ -579,3 +579,12 @@ test "an ordinary word doesn't define a statistic" {
 test "one word is still a statistic's term in a key" {
   expect check("Figure 1. SE by age. SE, sensitivity.").is_empty()
 }
+
+test "a caption's second table or picture stays with it" {
+  expect check(
+    "# Tables\n\nTable 1. Body mass index (BMI).\n\n| BMI in men |\n|---|\n\nPanel B shows women.\n\n| BMI and HR in women |\n|---|\n\nTable 2. Heart rate (HR).\n\n| HR |\n|---|\n\nTable 3. Blood pressure (BP).\n\n| BP |\n|---|\n"
+  ) == ["10: Table 1: HR is used but only defined in another section"]
+  expect check(
+    "![BMI in men](a.png)\n\n![BMI and CT in women](b.png)\n\nFigure 1. Body mass index (BMI).\n\nTable 1. Heart rate (HR).\n\n| HR by day |\n|---|\n\n| HR by night |\n|---|\n\nTable 2. Blood pressure (BP).\n\n| BP |\n|---|\n\n| MRI |\n|---|\n\nTable 3. Magnetic resonance imaging (MRI).\n"
+  ) == ["3: Figure 1: CT is used but never defined"]
+}
