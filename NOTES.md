@@ -4,6 +4,11 @@
 - **Is "SE, sensitivity." a key, with no label and no other entry?** It is, though "sensitivity
   (SE)" is only a use. The stricter rule for statistics is taken to be about parentheses and
   brackets alone.
+- **Is a table a second one if prose parts it from the first, outside any legend?** It isn't, so a
+  caption directly under it takes it, and later tables can shift. Nothing tells it from a table
+  whose caption is printed below.
+- **If the last caption has no table, may it take the only table of the caption above?** It may not,
+  even if an earlier caption has one to spare, since passing them along would break rule 18.
 - **If Mary Lee is an author, does "ML" in a statement use "machine learning (ML)"?** Nothing tells
   the two apart. After that definition, in its section, it's a use, which keeps rule 3 but can hide
   that ML is never used again. Anywhere else it's her initials.
@@ -45,6 +50,8 @@ A section is the main text, the abstract, or one caption with its legend and its
     abbreviation without defining it is still reported.
 16. If my front matter names no author, an author statement is checked as any other text is.
 17. The order of my authors never changes the report.
+18. A second table or picture never shifts the later ones to other captions. It's a second one if
+    nothing parts it from the first, as README.md says.
 
 ## Other rules
 - Each abbreviation gets one finding in a section for its early or undefined uses, which lists all
@@ -69,8 +76,11 @@ A section is the main text, the abstract, or one caption with its legend and its
   caption too. It ends at the next rule or heading of any level. A caption or a footnote under such
   a heading is still checked. So is a paragraph that begins "Abbreviations:" or "References:" under
   a caption in a list of legends, by rule 12, and a key inside a caption that's a heading or HTML.
-- In a list of legends, a picture or table under a legend's paragraphs is next to its caption, and a
-  picture among its sentences isn't next to the caption below. A picture with the legend's own label
+- A picture among a caption's sentences isn't next to the caption below. Past a key, tables or
+  pictures go to the caption below only if it would otherwise have none, and a caption above that
+  has taken them keeps all those that directly follow one another.
+- In a list of legends, or under a caption that's a heading, a picture or table is next to its
+  caption whatever else of the legend comes first. In a list, a picture with the legend's own label
   doesn't end it, but `</figcaption>` does if the legend began inside. A bold caption that ends with
   a full stop is checked as a sentence, even in capitals.
 - A line that's all bold counts as the lowest level of heading, but `**Keywords: CPU**` is keywords.

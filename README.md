@@ -135,6 +135,11 @@ caption's key teaches nothing.
   `**Fig. S2** Speed`, `Figure 2-1 (A) Speed`, `S1 Fig.`, `eTable 1.`, `Suppl. Fig. 1.` or `Table:`,
   but not `Figure 1 shows` or `S1 Fig. shows`. So is an image's text, a `<figcaption>` or a
   `<caption>`. The table or image next to a labeled paragraph or heading is read as part of it.
+- **Tables that directly follow one another** share a caption: the one above if that has none yet,
+  or else the one below. A key between them doesn't part them. Nor do ordinary paragraphs in a list
+  of legends, or under a caption that's a heading. If the caption below would be left with no table,
+  it gets the last of them, though never another caption's only table. The same goes for pictures,
+  unless one has a label that isn't the caption's.
 - **A list of legends** runs from a heading "Figure legends", "Figure captions", "Figures" or
   "Tables", with or without "Supplementary" before it, to the next heading that isn't a caption. In
   it, a labeled paragraph or bold line takes what's under it, apart from footnotes, up to the next
@@ -187,6 +192,9 @@ caption's key teaches nothing.
 - Lists, quotes and pictures that are nested more than 32 deep are read as plain text.
 - A caption is one paragraph, unless it's a heading, in HTML or in a list of legends. There, a
   paragraph that's all bold, such as `**(A) Speed.**`, is a heading, and so ends the list.
+- Outside a list of legends or a caption that's a heading, a paragraph parts two tables or pictures.
+  So does a heading anywhere, or a bold line such as `**Panel B**`. If a caption directly follows the
+  second table, it's then taken to stand under that table, and so may the captions after it.
 - Inside a paragraph, a label begins a caption only on a line after a full stop or a picture. So
   captions on neighboring lines are one section if the first has no full stop.
 - Each word of a caption in capitals, such as `TABLE I. COMPARISON OF METHODS`, may be reported,
@@ -287,7 +295,8 @@ compound, are only tested.
 - compare reports with and without generated keywords, code and addresses.
 - try many ways to head an abstract or a list of legends, compare generated lists with a plain model,
   and compare legends before and after they're split into paragraphs.
+- give captions any number of tables or pictures, on either side, and expect each to keep its own.
 - try every Unicode space after a bare address.
-- try every short phrase of some sample words against the rule for terms, and every pair of 49 nouns
-  in 12 spellings against the rule for conflicts.
+- try every short phrase of some sample words against the rules for terms and for statistics, and
+  every pair of 49 nouns in 12 spellings against the rule for conflicts.
 - run manuscripts of 200,000 lines and more.

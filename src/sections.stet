@@ -128,7 +128,7 @@ fn in_reading_order(section: Section) -> Section {
 // Finds the part that begins each caption, and the paragraphs of a legend or a key that directly
 // continue it.
 fn caption_texts(all: [Part], homes: [Home]) -> Set<Int> {
-  enclosed = pictures_inside_legends(all, homes)
+  enclosed = pictures_inside_captions(all, homes)
   var found = Set<Int>(), is_continued = false
   for at, part in all {
     if enclosed.has(at) { continue }
@@ -365,9 +365,51 @@ fn caption_of(all: [Part], at: Int) -> Exhibit? {
   }
 }
 
-// Moves each picture or table into the caption just above it, or else the one just below. A caption
-// takes only one, which pairs them correctly whichever side an author puts captions on.
+// Tables or pictures that follow one another, with any caption that's next to them on each side.
+data Run { above: Int?, exhibits: List<Int>, below: Int? }
+
+// Moves each run into the caption above it if that has none yet, or else into the one below. That
+// pairs them correctly whichever side an author puts captions on.
 fn place_exhibits(all: [Part], edit homes: [Home], exhibit: Exhibit) {
+  runs = runs_of(all, homes, exhibit)
+  enclosed = pictures_inside_captions(all, homes)
+  with_own = captions_with_own_below(runs)
+  var taken = Set<Int>()
+  for at, run in runs {
+    exhibits = run.exhibits
+    var placed = 0
+    if run.above is some(above) and not taken.has(above) {
+      while placed < exhibits.size and can_take(all[above], all[exhibits[placed]]) {
+        homes[exhibits[placed]] = :caption(above)
+        placed += 1
+      }
+    }
+
+    below = run.below else continue
+    last = exhibits[exhibits.size - 1]
+    is_past_key = all[last..below].any(part => part.is_key)
+    if is_past_key and with_own.has(below) { continue }
+
+    // The last of several goes to a caption that would otherwise have none. But a key stays with
+    // tables that directly follow one another.
+    if placed == exhibits.size and placed > 1 {
+      is_served = runs.get(at + 1) is some(next)
+        and next.above == below
+        and can_take(all[below], all[next.exhibits[0]])
+      if not is_served and not (is_past_key and all[last - 1].kind == all[last].kind) {
+        placed -= 1
+      }
+    }
+
+    for other in reverse exhibits[placed..] {
+      if enclosed.has(other) or not can_take(all[below], all[other]) { break }
+      homes[other] = :caption(below)
+      taken.add(below)
+    }
+  }
+}
+
+fn runs_of(all: [Part], homes: [Home], exhibit: Exhibit) -> List<Run> {
   kind: parts.Kind = match exhibit {
     :figure => :picture
     :table => :table
@@ -387,46 +429,60 @@ fn place_exhibits(all: [Part], edit homes: [Home], exhibit: Exhibit) {
     if exhibit is :figure or part.kind is not :picture { order.push(at) }
   }
 
-  enclosed = pictures_inside_legends(all, homes)
-  needy = captions_with_none_below(all, order, exhibit, kind)
-  var taken = Set<Int>()
+  var runs = List<Run>()
   for position, at in order {
     if all[at].kind != kind or all[at].extent is not :whole { continue }
-    neighbors = [position - 1, position + 1]
-      .filter_map(other => order.get(other))
-      .filter(other => other < at or not enclosed.has(at) and can_reach(all, at, other, needy))
-    caption = neighbors.first_where(other => {
-      not taken.has(other) and caption_of(all, other) == exhibit and can_take(all[other], all[at])
-    }) else continue
-
-    homes[at] = :caption(caption)
-    taken.add(caption)
+    above = if_caption_of(exhibit, all, legend_over(all, homes, at) else order.get(position - 1))
+    below = if_caption_of(exhibit, all, order.get(position + 1))
+    if edit runs.last() is some(run)
+        and run.exhibits.last() is some(previous)
+        and not are_parted(all, homes, previous, at) {
+      run.exhibits.push(at)
+      run.below = below
+    } else {
+      runs.push(Run { above, exhibits: [at], below })
+    }
   }
+
+  runs
 }
 
-// Finds the captions that have no table or picture under them, or only the next caption's.
-fn captions_with_none_below(
-  all: [Part],
-  order: [Int],
-  exhibit: Exhibit,
-  kind: parts.Kind,
-) -> Set<Int> {
+fn if_caption_of(exhibit: Exhibit, all: [Part], at: Int?) -> Int? {
+  if caption_of(all, try at) == exhibit { at } else { none }
+}
+
+// Finds the caption that has taken this part along with all else that's under it.
+fn legend_over(all: [Part], homes: [Home], at: Int) -> Int? {
+  if homes[at] is :caption(first) and runs_on(all[first]) { first } else { none }
+}
+
+// A key doesn't part two tables or pictures, and nor does a picture in a cell. In a legend, only
+// what would end it does.
+fn are_parted(all: [Part], homes: [Home], first: Int, second: Int) -> Bool {
+  is_in_legend = all[first].is_in_legend_list or legend_over(all, homes, first) is not none
+  last_line = all[first].last_line()
+  for at in first + 1..second {
+    part = all[at]
+    if part.is_key or part.kind is :picture and part.line <= last_line { continue }
+    ends_legend = part.kind is :heading(_) | :rule
+      or part.extent is not :whole
+      or caption_of(all, at) is not none
+    if ends_legend or not is_in_legend { return true }
+  }
+
+  false
+}
+
+// Finds the captions that have a run under them which the next caption doesn't need. Past its key,
+// a run doesn't go to one of these.
+fn captions_with_own_below(runs: [Run]) -> Set<Int> {
   var found = Set<Int>()
-  for position, at in reverse order {
-    has_own = order.get(position + 1) is some(below)
-      and all[below].kind == kind
-      and not (order.get(position + 2) is some(next) and found.has(next))
-    if not has_own and caption_of(all, at) == exhibit { found.add(at) }
+  for run in reverse runs {
+    is_needed = run.below is some(next) and not found.has(next)
+    if run.above is some(caption) and not is_needed { found.add(caption) }
   }
 
   found
-}
-
-// Past its key, a table or a picture goes only to a caption that needs it, and only if it isn't one
-// of several.
-fn can_reach(all: [Part], exhibit: Int, caption: Int, needy: Set<Int>) -> Bool {
-  not all[exhibit..caption].any(part => part.is_key)
-    or needy.has(caption) and all.get(exhibit - 1)?.kind != all[exhibit].kind
 }
 
 // Moves each key into the caption that it follows, or whose table or picture it follows.
@@ -445,12 +501,12 @@ fn place_keys(all: [Part], edit homes: [Home]) {
   }
 }
 
-// Finds the pictures that stand among a legend's sentences. Each is listed after its paragraph, but
-// isn't next to the caption below.
-fn pictures_inside_legends(all: [Part], homes: [Home]) -> Set<Int> {
+// Finds the pictures that stand among a caption's sentences. Each is listed after its paragraph,
+// but isn't next to the caption below.
+fn pictures_inside_captions(all: [Part], homes: [Home]) -> Set<Int> {
   var found = Set<Int>(), last_stop_line = 0
   for at, part in all {
-    if not part.is_in_legend_list or homes[at] is not :caption(_) { continue }
+    if homes[at] is not :caption(_) { continue }
     if part.kind is :picture and part.line <= last_stop_line { found.add(at) }
     if part.kind is :paragraph and part.text.cut_last('.') is (before, some(_)) {
       last_stop_line = part.line + before.count("\n")

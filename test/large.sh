@@ -32,6 +32,8 @@ check_copies '- ' 'a' '\n'
 check_copies '![' 'a\n' '](x)'
 check_copies '<figcaption>' 'a\n' '</figcaption>'
 check_copies '# Figures\n' 'S1 Fig. So.\n\nSo.\n\n![a](x)\n\n' 'So ![a](x).\n\n' '# End\n'
+check_copies 'Table 1. So.\n\n' '| a |\n|-|\n\n' '![a](x)\n' '\nFigure 1. So.\n\n'
+check_copies '## Table 1\n' 'So.\n\n' '| a |\n|-|\n\nSo.\n\n' '# End\n'
 check_copies '# Summary (a)\nSo.\n' '# Introduction\n'
 check_copies 'Abstract (' ')' ': so'
 check_copies 'http://x.org/&a;&'
