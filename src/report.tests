@@ -588,3 +588,12 @@ test "a caption's second table or picture stays with it" {
     "![BMI in men](a.png)\n\n![BMI and CT in women](b.png)\n\nFigure 1. Body mass index (BMI).\n\nTable 1. Heart rate (HR).\n\n| HR by day |\n|---|\n\n| HR by night |\n|---|\n\nTable 2. Blood pressure (BP).\n\n| BP |\n|---|\n\n| MRI |\n|---|\n\nTable 3. Magnetic resonance imaging (MRI).\n"
   ) == ["3: Figure 1: CT is used but never defined"]
 }
+
+test "a caption's title may begin without a capital" {
+  expect check(
+    "Machine learning (ML) is good.\n\n**Table 2** 30-day mortality by ML\n\n**Fig. 1** **a** Speed of ML\n\n**Fig. 2** **a**, **b** β-cell mass by ML\n\n**Fig. 3** “Fast” ML\n\n**Figure 1** shows ML.\n\n**Fig. 2** **a** and **b** show ML.\n\nTable 1 [12] lists ML.\n\n## Figure 4 p53 by ML\n"
+  )
+    == ["3: Table 2", "5: Fig. 1", "7: Fig. 2", "9: Fig. 3", "17: Figure 4"].map(
+      place => "{place}: ML is used but only defined in another section"
+    )
+}
