@@ -267,3 +267,40 @@ test "a caption that would have no table or picture gets the one next to it" {
   expect places("{setting.start}{first}\n\n{exhibits}\n\n{second}")
     == ["1: AA", "1: BB", "2: EE"].map(place => "{exhibit.noun} {place}")
 }
+
+const panels: List<Text> = [
+  "", "a ", "**a** ", "**a**, ", "a. ", "a, b ", "__a__, __b__ ", "a,b ", "a–c ", "a-c ",
+  "**a**--**c** ", "a, c and d ", "(a) ",
+]
+
+test "a label begins a caption just if a title's word follows any panels and quotation mark" {
+  label = each("**Fig. 1** ", "## Table 2 ", "S1 Table\u{a0}")
+  start = label + panels[each(0..panels.size)] + each("", "“", "\"", "'", "‘", "«")
+  for word in ["Speed", "30-day", "2019", "p53", "omega-3", "β-cell", "µm", "t-SNE", "_Speed_"] {
+    expect check("{start}{word} by ML").last()?.section
+      == label.trim_chars(ascii_set("*# ")).trim_suffix("\u{a0}")
+  }
+
+  for word in ["shows", "and 2 show", "re-plots 30", "also, in 2019,", "à"] {
+    expect places("{start}{word} by ML") == ["main text: ML"]
+  }
+}
+
+test "a citation's number isn't a title" {
+  citation = each(
+    "[12]",
+    "[12, 13]",
+    "[12,\n13]",
+    "[12, p. 5]",
+    "[12](x)",
+    "[[12]](x)",
+    "\\[12\\]",
+    "(12)",
+    "[^12]",
+    "^12^",
+    "<sup>12</sup>",
+    "¹²",
+    "[@a12]",
+  )
+  expect places("Table 1 {citation} lists ML.") == ["main text: ML"]
+}
