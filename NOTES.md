@@ -83,6 +83,8 @@ A section is the main text, the abstract, or one caption with its legend and its
   caption whatever else of the legend comes first. In a list, a picture with the legend's own label
   doesn't end it, but `</figcaption>` does if the legend began inside. A bold caption that ends with
   a full stop is checked as a sentence, even in capitals.
+- A title's first word includes all that hyphens join to it, as in "t-SNE" and "omega-3". "And" may
+  join panels' letters, and a comma, dash, full stop, colon or closing parenthesis may follow them.
 - A line that's all bold counts as the lowest level of heading, but `**Keywords: CPU**` is keywords.
 - A line with only a picture, a tag or a comment doesn't part keywords from the full stop above it.
 - "(CNN; Smith 2020)", "(95% CI)" and "(hereafter NLP)" are definitions too.

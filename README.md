@@ -135,6 +135,10 @@ caption's key teaches nothing.
   `**Fig. S2** Speed`, `Figure 2-1 (A) Speed`, `S1 Fig.`, `eTable 1.`, `Suppl. Fig. 1.` or `Table:`,
   but not `Figure 1 shows` or `S1 Fig. shows`. So is an image's text, a `<figcaption>` or a
   `<caption>`. The table or image next to a labeled paragraph or heading is read as part of it.
+- **A title** needs no punctuation after the label if its first word has a capital, a digit or a
+  Greek letter: `**Table 2** 30-day mortality`. An opening quotation mark may come before it, and so
+  may panels' small letters, such as "a", "a, b" or "a–c". `**Fig. 2** **a** and **b** show` and
+  `Table 1 [12] lists` aren't captions.
 - **Tables that directly follow one another** share a caption: the one above if that has none yet,
   or else the one below. A key between them doesn't part them. Nor do ordinary paragraphs in a list
   of legends, or under a caption that's a heading. If the caption below would be left with no table,
@@ -195,6 +199,9 @@ caption's key teaches nothing.
 - Outside a list of legends or a caption that's a heading, a paragraph parts two tables or pictures.
   So does a heading anywhere, or a bold line such as `**Panel B**`. If a caption directly follows the
   second table, it's then taken to stand under that table, and so may the captions after it.
+- A title in small letters, as in `**Fig. 1** in vivo data`, needs punctuation after the label, or
+  it's main text. So does one that begins with code or a formula. And a sentence that looks like a
+  title is a caption: `Figure 2 A and B show`, `Table 1 [12a] lists`.
 - Inside a paragraph, a label begins a caption only on a line after a full stop or a picture. So
   captions on neighboring lines are one section if the first has no full stop.
 - Each word of a caption in capitals, such as `TABLE I. COMPARISON OF METHODS`, may be reported,
@@ -296,6 +303,7 @@ compound, are only tested.
 - try many ways to head an abstract or a list of legends, compare generated lists with a plain model,
   and compare legends before and after they're split into paragraphs.
 - give captions any number of tables or pictures, on either side, and expect each to keep its own.
+- try titles and sentences after a label, with each kind of panel letter and quotation mark.
 - try every Unicode space after a bare address.
 - try every short phrase of some sample words against the rules for terms and for statistics, and
   every pair of 49 nouns in 12 spellings against the rule for conflicts.

@@ -1,5 +1,6 @@
 // The square brackets around a short form, as in "hazard ratio [HR]". Other brackets leave nothing
-// in the prose unless they're escaped, but these leave marks that a definition can be found by.
+// in the prose unless they're escaped, but these leave marks that a definition can be found by. So
+// do those of a citation that stays in the prose, whose number would pass for a caption's title.
 import ./short_forms
 
 pub const open_mark = "\u{2}"
@@ -14,6 +15,12 @@ pub fn is_mark(c: Char) -> Bool { c is '\u{2}' | '\u{3}' }
 pub fn may_hold_short_form(inside: Str) -> Bool {
   words = inside.first_bytes(bytes_looked_at).words().list()
   words.first_items(2).any(word => short_forms.capital_count(word) >= 2)
+}
+
+// Accepts the start of a citation such as "[12, p. 5]", which has more in it than numbers.
+pub fn may_hold_citation(inside: Str) -> Bool {
+  (number, rest) = inside.first_bytes(bytes_looked_at).cut(',')
+  number.parse_digits(10) is not none and rest?.get(0) is some(' ' | '\n')
 }
 
 pub fn has_opening(text: Str) -> Bool { text.bytes.any(byte => byte is '[' | '\u{2}') }

@@ -196,7 +196,7 @@ fn Renderer.step(edit self) {
     '{' if rest.get(1) is some('#' | '.') => @hide(syntax.braces_size(rest))
     '!' if rest.starts_with("![") => @open(:image, 2)
     '[' => @open_bracket(rest)
-    ']' if ends_plain_brackets(rest) and @follows_short_form() => @close_short_form()
+    ']' if ends_plain_brackets(rest) and @are_brackets_marked() => @mark_brackets()
     ']' => @close_bracket(rest)
     '^' | '@'
       if syntax.citation_size(rest) is some(size) and not (rest[0] == '@' and @follows_word()) =>
@@ -248,11 +248,13 @@ fn ends_plain_brackets(rest: Str) -> Bool {
   after.skip(0, syntax.letters_and_digits) == 0 and target_size(after) == 0
 }
 
-// Returns whether the brackets that close here may hold a short form. Some editors escape only the
-// opening one.
-fn Renderer.follows_short_form(self) -> Bool {
+// Returns whether the brackets that close here may hold a short form or a citation. Some editors
+// escape only the opening one.
+fn Renderer.are_brackets_marked(self) -> Bool {
   if @openings.last() is some(opening) and opening.enclosure is not :html_caption {
-    return opening.enclosure is :link and brackets.may_hold_short_form(@prose[opening.start..])
+    text = @prose[opening.start..]
+    return opening.enclosure is :link
+      and (brackets.may_hold_short_form(text) or brackets.may_hold_citation(text))
   }
 
   @prose.last_bytes(brackets.bytes_looked_at).cut_last('[') is (_, some(inside))
@@ -260,7 +262,7 @@ fn Renderer.follows_short_form(self) -> Bool {
 }
 
 // Marks both brackets. The opening one was taken for a link's, and has left a space.
-fn Renderer.close_short_form(edit self) {
+fn Renderer.mark_brackets(edit self) {
   claim @source == old @source and if (old self).is_in_step() { @is_in_step() }
 
   if @openings.last() is some(opening) and opening.enclosure is :link {

@@ -234,14 +234,41 @@ fn sets_label_off(after: Str) -> Bool {
     return begins_title(text[(enclosed_size(text, '(', ')') else 0)..])
   }
 
-  first is '.' | ':' | '|' | '-' | '–' | '—' or begins_title(text)
+  first is '.' | ':' | '|' | '-' | '–' | '—' or begins_title(after)
 }
 
-// A title's first word has a capital, though not always as its first letter: "mRNA", "3D".
-fn begins_title(text: Str) -> Bool {
-  (word, _) = unicode.split_prefix_where(skip_spaces(text.trim_start()), c => {
-    unicode.is_letter(c) or unicode.is_digit(c)
-  })
+// A title's first word has a capital, a digit or a Greek letter anywhere in it: "mRNA", "p53".
+fn begins_title(after: Str) -> Bool {
+  text = skip_spaces(after.trim_start())
+  title = skip_panels(text)
+  (_, unquoted) = unicode.split_prefix_where(title, is_opening_quote)
+  word = first_word(skip_spaces(unquoted)).char_list()
+  is_citation = after[..after.size - text.size].ends_with(brackets.open_mark)
 
-  word.char_list().any(unicode.is_upper)
+  word.any(c => unicode.is_upper(c) or is_greek(c) or unicode.is_digit(c) and not is_citation)
+}
+
+fn is_opening_quote(c: Char) -> Bool { c is '"' | '\'' | '“' | '‘' | '„' | '‚' | '«' | '‹' }
+
+// The sign for "micro" looks the same as the letter.
+fn is_greek(c: Char) -> Bool { unicode.script(c) is :greek or c == '\u{b5}' }
+
+// Returns the word that the text begins with, along with any that hyphens join to it.
+fn first_word(text: Str) -> Str {
+  if text.starts_with("-") { return "" }
+  unicode.split_prefix_where(text, c => unicode.is_letter(c) or unicode.is_digit(c) or c == '-').0
+}
+
+// Skips panels' small letters, such as "a", "a, b and c" or "a–c".
+fn skip_panels(text: Str) -> Str {
+  var rest = text, next = text
+  while first_word(next).replace("--", "-").bytes is ['a'..='z'] | ['a'..='z', '-', 'a'..='z'] {
+    rest = unicode.split_prefix_where(next[first_word(next).size..], c => {
+      c.is_space() or c is ',' | '-' | '–' | '.' | ':' | ')'
+    }).1
+
+    next = if first_word(rest) == "and" { rest["and".size..].trim_start() } else { rest }
+  }
+
+  rest
 }

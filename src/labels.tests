@@ -37,6 +37,8 @@ test "a sentence about a figure isn't a caption" {
       "Figure 1, above",
       "Figure 1 (left) shows",
       "Figure 1A–C show",
+      "Figure 1(a)-3(b) show",
+      "Figure 1's ML",
       "Table 1-3 list",
       "Figures 1 and 2",
       "Figure Legends",
