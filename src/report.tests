@@ -597,3 +597,14 @@ test "a caption's title may begin without a capital" {
       place => "{place}: ML is used but only defined in another section"
     )
 }
+
+test "prose that resembles a title is main text" {
+  expect check(
+    "*Abstract*—We time a GPU.\n\nMachine learning (ML) is good.\n\n*Abstract* words are hard for ML.\n\n*References* are pointers that the CPU follows.\n\n**Keywords** machine learning, NLP\n\n### `const` references\n\nThe MMU is fast.\n\n## References\n\nRoe JA. The TLB.\n"
+  )
+    == [
+      "1: abstract: GPU is used but never defined",
+      "7: main text: CPU is used but never defined",
+      "13: main text: MMU is used but never defined",
+    ]
+}
