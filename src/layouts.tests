@@ -304,3 +304,66 @@ test "a citation's number isn't a title" {
   )
   expect places("Table 1 {citation} lists ML.") == ["main text: ML"]
 }
+
+const titles: List<Text> = [
+  "Abstract", "Summary", "Introduction", "Tables", "Keywords", "References", "Bibliography",
+  "Abbreviations", "Funding",
+]
+
+// Each title would change some finding here, if it were the heading.
+fn places_around(heading: Str) -> List<Text> {
+  front = "---\nauthor: Mary Lee\n---\n# Summary\n\nAA\n\n"
+  places("{front}{heading}\n\nML\n\nTable 1. So\n\nBB")
+    + places("{heading}\n\nEE\n\n# Introduction")
+}
+
+test "a heading with code or a formula among its words is an ordinary one" {
+  style = each(Style.all)
+  code = each("`const`", "`1`", "<code>a</code>", "$k$", "$$k$$")
+  words = each("@ %", "% @", "% (@)").replace("@", code).replace("%", titles[each(0..titles.size)])
+
+  // What's in parentheses after these two is a remark.
+  if words.starts_with("Abstract (") or words.starts_with("Summary (") { return }
+  expect places_around(style.heading(words)) == places_around(style.heading("So"))
+}
+
+test "attributes, commands and addresses don't spoil a title, and nor does a formula in a remark" {
+  title = titles[each(0..titles.size)]
+  markup =
+    each("\{#a}", "\{.unnumbered}", "\\label\{a}", "<https://x.org>", "www.x.org", "<!-- a -->")
+  expect places_around("## {title} {markup}") == places_around("## {title}")
+  expect places_around("## Abstract ($\\le$ 250 words)") == places_around("## Abstract")
+}
+
+// Each of these follows a word that may label its paragraph.
+table Sequel   | text: Str       | is_sentence: Bool {
+  small        | " are"          | true
+  accented     | " été"          | true
+  hyphenated   | " re-used"      | true
+  dash         | "—pointers"     | true
+  in_emphasis  | " _are_"        | true
+  link         | " [are](X.Y)"   | true
+  after_code   | " `A: B.` are"  | true
+  after_aside  | " (or not) are" | true
+  capital      | " We"           | false
+  dash_capital | "—We"           | false
+  mixed        | " mRNAs"        | false
+  joined       | " t-Tests"      | false
+  digit        | " p53"          | false
+  colon        | ": we"          | false
+  full_stop    | ". we"          | false
+  next_line    | "\nwe"          | false
+}
+
+test "a word labels its paragraph unless a sentence goes on from it" {
+  (word, labeled) = each(("Abstract", "abstract: ML"), ("References", ""), ("BIBLIOGRAPHY", ""))
+  emphasis = each("*@*", "**@**", "_@_", "<b>@</b>")
+  sequel = each(Sequel.all)
+  found = places("{emphasis.replace("@", word)}{sequel.text} ML")
+  expect found.filter(place => place.ends_with(": ML")).join("")
+    == if sequel.is_sentence { "main text: ML" } else { labeled }
+}
+
+test "keywords and a list of abbreviations keep their labels, whatever follows" {
+  expect check("**{each("Keywords", "Abbreviations")}**{each(Sequel.all).text} ML").is_empty()
+}
