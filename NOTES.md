@@ -85,6 +85,10 @@ A section is the main text, the abstract, or one caption with its legend and its
   a full stop is checked as a sentence, even in capitals.
 - A title's first word includes all that hyphens join to it, as in "t-SNE" and "omega-3". "And" may
   join panels' letters, and a comma, dash, full stop, colon or closing parenthesis may follow them.
+- An address, `{#attributes}` or a LaTeX command doesn't keep a heading from matching a title. Code
+  or a formula does, and it keeps the words before a paragraph's colon from beginning a statement.
+- In looking for the word after "Abstract" or "References", code, formulas, addresses, citations and
+  an abstract's remark are passed over. That word includes all that hyphens join to it.
 - A line that's all bold counts as the lowest level of heading, but `**Keywords: CPU**` is keywords.
 - A line with only a picture, a tag or a comment doesn't part keywords from the full stop above it.
 - "(CNN; Smith 2020)", "(95% CI)" and "(hereafter NLP)" are definitions too.

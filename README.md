@@ -149,7 +149,11 @@ caption's key teaches nothing.
   it, a labeled paragraph or bold line takes what's under it, apart from footnotes, up to the next
   caption, rule or heading. Text that no caption takes is main text.
 - **Headings** are matched whatever their case, numbering and punctuation, and a line that's all
-  bold counts as one.
+  bold counts as one. A heading with code or a formula among its words matches no title, so what's
+  under ``### `const` references`` is checked. An abstract's remark may still hold either.
+- **A paragraph's first word** doesn't label it as the abstract or the references if the next word on
+  its line has only small letters, and no colon or full stop comes between. So `*Abstract* words are
+  hard` is main text. Keywords and lists of abbreviations keep their labels.
 - **Keywords** begin with `Keywords:` or `Key words:`, in any case, plain, bold or italic, at the
   start of a paragraph or of a line that follows a full stop. They run to the end of the paragraph,
   and don't end the section around them. A paragraph that begins `**Keywords**` or `Keywords.` is
@@ -206,6 +210,8 @@ caption's key teaches nothing.
   captions on neighboring lines are one section if the first has no full stop.
 - Each word of a caption in capitals, such as `TABLE I. COMPARISON OF METHODS`, may be reported,
   unless the caption is a heading.
+- Prose such as `*References* CPUs hold` is still skipped, since its second word has a capital. And
+  `**Abstract** we study…` and `**References** van Dyke JA` need a colon, or they're main text.
 - `**Keywords:**`, alone in its paragraph, is a heading, so it hides the text up to the next one.
 - A footnote is read where it's written, and not where it's cited. So one at the end of the file
   comes after every use, and is main text even if the abstract cites it.
@@ -304,6 +310,7 @@ compound, are only tested.
   and compare legends before and after they're split into paragraphs.
 - give captions any number of tables or pictures, on either side, and expect each to keep its own.
 - try titles and sentences after a label, with each kind of panel letter and quotation mark.
+- try code and formulas in each title's heading, and many words after a paragraph's label.
 - try every Unicode space after a bare address.
 - try every short phrase of some sample words against the rules for terms and for statistics, and
   every pair of 49 nouns in 12 spellings against the rule for conflicts.

@@ -145,7 +145,8 @@ fn listed_term_start(
 fn is_break_before(words: Words, at: Int) -> Bool {
   gap = words.gap_before(at)
   at == 0
-    or [";", "|", inline.placeholder].any(mark => gap.contains(mark))
+    or [";", "|"].any(mark => gap.contains(mark))
+    or inline.placeholders.any(mark => gap.contains(mark))
     or sentences.end_before(words, at)
       and not continues_phrase(words.word(at - 1), punctuation(gap))
 }

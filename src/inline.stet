@@ -6,8 +6,12 @@ import ./block_syntax { run_length }
 import ./brackets
 import ./inline_syntax as syntax
 
-// Stands for code, a formula or an address, so that the words on either side aren't one term.
-pub const placeholder = "\u{fffc}"
+// These stand for what's hidden, so that the words on either side aren't one term. Code and
+// formulas are part of what a heading says, while addresses, attributes and LaTeX's commands
+// aren't.
+pub const code_placeholder = "\u{fffc}"
+const markup_placeholder = "\u{fffb}"
+pub const placeholders: List<Text> = [code_placeholder, markup_placeholder]
 
 const escapable = ascii_set_where(c => c is '!'..='/' | ':'..='@' | '['..='`' | '{'..='~')
 
@@ -122,7 +126,7 @@ fn Renderer.keep(edit self, size: Size) {
 }
 
 // Hides a piece of markup if there is one, and otherwise keeps its first byte as text.
-fn Renderer.hide(edit self, size: Size?) {
+fn Renderer.hide(edit self, size: Size?, placeholder: Str) {
   if size is some(hidden) { @replace(hidden, placeholder) } else { @keep(1) }
 }
 
@@ -172,7 +176,7 @@ fn Renderer.step(edit self) {
   claim every length in 1..@source.size {
     every size in 0..@source.size + 1 {
       if syntax.is_code_span((old self).rest(), length, size) {
-        hides(old self, self, size, placeholder)
+        hides(old self, self, size, code_placeholder)
       }
     }
   }
@@ -181,19 +185,19 @@ fn Renderer.step(edit self) {
   rest = source[@at..]
   match rest[0] {
     '`' => if syntax.code_span_size(rest) is some(size) {
-      @replace(size, placeholder)
+      @replace(size, code_placeholder)
     } else {
       @keep(run_length(rest, '`'))
     }
     '\n' => @replace(1, "")
     '~' | '^' | '$' | '<' if @follows_word() and syntax.script_size(rest) is some(size) =>
       @replace(size, " ")
-    '$' => @hide(syntax.formula_size(rest))
+    '$' => @hide(syntax.formula_size(rest), code_placeholder)
     '\\' => @backslash(rest)
     '&' => @entity(rest)
     '<' => @angle_bracket(rest)
     '*' | '_' | '~' => @emphasis(rest)
-    '{' if rest.get(1) is some('#' | '.') => @hide(syntax.braces_size(rest))
+    '{' if rest.get(1) is some('#' | '.') => @hide(syntax.braces_size(rest), markup_placeholder)
     '!' if rest.starts_with("![") => @open(:image, 2)
     '[' => @open_bracket(rest)
     ']' if ends_plain_brackets(rest) and @are_brackets_marked() => @mark_brackets()
@@ -215,7 +219,7 @@ fn Renderer.word(edit self, rest: Str) {
   if @at >= @no_address_before {
     if addresses.bare_size(rest) is some(size) {
       // A full stop or a semicolon at its end is the sentence's, and a key's entry may follow it.
-      return @replace(rest[..size].trim_end_chars(ascii_set(".;")).size, placeholder)
+      return @replace(rest[..size].trim_end_chars(ascii_set(".;")).size, markup_placeholder)
     }
 
     @no_address_before = @at + addresses.name_size(rest)
@@ -344,7 +348,7 @@ fn Renderer.backslash(edit self, rest: Str) {
     some(byte) if escapable.has(byte) => @replace(2, rest[1..2])
     some(' ' | '\n') => @replace(1, "")
     _ if syntax.cite_command_size(rest) is some(size) => @replace(size, " ")
-    else => @hide(syntax.command_size(rest))
+    else => @hide(syntax.command_size(rest), markup_placeholder)
   }
 }
 
@@ -374,8 +378,8 @@ fn Renderer.comment(edit self, rest: Str) {
 
 fn Renderer.angle_bracket(edit self, rest: Str) {
   if rest.starts_with("<!--") { return @comment(rest) }
-  if addresses.autolink_size(rest) is some(size) { return @replace(size, placeholder) }
-  if syntax.html_code_size(rest) is some(size) { return @replace(size, placeholder) }
+  if addresses.autolink_size(rest) is some(size) { return @replace(size, markup_placeholder) }
+  if syntax.html_code_size(rest) is some(size) { return @replace(size, code_placeholder) }
 
   tag = syntax.tag(rest) else return @keep(1)
   match tag.name {

@@ -1,5 +1,7 @@
 // Shows each placeholder as "#".
-fn shown(source: Str) -> Text { render(source).text.replace(placeholder, "#") }
+fn shown(source: Str) -> Text {
+  render(source).text.replace(code_placeholder, "#").replace(markup_placeholder, "#")
+}
 
 test "code is hidden" {
   expect shown("a `CPU` b ``x ` y`` c") == "a # b # c"
@@ -82,7 +84,7 @@ test "citations and footnote marks are left out" {
 test "an image's text and an HTML caption are taken out of the prose" {
   expect render("a\n![b\n[c](API) `x`](API) d") == Rendered {
     text: "a\n \n d",
-    descriptions: [Description { lines_before: 1, text: "b\n c {placeholder}" }],
+    descriptions: [Description { lines_before: 1, text: "b\n c {code_placeholder}" }],
   }
 
   expect render(each("[![CPU](API)](API)", "<figcaption>CPU</figcaption>"))

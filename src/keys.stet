@@ -137,7 +137,10 @@ fn short_form_at(words: Words, at: Int) -> (Text, Int)? {
 // Reads the words at..limit as an entry.
 fn entry_in(words: Words, at: Int, limit: Int, is_table: Bool) -> Entry? {
   // In "$\Delta$BMI, change in…", the clause doesn't begin with the short form.
-  if words.gap_before(at).trim_end().ends_with(inline.placeholder) { return none }
+  if inline.placeholders.any(mark => words.gap_before(at).trim_end().ends_with(mark)) {
+    return none
+  }
+
   (name, end) = try short_form_at(words, at)
 
   text = words.between(end - 1, limit)

@@ -6,7 +6,8 @@ import ./labels
 // Returns what was rendered from a paragraph, with the lines of its keywords left blank.
 pub fn remove(markdown: Str, take rendered: Rendered) -> Rendered {
   source = markdown.split('\n').list()
-  marks = mark_lines(source, rendered.text, labels.run_in_title(markdown) is :keywords)
+  marks =
+    mark_lines(source, rendered.text, labels.run_in_title(markdown, rendered.text) is :keywords)
   rendered.text = blank_marked(rendered.text, marks)
   rendered.descriptions.retain(description => not marks[description.lines_before])
   for edit description in rendered.descriptions {

@@ -1,6 +1,7 @@
 // The words by which an author marks a part of the manuscript.
 import unicode
 import ./brackets
+import ./inline
 import ./inline_syntax { enclosed_size, letters, letters_and_digits }
 
 pub type Title =
@@ -18,6 +19,8 @@ pub type Title =
 pub fn title(heading: Str) -> Title {
   start = remark_start(heading) else heading.size
   lower = unicode.lower("{heading[..start]} {skip_remarks(heading[start..])}")
+  if lower.contains(inline.code_placeholder) { return :other }
+
   words = unicode
     .split_where(lower, c => not unicode.is_letter(c))
     .filter(word => not word.trim_chars(ascii_set("ivx")).is_empty())
@@ -74,7 +77,8 @@ pub fn lower_before_remark(heading: Str) -> Text {
 }
 
 // Says what a paragraph's first word announces, as in "Abstract: We…" or "**Keywords** CPU…".
-pub fn run_in_title(markdown: Str) -> Title {
+// `prose` is the same paragraph without its markup.
+pub fn run_in_title(markdown: Str, prose: Str) -> Title {
   text = markdown.trim_prefix("<b>").trim_prefix("<strong>").trim_start_chars(ascii_set("*_"))
   end = text.skip(0, letters)
   announced = title(text[..end])
@@ -82,7 +86,22 @@ pub fn run_in_title(markdown: Str) -> Title {
   is_set_off = rest.get(0) is none | some('*' | '_' | '\n')
     or [":", ".", "—", "–", "- ", "--", "</"].any(mark => rest.trim_start().starts_with(mark))
 
-  if is_set_off { announced } else { :other }
+  is_prose = announced is :abstract | :references and begins_sentence(prose, announced)
+  if is_set_off and not is_prose { announced } else { :other }
+}
+
+// Accepts "*Abstract* words are…", where the line's second word has only small letters, and no
+// colon or full stop comes before it.
+fn begins_sentence(prose: Str, announced: Title) -> Bool {
+  text = skip_spaces(prose.trim_start())
+  after = text[text.skip(0, letters)..]
+  rest = if announced is :abstract { skip_remarks(after) } else { after }
+  (_, next) = unicode.split_prefix_where(rest, c => {
+    not (unicode.is_letter(c) or unicode.is_digit(c) or c is ':' | '.' | '\n')
+  })
+
+  word = first_word(next).char_list()
+  not word.is_empty() and word.all(c => unicode.is_lower(c) or c == '-')
 }
 
 // This is far more than a title and its numbering have, and saves matching whole sentences.

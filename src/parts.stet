@@ -72,8 +72,14 @@ pub fn of_block(block: Block) -> List<Part> {
     every part in result { part.text.is_empty() }
   }
 
-  is_bold_heading = block.kind is :paragraph and is_bold_title(block.text)
   var rendered = render(block)
+  title: Title = if block.kind is :paragraph {
+    labels.run_in_title(block.text, rendered.text)
+  } else {
+    :other
+  }
+
+  is_bold_heading = block.kind is :paragraph and is_bold_title(block.text, title)
   if block.kind is :paragraph | :footnote and not is_bold_heading {
     rendered = keywords.remove(block.text, rendered)
   }
@@ -88,7 +94,7 @@ pub fn of_block(block: Block) -> List<Part> {
     }
     :heading(level) => [heading(level, line, text)]
     :paragraph if is_bold_heading => [heading(bold_heading_level, line, text)]
-    :paragraph => paragraphs(line, text, labels.run_in_title(block.text))
+    :paragraph => paragraphs(line, text, title)
     :footnote => [Part { kind: :footnote, line, text }]
     :table => [Part { kind: :table, line, text }]
     :rule => [Part { kind: :rule, line }]
@@ -160,11 +166,11 @@ fn split_off_label(abstract: Part) -> List<Part> {
 
 // Accepts a line that's all bold. "**Keywords:**" is a title, but "**Keywords: CPU**" is keywords,
 // and "**Abstract: We…**" is an abstract.
-fn is_bold_title(markdown: Str) -> Bool {
+fn is_bold_title(markdown: Str, run_in_title: Title) -> Bool {
   mark = if markdown.starts_with("_") { "__" } else { "**" }
   inside = markdown.strip_prefix(mark)?.strip_suffix(mark) else return false
   if labels.after_keywords_label(inside) is some(list) and not list.is_empty() { return false }
-  if labels.run_in_title(markdown) is :abstract and labels.title(inside) is :other { return false }
+  if run_in_title is :abstract and labels.title(inside) is :other { return false }
   not inside.has('\n') and inline_syntax.count_outside_code(inside, mark) == 0
 }
 
