@@ -168,3 +168,16 @@ test "splitting a legend makes no statement" {
   expect check("{byline}# Figure legends\nFunding: LW.\n\nFigure 1. So.{gap}Funding: ML.")
     == ["{7 + gap.count("\n")}: Figure 1: ML is used but never defined"]
 }
+
+const two_authors = "---\nauthor: Mary Lee and Sam Wu\n---\n\n"
+
+test "a caption or a footnote is no part of the statement above it" {
+  expect check(
+    "{two_authors}## Acknowledgments\n\nML and SW thank the staff.\n\n![Figure 1. ML accuracy](a.png)\n\nTable 1. Costs.\n\n| SW |\n|---|\n\n[^1]: ML is used here.\n"
+  )
+    == [
+      "9: Figure 1: ML is used but never defined",
+      "13: Table 1: SW is used but never defined",
+      undefined(16, "ML"),
+    ]
+}
