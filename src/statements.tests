@@ -181,3 +181,30 @@ test "a caption or a footnote is no part of the statement above it" {
       undefined(16, "ML"),
     ]
 }
+
+table Exhibit  | text: Str {
+  paragraph    | "Figure 1. So ML."
+  picture      | "![So ML](x)"
+  with_picture | "![LW](x)\n\nFigure 1. Machine learning (ML), ML."
+  with_tables  | "Table 1. So.\n\n| ML |\n|-|\n\n| LW |\n|-|"
+  under_table  | "| ML |\n|-|\n\n: So."
+  with_key     | "Table 1. ML.\n\n| So |\n|-|\n\nBy LW. ML, machine learning."
+  html         | "<figcaption>Figure 1. ML\n\nLW\n\nSo</figcaption>"
+  bold         | "**Figure 1. So ML.**"
+  footnote     | "[^a]: ML\n\n    LW"
+}
+
+test "a caption or a footnote is checked the same before a statement as after it" (
+  exhibits: List<Exhibit>,
+) {
+  text = exhibits.map(exhibit => exhibit.text + "\n\nSo.\n\n").join("")
+  statement = "## {titles[each(0..titles.size)]}\n\nML and LW paid.\n\n"
+  blank_lines = "\n".repeat(statement.count("\n"))
+  expect check(byline + statement + text) == check(byline + blank_lines + text + statement)
+}
+
+test "a picture on a statement's own line is no part of it" {
+  start = each("# Funding\n", "\nFunding: ")
+  expect check("{byline}{start}LW paid for ![ML](x).")
+    == ["5: caption on line 5: ML is used but never defined"]
+}
