@@ -12,11 +12,6 @@
 - **If Mary Lee is an author, does "ML" in a statement use "machine learning (ML)"?** Nothing tells
   the two apart. After that definition, in its section, it's a use, which keeps rule 3 but can hide
   that ML is never used again. Anywhere else it's her initials.
-- **Is a caption or a footnote under "Acknowledgments" part of that statement?** It is, since it's
-  under the heading. So figures that follow a statement need a heading or a rule above them, or an
-  undefined ML there is taken for Mary Lee.
-- **Should "Funding: …" under a caption in a list of legends be a statement?** It isn't, since
-  splitting it off from its legend would then change the report, against rule 12.
 
 ## Rules that must always hold
 A section is the main text, the abstract, or one caption with its legend and its key.
@@ -52,6 +47,7 @@ A section is the main text, the abstract, or one caption with its legend and its
 17. The order of my authors never changes the report.
 18. A second table or picture never shifts the later ones to other captions. It's a second one if
     nothing parts it from the first, as README.md says.
+19. A caption is checked the same whether it stands before or after an author statement.
 
 ## Other rules
 - Each abbreviation gets one finding in a section for its early or undefined uses, which lists all

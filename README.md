@@ -54,7 +54,8 @@ In an author statement, an author's initials need no definition. Only TKB is rep
   "Author contributions", "Authors' contributions", "Contributors", "Funding", "Competing
   interests", "Conflict of interest", "Conflicts of interest", "Acknowledgments" or
   "Acknowledgements". So is one paragraph that begins with such a title and a colon, plain, bold or
-  italic, unless it's part of a legend in a list of legends.
+  italic, unless it's part of a legend in a list of legends. A footnote, or a caption with its
+  tables, pictures and key, is no part of the statement above it.
 
 A statement stays in the section where it stands, and the rest of it is checked as usual. So grant
 numbers and other people's initials are still reported.
@@ -303,6 +304,7 @@ compound, are only tested.
   caption, compound and mixed-case names, respelled terms, known terms, keys, a list of
   abbreviations, and authors with their statements.
 - compare reports with the authors in different orders, and try many ways to write them in YAML.
+- compare captions and footnotes before an author statement and after it.
 - compare reports with square brackets and with parentheses, and try a key on each side of its
   caption, table and picture.
 - compare reports with and without generated keywords, code and addresses.

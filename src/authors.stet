@@ -3,19 +3,10 @@ import unicode
 import ./blocks { Block }
 import ./yaml_syntax as yaml
 
-pub data Authors { initials: Set<Text> = Set(), statement_lines: Set<Int> = Set() }
+pub data Authors { initials: Set<Text> = Set() }
 
-// Some author has initials, and this line is in a statement.
-pub spec fn Authors.have_statement_on(self, line: Int) -> Bool {
-  not @initials.is_empty() and @statement_lines.has(line)
-}
-
-// Accepts an author's initials, which may be possessive, in an author statement.
-pub fn Authors.go_by(self, word: Str, line: Int) -> Bool {
-  claim if result { @have_statement_on(line) }
-
-  @statement_lines.has(line) and @initials.has(word.trim_suffix("'s"))
-}
+// Accepts an author's initials, which may be possessive.
+pub fn Authors.go_by(self, word: Str) -> Bool { @initials.has(word.trim_suffix("'s")) }
 
 // Returns the initials of all the authors that the front matter names.
 pub fn initials_in_document(document: [Block]) -> Set<Text> {

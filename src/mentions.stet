@@ -45,9 +45,13 @@ pub fn by_section(
   }
 
   // Nothing is excused as initials outside a statement, or in a manuscript with no authors.
-  claim every section in result {
+  claim every index, section in result {
     every mention in section.mentions {
-      if mention.is_initials { authors.have_statement_on(mention.line) }
+      if mention.is_initials {
+        any passage in manuscript[index].passages {
+          prose.has_authors_on(passage, authors, mention.line)
+        }
+      }
     }
   }
 
@@ -95,9 +99,11 @@ fn prose_of(section: Section, listed: Glossary, authors: Authors) -> List<Prose>
     }
   }
 
-  claim every passage in result {
+  claim result.size == section.passages.size and every index, passage in result {
     every line: Int {
-      if passage.has_initials_on(line) { authors.have_statement_on(line) }
+      if passage.has_initials_on(line) {
+        prose.has_authors_on(section.passages[index], authors, line)
+      }
     }
   }
 

@@ -31,6 +31,7 @@ pub data Part {
   extent: inline.Extent = :whole,
   is_in_legend_list: Bool = false,
   is_key: Bool = false,  // It holds a key, and directly follows a caption, a table or a picture.
+  statement_lines: List<Int> = [],  // These are in an author statement.
 }
 
 pub fn Part.is_blank(self) -> Bool { @label is none and @text.is_blank() }

@@ -21,6 +21,11 @@ pub spec fn Prose.has_initials_on(self, line: Int) -> Bool {
   any at in 0..@words.count() { @initials.has(at) and @words.line(at) == line }
 }
 
+// Some author has initials, and this line of the passage is in a statement.
+pub spec fn has_authors_on(passage: Passage, authors: Authors, line: Int) -> Bool {
+  not authors.initials.is_empty() and passage.statement_lines.has(line)
+}
+
 // `key_place` is the place that the passage's entries have. Keys don't count if it's none.
 pub fn Prose.new(passage: Passage, key_place: Place?, listed: Glossary, authors: Authors) -> Prose {
   // No definition in parentheses or brackets is left out, and none is made up.
@@ -47,14 +52,14 @@ pub fn Prose.new(passage: Passage, key_place: Place?, listed: Glossary, authors:
 
   // No word is taken for initials outside a statement, or if there are no authors.
   claim every line: Int {
-    if result.has_initials_on(line) { authors.have_statement_on(line) }
+    if result.has_initials_on(line) { has_authors_on(passage, authors, line) }
   }
 
   // In a statement, the words that are taken for initials are just the authors'.
   claim if not authors.initials.is_empty() {
     every at in 0..result.words.count() {
       result.initials.has(at)
-        == (authors.statement_lines.has(result.words.line(at))
+        == (passage.statement_lines.has(result.words.line(at))
           and authors.initials.has(result.words.word(at).trim_suffix("'s")))
     }
   }
@@ -82,19 +87,19 @@ pub fn Prose.new(passage: Passage, key_place: Place?, listed: Glossary, authors:
     }
   }
 
-  initials = initials_among(words, authors)
+  initials = initials_among(words, passage, authors)
   Prose { words, meanings, key_labels, initials }
 }
 
-fn initials_among(words: Words, authors: Authors) -> Set<Int> {
+fn initials_among(words: Words, passage: Passage, authors: Authors) -> Set<Int> {
   claim every at in 0..words.count() {
-    if result.has(at) { authors.have_statement_on(words.line(at)) }
+    if result.has(at) { has_authors_on(passage, authors, words.line(at)) }
   }
 
   claim if not authors.initials.is_empty() {
     every at in 0..words.count() {
       result.has(at)
-        == (authors.statement_lines.has(words.line(at))
+        == (passage.statement_lines.has(words.line(at))
           and authors.initials.has(words.word(at).trim_suffix("'s")))
     }
   }
@@ -102,7 +107,9 @@ fn initials_among(words: Words, authors: Authors) -> Set<Int> {
   var found = Set<Int>()
   if authors.initials.is_empty() { return found }
   for at in 0..words.count() {
-    if authors.go_by(words.word(at), words.line(at)) { found.add(at) }
+    if passage.statement_lines.has(words.line(at)) and authors.go_by(words.word(at)) {
+      found.add(at)
+    }
   }
 
   found

@@ -12,6 +12,7 @@ pub data Passage {
   is_heading_in_capitals: Bool,
   is_caption: Bool,
   is_table: Bool,
+  statement_lines: Set<Int>,  // These are in an author statement.
 }
 
 pub data Section { title: Text, is_caption: Bool, passages: List<Passage> }
@@ -45,15 +46,13 @@ pub fn split(document: [Block]) -> Manuscript {
   place_exhibits(all, edit homes, :figure)
   place_exhibits(all, edit homes, :table)
   place_keys(all, edit homes)
+  mark_statements(edit all, homes)
 
   Manuscript {
     sections: gather(all, homes).values().map(in_reading_order),
     abbreviation_list: abbreviation_list(all, homes),
     is_abstract_missing: has_heading and not has_abstract(all, homes),
-    authors: Authors {
-      initials: authors.initials_in_document(document),
-      statement_lines: statement_lines(all, homes),
-    },
+    authors: Authors { initials: authors.initials_in_document(document) },
   }
 }
 
@@ -156,6 +155,7 @@ fn passage_of(part: Part, is_caption: Bool) -> Passage {
     is_heading_in_capitals,
     is_caption,
     is_table: part.kind is :table,
+    statement_lines: Set.of(part.statement_lines),
   }
 }
 
@@ -251,21 +251,18 @@ fn abbreviation_list(all: [Part], homes: [Home]) -> List<Passage> {
 }
 
 // Finds the lines of the author statements, which stay in the sections where they stand.
-fn statement_lines(all: [Part], homes: [Home]) -> Set<Int> {
-  var lines = Set<Int>(), heading = Title.other
-  for at, part in all {
-    if part.kind is :heading(_) | :rule {
-      heading = part.title
-    } else if heading is :statement {
-      for line in part.line..=part.last_line() { lines.add(line) }
+fn mark_statements(edit all: [Part], homes: [Home]) {
+  var heading = Title.other
+  for at, edit part in all {
+    is_in_caption = homes[at] is :caption(_)
+    if part.kind is :heading(_) | :rule { heading = part.title }
+    if heading is :statement and not is_in_caption and part.kind is not :heading(_) | :footnote {
+      for line in part.line..=part.last_line() { part.statement_lines.push(line) }
+    } else if not (is_in_caption and part.is_in_legend_list) {
+      // A legend's sentence means the same, whether or not it begins a paragraph.
+      part.statement_lines = part.labeled_statement_lines()
     }
-
-    // A legend's sentence means the same, whether or not it begins a paragraph.
-    is_legend = part.is_in_legend_list and homes[at] is :caption(_)
-    if not is_legend { lines.extend(part.labeled_statement_lines()) }
   }
-
-  lines
 }
 
 // Returns how many of the parts after its heading are in the abstract. It may have subheadings.

@@ -98,8 +98,16 @@ test "other headings don't begin a statement" {
 test "a statement stays in its section" {
   expect check("{byline}# Abstract\nZip queue (ZQ).\n## Funding\nML, ZQ, AI\n# Next")
     == ["7: abstract: AI is used but never defined"]
-  expect check("{byline}# Funding\nTable 1. ML, AI\n\n[^a]: LW")
-    == ["5: Table 1: AI is used but never defined"]
+  expect check("{byline}## Figure 1\nFunding: ML, AI")
+    == ["5: Figure 1: AI is used but never defined"]
+}
+
+test "a statement goes on after a caption or a footnote" {
+  expect check("{byline}# Funding\nTable 1. ML, AI\n\n[^a]: LW\n\nML and LW paid.") == [
+    "5: Table 1: ML is used but never defined",
+    "5: Table 1: AI is used but never defined",
+    undefined(7, "LW"),
+  ]
 }
 
 test "a plural or a compound isn't anyone's initials" {
