@@ -216,3 +216,9 @@ test "a picture on a statement's own line is no part of it" {
   expect check("{byline}{start}LW paid for ![ML](x).")
     == ["5: caption on line 5: ML is used but never defined"]
 }
+
+test "initials are neither a use nor a definition, but a compound is a use" {
+  expect check(
+    "{two_authors}We use machine learning (ML).\n\n## Author contributions\n\nMethodology (ML); software (SW).\nMary Lee (ML) led it, and ML wrote it.\n\n## Competing interests\n\nWe sell an SW-based tool.\n"
+  ) == ["5: main text: ML is defined but never used again", undefined(14, "SW")]
+}
