@@ -71,6 +71,7 @@ table Filler      | text: Str {
 
 type Role =
   | use
+  | use_in_compound
   | define
   | define_respelled
   | define_otherwise
@@ -114,7 +115,7 @@ type Paragraph =
   | prose(Place, List<Piece>, Filler)
   | table(Layout, caption: List<Piece>, cells: List<Piece>)
 
-data Written { section: Text, name: Name, role: Role, line: Int, is_initials: Bool }
+data Written { section: Text, name: Name, role: Role, line: Int }
 
 data Draft {
   names: [Name; 2],
@@ -173,7 +174,8 @@ fn Draft.write_pieces(
         name = @names[Int(which)]
         short = markup.before + name.short + ending.text + markup.after
         match role_in(section, role) {
-          :use => " {short}."
+          :use if role is :use_in_compound => " {name.short}-based."
+          :use | :use_in_compound => " {short}."
           :define_as_listed => " {listed_term} [{short}]."
           :entry => " so; {short}, {name.term}."
           :entry_otherwise => " so. *Abbreviations:* n, number;\n{short} = {name.other_term}."
@@ -189,15 +191,16 @@ fn Draft.write_pieces(
     @text += if is_in_table and piece is not :line_break { text.replace("\n", " ") } else { text }
     if piece is :mention(which, role, ending, _) {
       name = @names[Int(which)]
+      is_initials = is_in_statement
+        and role is not :use_in_compound
+        and ending is not :plural | :plural_possessive
+        and @authors.any(author => author.initials == name)
+      if is_initials { continue }
       written.push(Written {
         section,
         name,
         role: role_in(section, role),
         line: @text.count("\n") + 1,
-        is_initials: is_in_statement
-          and role_in(section, role) is :use
-          and ending is not :plural | :plural_possessive
-          and @authors.any(author => author.initials == name),
       })
     }
   }
@@ -207,7 +210,8 @@ fn Draft.write_pieces(
 
 // Only a caption has a key.
 fn role_in(section: Str, role: Role) -> Role {
-  if role is :entry | :entry_otherwise and section is "main text" | "abstract" {
+  if role is :use_in_compound
+      or role is :entry | :entry_otherwise and section is "main text" | "abstract" {
     :use
   } else {
     role
@@ -216,7 +220,7 @@ fn role_in(section: Str, role: Role) -> Role {
 
 fn term_of(name: Name, role: Role) -> Str {
   match role {
-    :use | :define | :entry => name.term
+    :use | :use_in_compound | :define | :entry => name.term
     :define_respelled => name.respelled
     :define_otherwise | :entry_otherwise => name.other_term
     :define_as_listed => listed_term
@@ -264,7 +268,7 @@ fn expected_at(all: [Written], at: Int) -> Text? {
     }
   }
 
-  if is_in_key or this.is_initials or before.any(other => not other.is_initials) { return none }
+  if is_in_key or not before.is_empty() { return none }
   var lines = List<Int>(), problem = "but never defined"
   if all.any(other => other.name == this.name and other.role is not :use) {
     problem = "but only defined in another section"
@@ -278,7 +282,7 @@ fn expected_at(all: [Written], at: Int) -> Text? {
       break
     }
 
-    if other.line != this.line and not other.is_initials { _ = lines.push_unique(other.line) }
+    if other.line != this.line { _ = lines.push_unique(other.line) }
   }
 
   also = match lines.size {

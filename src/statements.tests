@@ -222,3 +222,30 @@ test "initials are neither a use nor a definition, but a compound is a use" {
     "{two_authors}We use machine learning (ML).\n\n## Author contributions\n\nMethodology (ML); software (SW).\nMary Lee (ML) led it, and ML wrote it.\n\n## Competing interests\n\nWe sell an SW-based tool.\n"
   ) == ["5: main text: ML is defined but never used again", undefined(14, "SW")]
 }
+
+// "@" stands for an author's initials.
+const credits: List<Text> = [
+  "@ wrote it.",
+  "It's @’s.",
+  "Mary Lee (@) led it.",
+  "Methodology (@); Omar Ruiz [@, LW].",
+  "Machine learning (@), odds ratio (@).",
+  "Methodology and software (@/LW).",
+  "By @–LW, and @—who paid.",
+]
+
+test "the findings are the same with an author's initials in a statement as without them" {
+  front = "---\nauthor: Mary Lee, Omar Ruiz and Li Wei\n---\n"
+  (name, term) = each(("ML", "Machine learning"), ("OR", "Odds ratio"))
+  texts: List<Text> = ["So.", "{name}", "{term} ({name})", "Figure 1. {name}"]
+  (before, after) = (texts[each(0..texts.size)], texts[each(0..texts.size)])
+  source = "{front}{before}\n\n{each("# Funding\n", "Funding: ")}@\n\n# So\n\n{after}"
+  credit = credits[each(0..credits.size)].replace("@", name)
+  expect check(source.replace("@", credit)) == check(source.replace("@", "So."))
+}
+
+test "initials that are joined to another word are an ordinary use" {
+  compound = each("ML-based", "non-ML", "ML‑based", "ML–based", "ML--based", "**ML**-based")
+  expect check("{byline}# Funding\nAn {compound} tool") == [undefined(5, "ML")]
+  expect check("{byline}Machine learning (ML)\n# Funding\nAn {compound} tool").is_empty()
+}
