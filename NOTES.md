@@ -9,16 +9,13 @@
   whose caption is printed below.
 - **If the last caption has no table, may it take the only table of the caption above?** It may not,
   even if an earlier caption has one to spare, since passing them along would break rule 18.
-- **If Mary Lee is an author, does "ML" in a statement use "machine learning (ML)"?** Nothing tells
-  the two apart. After that definition, in its section, it's a use, which keeps rule 3 but can hide
-  that ML is never used again. Anywhere else it's her initials.
 
 ## Rules that must always hold
 A section is the main text, the abstract, or one caption with its legend and its key.
 
 1. If I use an abbreviation before I define it, or never define it, I'm told on which lines. A
    key's entry counts as coming before all of its caption's uses. An author's initials in an author
-   statement need no definition.
+   statement aren't an abbreviation.
 2. If I define an abbreviation in conflicting ways, or never use it again, I'm told on which lines.
    One that's in a key is unused only if the caption has a table, and neither uses it.
 3. An abbreviation that I define once, and use only afterward, raises no complaint.
@@ -48,6 +45,7 @@ A section is the main text, the abstract, or one caption with its legend and its
 18. A second table or picture never shifts the later ones to other captions. It's a second one if
     nothing parts it from the first, as README.md says.
 19. A caption is checked the same whether it stands before or after an author statement.
+20. An author's initials in a statement never define an abbreviation or count as its use.
 
 ## Other rules
 - Each abbreviation gets one finding in a section for its early or undefined uses, which lists all
@@ -105,7 +103,10 @@ A section is the main text, the abstract, or one caption with its legend and its
   "Abbreviations." is such a list too. The words that agree with a listed term can't reach back past
   a sentence's end, a semicolon, a cell's edge, code or an address.
 - An author's initials are one word, so a plural such as "LWs", or a compound such as "LW-2041" or
-  "JAR-LW", is reported. "Jane A. Roe (JAR)" in a statement is a definition like any other.
+  "JAR-LW", is reported. An en dash joins as a hyphen does, except between two authors' initials. A
+  slash doesn't, but a defined name such as "ML/AI" is still used, unless it's all initials.
+- A paragraph that holds a caption's key is no statement, even if it begins "Funding:". Otherwise
+  rules 13 and 20 would clash.
 - An apostrophe doesn't separate a name's words, so "Sean O'Brien" gives SO. A name with one
   capitalized word gives none. "And" separates names in any case. `<sup>a</sup>` and `^[a note]`
   are superscripts too.

@@ -33,7 +33,8 @@ A few words, such as DNA, USA, PhD, GHz and Roman numerals, need no definition u
 them somewhere. They're in [src/common.stet](src/common.stet).
 
 ## Authors' initials
-In an author statement, an author's initials need no definition. Only TKB is reported here:
+In an author statement, an author's initials need no definition. They're neither a use nor a
+definition, even in "Mary Lee (ML)". Only TKB is reported here:
 
     ---
     author: Jane A. Roe and Li Wei
@@ -49,7 +50,8 @@ In an author statement, an author's initials need no definition. Only TKB is rep
   "and" separate names. Quotes, and superscripts such as `^1,2^`, are no part of a name.
 - **Initials** are the first letters of a name's capitalized words, or just the first and last of
   those. A hyphen or a dot also separates words, so "Jean-Paul van der Berg" gives JPB and JB. A
-  name of one word gives none. Initials may be possessive.
+  name of one word gives none. Initials may be possessive. Joined to another word, as in "an
+  ML-based tool", they're an ordinary use.
 - **An author statement** is what's under one of these headings, up to the next heading or rule:
   "Author contributions", "Authors' contributions", "Contributors", "Funding", "Competing
   interests", "Conflict of interest", "Conflicts of interest", "Acknowledgments" or
@@ -174,6 +176,8 @@ caption's key teaches nothing.
 - Authors who are named only in the text aren't recognized. Name them in the front matter, or list
   their initials as known. Nor is a `name:` that's split into `given:` and `family:`, or lines under
   `author:` that aren't a list. "Roe, Jane" is two names of one word, so it gives no initials.
+- With Mary Lee as an author, a statement's ML is her even where you meant machine learning. So it
+  isn't reported if it's undefined, and "machine learning (ML)" there defines nothing.
 - Other styles of key, such as "BMI indicates…" or "BMI – body mass index", aren't recognized. Nor
   are a table's later notes: only the first paragraph after it can join the caption, so the rest are
   main text, unless the caption is a heading or in a list of legends.
@@ -231,11 +235,9 @@ The proofs cover runs that don't crash. That none does is only tested.
 putting them in reading order, is only tested.
 - Every use before a definition or without one, every definition that disagrees with the first, and
   every first definition that no use follows has a finding that gives its line.
-- A name in a caption's key is an exception: in that caption it's never called undefined, early or
+- A name in a caption's key is the exception: in that caption it's never called undefined, early or
   never used again. Its conflicts are still reported. So is its first entry, if the key is a table's
   and the name isn't used.
-- A use that was taken for an author's initials needs no definition either, and excuses no other use
-  of that name. But it's still a use, so a definition before it isn't called "never used again".
 - Every finding is true of its own section, and gives the right lines and terms. So an abbreviation
   that's defined once and used only afterward has none. Nor has a name on the list of known terms.
 - The findings are printed in the order of their lines, and no other text is printed among them.
@@ -252,7 +254,7 @@ every section reaches the check.
 - A section's faults are judged by its own definitions and uses alone.
 - Other sections and their keys can't change a section's definitions, or its uses of the names that
   it defines. Only what the whole manuscript shares can: the known terms, the list of abbreviations,
-  the authors, and which lines are in statements.
+  and the authors.
 - If a heading was found, either there's a section for the abstract or it's noted as missing. That
   the section holds the right text, and that the warning is printed just when it should be, are only
   tested.
@@ -270,9 +272,9 @@ captions from other sections, matching a listed term, and treating brackets as p
 
 **Authors.** Finding the authors, their initials and the lines of their statements is only tested,
 as is that the authors' order never changes the report.
-- A word is marked as initials exactly if it's on one of those lines and is one of those initials,
-  with or without `'s`. That just these words then reach the check as initials is only tested.
-- No use is taken for initials on any other line, or if no author's initials were found.
+- A word is taken for initials exactly if it's on one of those lines, is one of those initials, with
+  or without `'s`, and isn't in a compound. Telling compounds is only tested.
+- No use or definition that reaches the check is made of such words alone.
 
 **Code and addresses.** These proofs are about one step of reading. That the steps add up to "code
 and addresses never trigger a finding" is only tested.

@@ -11,7 +11,6 @@ pub data Mention {
   term: Term? = none,
   place: Place = :prose,
   is_in_parentheses: Bool = false,  // The author may have meant such a use as a definition.
-  is_initials: Bool = false,        // It's an author's initials, in an author statement.
 }
 
 pub fn Mention.is_definition(self) -> Bool { @term is not none }
@@ -19,7 +18,7 @@ pub fn Mention.is_entry(self) -> Bool { @is_definition() and @place is not :pros
 
 // What's wrong with one abbreviation in one section. It may have several faults, or none.
 pub data Faults {
-  early_uses: List<Mention>,  // These need a definition, but none comes before or is in a key.
+  early_uses: List<Mention>,  // These come before any definition, and no key has the name.
   definition: Mention?,       // This is the first one.
   conflicts: List<Mention>,   // These definitions disagree with the first.
   is_unused: Bool,
@@ -58,8 +57,7 @@ pub spec fn are_faults_of(faults: Faults, mentions: [Mention]) -> Bool {
     mentions.find_where(mention => mention.is_definition()) is some(at)
       and is_first_definition(mentions, at)
       and first == mentions[at]
-      and faults.early_uses
-        == mentions[..if is_in_key(mentions) { 0 } else { at }].filter(use => not use.is_initials)
+      and faults.early_uses == mentions[..if is_in_key(mentions) { 0 } else { at }]
       and faults.conflicts == mentions[at + 1..].filter(later => disagree(first, later))
       and faults.is_unused
         == (not is_in_key(mentions) and every later in mentions[at + 1..] { later.is_definition() })
@@ -70,7 +68,7 @@ pub spec fn are_faults_of(faults: Faults, mentions: [Mention]) -> Bool {
       }
   } else {
     (every mention in mentions { not mention.is_definition() })
-      and faults.early_uses == mentions.filter(use => not use.is_initials)
+      and faults.early_uses == mentions
       and faults.conflicts.is_empty()
       and not faults.is_unused
       and faults.unused_entry is none
@@ -89,11 +87,8 @@ fn judge(mentions: [Mention]) -> Faults {
 
   // If nothing is reported, no reader meets the abbreviation unexplained, or explained for nothing.
   // A key explains it wherever it stands, and one with no table may explain a picture.
-  // Only an author's initials may come first.
-  claim if result.is_clean()
-      and mentions.find_where(mention => mention.is_definition() or not mention.is_initials)
-        is some(start) {
-    (mentions[start].is_definition() or is_in_key(mentions))
+  claim if result.is_clean() and mentions.size > 0 {
+    (mentions[0].is_definition() or is_in_key(mentions))
       and mentions.any(mention => not mention.is_definition() or mention.place is :key)
   }
 
@@ -105,7 +100,7 @@ fn judge(mentions: [Mention]) -> Faults {
   }
 
   at = mentions.find_where(mention => mention.is_definition()) else return Faults {
-    early_uses: mentions.filter(use => not use.is_initials),
+    early_uses: mentions.list(),
     definition: none,
     conflicts: [],
     is_unused: false,
@@ -128,7 +123,7 @@ fn judge(mentions: [Mention]) -> Faults {
   }
 
   Faults {
-    early_uses: mentions[..at].filter(use => not use.is_initials),
+    early_uses: mentions[..at].list(),
     definition: first,
     conflicts,
     is_unused: mentions[at + 1..].all(later => later.is_definition()),

@@ -68,17 +68,3 @@ test "an entry conflicts as any definition does" {
   expect judge([each(define(1), entry(1, :key)), other]).conflicts == [other]
   expect judge([other, define(3)]).conflicts == [define(3)]
 }
-
-fn initials(line: Int) -> Mention { Mention { ..use(line), is_initials: true } }
-
-test "an author's initials need no definition, and excuse no other use" {
-  expect judge([initials(1)]).is_clean()
-  expect judge([initials(1), define(2), use(3)]).is_clean()
-  expect judge([initials(1), use(2), initials(3)]).early_uses == [use(2)]
-  expect judge([initials(1), use(2), define(3)]).early_uses == [use(2)]
-}
-
-test "what looks like initials may be the use that follows a definition" {
-  expect judge([define(1), initials(2)]).is_clean()
-  expect judge([initials(1), define(2)]).is_unused
-}

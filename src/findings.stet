@@ -44,14 +44,6 @@ pub fn of(sections: [SectionMentions]) -> List<Finding> {
     }
   }
 
-  // An author is never asked to define a name that a section has only as a coauthor's initials.
-  claim every finding in result {
-    finding.problem is not :undefined(_, _, _) | :early(_, _) or any section in sections {
-      section.title == finding.section
-        and any mention in section.named(finding.name) { not mention.is_initials }
-    }
-  }
-
   // Other sections only decide whether it says "never defined".
   claim every finding in result {
     if finding.problem is :undefined(_, is_defined_elsewhere, _) {
@@ -64,13 +56,15 @@ pub fn of(sections: [SectionMentions]) -> List<Finding> {
   defined = defined_names(sections)
   var found = sections.flat_map(section => of_section(section, defined))
   spec unsorted = found
-  prove every finding in unsorted {
-    if finding.problem is :undefined(_, is_defined, _) { is_defined == defined.has(finding.name) }
-  }
-
   found.sort_by_int(finding => finding.line)
   prove every section in sections {
     every finding in of_section(section, defined) { unsorted.has(finding) }
+  }
+
+  prove every section in sections {
+    every mention in section.mentions {
+      rules.tells_all(found, section.title, mention.name, section.named(mention.name))
+    }
   }
 
   found
@@ -112,17 +106,6 @@ fn of_section(section: SectionMentions, defined: Set<Text>) -> List<Finding> {
   found =
     verdicts.flat_map(verdict => of_verdict(verdict, section.title, defined.has(verdict.name)))
   prove every verdict in verdicts { covers(found, section.title, verdict) }
-  prove every verdict in verdicts {
-    every finding in found {
-      if finding.name == verdict.name and comes_from(finding, verdict.faults) {
-        rules.is_true_of(finding, section.named(finding.name))
-      }
-    }
-  } by {
-    if finding.name == verdict.name and comes_from(finding, verdict.faults) {
-      is_true(finding, verdict.faults, section.named(verdict.name))
-    }
-  }
 
   found
 }
@@ -145,7 +128,6 @@ fn of_verdict(verdict: Verdict, section: Text, is_defined_anywhere: Bool) -> Lis
   name = verdict.name
   uses = verdict.faults.early_uses
   first = verdict.faults.definition else {
-    if uses.is_empty() { return [] }
     problem = Problem.undefined(other_lines(uses), is_defined_anywhere, uses[0].is_in_parentheses)
     return [Finding { line: uses[0].line, section, name, problem }]
   }

@@ -12,7 +12,7 @@ pub type Title =
   | keywords
   | references
   | abbreviations
-  | statement  // In an author statement, an author's initials need no definition.
+  | statement  // In an author statement, an author's initials aren't an abbreviation.
   | other
 
 // Says what a heading announces, whatever its case, numbering and punctuation.

@@ -44,17 +44,6 @@ pub fn by_section(
     every mention in section.mentions { not known.has(mention.name) }
   }
 
-  // Nothing is excused as initials outside a statement, or in a manuscript with no authors.
-  claim every index, section in result {
-    every mention in section.mentions {
-      if mention.is_initials {
-        any passage in manuscript[index].passages {
-          prose.has_authors_on(passage, authors, mention.line)
-        }
-      }
-    }
-  }
-
   texts = manuscript.map(section => prose_of(section, listed, authors))
   defined = texts.map(passages => defined_in(passages))
   var vocabulary = Vocabulary {
@@ -99,14 +88,6 @@ fn prose_of(section: Section, listed: Glossary, authors: Authors) -> List<Prose>
     }
   }
 
-  claim result.size == section.passages.size and every index, passage in result {
-    every line: Int {
-      if passage.has_initials_on(line) {
-        prose.has_authors_on(section.passages[index], authors, line)
-      }
-    }
-  }
-
   place = key_place(section)
   section.passages.map(passage => Prose(passage, place, listed, authors))
 }
@@ -138,12 +119,6 @@ fn name_defined_at(passage: Prose, at: Int) -> Text? {
 
 fn in_section(section: Section, passages: [Prose], vocabulary: Vocabulary) -> List<Mention> {
   claim is_read_alone(result, passages, vocabulary.defined_here, vocabulary.known)
-  claim every mention in result {
-    if mention.is_initials {
-      any passage in passages { passage.has_initials_on(mention.line) }
-    }
-  }
-
   claim every mention in result { not vocabulary.known.has(mention.name) }
 
   var mentions = List<Mention>()
@@ -168,12 +143,15 @@ spec fn own_mentions(passage: Prose, at: Int, defined: Set<Text>, known: Set<Tex
     else return own_mentions(passage, at + 1, defined, known)
   rest = own_mentions(passage, found.end, defined, known)
   name = found.mention.name
-  if is_own(found.mention, defined) and not known.has(name) { [found.mention] + rest } else { rest }
+  is_counted = not known.has(name) and not passage.are_initials(at, found.end)
+  if is_own(found.mention, defined) and is_counted { [found.mention] + rest } else { rest }
 }
 
-spec fn is_written_in(words: Words, mention: Mention) -> Bool {
-  any at in 0..words.count() {
-    any end in at + 1..words.count() + 1 { is_written_at(words, mention, at, end) }
+spec fn is_written_in(passage: Prose, mention: Mention) -> Bool {
+  any at in 0..passage.words.count() {
+    any end in at + 1..passage.words.count() + 1 {
+      is_written_at(passage.words, mention, at, end) and not passage.are_initials(at, end)
+    }
   }
 }
 
@@ -189,13 +167,9 @@ pub fn find(passage: Prose, vocabulary: Vocabulary, is_in_capitals: Bool = false
   // Nothing can be reported about a term that the author lists as known.
   claim every mention in result { not vocabulary.known.has(mention.name) }
 
-  // Each mention is written in this passage, and has the line of its first word.
-  claim every mention in result { is_written_in(passage.words, mention) }
-
-  // Nothing is an author's initials but those of this passage.
-  claim every mention in result {
-    if mention.is_initials { passage.has_initials_on(mention.line) }
-  }
+  // Each mention is written in this passage, and has the line of its first word. No definition or
+  // use is made of authors' initials.
+  claim every mention in result { is_written_in(passage, mention) }
 
   // Nothing is a definition but those of this passage.
   claim every mention in result {
@@ -215,10 +189,6 @@ pub fn find(passage: Prose, vocabulary: Vocabulary, is_in_capitals: Bool = false
   var mentions = List<Mention>(), at = 0
   while at < passage.words.count() {
     invariant 0 <= at <= passage.words.count()
-    invariant every mention in mentions {
-      if mention.is_initials { passage.has_initials_on(mention.line) }
-    }
-
     invariant mentions.filter(mention => is_own(mention, vocabulary.defined_here))
         + own_mentions(passage, at, vocabulary.defined_here, vocabulary.known)
       == own_mentions(passage, 0, vocabulary.defined_here, vocabulary.known)
@@ -230,8 +200,11 @@ pub fn find(passage: Prose, vocabulary: Vocabulary, is_in_capitals: Bool = false
         skips_nothing(passage, at, found.end, vocabulary.defined_here, vocabulary.known)
       }
 
+      if not vocabulary.known.has(found.mention.name) and not passage.are_initials(at, found.end) {
+        mentions.push(found.mention)
+      }
+
       at = found.end
-      if not vocabulary.known.has(found.mention.name) { mentions.push(found.mention) }
     } else {
       at += 1
     }
@@ -258,10 +231,6 @@ fn settled_at(passage: Prose, at: Int, defined_here: Set<Text>, known: Set<Text>
 
   claim if 0 <= at < passage.words.count() and result is some(found) {
     is_written_at(passage.words, found.mention, at, found.end)
-  }
-
-  claim if 0 <= at < passage.words.count() and result is some(found) and found.mention.is_initials {
-    passage.has_initials_on(found.mention.line)
   }
 
   claim if result is none { begins_none_of(passage.words, at, defined_here) }
@@ -293,10 +262,6 @@ fn unsettled_at(passage: Prose, at: Int, vocabulary: Vocabulary, is_in_capitals:
       }
   }
 
-  claim if result is some(found) and found.mention.is_initials {
-    passage.has_initials_on(found.mention.line)
-  }
-
   words = passage.words
 
   // Stop short of any name that this section defines, so that another section's "RT-PCR" can't
@@ -321,8 +286,7 @@ fn use(passage: Prose, at: Int, end: Int) -> Found {
   words = passage.words
   name = name_of(words, at, end)
   is_in_parentheses = brackets.enclose(words.gap_before(at), words.gap_before(end))
-  is_initials = end == at + 1 and passage.initials.has(at)
-  Found { mention: Mention { name, line: words.line(at), is_in_parentheses, is_initials }, end }
+  Found { mention: Mention { name, line: words.line(at), is_in_parentheses }, end }
 }
 
 fn name_of(words: Words, at: Int, end: Int) -> Text { short_forms.name_of(words.span(at, end)) }

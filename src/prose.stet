@@ -17,20 +17,27 @@ pub data Prose {
   initials: Set<Int>,  // These words stand for authors, in an author statement.
 }
 
-pub spec fn Prose.has_initials_on(self, line: Int) -> Bool {
-  any at in 0..@words.count() { @initials.has(at) and @words.line(at) == line }
-}
+// Returns whether the words at..end all stand for authors, as "ML" and "ML/SW" may.
+pub fn Prose.are_initials(self, at: Int, end: Int) -> Bool { has_all(@initials, at, end) }
 
-// Some author has initials, and this line of the passage is in a statement.
-pub spec fn has_authors_on(passage: Passage, authors: Authors, line: Int) -> Bool {
-  not authors.initials.is_empty() and passage.statement_lines.has(line)
+fn has_all(indexes: Set<Int>, from: Int, to: Int) -> Bool {
+  claim result == every at in from..to { indexes.has(at) }
+
+  for at in from..to {
+    if not indexes.has(at) { return false }
+  }
+
+  true
 }
 
 // `key_place` is the place that the passage's entries have. Keys don't count if it's none.
 pub fn Prose.new(passage: Passage, key_place: Place?, listed: Glossary, authors: Authors) -> Prose {
   // No definition in parentheses or brackets is left out, and none is made up.
   claim every at in 0..result.words.count() {
-    if definitions.at_word(result.words, at, listed) is not none { result.meanings.has(at) }
+    if definitions.at_word(result.words, at, listed) is not none
+        and not result.are_initials(at, definitions.compound_end(result.words, at)) {
+      result.meanings.has(at)
+    }
   }
 
   claim every at, meaning in result.meanings {
@@ -50,24 +57,23 @@ pub fn Prose.new(passage: Passage, key_place: Place?, listed: Glossary, authors:
       or meaning.place is :prose and definitions.follows_opening(result.words, at)
   }
 
-  // No word is taken for initials outside a statement, or if there are no authors.
-  claim every line: Int {
-    if result.has_initials_on(line) { has_authors_on(passage, authors, line) }
+  // Nor do an author's initials define anything there.
+  claim every at, meaning in result.meanings {
+    meaning.place == key_place
+      or not result.are_initials(at, definitions.compound_end(result.words, at))
   }
 
-  // In a statement, the words that are taken for initials are just the authors'.
-  claim if not authors.initials.is_empty() {
-    every at in 0..result.words.count() {
-      result.initials.has(at)
-        == (passage.statement_lines.has(result.words.line(at))
-          and authors.initials.has(result.words.word(at).trim_suffix("'s")))
-    }
+  // The words that are taken for initials are just the authors', unjoined and in a statement.
+  claim every at in 0..result.words.count() {
+    result.initials.has(at) == is_author(result.words, at, passage, authors)
   }
 
   words = Words(passage.text, passage.line)
+  initials = initials_among(words, passage, authors)
   var meanings = Map<Int, Meaning>(), key_labels = Set<Int>()
   for at in 0..words.count() {
-    if definitions.at_word(words, at, listed) is some(definition) {
+    if definitions.at_word(words, at, listed) is some(definition)
+        and not has_all(initials, at, definitions.compound_end(words, at)) {
       meanings[at] = Meaning { term: Term(definition.term), place: :prose }
     }
   }
@@ -87,30 +93,37 @@ pub fn Prose.new(passage: Passage, key_place: Place?, listed: Glossary, authors:
     }
   }
 
-  initials = initials_among(words, passage, authors)
   Prose { words, meanings, key_labels, initials }
 }
 
-fn initials_among(words: Words, passage: Passage, authors: Authors) -> Set<Int> {
-  claim every at in 0..words.count() {
-    if result.has(at) { has_authors_on(passage, authors, words.line(at)) }
-  }
+spec fn is_author(words: Words, at: Int, passage: Passage, authors: Authors) -> Bool {
+  passage.statement_lines.has(words.line(at))
+    and authors.initials.has(words.word(at).trim_suffix("'s"))
+    and not is_in_compound(words, at, authors)
+}
 
-  claim if not authors.initials.is_empty() {
-    every at in 0..words.count() {
-      result.has(at)
-        == (passage.statement_lines.has(words.line(at))
-          and authors.initials.has(words.word(at).trim_suffix("'s")))
-    }
-  }
+fn initials_among(words: Words, passage: Passage, authors: Authors) -> Set<Int> {
+  claim every at in 0..words.count() { result.has(at) == is_author(words, at, passage, authors) }
 
   var found = Set<Int>()
-  if authors.initials.is_empty() { return found }
+  if passage.statement_lines.is_empty() { return found }
   for at in 0..words.count() {
-    if passage.statement_lines.has(words.line(at)) and authors.go_by(words.word(at)) {
+    if passage.statement_lines.has(words.line(at))
+        and authors.go_by(words.word(at))
+        and not is_in_compound(words, at, authors) {
       found.add(at)
     }
   }
 
   found
+}
+
+// Accepts the ML of "ML-based" and "non-ML". A dash counts as a hyphen, except between two authors.
+fn is_in_compound(words: Words, at: Int, authors: Authors) -> Bool {
+  at > 0 and joins(words.gap_before(at), words.word(at - 1), authors)
+    or at + 1 < words.count() and joins(words.gap_before(at + 1), words.word(at + 1), authors)
+}
+
+fn joins(gap: Str, neighbor: Str, authors: Authors) -> Bool {
+  gap == "-" or gap == "–" and not authors.go_by(neighbor)
 }

@@ -5,10 +5,7 @@ import ./faults { Mention, is_first_definition, is_in_key, is_unused_entry }
 import ./findings { Finding }
 
 pub spec fn is_early_use(own: [Mention], at: Int) -> Bool {
-  0 <= at < own.size
-    and not own[at].is_initials
-    and not is_in_key(own)
-    and every i in 0..at + 1 { own[i].term is none }
+  0 <= at < own.size and not is_in_key(own) and every i in 0..at + 1 { own[i].term is none }
 }
 
 pub spec fn is_conflict(own: [Mention], first: Int, at: Int) -> Bool {
@@ -66,7 +63,7 @@ pub spec fn tells_all(found: [Finding], section: Text, name: Text, own: [Mention
 pub spec fn is_true_of(finding: Finding, own: [Mention]) -> Bool {
   match finding.problem {
     :undefined(others, _, _) =>
-      (every mention in own { mention.term is none }) and are_early_lines(finding.line, others, own)
+      is_early_use(own, own.size - 1) and are_early_lines(finding.line, others, own)
     :early(others, definition_line) => are_early_lines(finding.line, others, own)
       and any at in 0..own.size {
         is_first_definition(own, at) and own[at].line == definition_line
@@ -84,12 +81,9 @@ pub spec fn is_true_of(finding: Finding, own: [Mention]) -> Bool {
 }
 
 pub spec fn are_early_lines(first: Int, others: [Int], own: [Mention]) -> Bool {
-  own.find_where(mention => not mention.is_initials) is some(start)
-    and is_early_use(own, start)
-    and own[start].line == first
-    and every line in others {
-      any at in 0..own.size { is_early_use(own, at) and own[at].line == line }
-    }
+  is_early_use(own, 0) and own[0].line == first and every line in others {
+    any at in 0..own.size { is_early_use(own, at) and own[at].line == line }
+  }
 }
 
 pub spec fn is_defined_as(mention: Mention, text: Text, line: Int) -> Bool {

@@ -258,9 +258,15 @@ fn mark_statements(edit all: [Part], homes: [Home]) {
     if part.kind is :heading(_) | :rule { heading = part.title }
     if heading is :statement and not is_in_caption and part.kind is not :heading(_) | :footnote {
       for line in part.line..=part.last_line() { part.statement_lines.push(line) }
-    } else if not (is_in_caption and part.is_in_legend_list) {
-      // A legend's sentence means the same, whether or not it begins a paragraph.
-      part.statement_lines = part.labeled_statement_lines()
+    } else {
+      // A legend's sentence means the same whether or not it begins a paragraph, and a key's
+      // entries always define their names.
+      lines = part.labeled_statement_lines()
+      if lines.is_empty() or is_in_caption and (part.is_in_legend_list or part.holds_key()) {
+        continue
+      }
+
+      part.statement_lines = lines
     }
   }
 }

@@ -119,10 +119,20 @@ test "initials may also be an abbreviation" {
   expect check("{byline}# Funding\nML\n# So\nMachine learning (ML), ML").is_empty()
   expect check("{byline}Abstract: Machine learning (ML), ML\n# Funding\nML").is_empty()
   expect check("{byline}# Funding\nThe Marine Lab (ML) paid. ML had no say.").is_empty()
-  expect check("{byline}Machine learning (ML)\n# Funding\nML").is_empty()
-  expect check("{byline}Machine learning (ML), ML\n# Funding\nMary Lee (ML)") == [
-    `6: main text: ML is defined as "Mary Lee", which conflicts with "Machine learning" on line 4`,
-  ]
+  expect check("{byline}Machine learning (ML)\n# Funding\nML")
+    == ["4: main text: ML is defined but never used again"]
+  expect check("{byline}Machine learning (ML), ML\n# Funding\nMary Lee (ML)").is_empty()
+}
+
+test "a longer name may begin with an author's initials" {
+  expect check("{byline}# Funding\nMachine learning/artificial intelligence (ML/AI), ML/AI")
+    .is_empty()
+}
+
+test "a paragraph that holds a caption's key is no statement" {
+  start = each("Figure 1. ML.", "## Figure 1. ML")
+  expect check("{byline}{start}\n\nFunding: LW paid. ML, machine learning.")
+    == ["6: Figure 1: LW is used but never defined"]
 }
 
 test "the rest of a statement is checked" {

@@ -45,6 +45,6 @@ check_copies 'So methane (CH4), CH4.\n' '# Abbreviations\n' 'CH4: methane\n' '- 
 check_copies 'methane (CH4) and so (CH4)\n' '# Abbreviations\n' 'CH4: methane\n' '# End\n'
 
 { printf -- '---\nauthor:\n'; copies '- name: Li Wei^1,2^\n  at: Gene P. Unit\n'; echo ---; } > front_matter
-check_copies 'Funding: LW paid.\n\n' '# Contributors\n' 'LW wrote it.\n' '# End\n'
+check_copies 'Funding: LW paid.\n\n' '# Contributors\n' 'LW wrote it (LW/LW).\n' '# End\n'
 { printf -- '---\nauthor: ['; copies '"Li Wei", {name: A. Roe^[a]}, '; printf ']\n---\n'; } > front_matter
 check_copies 'Funding: LW and AR paid.\n'

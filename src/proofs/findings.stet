@@ -36,11 +36,3 @@ spec fn comes_from(finding: Finding, found: Faults) -> Bool {
     :unused_entry => found.unused_entry is some(entry) and entry.line == finding.line
   }
 }
-
-// A finding that comes from a name's faults is true of that name's mentions.
-proof fn is_true(finding: Finding, found: Faults, own: [Mention]) {
-  require faults.are_faults_of(found, own)
-  require comes_from(finding, found)
-
-  claim rules.is_true_of(finding, own)
-}
