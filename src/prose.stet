@@ -72,6 +72,13 @@ pub fn Prose.new(passage: Passage, key_place: Place?, listed: Glossary, authors:
   initials = initials_among(words, passage, authors)
   var meanings = Map<Int, Meaning>(), key_labels = Set<Int>()
   for at in 0..words.count() {
+    invariant every done in 0..at {
+      if definitions.at_word(words, done, listed) is not none
+          and not has_all(initials, done, definitions.compound_end(words, done)) {
+        meanings.has(done)
+      }
+    }
+
     if definitions.at_word(words, at, listed) is some(definition)
         and not has_all(initials, at, definitions.compound_end(words, at)) {
       meanings[at] = Meaning { term: Term(definition.term), place: :prose }
@@ -86,7 +93,9 @@ pub fn Prose.new(passage: Passage, key_place: Place?, listed: Glossary, authors:
       every entry in key.entries { entries.has(entry) }
     }
 
+    spec in_parentheses = meanings
     for index, entry in entries {
+      invariant every at, _ in in_parentheses { meanings.has(at) }
       invariant every done in entries[..index] { meanings.get(done.at)?.place == place }
 
       meanings[entry.at] = Meaning { term: Term(entry.definition.term), place }
@@ -108,6 +117,9 @@ fn initials_among(words: Words, passage: Passage, authors: Authors) -> Set<Int> 
   var found = Set<Int>()
   if passage.statement_lines.is_empty() { return found }
   for at in 0..words.count() {
+    invariant every done in 0..at { found.has(done) == is_author(words, done, passage, authors) }
+    invariant every later in at..words.count() { not found.has(later) }
+
     if passage.statement_lines.has(words.line(at))
         and authors.go_by(words.word(at))
         and not is_in_compound(words, at, authors) {
