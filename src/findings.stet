@@ -61,12 +61,6 @@ pub fn of(sections: [SectionMentions]) -> List<Finding> {
     every finding in of_section(section, defined) { unsorted.has(finding) }
   }
 
-  prove every section in sections {
-    every mention in section.mentions {
-      rules.tells_all(found, section.title, mention.name, section.named(mention.name))
-    }
-  }
-
   found
 }
 
