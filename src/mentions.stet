@@ -44,6 +44,11 @@ pub fn by_section(
     every mention in section.mentions { not known.has(mention.name) }
   }
 
+  // Each mention is written in its own section, and isn't made of authors' initials.
+  claim every index, section in manuscript {
+    are_written_in(prose_of(section, listed, authors), result[index].mentions)
+  }
+
   texts = manuscript.map(section => prose_of(section, listed, authors))
   defined = texts.map(passages => defined_in(passages))
   var vocabulary = Vocabulary {
@@ -59,6 +64,8 @@ pub fn by_section(
       found[done].title == manuscript[done].title
         and is_read_alone(found[done].mentions, texts[done], Set.of(defined[done]), Set.of(known))
     }
+
+    invariant every done in 0..index { are_written_in(texts[done], found[done].mentions) }
 
     vocabulary.defined_here = Set.of(defined[index])
     mentions = in_section(section, texts[index], vocabulary)
@@ -85,6 +92,14 @@ fn prose_of(section: Section, listed: Glossary, authors: Authors) -> List<Prose>
       every at, meaning in passage.meanings {
         meaning.place is :prose and definitions.follows_opening(passage.words, at)
       }
+    }
+  }
+
+  // Nothing is taken for initials outside a statement, or in a manuscript with no authors.
+  claim result.size == section.passages.size and every index, passage in result {
+    every at in 0..passage.words.count() {
+      passage.initials.has(at)
+        == prose.is_author(passage.words, at, section.passages[index], authors)
     }
   }
 
@@ -119,6 +134,7 @@ fn name_defined_at(passage: Prose, at: Int) -> Text? {
 
 fn in_section(section: Section, passages: [Prose], vocabulary: Vocabulary) -> List<Mention> {
   claim is_read_alone(result, passages, vocabulary.defined_here, vocabulary.known)
+  claim are_written_in(passages, result)
   claim every mention in result { not vocabulary.known.has(mention.name) }
 
   var mentions = List<Mention>()
@@ -145,6 +161,12 @@ spec fn own_mentions(passage: Prose, at: Int, defined: Set<Text>, known: Set<Tex
   name = found.mention.name
   is_counted = not known.has(name) and not passage.are_initials(at, found.end)
   if is_own(found.mention, defined) and is_counted { [found.mention] + rest } else { rest }
+}
+
+spec fn are_written_in(passages: [Prose], mentions: [Mention]) -> Bool {
+  every mention in mentions {
+    any passage in passages { is_written_in(passage, mention) }
+  }
 }
 
 spec fn is_written_in(passage: Prose, mention: Mention) -> Bool {

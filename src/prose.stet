@@ -57,7 +57,7 @@ pub fn Prose.new(passage: Passage, key_place: Place?, listed: Glossary, authors:
       or meaning.place is :prose and definitions.follows_opening(result.words, at)
   }
 
-  // Nor do an author's initials define anything there.
+  // Initials in parentheses or brackets define nothing.
   claim every at, meaning in result.meanings {
     meaning.place == key_place
       or not result.are_initials(at, definitions.compound_end(result.words, at))
@@ -105,7 +105,7 @@ pub fn Prose.new(passage: Passage, key_place: Place?, listed: Glossary, authors:
   Prose { words, meanings, key_labels, initials }
 }
 
-spec fn is_author(words: Words, at: Int, passage: Passage, authors: Authors) -> Bool {
+pub spec fn is_author(words: Words, at: Int, passage: Passage, authors: Authors) -> Bool {
   passage.statement_lines.has(words.line(at))
     and authors.initials.has(words.word(at).trim_suffix("'s"))
     and not is_in_compound(words, at, authors)
