@@ -177,7 +177,8 @@ caption's key teaches nothing.
   their initials as known. Nor is a `name:` that's split into `given:` and `family:`, or lines under
   `author:` that aren't a list. "Roe, Jane" is two names of one word, so it gives no initials.
 - With Mary Lee as an author, a statement's ML is her even where you meant machine learning. So it
-  isn't reported if it's undefined, and "machine learning (ML)" there defines nothing.
+  isn't reported if it's undefined, and "machine learning (ML)" there defines nothing. An inline
+  `^[note]`, or a table inside a footnote, is still part of the statement where it stands.
 - Other styles of key, such as "BMI indicates…" or "BMI – body mass index", aren't recognized. Nor
   are a table's later notes: only the first paragraph after it can join the caption, so the rest are
   main text, unless the caption is a heading or in a list of legends.
@@ -253,7 +254,7 @@ every section reaches the check.
 - Each paragraph, table or picture is put in the section that was chosen for it, and in no other.
 - A section's faults are judged by its own definitions and uses alone.
 - Other sections and their keys can't change a section's definitions, or its uses of the names that
-  it defines. Only what the whole manuscript shares can: the known terms, the list of abbreviations,
+  it defines. Only what the whole manuscript shares can: the known terms, the list of abbreviations
   and the authors.
 - If a heading was found, either there's a section for the abstract or it's noted as missing. That
   the section holds the right text, and that the warning is printed just when it should be, are only
