@@ -1,25 +1,16 @@
 # Notes
 
-## Open questions
-- **Is "SE, sensitivity." a key, with no label and no other entry?** It is, though "sensitivity
-  (SE)" is only a use. The stricter rule for statistics is taken to be about parentheses and
-  brackets alone.
-- **Is a table a second one if prose parts it from the first, outside any legend?** It isn't, so a
-  caption directly under it takes it, and later tables can shift. Nothing tells it from a table
-  whose caption is printed below.
-- **If the last caption has no table, may it take the only table of the caption above?** It may not,
-  even if an earlier caption has one to spare, since passing them along would break rule 18.
-
 ## Rules that must always hold
 A section is the main text, the abstract, or one caption with its legend and its key.
 
 1. If I use an abbreviation before I define it, or never define it, I'm told on which lines. A
-   key's entry counts as coming before all of its caption's uses. An author's initials in an author
-   statement aren't an abbreviation.
+   key's entry counts as coming before all of its caption's uses, wherever the key stands and
+   whatever the order of its entries.
 2. If I define an abbreviation in conflicting ways, or never use it again, I'm told on which lines.
    One that's in a key is unused only if the caption has a table, and neither uses it.
 3. An abbreviation that I define once, and use only afterward, raises no complaint.
-4. A definition or a use in one section never counts toward another.
+4. Each section needs its own definitions. A definition, a key's entry or a use in one section never
+   counts toward another, and my list of abbreviations never stands in for a definition.
 5. Plurals and possessives are the same abbreviation.
 6. Code and link addresses never trigger a finding. Where a stray mark pairs with one that was meant
    as code, the first wins, and what it leaves outside isn't code.
@@ -35,17 +26,11 @@ A section is the main text, the abstract, or one caption with its legend and its
     line numbers in my report. The exception is a sentence that means something else at the start of
     a paragraph: one that's all bold, such as `**(A) Speed.**`, is a heading once it stands alone,
     and one that's split off may begin a caption, keywords or an abstract.
-13. An abbreviation in a caption's key is never reported as undefined or early in that caption,
-    wherever the key stands and whatever the order of its entries.
-14. A key never defines anything outside its own caption.
-15. My list of abbreviations never stands in for a definition: a section that uses a listed
-    abbreviation without defining it is still reported.
-16. If my front matter names no author, an author statement is checked as any other text is.
-17. The order of my authors never changes the report.
-18. A second table or picture never shifts the later ones to other captions. It's a second one if
+13. A second table or picture never shifts the later ones to other captions. It's a second one if
     nothing parts it from the first, as README.md says.
-19. A caption is checked the same whether it stands before or after an author statement.
-20. An author's initials in a statement never define an abbreviation or count as its use.
+14. An author's initials in an author statement aren't an abbreviation, so they never define one or
+    count as its use. The order of my authors never changes the report.
+15. A caption is checked the same whether it stands before or after an author statement.
 
 ## Other rules
 - Each abbreviation gets one finding in a section for its early or undefined uses, which lists all
@@ -106,7 +91,7 @@ A section is the main text, the abstract, or one caption with its legend and its
   "JAR-LW", is reported. An en dash joins as a hyphen does, except between two authors' initials. A
   slash doesn't, but a defined name such as "ML/AI" is still used, unless it's all initials.
 - A paragraph that holds a caption's key is no statement, even if it begins "Funding:". Otherwise
-  rules 13 and 20 would clash.
+  rules 1 and 14 would clash.
 - An apostrophe doesn't separate a name's words, so "Sean O'Brien" gives SO. A name with one
   capitalized word gives none. "And" separates names in any case. `<sup>a</sup>` and `^[a note]`
   are superscripts too.
