@@ -151,3 +151,39 @@ test "GaAs is taken for a plural, and listing it silences that" with scenarios {
     expect run_command("--known GaAs", input: "GaAs") == CommandResult {}
   })
 }
+
+test "a file of known terms may have commas, signs and a comment after them" with scenarios {
+  source = """
+    <!-- known-abbreviations: MRI -->
+
+    The CPUs, the GPU and the TPU read MRI of CD4+ cells.
+
+    We use machine learning (ML).
+    """
+  with_tool(() => {
+    write_file("paper.md", source)
+    write_file("terms.txt", "CPU, GPU # not TPU\nCD4+\n")
+    expect run_command("--known-file terms.txt --known ML paper.md") == CommandResult {
+      exit_code: 1,
+      stdout: "paper.md:3: main text: TPU is used but never defined\n",
+    }
+  })
+}
+
+test "what comes before code that's never closed is still reported" with scenarios {
+  source = """
+    The CPU is fast.
+
+    ```
+    GPU
+
+    The TPU is never read.
+    """
+  with_tool(() => {
+    expect run_command("", input: source.replace("\n", "\r\n") + "\r\n") == CommandResult {
+      exit_code: 1,
+      stdout: "stdin:1: main text: CPU is used but never defined\n",
+      stderr: "stdin:3: warning: this is never closed, so what follows it may not be checked\n",
+    }
+  })
+}

@@ -608,3 +608,104 @@ test "prose that resembles a title is main text" {
       "13: main text: MMU is used but never defined",
     ]
 }
+
+test "a last caption stays without a table, even if an earlier one has one to spare" {
+  source = """
+    Table 1. Body mass index (BMI).
+
+    | BMI in men |
+    |---|
+
+    | BMI in women |
+    |---|
+
+    Table 2. Heart rate (HR).
+
+    | HR and BP |
+    |---|
+
+    Table 3. Blood pressure (BP).
+    """
+  expect check(source) == [
+    "11: Table 2: BP is used but only defined in another section",
+    "14: Table 3: BP is defined but never used again",
+  ]
+}
+
+test "tables reach the caption below past their key, but not past prose" {
+  source = """
+    | BMI in men |
+    |---|
+
+    | BMI in women |
+    |---|
+
+    BMI, body mass index; IQR, interquartile range.
+
+    Table 1. Weight.
+
+    We also took pulses.
+
+    | BMI |
+    |---|
+
+    They follow.
+
+    | HR |
+    |---|
+
+    : Heart rate (HR) by CT.
+    """
+  expect check(source) == [
+    "7: Table 1: IQR is in the key but never used",
+    "13: main text: BMI is used but only defined in another section",
+    "21: caption on line 21: CT is used but never defined",
+  ]
+}
+
+test "an HTML caption of several paragraphs has its picture and its key" {
+  source = """
+    We use machine learning (ML). ML is fast.
+
+    ![CT of the chest](a.png)
+    <figcaption>
+
+    Figure 1. Computed tomography (CT).
+
+    Read by ML. SE, sensitivity.
+
+    </figcaption>
+
+    The SE was high.
+    """
+  expect check(source) == [
+    "8: Figure 1: ML is used but only defined in another section",
+    "12: main text: SE is used but only defined in another section",
+  ]
+}
+
+test "a label that a sentence goes on from begins neither a caption nor the references" {
+  source = """
+    We use machine learning (ML).
+
+    Table 1 [12, p. 5] lists ML.
+
+    **Figure 2-1** (A) Speed of ML
+
+    S1 Fig. shows ML.
+
+    **References** are pointers to the CPU.
+
+    **References:** Roe JA, on the GPU.
+    """
+  expect check(source) == [
+    "5: Figure 2-1: ML is used but only defined in another section",
+    "9: main text: CPU is used but never defined",
+  ]
+}
+
+test "a footnote may be keywords, but its first word labels nothing else" {
+  expect check("[^a]: **Keywords** ML").is_empty()
+  expect check("[^a]: {each("Abstract", "References")}: ML")
+    == ["1: main text: ML is used but never defined"]
+}

@@ -259,3 +259,27 @@ test "initials that are joined to another word are an ordinary use" {
   expect check("{byline}# Funding\nAn {compound} tool") == [undefined(5, "ML")]
   expect check("{byline}Machine learning (ML)\n# Funding\nAn {compound} tool").is_empty()
 }
+
+test "an abstract in front matter may have a statement and keywords" {
+  source = """
+    ---
+    author: Mary Lee and Sam Wu
+    abstract: |
+      We use machine learning (ML).
+
+      Funding: ML and SW were paid by the NIH.
+
+      Keywords: ML, CPU
+    ---
+
+    ## Contributors
+
+    ML–SW wrote it (ML/SW).
+    We built a non-SW tool.
+    """
+  expect check(source) == [
+    "4: abstract: ML is defined but never used again",
+    "6: abstract: NIH is used but never defined",
+    undefined(14, "SW"),
+  ]
+}
