@@ -29,9 +29,6 @@ pub data Part {
   title: Title = :other,
   label: CaptionLabel? = none,
   extent: inline.Extent = :whole,
-  is_in_legend_list: Bool = false,
-  is_key: Bool = false,  // It holds a key, and directly follows a caption, a table or a picture.
-  statement_lines: List<Int> = [],  // These are in an author statement.
 }
 
 pub fn Part.is_blank(self) -> Bool { @label is none and @text.is_blank() }
@@ -42,25 +39,6 @@ pub fn Part.is_heading_of(self, title: Title) -> Bool { @kind is :heading(_) and
 
 pub fn Part.holds_key(self) -> Bool {
   @kind is :paragraph and not keys.find(Words(@text, @line)).is_empty()
-}
-
-// Returns the lines of any paragraph in it that begins with a label such as "Funding:".
-pub fn Part.labeled_statement_lines(self) -> List<Int> {
-  is_paragraph = @kind is :paragraph or @kind == :heading(bold_heading_level)
-  if not is_paragraph or @label is not none { return [] }
-
-  // An abstract in front matter has several paragraphs in one part.
-  texts: List<Str> = if @title is :abstract { @text.split_text("\n\n").list() } else { [@text] }
-  var lines = List<Int>(), first = @line
-  for text in texts {
-    if labels.begins_statement(text) {
-      for line in first..=first + text.trim_end().count("\n") { lines.push(line) }
-    }
-
-    first += text.count("\n") + 2
-  }
-
-  lines
 }
 
 pub fn render(block: Block) -> inline.Rendered {

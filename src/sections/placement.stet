@@ -1,0 +1,50 @@
+// A part in its place in the manuscript: what's around it, and which section it's in.
+import ../labels { Exhibit, Title }
+import ../parts { Part }
+
+// The section that a part belongs to. A caption is known by the index of the part that begins it.
+pub type Home = main | abstract | caption(Int) | unchecked
+
+// Only the home changes as the manuscript is divided. The rest is known from the start.
+pub type Placed {
+  pub readonly part: Part,
+  pub readonly heading: Title,  // This is that of the last heading up to here. A rule ends it.
+  pub readonly is_in_legend_list: Bool,
+  pub readonly caption_of: Exhibit?,  // This is none unless the part is marked as a caption.
+  pub readonly is_key: Bool,  // It holds a key, and directly follows a caption, table or picture.
+  pub home: Home,
+}
+
+// Reads each part's surroundings, and puts it in the main text.
+pub fn in_main_text(take found: List<Part>) -> List<Placed> {
+  is_table = found.map(part => part.kind is :table)
+  var all = List<Placed>(), heading = Title.other, is_in_legend_list = false
+  all.reserve(found.size)
+  for at, part in take found {
+    if part.kind is :heading(_) | :rule { heading = part.title }
+
+    // A list of legends runs from its heading to the next one that isn't a caption.
+    if part.kind is :heading(_) and part.label is none { is_in_legend_list = heading is :legends }
+
+    is_by_table = is_table.get(at - 1) == true or is_table.get(at + 1) == true
+    caption_of = marked_as_caption(part, is_by_table)
+    is_key = caption_of is none
+      and all.last() is some(previous)
+      and (previous.part.kind is :table | :picture or previous.caption_of is not none)
+      and part.holds_key()
+    all.push(Placed { part, heading, is_in_legend_list, caption_of, is_key, home: :main })
+  }
+
+  all
+}
+
+fn marked_as_caption(part: Part, is_by_table: Bool) -> Exhibit? {
+  if part.label is some(label) { return label.exhibit }
+
+  // Pandoc's table captions begin with a bare colon.
+  if is_by_table and part.kind is :paragraph and part.text.starts_with(": ") {
+    :table
+  } else {
+    none
+  }
+}
