@@ -7,45 +7,90 @@ import ./placement { Placed }
 // Tables or pictures that follow one another, with any caption that's next to them on each side.
 data Run { above: Int?, exhibits: List<Int>, below: Int? }
 
+// How much of a run the caption below it asks for. The leftovers are what the caption above can't
+// take, which is the whole run if there's no such caption or it has had a run already.
+type Demand = nothing | leftovers | at_least_one
+
 // Moves each run into the caption above it if that has none yet, or else into the one below. That
 // pairs them correctly whichever side an author puts captions on.
 pub fn place(edit all: [Placed], exhibit: Exhibit) {
   runs = runs_of(all, exhibit)
   enclosed = captions.pictures_inside(all)
   with_own = captions_with_own_below(runs)
-  var taken = Set<Int>()
+  var served = Set<Int>()  // These captions have taken from the run above them.
   for at, run in runs {
-    exhibits = run.exhibits
-    var placed = 0
-    if run.above is some(above) and not taken.has(above) {
-      while placed < exhibits.size and can_take(all[above], all[exhibits[placed]]) {
-        all[exhibits[placed]].home = :caption(above)
-        placed += 1
-      }
+    size = run.exhibits.size
+    fit_above = if run.above is some(above) and not served.has(above) {
+      count_taken_from_start(all, above, run.exhibits)
+    } else {
+      0
     }
 
-    below = run.below else continue
-    last = exhibits[exhibits.size - 1]
-    is_past_key = all[last..below].any(between => between.is_key)
-    if is_past_key and with_own.has(below) { continue }
-
-    // The last of several goes to a caption that would otherwise have none. But a key stays with
-    // tables that directly follow one another.
-    if placed == exhibits.size and placed > 1 {
-      is_served = runs.get(at + 1) is some(next)
-        and next.above == below
-        and can_take(all[below], all[next.exhibits[0]])
-      if not is_served and not (is_past_key and all[last - 1].part.kind == all[last].part.kind) {
-        placed -= 1
+    var to_below = 0
+    if run.below is some(below) {
+      offered = match demand_of(all, below, run, runs.get(at + 1), with_own) {
+        :nothing => 0
+        :leftovers => size - fit_above
+        :at_least_one => max(size - fit_above, 1)
       }
+
+      to_below = count_taken_from_end(all, below, run.exhibits.last_items(offered), enclosed)
+      give(edit all, below, run.exhibits.last_items(to_below))
+      if to_below > 0 { served.add(below) }
     }
 
-    for other in reverse exhibits[placed..] {
-      if enclosed.has(other) or not can_take(all[below], all[other]) { break }
-      all[other].home = :caption(below)
-      taken.add(below)
+    if run.above is some(above) {
+      give(edit all, above, run.exhibits.first_items(min(fit_above, size - to_below)))
     }
   }
+}
+
+fn give(edit all: [Placed], caption: Int, exhibits: [Int]) {
+  for at in exhibits { all[at].home = :caption(caption) }
+}
+
+fn count_taken_from_start(all: [Placed], caption: Int, exhibits: [Int]) -> Int {
+  exhibits.find_where(at => not can_take(all[caption], all[at])) else exhibits.size
+}
+
+// The `enclosed` pictures stand among another caption's sentences, so they aren't next to this one.
+fn count_taken_from_end(all: [Placed], caption: Int, exhibits: [Int], enclosed: Set<Int>) -> Int {
+  refused = exhibits.find_last_where(at => enclosed.has(at) or not can_take(all[caption], all[at]))
+  exhibits.size - 1 - (refused else -1)
+}
+
+// A picture that has a label stays apart from a caption with a different one.
+fn can_take(caption: Placed, exhibit: Placed) -> Bool {
+  label = exhibit.part.label
+  caption.part.kind is not :picture and (label is none or label == caption.part.label)
+}
+
+// Says what the caption below a run asks of it. `next` is the run after that one.
+fn demand_of(all: [Placed], caption: Int, run: Run, next: Run?, with_own: Set<Int>) -> Demand {
+  // A key closes the run above it. So the caption past it asks only if it has no run of its own,
+  // and never parts tables or pictures that directly follow one another.
+  last = run.exhibits[run.exhibits.size - 1]
+  if all[last..caption].any(between => between.is_key) {
+    if with_own.has(caption) { return :nothing }
+    if all.get(last - 1)?.part.kind == all[last].part.kind { return :leftovers }
+  }
+
+  // A caption that would otherwise have none asks for the last of several.
+  can_take_next = next is some(under)
+    and under.above == caption
+    and can_take(all[caption], all[under.exhibits[0]])
+  if can_take_next or run.exhibits.size == 1 { :leftovers } else { :at_least_one }
+}
+
+// Finds the captions that have a run under them which the next caption doesn't need.
+fn captions_with_own_below(runs: [Run]) -> Set<Int> {
+  var found = Set<Int>()
+  for run in reverse runs {
+    is_needed = run.below is some(next) and not found.has(next)
+    if run.above is some(caption) and not is_needed { found.add(caption) }
+  }
+
+  found
 }
 
 fn runs_of(all: [Placed], exhibit: Exhibit) -> List<Run> {
@@ -107,22 +152,4 @@ fn are_parted(all: [Placed], first: Int, second: Int) -> Bool {
   }
 
   false
-}
-
-// Finds the captions that have a run under them which the next caption doesn't need. Past its key,
-// a run doesn't go to one of these.
-fn captions_with_own_below(runs: [Run]) -> Set<Int> {
-  var found = Set<Int>()
-  for run in reverse runs {
-    is_needed = run.below is some(next) and not found.has(next)
-    if run.above is some(caption) and not is_needed { found.add(caption) }
-  }
-
-  found
-}
-
-// A picture that has a label stays apart from a caption with a different one.
-fn can_take(caption: Placed, exhibit: Placed) -> Bool {
-  label = exhibit.part.label
-  caption.part.kind is not :picture and (label is none or label == caption.part.label)
 }
