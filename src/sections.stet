@@ -17,7 +17,7 @@ pub data Passage {
   line: Int,
   text: Text,
   is_heading_in_capitals: Bool,
-  is_caption: Bool,
+  is_read_first: Bool,  // A caption's own text is read before its tables and pictures.
   is_table: Bool,
   statement_lines: Set<Int>,  // These are in an author statement.
 }
@@ -83,7 +83,7 @@ fn gather(all: [Placed]) -> Map<Home, Section> {
 
     empty = Section { title, is_caption: placed.home is :caption(_), passages: [] }
     edit passages = sections.get_or_insert(placed.home, empty).passages
-    passages.push(passage_of(placed, is_caption: caption_texts.has(at)))
+    passages.push(passage_of(placed, is_read_first: caption_texts.has(at)))
   }
 
   sections
@@ -121,11 +121,11 @@ fn in_reading_order(section: Section) -> Section {
   Section {
     title: section.title,
     is_caption: section.is_caption,
-    passages: section.passages.sorted_by(passage => not passage.is_caption),
+    passages: section.passages.sorted_by(passage => not passage.is_read_first),
   }
 }
 
-fn passage_of(placed: Placed, is_caption: Bool) -> Passage {
+fn passage_of(placed: Placed, is_read_first: Bool) -> Passage {
   part = placed.part
 
   // A legend's bold first sentence is read the same, whether or not the rest shares its paragraph.
@@ -139,7 +139,7 @@ fn passage_of(placed: Placed, is_caption: Bool) -> Passage {
     line: part.line,
     text: part.text,
     is_heading_in_capitals,
-    is_caption,
+    is_read_first,
     is_table: part.kind is :table,
     statement_lines: statements.lines_in(placed),
   }
@@ -155,6 +155,10 @@ fn caption_title(caption: Part) -> Text {
 
 fn abbreviation_list(all: [Placed]) -> List<Passage> {
   all.filter_map(placed => {
-    if lists.is_in_abbreviation_list(placed) { passage_of(placed, is_caption: false) } else { none }
+    if lists.is_in_abbreviation_list(placed) {
+      passage_of(placed, is_read_first: false)
+    } else {
+      none
+    }
   })
 }

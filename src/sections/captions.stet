@@ -12,32 +12,49 @@ fn place_with_legends(edit all: [Placed]) {
   var open: Int? = none, html_start = all.size
   for at in 0..all.size {
     placed = all[at]
-    part = placed.part
     is_caption = placed.caption_of is not none
     is_own = open is some(first) and is_own_picture(all[first], placed)
-    if is_caption and not is_own or part.kind is :heading(_) | :rule {
+    if is_caption and not is_own or placed.part.kind is :heading(_) | :rule {
       open = if is_caption and runs_on(placed) { at } else { none }
     }
 
-    // A legend keeps a paragraph that begins "Abbreviations:", as it would keep that sentence.
-    left_out: Home = if placed.is_in_legend_list { :abstract } else { :unchecked }
-    if open is some(first)
-        and part.kind is not :footnote
-        and (placed.home != left_out or left_out is :unchecked and part.holds_key()) {
-      all[at].home = :caption(first)
-    } else if is_caption or part.kind is :picture {
-      all[at].home = :caption(at)
+    home: Home = if open is some(first) and can_join_legend(placed) {
+      :caption(first)
+    } else if is_caption or placed.part.kind is :picture {
+      :caption(at)
+    } else {
+      placed.home
     }
 
     // A legend in HTML ends at its closing tag.
-    if all[at].part.extent is :start { html_start = at }
-    if all[at].part.extent is :end
-        and all[at].is_in_legend_list
+    if placed.part.extent is :start { html_start = at }
+    if placed.part.extent is :end
+        and placed.is_in_legend_list
         and open is some(first)
         and first > html_start {
       open = none
     }
+
+    all[at].home = home
   }
+}
+
+// Returns whether a caption that runs on takes this part from where it is.
+fn can_join_legend(placed: Placed) -> Bool {
+  if placed.part.kind is :footnote { return false }
+
+  // In a list, a legend keeps a paragraph that begins "References:", as it would keep that
+  // sentence. Only an abstract stays out.
+  if placed.is_in_legend_list {
+    placed.home is not :abstract
+  } else {
+    is_checked_in_caption(placed)
+  }
+}
+
+// A list such as the references stays unchecked inside a caption, unless it's really a key.
+fn is_checked_in_caption(placed: Placed) -> Bool {
+  placed.home is not :unchecked or placed.part.holds_key()
 }
 
 // Returns whether a caption takes what's under it.
@@ -61,7 +78,7 @@ fn join_html_captions(edit all: [Placed]) {
     if all[at].part.extent is :end and open is some(start) {
       first = start + (all[start..=at].find_where(inner => not inner.part.is_blank()) else 0)
       for edit inner in all[start..=at] {
-        if inner.home is not :unchecked or inner.part.holds_key() { inner.home = :caption(first) }
+        if is_checked_in_caption(inner) { inner.home = :caption(first) }
       }
 
       open = none
@@ -97,10 +114,8 @@ pub fn own_texts(all: [Placed]) -> Set<Int> {
   var found = Set<Int>(), is_continued = false
   for at, placed in all {
     if enclosed.has(at) { continue }
-    is_legend_text = (placed.is_in_legend_list or placed.is_key)
-      and placed.part.kind is :paragraph
-      and placed.home is :caption(_)
-    is_continued = placed.home == :caption(at) or is_continued and is_legend_text
+    is_continued =
+      placed.home == :caption(at) or is_continued and placed.continued_caption() is not none
     if is_continued { found.add(at) }
   }
 

@@ -99,21 +99,7 @@ fn runs_of(all: [Placed], exhibit: Exhibit) -> List<Run> {
     :table => :table
   }
 
-  // The pictures in a table's cells don't come between it and its caption, and nor do the tags
-  // around an HTML caption's paragraphs, the paragraphs that continue a legend, or a key.
-  var order = List<Int>()
-  for at, placed in all {
-    part = placed.part
-    is_only_a_tag = part.extent is not :whole and part.is_blank()
-    continues_legend = (placed.is_in_legend_list or placed.is_key)
-      and part.kind is :paragraph
-      and order.last() is some(last)
-      and all[at].home == :caption(last)
-    is_unplaced_key = placed.is_key and all[at].home is not :caption(_)
-    if is_only_a_tag or continues_legend or is_unplaced_key { continue }
-    if exhibit is :figure or part.kind is not :picture { order.push(at) }
-  }
-
+  order = neighbors(all, exhibit)
   var runs = List<Run>()
   for position, at in order {
     if all[at].part.kind != kind or all[at].part.extent is not :whole { continue }
@@ -132,6 +118,22 @@ fn runs_of(all: [Placed], exhibit: Exhibit) -> List<Run> {
   runs
 }
 
+// Lists the parts that count in telling what a table or a picture is next to. The pictures in a
+// table's cells don't come between it and its caption, and nor do the tags around an HTML caption's
+// paragraphs, the paragraphs that continue a legend, or a key.
+fn neighbors(all: [Placed], exhibit: Exhibit) -> List<Int> {
+  var order = List<Int>()
+  for at, placed in all {
+    is_only_a_tag = placed.part.extent is not :whole and placed.part.is_blank()
+    continues_last = placed.continued_caption() is some(caption) and caption == order.last()
+    is_unplaced_key = placed.is_key and placed.home is not :caption(_)
+    if is_only_a_tag or continues_last or is_unplaced_key { continue }
+    if exhibit is :figure or placed.part.kind is not :picture { order.push(at) }
+  }
+
+  order
+}
+
 fn if_caption_of(exhibit: Exhibit, all: [Placed], at: Int?) -> Int? {
   if all[try at].caption_of == exhibit { at } else { none }
 }
@@ -145,9 +147,8 @@ fn are_parted(all: [Placed], first: Int, second: Int) -> Bool {
     placed = all[at]
     part = placed.part
     if placed.is_key or part.kind is :picture and part.line <= last_line { continue }
-    ends_legend = part.kind is :heading(_) | :rule
-      or part.extent is not :whole
-      or all[at].caption_of is not none
+    ends_legend =
+      part.kind is :heading(_) | :rule or part.extent is not :whole or placed.caption_of is not none
     if ends_legend or not is_in_legend { return true }
   }
 

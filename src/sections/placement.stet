@@ -15,6 +15,13 @@ pub type Placed {
   pub home: Home,
 }
 
+// If this is a paragraph of a legend in a list of legends, or of a key, returns its caption. Such a
+// paragraph continues the caption, and isn't something that stands next to it.
+pub fn Placed.continued_caption(self) -> Int? {
+  :caption(first) = @home else return none
+  if @part.kind is :paragraph and (@is_in_legend_list or @is_key) { first } else { none }
+}
+
 // Reads each part's surroundings, and puts it in the main text.
 pub fn in_main_text(take found: List<Part>) -> List<Placed> {
   is_table = found.map(part => part.kind is :table)
