@@ -1,15 +1,5 @@
 // Lays a manuscript out in the ways that journals ask for, and expects the same sections of each.
-import ./blocks
-import ./findings { Finding }
-import ./report
-import ./sections
-
-fn check(source: Str) -> List<Finding> { report.on(sections.split(blocks.read(source).blocks), []) }
-
-// Shows each finding's section and name, as in "abstract: ML".
-fn places(source: Str) -> List<Text> {
-  check(source).map(finding => "{finding.section}: {finding.name}")
-}
+import ./helpers { findings_in, places }
 
 // "@" stands for the heading's words.
 table Style   | text: Str {
@@ -146,7 +136,7 @@ table Sentence   | text: Str {
 }
 
 fn without_lines(source: Str) -> List<Text> {
-  check(source)
+  findings_in(source)
     .map(finding => {
       problem = match finding.problem {
         :undefined(_, is_defined_elsewhere, _) => "undefined {is_defined_elsewhere}"
@@ -213,7 +203,7 @@ test "a key may stand anywhere in a caption that's a heading or HTML, or just af
     "<figcaption>\n\nFigure 1. ZQ\n\n</figcaption>\n\n@",
     "<figure>\n<img src=x>\n<figcaption>ZQ</figcaption>\n</figure>\n\n@",
   )
-  expect check(source.replace("@", "Abbreviations: ZQ, so.")).is_empty()
+  expect findings_in(source.replace("@", "Abbreviations: ZQ, so.")).is_empty()
 }
 
 // "%" stands for a caption's number. A legend keeps the paragraphs that are among its tables.
@@ -277,7 +267,7 @@ test "a label begins a caption just if a title's word follows any panels and quo
   label = each("**Fig. 1** ", "## Table 2 ", "S1 Table\u{a0}")
   start = label + panels[each(0..panels.size)] + each("", "“", "\"", "'", "‘", "«")
   for word in ["Speed", "30-day", "2019", "p53", "omega-3", "β-cell", "µm", "t-SNE", "_Speed_"] {
-    expect check("{start}{word} by ML").last()?.section
+    expect findings_in("{start}{word} by ML").last()?.section
       == label.trim_chars(ascii_set("*# ")).trim_suffix("\u{a0}")
   }
 
@@ -365,5 +355,5 @@ test "a word labels its paragraph unless a sentence goes on from it" {
 }
 
 test "keywords and a list of abbreviations keep their labels, whatever follows" {
-  expect check("**{each("Keywords", "Abbreviations")}**{each(Sequel.all).text} ML").is_empty()
+  expect findings_in("**{each("Keywords", "Abbreviations")}**{each(Sequel.all).text} ML").is_empty()
 }

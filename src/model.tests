@@ -1,11 +1,9 @@
 // Writes whole manuscripts from generated plans, and compares the report with what the spec's own
 // words say about each plan.
-import ./blocks
-import ./findings { Finding }
+import ./helpers { findings_in }
 import ./inline
 import ./known as known_terms
 import ./report
-import ./sections
 
 // The last two names don't need a definition until some section gives them one.
 table Name | short: Str | term: Str                   | respelled: Str              | other_term: Str {
@@ -294,10 +292,6 @@ fn expected_at(all: [Written], at: Int) -> Text? {
   "{start} used {problem}{also}"
 }
 
-fn check(source: Str, known: [Text] = []) -> List<Finding> {
-  report.on(sections.split(blocks.read(source).blocks), known)
-}
-
 test "the report matches a plain model" (
   names: [Name; 2],
   paragraphs: List<Paragraph>,
@@ -322,7 +316,8 @@ test "the report matches a plain model" (
     if draft.unused_entry_at(at) is some(finding) { expected.push(finding) }
   }
 
-  found = check(draft.text, Name.all.filter(name => name == known).map(name => "{name.short}"))
+  found =
+    findings_in(draft.text, Name.all.filter(name => name == known).map(name => "{name.short}"))
   expect found.map(report.describe).sorted() == expected.sorted()
   expect found.is_sorted_by(finding => finding.line)
 }
@@ -330,7 +325,8 @@ test "the report matches a plain model" (
 test "the order of the authors never changes the report" (authors: List<Author>, byline: Byline) {
   text = "ML\n\n# Funding\n\nMJL, ML, CPU, CU, PI, MU, LC, UP, IO, PR, OL, RM"
   reordered = each(authors.reversed(), authors.sorted_by(author => Int(author)))
-  expect check(byline.front_matter(reordered) + text) == check(byline.front_matter(authors) + text)
+  expect findings_in(byline.front_matter(reordered) + text)
+    == findings_in(byline.front_matter(authors) + text)
 }
 
 // Keywords go between the two texts, which make findings that depend on where each section ends.
@@ -384,7 +380,8 @@ test "the findings are the same with any keywords as with none" (
   spot = each(Spot.all)
   keywords = label.before + first.text + rest.map(keyword => keyword.text).join("") + label.after
   blank_lines = "\n".repeat(keywords.count("\n"))
-  expect check(spot.before + keywords + spot.after) == check(spot.before + blank_lines + spot.after)
+  expect findings_in(spot.before + keywords + spot.after)
+    == findings_in(spot.before + blank_lines + spot.after)
 }
 
 const scraps: List<Text> = [
@@ -466,12 +463,12 @@ fn jumble(picks: [u8]) -> Text { picks.map(pick => scraps[Int(pick) % scraps.siz
 test "any jumble of markup is read, and its findings are on the right lines" (picks: List<u8>) {
   source = jumble(picks)
   expect inline.render(source).text.count("\n") == source.count("\n")
-  for finding in check(source) {
+  for finding in findings_in(source) {
     if finding.name == "ZQ" { expect source.lines()[finding.line - 1].contains("ZQ") }
   }
 }
 
-test "any text is read" (source: Text) { _ = check(source) }
+test "any text is read" (source: Text) { _ = findings_in(source) }
 
 // Each of these hides any contents that lack the characters which would end it.
 table Hider    | before: Str     | after: Str        | ending: Str {
@@ -521,8 +518,8 @@ test "the findings are the same whatever is in inline code or a link's address" 
   setting = each(Setting.all)
   chars = "ZQ{jumble(picks)}/ZQ".char_list()
   contents = Text.from_chars(chars.filter(c => not "\n{hider.ending}".char_list().has(c)))
-  expect check(setting.before + hider.before + contents + hider.after + setting.after)
-    == check(setting.before + hider.before + "x" + hider.after + setting.after)
+  expect findings_in(setting.before + hider.before + contents + hider.after + setting.after)
+    == findings_in(setting.before + hider.before + "x" + hider.after + setting.after)
 }
 
 // The last column goes before each line of the code.
@@ -543,8 +540,8 @@ test "the findings are the same whatever is in a block of code" (picks: List<u8>
   lines = "ZQ{jumble(picks)}ZQ".lines()
   code = lines.map(line => block.margin + line).join("\n")
   plain = lines.map(_ => block.margin + "x").join("\n")
-  expect check(before + block.before + code + block.after + after)
-    == check(before + block.before + plain + block.after + after)
+  expect findings_in(before + block.before + code + block.after + after)
+    == findings_in(before + block.before + plain + block.after + after)
 }
 
 // Each of these mentions an abbreviation, as it might between two comparisons.
@@ -563,7 +560,7 @@ test "the findings are the same with or without spaces around a comparison" (
   less = each("T<Tc", "a<b", "p<0.05", "values <LOD", "x<LOD/2")
   greater = each("T>Tc", "those >ULOQ")
   source = "If {less} and{clauses.map(clause => clause.text).join("")} or {greater}, ML."
-  expect check(source) == check(source.replace("<", " < ").replace(">", " > "))
+  expect findings_in(source) == findings_in(source.replace("<", " < ").replace(">", " > "))
 }
 
 // These are subscripts, superscripts and citations, which follow a word and aren't words.
@@ -602,7 +599,7 @@ test "a subscript, a superscript or a citation never changes the findings" {
     "So {name.short}@ is {name.term} ({name.short})@.",
     "So {name.term} ({name.short}@) and\n{name.other_term}@ ({name.short}@).",
   )
-  expect check(source.replace("@", mark)) == check(source.replace("@", ""))
+  expect findings_in(source.replace("@", mark)) == findings_in(source.replace("@", ""))
 }
 
 // Word processors and Pandoc write these where a typist would put a hyphen.
@@ -618,10 +615,11 @@ test "a compound is the same abbreviation, whichever dashes it's written with" {
   dash = dashes[each(0..dashes.size)]
   definition = "So {term} ({name}).".replace("-", dash)
   use = name.replace("-", dashes[each(0..dashes.size)])
-  expect check("{definition} So {term} ({name}), {use}.").is_empty()
-  expect check("{use}.\n{definition}").map(finding => (finding.name, finding.problem))
+  expect findings_in("{definition} So {term} ({name}), {use}.").is_empty()
+  expect findings_in("{use}.\n{definition}").map(finding => (finding.name, finding.problem))
     == [("{name}", :early([], 2)), ("{name}", :unused)]
-  expect check("{use}. {definition}", known_terms.in_list(use.replace("&ndash;", "–"))).is_empty()
+  expect findings_in("{use}. {definition}", known_terms.in_list(use.replace("&ndash;", "–")))
+    .is_empty()
 }
 
 test "an abstract's findings are the same however its label is written" {
@@ -643,13 +641,13 @@ test "an abstract's findings are the same however its label is written" {
     "\n{open}{word}{close}\n",
   )
   rest = "Machine learning (ML), CPU.\n\n# Next\n\nML"
-  expect check(label + rest) == check("# Abstract\n\n" + rest)
+  expect findings_in(label + rest) == findings_in("# Abstract\n\n" + rest)
 }
 
 test "a line that's all bold is the same heading with either mark" {
   title = each("Abstract", "References", "Keywords:", "Keywords: GPU", "METHODS", "Figure 1. ML")
   source = "Machine learning (ML).\n\n@{title}@\n\nML\n\nCPU\n\n@Next@\n\nML"
-  expect check(source.replace("@", "__")) == check(source.replace("@", "**"))
+  expect findings_in(source.replace("@", "__")) == findings_in(source.replace("@", "**"))
 }
 
 // Each is the start of a title, and then of a sentence about the figure that looks much like it.
@@ -679,10 +677,10 @@ test "a label begins a caption if a title follows it, and main text if a sentenc
   label = form.replace("@", each("2", "2-1", "S-1", "3.2"))
   opening = each(Opening.all)
   start = "Machine learning (ML), ML.\n\n" + " **{label}**".replace(" ", space)
-  expect check("{start}{opening.title.replace(" ", space)} ML", known: ["mRNA"])
+  expect findings_in("{start}{opening.title.replace(" ", space)} ML", known: ["mRNA"])
       .map(finding => (finding.line, finding.name))
     == [(3, "ML")]
-  expect check("{start}{opening.sentence.replace(" ", space)} ML").is_empty()
+  expect findings_in("{start}{opening.sentence.replace(" ", space)} ML").is_empty()
 }
 
 test "a link definition hides all of itself and nothing else, wherever it wraps" (
@@ -700,8 +698,8 @@ test "a link definition hides all of itself and nothing else, wherever it wraps"
 
   after = "\n{margin}" + each("ML", "\"So\" says ML", "\"So\n{margin}ML", "[So]:\n{margin}ML too")
   blank_lines = "\n".repeat(definition.count("\n"))
-  expect check(definition + after) == check(blank_lines + after)
-  expect check(definition + after).map(finding => finding.name) == ["ML"]
+  expect findings_in(definition + after) == findings_in(blank_lines + after)
+  expect findings_in(definition + after).map(finding => finding.name) == ["ML"]
 }
 
 test "a term is never reported if it's listed just as the manuscript has it" {
@@ -709,7 +707,8 @@ test "a term is never reported if it's listed just as the manuscript has it" {
   markup = each(Markup.plain, Markup.bold, Markup.quoted)
   marks = trailing_marks + ["", "+", ".", "’s", "\u{a0}GPU"]
   written = markup.before + name + marks[each(0..marks.size)] + markup.after
-  expect check("So {written} and ML", known_terms.in_list(written)).map(finding => finding.name)
+  expect findings_in("So {written} and ML", known_terms.in_list(written))
+      .map(finding => finding.name)
     == ["ML"]
 }
 
@@ -721,9 +720,9 @@ test "a compound is the same abbreviation, whichever of its parts have endings" 
   names = ["AE", "mAb", "T2D"]
   definition = List.filled_by(3, at => names[at] + defined[at].text.trim_suffix("'")).join(joint)
   use = List.filled_by(3, at => names[at] + used[at].text.trim_suffix("'")).join(joint)
-  expect check("Adverse event, monoclonal antibody, type 2 diabetes ({definition}), {use}.")
+  expect findings_in("Adverse event, monoclonal antibody, type 2 diabetes ({definition}), {use}.")
     .is_empty()
-  expect check(use, known_terms.in_list(definition)).is_empty()
+  expect findings_in(use, known_terms.in_list(definition)).is_empty()
 }
 
 const prices: List<Text> = [
@@ -735,14 +734,15 @@ test "the findings are the same in dollars as in euros" (clauses: List<Clause>) 
   first = prices[each(0..prices.size)]
   second = prices[each(0..prices.size)]
   source = "In {first} so{clauses.map(clause => clause.text).join("")} or {second} and ML."
-  expect check(source) == check(source.replace("$", "€"))
+  expect findings_in(source) == findings_in(source.replace("$", "€"))
 }
 
 test "the findings are the same whatever is in a <pre>, wherever it opens" (picks: List<u8>) {
   opening = each("", "<div>", "So ML: ", "<td>So `a`<br>") + each("<pre>", "<PRE class=b><code>")
   code = "ZQ\n\n{jumble(picks).replace("</pre>", "x")}\nZQ"
   after = "</pre>\n\nCPU"
-  expect check(opening + code + after) == check(opening + "\nx".repeat(code.count("\n")) + after)
+  expect findings_in(opening + code + after)
+    == findings_in(opening + "\nx".repeat(code.count("\n")) + after)
 }
 
 // These are Unicode's spaces, and some ways to write one in HTML.
@@ -762,7 +762,8 @@ test "a space of any kind ends a bare address, and all before it stays hidden" {
   start = each("https://x.org/", "www.x.org/", "x.org/", "doi:10.1/", "10.1000/", "arXiv:")
   path = each("CPU", "à—CPU", "?a=1&amp;CPU&GPU", "a\u{200b}CPU")
   setting = each("So @ ML", "So @ML", "---\nabstract: So @ML\n---")
-  expect check(setting.replace("@", start + path + space)).map(finding => finding.name) == ["ML"]
+  expect findings_in(setting.replace("@", start + path + space)).map(finding => finding.name)
+    == ["ML"]
 }
 
 table Aside  | text: Str {
@@ -783,6 +784,6 @@ test "the findings are the same with square brackets as with parentheses" (aside
   (open, close) = each(("[", "]"), ("\\[", "\\]"))
   setting = each("So@", "Figure 1. So@", "![So@](x)", "<figcaption>So@</figcaption>")
   text = asides.map(aside => aside.text).join("")
-  expect check(setting.replace("@", text.replace("(", open).replace(")", close)))
-    == check(setting.replace("@", text))
+  expect findings_in(setting.replace("@", text.replace("(", open).replace(")", close)))
+    == findings_in(setting.replace("@", text))
 }

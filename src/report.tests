@@ -1,8 +1,5 @@
 import ./blocks
-
-fn check(source: Str, known: [Text] = []) -> List<Text> {
-  on(sections.split(blocks.read(source).blocks), known).map(describe)
-}
+import ./helpers { check }
 
 test "the spec's example raises no complaint" {
   expect check("Central processing units (CPUs) get hot.\nThe CPU's fan helps.").is_empty()

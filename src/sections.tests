@@ -1,22 +1,4 @@
-import ./words { Words }
-
-// Shows each section that has any, with the words that are a single capital, as in "abstract: A B".
-fn outline(source: Str) -> Text {
-  var shown = List<Text>()
-  for section in split(blocks.read(source).blocks).sections {
-    var marks = List<Text>()
-    for passage in section.passages {
-      words = Words(passage.text, passage.line)
-      for at in 0..words.count() {
-        if words.word(at).bytes is ['A'..='Z'] { marks.push(words.word(at)) }
-      }
-    }
-
-    if not marks.is_empty() { shown.push("{section.title}: {marks.join(" ")}") }
-  }
-
-  shown.join("; ")
-}
+import ./helpers { outline }
 
 test "an abstract runs from its heading to the next" {
   heading =

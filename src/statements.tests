@@ -1,11 +1,5 @@
 // Checks whole manuscripts that have author statements.
-import ./blocks
-import ./report
-import ./sections
-
-fn check(source: Str) -> List<Text> {
-  report.on(sections.split(blocks.read(source).blocks), []).map(report.describe)
-}
+import ./helpers { check }
 
 fn undefined(line: Int, name: Str) -> Text { "{line}: main text: {name} is used but never defined" }
 
