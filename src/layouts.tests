@@ -1,16 +1,6 @@
 // Lays a manuscript out in the ways that journals ask for, and expects the same sections of each.
 import ./helpers { findings_in, places }
-
-// "@" stands for the heading's words.
-table Style   | text: Str {
-  plain       | "## @"
-  numbered    | "## (2) *@*:"
-  underlined  | "IV. @\n---"
-  bold        | "**@**"
-  underscores | "__@:__"
-}
-
-fn Style.heading(self, words: Str) -> Text { @text.replace("@", words) }
+import ./samples { Style, undefined }
 
 table Remark | text: Str {
   nothing    | ""

@@ -4,51 +4,7 @@ import ./helpers { findings_in }
 import ./inline
 import ./known as known_terms
 import ./report
-
-// The last two names don't need a definition until some section gives them one.
-table Name | short: Str | term: Str                   | respelled: Str              | other_term: Str {
-  ml       | "ML"       | "machine learning"          | "Machine-Learning"          | "maximum likelihood"
-  cpu      | "CPU"      | "central processing unit"   | "central processing units"  | "cost per user"
-  pi       | "PI"       | "policy index"              | "policies indices"          | "police index"
-  compound | "LC-MS"    | "liquid crystal mass scale" | "liquidcrystal mass scales" | "low cost map set"
-  mixed    | "mRNA"     | "mini ribonucleic acid"     | "Mini-ribonucleic acids"    | "mock ribonucleic acid"
-  resnet   | "ResNet"   | "residual network"          | "residual's network"        | "reservoir network"
-  odds     | "OR"       | "odds ratio"                | "odds-ratios"               | "operating room"
-}
-
-table Author | written: Str              | initials: Name {
-  lee        | "Mary J. Lee"             | :ml
-  ung        | "Carl-Peter von Ung^1,2^" | :cpu
-  ito        | "P.Ito"                   | :pi
-  ruiz       | "'Omar Ruiz, PhD'"        | :odds
-}
-
-table Byline  | start: Str            | separator: Str                              | end: Str {
-  on_the_line | "author: "            | " and "                                     | ""
-  bracketed   | "authors: ["          | ", "                                        | "]"
-  listed      | "author:\n- "         | "\n- "                                      | ""
-  named       | "author:\n  - name: " | "\n    affiliation: Marine Lab\n  - name: " | ""
-}
-
-fn Byline.front_matter(self, authors: [Author]) -> Text {
-  "---\n{@start}{authors.map(author => author.written).join(@separator)}{@end}\n---\n\n"
-}
-
-table Ending        | text: Str {
-  bare              | ""
-  plural            | "s"
-  possessive        | "'s"
-  curly_possessive  | "’s"
-  plural_possessive | "s'"
-}
-
-table Markup | before: Str | after: Str {
-  plain      | ""          | ""
-  bold       | "**"        | "**"
-  italic     | "_"         | "_"
-  link       | "["         | "](https://x.org/GPU)"
-  quoted     | "“"         | "”"
-}
+import ./samples { Author, Byline, Ending, Markup, Name, jumble, trailing_marks }
 
 // Each of these mentions abbreviations where they must not count.
 table Noise    | text: Str {
@@ -384,82 +340,6 @@ test "the findings are the same with any keywords as with none" (
     == findings_in(spot.before + blank_lines + spot.after)
 }
 
-const scraps: List<Text> = [
-  "\n",
-  "\n\n",
-  " ",
-  "    ",
-  "\t",
-  "`",
-  "```",
-  "~~~",
-  "$",
-  "$$",
-  "\\",
-  "*",
-  "**",
-  "_",
-  "^",
-  "@",
-  "[",
-  "]",
-  "![",
-  "(",
-  ")",
-  "](",
-  "[^a]:",
-  "[a]:",
-  "\{",
-  "\{#",
-  "}",
-  "<",
-  ">",
-  "<!--",
-  "-->",
-  "<pre>",
-  "</pre>",
-  "</sup>",
-  "<a b=\"",
-  "\"",
-  "<figcaption>",
-  "</figcaption>",
-  "&",
-  "&#10;",
-  "# ",
-  "- ",
-  "1. ",
-  "---",
-  "=",
-  "|",
-  "|-|",
-  ":",
-  ".",
-  "/",
-  "-",
-  "'s",
-  "é",
-  "\u{a0}",
-  "\u{feff}",
-  "—",
-  "x.org",
-  "http://",
-  "Abstract",
-  "abstract:",
-  "References",
-  "Keywords:",
-  "Figure 1",
-  "Table",
-  " zip queue (ZQ) ",
-  " ZQ ",
-  " zip queue [ZQ] ",
-  " ZQ, zip queue",
-  "Abbreviations:",
-  "Funding:",
-  ";",
-]
-
-fn jumble(picks: [u8]) -> Text { picks.map(pick => scraps[Int(pick) % scraps.size]).join("") }
-
 test "any jumble of markup is read, and its findings are on the right lines" (picks: List<u8>) {
   source = jumble(picks)
   expect inline.render(source).text.count("\n") == source.count("\n")
@@ -562,33 +442,6 @@ test "the findings are the same with or without spaces around a comparison" (
   source = "If {less} and{clauses.map(clause => clause.text).join("")} or {greater}, ML."
   expect findings_in(source) == findings_in(source.replace("<", " < ").replace(">", " > "))
 }
-
-// These are subscripts, superscripts and citations, which follow a word and aren't words.
-const trailing_marks: List<Text> = [
-  "~1~",
-  "~2.5~",
-  "~0–∞~",
-  "~2max~",
-  "<sub>50</sub>",
-  "<SUB>T</SUB>",
-  "₁",
-  "$_1$",
-  "$_\{2.5}$",
-  "^+^",
-  "^2+^",
-  "^a,b^",
-  "^1,2^",
-  "<sup>+</sup>",
-  "⁺",
-  "¹²",
-  "$^+$",
-  " [1]",
-  "[^a]",
-  " [@ABC20]",
-  " \\cite\{ABC20}",
-  "~\\citep\{ABC20}",
-  " \\autocite\{ABC20}",
-]
 
 test "a subscript, a superscript or a citation never changes the findings" {
   mark = trailing_marks[each(0..trailing_marks.size)]

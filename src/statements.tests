@@ -1,12 +1,6 @@
 // Checks whole manuscripts that have author statements.
 import ./helpers { check }
-
-fn undefined(line: Int, name: Str) -> Text { "{line}: main text: {name} is used but never defined" }
-
-const body = "\n\n## Abstract\n\nIt works.\n\n## Introduction\n\nIt does.\n\n"
-
-// What follows this begins on line 4.
-const byline = "---\nauthor: Mary Lee and Li Wei\n---\n"
+import ./samples { body, byline, two_authors, undefined }
 
 test "an author's initials need no definition in a statement" {
   front = "---\ntitle: Kidneys\nauthor: Jane A. Roe and Li Wei\n---"
@@ -180,8 +174,6 @@ test "splitting a legend makes no statement" {
   expect check("{byline}# Figure legends\nFunding: LW.\n\nFigure 1. So.{gap}Funding: ML.")
     == ["{7 + gap.count("\n")}: Figure 1: ML is used but never defined"]
 }
-
-const two_authors = "---\nauthor: Mary Lee and Sam Wu\n---\n\n"
 
 test "a caption or a footnote is no part of the statement above it" {
   expect check(
