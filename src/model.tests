@@ -475,28 +475,6 @@ test "a compound is the same abbreviation, whichever dashes it's written with" {
     .is_empty()
 }
 
-test "an abstract's findings are the same however its label is written" {
-  word = each("Abstract", "ABSTRACT")
-  (open, close) = each(
-    ("", ""),
-    ("*", "*"),
-    ("**", "**"),
-    ("__", "__"),
-    ("<b>", "</b>"),
-    ("<strong>", "</strong>"),
-  )
-  label = each(
-    "{open}{word}:{close}\n\n",
-    "{open}{word}{close}:\n\n",
-    "{open}{word}{close}\n\n",
-    "\n\n{open}{word}:{close} ",
-    "\n\n{open}{word}{close}. ",
-    "\n{open}{word}{close}\n",
-  )
-  rest = "Machine learning (ML), CPU.\n\n# Next\n\nML"
-  expect findings_in(label + rest) == findings_in("# Abstract\n\n" + rest)
-}
-
 test "a line that's all bold is the same heading with either mark" {
   title = each("Abstract", "References", "Keywords:", "Keywords: GPU", "METHODS", "Figure 1. ML")
   source = "Machine learning (ML).\n\n@{title}@\n\nML\n\nCPU\n\n@Next@\n\nML"

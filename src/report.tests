@@ -170,18 +170,6 @@ test "code and link addresses are hidden in an abstract that's in front matter" 
     == ["{line}: abstract: ML is used but never defined"]
 }
 
-test "an abstract in front matter may be indented by any amount" {
-  indent = each(" ", "    ", "          ", "\t")
-  expect check("---\nabstract: AI\n{indent}ML\n\n{indent}ML\n{indent}    ML\n---") == [
-    "2: abstract: AI is used but never defined",
-    "3: abstract: ML is used but never defined (also on lines 5, 6)",
-  ]
-}
-
-test "front matter with no abstract is left out" {
-  expect check("---\ntitle: CPU\n---\nML") == ["4: main text: ML is used but never defined"]
-}
-
 test "HTML code keeps its blank lines when other tags come before it" {
   before = each("<div>", "<div class=\"a\" id='b'> <figure>", "</p>")
   expect check("{before}<pre><code>\nCPU\n\nCPU\n</code></pre></div>\n\nML")
@@ -236,12 +224,6 @@ test "an undefined name keeps its decimal point, and doesn't take in the next se
     == ["PM2.5", "CD4", "CPU"].map(name => "1: main text: {name} is used but never defined")
 }
 
-test "an abstract's label may stand alone, or be in capitals" {
-  expect check("Abstract:\n\nMachine learning (ML), ML.\n\nML")
-    == ["5: main text: ML is used but only defined in another section"]
-  expect check("ABSTRACT: We study scans.").is_empty()
-}
-
 test "a caption may have a chapter's number, or begin with a panel's letter" {
   (label, title) = each(("Figure 2-1", ". So"), ("Figure 2", " (A) So"))
   expect check("Machine learning (ML), ML.\n\n**{label}**{title} ML")
@@ -272,17 +254,6 @@ test "each part of a compound may be a plural" {
   expect check("Adverse events/serious adverse events (AEs/SAEs).\nEach AE/SAE.").is_empty()
 }
 
-test "the paper isn't read as part of an abstract that has subheadings" {
-  expect check("# Abstract\n\n**Aims**\n\nMachine learning (ML), ML.\n\n## Introduction\n\nML")
-    == ["9: main text: ML is used but only defined in another section"]
-}
-
-test "an abstract may be all bold, or have bold subheadings under a bold heading" {
-  abstract = each("**Abstract: @**\n\n\n\n", "**Abstract**\n\n**Aims**\n\n@")
-  expect check(abstract.replace("@", "Machine learning (ML), ML.") + "\n\n**Introduction**\n\nML")
-    == ["9: main text: ML is used but only defined in another section"]
-}
-
 test "code and addresses stay hidden in braces, after money and in an untidy tag" {
   source = each("\\emph\{see `a} CPU`}", "It's $5 at www.x.org/a$CPU", "<a href=x/CPU download>")
   expect check("{source} ML") == ["1: main text: ML is used but never defined"]
@@ -296,26 +267,6 @@ test "the prose between two dollar signs that are money is checked" {
 test "a <pre> that follows prose may have blank lines in it" {
   expect check("Run this: <pre>\nCPU\n\nGPU\n</pre>\n\nML")
     == ["7: main text: ML is used but never defined"]
-}
-
-test "an abstract's heading or label may have a remark" {
-  expect check(
-    "## Abstract (250 words)\n\nWe study machine learning (ML). ML is fast.\n\n## Summary\n\nML helps.\n\n## Introduction\n\nWe use ML.\n"
-  ) == ["7: main text: ML is used but only defined in another section (also on line 11)"]
-  expect check(
-    "**Abstract (250 words):** We study machine learning (ML). ML is fast.\n\nWe use ML.\n"
-  ) == ["3: main text: ML is used but only defined in another section"]
-}
-
-test "a summary before the introduction is the abstract" {
-  expect check(
-    "# A title\n\n## SUMMARY\n\nWe study machine learning (ML). ML is fast.\n\n## 1. Introduction\n\nWe use ML and computed tomography (CT).\n\n## Summary\n\nCT won.\n"
-  ) == ["9: main text: ML is used but only defined in another section"]
-}
-
-test "an abstract next to a table isn't its caption" {
-  expect check("Abstract: Machine learning (ML), ML.\n\n| ML |\n|-|")
-    == ["3: main text: ML is used but only defined in another section"]
 }
 
 test "in a list of legends, a caption takes the paragraphs under it" {

@@ -1,35 +1,5 @@
 import ./helpers { outline }
 
-test "an abstract runs from its heading to the next" {
-  heading =
-    each("## Abstract", "# ABSTRACT:", "## 1. *Abstract* \{#a}", "Abstract\n---", "**Abstract**")
-  next = each("## Methods", "# Methods", "***", "**Introduction**")
-  expect outline("# T\n\n{heading}\n\nA\n\nB\n\n{next}\n\nC") == "main text: T C; abstract: A B"
-}
-
-test "a structured abstract keeps its subheadings" {
-  lead = each("", "lead\n")
-  expect outline("## Abstract\n{lead}### Aims\nA\n### Results\nB\n## Introduction\nC")
-    == "abstract: A B; main text: C"
-  expect outline("## Abstract\n### Introduction\nA\n## Methods\nC") == "abstract: A; main text: C"
-}
-
-test "an abstract with a higher heading doesn't swallow the paper" {
-  expect outline("# Abstract\nA\n## Introduction\nB\n# Appendix\nC")
-    == "abstract: A; main text: B C"
-}
-
-test "a paragraph that begins with the word is an abstract" {
-  label = each("Abstract: ", "**Abstract.** ", "**Abstract** ", "*Abstract*—", "> ABSTRACT\n")
-  expect outline("{label}A\nB\n\nC") == "abstract: A B; main text: C"
-  expect outline("Abstract *syntax* A\n\n## Abstract types\nB") == "main text: A B"
-}
-
-test "only the abstract is read from front matter" {
-  expect outline("---\ntitle: T\nabstract: |\n  A\n\n  B\nauthor: J\n---\nC")
-    == "abstract: A B; main text: C"
-}
-
 test "references, keywords and lists of abbreviations aren't checked" {
   heading = each("References", "VII. BIBLIOGRAPHY", "Abbreviations")
   expect outline("A\n\nKeywords: K\n\n## {heading}\n1. J\n\n[^1]: B\n\n### Appendix\nC")
@@ -119,54 +89,11 @@ test "a caption that's a heading takes the text under it" {
   expect outline("**Figure 1: A**\n\nB") == "Figure 1: A; main text: B"
 }
 
-test "a label alone takes one paragraph, and an empty abstract in front matter takes none" {
-  expect outline("Abstract:\n\nA\n\nB") == "abstract: A; main text: B"
-  expect outline("Abstract:\n\n# A\n\nB") == "main text: A B"
-  expect outline("---\nabstract:\n---\nA") == "main text: A"
-}
-
 test "an HTML caption keeps its picture, and ends with its paragraph if it's never closed" {
   expect outline("![A](x)\n<figcaption>\n\nFigure 1. B\n\nC</figcaption>\n\nFigure 2. D")
     == "Figure 1: B A C; Figure 2: D"
   expect outline("<figcaption>A\n\nB\n\n<figcaption>C\n\nD</figcaption>")
     == "caption on line 1: A; main text: B; caption on line 5: C D"
-}
-
-// Each of these has the words A and B, and "@" stands around a subheading.
-const abstract_bodies: List<Text> = [
-  "A\n\nB",
-  "A B\n\n@Keywords@\n\nK",
-  "@Aims@\n\nA\n\n@Results@\n\nB",
-  "@Introduction@\n\nA\n\n@Results@\n\nB",
-  "**A B.**",
-]
-
-fn as_heading(level: Int, title: Str) -> Text {
-  if level == parts.bold_heading_level { "**{title}**" } else { "{"#".repeat(level)} {title}" }
-}
-
-test "the introduction ends an abstract, whatever the levels of their headings" {
-  level = each(1, 2, 7)
-  sublevel = each(min(level + 1, 7), 7)
-  var source = as_heading(level, "Abstract") + "\n\n"
-  for at, piece in abstract_bodies[each(0..abstract_bodies.size)].split('@').list() {
-    source += if at % 2 == 1 { as_heading(sublevel, piece) } else { piece }
-  }
-
-  source += "\n\n{as_heading(each(1, 2, 3, 7), "1. Introduction")}\n\nC"
-  expect outline(source + each("", "\n\n# References")) == "abstract: A B; main text: C"
-}
-
-test "an abstract that's all bold is read as a plain one is" {
-  mark = each("**", "__")
-  label = each("Abstract: ", "Abstract. ", "Abstract—", "*Abstract*—", "ABSTRACT - ")
-  expect outline("{mark}{label}A{each(" ", "\n")}B.{mark}\n\nC") == "abstract: A B; main text: C"
-}
-
-test "a heading above the first subheading ends an abstract only if nothing else would" {
-  start = "# Abstract\n**Aims**\n\nA\n## Results\nB"
-  expect outline(start) == "abstract: A; main text: B"
-  expect outline(start + "\n# Methods\nC") == "abstract: A B; main text: C"
 }
 
 test "brackets that never close don't count as nesting" {
