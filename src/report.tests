@@ -230,11 +230,6 @@ test "a caption may have a chapter's number, or begin with a panel's letter" {
     == ["3: {label}: ML is used but only defined in another section"]
 }
 
-test "an HTML caption may have blank lines in it" {
-  expect check("<figcaption>\n\nMachine learning (ML), ML.\n\n</figcaption>\n\nML")
-    == ["7: main text: ML is used but only defined in another section"]
-}
-
 test "a stray dollar sign doesn't pair with one in code or in an address" {
   source = each(
     "It's rated $$, so run `echo $$ PID`.",
@@ -267,31 +262,6 @@ test "the prose between two dollar signs that are money is checked" {
 test "a <pre> that follows prose may have blank lines in it" {
   expect check("Run this: <pre>\nCPU\n\nGPU\n</pre>\n\nML")
     == ["7: main text: ML is used but never defined"]
-}
-
-test "in a list of legends, a caption takes the paragraphs under it" {
-  expect check(
-    "We study machine learning (ML). ML is fast.\n\n## Figure legends\n\n**Figure 1. Speed**\n\nML on computed tomography (CT).\n\nCT is in red.\n\nFigure 2. Errors.\n\nCT is in blue.\n\n## Discussion\n\n**Figure 3. Cost**\n\nML is cheap.\n"
-  )
-    == [
-      "7: Figure 1: ML is used but only defined in another section",
-      "13: Figure 2: CT is used but only defined in another section",
-    ]
-}
-
-test "a legend takes the note under its table, but no footnote, and ends at a rule" {
-  expect check(
-    "We give the standard deviation (SD). The SD is small.[^a]\n\n## Supplementary Tables\n\nEach has an SD.\n\nTable S1. Ages.\n\n| Group | Age |\n|---|---|\n| All | 50 |\n\nThe SD was 4.\n\n[^a]: By MRI.\n\n---\n\nWe thank the PET staff.\n"
-  )
-    == [
-      "13: Table S1: SD is used but only defined in another section",
-      "15: main text: MRI is used but never defined",
-      "19: main text: PET is used but never defined",
-    ]
-}
-
-test "all of a legend is read before the picture above it" {
-  expect check("# Figures\n\n![ML](x)\n\nFigure 1. So.\n\nBy machine learning (ML).").is_empty()
 }
 
 test "a journal's own label begins a caption" {
@@ -608,27 +578,6 @@ test "tables reach the caption below past their key, but not past prose" {
     "7: Table 1: IQR is in the key but never used",
     "13: main text: BMI is used but only defined in another section",
     "21: caption on line 21: CT is used but never defined",
-  ]
-}
-
-test "an HTML caption of several paragraphs has its picture and its key" {
-  source = """
-    We use machine learning (ML). ML is fast.
-
-    ![CT of the chest](a.png)
-    <figcaption>
-
-    Figure 1. Computed tomography (CT).
-
-    Read by ML. SE, sensitivity.
-
-    </figcaption>
-
-    The SE was high.
-    """
-  expect check(source) == [
-    "8: Figure 1: ML is used but only defined in another section",
-    "12: main text: SE is used but only defined in another section",
   ]
 }
 

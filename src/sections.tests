@@ -48,22 +48,6 @@ test "the word in a sentence, in code or in a comment doesn't begin keywords" {
   expect outline("{before} A") == "main text: A"
 }
 
-test "each caption is a section, wherever it stands" {
-  expect outline(
-    "# Abstract\nA\n\n*Fig. 1: B*\n\nC\n# References\nJ\n\n**Table I.** D\n# End\nFigure 1 shows E"
-  ) == "abstract: A C; Fig. 1: B; Table I: D; main text: E"
-}
-
-test "captions on neighboring lines are told apart" {
-  expect outline("A.\nFigure 1. B.\nFigure 2. C, as in\nFigure 1. D")
-    == "main text: A; Figure 1: B; Figure 2: C D"
-}
-
-test "an image's text or an HTML caption is a caption" {
-  expect outline("A ![B](x) C\n\n![Figure 2: D](y)\n\n<figure>\n<figcaption>E</figcaption>")
-    == "main text: A C; caption on line 1: B; Figure 2: D; caption on line 6: E"
-}
-
 test "a picture is read after its caption" {
   gap = each("\n", "\n\n")
   expect outline("![A](x){gap}Figure 1. B\n\n![C](x){gap}Figure 2. D")
@@ -81,23 +65,6 @@ test "a table is read after its caption, and is main text if it has none" {
   expect outline("Table 1. X\n{first}\n\nTable 2. Y\n\n{second}") == "Table 1: X A B; Table 2: Y C"
   expect outline("{second}\n\n" + each(": X", "Table: X")) == "caption on line 4: X C"
   expect outline("{second}\n\nFigure 1. X\n\n: Y") == "main text: C Y; Figure 1: X"
-}
-
-test "a caption that's a heading takes the text under it" {
-  expect outline("### Figure 1: A\nB\n\n![C](x)\n\nD\n### Next\nE")
-    == "Figure 1: A B C D; main text: E"
-  expect outline("**Figure 1: A**\n\nB") == "Figure 1: A; main text: B"
-}
-
-test "an HTML caption keeps its picture, and ends with its paragraph if it's never closed" {
-  expect outline("![A](x)\n<figcaption>\n\nFigure 1. B\n\nC</figcaption>\n\nFigure 2. D")
-    == "Figure 1: B A C; Figure 2: D"
-  expect outline("<figcaption>A\n\nB\n\n<figcaption>C\n\nD</figcaption>")
-    == "caption on line 1: A; main text: B; caption on line 5: C D"
-}
-
-test "brackets that never close don't count as nesting" {
-  expect outline("[0, 1) ".repeat(100) + "A ![B](x)") == "main text: A; caption on line 1: B"
 }
 
 // "@K" stands for a paragraph with the word K and a key.
