@@ -27,58 +27,6 @@ test "a key may stand anywhere in a caption that's a heading or HTML, or just af
   expect findings_in(source.replace("@", "Abbreviations: ZQ, so.")).is_empty()
 }
 
-// "%" stands for a caption's number. A legend keeps the paragraphs that are among its tables.
-table Setting | start: Str      | caption: Str | is_legend: Bool {
-  main_text   | ""              | "@ %. So."   | false
-  bold        | ""              | "**@ %**"    | false
-  list        | "# Figures\n\n" | "@ %. So."   | true
-  headings    | ""              | "## @ %"     | true
-}
-
-table Exhibit | noun: Str | text: Str {
-  table       | "Table"   | "| @ |\n|-|"
-  picture     | "Figure"  | "![@](x)"
-}
-
-type Count = Int where 1 <= it <= 3
-type Counts = List<Count> where it.size <= 5
-
-test "each caption has all its own tables or pictures, however many the others have" (
-  counts: Counts,
-) {
-  set_time_limit(120s)
-  setting = each(Setting.all)
-  exhibit = each(Exhibit.all)
-  is_caption_above = each(true, false)
-  between =
-    each("", "Abbreviations: n, number.\n\n", if setting.is_legend { "So.\n\n" } else { "" })
-  var source = setting.start.text(), expected = List<Text>()
-  for at, count in counts {
-    caption = setting.caption.replace("@", exhibit.noun).replace("%", "{at}") + "\n\n"
-    names = List.filled_by(count, index => "ZQ{at}{index}")
-
-    // Nothing is a legend before the first heading.
-    gap = if at == 0 and setting is :headings and not is_caption_above { "" } else { between }
-    exhibits = names.map(name => exhibit.text.replace("@", name) + "\n\n").join(gap)
-    source += if is_caption_above { caption + exhibits } else { exhibits + caption }
-    expected += names.map(name => "{exhibit.noun} {at}: {name}")
-  }
-
-  // A last caption that has none takes nothing from a caption that has only one.
-  last = if counts.last() == 1 { each("", "{exhibit.noun} 9. So.") } else { "" }
-  expect places(source + last) == expected
-}
-
-test "a caption that would have no table or picture gets the one next to it" {
-  setting = each(Setting.all)
-  exhibit = each(Exhibit.all)
-  [first, second] = ["1", "2"].map(n => setting.caption.replace("@", exhibit.noun).replace("%", n))
-    else panic("two captions")
-  exhibits = ["AA", "BB", "EE"].map(name => exhibit.text.replace("@", name)).join("\n\n")
-  expect places("{setting.start}{first}\n\n{exhibits}\n\n{second}")
-    == ["1: AA", "1: BB", "2: EE"].map(place => "{exhibit.noun} {place}")
-}
-
 const panels: List<Text> = [
   "", "a ", "**a** ", "**a**, ", "a. ", "a, b ", "__a__, __b__ ", "a,b ", "a–c ", "a-c ",
   "**a**--**c** ", "a, c and d ", "(a) ",

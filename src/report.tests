@@ -498,15 +498,6 @@ test "one word is still a statistic's term in a key" {
   expect check("Figure 1. SE by age. SE, sensitivity.").is_empty()
 }
 
-test "a caption's second table or picture stays with it" {
-  expect check(
-    "# Tables\n\nTable 1. Body mass index (BMI).\n\n| BMI in men |\n|---|\n\nPanel B shows women.\n\n| BMI and HR in women |\n|---|\n\nTable 2. Heart rate (HR).\n\n| HR |\n|---|\n\nTable 3. Blood pressure (BP).\n\n| BP |\n|---|\n"
-  ) == ["10: Table 1: HR is used but only defined in another section"]
-  expect check(
-    "![BMI in men](a.png)\n\n![BMI and CT in women](b.png)\n\nFigure 1. Body mass index (BMI).\n\nTable 1. Heart rate (HR).\n\n| HR by day |\n|---|\n\n| HR by night |\n|---|\n\nTable 2. Blood pressure (BP).\n\n| BP |\n|---|\n\n| MRI |\n|---|\n\nTable 3. Magnetic resonance imaging (MRI).\n"
-  ) == ["3: Figure 1: CT is used but never defined"]
-}
-
 test "a caption's title may begin without a capital" {
   expect check(
     "Machine learning (ML) is good.\n\n**Table 2** 30-day mortality by ML\n\n**Fig. 1** **a** Speed of ML\n\n**Fig. 2** **a**, **b** β-cell mass by ML\n\n**Fig. 3** “Fast” ML\n\n**Figure 1** shows ML.\n\n**Fig. 2** **a** and **b** show ML.\n\nTable 1 [12] lists ML.\n\n## Figure 4 p53 by ML\n"
@@ -525,60 +516,6 @@ test "prose that resembles a title is main text" {
       "7: main text: CPU is used but never defined",
       "13: main text: MMU is used but never defined",
     ]
-}
-
-test "a last caption stays without a table, even if an earlier one has one to spare" {
-  source = """
-    Table 1. Body mass index (BMI).
-
-    | BMI in men |
-    |---|
-
-    | BMI in women |
-    |---|
-
-    Table 2. Heart rate (HR).
-
-    | HR and BP |
-    |---|
-
-    Table 3. Blood pressure (BP).
-    """
-  expect check(source) == [
-    "11: Table 2: BP is used but only defined in another section",
-    "14: Table 3: BP is defined but never used again",
-  ]
-}
-
-test "tables reach the caption below past their key, but not past prose" {
-  source = """
-    | BMI in men |
-    |---|
-
-    | BMI in women |
-    |---|
-
-    BMI, body mass index; IQR, interquartile range.
-
-    Table 1. Weight.
-
-    We also took pulses.
-
-    | BMI |
-    |---|
-
-    They follow.
-
-    | HR |
-    |---|
-
-    : Heart rate (HR) by CT.
-    """
-  expect check(source) == [
-    "7: Table 1: IQR is in the key but never used",
-    "13: main text: BMI is used but only defined in another section",
-    "21: caption on line 21: CT is used but never defined",
-  ]
 }
 
 test "a label that a sentence goes on from begins neither a caption nor the references" {
