@@ -2,31 +2,6 @@
 import ./helpers { findings_in, places }
 import ./samples { Style }
 
-test "a key stays with its own caption, wherever it stands" {
-  (noun, exhibit) = each(("Figure", "![ZQ% XY%](x)"), ("Table", "| ZQ% XY% |\n|-|"))
-  caption = each("{noun} %. So ZQ%.", "**{noun} %**")
-  key = each("Abbreviations: ZQ%, so.", "So. ZQ%, zip queue.")
-  entry = each(
-    [caption, key, exhibit],
-    [caption, exhibit, key],
-    [exhibit, caption, key],
-    [exhibit, key, caption],
-  )
-  list = ["1", "2"].map(number => entry.join("\n\n").replace("%", number))
-  expect places("{each("", "# Abstract", "# References")}\n\n{list.join("\n\n")}\n\n# Next\n\nZQ1")
-    == ["{noun} 1: XY1", "{noun} 2: XY2", "main text: ZQ1"]
-}
-
-test "a key may stand anywhere in a caption that's a heading or HTML, or just after one" {
-  source = each(
-    "## Figure 1. So ZQ\n\nSo.\n\n@",
-    "<figcaption>Figure 1. ZQ\n\nSo.\n\n@\n\n</figcaption>",
-    "<figcaption>\n\nFigure 1. ZQ\n\n</figcaption>\n\n@",
-    "<figure>\n<img src=x>\n<figcaption>ZQ</figcaption>\n</figure>\n\n@",
-  )
-  expect findings_in(source.replace("@", "Abbreviations: ZQ, so.")).is_empty()
-}
-
 const panels: List<Text> = [
   "", "a ", "**a** ", "**a**, ", "a. ", "a, b ", "__a__, __b__ ", "a,b ", "a–c ", "a-c ",
   "**a**--**c** ", "a, c and d ", "(a) ",

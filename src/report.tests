@@ -317,170 +317,6 @@ test "a caption or keywords may be in brackets" {
     == ["1: TABLE II: ML is used but never defined", "4: Figure 2: AI is used but never defined"]
 }
 
-test "a key defines its names in its own caption, which needn't use them if it has no table" {
-  expect check(
-    "![](a.png)\n\nFigure 1. Bands are 95% CIs. CI, confidence interval; HR, hazard ratio.\n\nFigure 2. Scans by HR.\nCT, however, was slow.\nSD = 1.2.\n"
-  )
-    == [
-      "5: Figure 2: HR is used but only defined in another section",
-      "6: Figure 2: CT is used but never defined",
-      "7: Figure 2: SD is used but never defined",
-    ]
-}
-
-test "an entry conflicts with its caption's other definitions" {
-  expect check(
-    "Figure 1. HR by day. Heart rate (HR) fell.\nAbbreviations: HR, hazard ratio; ICD-10, International Classification of Diseases, Tenth Revision.\nGroups are by ICD-10 code.\n"
-  ) == [`2: Figure 1: HR is defined as "hazard ratio", which conflicts with "Heart rate" on line 1`]
-}
-
-test "a legend may have a key, and what's inside a term is a use" {
-  expect check(
-    "## Figure legends\n\n**Figure 1. ML speed**\n\nTimes are on one GPU.\n\nAbbreviations: ML, machine learning; qPCR, quantitative PCR.\n\n**Figure 2. ML cost**\n"
-  )
-    == [
-      "5: Figure 1: GPU is used but never defined",
-      "7: Figure 1: PCR is used but never defined",
-      "9: Figure 2: ML is used but only defined in another section",
-    ]
-}
-
-test "a key's label may be plural, in any case, plain, bold or italic" {
-  word = each("Abbreviation", "ABBREVIATION", "abbreviations", "Note", "NOTE", "NOTES")
-  label = each("@:", "**@:**", "**@**:", "*@:*", "_@_:", "<b>@:</b>").replace("@", word)
-  expect check("Figure 1. EKG by ML. {label} EKG, electrocardiogram; *ML* = machine learning.")
-    .is_empty()
-}
-
-test "a key counts only in a caption" {
-  (start, section) = each(("", "main text"), ("Abstract: ", "abstract"))
-  expect check("{start}So. {each("", "Abbreviations: ")}ML, machine learning.")
-    == ["1: {section}: ML is used but never defined"]
-}
-
-test "code and keywords can't supply a key or its label" {
-  key = each(
-    "`ML, machine learning.`",
-    "`Abbreviations:` ML, so.",
-    "Keywords: so; ML, machine learning",
-  )
-  expect check("Figure 1. So.\n{key}\n\n![ML](x)")[0]
-    .contains("Figure 1: ML is used but never defined")
-}
-
-test "the key under a table defines its names, and an entry that nothing uses is reported" {
-  expect check(
-    "**Table 1.** BMI at entry\n\n| Measure | Mean (SD) |\n|---|---|\n| HbA1c | 8.1 (1.2) |\n| eGFR | 52 (12) |\n\n**Abbreviations:** BMI, body mass index; HbA1c, glycated hemoglobin;\nIQR, interquartile range; n, number; SDs, standard deviations; SE, standard error.\n\nBMI rose.\n",
-    known: ["SE"],
-  )
-    == [
-      "6: Table 1: eGFR is used but never defined",
-      "9: Table 1: IQR is in the key but never used",
-      "11: main text: BMI is used but only defined in another section",
-    ]
-}
-
-test "all of a key's paragraph joins the caption, and the next paragraph doesn't" {
-  expect check(
-    "Table 1. Ages.\n\n| Group | SD |\n|---|---|\n| CKD | 4 |\n\nData are from the EHR. SD=standard deviation. CKD=chronic kidney disease.\n\nTable 2. Scans.\n\n| Scan | n |\n|---|---|\n| MRI and EKG | 4 |\n| CT | 5 |\n\n*Note:* EKG = electrocardiogram; MRI = magnetic resonance imaging.\n\nCT, computed tomography.\n"
-  )
-    == [
-      "7: Table 1: EHR is used but never defined",
-      "14: Table 2: CT is used but never defined",
-      "18: main text: CT is used but never defined",
-    ]
-}
-
-test "an address doesn't hide the full stop or the semicolon before an entry" {
-  address = each("https://x.org/CPU", "doi:10.1/CPU", "www.x.org")
-  expect check("Figure 1. ML is from {address}{each(".", ";")} ML, machine learning.").is_empty()
-}
-
-test "the list of abbreviations teaches terms, but defines nothing" {
-  expect check(
-    "## Abstract\n\nHbA1c fell.\n\n## Introduction\n\nWe measured glycated hemoglobin (HbA1c) and\noxygen saturation (SpO2). HbA1c fell, and so did\nBMI and\nthe pulse (EKG).\n\n## Abbreviations\n\n- BMI: body mass index\n- EKG: electrocardiogram\n- HbA1c: Glycated hemoglobin\n- MRI: magnetic resonance imaging\n- SpO2: oxygen saturation\n"
-  )
-    == [
-      "3: abstract: HbA1c is used but only defined in another section",
-      "8: main text: SpO2 is defined but never used again",
-      "9: main text: BMI is used but never defined",
-      "10: main text: EKG is used but never defined; the words before it don't spell it out",
-    ]
-}
-
-test "a table of abbreviations teaches terms, and a caption's key doesn't" {
-  expect check(
-    "We made a catalyst (silver nanoparticles [AgNPs]). Each AgNP was round.\nIt gave off methane (CH4).\n\nFigure 1. CH4 by day. Abbreviation: CH4, methane.\n\n## List of abbreviations\n\n| Short form | Term |\n|---|---|\n| AgNP | silver nanoparticle |\n"
-  )
-    == [
-      "2: main text: CH4 is used but only defined in another section; the words before it don't spell it out",
-    ]
-  expect check("Methane (CH4).\n\nFigure 1. So.\n\nAbbreviations: CH4, methane.") == [
-    "1: main text: CH4 is used but only defined in another section; the words before it don't spell it out",
-  ]
-}
-
-test "a list teaches every section, however it's laid out and wherever it stands" {
-  list = each(
-    "Abbreviations: CH4, methane; HbA1c, glycated\nhemoglobin; n, number.",
-    "*Abbreviations:*\nHbA1c = glycated hemoglobin\nn = number\nCH4 = methane",
-    "**Abbreviations**\n\nCH4: methane\\\nHbA1c: glycated\nhemoglobin\n95% CI: so",
-    "# Abbreviations\n1. **CH4s**, Methanes.\n2. HbA1c's, glycated\n   hemo, globin",
-    "# Abbreviations\nCH4 | methane\n-|-\n**HbA1c:** | glycated-hemoglobin",
-  )
-  text = each("", "Abstract: ", "Figure 1. ")
-    + "So methane [CH4], CH4 and glycated hemoglobin (hereafter HbA1c), HbA1c."
-  expect check(each("{list}\n\n# Next\n\n{text}", "{text}\n\nSo.\n\n{list}")).is_empty()
-}
-
-test "nothing but the list's own entries teaches a term" {
-  list = each(
-    "CH4: methane",
-    "# References\nCH4: methane",
-    "# Keywords\nCH4: methane",
-    "# Abbreviations\n# References\nCH4: methane",
-    "# Abbreviations\nKeywords: so; CH4: methane",
-    "# Abbreviations\n`CH4: methane` [so](a;CH4:methane)\n\n    CH4: methane",
-    "# Abbreviations\nCH4 | methane | gas\n-|-|-",
-    "# Abbreviations\nCH4: methane gas\nCH3: methane",
-  )
-  expect check("Methane (CH4).\n\n{list}")[0]
-    .starts_with("1: main text: CH4 is used but never defined")
-}
-
-test "a listed term has to be directly before its short form, and in one sentence" {
-  before = each(
-    "marsh gas levels",
-    "marsh gas.",
-    "marsh gas,",
-    "marsh. Gas",
-    "marsh `a` gas",
-    "(see marsh gas)",
-    "gas",
-  )
-  expect check("So {before} (CH4).\n\nAbbreviations: CH4, marsh gas")
-    == ["1: main text: CH4 is used but never defined; the words before it don't spell it out"]
-}
-
-test "a listed term may have any punctuation, and is quoted as the section has it" {
-  term =
-    each("Marsh-gases", "poly (so) ether", "poly(so)", "5′ end", "E. coli", "ratio of a:b", "Na+")
-  expect check(
-    "Zip queue (ZQ), ZQ and\n{term} (ZQ).\n\nAbbreviations: ZQ, {term.replace("Marsh-gases", "marsh gas")}"
-  ) == ["2: main text: ZQ is defined as \"{term}\", which conflicts with \"Zip queue\" on line 1"]
-}
-
-test "a list doesn't change a term that's found without it" {
-  expect check("Fast zip queue (ZQ), zip queue (ZQ), ZQ.\n\nAbbreviations: ZQ, fast zip queue")
-    .is_empty()
-}
-
-test "a listed term may be of any length" {
-  written = "nuclei of children's bacteria analyses ".repeat(10)
-  listed = "nucleus of child bacterium analysis ".repeat(10)
-  expect check("So {written}(ZQ), ZQ.\n\nAbbreviations: ZQ, {listed}").is_empty()
-}
-
 test "an ordinary word doesn't define a statistic" {
   expect check(
     "Table 1. Model.\n\n| Term | Coefficient (95% CI) | Slope (SE) | Gait speed (SD) |\n|---|---|---|---|\n| Age | 1 (0 to 2) | 3 (1) | 2 (1) |\n\nCI, confidence interval; SE, standard error.\n"

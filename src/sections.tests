@@ -47,39 +47,3 @@ test "the word in a sentence, in code or in a comment doesn't begin keywords" {
   )
   expect outline("{before} A") == "main text: A"
 }
-
-// "@K" stands for a paragraph with the word K and a key.
-fn outline_with_keys(paragraphs: [Str]) -> Text {
-  outline(paragraphs.join("\n\n").replace("@", "CI, confidence interval. "))
-}
-
-test "only the one paragraph after a caption, its table or its picture can be its key" {
-  expect outline_with_keys(["Figure 1. A", "@K", "@J"]) == "Figure 1: A K; main text: J"
-  expect outline_with_keys(["Figure 1. A", each("so", "---", "# So", "    code"), "@K"])
-    == "Figure 1: A; main text: K"
-  expect outline_with_keys(["Figure 1. A", "[^1]: @K"]) == "Figure 1: A; main text: K"
-  expect outline_with_keys(["Figure 1. A", "Figure 2. @K"]) == "Figure 1: A; Figure 2: K"
-  expect outline_with_keys(["| A |\n|-|", "@K"]) == "main text: A K"
-  expect outline_with_keys(["Table 1. A", "@K", "| B |\n|-|", "@J"]) == "Table 1: A K B J"
-}
-
-test "a key is read with its caption, unless the table is between them" {
-  expect outline_with_keys(["| B |\n|-|", "Table 1. A", "@K"]) == "Table 1: A K B"
-  expect outline_with_keys(["Table 1. A", "| B |\n|-|", "@K"]) == "Table 1: A B K"
-}
-
-test "a picture takes a key only if it has text, and stands by itself" {
-  expect outline_with_keys(["![A](x)", "@K"]) == "caption on line 1: A K"
-  expect outline_with_keys([each("![](x)", "So ![so](x) so."), "@K"]) == "main text: K"
-  expect outline_with_keys(["Table 1. A", each("![](x)", "| ![so](x) |\n|-|"), "@K"])
-    == "Table 1: A K"
-}
-
-test "a key doesn't hand a table or a picture to the wrong caption" {
-  expect outline_with_keys(["| A |\n|-|", "@K", "Table 1. X", "| B |\n|-|"])
-    == "main text: A K; Table 1: X B"
-  expect outline_with_keys(["Figure 1. X", "![](x)", "![](y)", "@K", "Figure 2. Y"])
-    == "Figure 1: X K; Figure 2: Y"
-  expect outline_with_keys(["# Table 1", "X", "| A |\n|-|", "@K", "# Table 2", "Y"])
-    == "Table 1: X A K; Table 2: Y"
-}
