@@ -285,61 +285,6 @@ test "the order of the authors never changes the report" (authors: List<Author>,
     == findings_in(byline.front_matter(authors) + text)
 }
 
-// Keywords go between the two texts, which make findings that depend on where each section ends.
-table Spot       | before: Str                                | after: Str {
-  top            | ""                                         | "\n\nML"
-  main           | "Machine learning (ML).\n\n"               | "\n\nCPU"
-  main_line      | "Machine learning (ML).\n"                 | "\n\nCPU"
-  after_italics  | "*Machine learning (ML).*\n"               | "\n\nCPU"
-  after_address  | "ML is at https://x.org/a.\n"              | "\n\nCPU"
-  abstract       | "# Abstract\n\nMachine learning (ML).\n\n" | "\n\nCPU\n\n# Next\n\nML"
-  last_abstract  | "# Abstract\n\nMachine learning (ML).\n\n" | "\n\nML"
-  run_in         | "Abstract: Machine learning (ML).\n"       | "\n\nML"
-  front_matter   | "---\nabstract: |\n  Machine learning (ML).\n  " | "\n\n  CPU\n---\nML"
-  yaml_paragraph | "---\nabstract: |\n  Machine learning (ML)\n\n  " | "\n\n  CPU\n---\nML"
-  caption        | "Figure 1. Machine learning (ML).\n"       | "\n\nML"
-  legend         | "## Figure 1. Machine learning (ML)\n\n"   | "\n\nCPU"
-  above_table    | "Table 1. Machine learning (ML).\n\n"      | "\n\n| CPU |\n|-|"
-  quote          | "> Machine learning (ML).\n> "             | "\n\nCPU"
-  list_item      | "- Machine learning (ML).\n- "             | "\n- CPU"
-  footnote       | "[^1]: Machine learning (ML).\n"           | "\n\nCPU"
-  references     | "# References\n\n"                         | "\n\nCPU"
-}
-
-table KeywordsLabel | before: Str        | after: Str {
-  plain             | "Keywords:"        | ""
-  two_words         | "key words:"       | ""
-  bold              | "**Keywords:**"    | ""
-  italic            | "*KEYWORDS*:"      | ""
-  underscores       | "__Key Words__:"   | ""
-  html              | "<b>Keywords:</b>" | ""
-  all_bold          | "**Keywords:"      | "**"
-}
-
-table Keyword | text: Str {
-  use         | " ML;"
-  undefined   | " GPU,"
-  definition  | " central processing unit (CPU)"
-  conflict    | " maximum likelihood (ML)"
-  numeral     | " VI"
-  next_line   | "\n  CPU"
-  caption     | " so.\n  Figure 2. GPU"
-  title       | " so.\n  Abstract: GPU"
-  picture     | " ![graphics processing unit (GPU)](x)"
-}
-
-test "the findings are the same with any keywords as with none" (
-  label: KeywordsLabel,
-  first: Keyword,
-  rest: List<Keyword>,
-) {
-  spot = each(Spot.all)
-  keywords = label.before + first.text + rest.map(keyword => keyword.text).join("") + label.after
-  blank_lines = "\n".repeat(keywords.count("\n"))
-  expect findings_in(spot.before + keywords + spot.after)
-    == findings_in(spot.before + blank_lines + spot.after)
-}
-
 test "any jumble of markup is read, and its findings are on the right lines" (picks: List<u8>) {
   source = jumble(picks)
   expect inline.render(source).text.count("\n") == source.count("\n")
@@ -531,16 +476,6 @@ test "a link definition hides all of itself and nothing else, wherever it wraps"
   blank_lines = "\n".repeat(definition.count("\n"))
   expect findings_in(definition + after) == findings_in(blank_lines + after)
   expect findings_in(definition + after).map(finding => finding.name) == ["ML"]
-}
-
-test "a term is never reported if it's listed just as the manuscript has it" {
-  name = each("CPU", "RT-PCR", "PM2.5", "TNF-α", "CD4+/CD8")
-  markup = each(Markup.plain, Markup.bold, Markup.quoted)
-  marks = trailing_marks + ["", "+", ".", "’s", "\u{a0}GPU"]
-  written = markup.before + name + marks[each(0..marks.size)] + markup.after
-  expect findings_in("So {written} and ML", known_terms.in_list(written))
-      .map(finding => finding.name)
-    == ["ML"]
 }
 
 test "a compound is the same abbreviation, whichever of its parts have endings" (

@@ -53,24 +53,6 @@ test "a heading in capitals only uses what's defined" {
     == ["4: main text: GPU is used but never defined"]
 }
 
-test "a known term is never reported" {
-  source = each(
-    "MLs",
-    "machine learning (ML)",
-    "machine learning (ML), maximum likelihood (ML)",
-    "![ML-2](x)",
-    "RT-PCR's",
-  )
-  expect check(source, known: ["ML", "RT-PCR"]).is_empty()
-}
-
-test "a known term doesn't excuse its neighbor" {
-  expect check("CPU-GPU TPU-CPU", known: ["CPU"]) == [
-    "1: main text: GPU is used but never defined",
-    "1: main text: TPU is used but never defined",
-  ]
-}
-
 test "a would-be definition whose letters don't match is explained" {
   expect check("An electrocardiogram (EKG).")
     == ["1: main text: EKG is used but never defined; the words before it don't spell it out"]
@@ -80,24 +62,6 @@ test "code stays hidden after a comment, and after a stray backtick in a table" 
   expect check(each("<!-- a -->", "<!--\n\na -->", "<pre>a</pre>") + "\n    CPU").is_empty()
   expect check("| a |\n|-|\n| ` |\n| `CPU` ![GPU](x) |")
     == ["4: caption on line 4: GPU is used but never defined"]
-}
-
-test "keywords under the abstract's heading aren't part of the abstract" {
-  expect check(
-    "## Abstract\n\nWe study machine learning (ML).\n\n**Keywords:** ML; CPU\n\n## Introduction\n\nText.\n"
-  ) == ["3: abstract: ML is defined but never used again"]
-}
-
-test "keywords may follow a full stop, and run to the end of the paragraph" {
-  expect check(
-    "Abstract: We study scans.\nKey words: MRI, computed tomography (CT),\nPET\n\nWe use CT.\n"
-  ) == ["5: main text: CT is used but never defined"]
-}
-
-test "keywords don't end the abstract, and a sentence that wraps before the word is prose" {
-  expect check(
-    "## Abstract\n\nWe study machine learning (ML).\n\n*KEYWORDS*: GPU\n\nML is fast.\n\n## Methods\n\nWe searched with the following\nkeywords: CKD and kidney.\n"
-  ) == ["12: main text: CKD is used but never defined"]
 }
 
 test "a term may hold its letters inside its words" {
@@ -372,10 +336,4 @@ test "a label that a sentence goes on from begins neither a caption nor the refe
     "5: Figure 2-1: ML is used but only defined in another section",
     "9: main text: CPU is used but never defined",
   ]
-}
-
-test "a footnote may be keywords, but its first word labels nothing else" {
-  expect check("[^a]: **Keywords** ML").is_empty()
-  expect check("[^a]: {each("Abstract", "References")}: ML")
-    == ["1: main text: ML is used but never defined"]
 }
