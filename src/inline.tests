@@ -1,3 +1,6 @@
+import ./helpers { check, findings_in }
+import ./samples { Name, jumble, trailing_marks }
+
 // Shows each placeholder as "#".
 fn shown(source: Str) -> Text {
   render(source).text.replace(code_placeholder, "#").replace(markup_placeholder, "#")
@@ -120,3 +123,71 @@ test "a brace may close right after a URL" {
   expect shown(`\href{http://x.org}{the CPU}`) == `#{the CPU}`
   expect shown(`\footnote{GPU at www.x.org} CPU \ref{a}`) == "# CPU #"
 }
+
+test "the prose between two comparisons is checked" {
+  expect check("For T<Tc the DOS is gapped, while for T>Tc it is not.")
+    == ["1: main text: DOS is used but never defined"]
+  expect check("For T<Tc we use machine learning (ML).\nFor T>Tc we use ML.").is_empty()
+}
+
+// Each of these mentions an abbreviation, as it might between two comparisons.
+table Clause | text: Str {
+  use        | " the ML"
+  definition | " machine learning (ML)"
+  value      | " at SNR=3"
+  quoted     | " Bob's \"CPU\""
+  wrapped    | " so,\nGPU"
+  cyrillic   | " и США"
+}
+
+test "the findings are the same with or without spaces around a comparison" (
+  clauses: List<Clause>,
+) {
+  less = each("T<Tc", "a<b", "p<0.05", "values <LOD", "x<LOD/2")
+  greater = each("T>Tc", "those >ULOQ")
+  source = "If {less} and{clauses.map(clause => clause.text).join("")} or {greater}, ML."
+  expect findings_in(source) == findings_in(source.replace("<", " < ").replace(">", " > "))
+}
+
+test "the prose between two dollar signs that are money is checked" {
+  expect check(each("It's in US$. The ICER is in US$ too.", "It's $5, so see the ICER ($)."))
+    == ["1: main text: ICER is used but never defined"]
+}
+
+const prices: List<Text> = [
+  "$5", "US$5", "US$ 5", "US$.", "US$;", "$/day", "($)", "(2020 US$)", "[$]",
+]
+
+test "the findings are the same in dollars as in euros" (clauses: List<Clause>) {
+  set_time_limit(120s)
+  first = prices[each(0..prices.size)]
+  second = prices[each(0..prices.size)]
+  source = "In {first} so{clauses.map(clause => clause.text).join("")} or {second} and ML."
+  expect findings_in(source) == findings_in(source.replace("$", "€"))
+}
+
+test "a short form with a subscript can be defined" {
+  expect check("Forced expiratory volume (FEV~1~) fell.\nFEV~1~ rose.").is_empty()
+}
+
+test "a subscript, a superscript or a citation never changes the findings" {
+  mark = trailing_marks[each(0..trailing_marks.size)]
+  name = each(Name.all)
+  source = each(
+    "So {name.term}@ ({name.short}), {name.short}.",
+    "So {name.term} ({name.short}@), {name.short}@.",
+    "So {name.short}@ is {name.term} ({name.short})@.",
+    "So {name.term} ({name.short}@) and\n{name.other_term}@ ({name.short}@).",
+  )
+  expect findings_in(source.replace("@", mark)) == findings_in(source.replace("@", ""))
+}
+
+test "any jumble of markup is read, and its findings are on the right lines" (picks: List<u8>) {
+  source = jumble(picks)
+  expect render(source).text.count("\n") == source.count("\n")
+  for finding in findings_in(source) {
+    if finding.name == "ZQ" { expect source.lines()[finding.line - 1].contains("ZQ") }
+  }
+}
+
+test "any text is read" (source: Text) { _ = findings_in(source) }

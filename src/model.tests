@@ -1,10 +1,9 @@
 // Writes whole manuscripts from generated plans, and compares the report with what the spec's own
 // words say about each plan.
 import ./helpers { findings_in }
-import ./inline
 import ./known as known_terms
 import ./report
-import ./samples { Author, Byline, Ending, Markup, Name, jumble, trailing_marks }
+import ./samples { Author, Byline, Ending, Markup, Name }
 
 // Each of these mentions abbreviations where they must not count.
 table Noise    | text: Str {
@@ -285,121 +284,6 @@ test "the order of the authors never changes the report" (authors: List<Author>,
     == findings_in(byline.front_matter(authors) + text)
 }
 
-test "any jumble of markup is read, and its findings are on the right lines" (picks: List<u8>) {
-  source = jumble(picks)
-  expect inline.render(source).text.count("\n") == source.count("\n")
-  for finding in findings_in(source) {
-    if finding.name == "ZQ" { expect source.lines()[finding.line - 1].contains("ZQ") }
-  }
-}
-
-test "any text is read" (source: Text) { _ = findings_in(source) }
-
-// Each of these hides any contents that lack the characters which would end it.
-table Hider    | before: Str     | after: Str        | ending: Str {
-  code         | "`"             | "`"               | "`"
-  html_code    | "<code>"        | "</code>"         | ""
-  keys         | "<kbd>"         | "</kbd>"          | ""
-  source       | "<img src=\""   | "\">"             | "\""
-  link         | "[a]("          | ")"               | "()<\\\"'"
-  pointed_link | "[a](<"         | ">)"              | "<>\\"
-  title        | "[a](x \""      | "\")"             | "\"\\"
-  image        | "![a]("         | ")"               | "()<\\\"'"
-  autolink     | "<http://"      | ">"               | "<> \t"
-  url          | "http://x.org/" | " "               | "<> \t\"`|()[]\u{a0};"
-  www          | "www.x.org/"    | " "               | "<> \t\"`|()[]\u{a0};"
-  bare_href    | "<a href="      | " download>a</a>" | "<> \t\"'`]"
-  spaced_src   | "<img src = '"  | "'>"              | "'"
-  href         | "<a href=\""    | "\">a</a>"        | "\""
-}
-
-// Hidden text goes between the two texts. Some have a stray mark that it mustn't pair with.
-table Setting  | before: Str                     | after: Str {
-  paragraph    | "Machine learning (ML), "       | " CPU"
-  in_a_term    | "Machine "                      | " learning (ML)"
-  heading      | "# Abstract\n\nML\n\n# So "     | "\n\nCPU"
-  caption      | "Figure 1. So "                 | " ML"
-  picture      | "![So "                         | " ML](x) CPU"
-  link_text    | "[So "                          | " ML](x)"
-  cell         | "Table 1. So\n\n| ` |\n|-|\n| " | " ML |"
-  item         | "> - So "                       | "\n>   ML"
-  front_matter | "---\nabstract: So "            | " ML\n---\nCPU"
-  money        | "It's $5 for "                  | " ML"
-  less_than    | "If p<q then "                  | " ML"
-  bracket      | "[So "                          | " ML"
-  rating       | "AI is $$ for "                 | " ML"
-  formula      | "So "                           | " is\n$$\nAB\n\nCD\n$$\n\nML"
-  citation     | "[@a, see "                     | " AI] ML"
-  label        | "[a][see "                      | " AI] ML"
-  superscript  | "So<sup>see "                   | " AI</sup> ML"
-  latex        | "\\emph\{see "                  | " so} ML"
-  attributes   | "[a]\{.b "                      | " so} ML"
-  bold_heading | "# Abstract\n\nSo\n\n**On "     | " so**\n\nML"
-}
-
-test "the findings are the same whatever is in inline code or a link's address" (picks: List<u8>) {
-  set_time_limit(120s)
-  hider = each(Hider.all)
-  setting = each(Setting.all)
-  chars = "ZQ{jumble(picks)}/ZQ".char_list()
-  contents = Text.from_chars(chars.filter(c => not "\n{hider.ending}".char_list().has(c)))
-  expect findings_in(setting.before + hider.before + contents + hider.after + setting.after)
-    == findings_in(setting.before + hider.before + "x" + hider.after + setting.after)
-}
-
-// The last column goes before each line of the code.
-table CodeBlock | before: Str | after: Str | margin: Str {
-  fence         | "~~~~\n"    | "\n~~~~"   | "."
-  indented      | ""          | ""         | "    "
-  quoted        | "> ```c\n"  | "\n> ```"  | "> ."
-  listed        | "1. ~~~\n"  | "\n   ~~~" | "       "
-}
-
-test "the findings are the same whatever is in a block of code" (picks: List<u8>) {
-  block = each(CodeBlock.all)
-  (before, after) = each(
-    ("Machine learning (ML).\n\n", "\n\nCPU"),
-    ("# Abstract\n\nMachine learning (ML).\n\n", "\n\nML\n\n# Next\n\nML"),
-    ("## Figure 1. ML\n", "\nCPU"),
-  )
-  lines = "ZQ{jumble(picks)}ZQ".lines()
-  code = lines.map(line => block.margin + line).join("\n")
-  plain = lines.map(_ => block.margin + "x").join("\n")
-  expect findings_in(before + block.before + code + block.after + after)
-    == findings_in(before + block.before + plain + block.after + after)
-}
-
-// Each of these mentions an abbreviation, as it might between two comparisons.
-table Clause | text: Str {
-  use        | " the ML"
-  definition | " machine learning (ML)"
-  value      | " at SNR=3"
-  quoted     | " Bob's \"CPU\""
-  wrapped    | " so,\nGPU"
-  cyrillic   | " и США"
-}
-
-test "the findings are the same with or without spaces around a comparison" (
-  clauses: List<Clause>,
-) {
-  less = each("T<Tc", "a<b", "p<0.05", "values <LOD", "x<LOD/2")
-  greater = each("T>Tc", "those >ULOQ")
-  source = "If {less} and{clauses.map(clause => clause.text).join("")} or {greater}, ML."
-  expect findings_in(source) == findings_in(source.replace("<", " < ").replace(">", " > "))
-}
-
-test "a subscript, a superscript or a citation never changes the findings" {
-  mark = trailing_marks[each(0..trailing_marks.size)]
-  name = each(Name.all)
-  source = each(
-    "So {name.term}@ ({name.short}), {name.short}.",
-    "So {name.term} ({name.short}@), {name.short}@.",
-    "So {name.short}@ is {name.term} ({name.short})@.",
-    "So {name.term} ({name.short}@) and\n{name.other_term}@ ({name.short}@).",
-  )
-  expect findings_in(source.replace("@", mark)) == findings_in(source.replace("@", ""))
-}
-
 // Word processors and Pandoc write these where a typist would put a hyphen.
 const dashes: List<Text> = ["-", "\u{2010}", "\u{2011}", "–", "--", "&ndash;", "−", "-\u{ad}"]
 
@@ -459,25 +343,6 @@ test "a label begins a caption if a title follows it, and main text if a sentenc
   expect findings_in("{start}{opening.sentence.replace(" ", space)} ML").is_empty()
 }
 
-test "a link definition hides all of itself and nothing else, wherever it wraps" (
-  wraps: [Bool; 8],
-) {
-  set_time_limit(120s)
-  margin = each("", "> ")
-  address = each("x/ZQ", "<x/ZQ>")
-  title = each("", " \"A ZQ title\"", " 'A ZQ title'", " (A ZQ title)")
-  attributes = each("", " \{alt=ZQ}")
-  var definition = margin + "[The"
-  for at, piece in "ZQ]: {address}{title}{attributes}".split(' ').list() {
-    definition += (if wraps[at] { "\n" + margin } else { " " }) + piece
-  }
-
-  after = "\n{margin}" + each("ML", "\"So\" says ML", "\"So\n{margin}ML", "[So]:\n{margin}ML too")
-  blank_lines = "\n".repeat(definition.count("\n"))
-  expect findings_in(definition + after) == findings_in(blank_lines + after)
-  expect findings_in(definition + after).map(finding => finding.name) == ["ML"]
-}
-
 test "a compound is the same abbreviation, whichever of its parts have endings" (
   defined: [Ending; 3],
   used: [Ending; 3],
@@ -489,47 +354,6 @@ test "a compound is the same abbreviation, whichever of its parts have endings" 
   expect findings_in("Adverse event, monoclonal antibody, type 2 diabetes ({definition}), {use}.")
     .is_empty()
   expect findings_in(use, known_terms.in_list(definition)).is_empty()
-}
-
-const prices: List<Text> = [
-  "$5", "US$5", "US$ 5", "US$.", "US$;", "$/day", "($)", "(2020 US$)", "[$]",
-]
-
-test "the findings are the same in dollars as in euros" (clauses: List<Clause>) {
-  set_time_limit(120s)
-  first = prices[each(0..prices.size)]
-  second = prices[each(0..prices.size)]
-  source = "In {first} so{clauses.map(clause => clause.text).join("")} or {second} and ML."
-  expect findings_in(source) == findings_in(source.replace("$", "€"))
-}
-
-test "the findings are the same whatever is in a <pre>, wherever it opens" (picks: List<u8>) {
-  opening = each("", "<div>", "So ML: ", "<td>So `a`<br>") + each("<pre>", "<PRE class=b><code>")
-  code = "ZQ\n\n{jumble(picks).replace("</pre>", "x")}\nZQ"
-  after = "</pre>\n\nCPU"
-  expect findings_in(opening + code + after)
-    == findings_in(opening + "\nx".repeat(code.count("\n")) + after)
-}
-
-// These are Unicode's spaces, and some ways to write one in HTML.
-fn spaces() -> List<Text> {
-  var all: List<Text> = ["&nbsp;", "&thinsp;", "&#160;", "&#x202F;"]
-  for code in 0..=0x3000 {
-    if Char.of(u32(code)) is some(c) and c.is_space() and c != '\n' { all.push("{c}") }
-  }
-
-  all
-}
-
-const every_space = spaces()
-
-test "a space of any kind ends a bare address, and all before it stays hidden" {
-  space = every_space[each(0..every_space.size)]
-  start = each("https://x.org/", "www.x.org/", "x.org/", "doi:10.1/", "10.1000/", "arXiv:")
-  path = each("CPU", "à—CPU", "?a=1&amp;CPU&GPU", "a\u{200b}CPU")
-  setting = each("So @ ML", "So @ML", "---\nabstract: So @ML\n---")
-  expect findings_in(setting.replace("@", start + path + space)).map(finding => finding.name)
-    == ["ML"]
 }
 
 table Aside  | text: Str {

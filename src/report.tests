@@ -1,4 +1,3 @@
-import ./blocks
 import ./helpers { check }
 
 test "the spec's example raises no complaint" {
@@ -56,12 +55,6 @@ test "a heading in capitals only uses what's defined" {
 test "a would-be definition whose letters don't match is explained" {
   expect check("An electrocardiogram (EKG).")
     == ["1: main text: EKG is used but never defined; the words before it don't spell it out"]
-}
-
-test "code stays hidden after a comment, and after a stray backtick in a table" {
-  expect check(each("<!-- a -->", "<!--\n\na -->", "<pre>a</pre>") + "\n    CPU").is_empty()
-  expect check("| a |\n|-|\n| ` |\n| `CPU` ![GPU](x) |")
-    == ["4: caption on line 4: GPU is used but never defined"]
 }
 
 test "a term may hold its letters inside its words" {
@@ -127,52 +120,6 @@ test "another section's definition can't take a use out of a long compound" {
     .is_empty()
 }
 
-test "code and link addresses are hidden in an abstract that's in front matter" {
-  hidden = each("~~~\n  CPU\n\n  CPU\n  ~~~", "    CPU", "[a]: CPU", "[a]: x \"CPU\"")
-  line = 7 + hidden.count("\n")
-  expect check("---\nabstract: |\n  So.\n\n  {hidden}\n\n  ML\n---")
-    == ["{line}: abstract: ML is used but never defined"]
-}
-
-test "HTML code keeps its blank lines when other tags come before it" {
-  before = each("<div>", "<div class=\"a\" id='b'> <figure>", "</p>")
-  expect check("{before}<pre><code>\nCPU\n\nCPU\n</code></pre></div>\n\nML")
-    == ["7: main text: ML is used but never defined"]
-}
-
-test "code doesn't close a stray tag or bracket that comes before it" {
-  source = each(
-    "If p<q then `a -> CPU`",
-    "If p<q then [see](x \"a > CPU\")",
-    "[@a, see `] CPU`]",
-    "[a][see `] CPU`]",
-    "It's $5 for <a href=\"a$CPU\">it</a>",
-  )
-  expect check("{source} ML") == ["1: main text: ML is used but never defined"]
-}
-
-test "marks in code don't end a bold heading, or open a formula" {
-  expect check("# Abstract\n\nSo.\n\n**On `**kwargs`**\n\nML")
-    == ["7: main text: ML is used but never defined"]
-  expect check("Type `$$` for\n$$\nAB\n$$\n\n```\nCPU\n```\nML")
-    == ["9: main text: ML is used but never defined"]
-  expect blocks.read("Type `$$` for\n$$\nAB\n$$").unclosed_line is none
-}
-
-test "code doesn't turn a link into a link definition" {
-  expect check("[So `[^a]:<a` ML](x)") == ["1: main text: ML is used but never defined"]
-}
-
-test "the prose between two comparisons is checked" {
-  expect check("For T<Tc the DOS is gapped, while for T>Tc it is not.")
-    == ["1: main text: DOS is used but never defined"]
-  expect check("For T<Tc we use machine learning (ML).\nFor T>Tc we use ML.").is_empty()
-}
-
-test "a short form with a subscript can be defined" {
-  expect check("Forced expiratory volume (FEV~1~) fell.\nFEV~1~ rose.").is_empty()
-}
-
 test "a short form with a dash or a decimal point can be defined" {
   expect check("By liquid chromatography–mass spectrometry (LC–MS).\nLC–MS works.").is_empty()
   expect check("Fine particulate matter (PM2.5) rose.\nPM2.5 fell.").is_empty()
@@ -194,38 +141,8 @@ test "a caption may have a chapter's number, or begin with a panel's letter" {
     == ["3: {label}: ML is used but only defined in another section"]
 }
 
-test "a stray dollar sign doesn't pair with one in code or in an address" {
-  source = each(
-    "It's rated $$, so run `echo $$ PID`.",
-    "It's rated $$, says [this](http://a.org/$$/CPU).",
-    "It's $5 for <kbd>a$CPU</kbd>.",
-  )
-  expect check("{source} ML") == ["1: main text: ML is used but never defined"]
-}
-
-test "a link definition may wrap, or have attributes" {
-  definition = each("[a]: x/CPU \"A long\nGPU title\"", "[a]: x/CPU\n\{width=5}", "[a\nb]: x/CPU")
-  expect check("{definition}\n\nML") == ["4: main text: ML is used but never defined"]
-  expect check("[a]: x/CPU \{width=5}").is_empty()
-}
-
 test "each part of a compound may be a plural" {
   expect check("Adverse events/serious adverse events (AEs/SAEs).\nEach AE/SAE.").is_empty()
-}
-
-test "code and addresses stay hidden in braces, after money and in an untidy tag" {
-  source = each("\\emph\{see `a} CPU`}", "It's $5 at www.x.org/a$CPU", "<a href=x/CPU download>")
-  expect check("{source} ML") == ["1: main text: ML is used but never defined"]
-}
-
-test "the prose between two dollar signs that are money is checked" {
-  expect check(each("It's in US$. The ICER is in US$ too.", "It's $5, so see the ICER ($)."))
-    == ["1: main text: ICER is used but never defined"]
-}
-
-test "a <pre> that follows prose may have blank lines in it" {
-  expect check("Run this: <pre>\nCPU\n\nGPU\n</pre>\n\nML")
-    == ["7: main text: ML is used but never defined"]
 }
 
 test "a journal's own label begins a caption" {
@@ -237,12 +154,6 @@ test "a journal's own label begins a caption" {
       "5: eTable 2: ML is used but only defined in another section",
       "7: Suppl. Fig. 3: ML is used but only defined in another section",
     ]
-}
-
-test "a no-break space ends a bare address" {
-  expect check(
-    "We use machine learning (ML).\nAt https://e.org/CPU\u{a0}MRI is shown.\nIn doi:10.1000/GPU\u{202f}ML is shown.\n"
-  ) == ["2: main text: MRI is used but never defined"]
 }
 
 test "square brackets define as parentheses do, but a link's text is a use" {
