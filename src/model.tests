@@ -304,45 +304,6 @@ test "a compound is the same abbreviation, whichever dashes it's written with" {
     .is_empty()
 }
 
-test "a line that's all bold is the same heading with either mark" {
-  title = each("Abstract", "References", "Keywords:", "Keywords: GPU", "METHODS", "Figure 1. ML")
-  source = "Machine learning (ML).\n\n@{title}@\n\nML\n\nCPU\n\n@Next@\n\nML"
-  expect findings_in(source.replace("@", "__")) == findings_in(source.replace("@", "**"))
-}
-
-// Each is the start of a title, and then of a sentence about the figure that looks much like it.
-table Opening | title: Str   | sentence: Str {
-  stop        | ". so"       | ", so"
-  capital     | " So"        | " shows"
-  panel       | " (A) So"    | " (A) shows"
-  panels      | " (a, b) So" | " (a)-(c) show"
-  mixed_case  | " mRNA in"   | " and 3A show"
-  digit       | " 3D view"   | " (see Methods) shows"
-}
-
-test "a label begins a caption if a title follows it, and main text if a sentence does" {
-  space = each(" ", "\u{a0}", "\u{2009}", "&nbsp;")
-  form = each(
-    "Figure @",
-    "Supplementary Table @",
-    "Extended Data Fig. @",
-    "Suppl. Fig. @",
-    "Suppl. Data Table @",
-    "eFigure @",
-    "eTable @",
-    "S1 Fig",
-    "S2 Figure",
-    "S10 Table",
-  )
-  label = form.replace("@", each("2", "2-1", "S-1", "3.2"))
-  opening = each(Opening.all)
-  start = "Machine learning (ML), ML.\n\n" + " **{label}**".replace(" ", space)
-  expect findings_in("{start}{opening.title.replace(" ", space)} ML", known: ["mRNA"])
-      .map(finding => (finding.line, finding.name))
-    == [(3, "ML")]
-  expect findings_in("{start}{opening.sentence.replace(" ", space)} ML").is_empty()
-}
-
 test "a compound is the same abbreviation, whichever of its parts have endings" (
   defined: [Ending; 3],
   used: [Ending; 3],

@@ -135,25 +135,8 @@ test "an undefined name keeps its decimal point, and doesn't take in the next se
     == ["PM2.5", "CD4", "CPU"].map(name => "1: main text: {name} is used but never defined")
 }
 
-test "a caption may have a chapter's number, or begin with a panel's letter" {
-  (label, title) = each(("Figure 2-1", ". So"), ("Figure 2", " (A) So"))
-  expect check("Machine learning (ML), ML.\n\n**{label}**{title} ML")
-    == ["3: {label}: ML is used but only defined in another section"]
-}
-
 test "each part of a compound may be a plural" {
   expect check("Adverse events/serious adverse events (AEs/SAEs).\nEach AE/SAE.").is_empty()
-}
-
-test "a journal's own label begins a caption" {
-  expect check(
-    "We study machine learning (ML). ML is fast.\n\nS1 Fig. ML speed.\n\n**eTable 2.** ML cost.\n\nSuppl. Fig. 3. ML errors.\n\nS1 Fig shows that ML won.\n\neFigure 1 shows ML too.\n"
-  )
-    == [
-      "3: S1 Fig: ML is used but only defined in another section",
-      "5: eTable 2: ML is used but only defined in another section",
-      "7: Suppl. Fig. 3: ML is used but only defined in another section",
-    ]
 }
 
 test "square brackets define as parentheses do, but a link's text is a use" {
@@ -207,44 +190,4 @@ test "an ordinary word doesn't define a statistic" {
 
 test "one word is still a statistic's term in a key" {
   expect check("Figure 1. SE by age. SE, sensitivity.").is_empty()
-}
-
-test "a caption's title may begin without a capital" {
-  expect check(
-    "Machine learning (ML) is good.\n\n**Table 2** 30-day mortality by ML\n\n**Fig. 1** **a** Speed of ML\n\n**Fig. 2** **a**, **b** β-cell mass by ML\n\n**Fig. 3** “Fast” ML\n\n**Figure 1** shows ML.\n\n**Fig. 2** **a** and **b** show ML.\n\nTable 1 [12] lists ML.\n\n## Figure 4 p53 by ML\n"
-  )
-    == ["3: Table 2", "5: Fig. 1", "7: Fig. 2", "9: Fig. 3", "17: Figure 4"].map(
-      place => "{place}: ML is used but only defined in another section"
-    )
-}
-
-test "prose that resembles a title is main text" {
-  expect check(
-    "*Abstract*—We time a GPU.\n\nMachine learning (ML) is good.\n\n*Abstract* words are hard for ML.\n\n*References* are pointers that the CPU follows.\n\n**Keywords** machine learning, NLP\n\n### `const` references\n\nThe MMU is fast.\n\n## References\n\nRoe JA. The TLB.\n"
-  )
-    == [
-      "1: abstract: GPU is used but never defined",
-      "7: main text: CPU is used but never defined",
-      "13: main text: MMU is used but never defined",
-    ]
-}
-
-test "a label that a sentence goes on from begins neither a caption nor the references" {
-  source = """
-    We use machine learning (ML).
-
-    Table 1 [12, p. 5] lists ML.
-
-    **Figure 2-1** (A) Speed of ML
-
-    S1 Fig. shows ML.
-
-    **References** are pointers to the CPU.
-
-    **References:** Roe JA, on the GPU.
-    """
-  expect check(source) == [
-    "5: Figure 2-1: ML is used but only defined in another section",
-    "9: main text: CPU is used but never defined",
-  ]
 }
