@@ -1,4 +1,7 @@
-fn all_in(prose: Str) -> List<Text> {
+import ./helpers { check }
+
+// Shows each definition, as in "CPU=central processing unit".
+pub fn all_in(prose: Str) -> List<Text> {
   words = Words(prose, 1)
   var found = List<Text>()
   for at in 0..words.count() {
@@ -156,29 +159,58 @@ test "a term is found whole with parentheses around any of its words, if they op
   }
 }
 
-// Returns whether the name's two letters begin two of the words, in order.
-fn begin_two_words(name: Str, words: [Str]) -> Bool {
-  initials = words.map(word => word.upper_ascii()[0])
-  initials.find(name[0]) is some(first) and initials[first + 1..].has(name[1])
+test "a term may hold its letters inside its words" {
+  sound = """
+    We gave sodium–glucose cotransporter 2 (SGLT2) inhibitors.
+    We measured alanine aminotransferase (ALT).
+    SGLT2 inhibitors lowered ALT.
+    """
+  expect check(sound).is_empty()
+
+  faulty = """
+    ALT matters.
+    Serum alanine aminotransferase (ALT) rose, and then ALT fell.
+    We ran an accelerated life test (ALT).
+    """
+  expect check(faulty) == [
+    "1: main text: ALT is used before its definition on line 2",
+    `3: main text: ALT is defined as "accelerated life test", which conflicts with "alanine aminotransferase" on line 2`,
+  ]
 }
 
-test "a statistic is defined only by two words that begin with its letters" {
-  name = each("CI", "HR", "OR", "RR", "SD", "SE")
-  enclosed = each("({name})", "(95% {name}s, 1.5)", "[{name}]")
-  (first, second) = (name[..1], name[1..].lower_ascii())
-  samples: List<Text> = ["{first}u", "{second}u", "{first}u{second}", "mu", "or", "in", "2"]
-  var phrases: List<List<Text>> = [[]]
-  for _ in 0..4 {
-    phrases = phrases.flat_map(phrase => samples.map(word => phrase + [word]))
-  }
+test "words that lack the letters, or begin with a small word, are refused with the hint" {
+  source = """
+    We bought a chip (CPU).
+    It rose as a result (ALT).
+    We measured glycated hemoglobin (HbA1c).
+    """
+  expect check(source) == [
+    "1: main text: CPU is used but never defined; the words before it don't spell it out",
+    "2: main text: ALT is used but never defined; the words before it don't spell it out",
+    "3: main text: HbA1c is used but never defined; the words before it don't spell it out",
+  ]
+}
 
-  for phrase in phrases {
-    found = all_in("{phrase.join(" ")} {enclosed}")
-    for definition in found {
-      expect begin_two_words(name, definition.trim_prefix("{name}=").words().list())
-    }
+test "a term may have parentheses of its own, and is quoted whole" {
+  source = """
+    We coated it with poly(ethylene glycol) (PEG).
+    Polyethylene glycol (PEG) is cheap, so PEG won.
+    We also tried poly(methyl methacrylate) (PMMA).
+    She had a percutaneous endoscopic gastrostomy (PEG).
+    """
+  expect check(source) == [
+    "3: main text: PMMA is defined but never used again",
+    `4: main text: PEG is defined as "percutaneous endoscopic gastrostomy", which conflicts with "poly(ethylene glycol)" on line 1`,
+  ]
+}
 
-    // A word after the two doesn't undo them, as in "standard deviation of speed (SD)".
-    if phrase[1] == "{first}u" and phrase[2] == "{second}u" { expect found.size == 1 }
-  }
+test "a short form that follows itself is a use, even if it's a compound" {
+  (term, name) = each(
+    ("central processing unit", "CPU"),
+    ("reverse transcription polymerase chain reaction", "RT-PCR"),
+    ("severe acute respiratory syndrome coronavirus 2", "SARS-CoV-2"),
+    ("input/output", "I/O"),
+  )
+  between = each("", "s", "-based", " data", " data we had seen before")
+  expect check("A {term} ({name}).\nSome {name}{between} ({name}; Li 2020).").is_empty()
 }

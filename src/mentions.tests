@@ -1,4 +1,5 @@
 import ./blocks
+import ./helpers { check }
 
 // A definition is shown with "=" after its name.
 fn names_in(text: Str, elsewhere: [Text] = []) -> Text {
@@ -52,4 +53,19 @@ test "common words in capitals need no definition" {
 
 test "a common word is checked once it's defined" {
   expect names_in("OR, the odds ratio (OR), IV", elsewhere: ["IV"]) == "OR OR= IV"
+}
+
+test "a heading in capitals only uses what's defined" {
+  source = """
+    # DATA AND METHODS
+    Machine learning (ML)
+    # ML RESULTS
+    # The GPU
+    """
+  expect check(source) == ["4: main text: GPU is used but never defined"]
+}
+
+test "an undefined name keeps its decimal point, and doesn't take in the next sentence" {
+  expect check("PM2.5 and CD4.CPU")
+    == ["PM2.5", "CD4", "CPU"].map(name => "1: main text: {name} is used but never defined")
 }

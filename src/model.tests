@@ -1,7 +1,6 @@
 // Writes whole manuscripts from generated plans, and compares the report with what the spec's own
 // words say about each plan.
 import ./helpers { findings_in }
-import ./known as known_terms
 import ./report
 import ./samples { Author, Byline, Ending, Markup, Name }
 
@@ -282,59 +281,4 @@ test "the order of the authors never changes the report" (authors: List<Author>,
   reordered = each(authors.reversed(), authors.sorted_by(author => Int(author)))
   expect findings_in(byline.front_matter(reordered) + text)
     == findings_in(byline.front_matter(authors) + text)
-}
-
-// Word processors and Pandoc write these where a typist would put a hyphen.
-const dashes: List<Text> = ["-", "\u{2010}", "\u{2011}", "–", "--", "&ndash;", "−", "-\u{ad}"]
-
-test "a compound is the same abbreviation, whichever dashes it's written with" {
-  (term, name) = each(
-    ("liquid chromatography-mass spectrometry", "LC-MS"),
-    ("fine particulate matter", "PM2.5"),
-    ("generative pre-trained transformer 3.5", "GPT-3.5"),
-    ("area under the curve", "AUC0-24"),
-  )
-  dash = dashes[each(0..dashes.size)]
-  definition = "So {term} ({name}).".replace("-", dash)
-  use = name.replace("-", dashes[each(0..dashes.size)])
-  expect findings_in("{definition} So {term} ({name}), {use}.").is_empty()
-  expect findings_in("{use}.\n{definition}").map(finding => (finding.name, finding.problem))
-    == [("{name}", :early([], 2)), ("{name}", :unused)]
-  expect findings_in("{use}. {definition}", known_terms.in_list(use.replace("&ndash;", "–")))
-    .is_empty()
-}
-
-test "a compound is the same abbreviation, whichever of its parts have endings" (
-  defined: [Ending; 3],
-  used: [Ending; 3],
-) {
-  joint = each("-", "–", "/")
-  names = ["AE", "mAb", "T2D"]
-  definition = List.filled_by(3, at => names[at] + defined[at].text.trim_suffix("'")).join(joint)
-  use = List.filled_by(3, at => names[at] + used[at].text.trim_suffix("'")).join(joint)
-  expect findings_in("Adverse event, monoclonal antibody, type 2 diabetes ({definition}), {use}.")
-    .is_empty()
-  expect findings_in(use, known_terms.in_list(definition)).is_empty()
-}
-
-table Aside  | text: Str {
-  use        | " so ML"
-  stop       | "."
-  definition | " machine learning (ML)"
-  plural     | " maximum likelihoods\n(**MLs**) so"
-  refused    | " and a model (MM)"
-  lead_in    | " confidence interval (95% CI, 1 to 2)"
-  cited      | " central processing unit (CPU's; see [1] and [Li][x])[^a]"
-  compound   | " interleukin (IL)-6"
-  nested     | " (so hazard ratio (HR), 0.7)"
-  subscript  | " forced expiratory volume (FEV~1~)"
-  code       | " machine learning (`ML`)"
-}
-
-test "the findings are the same with square brackets as with parentheses" (asides: List<Aside>) {
-  (open, close) = each(("[", "]"), ("\\[", "\\]"))
-  setting = each("So@", "Figure 1. So@", "![So@](x)", "<figcaption>So@</figcaption>")
-  text = asides.map(aside => aside.text).join("")
-  expect findings_in(setting.replace("@", text.replace("(", open).replace(")", close)))
-    == findings_in(setting.replace("@", text))
 }

@@ -1,3 +1,5 @@
+import ./helpers { check }
+
 fn term_in(text: Str, name: Str) -> Text? {
   words = text.words().list()
   words[(try find_start(words.map(word => Word { text: word }), name))..].join(" ")
@@ -142,4 +144,15 @@ test "a prefix that ends in s may be joined, and a last word that looks singular
     ("specific phobia", "specific phobias"),
   )
   expect Term(a).agrees_with(Term(b))
+}
+
+test "spellings of one term raise no complaint, in any order" {
+  spellings = ["case study method", "casestudy method", "cases study method"]
+  expect check([0; 3].map(_ => spellings[each(0..3)] + " (CSM), CSM.").join("\n")).is_empty()
+}
+
+test "words that differ in their last letters conflict" {
+  expect check("A policy index (PI), PI.\nA police index (PI).") == [
+    `2: main text: PI is defined as "police index", which conflicts with "policy index" on line 1`,
+  ]
 }
