@@ -1,3 +1,6 @@
+import ./helpers { findings_in }
+import ./samples { Author, Byline }
+
 fn initials(names: Str) -> Text { initials_in(without_superscripts(names)).join(" ") }
 
 test "initials are the first letters of capitalized words, or the first and last of those" {
@@ -89,4 +92,11 @@ const scraps =
 
 test "any jumble of YAML is read" (picks: List<u8>) {
   _ = in_front_matter("author:" + picks.map(pick => scraps[Int(pick) % scraps.size]).join(""))
+}
+
+test "the order of the authors never changes the report" (authors: List<Author>, byline: Byline) {
+  text = "ML\n\n# Funding\n\nMJL, ML, CPU, CU, PI, MU, LC, UP, IO, PR, OL, RM"
+  reordered = each(authors.reversed(), authors.sorted_by(author => Int(author)))
+  expect findings_in(byline.front_matter(reordered) + text)
+    == findings_in(byline.front_matter(authors) + text)
 }

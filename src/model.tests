@@ -275,10 +275,3 @@ test "the report matches a plain model" (
   expect found.map(report.describe).sorted() == expected.sorted()
   expect found.is_sorted_by(finding => finding.line)
 }
-
-test "the order of the authors never changes the report" (authors: List<Author>, byline: Byline) {
-  text = "ML\n\n# Funding\n\nMJL, ML, CPU, CU, PI, MU, LC, UP, IO, PR, OL, RM"
-  reordered = each(authors.reversed(), authors.sorted_by(author => Int(author)))
-  expect findings_in(byline.front_matter(reordered) + text)
-    == findings_in(byline.front_matter(authors) + text)
-}
