@@ -61,11 +61,36 @@ test "a table of abbreviations teaches terms, and a caption's key doesn't" {
 
 test "a list teaches every section, however it's laid out and wherever it stands" {
   list = each(
-    "Abbreviations: CH4, methane; HbA1c, glycated\nhemoglobin; n, number.",
-    "*Abbreviations:*\nHbA1c = glycated hemoglobin\nn = number\nCH4 = methane",
-    "**Abbreviations**\n\nCH4: methane\\\nHbA1c: glycated\nhemoglobin\n95% CI: so",
-    "# Abbreviations\n1. **CH4s**, Methanes.\n2. HbA1c's, glycated\n   hemo, globin",
-    "# Abbreviations\nCH4 | methane\n-|-\n**HbA1c:** | glycated-hemoglobin",
+    """
+      Abbreviations: CH4, methane; HbA1c, glycated
+      hemoglobin; n, number.
+      """,
+    """
+      *Abbreviations:*
+      HbA1c = glycated hemoglobin
+      n = number
+      CH4 = methane
+      """,
+    """
+      **Abbreviations**
+
+      CH4: methane\\
+      HbA1c: glycated
+      hemoglobin
+      95% CI: so
+      """,
+    """
+      # Abbreviations
+      1. **CH4s**, Methanes.
+      2. HbA1c's, glycated
+         hemo, globin
+      """,
+    """
+      # Abbreviations
+      CH4 | methane
+      -|-
+      **HbA1c:** | glycated-hemoglobin
+      """,
   )
   text = each("", "Abstract: ", "Figure 1. ")
     + "So methane [CH4], CH4 and glycated hemoglobin (hereafter HbA1c), HbA1c."

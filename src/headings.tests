@@ -4,7 +4,19 @@ import ./samples { Style }
 
 test "a line that's all bold is the same heading with either mark" {
   title = each("Abstract", "References", "Keywords:", "Keywords: GPU", "METHODS", "Figure 1. ML")
-  source = "Machine learning (ML).\n\n@{title}@\n\nML\n\nCPU\n\n@Next@\n\nML"
+  source = """
+    Machine learning (ML).
+
+    @{title}@
+
+    ML
+
+    CPU
+
+    @Next@
+
+    ML
+    """
   expect findings_in(source.replace("@", "__")) == findings_in(source.replace("@", "**"))
 }
 

@@ -4,13 +4,28 @@ import ./samples { body, byline, two_authors, undefined }
 
 test "an author's initials need no definition in a statement" {
   front = "---\ntitle: Kidneys\nauthor: Jane A. Roe and Li Wei\n---"
-  statement = "## Author contributions\n\nJAR and LW designed the study. JR checked LW's data.\n"
+  statement = """
+    ## Author contributions
+
+    JAR and LW designed the study. JR checked LW's data.
+    """
   expect check(front + body + statement).is_empty()
 }
 
 test "other letters of a name aren't its initials" {
-  front = "---\nauthors: [\"Jean-Paul van der Berg\", \"K.T. Oduya^1,2^\"]\n---"
-  statement = "## 7. Authors' Contributions\n\nJPB and KTO wrote it.\n\nJB and KO revised it.\nPB drew the figures.\n"
+  front = """
+    ---
+    authors: ["Jean-Paul van der Berg", "K.T. Oduya^1,2^"]
+    ---
+    """
+  statement = """
+    ## 7. Authors' Contributions
+
+    JPB and KTO wrote it.
+
+    JB and KO revised it.
+    PB drew the figures.
+    """
   expect check(front + body + statement) == [undefined(18, "PB")]
 }
 
@@ -45,12 +60,22 @@ test "grants, affiliations and keywords aren't authors" {
 
 test "other people's initials are reported" {
   front = "---\nauthor: Jane A. Roe; Li Wei\n---"
-  statement = "**Acknowledgements**\n\nJAR and LW thank\nTKB for the samples.\n"
+  statement = """
+    **Acknowledgements**
+
+    JAR and LW thank
+    TKB for the samples.
+    """
   expect check(front + body + statement) == [undefined(16, "TKB")]
 }
 
 test "authors who are named only in the text aren't recognized" {
-  statement = "## Author contributions\n\nJAR designed the study.\nLW wrote it.\n"
+  statement = """
+    ## Author contributions
+
+    JAR designed the study.
+    LW wrote it.
+    """
   expect check("# Kidneys\n\nJane A. Roe and Li Wei" + body + statement)
     == [undefined(15, "JAR"), undefined(16, "LW")]
 }

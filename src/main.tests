@@ -105,7 +105,15 @@ test "a known term may be listed with its charge or its subscript" with scenario
 const no_abstract_warning = "stdin: warning: no abstract found; mark one with a heading \"## Abstract\", or begin its paragraph with \"Abstract:\"\n"
 
 test "a manuscript with a heading and no abstract gets a warning" with scenarios {
-  source = "## Introduction\n\nWe study machine learning (ML).\n\n## Summary\n\nML is fast.\n"
+  source = """
+    ## Introduction
+
+    We study machine learning (ML).
+
+    ## Summary
+
+    ML is fast.
+    """
   with_tool(() => {
     expect run_command("", input: source) == CommandResult { stderr: no_abstract_warning }
   })

@@ -109,10 +109,46 @@ test "a statement that's all bold takes nothing under it" {
 
 test "a paragraph of the abstract can be a statement" {
   source = each(
-    "---\nauthor: Mary Lee\n---\n# Abstract\nML\n\nFunding: so\nML\n\nML",
-    "---\nauthor: Mary Lee\n\nabstract: |\n  ML\n\n  Funding: so\n  ML\n\n  ML\n---",
+    """
+      ---
+      author: Mary Lee
+      ---
+      # Abstract
+      ML
+
+      Funding: so
+      ML
+
+      ML
+      """,
+    """
+      ---
+      author: Mary Lee
+
+      abstract: |
+        ML
+
+        Funding: so
+        ML
+
+        ML
+      ---
+      """,
     "---\nauthor: Mary Lee\n\nabstract: |\n  ML\n\n  \n  **Funding:** ML\n \n  ML\n---",
-    "---\nabstract: |\n  Funding: ML\n\n  ML\n\n  So\n  so\n\n  ML\nauthor: Mary Lee\n---",
+    """
+      ---
+      abstract: |
+        Funding: ML
+
+        ML
+
+        So
+        so
+
+        ML
+      author: Mary Lee
+      ---
+      """,
   )
   expect check(source) == ["5: abstract: ML is used but never defined (also on line 10)"]
 }
