@@ -1,13 +1,17 @@
 // Takes a manuscript's keywords out of its prose. That's done before sections and captions are
 // looked for, so keywords can't belong to one, begin one or end one.
 import ./inline { Rendered }
-import ./labels
+import ./paragraph_labels
+import ./sentences
 
 // Returns what was rendered from a paragraph, with the lines of its keywords left blank.
 pub fn remove(markdown: Str, take rendered: Rendered) -> Rendered {
   source = markdown.split('\n').list()
-  marks =
-    mark_lines(source, rendered.text, labels.run_in_title(markdown, rendered.text) is :keywords)
+  marks = mark_lines(
+    source,
+    rendered.text,
+    paragraph_labels.run_in_title(markdown, rendered.text) is :keywords,
+  )
   rendered.text = blank_marked(rendered.text, marks)
   rendered.descriptions.retain(description => not marks[description.lines_before])
   for edit description in rendered.descriptions {
@@ -23,7 +27,7 @@ pub fn remove(markdown: Str, take rendered: Rendered) -> Rendered {
 fn mark_lines(source: [Str], prose: Str, has_keywords_title: Bool = false) -> List<Bool> {
   var marks = List<Bool>(), is_keywords = has_keywords_title, can_begin = true
   for index, line in prose.split('\n').list() {
-    if can_begin and labels.after_keywords_label(line) is not none { is_keywords = true }
+    if can_begin and paragraph_labels.after_keywords_label(line) is not none { is_keywords = true }
 
     // An abstract in front matter has several paragraphs in one block.
     ends_paragraph = source[index].is_blank()
@@ -33,8 +37,8 @@ fn mark_lines(source: [Str], prose: Str, has_keywords_title: Bool = false) -> Li
     // Markup may follow a full stop in the source, and an address may hide one from the prose.
     if ends_paragraph or not line.is_blank() {
       can_begin = ends_paragraph
-        or labels.ends_with_full_stop(line)
-        or labels.ends_with_full_stop(source[index])
+        or sentences.ends_with_full_stop(line)
+        or sentences.ends_with_full_stop(source[index])
     }
   }
 

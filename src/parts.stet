@@ -2,11 +2,15 @@
 // between two sections.
 import ./block_syntax
 import ./blocks { Block }
+import ./caption_labels { CaptionLabel }
+import ./headings { Title }
 import ./inline
 import ./inline_syntax
 import ./keys
 import ./keywords
-import ./labels { CaptionLabel, Title }
+import ./label_syntax
+import ./paragraph_labels
+import ./sentences
 import ./words { Words }
 
 // A line that's all bold serves as a heading below Markdown's six.
@@ -53,7 +57,7 @@ pub fn of_block(block: Block) -> List<Part> {
 
   var rendered = render(block)
   title: Title = if block.kind is :paragraph {
-    labels.run_in_title(block.text, rendered.text)
+    paragraph_labels.run_in_title(block.text, rendered.text)
   } else {
     :other
   }
@@ -96,15 +100,15 @@ pub fn of_block(block: Block) -> List<Part> {
 }
 
 fn heading(level: Int, line: Int, text: Str) -> Part {
-  var part = Part { ..labeled(:heading(level), line, text), title: labels.title(text) }
-  if part.title is :abstract | :summary { part.text = labels.lower_before_remark(part.text) }
+  var part = Part { ..labeled(:heading(level), line, text), title: headings.title(text) }
+  if part.title is :abstract | :summary { part.text = headings.lower_before_remark(part.text) }
   part
 }
 
 // Makes a part that may begin with a caption's label.
 fn labeled(kind: Kind, line: Int, text: Str) -> Part {
-  prose = labels.skip_spaces(text.trim_start())
-  label = labels.caption_label(prose)
+  prose = label_syntax.skip_spaces(text.trim_start())
+  label = caption_labels.read(prose)
   skipped_lines = text[..text.size - prose.size].count("\n")
   Part { kind, line: line + skipped_lines, text: prose[(label?.text.size else 0)..], label }
 }
@@ -114,9 +118,9 @@ fn paragraphs(first_line: Int, text: Str, title: Title) -> List<Part> {
   var parts = List<Part>(), start = 0, start_line = first_line, end = 0
   for index, line in text.split_inclusive('\n') {
     end += line.size
-    is_break = line.is_blank() or labels.ends_with_full_stop(line)
+    is_break = line.is_blank() or sentences.ends_with_full_stop(line)
     if end == text.size
-        or is_break and labels.caption_label(labels.skip_spaces(text[end..])) is not none {
+        or is_break and caption_labels.read(label_syntax.skip_spaces(text[end..])) is not none {
       if not text[start..end].is_blank() {
         part = Part { ..labeled(:paragraph, start_line, text[start..end]), title }
         if title is :abstract and start == 0 {
@@ -136,9 +140,9 @@ fn paragraphs(first_line: Int, text: Str, title: Title) -> List<Part> {
 
 // Parts an abstract's label, which is read as a heading is, from any text in its paragraph.
 fn split_off_label(abstract: Part) -> List<Part> {
-  text = labels.after_abstract_label(abstract.text)
+  text = paragraph_labels.after_abstract_label(abstract.text)
   written = abstract.text[..abstract.text.size - text.size]
-  label = Part { ..abstract, kind: :abstract_label, text: labels.lower_before_remark(written) }
+  label = Part { ..abstract, kind: :abstract_label, text: headings.lower_before_remark(written) }
   if text.is_empty() { return [label] }
   [label, Part { ..abstract, line: abstract.line + written.count("\n"), text }]
 }
@@ -148,8 +152,11 @@ fn split_off_label(abstract: Part) -> List<Part> {
 fn is_bold_title(markdown: Str, run_in_title: Title) -> Bool {
   mark = if markdown.starts_with("_") { "__" } else { "**" }
   inside = markdown.strip_prefix(mark)?.strip_suffix(mark) else return false
-  if labels.after_keywords_label(inside) is some(list) and not list.is_empty() { return false }
-  if run_in_title is :abstract and labels.title(inside) is :other { return false }
+  if paragraph_labels.after_keywords_label(inside) is some(list) and not list.is_empty() {
+    return false
+  }
+
+  if run_in_title is :abstract and headings.title(inside) is :other { return false }
   not inside.has('\n') and inline_syntax.count_outside_code(inside, mark) == 0
 }
 

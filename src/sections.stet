@@ -3,7 +3,6 @@
 import unicode
 import ./authors { Authors }
 import ./blocks { Block }
-import ./labels
 import ./parts { Part }
 import ./sections/abstracts
 import ./sections/captions
@@ -11,6 +10,7 @@ import ./sections/exhibits
 import ./sections/lists
 import ./sections/placement { Home, Placed }
 import ./sections/statements
+import ./sentences
 
 // A run of prose, whose text has a line break wherever the manuscript does.
 pub data Passage {
@@ -132,7 +132,7 @@ fn passage_of(placed: Placed, is_read_first: Bool) -> Passage {
   is_sentence = placed.is_in_legend_list
     and part.kind == :heading(parts.bold_heading_level)
     and part.label is not none
-    and labels.ends_with_full_stop(part.text)
+    and sentences.ends_with_full_stop(part.text)
   is_heading = part.kind is :heading(_) | :abstract_label and not is_sentence
   is_heading_in_capitals = is_heading and not part.text.char_list().any(unicode.is_lower)
   Passage {

@@ -1,8 +1,13 @@
 // Says where sentences end.
 import unicode
+import ./brackets
 import ./words { Words }
 
 const stops = ascii_set(".!?")
+
+pub fn ends_with_full_stop(prose: Str) -> Bool {
+  prose.trim_end().trim_suffix(brackets.close_mark).ends_with(".")
+}
 
 // Returns whether a sentence ends just before this word, which isn't the first.
 pub fn end_before(words: Words, at: Int) -> Bool {

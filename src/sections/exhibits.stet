@@ -1,5 +1,5 @@
 // Gives tables and pictures to the captions that they're next to.
-import ../labels { Exhibit }
+import ../caption_labels { Exhibit }
 import ../parts
 import ./captions
 import ./placement { Placed }

@@ -1,5 +1,5 @@
 // Finds the lists that aren't checked: keywords, references and abbreviations.
-import ../labels { Title }
+import ../headings { Title }
 import ./placement { Placed }
 
 // Takes lists such as the references out of whichever section they stand in.

@@ -1,5 +1,6 @@
 // A part in its place in the manuscript: what's around it, and which section it's in.
-import ../labels { Exhibit, Title }
+import ../caption_labels { Exhibit }
+import ../headings { Title }
 import ../parts { Part }
 
 // The section that a part belongs to. A caption is known by the index of the part that begins it.

@@ -1,5 +1,5 @@
 // Finds the author statements, which stay in the sections where they stand.
-import ../labels
+import ../paragraph_labels
 import ../parts { Part }
 import ./placement { Placed }
 
@@ -39,7 +39,7 @@ fn labeled_lines(part: Part) -> Set<Int> {
 
   var lines = Set<Int>(), first = part.line
   for text in texts {
-    if labels.begins_statement(text) {
+    if paragraph_labels.begins_statement(text) {
       for line in first..=first + text.trim_end().count("\n") { lines.add(line) }
     }
 

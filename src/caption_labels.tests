@@ -21,18 +21,16 @@ test "a caption's label is set off from its title" {
     " Speed",
     "\nSpeed",
   )
-  expect caption_label(label + after)?.text == label
+  expect read(label + after)?.text == label
 }
 
 test "a label says what it's for" {
-  expect caption_label("Table: Costs")
-    == CaptionLabel { exhibit: :table, text: "Table", is_numbered: false }
-  expect caption_label("Fig 1.")
-    == CaptionLabel { exhibit: :figure, text: "Fig 1", is_numbered: true }
+  expect read("Table: Costs") == CaptionLabel { exhibit: :table, text: "Table", is_numbered: false }
+  expect read("Fig 1.") == CaptionLabel { exhibit: :figure, text: "Fig 1", is_numbered: true }
 }
 
 test "a sentence about a figure isn't a caption" {
-  expect caption_label(
+  expect read(
     each(
       "Figure 1 shows",
       "Figure 1.2\nshows",
@@ -63,7 +61,7 @@ test "a journal's own label says what it's for" {
   )
   after =
     each("", ".", ". Speed", ". p53 levels", ". t-SNE plot", ": the speed", " Speed", "\nSpeed")
-  expect caption_label(text + after) == CaptionLabel { exhibit, text, is_numbered: true }
+  expect read(text + after) == CaptionLabel { exhibit, text, is_numbered: true }
 }
 
 test "a sentence that begins with a number such as S1 isn't a caption" {
@@ -78,7 +76,7 @@ test "a sentence that begins with a number such as S1 isn't a caption" {
     "1 Table",
     "S1",
   )
-  expect caption_label(sentence) is none
+  expect read(sentence) is none
 }
 
 test "a caption may have a chapter's number, or begin with a panel's letter" {
