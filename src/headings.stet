@@ -2,7 +2,7 @@
 import unicode
 import ./inline
 
-pub type Title =
+pub type Topic =
   | abstract
   | summary
   | introduction
@@ -14,7 +14,7 @@ pub type Title =
   | other
 
 // Says what a heading announces, whatever its case, numbering and punctuation.
-pub fn title(heading: Str) -> Title {
+pub fn topic(heading: Str) -> Topic {
   start = remark_start(heading) else heading.size
   lower = unicode.lower("{heading[..start]} {skip_remarks(heading[start..])}")
   if lower.contains(inline.code_placeholder) { return :other }

@@ -7,11 +7,8 @@ import ./sentences
 // Returns what was rendered from a paragraph, with the lines of its keywords left blank.
 pub fn remove(markdown: Str, take rendered: Rendered) -> Rendered {
   source = markdown.split('\n').list()
-  marks = mark_lines(
-    source,
-    rendered.text,
-    paragraph_labels.run_in_title(markdown, rendered.text) is :keywords,
-  )
+  marks =
+    mark_lines(source, rendered.text, paragraph_labels.topic(markdown, rendered.text) is :keywords)
   rendered.text = blank_marked(rendered.text, marks)
   rendered.descriptions.retain(description => not marks[description.lines_before])
   for edit description in rendered.descriptions {
@@ -24,8 +21,8 @@ pub fn remove(markdown: Str, take rendered: Rendered) -> Rendered {
 
 // Says of each line of the prose whether it's keywords. The label is looked for in the prose, where
 // code and comments can't supply one.
-fn mark_lines(source: [Str], prose: Str, has_keywords_title: Bool = false) -> List<Bool> {
-  var marks = List<Bool>(), is_keywords = has_keywords_title, can_begin = true
+fn mark_lines(source: [Str], prose: Str, is_labeled: Bool = false) -> List<Bool> {
+  var marks = List<Bool>(), is_keywords = is_labeled, can_begin = true
   for index, line in prose.split('\n').list() {
     if can_begin and paragraph_labels.after_keywords_label(line) is not none { is_keywords = true }
 

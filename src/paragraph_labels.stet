@@ -1,16 +1,16 @@
 // The words that begin a paragraph and do a heading's job, as in "Abstract: We…".
 import unicode
 import ./brackets
-import ./headings { Title, skip_remarks }
+import ./headings { Topic, skip_remarks }
 import ./inline_syntax { letters }
 import ./label_syntax { first_word, skip_spaces }
 
 // Says what a paragraph's first word announces, as in "Abstract: We…" or "**Keywords** CPU…".
 // `prose` is the same paragraph without its markup.
-pub fn run_in_title(markdown: Str, prose: Str) -> Title {
+pub fn topic(markdown: Str, prose: Str) -> Topic {
   text = markdown.trim_prefix("<b>").trim_prefix("<strong>").trim_start_chars(ascii_set("*_"))
   end = text.skip(0, letters)
-  announced = headings.title(text[..end])
+  announced = headings.topic(text[..end])
   rest = if announced is :abstract { skip_remarks(text[end..]) } else { text[end..] }
   is_set_off = rest.get(0) is none | some('*' | '_' | '\n')
     or [":", ".", "—", "–", "- ", "--", "</"].any(mark => rest.trim_start().starts_with(mark))
@@ -21,7 +21,7 @@ pub fn run_in_title(markdown: Str, prose: Str) -> Title {
 
 // Accepts "*Abstract* words are…", where the line's second word has only small letters, and no
 // colon or full stop comes before it.
-fn begins_sentence(prose: Str, announced: Title) -> Bool {
+fn begins_sentence(prose: Str, announced: Topic) -> Bool {
   text = skip_spaces(prose.trim_start())
   after = text[text.skip(0, letters)..]
   rest = if announced is :abstract { skip_remarks(after) } else { after }
@@ -33,14 +33,14 @@ fn begins_sentence(prose: Str, announced: Title) -> Bool {
   not word.is_empty() and word.all(c => unicode.is_lower(c) or c == '-')
 }
 
-// This is far more than a title and its numbering have, and saves matching whole sentences.
-const max_title_letters = 32
+// This is far more than a label and its numbering have, and saves matching whole sentences.
+const max_label_letters = 32
 
-// Accepts a paragraph that begins with an author statement's title and a colon.
+// Accepts a paragraph that begins with an author statement's label and a colon.
 pub fn begins_statement(prose: Str) -> Bool {
   prose.cut(':') is (label, some(_))
-    and label.bytes.count(byte => byte.is_letter()) <= max_title_letters
-    and headings.title(label) is :statement
+    and label.bytes.count(byte => byte.is_letter()) <= max_label_letters
+    and headings.topic(label) is :statement
 }
 
 const label_punctuation = ascii_set(":. \n")

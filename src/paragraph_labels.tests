@@ -1,7 +1,7 @@
 // When a paragraph's first word labels it, and when it only begins a sentence.
 import ./helpers { check, findings_in, places }
 
-test "prose that resembles a title is main text" {
+test "prose that resembles a label or a heading is main text" {
   source = """
     *Abstract*—We time a GPU.
 

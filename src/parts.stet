@@ -3,7 +3,7 @@
 import ./block_syntax
 import ./blocks { Block }
 import ./caption_labels { CaptionLabel }
-import ./headings { Title }
+import ./headings { Topic }
 import ./inline
 import ./inline_syntax
 import ./keys
@@ -30,7 +30,7 @@ pub data Part {
   kind: Kind,
   line: Int,
   text: Text = "",  // This leaves out the label.
-  title: Title = :other,
+  topic: Topic = :other,
   label: CaptionLabel? = none,
   extent: inline.Extent = :whole,
 }
@@ -39,7 +39,7 @@ pub fn Part.is_blank(self) -> Bool { @label is none and @text.is_blank() }
 
 pub fn Part.last_line(self) -> Int { @line + @text.trim_end().count("\n") }
 
-pub fn Part.is_heading_of(self, title: Title) -> Bool { @kind is :heading(_) and @title == title }
+pub fn Part.is_heading_of(self, topic: Topic) -> Bool { @kind is :heading(_) and @topic == topic }
 
 pub fn Part.holds_key(self) -> Bool {
   @kind is :paragraph and not keys.find(Words(@text, @line)).is_empty()
@@ -56,14 +56,14 @@ pub fn of_block(block: Block) -> List<Part> {
   }
 
   var rendered = render(block)
-  title: Title = if block.kind is :paragraph {
-    paragraph_labels.run_in_title(block.text, rendered.text)
+  topic: Topic = if block.kind is :paragraph {
+    paragraph_labels.topic(block.text, rendered.text)
   } else {
     :other
   }
 
-  is_bold_heading = block.kind is :paragraph and is_bold_title(block.text, title)
-  if block.kind is :paragraph | :footnote and not is_bold_heading {
+  is_heading = block.kind is :paragraph and is_bold_heading(block.text, topic)
+  if block.kind is :paragraph | :footnote and not is_heading {
     rendered = keywords.remove(block.text, rendered)
   }
 
@@ -76,8 +76,8 @@ pub fn of_block(block: Block) -> List<Part> {
       []
     }
     :heading(level) => [heading(level, line, text)]
-    :paragraph if is_bold_heading => [heading(bold_heading_level, line, text)]
-    :paragraph => paragraphs(line, text, title)
+    :paragraph if is_heading => [heading(bold_heading_level, line, text)]
+    :paragraph => paragraphs(line, text, topic)
     :footnote => [Part { kind: :footnote, line, text }]
     :table => [Part { kind: :table, line, text }]
     :rule => [Part { kind: :rule, line }]
@@ -100,8 +100,8 @@ pub fn of_block(block: Block) -> List<Part> {
 }
 
 fn heading(level: Int, line: Int, text: Str) -> Part {
-  var part = Part { ..labeled(:heading(level), line, text), title: headings.title(text) }
-  if part.title is :abstract | :summary { part.text = headings.lower_before_remark(part.text) }
+  var part = Part { ..labeled(:heading(level), line, text), topic: headings.topic(text) }
+  if part.topic is :abstract | :summary { part.text = headings.lower_before_remark(part.text) }
   part
 }
 
@@ -114,7 +114,7 @@ fn labeled(kind: Kind, line: Int, text: Str) -> Part {
 }
 
 // Splits a paragraph before each caption that begins a line after a full stop or a picture.
-fn paragraphs(first_line: Int, text: Str, title: Title) -> List<Part> {
+fn paragraphs(first_line: Int, text: Str, topic: Topic) -> List<Part> {
   var parts = List<Part>(), start = 0, start_line = first_line, end = 0
   for index, line in text.split_inclusive('\n') {
     end += line.size
@@ -122,8 +122,8 @@ fn paragraphs(first_line: Int, text: Str, title: Title) -> List<Part> {
     if end == text.size
         or is_break and caption_labels.read(label_syntax.skip_spaces(text[end..])) is not none {
       if not text[start..end].is_blank() {
-        part = Part { ..labeled(:paragraph, start_line, text[start..end]), title }
-        if title is :abstract and start == 0 {
+        part = Part { ..labeled(:paragraph, start_line, text[start..end]), topic }
+        if topic is :abstract and start == 0 {
           parts += split_off_label(part)
         } else {
           parts.push(part)
@@ -147,20 +147,20 @@ fn split_off_label(abstract: Part) -> List<Part> {
   [label, Part { ..abstract, line: abstract.line + written.count("\n"), text }]
 }
 
-// Accepts a line that's all bold. "**Keywords:**" is a title, but "**Keywords: CPU**" is keywords,
-// and "**Abstract: We…**" is an abstract.
-fn is_bold_title(markdown: Str, run_in_title: Title) -> Bool {
+// Accepts a line that's all bold. "**Keywords:**" is a heading, but "**Keywords: CPU**" is
+// keywords, and "**Abstract: We…**" is an abstract.
+fn is_bold_heading(markdown: Str, run_in: Topic) -> Bool {
   mark = if markdown.starts_with("_") { "__" } else { "**" }
   inside = markdown.strip_prefix(mark)?.strip_suffix(mark) else return false
   if paragraph_labels.after_keywords_label(inside) is some(list) and not list.is_empty() {
     return false
   }
 
-  if run_in_title is :abstract and headings.title(inside) is :other { return false }
+  if run_in is :abstract and headings.topic(inside) is :other { return false }
   not inside.has('\n') and inline_syntax.count_outside_code(inside, mark) == 0
 }
 
-// Returns YAML's "abstract:" and the lines under it, which read as a paragraph with that title.
+// Returns YAML's "abstract:" and the lines under it, which read as a paragraph with that label.
 fn front_matter_abstract(front_matter: Block) -> Block? {
   lines = front_matter.text.lines()
   start = try lines.find_where(line => line.starts_with_no_case_ascii("abstract:"))

@@ -6,12 +6,12 @@ import ./placement { Placed }
 // Moves the abstract's parts out of the main text. If a heading "Summary" stands in for a missing
 // abstract, returns its index.
 pub fn place(edit all: [Placed]) -> Int? {
-  place_under_titles(edit all, stand_in: none)
+  divide(edit all, stand_in: none)
   introduction = try all.find_where(placed => placed.part.is_heading_of(:introduction))
   summary = try all[..introduction].find_where(placed => placed.part.is_heading_of(:summary))
   if has_abstract(all, stand_in: none) { return none }
 
-  place_under_titles(edit all, stand_in: summary)
+  divide(edit all, stand_in: summary)
   summary
 }
 
@@ -19,8 +19,8 @@ pub fn place(edit all: [Placed]) -> Int? {
 pub fn has_abstract(all: [Placed], stand_in: Int?) -> Bool {
   for at, placed in all {
     part = placed.part
-    is_title = part.kind is :abstract_label or part.is_heading_of(:abstract) or at == stand_in
-    if placed.home is :abstract and not is_title and part.text.char_list().any(unicode.is_letter) {
+    is_marker = part.kind is :abstract_label or part.is_heading_of(:abstract) or at == stand_in
+    if placed.home is :abstract and not is_marker and part.text.char_list().any(unicode.is_letter) {
       return true
     }
   }
@@ -29,10 +29,10 @@ pub fn has_abstract(all: [Placed], stand_in: Int?) -> Bool {
 }
 
 // Divides all the parts between the abstract and the main text.
-fn place_under_titles(edit all: [Placed], stand_in: Int?) {
+fn divide(edit all: [Placed], stand_in: Int?) {
   var at = 0
   while at < all.size {
-    is_abstract = all[at].part.title is :abstract or at == stand_in
+    is_abstract = all[at].part.topic is :abstract or at == stand_in
     size = match all[at].part.kind {
       :heading(level) if is_abstract => abstract_size(all[at + 1..], level)
       :abstract_label if all.get(at + 1)?.part.kind is some(:paragraph) => 1
@@ -71,5 +71,5 @@ fn abstract_size(rest: [Placed], level: Int) -> Size {
 // Accepts a rule, the introduction's heading, and any heading of this level or higher.
 fn ends_abstract(part: Part, level: Int) -> Bool {
   part.kind is :rule
-    or part.kind is :heading(other) and (other <= level or part.title is :introduction)
+    or part.kind is :heading(other) and (other <= level or part.topic is :introduction)
 }

@@ -269,10 +269,10 @@ test "an abstract is read on its own, however its label is written and whatever 
     == ["abstract: ML", "main text: ML"]
 }
 
-type Topic = abstract | summary | introduction | methods
+type Heading = abstract | summary | introduction | methods
 
 test "a summary is the abstract just if it's the first, precedes the introduction and has no rival" {
-  topics = [0; 4].map(_ => each(Topic.all))
+  topics = [0; 4].map(_ => each(Heading.all))
   var source = "", expected = List<Text>()
   for at, topic in topics {
     stands_in = topic is :summary

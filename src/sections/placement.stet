@@ -1,6 +1,6 @@
 // A part in its place in the manuscript: what's around it, and which section it's in.
 import ../caption_labels { Exhibit }
-import ../headings { Title }
+import ../headings { Topic }
 import ../parts { Part }
 
 // The section that a part belongs to. A caption is known by the index of the part that begins it.
@@ -9,7 +9,7 @@ pub type Home = main | abstract | caption(Int) | unchecked
 // Only the home changes as the manuscript is divided. The rest is known from the start.
 pub type Placed {
   pub readonly part: Part,
-  pub readonly heading: Title,  // This is that of the last heading up to here. A rule ends it.
+  pub readonly heading: Topic,  // The last heading up to here announced this. A rule ends it.
   pub readonly is_in_legend_list: Bool,
   pub readonly caption_of: Exhibit?,  // This is none unless the part is marked as a caption.
   pub readonly is_key: Bool,  // It holds a key, and directly follows a caption, table or picture.
@@ -26,10 +26,10 @@ pub fn Placed.continued_caption(self) -> Int? {
 // Reads each part's surroundings, and puts it in the main text.
 pub fn in_main_text(take found: List<Part>) -> List<Placed> {
   is_table = found.map(part => part.kind is :table)
-  var all = List<Placed>(), heading = Title.other, is_in_legend_list = false
+  var all = List<Placed>(), heading = Topic.other, is_in_legend_list = false
   all.reserve(found.size)
   for at, part in take found {
-    if part.kind is :heading(_) | :rule { heading = part.title }
+    if part.kind is :heading(_) | :rule { heading = part.topic }
 
     // A list of legends runs from its heading to the next one that isn't a caption.
     if part.kind is :heading(_) and part.label is none { is_in_legend_list = heading is :legends }

@@ -31,7 +31,7 @@ fn labeled_lines(part: Part) -> Set<Int> {
   if not is_paragraph or part.label is not none { return Set() }
 
   // An abstract in front matter has several paragraphs in one part.
-  texts: List<Str> = if part.title is :abstract {
+  texts: List<Str> = if part.topic is :abstract {
     part.text.split_text("\n\n").list()
   } else {
     [part.text]

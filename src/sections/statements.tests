@@ -2,7 +2,7 @@
 import ../helpers { check }
 import ../samples { byline, two_authors, undefined }
 
-const titles: List<Text> = [
+const topics: List<Text> = [
   "Author contributions",
   "Authors' contributions",
   "Authors’ Contributions",
@@ -17,8 +17,8 @@ const titles: List<Text> = [
 ]
 
 test "a statement runs from its heading to the next heading or rule" {
-  title = titles[each(0..titles.size)]
-  heading = each("\n## {title}", "\n# IV. {title.upper_ascii()}:", "{title}\n===", "\n**{title}:**")
+  topic = topics[each(0..topics.size)]
+  heading = each("\n## {topic}", "\n# IV. {topic.upper_ascii()}:", "{topic}\n===", "\n**{topic}:**")
   end = each("# So", "#### So", "**So**", "---")
   source = """
     {byline}ML
@@ -41,8 +41,8 @@ test "a statement runs from its heading to the next heading or rule" {
 }
 
 test "other headings don't begin a statement" {
-  title = each("Contributions", "Funding of clinics", "Authors")
-  expect check("{byline}# {title}\nML") == [undefined(5, "ML")]
+  topic = each("Contributions", "Funding of clinics", "Authors")
+  expect check("{byline}# {topic}\nML") == [undefined(5, "ML")]
   expect check("{byline}# Funding\n## So ML") == [undefined(5, "ML")]
 }
 
@@ -81,14 +81,14 @@ test "a paragraph that holds a caption's key is no statement" {
     == ["6: Figure 1: LW is used but never defined"]
 }
 
-test "one paragraph that begins with a title and a colon is a statement" {
+test "one paragraph that begins with a label and a colon is a statement" {
   form = each("@: ", "@:\n", "**@:** ", "__@__: ", "*@*: ", "_@:_ ", "<b>@:</b> ", "- @ : ")
-  label = form.replace("@", titles[each(0..titles.size)])
+  label = form.replace("@", topics[each(0..topics.size)])
   expect check("{byline}ML\n\n{label}ML paid.\nSo did LW.\n\nLW")
     == [undefined(4, "ML"), undefined(9 + form.count("\n"), "LW")]
 }
 
-test "a title begins no statement without its colon, or inside a paragraph" {
+test "a label begins no statement without its colon, or inside a paragraph" {
   start = each(
     "Funding.",
     "**Funding**",
@@ -226,7 +226,7 @@ test "a caption or a footnote is checked the same before a statement as after it
   exhibits: List<Exhibit>,
 ) {
   text = exhibits.map(exhibit => exhibit.text + "\n\nSo.\n\n").join("")
-  statement = "## {titles[each(0..titles.size)]}\n\nML and LW paid.\n\n"
+  statement = "## {topics[each(0..topics.size)]}\n\nML and LW paid.\n\n"
   blank_lines = "\n".repeat(statement.count("\n"))
   expect check(byline + statement + text) == check(byline + blank_lines + text + statement)
 }
