@@ -25,6 +25,9 @@ pub fn may_hold_citation(inside: Str) -> Bool {
 
 pub fn has_opening(text: Str) -> Bool { text.bytes.any(byte => byte is '[' | '\u{2}') }
 
+// Returns whether marked brackets open directly before whatever follows this text.
+pub fn opens_at_end(text: Str) -> Bool { text.ends_with(open_mark) }
+
 // Returns whether what's between these two texts is all that's in its parentheses or brackets.
 pub fn enclose(before: Str, after: Str) -> Bool {
   (before.bytes.last(), after.bytes.first()) is (some('('), some(')'))

@@ -2,7 +2,7 @@
 import unicode
 import ./brackets
 import ./inline_syntax { enclosed_size, letters, letters_and_digits }
-import ./label_syntax { first_word, skip_spaces }
+import ./label_syntax { first_word, skip_spaces, split_spaces }
 
 pub type Exhibit = figure | table
 
@@ -103,15 +103,14 @@ fn sets_label_off(after: Str) -> Bool {
   first is '.' | ':' | '|' | '-' | '–' | '—' or begins_title(after)
 }
 
-// A title's first word has a capital, a digit or a Greek letter anywhere in it: "mRNA", "p53".
+// A title's first word has a capital, a digit or a Greek letter anywhere in it: "mRNA", "p53". But
+// a number in square brackets is a citation, as in "Table 1 [12, p. 5] lists".
 fn begins_title(after: Str) -> Bool {
-  text = skip_spaces(after.trim_start())
-  title = skip_panels(text)
-  (_, unquoted) = unicode.split_prefix_where(title, is_opening_quote)
+  (gap, text) = split_spaces(after.trim_start())
+  is_in_brackets = brackets.opens_at_end(gap)
+  (_, unquoted) = unicode.split_prefix_where(skip_panels(text), is_opening_quote)
   word = first_word(skip_spaces(unquoted)).char_list()
-  is_citation = after[..after.size - text.size].ends_with(brackets.open_mark)
-
-  word.any(c => unicode.is_upper(c) or is_greek(c) or unicode.is_digit(c) and not is_citation)
+  word.any(c => unicode.is_upper(c) or is_greek(c) or unicode.is_digit(c) and not is_in_brackets)
 }
 
 fn is_opening_quote(c: Char) -> Bool { c is '"' | '\'' | '“' | '‘' | '„' | '‚' | '«' | '‹' }

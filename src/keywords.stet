@@ -5,10 +5,10 @@ import ./paragraph_labels
 import ./sentences
 
 // Returns what was rendered from a paragraph, with the lines of its keywords left blank.
-pub fn remove(markdown: Str, take rendered: Rendered) -> Rendered {
+// `is_labeled` says that its first word announces keywords, so that they begin at once.
+pub fn remove(markdown: Str, take rendered: Rendered, is_labeled: Bool) -> Rendered {
   source = markdown.split('\n').list()
-  marks =
-    mark_lines(source, rendered.text, paragraph_labels.topic(markdown, rendered.text) is :keywords)
+  marks = mark_lines(source, rendered.text, is_labeled)
   rendered.text = blank_marked(rendered.text, marks)
   rendered.descriptions.retain(description => not marks[description.lines_before])
   for edit description in rendered.descriptions {

@@ -6,26 +6,35 @@ import ./inline_syntax { letters }
 import ./label_syntax { first_word, skip_spaces }
 
 // Says what a paragraph's first word announces, as in "Abstract: We…" or "**Keywords** CPU…".
-// `prose` is the same paragraph without its markup.
+// `prose` is the same paragraph without its markup. Both are needed: only the Markdown shows the
+// emphasis that sets the word off, and only the prose shows which word a reader meets next, past
+// any code or address.
 pub fn topic(markdown: Str, prose: Str) -> Topic {
   text = markdown.trim_prefix("<b>").trim_prefix("<strong>").trim_start_chars(ascii_set("*_"))
-  end = text.skip(0, letters)
-  announced = headings.topic(text[..end])
-  rest = if announced is :abstract { skip_remarks(text[end..]) } else { text[end..] }
-  is_set_off = rest.get(0) is none | some('*' | '_' | '\n')
-    or [":", ".", "—", "–", "- ", "--", "</"].any(mark => rest.trim_start().starts_with(mark))
+  announced = headings.topic(text[..text.skip(0, letters)])
+  if not sets_word_off(after_first_word(text, announced)) { return :other }
 
-  is_prose = announced is :abstract | :references and begins_sentence(prose, announced)
-  if is_set_off and not is_prose { announced } else { :other }
+  is_prose = announced is :abstract | :references
+    and continues_sentence(after_first_word(skip_spaces(prose.trim_start()), announced))
+  if is_prose { :other } else { announced }
 }
 
-// Accepts "*Abstract* words are…", where the line's second word has only small letters, and no
-// colon or full stop comes before it.
-fn begins_sentence(prose: Str, announced: Topic) -> Bool {
-  text = skip_spaces(prose.trim_start())
-  after = text[text.skip(0, letters)..]
-  rest = if announced is :abstract { skip_remarks(after) } else { after }
-  (_, next) = unicode.split_prefix_where(rest, c => {
+// An abstract's remark, as in "Abstract (250 words)", is skipped along with the word.
+fn after_first_word(text: Str, announced: Topic) -> Str {
+  rest = text[text.skip(0, letters)..]
+  if announced is :abstract { skip_remarks(rest) } else { rest }
+}
+
+// Accepts the end of emphasis or of the line, or punctuation.
+fn sets_word_off(markdown: Str) -> Bool {
+  markdown.get(0) is none | some('*' | '_' | '\n')
+    or [":", ".", "—", "–", "- ", "--", "</"].any(mark => markdown.trim_start().starts_with(mark))
+}
+
+// Accepts the rest of "*Abstract* words are…", where the line's next word has only small letters,
+// and no colon or full stop comes before it.
+fn continues_sentence(prose: Str) -> Bool {
+  (_, next) = unicode.split_prefix_where(prose, c => {
     not (unicode.is_letter(c) or unicode.is_digit(c) or c is ':' | '.' | '\n')
   })
 

@@ -56,15 +56,16 @@ pub fn of_block(block: Block) -> List<Part> {
   }
 
   var rendered = render(block)
-  topic: Topic = if block.kind is :paragraph {
+  may_have_label = block.kind is :paragraph | :footnote
+  topic: Topic = if may_have_label {
     paragraph_labels.topic(block.text, rendered.text)
   } else {
     :other
   }
 
   is_heading = block.kind is :paragraph and is_bold_heading(block.text, topic)
-  if block.kind is :paragraph | :footnote and not is_heading {
-    rendered = keywords.remove(block.text, rendered)
+  if may_have_label and not is_heading {
+    rendered = keywords.remove(block.text, rendered, is_labeled: topic is :keywords)
   }
 
   line = block.line
