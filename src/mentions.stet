@@ -8,6 +8,7 @@ import ./definitions
 import ./faults { Mention, Place }
 import ./findings { SectionMentions }
 import ./glossary { Glossary }
+import ./initials
 import ./prose { Prose }
 import ./sections { Section }
 import ./short_forms { base_name }
@@ -98,8 +99,8 @@ fn prose_of(section: Section, listed: Glossary, authors: Authors) -> List<Prose>
   // Nothing is taken for initials outside a statement, or in a manuscript with no authors.
   claim result.size == section.passages.size and every index, passage in result {
     every at in 0..passage.words.count() {
-      passage.initials.has(at)
-        == prose.is_author(passage.words, at, section.passages[index], authors)
+      passage.initials.indexes.has(at)
+        == initials.is_author(passage.words, at, section.passages[index].statement_lines, authors)
     }
   }
 
@@ -159,7 +160,7 @@ spec fn own_mentions(passage: Prose, at: Int, defined: Set<Text>, known: Set<Tex
     else return own_mentions(passage, at + 1, defined, known)
   rest = own_mentions(passage, found.end, defined, known)
   name = found.mention.name
-  is_counted = not known.has(name) and not passage.are_initials(at, found.end)
+  is_counted = not known.has(name) and not passage.initials.cover(at, found.end)
   if is_own(found.mention, defined) and is_counted { [found.mention] + rest } else { rest }
 }
 
@@ -172,7 +173,7 @@ spec fn are_written_in(passages: [Prose], mentions: [Mention]) -> Bool {
 spec fn is_written_in(passage: Prose, mention: Mention) -> Bool {
   any at in 0..passage.words.count() {
     any end in at + 1..passage.words.count() + 1 {
-      is_written_at(passage.words, mention, at, end) and not passage.are_initials(at, end)
+      is_written_at(passage.words, mention, at, end) and not passage.initials.cover(at, end)
     }
   }
 }
@@ -222,7 +223,8 @@ pub fn find(passage: Prose, vocabulary: Vocabulary, is_in_capitals: Bool = false
         skips_nothing(passage, at, found.end, vocabulary.defined_here, vocabulary.known)
       }
 
-      if not vocabulary.known.has(found.mention.name) and not passage.are_initials(at, found.end) {
+      if not vocabulary.known.has(found.mention.name)
+          and not passage.initials.cover(at, found.end) {
         mentions.push(found.mention)
       }
 
