@@ -5,7 +5,7 @@ import ./glossary { Glossary }
 import ./inline
 import ./sentences
 import ./short_forms
-import ./terms { Spelling, Term }
+import ./terms { Term }
 import ./words { Words }
 
 // The most words that a short form is made of. "SARS-CoV-2" has three.
@@ -16,13 +16,12 @@ const max_term_words = 20
 
 pub data Definition { name: Text, term: Text }
 
-// Returns whether the whole term spells the name out, as one before parentheses has to. Any word
-// may spell a statistic here, as in the key "SE, sensitivity".
+// Returns whether the whole term spells the name out, which shows that it's a key's entry.
 pub fn Definition.is_spelled_out(self) -> Bool {
   words = Words(@term, first_line: 1)
   end = words.count()
   phrase = phrase_before(:parentheses, words, end, words.gap_before(end))
-  start = term_start(words, end, phrase, @name, :free) else return false
+  start = term_start(words, end, phrase, @name, :entry) else return false
 
   // Numbers aren't counted, so the search leaves out that of "6-minute walk test".
   start == 0 or terms.letters_to_spell(words.span(0, start)).is_empty()
@@ -87,14 +86,10 @@ fn enclosed_by(enclosure: Enclosure, words: Words, at: Int, listed: Glossary) ->
   closing_size = (last_gap.bytes.find_last_where(byte => byte is ')' | '+') else -1) + 1
   closing = words.gap_before(term_end)[..closing_size]
   phrase = phrase_before(enclosure, words, term_end, last_gap)
-  spelling: Spelling = if is_statistic(name) { :initials } else { :free }
-  start = try (term_start(words, term_end, phrase, name, spelling)
+  start = try (term_start(words, term_end, phrase, name, :enclosed)
     else listed_term_start(words, term_end, last_gap, name, listed))
   Definition { name, term: brackets.without_marks(words.span(start, term_end) + closing) }
 }
-
-// These often follow whatever was measured, as in "slope (SE)", which may have their letters.
-fn is_statistic(name: Str) -> Bool { name is "CI" | "HR" | "OR" | "RR" | "SD" | "SE" }
 
 // Returns the first punctuation after a short form, apart from the sign of "CD4+".
 pub fn mark_after_name(gap: Str) -> u8? { punctuation(gap).trim_prefix("+").get(0) }
@@ -104,15 +99,15 @@ fn term_start(
   term_end: Int,
   phrase: [terms.Word],
   name: Str,
-  spelling: Spelling,
+  form: terms.Form,
 ) -> Int? {
   first = term_end - phrase.size
-  if terms.find_start(phrase, name, spelling) is some(start)
+  if terms.find_start(phrase, name, form) is some(start)
       and not has_name(words, first + start, term_end, name) {
     return first + start
   }
 
-  loose_start = first + try terms.find_loose_start(phrase, name)
+  loose_start = first + try terms.find_loose_start(phrase, name, form)
   if has_name(words, loose_start, term_end, name) { none } else { loose_start }
 }
 

@@ -39,12 +39,23 @@ pub proof fn agreement_is_consistent(a: Term, b: Term, c: Term) {
 // "poly(ethylene glycol)", since they're part of it as a whole.
 pub data Word { text: Text, is_enclosed: Bool = false }
 
+// How a definition is written: as "term (name)", with parentheses or brackets, or as a key's entry.
+pub type Form = enclosed | entry
+
 // How words may give a short form's letters. With `initials`, each letter begins a word, in order.
-pub type Spelling = free | initials
+type Spelling = free | initials
+
+// A statistic often follows whatever was measured, as in "slope (SE)", which may have its letters
+// by chance. An entry such as "SE, sensitivity" leaves no such doubt.
+fn spelling_of(name: Str, form: Form) -> Spelling {
+  is_statistic = name is "CI" | "HR" | "OR" | "RR" | "SD" | "SE"
+  if is_statistic and form is :enclosed { :initials } else { :free }
+}
 
 // Given the words that lead up to "(name)", returns the index of the one that begins its term, or
 // none if they don't spell the name out, as in "an accelerator (GPU)".
-pub fn find_start(words: [Word], name: Str, spelling: Spelling = :free) -> Int? {
+pub fn find_start(words: [Word], name: Str, form: Form = :enclosed) -> Int? {
+  spelling = spelling_of(name, form)
   letters = letters_to_spell(name)
   nearby = words.last_items(letters.size + spare_words)
     .map(word => Word { ..word, text: unicode.lower(word.text) })
@@ -61,9 +72,9 @@ pub fn find_start(words: [Word], name: Str, spelling: Spelling = :free) -> Int? 
 
 // A looser search, for when `find_start` has no term. Letters may come from anywhere in a word, as
 // the T of "alanine aminotransferase (ALT)" does, so the term has to be short.
-pub fn find_loose_start(words: [Word], name: Str) -> Int? {
+pub fn find_loose_start(words: [Word], name: Str, form: Form) -> Int? {
   letters = letters_to_spell(name)
-  if letters.size < 3 { return none }
+  if letters.size < 3 or spelling_of(name, form) is :initials { return none }
 
   var term = List<Char>(), word_count = 0
   for index, word in reverse words {
