@@ -3,13 +3,17 @@
 // do those of a citation that stays in the prose, whose number would pass for a caption's title.
 import ./short_forms
 
-pub const open_mark = "\u{2}"
-pub const close_mark = "\u{3}"
+// The marks are control characters that no prose has. Each is one byte, so it can take the place of
+// a space without moving the text after it.
+pub const open_byte: u8 = 2
+const close_byte: u8 = 3
+pub const open_mark = "{Char(open_byte)}"
+pub const close_mark = "{Char(close_byte)}"
 
 // This is far more than a lead-in and a short form take, and saves rescanning nested brackets.
 pub const bytes_looked_at = 100
 
-pub fn is_mark(c: Char) -> Bool { c is '\u{2}' | '\u{3}' }
+pub fn is_mark(c: Char) -> Bool { c == Char(open_byte) or c == Char(close_byte) }
 
 // Returns whether what's in brackets begins with a short form, or with a word and then one.
 pub fn may_hold_short_form(inside: Str) -> Bool {
@@ -23,22 +27,26 @@ pub fn may_hold_citation(inside: Str) -> Bool {
   number.parse_digits(10) is not none and rest?.get(0) is some(' ' | '\n')
 }
 
-pub fn has_opening(text: Str) -> Bool { text.bytes.any(byte => byte is '[' | '\u{2}') }
+// A bracket is in the prose if it was marked or escaped.
+fn is_opening(byte: u8) -> Bool { byte == '[' or byte == open_byte }
+fn is_closing(byte: u8) -> Bool { byte == ']' or byte == close_byte }
+
+pub fn has_opening(text: Str) -> Bool { text.bytes.any(is_opening) }
 
 // Returns whether marked brackets open directly before whatever follows this text.
 pub fn opens_at_end(text: Str) -> Bool { text.ends_with(open_mark) }
 
 // Returns whether what's between these two texts is all that's in its parentheses or brackets.
 pub fn enclose(before: Str, after: Str) -> Bool {
-  (before.bytes.last(), after.bytes.first()) is (some('('), some(')'))
-    | (some('[' | '\u{2}'), some(']' | '\u{3}'))
+  (some(open), some(close)) = (before.bytes.last(), after.bytes.first()) else return false
+  open == '(' and close == ')' or is_opening(open) and is_closing(close)
 }
 
 // Turns each bracket into a parenthesis, whether it was marked or escaped.
 pub fn as_parentheses(text: Str) -> Text {
-  Text.from_chars(text.char_list().map(c => match c {
-    '[' | '\u{2}' => '('
-    ']' | '\u{3}' => ')'
+  Text.from_chars(text.char_list().map(c => match u8.of(Int(c)) {
+    some(byte) if is_opening(byte) => '('
+    some(byte) if is_closing(byte) => ')'
     else => c
   }))
 }

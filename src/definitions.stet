@@ -45,7 +45,7 @@ pub spec fn follows_opening(words: Words, at: Int) -> Bool {
 spec fn has_opening_before(words: Words, at: Int) -> Bool {
   0 <= at <= words.count()
     and if words.gap_before(at) returns gap {
-      any byte in gap.bytes { byte is '(' | '[' | '\u{2}' }
+      any byte in gap.bytes { byte is '(' | '[' | brackets.open_byte }
     }
 }
 
@@ -141,7 +141,7 @@ fn is_break_before(words: Words, at: Int) -> Bool {
   gap = words.gap_before(at)
   at == 0
     or [";", "|"].any(mark => gap.contains(mark))
-    or inline.placeholders.any(mark => gap.contains(mark))
+    or inline.has_placeholder(gap)
     or sentences.end_before(words, at)
       and not continues_phrase(words.word(at - 1), punctuation(gap))
 }

@@ -17,7 +17,7 @@ pub type Topic =
 pub fn topic(heading: Str) -> Topic {
   start = remark_start(heading) else heading.size
   lower = unicode.lower("{heading[..start]} {skip_remarks(heading[start..])}")
-  if lower.contains(inline.code_placeholder) { return :other }
+  if inline.has_code(lower) { return :other }
 
   words = unicode
     .split_where(lower, c => not unicode.is_letter(c))

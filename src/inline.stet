@@ -9,9 +9,16 @@ import ./inline_syntax as syntax
 // These stand for what's hidden, so that the words on either side aren't one term. Code and
 // formulas are part of what a heading says, while addresses, attributes and LaTeX's commands
 // aren't.
-pub const code_placeholder = "\u{fffc}"
+const code_placeholder = "\u{fffc}"
 const markup_placeholder = "\u{fffb}"
-pub const placeholders: List<Text> = [code_placeholder, markup_placeholder]
+
+pub fn has_code(prose: Str) -> Bool { prose.contains(code_placeholder) }
+
+pub fn has_placeholder(prose: Str) -> Bool { has_code(prose) or prose.contains(markup_placeholder) }
+
+pub fn ends_with_placeholder(prose: Str) -> Bool {
+  prose.ends_with(code_placeholder) or prose.ends_with(markup_placeholder)
+}
 
 const escapable = ascii_set_where(c => c is '!'..='/' | ':'..='@' | '['..='`' | '{'..='~')
 

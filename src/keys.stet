@@ -137,9 +137,7 @@ fn short_form_at(words: Words, at: Int) -> (Text, Int)? {
 // Reads the words at..limit as an entry.
 fn entry_in(words: Words, at: Int, limit: Int, is_table: Bool) -> Entry? {
   // In "$\Delta$BMI, change in…", the clause doesn't begin with the short form.
-  if inline.placeholders.any(mark => words.gap_before(at).trim_end().ends_with(mark)) {
-    return none
-  }
+  if inline.ends_with_placeholder(words.gap_before(at).trim_end()) { return none }
 
   (name, end) = try short_form_at(words, at)
 
