@@ -97,7 +97,7 @@ pub fn mark_after_name(gap: Str) -> u8? { punctuation(gap).trim_prefix("+").get(
 fn term_start(
   words: Words,
   term_end: Int,
-  phrase: [terms.Word],
+  phrase: [terms.PhraseWord],
   name: Str,
   form: terms.Form,
 ) -> Int? {
@@ -186,8 +186,13 @@ pub fn compound_end(words: Words, at: Int) -> Int {
 
 // Returns the words that lead up to this one with no break, such as a sentence's end. `last_gap` is
 // what stands between them and the parenthesis that this word follows.
-fn phrase_before(enclosure: Enclosure, words: Words, at: Int, last_gap: Str) -> List<terms.Word> {
-  var phrase = List<terms.Word>(), depth = 0
+fn phrase_before(
+  enclosure: Enclosure,
+  words: Words,
+  at: Int,
+  last_gap: Str,
+) -> List<terms.PhraseWord> {
+  var phrase = List<terms.PhraseWord>(), depth = 0
   for index in reverse max(0, at - max_term_words)..at {
     word = words.word(index)
     is_last = index == at - 1
@@ -200,7 +205,7 @@ fn phrase_before(enclosure: Enclosure, words: Words, at: Int, last_gap: Str) -> 
     }
 
     if not is_joined { break }
-    phrase.push(terms.Word { text: word, is_enclosed: depth > 0 })
+    phrase.push(terms.PhraseWord { text: word, is_enclosed: depth > 0 })
   }
 
   phrase.reverse()

@@ -82,7 +82,7 @@ test "where the initials lead to no term, it's the shortest that holds the lette
 
   for phrase in phrases {
     sentence = phrase[(phrase.find_last_where(word => word == "all.") else -1) + 1..]
-    var start = terms.find_start(sentence.map(word => terms.Word { text: word }), name)
+    var start = terms.find_start(sentence.map(word => terms.PhraseWord { text: word }), name)
     for at in reverse 0..sentence.size {
       if start is none and holds_letters(sentence[at..], name) { start = at }
     }

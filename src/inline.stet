@@ -30,11 +30,11 @@ pub data Description { lines_before: Size, text: Text, extent: Extent = :whole }
 // An HTML caption may start in one block and end in a later one.
 pub type Extent = whole | start | end
 
-type Enclosure = link | image | html_caption
+type Element = link | image | html_caption
 
-// Where an enclosure that hasn't closed yet begins in the prose.
+// Where an element that hasn't closed yet begins in the prose.
 data Opening {
-  enclosure: Enclosure,
+  element: Element,
   start: Size,
   lines_before: Size,
   depth: Int = 1,  // This counts the images and captions that are open, and leaves out links.
@@ -66,7 +66,7 @@ spec fn are_in_step(openings: [Opening], prose: [u8]) -> Bool {
   every i, opening in openings {
     opening.start <= prose.size
       and opening.lines_before == breaks_in(prose[..opening.start])
-      and (opening.enclosure is not :link or opening.start > 0 and prose[opening.start - 1] != '\n')
+      and (opening.element is not :link or opening.start > 0 and prose[opening.start - 1] != '\n')
       and every earlier in 0..i { openings[earlier].start <= opening.start }
   }
 }
@@ -248,7 +248,7 @@ fn Renderer.close_bracket(edit self, rest: Str) {
     if addresses.is_plain_destination(rest.bytes[1..], size) { @at > old @at + size }
   }
 
-  if @openings.last()?.enclosure is some(:link | :image) { @close() }
+  if @openings.last()?.element is some(:link | :image) { @close() }
   @replace(1 + target_size(rest[1..]), "")
 }
 
@@ -262,9 +262,9 @@ fn ends_plain_brackets(rest: Str) -> Bool {
 // Returns whether the brackets that close here may hold a short form or a citation. Some editors
 // escape only the opening one.
 fn Renderer.are_brackets_marked(self) -> Bool {
-  if @openings.last() is some(opening) and opening.enclosure is not :html_caption {
+  if @openings.last() is some(opening) and opening.element is not :html_caption {
     text = @prose[opening.start..]
-    return opening.enclosure is :link
+    return opening.element is :link
       and (brackets.may_hold_short_form(text) or brackets.may_hold_citation(text))
   }
 
@@ -276,7 +276,7 @@ fn Renderer.are_brackets_marked(self) -> Bool {
 fn Renderer.mark_brackets(edit self) {
   claim @source == old @source and if (old self).is_in_step() { @is_in_step() }
 
-  if @openings.last() is some(opening) and opening.enclosure is :link {
+  if @openings.last() is some(opening) and opening.element is :link {
     mark_opening(edit @prose, opening.start - 1)
     @close()
   }
@@ -296,27 +296,27 @@ fn mark_opening(edit prose: Text, at: Int) {
 }
 
 fn Renderer.is_in_html_caption(self) -> Bool {
-  @openings.last_where(opening => opening.enclosure is :html_caption) is not none
+  @openings.last_where(opening => opening.element is :html_caption) is not none
 }
 
 fn Renderer.close_html_caption(edit self, extent: Extent) {
   claim @source == old @source and @at == old @at
   claim if (old self).is_in_step() { @is_in_step() }
 
-  while @openings.last()?.enclosure is some(:link | :image) { _ = @openings.pop() }
+  while @openings.last()?.element is some(:link | :image) { _ = @openings.pop() }
 
   // One that began in an earlier block has all the prose so far.
   if @openings.is_empty() {
-    @openings.push(Opening { enclosure: :html_caption, start: 0, lines_before: 0 })
+    @openings.push(Opening { element: :html_caption, start: 0, lines_before: 0 })
   }
 
   @close(extent)
 }
 
-fn Renderer.open(edit self, enclosure: Enclosure, marker_size: Size) {
+fn Renderer.open(edit self, element: Element, marker_size: Size) {
   @replace(marker_size, " ")
-  depth = (@openings.last()?.depth else 0) + if enclosure is :link { 0 } else { 1 }
-  @openings.push(Opening { enclosure, start: @prose.size, lines_before: @line_breaks, depth })
+  depth = (@openings.last()?.depth else 0) + if element is :link { 0 } else { 1 }
+  @openings.push(Opening { element, start: @prose.size, lines_before: @line_breaks, depth })
 }
 
 // Closes the innermost opening, if there is one.
@@ -325,7 +325,7 @@ fn Renderer.close(edit self, extent: Extent = :whole) {
   claim if (old self).is_in_step() { @is_in_step() }
 
   opening = @openings.pop() else return
-  if opening.enclosure is :link or opening.depth > syntax.max_nesting { return }
+  if opening.element is :link or opening.depth > syntax.max_nesting { return }
 
   @descriptions.push(Description {
     lines_before: opening.lines_before,

@@ -37,7 +37,7 @@ pub proof fn agreement_is_consistent(a: Term, b: Term, c: Term) {
 
 // One of the words that lead up to a short form. No term begins inside the parentheses of
 // "poly(ethylene glycol)", since they're part of it as a whole.
-pub data Word { text: Text, is_enclosed: Bool = false }
+pub data PhraseWord { text: Text, is_enclosed: Bool = false }
 
 // How a definition is written: as "term (name)", with parentheses or brackets, or as a key's entry.
 pub type Form = enclosed | entry
@@ -54,11 +54,11 @@ fn spelling_of(name: Str, form: Form) -> Spelling {
 
 // Given the words that lead up to "(name)", returns the index of the one that begins its term, or
 // none if they don't spell the name out, as in "an accelerator (GPU)".
-pub fn find_start(words: [Word], name: Str, form: Form = :enclosed) -> Int? {
+pub fn find_start(words: [PhraseWord], name: Str, form: Form = :enclosed) -> Int? {
   spelling = spelling_of(name, form)
   letters = letters_to_spell(name)
   nearby = words.last_items(letters.size + spare_words)
-    .map(word => Word { ..word, text: unicode.lower(word.text) })
+    .map(word => PhraseWord { ..word, text: unicode.lower(word.text) })
 
   // Two letters match by chance so easily that they get less room.
   max_skips = if letters.size <= 2 { 1 } else { 3 }
@@ -72,7 +72,7 @@ pub fn find_start(words: [Word], name: Str, form: Form = :enclosed) -> Int? {
 
 // A looser search, for when `find_start` has no term. Letters may come from anywhere in a word, as
 // the T of "alanine aminotransferase (ALT)" does, so the term has to be short.
-pub fn find_loose_start(words: [Word], name: Str, form: Form) -> Int? {
+pub fn find_loose_start(words: [PhraseWord], name: Str, form: Form) -> Int? {
   letters = letters_to_spell(name)
   if letters.size < 3 or spelling_of(name, form) is :initials { return none }
 
@@ -107,7 +107,7 @@ fn can_be_left_out(word: Str) -> Bool {
 
 // Matches one letter to each word, as in "central processing unit (CPU)", or in any order, as in
 // "Coordinated Universal Time (UTC)".
-fn by_initials(words: [Word], letters: [Char], is_ordered: Bool) -> Int? {
+fn by_initials(words: [PhraseWord], letters: [Char], is_ordered: Bool) -> Int? {
   var initials = List<Char>()
   for index, word in reverse words {
     if can_be_left_out(word.text) { continue }
@@ -129,7 +129,12 @@ fn by_initials(words: [Word], letters: [Char], is_ordered: Bool) -> Int? {
 // Lets a word give several letters, as in "deoxyribonucleic acid (DNA)", or none, as in "area under
 // the curve (AUC)". The term that skips the fewest words wins, and then the shortest, so that what
 // comes before a term doesn't change it.
-fn by_inner_letters(words: [Word], letters: [Char], spelling: Spelling, max_skips: Size) -> Int? {
+fn by_inner_letters(
+  words: [PhraseWord],
+  letters: [Char],
+  spelling: Spelling,
+  max_skips: Size,
+) -> Int? {
   too_many_skips = max_skips + 1
 
   // skips[i] is the fewest words that are skipped in spelling letters[i..] with the later words.

@@ -2,7 +2,7 @@ import ./helpers { check }
 
 fn term_in(text: Str, name: Str) -> Text? {
   words = text.words().list()
-  words[(try find_start(words.map(word => Word { text: word }), name))..].join(" ")
+  words[(try find_start(words.map(word => PhraseWord { text: word }), name))..].join(" ")
 }
 
 const definitions: List<(Text, Text)> = [
