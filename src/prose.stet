@@ -94,6 +94,16 @@ fn enclosed_meanings(
 }
 
 fn add_entries(edit meanings: Map<Int, Meaning>, found: [Sentence], place: Place) {
+  // Each entry is recorded, no short form loses its definition, and nothing else is added.
+  claim every key in found {
+    every entry in key.entries { meanings.get(entry.at)?.place == place }
+  }
+
+  claim every at, _ in old meanings { meanings.has(at) }
+  claim every at, meaning in meanings {
+    meaning.place == place or (old meanings).get(at) == meaning
+  }
+
   entries = found.flat_map(key => key.entries)
   prove every key in found {
     every entry in key.entries { entries.has(entry) }

@@ -17,6 +17,10 @@ pub fn place(edit all: [Placed]) -> Int? {
 
 // A heading or a label with no words under it isn't an abstract.
 pub fn has_abstract(all: [Placed], stand_in: Int?) -> Bool {
+  claim if result {
+    any placed in all { placed.home is :abstract }
+  }
+
   for at, placed in all {
     part = placed.part
     is_marker = part.kind is :abstract_label or part.is_heading_of(:abstract) or at == stand_in
