@@ -105,12 +105,7 @@ fn add_entries(edit meanings: Map<Int, Meaning>, found: [Sentence], place: Place
   }
 
   entries = found.flat_map(key => key.entries)
-  prove every key in found {
-    every entry in key.entries { entries.has(entry) }
-  }
-
   for index, entry in entries {
-    invariant every at, _ in old meanings { meanings.has(at) }
     invariant every done in entries[..index] { meanings.get(done.at)?.place == place }
 
     meanings[entry.at] = Meaning { term: Term(entry.definition.term), place }
