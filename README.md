@@ -1,68 +1,151 @@
 # abbrev
 
-Checks a Markdown manuscript for abbreviations that are used before they're defined, defined in
-conflicting ways, or defined and never used again. The abstract and each caption are read on their
-own, so each needs its own definitions.
+abbrev checks the abbreviations in a Markdown manuscript, so that you can mend them before you
+submit it. It reports those that are used before they're defined, defined in conflicting ways, or
+defined and never used again. It reads the abstract and each caption on their own, as a journal's
+readers do, so each needs its own definitions.
+
+This page begins with [checking a manuscript](#checking-a-manuscript), [what to do about each
+finding](#what-to-do-about-each-finding) and [the basics](#the-basics). Then come [the rules in
+detail](#the-rules-in-detail), [the limits](#limits), and [what's proved and what's only
+tested](#whats-proved-and-whats-only-tested). If you're going to change the program, read
+[AGENTS.md](AGENTS.md) and [NOTES.md](NOTES.md) too.
+
+## Checking a manuscript
+With the Stet toolchain installed, run these two commands in this folder. The first builds the
+program, and the second checks [the example](example/paper.md).
 
     stet build
     tmp/main example/paper.md
 
-prints
+The check prints a line for each finding, which gives the file, the line, the section and the fault:
 
     example/paper.md:6: abstract: CNN is defined but never used again
     example/paper.md:10: main text: MRI is used before its definition on line 11
     example/paper.md:17: Figure 1: CPU is used but only defined in another section
     example/paper.md:19: main text: ML is defined as "maximum likelihood", which conflicts with "machine learning" on line 13
 
-With no file, or `-`, it reads standard input. It exits with 0 if it finds nothing, 1 if it finds
-something, 2 for a wrong option or a file that it can't read as UTF-8, and 3 if output was lost.
+With no file, or with `-`, it reads standard input. It exits with 0 if it finds nothing, 1 if it
+finds something, 2 for a wrong option or a file that it can't read as UTF-8, and 3 if output was
+lost.
 
-If a manuscript has a heading but no abstract is found, a warning on standard error says so. That
-changes neither the findings nor the exit code.
+## What to do about each finding
+| If an abbreviation is | Do this |
+|---|---|
+| used but never defined | Spell it out where it's first used, as in `machine learning (ML)`. If your readers all know it, or it's a gene's name or a chemical formula, [list it as known](#terms-that-everyone-knows). |
+| used but only defined in another section | Define it in this section too, or write the term in full. A caption can also define it in [a key](#a-captions-key). |
+| either of those, and "the words before it don't spell it out" | If you meant this as the definition, put the whole term directly before the parentheses. If the term lacks the letters, as `electrocardiogram (EKG)` does, add it to your [list of abbreviations](#the-list-of-abbreviations). |
+| used before its definition | Move the definition to the first use, or write the term in full until then. |
+| defined as one term, which conflicts with another | If you mean one thing, keep the first definition and drop or reword the other. If you mean two, give one of them another short form. |
+| defined but never used again | Remove the short form and keep the term, or use the short form later in that section. |
+| in the key but never used | Remove the entry from the table's key, or check that the table spells it the same way. |
 
-## Terms that everyone knows
-A term that you list is never reported. List it in any of three ways:
+Two warnings go to standard error. They change neither the findings nor the exit code.
 
-- on the command line: `tmp/main --known CPU,MRI example/paper.md`
-- in a file, separated by commas, spaces or lines, where `#` starts a comment: `--known-file LIST`
-- anywhere in the manuscript: `<!-- known-abbreviations: CPU, MRI -->`
+- **"No abstract found"** means that the manuscript has a heading, but nothing was recognized as its
+  abstract. Put the heading `## Abstract` above it, or it's checked as main text.
+- **"This is never closed"** gives the line of a `<pre>`, or of a code fence, comment or formula
+  that opens a line. Close it, since what follows it may not be checked.
 
-Write it as the manuscript does, or bare: `CD4+` and `CD4` are the same term.
+If a finding seems wrong, look for its subject under [Limits](#limits).
+
+## The basics
+**An abbreviation** has 2 to 12 letters, of which at least two, and at least half, are capitals, as
+in CPU, mRNA and SARS-CoV-2. Other words with two capitals, such as ResNet, count once they're
+defined. Plurals and possessives are the same abbreviation, so CPUs, CPU's and CPU-based are all
+uses of CPU, and AEs/SAEs is AE/SAE.
+
+**A definition** is a spelled-out term and then its short form in parentheses, as in `central
+processing unit (CPU)`. The term has to contain the short form's letters, so `the chip (CPU)` is
+only a use. A definition doesn't count as a use.
+
+**A section** is the abstract, one caption or the main text. The abstract is usually under a heading
+"Abstract", and a caption usually begins with a label such as `Figure 1.` or `Table 2.` The main
+text is everything else: headings, paragraphs, lists, quotes, footnotes, link text and tables that
+have no caption.
+
+**Some text isn't checked.** That's code (inline, fenced, indented or in HTML), links' addresses and
+titles, `$formulas$`, comments, citations, keywords, the front matter apart from its abstract, and
+what's under "References", "Abbreviations" or "Keywords". Most bare URLs, DOIs, e-mail addresses and
+file names are skipped too, but [a few are checked](#code-addresses-and-other-markup).
+
+### Terms that everyone knows
+A term that you list as known isn't reported. You can list it in any of three ways:
+
+- Give it on the command line, as in `tmp/main --known CPU,MRI example/paper.md`.
+- Put it in a file, and pass that as `--known-file LIST`. Commas, spaces or lines separate the
+  terms.
+- Put a comment anywhere in the manuscript, as in `<!-- known-abbreviations: CPU, MRI -->`.
+
+Write it as the manuscript does, or bare, since `CD4+` and `CD4` are the same term. In all three, a
+`#` starts a comment that runs to the end of its line.
 
 A few words, such as DNA, USA, PhD, GHz and Roman numerals, need no definition unless you define
 them somewhere. They're in [src/common.stet](src/common.stet).
 
-## Authors' initials
-In an author statement, an author's initials need no definition. They're neither a use nor a
-definition, even in "Mary Lee (ML)". Only TKB is reported here:
+## The rules in detail
 
-    ---
-    author: Jane A. Roe and Li Wei
-    ---
+### Definitions
+- **Square brackets** do as well as parentheses, as in `hazard ratio [HR]` or `hazard ratio \[HR\]`.
+  But `[HR](address)` and `[HR][label]` are links, whose text is a use.
+- **A term** can't reach back past the end of a sentence. It's first looked for by its words'
+  initials. A word may give later letters too, as in `tuberculosis (TB)`, and a few words may give
+  none.
+- **If the initials give no term,** and the short form has three or more letters, the term is the
+  shortest run of words just before the parentheses that holds those letters in order, ignoring
+  case, with the first letter beginning the first word. That finds `alanine aminotransferase (ALT)`.
+  Such a term has no more words than the short form has letters. The parts of a hyphenated word
+  count separately, and numbers aren't counted. It can't begin with a small word such as "a", "as"
+  or "the".
+- **The statistics CI, HR, OR, RR, SD and SE** are defined in parentheses or brackets only if their
+  two letters begin two of the term's words, in order, or if your list of abbreviations gives the
+  term. So `Coefficient (95% CI)` and `hypertension (HR, 1.5)` are uses.
+- **Parentheses** that open directly after a letter, and close before the short form's open, are
+  part of the term. So `poly(ethylene glycol) (PEG)` is a definition, and a report quotes it whole.
+- **Two definitions conflict** if their terms differ by more than case, hyphens, spaces,
+  parentheses, plurals and possessives.
 
-    ## Author contributions
+### Headings, labels and keywords
+- **A heading** such as "Abstract" or "References" is recognized whatever its case and punctuation,
+  and with or without a number in digits or Roman numerals. A line that's all bold counts as a
+  heading. One with code or a formula among its words is an ordinary heading, so what's under
+  ``### `const` references`` is checked. An abstract's remark may still hold either.
+- **The abstract** is what's under a heading "Abstract", one paragraph that begins `Abstract:` or
+  `**Abstract**`, or `abstract:` in YAML front matter. If `Abstract:` stands alone, it's the next
+  paragraph. With no other abstract, it's what's under the first heading "Summary", if a heading
+  "Introduction" comes after that and none comes before. A remark in parentheses may follow either
+  word, as in `Abstract (250 words)`.
+- **A paragraph's first word** doesn't label it as the abstract or the references if the next word
+  on its line has only small letters, and no colon or full stop comes between. So `*Abstract* words
+  are hard` is main text. Keywords and lists of abbreviations keep their labels whatever follows.
+- **Keywords** begin with `Keywords:` or `Key words:`, in any case, plain, bold or italic, at the
+  start of a paragraph or of a line that follows a full stop. They run to the end of the paragraph,
+  and don't end the section around them. A paragraph that begins `**Keywords**` or `Keywords.` is
+  keywords too.
 
-    JAR and LW designed the study. JR checked LW's data, and TKB drew the figures.
+### Captions
+- **A caption** is a paragraph or heading that begins with a label, such as `Figure 1.`,
+  `**Fig. S2** Speed`, `Figure 2-1 (A) Speed`, `S1 Fig.`, `eTable 1.`, `Suppl. Fig. 1.` or `Table:`,
+  but not `Figure 1 shows` or `S1 Fig. shows`. A picture's text, a `<figcaption>` and a `<caption>`
+  are captions too.
+- **A caption's title** needs no punctuation after the label if its first word has a capital, a
+  digit or a Greek letter, as in `**Table 2** 30-day mortality`. An opening quotation mark may come
+  before it, and so may panels' small letters, such as "a", "a, b" or "a–c". `**Fig. 2** **a** and
+  **b** show` and `Table 1 [12] lists` aren't captions.
+- **A table** whose columns are parted by `|` is read as part of the table's caption that's next to
+  it. In the same way, a picture is read as part of the figure's caption that's next to it.
+- **Tables that directly follow one another** share a caption, which is the one above if that has
+  none yet, or else the one below. A key between them doesn't part them. Nor do ordinary paragraphs
+  in a list of legends, or under a caption that's a heading. If the caption below would be left with
+  no table, it gets the last of them. But it never gets another caption's only table, even if an
+  earlier caption has one to spare. The same goes for pictures, unless one has a label that isn't
+  the caption's.
+- **A list of legends** runs from a heading "Figure legends", "Figure captions", "Figures" or
+  "Tables", with or without "Supplementary" before it, to the next heading that isn't a caption. In
+  it, a labeled paragraph or bold line takes what's under it, apart from footnotes, up to the next
+  caption, rule or heading. Text that no caption takes is main text.
 
-- **The authors** are given by `author:` or `authors:` in the YAML front matter. They stand on that
-  line, with or without square brackets, or in a list under it whose items are names or have a
-  `name:`. Whatever else an item holds, such as an affiliation, is ignored. Commas, semicolons and
-  "and" separate names. Quotes, and superscripts such as `^1,2^`, are no part of a name.
-- **Initials** are the first letters of a name's capitalized words, or just the first and last of
-  those. A hyphen or a dot also separates words, so "Jean-Paul van der Berg" gives JPB and JB. A
-  name of one word gives none. Initials may be possessive. Joined to another word, as in "an
-  ML-based tool", they're an ordinary use.
-- **An author statement** is what's under one of these headings, up to the next heading or rule:
-  "Author contributions", "Authors' contributions", "Contributors", "Funding", "Competing
-  interests", "Conflict of interest", "Conflicts of interest", "Acknowledgments" or
-  "Acknowledgements". So is one paragraph that begins with such a title and a colon, plain, bold or
-  italic, unless it's part of a legend in a list of legends. A footnote, or a caption with its
-  tables, pictures and key, is no part of the statement above it.
-
-A statement stays in the section where it stands, and the rest of it is checked as usual. So grant
-numbers and other people's initials are still reported.
-
-## A caption's key
+### A caption's key
 A caption can define its abbreviations in a key:
 
     **Table 1.** BMI at entry
@@ -86,10 +169,10 @@ A caption can define its abbreviations in a key:
   definition does. If the caption has a table, and neither uses the name, its first entry gets "IQR
   is in the key but never used". Without a table it doesn't, since the picture may use it.
 
-## The list of abbreviations
-This is what's under a heading "Abbreviations" or "List of abbreviations", or a paragraph outside
-any caption that begins `Abbreviations:`. Write its entries as in a key, or one to a line, list item
-or two-cell table row:
+### The list of abbreviations
+The list is what's under a heading "Abbreviations" or "List of abbreviations", or a paragraph
+outside any caption that begins `Abbreviations:`. Write its entries as in a key, or one to a line,
+list item or two-cell table row:
 
     ## Abbreviations
 
@@ -106,68 +189,37 @@ teaches terms that would be refused: with it, `glycated hemoglobin (HbA1c)` is a
 section. The words before the short form have to agree with a listed term, as for conflicts. A
 caption's key teaches nothing.
 
-## How it reads a manuscript
-- **An abbreviation** has 2 to 12 letters, of which at least two, and at least half, are capitals:
-  CPU, mRNA, SARS-CoV-2. Other words with two capitals, such as ResNet, count once they're defined.
-  CPUs, CPU's and CPU-based are all uses of CPU, and AEs/SAEs is AE/SAE.
-- **A definition** is a term and then its short form in parentheses: `central processing unit (CPU)`.
-  The term has to contain the short form's letters, so `the chip (CPU)` is only a use, and it can't
-  reach back past the end of a sentence.
-- **Square brackets** do as well as parentheses: `hazard ratio [HR]` or `hazard ratio \[HR\]`. But
-  `[HR](address)` and `[HR][label]` are links, whose text is a use.
-- **A term** is first looked for by its words' initials. A word may give later letters too, as in
-  `tuberculosis (TB)`, and a few words may give none. If that finds no term, and the short form has
-  three or more letters, it's the shortest run of words just before the parentheses that holds those
-  letters in order, ignoring case, with the first letter beginning the first word:
-  `alanine aminotransferase (ALT)`. Such a term has no more words than the short form has letters.
-  The parts of a hyphenated word count separately, and numbers aren't counted. It can't begin with a
-  small word such as "a", "as" or "the".
-- **CI, HR, OR, RR, SD and SE** are defined in parentheses or brackets only if their two letters
-  begin two of the term's words, in order, or if your list of abbreviations gives the term. So
-  `Coefficient (95% CI)` and `hypertension (HR, 1.5)` are uses.
-- **Parentheses** that open directly after a letter, and close before the short form's open, are
-  part of the term. `poly(ethylene glycol) (PEG)` is a definition, and a report quotes it whole.
-- **Two definitions conflict** if their terms differ by more than case, hyphens, spaces,
-  parentheses, plurals and possessives. Two terms that agree with a third agree with each other.
-- **The abstract** is what's under a heading "Abstract", one paragraph that begins `Abstract:` or
-  `**Abstract**`, or `abstract:` in YAML front matter. If `Abstract:` stands alone, it's the next
-  paragraph. With no other abstract, it's what's under the first heading "Summary", if a heading
-  "Introduction" comes after that and none comes before. A remark in parentheses may follow either
-  word, as in `Abstract (250 words)`.
-- **A caption** is a paragraph or heading that begins with a label, such as `Figure 1.`,
-  `**Fig. S2** Speed`, `Figure 2-1 (A) Speed`, `S1 Fig.`, `eTable 1.`, `Suppl. Fig. 1.` or `Table:`,
-  but not `Figure 1 shows` or `S1 Fig. shows`. So is an image's text, a `<figcaption>` or a
-  `<caption>`. The table or image next to a labeled paragraph or heading is read as part of it.
-- **A title** needs no punctuation after the label if its first word has a capital, a digit or a
-  Greek letter: `**Table 2** 30-day mortality`. An opening quotation mark may come before it, and so
-  may panels' small letters, such as "a", "a, b" or "a–c". `**Fig. 2** **a** and **b** show` and
-  `Table 1 [12] lists` aren't captions.
-- **Tables that directly follow one another** share a caption: the one above if that has none yet,
-  or else the one below. A key between them doesn't part them. Nor do ordinary paragraphs in a list
-  of legends, or under a caption that's a heading. If the caption below would be left with no table,
-  it gets the last of them, though never another caption's only table. The same goes for pictures,
-  unless one has a label that isn't the caption's.
-- **A list of legends** runs from a heading "Figure legends", "Figure captions", "Figures" or
-  "Tables", with or without "Supplementary" before it, to the next heading that isn't a caption. In
-  it, a labeled paragraph or bold line takes what's under it, apart from footnotes, up to the next
-  caption, rule or heading. Text that no caption takes is main text.
-- **Headings** are matched whatever their case, numbering and punctuation, and a line that's all
-  bold counts as one. A heading with code or a formula among its words matches no title, so what's
-  under ``### `const` references`` is checked. An abstract's remark may still hold either.
-- **A paragraph's first word** doesn't label it as the abstract or the references if the next word on
-  its line has only small letters, and no colon or full stop comes between. So `*Abstract* words are
-  hard` is main text. Keywords and lists of abbreviations keep their labels.
-- **Keywords** begin with `Keywords:` or `Key words:`, in any case, plain, bold or italic, at the
-  start of a paragraph or of a line that follows a full stop. They run to the end of the paragraph,
-  and don't end the section around them. A paragraph that begins `**Keywords**` or `Keywords.` is
-  keywords too.
-- **The main text** is everything else: headings, paragraphs, lists, quotes, footnotes, link text
-  and tables that have no caption.
-- **Never checked:** code (inline, fenced, indented or in HTML), link addresses and titles, bare
-  URLs, DOIs, e-mail addresses and file names, `$formulas$`, comments, citations, keywords, the
-  rest of the front matter, and what's under "References", "Abbreviations" or "Keywords".
+### Authors' initials
+In an author statement, an author's initials need no definition. They're neither a use nor a
+definition, even in "Mary Lee (ML)". Only TKB is reported here:
 
-### What's left out
+    ---
+    author: Jane A. Roe and Li Wei
+    ---
+
+    ## Author contributions
+
+    JAR and LW designed the study. JR checked LW's data, and TKB drew the figures.
+
+- **The authors** are given by `author:` or `authors:` in the YAML front matter. They stand on that
+  line, with or without square brackets, or in a list under it whose items are names or have a
+  `name:`. Whatever else an item holds, such as an affiliation, is ignored. Commas, semicolons and
+  "and" separate names. Quotes, and superscripts such as `^1,2^`, are no part of a name.
+- **Initials** are the first letters of a name's capitalized words, or just the first and last of
+  those. A hyphen or a dot also separates words, so "Jean-Paul van der Berg" gives JPB and JB. A
+  name of one word gives none. Initials may be possessive. Joined to another word, as in "an
+  ML-based tool", they're an ordinary use.
+- **An author statement** is what's under one of these headings, up to the next heading or rule:
+  "Author contributions", "Authors' contributions", "Contributors", "Funding", "Competing
+  interests", "Conflict of interest", "Conflicts of interest", "Acknowledgments" or
+  "Acknowledgements". So is one paragraph that begins with such words and a colon, plain, bold or
+  italic, unless it's part of a legend in a list of legends. A footnote, or a caption with its
+  tables, pictures and key, is no part of the statement above it.
+
+A statement stays in the section where it stands, and the rest of it is checked as usual. So grant
+numbers and other people's initials are still reported.
+
+## Limits
 - Short forms with fewer than two capitals (Hb, ppm, 3D) or with dots (U.S.) aren't checked.
 - A term that lacks its short form's letters, such as `glycated hemoglobin (HbA1c)` or
   `electrocardiogram (EKG)`, is refused, with the hint that the words don't spell it out, unless
@@ -199,16 +251,16 @@ caption's key teaches nothing.
   plural that's run into the next word isn't seen: "systemsbiology" conflicts with "systems
   biology". Nor is one in "us" or "is" before the last word, as in "GPUs per node".
 - Where a stray mark pairs with one that was meant as code, the first wins. What it leaves outside
-  isn't code, and is checked. The mark may be a `$$` that opens a line, or a lone backtick earlier in
-  a paragraph or a table's row.
+  isn't code, and is checked. The mark may be a `$$` that opens a line, or a lone backtick earlier
+  in a paragraph or a table's row.
 - A `$`, `]`, `}` or `**` in an address that has no link's markup, `://` or `www.` can pair with one
   outside it.
 - Lists, quotes and pictures that are nested more than 32 deep are read as plain text.
 - A caption is one paragraph, unless it's a heading, in HTML or in a list of legends. There, a
   paragraph that's all bold, such as `**(A) Speed.**`, is a heading, and so ends the list.
 - Outside a list of legends or a caption that's a heading, a paragraph parts two tables or pictures.
-  So does a heading anywhere, or a bold line such as `**Panel B**`. If a caption directly follows the
-  second table, it's then taken to stand under that table, and so may the captions after it.
+  So does a heading anywhere, or a bold line such as `**Panel B**`. If a caption directly follows
+  the second table, it's then taken to stand under that table, and so may the captions after it.
 - A title in small letters, as in `**Fig. 1** in vivo data`, needs punctuation after the label, or
   it's main text. So does one that begins with code or a formula. And a sentence that looks like a
   title is a caption: `Figure 2 A and B show`, `Table 1 [12a] lists`.
@@ -223,14 +275,18 @@ caption's key teaches nothing.
   comes after every use, and is main text even if the abstract cites it.
 - Labels such as `Scheme 1`, or one in a table's cell, don't begin a caption. Nor does `S1 Fig.`
   before "and", "also" or a word of small letters that ends in "s", which is taken for a verb.
-- The folders in a bare path, such as data/CPU/run.csv, and the text of `[[wiki links]]` are checked.
+- The folders in a bare path, such as data/CPU/run.csv, and the text of `[[wiki links]]` are
+  checked.
 - HTML headings and table cells are read as plain text. LaTeX commands are skipped with their first
   argument, so `\emph{ML}` isn't checked. `\caption{…}` and `\begin{abstract}` aren't recognized,
   and nor are Pandoc's `:::` blocks and grid tables, or included files. An abstract in HTML, `:::`
   or LaTeX is main text, and gets the warning if the manuscript has a Markdown heading.
 
 ## What's proved, and what's only tested
-The proofs cover runs that don't crash. That none does is only tested.
+A proof holds for every manuscript, while a test tries only some. In short, the judging of
+definitions and uses is proved, and most of the work of finding them in the Markdown is only tested.
+That's where the limits above come from. The proofs cover runs that don't crash, and that none does
+is only tested. `stet prove` checks the proofs, and `stet test --scripts` runs the tests.
 
 **The report.** These proofs start from the definitions and uses that were found. Finding them, and
 putting them in reading order, is only tested.
@@ -266,8 +322,8 @@ another section", and that choice is proved.
 
 **Keys and the list.** Finding keys, the list and their entries is only tested. So are telling
 captions from other sections, matching a listed term, and treating brackets as parentheses.
-- Where keys are looked for, each entry that's found is recorded as a definition. That they're looked
-  for in every caption, and that an entry reaches the check and isn't a use, is only tested.
+- Where keys are looked for, each entry that's found is recorded as a definition. That they're
+  looked for in every caption, and that an entry reaches the check and isn't a use, is only tested.
 - Outside a caption, a key defines nothing, and nor does the list alone: every definition has a
   parenthesis or a bracket that opens at most one word before its short form.
 
@@ -302,21 +358,24 @@ conflict. Which spellings agree is only tested. A name that ends in A to Z or a 
 be the same name with `s`, `'s`, `s'` or `'` after it. Curly apostrophes, and endings inside a
 compound, are only tested.
 
-**The tests** cover the rest, including keywords. Besides examples, they:
-- compare the reports on generated manuscripts with a plain model. These have tables, five kinds of
-  caption, compound and mixed-case names, respelled terms, known terms, keys, a list of
+**The tests** cover the rest, including keywords. Many are examples, and the others do more:
+- They compare the reports on generated manuscripts with a plain model. These have tables, five
+  kinds of caption, compound and mixed-case names, respelled terms, known terms, keys, a list of
   abbreviations, and authors with their statements.
-- compare reports with the authors in different orders, and try many ways to write them in YAML.
-- compare captions and footnotes before an author statement and after it.
-- compare reports with square brackets and with parentheses, and try a key on each side of its
+- They compare reports with the authors in different orders, and try many ways to write them in
+  YAML.
+- They compare captions and footnotes before an author statement and after it.
+- They compare reports with square brackets and with parentheses, and try a key on each side of its
   caption, table and picture.
-- compare reports with and without generated keywords, code and addresses.
-- try many ways to head an abstract or a list of legends, compare generated lists with a plain model,
-  and compare legends before and after they're split into paragraphs.
-- give captions any number of tables or pictures, on either side, and expect each to keep its own.
-- try titles and sentences after a label, with each kind of panel letter and quotation mark.
-- try code and formulas in each title's heading, and many words after a paragraph's label.
-- try every Unicode space after a bare address.
-- try every short phrase of some sample words against the rules for terms and for statistics, and
-  every pair of 49 nouns in 12 spellings against the rule for conflicts.
-- run manuscripts of 200,000 lines and more.
+- They compare reports with and without generated keywords, code and addresses.
+- They try many ways to head an abstract or a list of legends, compare generated lists with a plain
+  model, and compare legends before and after they're split into paragraphs.
+- They give captions any number of tables or pictures, on either side, and expect each to keep its
+  own.
+- They try titles and sentences after a label, with each kind of panel letter and quotation mark.
+- They try code and formulas in each heading that's recognized, and many words after a paragraph's
+  label.
+- They try every Unicode space after a bare address.
+- They try every short phrase of some sample words against the rules for terms and for statistics,
+  and every pair of 49 nouns in 12 spellings against the rule for conflicts.
+- They run manuscripts of 200,000 lines and more.

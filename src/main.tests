@@ -195,3 +195,18 @@ test "what comes before code that's never closed is still reported" with scenari
     }
   })
 }
+
+const example_paper: [u8] = embed "../example/paper.md"
+
+test "the example runs as README.md shows" with scenarios {
+  printed = """
+    example/paper.md:6: abstract: CNN is defined but never used again
+    example/paper.md:10: main text: MRI is used before its definition on line 11
+    example/paper.md:17: Figure 1: CPU is used but only defined in another section
+    example/paper.md:19: main text: ML is defined as "maximum likelihood", which conflicts with "machine learning" on line 13
+    """
+  with_tool(() => {
+    write_file("example/paper.md", example_paper)
+    expect run_command("example/paper.md") == CommandResult { exit_code: 1, stdout: printed + "\n" }
+  })
+}
