@@ -1,27 +1,32 @@
 # Notes
 
 ## Rules that must always hold
-A section is the main text, the abstract, or one caption with its legend and its key.
+A section is the main text, the abstract, or one caption with its legend and its key. These rules
+hold of the manuscript as it's read. Where README.md's limits say that some text is misread, the
+report follows that reading, so a fault may be missed or a sound manuscript blamed.
 
 1. If I use an abbreviation before I define it, or never define it, I'm told on which lines. A
    key's entry counts as coming before all of its caption's uses, wherever the key stands and
    whatever the order of its entries.
 2. If I define an abbreviation in conflicting ways, or never use it again, I'm told on which lines.
    One that's in a key is unused only if the caption has a table, and neither uses it.
-3. An abbreviation that I define once, and use only afterward, raises no complaint.
+3. An abbreviation that I define once, and use only afterward, raises no complaint. The limits list
+   the definitions and uses that aren't recognized, such as `(5′UTR)`.
 4. Each section needs its own definitions. A definition, a key's entry or a use in one section never
    counts toward another, and my list of abbreviations never stands in for a definition.
-5. Plurals and possessives are the same abbreviation.
+5. Plurals and possessives are the same abbreviation. A plural's "s" is a small letter.
 6. Code and link addresses never trigger a finding. Where a stray mark pairs with one that was meant
-   as code, the first wins, and what it leaves outside isn't code.
-7. A term that I've listed as known is never reported.
+   as code, the first wins, and what it leaves outside isn't code. A bare address or a file's name
+   has no such promise.
+7. A term that I've listed as known is never reported. What follows a `#` on its line isn't listed.
 8. What I put in my keywords never changes the findings. (Rule 7 comes first: a
    `known-abbreviations` comment counts there too.)
 9. Two terms that agree with a third agree with each other, so the order of my definitions never
    decides whether there's a conflict.
 10. Every finding is printed, and the exit code is 0 only if there were none.
 11. If my manuscript has a heading, either its abstract is read on its own or I'm warned that none
-    was found.
+    was found. The exception is other text that's marked as an abstract is, such as an item in a
+    table of contents.
 12. In a list of legends, splitting a legend into paragraphs between its sentences changes only the
     line numbers in my report. The exception is a sentence that means something else at the start of
     a paragraph: one that's all bold, such as `**(A) Speed.**`, is a heading once it stands alone,
@@ -37,7 +42,7 @@ A section is the main text, the abstract, or one caption with its legend and its
   their lines. A definition's line is that of its short form.
 - Different terms in different sections aren't a conflict.
 - A definition that a caption never uses again is reported, though the picture itself may use it.
-- Repeating a definition with the same term is no fault, and isn't a use.
+- Repeating a definition is no fault, so long as the same term is found both times.
 - A use in a heading, the title included, counts. In a heading that's all capitals, only
   abbreviations that are defined somewhere count.
 - A captioned table's cells are read with its caption. A caption is read before its table or image,
@@ -72,7 +77,8 @@ A section is the main text, the abstract, or one caption with its legend and its
 - A line with only a picture, a tag or a comment doesn't part keywords from the full stop above it.
 - "(CNN; Smith 2020)", "(95% CI)" and "(hereafter NLP)" are definitions too.
 - `[HR]` is in square brackets even if a link definition has that label, or a footnote's mark or
-  `[@citation]` follows. `[HR][]`, `[HR][1]`, `[HR]{.class}` and `[HR]s` are only uses.
+  `[@citation]` follows, unless its line can itself be read as a link definition. `[HR][]`,
+  `[HR][1]`, `[HR]{.class}` and `[HR]s` are only uses.
 - A term before parentheses reads through unescaped brackets, as in "poly [ADP-ribose] polymerase
   (PARP)". Before brackets, an earlier short form's brackets count as parentheses.
 - For a key, a sentence ends at ".", "!" or "?", at the end of a paragraph or a table's cell, and
@@ -110,8 +116,8 @@ A section is the main text, the abstract, or one caption with its legend and its
 - In a compound, the longest defined name wins: "RT-PCR" is a use of PCR only if the section doesn't
   define RT-PCR.
 - Words with an underscore inside, and what's in `<sup>`, aren't checked. Nor is a short subscript
-  or superscript right after a word. It's no part of a name, so `FEV~1~` and "FEV₁" are FEV, while
-  "FEV1" is another name.
+  or superscript right after a word. It's no part of a name, unless it's a raised letter such as
+  "ᵃ". So `FEV~1~` and "FEV₁" are FEV, while "FEV1" is another name.
 - What's between `<` and `>` is a tag only if it has a quoted value, has a value for every
   attribute, or has no capitals. So the prose in "for T<Tc the DOS, and for T>Tc" is checked.
 - A space of any kind ends a bare address or DOI, even one that's written `&nbsp;`. A zero-width

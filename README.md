@@ -220,67 +220,162 @@ A statement stays in the section where it stands, and the rest of it is checked 
 numbers and other people's initials are still reported.
 
 ## Limits
+Each subject first lists the limits that can hide a fault, so check those places by eye. The others
+lead to a complaint about a sound manuscript, which you can avoid by rewording it or by listing the
+term as known. But any word that's wrongly taken for a use can also hide that its definition is
+never used again.
+
+### Short forms
+These can hide a fault:
 - Short forms with fewer than two capitals (Hb, ppm, 3D) or with dots (U.S.) aren't checked.
-- A term that lacks its short form's letters, such as `glycated hemoglobin (HbA1c)` or
-  `electrocardiogram (EKG)`, is refused, with the hint that the words don't spell it out, unless
-  your list of abbreviations gives it. `CPU (central processing unit)` isn't a definition either.
-  Reword it, or list the term as known. Gene names and chemical formulas need listing too.
-- Authors who are named only in the text aren't recognized. Name them in the front matter, or list
-  their initials as known. Nor is a `name:` that's split into `given:` and `family:`, or lines under
-  `author:` that aren't a list. "Roe, Jane" is two names of one word, so it gives no initials.
-- With Mary Lee as an author, a statement's ML is her even where you meant machine learning. So it
-  isn't reported if it's undefined, and "machine learning (ML)" there defines nothing. An inline
-  `^[note]`, or a table inside a footnote, is still part of the statement where it stands.
-- Other styles of key, such as "BMI indicates…" or "BMI – body mass index", aren't recognized. Nor
-  are a table's later notes: only the first paragraph after it can join the caption, so the rest are
-  main text, unless the caption is a heading or in a list of legends.
-- An entry begins with its short form, so "95% CI, 95% confidence interval" is only a use of CI.
-- A definition isn't a use. So if a table's only mention is "body mass index (BMI)", the BMI of its
-  key is "in the key but never used".
-- An entry's term is taken whole, while one before parentheses begins at its short form's first
-  letter. So in one caption, "6MWT, 6-minute walk test" conflicts with "6-minute walk test (6MWT)".
-  A key that's all bold, or whose bold label has a paragraph to itself, is taken for a heading.
-- Words that hold a short form's letters by chance define it. So "an abnormal result (ALT)"
-  conflicts with "alanine aminotransferase (ALT)". Two words can define a statistic so: "a higher
-  risk (HR, 1.5)" still defines HR, and "Change in weight (95% CI)" defines CI.
 - OR is also a common word, so its uses are reported only if you define it somewhere.
+- A name after a subscript and "@" isn't seen, as in `Fe₃O₄@MOF`. `Au@MOF` is a use of MOF.
+
+These complain of a sound manuscript:
+- A short form can't be defined if it has a prime, a comma, most signs, an italic first letter, a
+  subscript inside it, a space or a formula. Examples are `(5′UTR)`, `(2,4-DNP)`, `(ER−)`, `(%BF)`,
+  `(*k*NN)`, `(TiO~2~-NPs)`, `(CAR T)` and `(TNF-$\alpha$)`. `(ER+)` and `(kNN)` can be.
+- A note's mark that's a raised letter joins the name, so `BMIᵃ` isn't BMI, even if BMI is listed
+  as known. `BMI^a^` and `BMI²` are BMI.
+- A capital S isn't a plural, so `# CENTRAL PROCESSING UNITS (CPUS)` defines CPUS and not CPU.
 - "GaAs" is reported as "GaA", since nothing tells it from a plural. Listing GaAs as known silences
   it.
-- Plurals are told by their endings, in [src/plurals.stet](src/plurals.stet), with no dictionary.
-  So "mouse" conflicts with "mice", while "base" agrees with "basis", and "chat" with "cheat". A
-  plural that's run into the next word isn't seen: "systemsbiology" conflicts with "systems
-  biology". Nor is one in "us" or "is" before the last word, as in "GPUs per node".
-- Where a stray mark pairs with one that was meant as code, the first wins. What it leaves outside
-  isn't code, and is checked. The mark may be a `$$` that opens a line, or a lone backtick earlier
-  in a paragraph or a table's row.
-- A `$`, `]`, `}` or `**` in an address that has no link's markup, `://` or `www.` can pair with one
-  outside it.
-- Lists, quotes and pictures that are nested more than 32 deep are read as plain text.
+- Gene names and chemical formulas are taken for abbreviations.
+- Known terms that follow "C#" on its line are ignored, since the `#` starts a comment.
+
+### Terms and conflicts
+These can hide a fault:
+- Words that hold a short form's letters by chance define it. So "several methods (SVM, LDA)"
+  defines SVM, "a higher risk (HR, 1.5)" defines HR, and "Change in weight (95% CI)" defines CI.
+  That can also make a false conflict, as between "an abnormal result (ALT)" and "alanine
+  aminotransferase (ALT)".
+- A term begins at its short form's first letter. So "type 1 diabetes mellitus (DM)" and "type 2
+  diabetes mellitus (DM)" don't conflict, and nor do "2-aminopurine (AP)" and "4-aminopurine (AP)".
+- Plurals are told by their endings, in [src/plurals.stet](src/plurals.stet), with no dictionary. So
+  "base" agrees with "basis", and "chat" with "cheat".
+
+These complain of a sound manuscript:
+- A term that lacks its short form's letters, such as `glycated hemoglobin (HbA1c)`, is refused
+  unless your list of abbreviations gives it. `CPU (central processing unit)` isn't a definition
+  either.
+- A colon or another short form's parentheses end a term. So "Kidney Disease: Improving Global
+  Outcomes (KDIGO)" and "magnetic resonance (MR) imaging (MRI)" are refused.
+- The word before a term may be taken into it, so that the term conflicts with itself. "Pure
+  polypropylene (PP)" conflicts with "polypropylene (PP)".
+- Some plurals aren't seen. "Mouse" conflicts with "mice", and "systemsbiology" with "systems
+  biology". Nor is a plural in "us" or "is" seen before the last word, as in "GPUs per node".
+
+### The abstract and front matter
+These can hide a fault:
+- An abstract in HTML, Pandoc's `:::` or `\begin{abstract}` is main text. It gets the warning if the
+  manuscript has a Markdown heading. `**Abstract** we study…` is main text too, without a colon.
+- An item "Abstract" in a table of contents is taken for the abstract's label, and the next item for
+  its text. Then no "Summary" stands in, and there's no warning.
+- With `# Abstract`, then the paper under `## Background`, and then `# References`, the whole paper
+  is the abstract. A heading "Introduction" would end it.
+- If "Word count: 200" comes between `## Abstract` and its subheading `**Introduction**`, the
+  abstract ends there. The rest of it is main text, with no warning.
+- Two abstracts in one file, as in a thesis, are one section and share their definitions.
+- An abstract in front matter isn't read as YAML. So the ML of `"…\nML wins."` isn't seen, while a
+  `# TODO` comment is checked.
+- Front matter with a blank line before or after its first `---` is main text, along with its
+  abstract, and names no author.
+
+### Captions, tables and pictures
+These can hide a fault, since the text is checked against another section's definitions. For the
+same reason, they can complain of a sound manuscript.
+- `Scheme 1`, `**Figure.** Speed`, `\noindent **Figure 1.**`, `\caption{…}` and a label in a table's
+  cell don't begin a caption. Nor does `S1 Fig.` before "and", "also" or a word of small letters
+  that ends in "s", which is taken for a verb.
+- A title in small letters, as in `**Fig. 1** in vivo data`, needs punctuation after the label, or
+  it's main text. So does one that begins with code or a formula.
+- A sentence that looks like a title is a caption, as are `Figure 2 A and B show`, `Fig. 2 B shows`
+  and `Table 1 [12a] lists`. So is a line that begins `Figure 2.` after one that ends with "e.g.",
+  "cf." or "Suppl.".
+- Inside a paragraph, a label begins a caption only on a line after a dot or a picture. So captions
+  on neighboring lines are one section if the first has no full stop.
 - A caption is one paragraph, unless it's a heading, in HTML or in a list of legends. There, a
   paragraph that's all bold, such as `**(A) Speed.**`, is a heading, and so ends the list.
 - Outside a list of legends or a caption that's a heading, a paragraph parts two tables or pictures.
   So does a heading anywhere, or a bold line such as `**Panel B**`. If a caption directly follows
   the second table, it's then taken to stand under that table, and so may the captions after it.
-- A title in small letters, as in `**Fig. 1** in vivo data`, needs punctuation after the label, or
-  it's main text. So does one that begins with code or a formula. And a sentence that looks like a
-  title is a caption: `Figure 2 A and B show`, `Table 1 [12a] lists`.
-- Inside a paragraph, a label begins a caption only on a line after a full stop or a picture. So
-  captions on neighboring lines are one section if the first has no full stop.
+- A figure that's laid out as a table, or a table that's a picture, is parted from its caption. So
+  is a table with `\footnotesize` between them, and "Table 1 (continued)" is no part of Table 1.
+- HTML tables, and Pandoc's simple and grid tables, are read as ordinary paragraphs. So their cells
+  aren't part of the caption next to them, even if it's their own `<caption>`.
+
+This one only complains of a sound manuscript:
 - Each word of a caption in capitals, such as `TABLE I. COMPARISON OF METHODS`, may be reported,
   unless the caption is a heading.
-- Prose such as `*References* CPUs hold` is still skipped, since its second word has a capital. And
-  `**Abstract** we study…` and `**References** van Dyke JA` need a colon, or they're main text.
-- `**Keywords:**`, alone in its paragraph, is a heading, so it hides the text up to the next one.
+
+### Keys
+This can hide a fault:
+- A list can be a key by chance. "Figure 2. AUC, accuracy and recall by model." defines AUC, and
+  main text that begins so, after a picture, joins its caption.
+
+These complain of a sound manuscript:
+- Other styles of key, such as "BMI indicates…" or "BMI – body mass index", aren't recognized. If
+  entries are parted by commas or line breaks, or are items of a list, at most the first counts.
+- Only the first paragraph after a table can join its caption. A key in a later note doesn't count,
+  unless the caption is a heading or in a list of legends.
+- An entry begins with its short form. So "95% CI, 95% confidence interval" is only a use of CI, and
+  `^a^BMI, body mass index.` is only a use of BMI.
+- If a table's only mention is the definition "body mass index (BMI)", the BMI of its key is "in the
+  key but never used".
+- An entry's term is taken whole, while one before parentheses begins at its short form's first
+  letter. So in one caption, "6MWT, 6-minute walk test" conflicts with "6-minute walk test (6MWT)".
+- A key that's all bold, or whose bold label has a paragraph to itself, is taken for a heading. The
+  next subject says what that can hide.
+
+### Keywords, references and footnotes
+These can hide a fault:
+- `**Keywords:**` or `**Abbreviations:**`, alone in its paragraph, is a heading, so it hides all the
+  text up to the next one.
+- Prose such as `*References* CPUs hold` is skipped, since its second word has a capital.
 - A footnote is read where it's written, and not where it's cited. So one at the end of the file
   comes after every use, and is main text even if the abstract cites it.
-- Labels such as `Scheme 1`, or one in a table's cell, don't begin a caption. Nor does `S1 Fig.`
-  before "and", "also" or a word of small letters that ends in "s", which is taken for a verb.
-- The folders in a bare path, such as data/CPU/run.csv, and the text of `[[wiki links]]` are
+
+These complain of a sound manuscript:
+- A letter isn't taken for a heading's numbering, so what's under "B. References" is checked.
+- `**References** van Dyke JA` needs a colon, or it's main text.
+
+### Authors
+These can hide a fault:
+- With Mary Lee as an author, a statement's ML is her even where you meant machine learning. So it
+  isn't reported if it's undefined, and "machine learning (ML)" there defines nothing.
+- An inline `^[note]`, or a table inside a footnote, is part of the statement where it stands.
+
+These complain of a sound manuscript:
+- Authors who are named only in the text aren't recognized, so their statements are checked as any
+  other text is. Name them in the front matter, or list their initials as known.
+- A `name:` that's split into `given:` and `family:` gives no initials. Nor do lines under `author:`
+  that aren't a list, or "Roe, Jane", which is two names of one word.
+- Every capitalized word is part of a name. So `Dr. Jane A. Roe`, `Jane A. Roe Jr.`, `Jane A. Roe
+  (Oxford University)` and `Jane A. Roe & Li Wei` don't give JAR.
+- "Funding: SW paid." after a legend in a list of legends isn't a statement.
+
+### Code, addresses and other markup
+These can hide a fault:
+- A wrapped line such as `[CI]: 0.6–0.8).` is taken for a link's definition, and is dropped.
+- An indented paragraph under Pandoc's `a.` or `(i)`, or under `!!! note`, is taken for code.
+- LaTeX commands are skipped with their first argument, so `\emph{ML}` and `\caption{ML}` aren't
   checked.
-- HTML headings and table cells are read as plain text. LaTeX commands are skipped with their first
-  argument, so `\emph{ML}` isn't checked. `\caption{…}` and `\begin{abstract}` aren't recognized,
-  and nor are Pandoc's `:::` blocks and grid tables, or included files. An abstract in HTML, `:::`
-  or LaTeX is main text, and gets the warning if the manuscript has a Markdown heading.
+- HTML headings are read as plain text. Pandoc's `:::` blocks aren't recognized, and
+  included files aren't read.
+- Where a stray mark pairs with one that was meant as code, the first wins. What they enclose is
+  hidden, and what they leave outside is checked. The mark may be a `$$` that opens a line, or a
+  lone backtick earlier in a paragraph or a table's row.
+- A `$`, `]`, `}` or `**` in an address that has no link's markup, `://` or `www.` can pair with one
+  outside it.
+- Lists, quotes and pictures that are nested more than 32 deep are read as plain text.
+
+These complain of a sound manuscript. You can avoid them by writing the text as code.
+- A file's name is skipped only if its ending is two or more small letters, as in `GWAS.py`. So
+  `GWAS.R`, `MRI.h5` and `DATA.CSV` are checked, as are the folders in a path such as
+  `data/CPU/run.csv`.
+- A bare address is checked after the colon of `git@github.com:NVIDIA/apex.git`, and after a `|`.
+- Formulas in `\(…\)`, `\[…\]` or `\begin{equation}` are checked as prose, and so is the text of
+  `[[wiki links]]`.
 
 ## What's proved, and what's only tested
 A proof holds for every manuscript, while a test tries only some. In short, the judging of
