@@ -207,8 +207,8 @@ definition, even in "Mary Lee (ML)". Only TKB is reported here:
   "and" separate names. Quotes, and superscripts such as `^1,2^`, are no part of a name.
 - **Initials** are the first letters of a name's capitalized words, or just the first and last of
   those. A hyphen or a dot also separates words, so "Jean-Paul van der Berg" gives JPB and JB. A
-  name of one word gives none. Initials may be possessive. Joined to another word, as in "an
-  ML-based tool", they're an ordinary use.
+  name with only one capitalized word gives none. Initials may be possessive. Joined to another
+  word, as in "an ML-based tool", they're an ordinary use.
 - **An author statement** is what's under one of these headings, up to the next heading or rule:
   "Author contributions", "Authors' contributions", "Contributors", "Funding", "Competing
   interests", "Conflict of interest", "Conflicts of interest", "Acknowledgments" or
